@@ -1,0 +1,22 @@
+# Notes
+
+## Open questions
+- **Does padding indent a line?** The spec adds only the room that neighboring outlines need, and
+  nothing is to the left of a line or above the first one. So outlines hang into those margins, and
+  the text keeps its indentation.
+- **May padding use the space that's already there?** We say yes, for the same reason. So outlines
+  can touch each other and the next word, though they never overlap.
+- **How closely does an outline follow its lines?** We fill in the dent that a short or indented
+  line would leave between two longer lines of the same span.
+- **Can a span have several polygons?** We say yes. One that ends a line and goes on at the start of
+  the next could only be joined by a thin corridor, which would need room of its own.
+
+## Rules that must always hold
+1. My text stays on the lines where I put it, in order, and is never squeezed closer together.
+2. If I ask for no padding, nothing moves.
+3. A span's outline contains its own fragments and its children's outlines, with all the padding
+   that I asked for.
+4. An outline never overlaps its siblings' outlines, or text that isn't in its span.
+5. Nothing moves further than the outlines around it need.
+6. I can round every corner of a polygon: it runs clockwise, turns a right angle at each point, and
+   never touches itself.

@@ -1,0 +1,3 @@
+# outlines
+
+Makes room for padded outlines around nested spans of running text.

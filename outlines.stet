@@ -1,0 +1,3 @@
+// Makes room for padded outlines around nested spans of running text.
+
+pub module
