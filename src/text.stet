@@ -1,0 +1,63 @@
+// The text as the caller measured it, before any room is made.
+import ./geometry { Rect }
+
+// Measurements are held to 32 bits, so that adding them up along a text can't overflow an Int.
+pub const max_measure = 0x7fff_ffff
+
+// A piece of text that's never split, such as a word or a token. x and y are its top left corner.
+// Line numbers only have to increase, so a blank line needs no fragment.
+pub data Fragment { line: Int, x: Int, y: Int, width: Int, height: Int }
+
+pub type FragmentProblem =
+  | out_of_range
+  | line_out_of_order
+  | overlaps_previous
+  | overlaps_line_above
+
+pub data BadFragment { index: Int, problem: FragmentProblem }
+
+pub BadFragment is Shown {
+  fn text(self) -> Text {
+    reason = match @problem {
+      :out_of_range => "has a negative size, or a measurement beyond {max_measure}"
+      :line_out_of_order => "has a lower line number than the one before it"
+      :overlaps_previous => "starts to the left of where the one before it ends"
+      :overlaps_line_above => "starts above the bottom of an earlier line"
+    }
+
+    "fragment {@index} {reason}"
+  }
+}
+
+pub fn Fragment.box(self) -> Rect {
+  Rect { left: @x, top: @y, right: @x + @width, bottom: @y + @height }
+}
+
+fn Fragment.is_in_range(self) -> Bool {
+  -max_measure <= @x <= max_measure
+    and -max_measure <= @y <= max_measure
+    and 0 <= @width <= max_measure
+    and 0 <= @height <= max_measure
+}
+
+// Refuses text that isn't in reading order, or that overlaps itself. With no padding such text
+// couldn't both stay where it is and have outlines that keep apart.
+pub fn check_order(fragments: [Fragment]) fails BadFragment {
+  var bottom = -max_measure, bottom_above = -max_measure
+  for index, fragment in fragments {
+    if not fragment.is_in_range() { fail BadFragment { index, problem: :out_of_range } }
+    if index > 0 {
+      previous = fragments[index - 1]
+      if fragment.line < previous.line {
+        fail BadFragment { index, problem: :line_out_of_order }
+      } else if fragment.line > previous.line {
+        bottom_above = bottom
+      } else if fragment.x < previous.x + previous.width {
+        fail BadFragment { index, problem: :overlaps_previous }
+      }
+    }
+
+    if fragment.y < bottom_above { fail BadFragment { index, problem: :overlaps_line_above } }
+    bottom = max(bottom, fragment.y + fragment.height)
+  }
+}
