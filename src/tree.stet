@@ -48,6 +48,11 @@ pub data Tree {
   shared: List<Level>,
 }
 
+// The padding of the spans that end or begin between this fragment and the one before it.
+pub fn Tree.padding_before(self, index: Int) -> Int {
+  @around[index - 1].padding + @around[index].padding - 2 * @shared[index].padding
+}
+
 type Pending { span: read Span, parent: Int }
 
 pub fn flatten(spans: [Span], fragment_count: Size) -> Tree fails BadSpan {
