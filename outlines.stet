@@ -3,6 +3,7 @@
 pub module
 
 import ./src/across
+import ./src/down
 import ./src/geometry
 import ./src/text
 import ./src/tree
@@ -25,5 +26,5 @@ pub data Layout {
 pub fn arrange(fragments: [Fragment], spans: [Span]) -> Layout fails BadFragment | BadSpan {
   text.check_order(fragments)
   nesting = tree.flatten(spans, fragments.size)
-  Layout { fragments: across.spread(fragments, nesting) }
+  Layout { fragments: down.spread(across.spread(fragments, nesting), nesting) }
 }

@@ -61,3 +61,16 @@ pub fn check_order(fragments: [Fragment]) fails BadFragment {
     bottom = max(bottom, fragment.y + fragment.height)
   }
 }
+
+// The space between two neighbors on a line, which an outline around both has to cross. It's as
+// tall as the heights that they have in common. If there are none, it reaches from one to the
+// other.
+pub fn space_between(before: Fragment, after: Fragment) -> Rect {
+  a = before.box()
+  b = after.box()
+  if max(a.top, b.top) < min(a.bottom, b.bottom) {
+    Rect { left: a.right, top: max(a.top, b.top), right: b.left, bottom: min(a.bottom, b.bottom) }
+  } else {
+    Rect { left: a.right, top: min(a.top, b.top), right: b.left, bottom: max(a.bottom, b.bottom) }
+  }
+}

@@ -22,6 +22,34 @@ test "an outline hangs into the margin, so a line keeps its indentation" {
   expect lefts(["a", "  b"], [span(0, 2, 9, [span(1, 2, 9)])]) == [0, 20]
 }
 
+fn tops(lines: [Str], spans: [Span]) -> List<Int> {
+  arrange(words(lines), spans).fragments.map(fragment => fragment.y)
+}
+
+test "lines part for the outlines between them, and later lines move along" {
+  expect tops(["a", "b c", "d"], [span(0, 1, 3), span(1, 2, 4)]) == [0, 17, 17, 31]
+}
+
+test "a span's own lines need no room between them" {
+  expect tops(["a b", "c d", "e"], [span(0, 5, 50)]) == [0, 0, 12, 12, 24]
+}
+
+test "outlines that pass each other need no room" {
+  expect tops(["a", "  b"], [span(0, 1, 5), span(1, 2, 5)]) == [0, 12]
+  expect tops(["a", "  b"], [span(0, 1, 5), span(1, 2, 6)]) == [0, 21]
+}
+
+test "an outline that reaches past a short line still moves the next one" {
+  expect tops(["      a", "b", "      c"], [span(0, 1, 10), span(2, 3, 10)]) == [0, 12, 30]
+}
+
+test "an outline may reach into a space, unless that would cut another span in two" {
+  lines: List<Str> = ["a     b", "   c"]
+  expect tops(lines, [span(2, 3, 5)]) == [0, 0, 12]
+  expect tops(lines, [span(0, 3, 1, [span(2, 3, 5)])]) == [0, 0, 12]
+  expect tops(lines, [span(0, 2, 1), span(2, 3, 5)]) == [0, 0, 16]
+}
+
 test "bad input is refused" {
   expect arrange(words(["a b"]).reversed(), []) fails BadFragment { index: 1, .. }
   expect arrange([], [span(0, 1, 0)]) fails BadSpan { index: 0, .. }
