@@ -1,5 +1,6 @@
-import outlines { BadFragment, BadSpan, Span, arrange }
-import ./samples { span, words }
+import outlines { BadFragment, BadSpan, Fragment, Span, arrange }
+import ./model
+import ./samples { random_sample, span, words }
 
 fn lefts(lines: [Str], spans: [Span]) -> List<Int> {
   arrange(words(lines), spans).fragments.map(fragment => fragment.x)
@@ -56,3 +57,47 @@ test "bad input is refused" {
 }
 
 expect arrange([], []).fragments.is_empty()
+
+fn without_padding(spans: [Span]) -> List<Span> {
+  spans.map(each_span => Span {
+    ..each_span,
+    padding: 0,
+    children: without_padding(each_span.children),
+  })
+}
+
+test "with no padding, nothing moves" (seed: u32) {
+  sample = random_sample(seed)
+  expect arrange(sample.fragments, without_padding(sample.spans)).fragments == sample.fragments
+}
+
+fn expect_just_enough_room(seed: u32) {
+  sample = random_sample(seed)
+  given = sample.fragments
+  moved = arrange(given, sample.spans).fragments
+  expect moved.map(f => (f.line, f.width, f.height)) == given.map(f => (f.line, f.width, f.height))
+  expect model.has_room(moved, 0, moved.size, sample.spans)
+
+  var drop_before = 0
+  for at, fragment in moved {
+    drop = fragment.y - given[at].y
+    if at > 0 and given[at - 1].line == fragment.line {
+      space = given[at].x - given[at - 1].x - given[at - 1].width
+      expect fragment.x - moved[at - 1].x - moved[at - 1].width
+        == max(space, model.width_needed_after(at - 1, sample.spans))
+      expect drop == drop_before
+    } else {
+      expect fragment.x == given[at].x and drop >= drop_before
+      if drop > drop_before {
+        raised = moved[..at] + moved[at..].map(f => Fragment { ..f, y: f.y - 1 })
+        expect not model.has_room(raised, 0, raised.size, sample.spans)
+      }
+    }
+
+    drop_before = drop
+  }
+}
+
+test "there's room for every outline, and wouldn't be with one unit less" {
+  for seed in 0..3000 { expect_just_enough_room(u32(seed)) }
+}

@@ -1,5 +1,6 @@
 // Texts for the other tests to arrange.
 import outlines { Fragment, Span }
+import random { Rng }
 
 // Measures a word as 10 units for each letter and 10 high, in lines that are 12 apart.
 pub fn words(lines: [Str]) -> List<Fragment> {
@@ -21,4 +22,46 @@ pub fn words(lines: [Str]) -> List<Fragment> {
 
 pub fn span(start: Int, end: Int, padding: Int, children: [Span] = []) -> Span {
   Span { start, end, padding, children }
+}
+
+pub data Sample { fragments: List<Fragment>, spans: List<Span> }
+
+// Makes a small, crowded text, with ragged and indented lines, fragments of mixed heights, and
+// some that are empty.
+pub fn random_sample(seed: u32) -> Sample {
+  var rng = random.new(seed), fragments = List<Fragment>(), top = rng.between(-5, 5)
+  is_even = rng.chance(0.3)
+  for line in 0..rng.between(1, 7) {
+    var x = if rng.chance(0.3) { rng.between(-10, 25) } else { 0 }, bottom = top
+    for _ in 0..rng.below(6) {
+      y = if is_even { top } else { top + rng.below(4) }
+      height = if is_even { 4 } else { rng.below(7) }
+      width = rng.below(9)
+      fragments.push(Fragment { line, x, y, width, height })
+      x += width + if rng.chance(0.15) { rng.below(20) } else { rng.below(3) }
+      bottom = max(bottom, y + height)
+    }
+
+    top = bottom + rng.below(3)
+  }
+
+  most_padding = rng.choice([1, 2, 3, 9]) else panic("there are choices")
+  Sample { fragments, spans: random_spans(edit rng, 0, fragments.size, most_padding, 4) }
+}
+
+fn random_spans(edit rng: Rng, start: Int, end: Int, most_padding: Int, depth: Int) -> List<Span> {
+  var spans = List<Span>(), at = start
+  while depth > 0 and at < end {
+    if rng.chance(0.5) {
+      stop = at + 1 + rng.below(if rng.chance(0.5) { min(2, end - at) } else { end - at })
+      children = random_spans(edit rng, at, stop, most_padding, depth - 1)
+      spans.push(span(at, stop, rng.below(most_padding + 1), children))
+      at = stop
+    } else {
+      at += 1
+    }
+  }
+
+  if rng.chance(0.2) { rng.shuffle(edit spans) }
+  spans
 }
