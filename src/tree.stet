@@ -39,6 +39,14 @@ pub data Node {
   items: List<Item> = [],  // These are in reading order.
 }
 
+// The index of an item's first fragment.
+pub fn Item.start(self, nodes: [Node]) -> Int {
+  match self {
+    :fragment(index) => index
+    :node(at) => nodes[at].start
+  }
+}
+
 pub data Tree {
   // The first node stands for the whole text. The spans follow, each parent before its children.
   nodes: List<Node>,
@@ -108,11 +116,7 @@ fn with_levels(take nodes: List<Node>, fragment_count: Size) -> Tree {
   var around = List.filled(fragment_count, outside), shared = List.filled(fragment_count, outside)
   for node in nodes {
     for item in node.items {
-      start = match item {
-        :fragment(index) => index
-        :node(child) => nodes[child].start
-      }
-
+      start = item.start(nodes)
       if item is :fragment(_) { around[start] = node.level }
       if start > node.start { shared[start] = node.level }
     }
