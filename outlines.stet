@@ -1,15 +1,19 @@
-// Makes room for padded outlines around nested spans of running text.
+// Makes room for padded outlines around nested spans of running text, and gives each a stepped
+// shape that follows its lines.
 
 pub module
 
 import ./src/across
 import ./src/down
 import ./src/geometry
+import ./src/shape
 import ./src/text
+import ./src/trace
 import ./src/tree
 
 pub type Point = geometry.Point
 pub type Rect = geometry.Rect
+pub type Polygon = geometry.Polygon
 pub type Fragment = text.Fragment
 pub type BadFragment = text.BadFragment
 pub type FragmentProblem = text.FragmentProblem
@@ -17,14 +21,44 @@ pub type Span = tree.Span
 pub type BadSpan = tree.BadSpan
 pub type SpanProblem = tree.SpanProblem
 
+pub data Outline {
+  start: Int,
+  end: Int,
+  depth: Int,  // This is 0 for a span with no parent.
+  // Usually one. There are more if the span's lines aren't above each other, and none if its
+  // fragments have no area and it has no padding.
+  polygons: List<Polygon>,
+}
+
 pub data Layout {
   // The caller's fragments, in the same order, at their new positions.
   fragments: List<Fragment>,
+  // One for each span, in the order they were given, with each parent before its children. That's
+  // also the order to paint them in.
+  outlines: List<Outline>,
 }
 
-// Makes room for the spans' outlines. The fragments have to be in reading order.
+// Makes room for the spans' outlines, and traces them. The fragments have to be in reading order.
 pub fn arrange(fragments: [Fragment], spans: [Span]) -> Layout fails BadFragment | BadSpan {
   text.check_order(fragments)
   nesting = tree.flatten(spans, fragments.size)
-  Layout { fragments: down.spread(across.spread(fragments, nesting), nesting) }
+  moved = down.spread(across.spread(fragments, nesting), nesting)
+  Layout { outlines: outlines_of(moved, nesting), fragments: moved }
+}
+
+fn outlines_of(fragments: [Fragment], nesting: tree.Tree) -> List<Outline> {
+  shapes = shape.tight_shapes(fragments, nesting)
+  var outlines = List<Outline>()
+  for at in 1..nesting.nodes.size {
+    node = nesting.nodes[at]
+    polygons = trace.polygons(shapes[at])
+    outlines.push(Outline {
+      start: node.start,
+      end: node.end,
+      depth: node.level.depth - 1,
+      polygons,
+    })
+  }
+
+  outlines
 }

@@ -3,3 +3,7 @@
 pub data Point { x: Int, y: Int }
 
 pub data Rect { left: Int, top: Int, right: Int, bottom: Int }
+
+// The corners run clockwise, and the last is joined to the first. The sides are horizontal and
+// vertical in turn, each is at least one unit long, and none touches any but its two neighbors.
+pub data Polygon { corners: List<Point> }

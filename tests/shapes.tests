@@ -1,0 +1,51 @@
+import outlines { Fragment, Outline, arrange }
+import ./rules
+import ./samples { random_sample, span, words }
+
+fn drawn(outline: Outline) -> List<Text> {
+  outline.polygons.map(polygon => polygon.corners.map(point => "{point.x},{point.y}").join(" "))
+}
+
+test "a span on one line gets a rectangle" {
+  layout = arrange(words(["a bb c d"]), [span(1, 3, 2)])
+  expect drawn(layout.outlines[0]) == ["18,-2 62,-2 62,12 18,12"]
+}
+
+test "a span that runs across lines steps in where it starts and ends" {
+  layout = arrange(words(["aa bbb", "cccccc", "dd eee"]), [span(1, 4, 1)])
+  expect drawn(layout.outlines[0]) == ["-1,11 29,11 29,-1 61,-1 61,23 21,23 21,35 -1,35"]
+}
+
+test "the dent beside a short line is filled in" {
+  layout = arrange(words(["aaaaaa", "  b", "cccccc"]), [span(0, 3, 0)])
+  expect drawn(layout.outlines[0]) == ["0,0 60,0 60,34 0,34"]
+}
+
+test "lines that aren't above each other get a polygon each" {
+  layout = arrange(words(["aaaa b", "c dddd"]), [span(1, 3, 1)])
+  expect drawn(layout.outlines[0]) == ["-1,11 11,11 11,23 -1,23", "49,-1 61,-1 61,11 49,11"]
+}
+
+test "pieces that meet at a corner stay apart" {
+  layout = arrange(words(["   aa", "bb"]), [span(0, 2, 0)])
+  expect layout.outlines[0].polygons.size == 2
+  stairs = [
+    Fragment { line: 0, x: 20, y: 0, width: 20, height: 10 },
+    Fragment { line: 1, x: 0, y: 10, width: 20, height: 10 },
+  ]
+  expect drawn(arrange(stairs, [span(0, 2, 0)]).outlines[0])
+    == ["0,10 20,10 20,20 0,20", "20,0 40,0 40,10 20,10"]
+}
+
+test "a fragment with no width has an outline only if it's padded" {
+  caret = Fragment { line: 0, x: 5, y: 0, width: 0, height: 10 }
+  layout = arrange([caret], [span(0, 1, 2, [span(0, 1, 0)])])
+  expect layout.outlines.map(outline => drawn(outline)) == [["3,-2 7,-2 7,12 3,12"], []]
+}
+
+test "outlines hold their own text and children, and overlap nothing else" {
+  for seed in 0..2000 {
+    sample = random_sample(u32(seed))
+    rules.expect_rules(arrange(sample.fragments, sample.spans), sample.spans)
+  }
+}
