@@ -7,6 +7,7 @@ import ./src/across
 import ./src/down
 import ./src/geometry
 import ./src/shape
+import ./src/simplify
 import ./src/text
 import ./src/trace
 import ./src/tree
@@ -39,15 +40,23 @@ pub data Layout {
 }
 
 // Makes room for the spans' outlines, and traces them. The fragments have to be in reading order.
-pub fn arrange(fragments: [Fragment], spans: [Span]) -> Layout fails BadFragment | BadSpan {
+//
+// A step in an outline that's narrower or shallower than min_step is filled in, if there's room for
+// that without moving anything. The default is the fragments' median height, and 0 keeps every
+// step.
+pub fn arrange(fragments: [Fragment], spans: [Span], min_step: Size? = none) -> Layout
+    fails BadFragment | BadSpan {
   text.check_order(fragments)
   nesting = tree.flatten(spans, fragments.size)
   moved = down.spread(across.spread(fragments, nesting), nesting)
-  Layout { outlines: outlines_of(moved, nesting), fragments: moved }
+  outlines = outlines_of(moved, nesting, min_step else text.typical_height(fragments))
+  Layout { outlines, fragments: moved }
 }
 
-fn outlines_of(fragments: [Fragment], nesting: tree.Tree) -> List<Outline> {
-  shapes = shape.tight_shapes(fragments, nesting)
+fn outlines_of(fragments: [Fragment], nesting: tree.Tree, min_step: Int) -> List<Outline> {
+  var shapes = shape.tight_shapes(fragments, nesting)
+  simplify.simplify(edit shapes, fragments, nesting, min_step)
+
   var outlines = List<Outline>()
   for at in 1..nesting.nodes.size {
     node = nesting.nodes[at]

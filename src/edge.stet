@@ -40,3 +40,62 @@ fn join(edit steps: List<Step>, step: Step) {
     steps.push(step)
   }
 }
+
+// Returns the steps that have a column from left up to right.
+pub fn Edge.over(self, left: Int, right: Int) -> [Step] {
+  start = @steps.partition_point(step => step.right <= left)
+  end = @steps.partition_point(step => step.left < right)
+  @steps[start..end]
+}
+
+// A step, and the furthest that it may be pushed out.
+type Movable { step: Step, limit: Int }
+
+// Removes each step that's narrower than min_step, or is less than that short of its neighbor, by
+// pushing it out to that neighbor. A step is never pushed beyond its limit.
+pub fn Edge.smooth(edit self, min_step: Int, limit_of: fn(Step) -> Int) {
+  if @steps.size < 2 { return }
+
+  var steps = @steps.map(step => Movable { step, limit: limit_of(step) })
+  loop {
+    count = steps.size
+    steps = mirrored(joined_rightward(mirrored(joined_rightward(steps, min_step)), min_step))
+    if steps.size == count { break }
+  }
+
+  @steps = steps.map(movable => movable.step)
+}
+
+// Joins steps to their neighbors on the right. Working outward like this stops as soon as a step is
+// wide enough, so a slope of many small steps becomes a few large ones and not a box.
+fn joined_rightward(steps: [Movable], min_step: Int) -> List<Movable> {
+  var joined = List<Movable>()
+  for movable in steps {
+    var next = movable
+    while joined.last() is some(last) and can_join(last, next.step, min_step) {
+      next.step.left = last.step.left
+      next.limit = min(next.limit, last.limit)
+      joined.pop()
+    }
+
+    joined.push(next)
+  }
+
+  joined
+}
+
+fn can_join(inner: Movable, outer: Step, min_step: Int) -> Bool {
+  rise = outer.reach - inner.step.reach
+  width = inner.step.right - inner.step.left
+  inner.step.right == outer.left
+    and (rise == 0 or rise > 0 and min(rise, width) < min_step and outer.reach <= inner.limit)
+}
+
+fn mirrored(take steps: List<Movable>) -> List<Movable> {
+  steps.reverse()
+  for edit movable in steps {
+    movable.step = Step { ..movable.step, left: -movable.step.right, right: -movable.step.left }
+  }
+
+  steps
+}

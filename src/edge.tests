@@ -18,3 +18,57 @@ test "an edge is the furthest of the steps that it has covered" (
     expect a.right < b.left or a.right == b.left and a.reach != b.reach
   }
 }
+
+// Makes an edge from the widths and reaches of steps that touch.
+fn edge_of(sizes: [(Int, Int)]) -> Edge {
+  var edge = Edge(), left = 0
+  for (width, reach) in sizes {
+    edge.cover(Step { left, right: left + width, reach })
+    left += width
+  }
+
+  edge
+}
+
+fn smoothed(sizes: [(Int, Int)], limit: Int = 1000) -> List<(Int, Int)> {
+  var edge = edge_of(sizes)
+  edge.smooth(5, _ => limit)
+  edge.steps.map(step => (step.right - step.left, step.reach))
+}
+
+test "narrow and shallow steps go, and large ones stay" {
+  expect smoothed([(4, 0), (20, 30), (20, 26)]) == [(44, 30)]
+  expect smoothed([(5, 0), (20, 30), (20, 25)]) == [(5, 0), (20, 30), (20, 25)]
+}
+
+test "a step stays if there's no room to push it out" {
+  expect smoothed([(4, 0), (20, 30)], limit: 29) == [(4, 0), (20, 30)]
+}
+
+test "a slope keeps its shape, whichever way it runs" {
+  slope = List.filled_by(6, at => (2, 10 * at))
+  expect smoothed(slope) == [(6, 20), (6, 50)]
+  expect smoothed(slope.reversed()) == [(6, 50), (6, 20)]
+}
+
+test "smoothing only pushes steps out, as far as their limit, and leaves none that could go" (
+  drawn: List<(Small, Small)>,
+  limit: Small,
+  min_step: Small,
+) {
+  before = edge_of(drawn.map(((width, reach)) => (Int(width), Int(reach))))
+  var after = copy before
+  after.smooth(min_step, _ => limit)
+  for x in 0..drawn.sum(((width, _)) => width) {
+    was = try reach_at(before.steps, x)
+    expect was <= try reach_at(after.steps, x) <= max(was, limit)
+  }
+
+  for at in 1..after.steps.size {
+    (a, b) = (after.steps[at - 1], after.steps[at])
+    (inner, outer) = if a.reach < b.reach { (a, b) } else { (b, a) }
+    expect inner.reach < outer.reach
+    expect outer.reach > limit
+      or min(outer.reach - inner.reach, inner.right - inner.left) >= min_step
+  }
+}

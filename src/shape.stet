@@ -9,16 +9,34 @@ import ./tree { Node, Tree }
 pub data Shape {
   top: Edge,
   bottom: Edge,
-  // Boxes with no width. They cover no column, but a parent's padding still has to go around them.
+  // Boxes with no area. They aren't in the edges, but a parent's padding still has to go around
+  // them.
   slivers: List<Rect> = [],
 }
 
 pub fn Shape.new() -> Shape { Shape { top: Edge(), bottom: Edge() } }
 
+pub type Side = top | bottom
+
+pub fn Side.opposite(self) -> Side {
+  if self is :top { :bottom } else { :top }
+}
+
+// This side of a box, as a step.
+pub fn Side.of(self, box: Rect) -> Step {
+  Step { left: box.left, right: box.right, reach: if self is :top { -box.top } else { box.bottom } }
+}
+
+pub fn Shape.edge(self, side: Side) -> edit Edge {
+  if side is :top { @top } else { @bottom }
+}
+
 fn Shape.add_box(edit self, box: Rect, padding: Int) {
-  if box.left == box.right and padding == 0 { @slivers.push(box) }
-  @top.cover(padded(Step { left: box.left, right: box.right, reach: -box.top }, padding))
-  @bottom.cover(padded(Step { left: box.left, right: box.right, reach: box.bottom }, padding))
+  if padding == 0 and (box.left == box.right or box.top == box.bottom) {
+    @slivers.push(box)
+  } else {
+    for side in Side.all { @edge(side).cover(padded(side.of(box), padding)) }
+  }
 }
 
 fn Shape.add_shape(edit self, inner: Shape, padding: Int) {

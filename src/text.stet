@@ -74,3 +74,9 @@ pub fn space_between(before: Fragment, after: Fragment) -> Rect {
     Rect { left: a.right, top: min(a.top, b.top), right: b.left, bottom: max(a.bottom, b.bottom) }
   }
 }
+
+// The median height of the fragments, or 0 if there are none.
+pub fn typical_height(fragments: [Fragment]) -> Int {
+  if fragments.is_empty() { return 0 }
+  fragments.map(fragment => fragment.height).sorted()[fragments.size / 2]
+}

@@ -25,10 +25,7 @@ fn columns_of(shape: Shape) -> List<Rect> {
     bottom = shape.bottom.steps[j]
     left = max(top.left, bottom.left)
     right = min(top.right, bottom.right)
-    if -top.reach < bottom.reach {
-      columns.push(Rect { left, top: -top.reach, right, bottom: bottom.reach })
-    }
-
+    columns.push(Rect { left, top: -top.reach, right, bottom: bottom.reach })
     if top.right == right { i += 1 }
     if bottom.right == right { j += 1 }
   }

@@ -98,6 +98,6 @@ fn expect_just_enough_room(seed: u32) {
   }
 }
 
-test "there's room for every outline, and wouldn't be with one unit less" {
-  for seed in 0..3000 { expect_just_enough_room(u32(seed)) }
+test "there's room for every outline, and wouldn't be with one unit less" (seed: u32) {
+  for offset in 0..25 { expect_just_enough_room(seed +% u32(offset)) }
 }

@@ -43,9 +43,48 @@ test "a fragment with no width has an outline only if it's padded" {
   expect layout.outlines.map(outline => drawn(outline)) == [["3,-2 7,-2 7,12 3,12"], []]
 }
 
-test "outlines hold their own text and children, and overlap nothing else" {
-  for seed in 0..2000 {
-    sample = random_sample(u32(seed))
-    rules.expect_rules(arrange(sample.fragments, sample.spans), sample.spans)
+test "simplifying doesn't grow an outline over a fragment with no height" {
+  fragments = [
+    Fragment { line: 0, x: 0, y: 1, width: 2, height: 0 },
+    Fragment { line: 0, x: 2, y: 0, width: 7, height: 7 },
+  ]
+
+  expect drawn(arrange(fragments, [span(0, 2, 0)]).outlines[0]) == ["2,0 9,0 9,7 2,7"]
+}
+
+test "a parent doesn't step out around a child, unless it's asked to keep every step" {
+  spans = [span(0, 3, 1, [span(1, 2, 2)])]
+  expect drawn(arrange(words(["a b c"]), spans).outlines[0]) == ["-1,-3 51,-3 51,13 -1,13"]
+  expect drawn(arrange(words(["a b c"]), spans, min_step: 0).outlines[0])
+    == ["-1,-1 17,-1 17,-3 33,-3 33,-1 51,-1 51,11 33,11 33,13 17,13 17,11 -1,11"]
+}
+
+test "a small step stays where a neighbor needs the room" {
+  spans = [span(0, 1, 1), span(1, 4, 1, [span(3, 4, 2)])]
+  expect drawn(arrange(words(["a", "b c d"]), spans).outlines[1])
+    == ["-1,11 37,11 37,9 53,9 53,25 -1,25"]
+}
+
+test "outlines hold their own text and children, and overlap nothing else" (seed: u32) {
+  min_step: Size? = each(none, some(0), some(2), some(1000))
+  for offset in 0..25 {
+    sample = random_sample(seed +% u32(offset))
+    rules.expect_rules(arrange(sample.fragments, sample.spans, min_step), sample.spans)
+  }
+}
+
+fn corner_count(outline: Outline) -> Int { outline.polygons.sum(polygon => polygon.corners.size) }
+
+test "simplifying moves no text, and only makes an outline larger, with no more corners" (
+  seed: u32,
+) {
+  sample = random_sample(seed)
+  tight = arrange(sample.fragments, sample.spans, min_step: 0)
+  simple = arrange(sample.fragments, sample.spans)
+  expect simple.fragments == tight.fragments
+  for at, outline in simple.outlines {
+    inside = rules.strips(outline)
+    expect rules.strips(tight.outlines[at]).all(strip => rules.covers(inside, strip))
+    expect corner_count(outline) <= corner_count(tight.outlines[at])
   }
 }
