@@ -39,6 +39,27 @@ pub data Layout {
   outlines: List<Outline>,
 }
 
+// The smallest rectangle around all the fragments and outlines, or none if there's no text.
+// Outlines hang into the margins, so it can start above or to the left of the text.
+pub fn Layout.bounds(self) -> Rect? {
+  var bounds = (try @fragments.first()).box()
+  for fragment in @fragments { bounds = bounds.enclosing(fragment.box()) }
+  for outline in @outlines {
+    for polygon in outline.polygons {
+      for corner in polygon.corners {
+        bounds = bounds.enclosing(Rect {
+          left: corner.x,
+          top: corner.y,
+          right: corner.x,
+          bottom: corner.y,
+        })
+      }
+    }
+  }
+
+  bounds
+}
+
 // Makes room for the spans' outlines, and traces them. The fragments have to be in reading order.
 //
 // A step in an outline that's narrower or shallower than min_step is filled in, if there's room for

@@ -1,4 +1,4 @@
-import outlines { Fragment, Outline, arrange }
+import outlines { Fragment, Outline, Rect, arrange }
 import ./rules
 import ./samples { random_sample, span, words }
 
@@ -87,4 +87,10 @@ test "simplifying moves no text, and only makes an outline larger, with no more 
     expect rules.strips(tight.outlines[at]).all(strip => rules.covers(inside, strip))
     expect corner_count(outline) <= corner_count(tight.outlines[at])
   }
+}
+
+test "the bounds take in the text and the outlines that hang out of it" {
+  layout = arrange(words(["a bb", "c"]), [span(0, 1, 3)])
+  expect layout.bounds() == Rect { left: -3, top: -3, right: 40, bottom: 23 }
+  expect arrange([], []).bounds() is none
 }
