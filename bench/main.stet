@@ -1,0 +1,65 @@
+// Times the package on large texts of several shapes.
+import outlines { Fragment, Span }
+import random { Rng }
+
+fn running_text(count: Int, per_line: Int) -> List<Fragment> {
+  var rng = random.new(1), fragments = List<Fragment>(), x = 0
+  for at in 0..count {
+    if at % per_line == 0 { x = 0 }
+    line = at / per_line
+    width = rng.between(8, 80)
+    fragments.push(Fragment { line, x, y: 20 * line, width, height: 16 })
+    x += width + 8
+  }
+
+  fragments
+}
+
+// Splits the text at random, again and again, as a syntax tree does.
+fn syntax_tree(edit rng: Rng, start: Int, end: Int) -> Span {
+  decreases end - start
+
+  if end - start == 1 { return Span { start, end, padding: 2 } }
+  middle = rng.between(start + 1, end - 1)
+  children: List<Span> = [syntax_tree(edit rng, start, middle), syntax_tree(edit rng, middle, end)]
+  Span { start, end, padding: 2, children }
+}
+
+fn every_word(count: Int) -> Span {
+  children = List.filled_by(count, at => Span { start: at, end: at + 1, padding: 2 })
+  Span { start: 0, end: count, padding: 2, children }
+}
+
+// Each span has one word and then all the rest, as in a linked list.
+fn chain(count: Int) -> Span {
+  var span = Span { start: count - 1, end: count, padding: 2 }
+  for start in reverse 0..count - 1 {
+    span = Span { start, end: count, padding: 2, children: [span] }
+  }
+
+  span
+}
+
+fn time(name: Str, span: Span, per_line: Int) {
+  fragments = running_text(span.end, per_line)
+  spans: List<Span> = [span]
+  start = Clock.monotonic()
+  layout = outlines.arrange(fragments, spans)
+  taken = Clock.monotonic() - start
+  Console.print(
+    "{name}: {span.end} fragments, {per_line} to a line, {layout.outlines.size} spans, {taken}"
+  )
+}
+
+fn main() {
+  var rng = random.new(2)
+  time("syntax tree", syntax_tree(edit rng, 0, 10_000), 12)
+  time("syntax tree", syntax_tree(edit rng, 0, 1_000_000), 12)
+  time("every word", every_word(1_000_000), 12)
+  for per_line in [50_000, 100_000] {
+    time("syntax tree", syntax_tree(edit rng, 0, 100_000), per_line)
+    time("every word", every_word(100_000), per_line)
+  }
+
+  for per_line in [12, 5000] { time("chain", chain(5000), per_line) }
+}

@@ -1,0 +1,38 @@
+import outlines { Fragment, Point, Rect, Span, arrange }
+import ./samples { span, words }
+
+test "the largest measurements don't overflow" {
+  most = 0x7fff_ffff
+  fragments = [
+    Fragment { line: Int.min_value(), x: -most, y: -most, width: most, height: most },
+    Fragment { line: Int.min_value(), x: 0, y: -most, width: most, height: most },
+    Fragment { line: Int.max_value(), x: most, y: most, width: most, height: most },
+  ]
+
+  spans = List.filled_by(3, at => span(at, at + 1, most, [span(at, at + 1, most)]))
+  layout = arrange(fragments, spans)
+  expect layout.fragments.map(f => (f.x, f.y))
+    == [(-most, -most), (4 * most, -most), (most, 4 * most)]
+  expect layout.bounds()
+    == Rect { left: -3 * most, top: -3 * most, right: 7 * most, bottom: 7 * most }
+}
+
+test "spans can nest 100,000 deep" {
+  var nested = span(0, 1, 1)
+  for _ in 1..100_000 {
+    nested = Span { start: 0, end: 1, padding: 1, children: [nested] }
+  }
+
+  layout = arrange(words(["a b"]), [nested])
+  expect layout.fragments[1].x == 100_010
+  expect layout.outlines[0].polygons[0].corners[0] == Point { x: -100_000, y: -100_000 }
+}
+
+test "a long text, with a span for each word, is spaced evenly to its end" {
+  fragments = words(List.filled(10_000, "a b c d e f g h i j"[..]))
+  children = List.filled_by(fragments.size, at => span(at, at + 1, 6))
+  layout = arrange(fragments, [span(0, fragments.size, 1, children)])
+  expect layout.fragments[99_999]
+    == Fragment { line: 9999, x: 9 * 22, y: 9999 * 22, width: 10, height: 10 }
+  expect layout.outlines[0].polygons.map(polygon => polygon.corners.size) == [4]
+}
