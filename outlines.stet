@@ -67,9 +67,17 @@ pub fn Layout.bounds(self) -> Rect? {
 // step.
 pub fn arrange(fragments: [Fragment], spans: [Span], min_step: Size? = none) -> Layout
     fails BadFragment | BadSpan {
+  claim if succeeds { keeps_lines(fragments, result.fragments) }
+  claim if succeeds and every span in spans { span.is_unpadded() } { result.fragments == fragments }
+
+  // No fragment ends up on top of another, or out of reading order.
+  claim if succeeds { text.is_in_order(result.fragments) }
+  claim (fails BadFragment) == not (text.are_in_range(fragments) and text.is_in_order(fragments))
+
   text.check_order(fragments)
   nesting = tree.flatten(spans, fragments.size)
   moved = down.spread(across.spread(fragments, nesting), nesting)
+  proof order_is_kept(fragments, moved)
   outlines = outlines_of(moved, nesting, min_step else text.typical_height(fragments))
   Layout { outlines, fragments: moved }
 }
@@ -91,4 +99,38 @@ fn outlines_of(fragments: [Fragment], nesting: tree.Tree, min_step: Int) -> List
   }
 
   outlines
+}
+
+// Whether every fragment keeps its line and its size, each line keeps its indentation and moves as
+// a whole, and no space between fragments or lines gets narrower.
+pub spec fn keeps_lines(given: [Fragment], moved: [Fragment]) -> Bool {
+  moved.size == given.size and every i in 0..given.size {
+    moved[i] == Fragment { ..given[i], x: moved[i].x, y: moved[i].y }
+      and if i == 0 {
+        moved[i] == given[i]
+      } else if given[i - 1].line == given[i].line {
+        moved[i].x - moved[i - 1].x >= given[i].x - given[i - 1].x
+          and moved[i].y - moved[i - 1].y == given[i].y - given[i - 1].y
+      } else {
+        moved[i].x == given[i].x and moved[i].y - moved[i - 1].y >= given[i].y - given[i - 1].y
+      }
+  }
+}
+
+proof fn order_is_kept(given: [Fragment], moved: [Fragment]) {
+  require text.is_in_order(given), keeps_lines(given, moved)
+  claim text.is_in_order(moved)
+
+  prove every j in 0..given.size {
+    every i in 0..j { moved[i].y - given[i].y <= moved[j].y - given[j].y }
+  } by {
+    later_moves_further(given, moved, j)
+  }
+}
+
+proof fn later_moves_further(given: [Fragment], moved: [Fragment], j: Int) {
+  require keeps_lines(given, moved), 0 <= j < given.size
+  claim every i in 0..j { moved[i].y - given[i].y <= moved[j].y - given[j].y }
+
+  if j > 0 { later_moves_further(given, moved, j - 1) }
 }

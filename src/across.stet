@@ -1,12 +1,20 @@
 // Makes room between the neighbors on a line.
-import ./text { Fragment }
+import ./text { Fragment, is_in_order }
 import ./tree { Tree }
 
 // Moves fragments to the right until the outlines that end or begin between two neighbors fit in
 // the space there. The rest of the line moves along, so no space gets narrower.
 pub fn spread(fragments: [Fragment], tree: Tree) -> List<Fragment> {
+  claim result.size == fragments.size
+  claim every i in 0..result.size { is_spread(fragments, result, i) }
+  claim if tree.is_unpadded() and is_in_order(fragments) { result == fragments }
+
   var moved = List<Fragment>(), shift = 0
   for at, fragment in fragments {
+    invariant moved.size == at and every i in 0..at { is_spread(fragments, moved, i) }
+    invariant at == 0 or shift == moved[at - 1].x - fragments[at - 1].x
+    invariant if tree.is_unpadded() and is_in_order(fragments) { moved == fragments[..at] }
+
     if at > 0 and fragments[at - 1].line == fragment.line {
       space = fragment.x - fragments[at - 1].box().right
       shift += max(0, tree.padding_before(at) - space)
@@ -18,4 +26,17 @@ pub fn spread(fragments: [Fragment], tree: Tree) -> List<Fragment> {
   }
 
   moved
+}
+
+// Whether a fragment has only moved sideways, and the space before it hasn't narrowed. The first
+// one on a line stays where it is.
+pub spec fn is_spread(given: [Fragment], moved: [Fragment], i: Int) -> Bool {
+  0 <= i < given.size
+    and i < moved.size
+    and moved[i] == Fragment { ..given[i], x: moved[i].x }
+    and if i > 0 and given[i - 1].line == given[i].line {
+      moved[i].x - moved[i - 1].x >= given[i].x - given[i - 1].x
+    } else {
+      moved[i].x == given[i].x
+    }
 }

@@ -5,7 +5,7 @@
 // that far below the earlier one. So in any column, outlines are stacked in reading order, which is
 // what lets each be described by just its top and bottom edges.
 import ./geometry { Rect }
-import ./text { Fragment, space_between }
+import ./text { Fragment, are_lines_stacked, space_between }
 import ./tree { Level, Tree }
 
 // A fragment, or the space between two of them. A space is at the level of the spans around both of
@@ -36,8 +36,28 @@ type PlacedRow {
 // Moves each line down until its outlines clear those above it. The lines below move along, so no
 // two get closer together.
 pub fn spread(fragments: [Fragment], tree: Tree) -> List<Fragment> {
+  spec needs_no_room = tree.is_unpadded() and are_lines_stacked(fragments)
+  claim result.size == fragments.size
+  claim every i in 0..result.size { is_spread(fragments, result, i) }
+  claim if needs_no_room { result == fragments }
+
   var moved = List<Fragment>(), placed = List<PlacedRow>()
   while moved.size < fragments.size {
+    decreases fragments.size - moved.size
+    invariant moved.size <= fragments.size
+      and every i in 0..moved.size { is_spread(fragments, moved, i) }
+    invariant placed.is_empty() == moved.is_empty()
+    invariant if placed.last() is some(last) {
+      last.shift == moved[moved.size - 1].y - fragments[moved.size - 1].y
+        and (moved.size == fragments.size
+          or fragments[moved.size - 1].line != fragments[moved.size].line)
+    }
+
+    invariant if needs_no_room { moved == fragments[..moved.size] }
+    invariant if needs_no_room and placed.last() is some(last) {
+      every i in moved.size..fragments.size { last.reach <= fragments[i].y }
+    }
+
     start = moved.size
     end = end_of_line(fragments, start)
     row = row_of(fragments, tree, start, end)
@@ -54,7 +74,27 @@ pub fn spread(fragments: [Fragment], tree: Tree) -> List<Fragment> {
   moved
 }
 
+// Whether a fragment has only moved down, by as much as the rest of its line, and by no less than
+// the line above. The first line stays where it is.
+pub spec fn is_spread(given: [Fragment], moved: [Fragment], i: Int) -> Bool {
+  0 <= i < given.size
+    and i < moved.size
+    and moved[i] == Fragment { ..given[i], y: moved[i].y }
+    and if i == 0 {
+      moved[i].y == given[i].y
+    } else if given[i - 1].line == given[i].line {
+      moved[i].y - moved[i - 1].y == given[i].y - given[i - 1].y
+    } else {
+      moved[i].y - moved[i - 1].y >= given[i].y - given[i - 1].y
+    }
+}
+
 fn end_of_line(fragments: [Fragment], start: Int) -> Int {
+  require 0 <= start < fragments.size
+  claim start < result <= fragments.size
+  claim every i in start..result { fragments[i].line == fragments[start].line }
+  claim result == fragments.size or fragments[result].line != fragments[start].line
+
   var end = start + 1
   while end < fragments.size and fragments[end].line == fragments[start].line { end += 1 }
   end
@@ -69,8 +109,13 @@ fn Cell.new(box: Rect, level: Level) -> Cell {
 }
 
 fn row_of(fragments: [Fragment], tree: Tree, start: Int, end: Int) -> Row {
+  require 0 <= start < end <= fragments.size
+  claim if tree.is_unpadded() { result.most_padding == 0 }
+  claim any i in start..end { result.top == fragments[i].y }
+  claim any i in start..end { result.bottom == fragments[i].y + fragments[i].height }
+
   var cells = List<Cell>()
-  var top = fragments[start].y, bottom = fragments[start].y, most_padding = 0
+  var top = fragments[start].y, bottom = fragments[start].box().bottom, most_padding = 0
   for at in start..end {
     if at > start {
       cells.push(Cell(space_between(fragments[at - 1], fragments[at]), tree.shared[at]))
@@ -99,6 +144,13 @@ fn row_of(fragments: [Fragment], tree: Tree, start: Int, end: Int) -> Row {
 // Returns how far a row has to move down. An outline can reach past a short line, so this looks at
 // every row above that's near enough to matter.
 fn shift_below(placed: [PlacedRow], row: Row) -> Int {
+  claim if placed.last() is some(last) {
+    result >= last.shift
+      and (result == last.shift or last.reach + row.most_padding > row.top + last.shift)
+  } else {
+    result == 0
+  }
+
   var shift = placed.last()?.shift else 0
   var between = row.entry
   for upper in reverse placed {

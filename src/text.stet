@@ -40,11 +40,56 @@ fn Fragment.is_in_range(self) -> Bool {
     and 0 <= @height <= max_measure
 }
 
+// Whether each fragment is to the right of the one before it on its line, and is below all of every
+// earlier line.
+pub spec fn is_in_order(fragments: [Fragment]) -> Bool {
+  (every i in 1..fragments.size {
+    fragments[i - 1].line < fragments[i].line
+      or fragments[i - 1].line == fragments[i].line
+        and fragments[i - 1].x + fragments[i - 1].width <= fragments[i].x
+  }) and are_lines_stacked(fragments)
+}
+
+pub spec fn are_lines_stacked(fragments: [Fragment]) -> Bool {
+  every j in 0..fragments.size {
+    every i in 0..j {
+      fragments[i].line == fragments[j].line
+        or fragments[i].line < fragments[j].line
+          and fragments[i].y + fragments[i].height <= fragments[j].y
+    }
+  }
+}
+
+pub spec fn are_in_range(fragments: [Fragment]) -> Bool {
+  every f in fragments {
+    f.x.abs() < 1 << 31
+      and f.y.abs() < 1 << 31
+      and 0 <= f.width < 1 << 31
+      and 0 <= f.height < 1 << 31
+  }
+}
+
 // Refuses text that isn't in reading order, or that overlaps itself. With no padding such text
 // couldn't both stay where it is and have outlines that keep apart.
 pub fn check_order(fragments: [Fragment]) fails BadFragment {
+  claim succeeds == (are_in_range(fragments) and is_in_order(fragments))
+
   var bottom = -max_measure, bottom_above = -max_measure
   for index, fragment in fragments {
+    invariant are_in_range(fragments[..index]) and is_in_order(fragments[..index])
+    invariant every i in 0..index { fragments[i].y + fragments[i].height <= bottom }
+    invariant every i in 0..index {
+      fragments[i].line == fragments[index - 1].line
+        or fragments[i].y + fragments[i].height <= bottom_above
+    }
+
+    invariant bottom == -max_measure
+      or any i in 0..index { fragments[i].y + fragments[i].height == bottom }
+    invariant bottom_above == -max_measure or any i in 0..index {
+      fragments[i].line < fragments[index - 1].line
+        and fragments[i].y + fragments[i].height == bottom_above
+    }
+
     if not fragment.is_in_range() { fail BadFragment { index, problem: :out_of_range } }
     if index > 0 {
       previous = fragments[index - 1]

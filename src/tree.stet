@@ -5,6 +5,11 @@ import ./text { max_measure }
 // away from its own fragments and from its children's outlines.
 pub data Span { start: Int, end: Int, padding: Int = 0, children: List<Span> = [] }
 
+// Whether neither a span nor any span inside it has padding.
+pub spec fn Span.is_unpadded(self) -> Bool {
+  @padding == 0 and every child in @children { child.is_unpadded() }
+}
+
 pub type SpanProblem = empty | out_of_bounds | overlaps_sibling | bad_padding
 
 // index counts the spans in the order they were given, with each parent before its children.
@@ -56,6 +61,10 @@ pub data Tree {
   shared: List<Level>,
 }
 
+pub spec fn Tree.is_unpadded(self) -> Bool {
+  (every level in @around { level.padding == 0 }) and every level in @shared { level.padding == 0 }
+}
+
 // The padding of the spans that end or begin between this fragment and the one before it.
 pub fn Tree.padding_before(self, index: Int) -> Int {
   @around[index - 1].padding + @around[index].padding - 2 * @shared[index].padding
@@ -64,11 +73,22 @@ pub fn Tree.padding_before(self, index: Int) -> Int {
 type Pending { span: read Span, parent: Int }
 
 pub fn flatten(spans: [Span], fragment_count: Size) -> Tree fails BadSpan {
+  spec is_unpadded = every span in spans { span.is_unpadded() }
+  claim if succeeds and is_unpadded { result.is_unpadded() }
+
   var nodes: List<Node> = [Node { start: 0, end: fragment_count, padding: 0, level: outside }]
   var children: List<List<Int>> = [[]]
   var pending = List<Pending>()
   for span in reverse spans { pending.push(Pending { span, parent: 0 }) }
   while pending.pop() is some(next) {
+    invariant if is_unpadded {
+      every waiting in pending { waiting.span.is_unpadded() }
+    }
+
+    invariant if is_unpadded {
+      every node in nodes { node.level.padding == 0 }
+    }
+
     at = nodes.size
     nodes.push(node_inside(nodes[next.parent], next.span, at - 1))
     children.push([])
@@ -113,6 +133,8 @@ fn items_of(node: Node, children: [Int], nodes: [Node]) -> List<Item> fails BadS
 }
 
 fn with_levels(take nodes: List<Node>, fragment_count: Size) -> Tree {
+  claim if every node in old nodes { node.level.padding == 0 } { result.is_unpadded() }
+
   var around = List.filled(fragment_count, outside), shared = List.filled(fragment_count, outside)
   for node in nodes {
     for item in node.items {
