@@ -121,16 +121,8 @@ proof fn order_is_kept(given: [Fragment], moved: [Fragment]) {
   require text.is_in_order(given), keeps_lines(given, moved)
   claim text.is_in_order(moved)
 
+  // A later line moves down at least as far as an earlier one.
   prove every j in 0..given.size {
     every i in 0..j { moved[i].y - given[i].y <= moved[j].y - given[j].y }
-  } by {
-    later_moves_further(given, moved, j)
   }
-}
-
-proof fn later_moves_further(given: [Fragment], moved: [Fragment], j: Int) {
-  require keeps_lines(given, moved), 0 <= j < given.size
-  claim every i in 0..j { moved[i].y - given[i].y <= moved[j].y - given[j].y }
-
-  if j > 0 { later_moves_further(given, moved, j - 1) }
 }

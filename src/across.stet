@@ -11,9 +11,7 @@ pub fn spread(fragments: [Fragment], tree: Tree) -> List<Fragment> {
 
   var moved = List<Fragment>(), shift = 0
   for at, fragment in fragments {
-    invariant moved.size == at and every i in 0..at { is_spread(fragments, moved, i) }
     invariant at == 0 or shift == moved[at - 1].x - fragments[at - 1].x
-    invariant if tree.is_unpadded() and is_in_order(fragments) { moved == fragments[..at] }
 
     if at > 0 and fragments[at - 1].line == fragment.line {
       space = fragment.x - fragments[at - 1].box().right

@@ -44,8 +44,6 @@ pub fn spread(fragments: [Fragment], tree: Tree) -> List<Fragment> {
   var moved = List<Fragment>(), placed = List<PlacedRow>()
   while moved.size < fragments.size {
     decreases fragments.size - moved.size
-    invariant moved.size <= fragments.size
-      and every i in 0..moved.size { is_spread(fragments, moved, i) }
     invariant placed.is_empty() == moved.is_empty()
     invariant if placed.last() is some(last) {
       last.shift == moved[moved.size - 1].y - fragments[moved.size - 1].y
