@@ -20,3 +20,15 @@
 5. Nothing moves further than the outlines around it need.
 6. I can round every corner of a polygon: it runs clockwise, turns a right angle at each point, and
    never touches itself.
+
+## Other rules
+- A space between two fragments on a line belongs to the spans around both. Lines part so that an
+  outline from outside those spans doesn't reach into it.
+- That space is as tall as the heights that the two fragments share. If they share none, it reaches
+  from the top of one to the bottom of the other.
+- An outline stays below the earlier text in its columns, and above the later text, even where it
+  could get past without touching.
+- Pieces of a span that meet only at a corner are separate polygons, listed from left to right.
+- A fragment with no area gets its padding like any other. With none, it adds nothing to an outline,
+  and a neighbor's outline may cover its position.
+- Siblings may be given in any order. Outlines, and the index in a `BadSpan`, follow that order.

@@ -1,3 +1,84 @@
 # outlines
 
-Makes room for padded outlines around nested spans of running text.
+Makes room for padded outlines around nested spans of running text, such as a phrase within a clause
+within a sentence. You give it measured fragments, the line that each is on, and a tree of spans. It
+returns where the fragments go, and a stepped polygon for each span that's ready for rounded corners.
+
+Add it with `stet add DIR local/outlines`, where DIR is this folder.
+
+```stet
+import local/outlines { Fragment, Span }
+
+fn main() {
+  // the quick
+  // brown fox
+  fragments = [
+    Fragment { line: 0, x: 0, y: 0, width: 30, height: 16 },
+    Fragment { line: 0, x: 35, y: 0, width: 50, height: 16 },
+    Fragment { line: 1, x: 0, y: 18, width: 50, height: 16 },
+    Fragment { line: 1, x: 55, y: 18, width: 30, height: 16 },
+  ]
+
+  // [the [quick brown] fox]. A span's end is the fragment after its last one.
+  phrase = Span { start: 1, end: 3, padding: 6 }
+  layout = outlines.arrange(fragments, [Span { start: 0, end: 4, padding: 4, children: [phrase] }])
+
+  Console.print(layout.fragments.map(f => "{f.x},{f.y}").join(" "))
+  for outline in layout.outlines {
+    for polygon in outline.polygons {
+      Console.print(polygon.corners.map(corner => "{corner.x},{corner.y}").join(" "))
+    }
+  }
+}
+```
+```text
+0,0 36,0 0,22 56,22
+-10,-10 96,-10 96,48 -10,48
+-6,16 30,16 30,-6 92,-6 92,22 56,22 56,44 -6,44
+```
+
+demo/main.stet draws prose and code as SVG, and shows how to round the corners. Build it with
+`stet build demo/main.stet -o tmp/demo`, and run `tmp/demo > tmp/demo.svg`.
+
+## Using it
+- **Measurements** are whole numbers within ±(2³¹ − 1), and y grows downward. For fractions of a
+  pixel, use a smaller unit, such as 1/64.
+- **Fragments** run from left to right and from top to bottom. They can have any size, but can't
+  overlap, and each line has to be wholly below the one before. Mirror right-to-left text first.
+- **A span** covers at least one fragment, inside its parent and apart from its siblings. Bad input
+  fails with `BadFragment` or `BadSpan`, which says which one is wrong, and why.
+- **`layout.outlines`** has an entry for each span, with parents before their children, which is the
+  order to paint them in. A span has several polygons if its lines aren't above each other.
+- **Outlines hang into the margins,** so that lines keep their indentation. `layout.bounds()` gives
+  the rectangle around everything.
+- **Padding uses the space that's already there,** so an outline can touch its neighbors. To keep
+  it apart, wrap the span in a parent that you don't draw, as the demo does.
+- **Small steps are filled in** where there's room, without moving any text. Small means less than
+  the fragments' median height, or `min_step` if you pass it, as in
+  `arrange(fragments, spans, min_step: 12)`. A step stays if a neighbor needs the room, so hold a
+  corner's radius to half of its shorter side.
+
+A syntax tree of 20,000 spans over 10,000 fragments takes about 20 ms, and one that's 100 times as
+large takes 2.5 s (bench/main.stet). Time grows quadratically along a single enormous line or chain:
+on one line, 100,000 siblings take 1.4 s, and 5,000 spans that each hold one more word take 2.3 s.
+
+## What's proved
+For every call of `arrange` that returns:
+- Every fragment keeps its line and its size. A line keeps its indentation, and moves down as a
+  whole. No space between fragments or lines gets narrower.
+- No two fragments overlap, and they stay in reading order.
+- If no span has padding, no fragment moves.
+
+It's also proved that `BadFragment` is raised for just the fragments that are out of range, out of
+order or overlapping.
+
+## What's only tested
+These are tested on random texts, against a plain model and by examining the polygons column by
+column:
+- An outline contains its own fragments and its children's outlines, with its padding.
+- It overlaps neither its siblings' outlines nor any fragment outside its span.
+- No space or line could be one unit tighter and still leave room for the outlines.
+- Each polygon runs clockwise, turns a right angle at every corner, and never touches itself.
+
+Which spans are refused, and that the largest measurements don't overflow, are tested by examples.
+Indexes and sums that aren't proved safe are checked at run time.

@@ -26,8 +26,8 @@ pub data Outline {
   start: Int,
   end: Int,
   depth: Int,  // This is 0 for a span with no parent.
-  // Usually one. There are more if the span's lines aren't above each other, and none if its
-  // fragments have no area and it has no padding.
+  // Usually one. There are more if the span's lines aren't above each other, and none if the
+  // span and its padding have no area.
   polygons: List<Polygon>,
 }
 
