@@ -42,6 +42,14 @@ pub data Layout {
 // The smallest rectangle around all the fragments and outlines, or none if there's no text.
 // Outlines hang into the margins, so it can start above or to the left of the text.
 pub fn Layout.bounds(self) -> Rect? {
+  claim (result is none) == @fragments.is_empty()
+  claim if result is some(bounds) { @is_within(bounds) }
+  claim every other: Rect {
+    if result is some(bounds) and @is_within(other) {
+      other.has(bounds.left, bounds.top, bounds.right, bounds.bottom)
+    }
+  }
+
   var bounds = (try @fragments.first()).box()
   for fragment in @fragments { bounds = bounds.enclosing(fragment.box()) }
   for outline in @outlines {
@@ -58,6 +66,15 @@ pub fn Layout.bounds(self) -> Rect? {
   }
 
   bounds
+}
+
+pub spec fn Layout.is_within(self, bounds: Rect) -> Bool {
+  (every f in @fragments { bounds.has(f.x, f.y, f.x + f.width, f.y + f.height) })
+    and every outline in @outlines {
+      every polygon in outline.polygons {
+        every corner in polygon.corners { bounds.has(corner.x, corner.y, corner.x, corner.y) }
+      }
+    }
 }
 
 // Makes room for the spans' outlines, and traces them. The fragments have to be in reading order.

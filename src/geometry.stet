@@ -17,3 +17,7 @@ pub fn Rect.enclosing(self, other: Rect) -> Rect {
     bottom: max(@bottom, other.bottom),
   }
 }
+
+pub spec fn Rect.has(self, left: Int, top: Int, right: Int, bottom: Int) -> Bool {
+  @left <= left and @top <= top and right <= @right and bottom <= @bottom
+}

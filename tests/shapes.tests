@@ -94,3 +94,8 @@ test "the bounds take in the text and the outlines that hang out of it" {
   expect layout.bounds() == Rect { left: -3, top: -3, right: 40, bottom: 23 }
   expect arrange([], []).bounds() is none
 }
+
+test "the bounds take in the text under an indented first line" {
+  expect arrange(words(["  a", "bbbb"]), []).bounds()
+    == Rect { left: 0, top: 0, right: 40, bottom: 22 }
+}
