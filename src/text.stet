@@ -122,6 +122,21 @@ pub fn space_between(before: Fragment, after: Fragment) -> Rect {
 
 // The median height of the fragments, or 0 if there are none.
 pub fn typical_height(fragments: [Fragment]) -> Int {
+  // No more than half are shorter, and fewer than half are taller.
+  claim 2 * fragments.count(f => f.height < result) <= fragments.size
+  claim fragments.is_empty() or 2 * fragments.count(f => f.height > result) < fragments.size
+
   if fragments.is_empty() { return 0 }
-  fragments.map(fragment => fragment.height).sorted()[fragments.size / 2]
+  heights = fragments.map(fragment => fragment.height).sorted()
+  middle = fragments.size / 2
+  proof {
+    count_join(heights[..middle], heights[middle..], height => height < heights[middle])
+    prove heights[middle..].count(height => height < heights[middle]) == 0
+    prove heights.count(height => height < heights[middle]) <= middle
+    count_join(heights[..=middle], heights[middle + 1..], height => height > heights[middle])
+    prove heights[..=middle].count(height => height > heights[middle]) == 0
+    prove heights.count(height => height > heights[middle]) < heights.size - middle
+  }
+
+  heights[middle]
 }
