@@ -6,6 +6,7 @@ pub module
 import ./src/across
 import ./src/down
 import ./src/geometry
+import ./src/listing
 import ./src/shape
 import ./src/simplify
 import ./src/text
@@ -84,12 +85,18 @@ pub spec fn Layout.is_within(self, bounds: Rect) -> Bool {
 // step.
 pub fn arrange(fragments: [Fragment], spans: [Span], min_step: Size? = none) -> Layout
     fails BadFragment | BadSpan {
+  spec list = listing.listed(spans, fragments.size)
+  spec is_good_text = text.are_in_range(fragments) and text.is_in_order(fragments)
   claim if succeeds { keeps_lines(fragments, result.fragments) }
   claim if succeeds and every span in spans { span.is_unpadded() } { result.fragments == fragments }
 
   // No fragment ends up on top of another, or out of reading order.
   claim if succeeds { text.is_in_order(result.fragments) }
-  claim (fails BadFragment) == not (text.are_in_range(fragments) and text.is_in_order(fragments))
+
+  // Only bad input is refused, and a span that's blamed does have that problem.
+  claim (fails BadFragment) == not is_good_text
+  claim (fails BadSpan) == (is_good_text and not listing.is_valid(list))
+  claim if fails BadSpan { index, problem } { listing.has_problem(list, index + 1, problem) }
 
   text.check_order(fragments)
   nesting = tree.flatten(spans, fragments.size)

@@ -1,5 +1,10 @@
 // The caller's spans, checked and laid out flat, so that no later step has to recurse.
+import ./listing {
+  Entry, are_clashing, entry_for, fits_parent, has_problem, is_valid, listed, with_spans,
+}
 import ./text { max_measure }
+
+part proofs/tree
 
 // Covers the fragments from start up to, but not including, end. Its outline stays at least padding
 // away from its own fragments and from its children's outlines.
@@ -40,6 +45,7 @@ pub data Node {
   start: Int,
   end: Int,
   padding: Int,
+  parent: Int,             // This is -1 for the whole text.
   level: Level,            // This includes the node itself.
   items: List<Item> = [],  // These are in reading order.
 }
@@ -73,14 +79,54 @@ pub fn Tree.padding_before(self, index: Int) -> Int {
 type Pending { span: read Span, parent: Int }
 
 pub fn flatten(spans: [Span], fragment_count: Size) -> Tree fails BadSpan {
+  spec list = listed(spans, fragment_count)
   spec is_unpadded = every span in spans { span.is_unpadded() }
+  claim succeeds == is_valid(list)
+  claim if fails BadSpan { index, problem } { has_problem(list, index + 1, problem) }
   claim if succeeds and is_unpadded { result.is_unpadded() }
 
-  var nodes: List<Node> = [Node { start: 0, end: fragment_count, padding: 0, level: outside }]
-  var children: List<List<Int>> = [[]]
+  var nodes = nodes_of(spans, fragment_count)
+  children = children_of(nodes, proof_only(list))
+  for at in 0..nodes.size {
+    invariant are_nodes_of(nodes, list)
+    invariant every a in 1..list.size {
+      every b in 1..list.size { list[a].parent >= at or not are_clashing(list, a, b) }
+    }
+
+    nodes[at].items = items_of(at, children[at], nodes, proof_only(list))
+  }
+
+  with_levels(nodes, fragment_count)
+}
+
+// Returns a node for the whole text and for each span, with no items yet.
+fn nodes_of(spans: [Span], fragment_count: Size) -> List<Node> fails BadSpan {
+  spec list = listed(spans, fragment_count)
+  spec is_unpadded = every span in spans { span.is_unpadded() }
+  claim if succeeds { are_nodes_of(result, list) and list[0].end == fragment_count }
+  claim if fails BadSpan { index, problem } {
+    has_problem(list, index + 1, problem) and not fits_parent(list, index + 1)
+  }
+
+  claim if succeeds and is_unpadded {
+    every node in result { node.level.padding == 0 }
+  }
+
+  var nodes: List<Node> = [
+    Node { start: 0, end: fragment_count, padding: 0, parent: -1, level: outside },
+  ]
   var pending = List<Pending>()
-  for span in reverse spans { pending.push(Pending { span, parent: 0 }) }
+  push_all(edit pending, spans, 0)
+  spec var done: [Entry] = [
+    Entry { start: 0, end: fragment_count, padding: 0, parent: -1, depth: 0 },
+  ]
+  proof pending_siblings(done, [], spans, 0, 0, pending)
+  prove finished(done, pending) == list by { unfold listed(spans, fragment_count) }
   while pending.pop() is some(next) {
+    decreases list.size - nodes.size
+    invariant finished(done, pending) == list
+    invariant are_nodes_of(nodes, done) and done[0].end == fragment_count
+    invariant every waiting in pending { 0 <= waiting.parent < nodes.size }
     invariant if is_unpadded {
       every waiting in pending { waiting.span.is_unpadded() }
     }
@@ -90,17 +136,57 @@ pub fn flatten(spans: [Span], fragment_count: Size) -> Tree fails BadSpan {
     }
 
     at = nodes.size
-    nodes.push(node_inside(nodes[next.parent], next.span, at - 1))
-    children.push([])
-    children[next.parent].push(at)
-    for span in reverse next.span.children { pending.push(Pending { span, parent: at }) }
+    spec rest = pending
+    spec before = done
+    spec done = done + [entry_for(done, next.span, next.parent)]
+    push_all(edit pending, next.span.children, at)
+    proof pending_siblings(done, rest, next.span.children, 0, at, pending)
+    prove finished(done, pending) == list
+    prove done.is_prefix_of(list)
+    prove list[at] == done[at] and list[next.parent] == before[next.parent]
+    spec earlier = nodes
+    nodes.push(node_inside(nodes, next.parent, next.span))
+    proof one_more_node(earlier, before, nodes[at], done[at])
   }
 
-  for at in 0..nodes.size { nodes[at].items = items_of(nodes[at], children[at], nodes) }
-  with_levels(nodes, fragment_count)
+  nodes
 }
 
-fn node_inside(parent: Node, span: Span, index: Int) -> Node fails BadSpan {
+// Pushes siblings so that the first of them is popped first.
+fn push_all(edit pending: List<Pending>, siblings: [Span], parent: Int) {
+  from siblings
+
+  claim is_pushed(old pending, siblings, 0, parent, pending)
+
+  for at, span in reverse siblings {
+    invariant is_pushed(old pending, siblings, at, parent, pending)
+
+    pending.push(Pending { span, parent })
+  }
+}
+
+fn children_of(nodes: [Node], list: ProofOnly<List<Entry>>) -> List<List<Int>> {
+  proved require are_nodes_of(nodes, list)
+  claim result.size == nodes.size
+  claim every at in 0..nodes.size { are_children(result[at], list, at, list.size) }
+
+  var children = List.filled(nodes.size, List<Int>())
+  for at in 1..nodes.size {
+    invariant children.size == nodes.size
+    invariant every parent in 0..nodes.size { are_children(children[parent], list, parent, at) }
+
+    children[nodes[at].parent].push(at)
+  }
+
+  children
+}
+
+fn node_inside(nodes: [Node], parent_at: Int, span: Span) -> Node fails BadSpan {
+  require 0 <= parent_at < nodes.size
+
+  parent = nodes[parent_at]
+  index = nodes.size - 1
+
   // An empty span would have no place of its own: at a line break, it could be on either line.
   if span.start >= span.end { fail BadSpan { index, problem: :empty } }
   if span.start < parent.start or span.end > parent.end {
@@ -112,14 +198,41 @@ fn node_inside(parent: Node, span: Span, index: Int) -> Node fails BadSpan {
   }
 
   level = Level { depth: parent.level.depth + 1, padding: parent.level.padding + span.padding }
-  Node { start: span.start, end: span.end, padding: span.padding, level }
+  Node { start: span.start, end: span.end, padding: span.padding, parent: parent_at, level }
 }
 
 // Returns a node's children, along with the fragments that none of them covers.
-fn items_of(node: Node, children: [Int], nodes: [Node]) -> List<Item> fails BadSpan {
-  var items = List<Item>(), next = node.start
-  for child in children.sorted_by(at => nodes[at].start) {
+fn items_of(at: Int, children: [Int], nodes: [Node], list: ProofOnly<List<Entry>>) -> List<Item>
+    fails BadSpan {
+  require 0 <= at < nodes.size
+  proved require are_nodes_of(nodes, list) and are_children(children, list, at, list.size)
+  claim if succeeds {
+    every a in children {
+      every b in children { not are_clashing(list, a, b) }
+    }
+  }
+
+  claim if fails BadSpan { index, problem } {
+    problem is :overlaps_sibling and has_problem(list, index + 1, problem)
+  }
+
+  in_order = children.sorted_by(child => nodes[child].start)
+  prove every child in in_order { children.has(child) }
+  prove every child in children { in_order.has(child) }
+  prove every j in 0..in_order.size {
+    every i in 0..j { in_order[i] != in_order[j] }
+  }
+
+  var items = List<Item>(), next = nodes[at].start
+  for done, child in in_order {
+    invariant next == if done == 0 { list[at].start } else { list[in_order[done - 1]].end }
+    invariant every i in 0..done { list[in_order[i]].end <= next }
+    invariant every j in 0..done {
+      every i in 0..j { list[in_order[i]].end <= list[in_order[j]].start }
+    }
+
     if nodes[child].start < next {
+      prove done > 0 and are_clashing(list, child, in_order[done - 1])
       fail BadSpan { index: child - 1, problem: :overlaps_sibling }
     }
 
@@ -128,7 +241,7 @@ fn items_of(node: Node, children: [Int], nodes: [Node]) -> List<Item> fails BadS
     next = nodes[child].end
   }
 
-  for index in next..node.end { items.push(:fragment(index)) }
+  for index in next..nodes[at].end { items.push(:fragment(index)) }
   items
 }
 

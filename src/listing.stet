@@ -1,0 +1,65 @@
+// The words that claims use for the caller's spans. None of this runs.
+import ./tree { Span, SpanProblem }
+
+// A span, with the position of its parent in the same list.
+pub spec data Entry { start: Int, end: Int, padding: Int, parent: Int, depth: Int }
+
+// An entry for the whole text, and then the spans as they were given, each parent before its
+// children. So the entry at 1 is the span whose outline, or whose index in a BadSpan, is 0.
+pub spec fn listed(spans: [Span], fragment_count: Int) -> [Entry] {
+  opaque
+  whole = Entry { start: 0, end: fragment_count, padding: 0, parent: -1, depth: 0 }
+  with_spans([whole], spans, 0, 0)
+}
+
+// Adds the siblings from one of them on, and all that's inside them.
+pub spec fn with_spans(list: [Entry], siblings: [Span], from: Int, parent: Int) -> [Entry] {
+  claim list.is_prefix_of(result)
+
+  if not (0 <= from < siblings.size) { return list }
+  span = siblings[from]
+  with_children = with_spans(list + [entry_for(list, span, parent)], span.children, 0, list.size)
+  with_spans(with_children, siblings, from + 1, parent)
+}
+
+pub spec fn entry_for(list: [Entry], span: Span, parent: Int) -> Entry {
+  depth = if 0 <= parent < list.size { list[parent].depth + 1 } else { 0 }
+  Entry { start: span.start, end: span.end, padding: span.padding, parent, depth }
+}
+
+pub spec fn has_problem(list: [Entry], at: Int, problem: SpanProblem) -> Bool {
+  1 <= at < list.size and 0 <= list[at].parent < at and match problem {
+    :empty => list[at].start >= list[at].end
+    :out_of_bounds => not list[list[at].parent].encloses(list[at])
+    :bad_padding => not (0 <= list[at].padding < 1 << 31)
+    :overlaps_sibling => any other in 1..list.size { are_clashing(list, at, other) }
+  }
+}
+
+// Whether each span covers some of its parent's fragments and none of its siblings', and has a
+// padding that's in range.
+pub spec fn is_valid(list: [Entry]) -> Bool {
+  (every at in 1..list.size { fits_parent(list, at) }) and every a in 1..list.size {
+    every b in 1..list.size { not are_clashing(list, a, b) }
+  }
+}
+
+pub spec fn fits_parent(list: [Entry], at: Int) -> Bool {
+  1 <= at < list.size
+    and 0 <= list[at].parent < at
+    and list[at].start < list[at].end
+    and list[list[at].parent].encloses(list[at])
+    and 0 <= list[at].padding < 1 << 31
+}
+
+pub spec fn Entry.encloses(self, inner: Entry) -> Bool {
+  @start <= inner.start and inner.end <= @end
+}
+
+pub spec fn are_siblings(list: [Entry], a: Int, b: Int) -> Bool {
+  1 <= a < list.size and 1 <= b < list.size and a != b and list[a].parent == list[b].parent
+}
+
+pub spec fn are_clashing(list: [Entry], a: Int, b: Int) -> Bool {
+  are_siblings(list, a, b) and list[a].start < list[b].end and list[b].start < list[a].end
+}
