@@ -1,6 +1,8 @@
 // The words that claims use for the caller's spans. None of this runs.
 import ./tree { Span, SpanProblem }
 
+part proofs/listing
+
 // A span, with the position of its parent in the same list.
 pub spec data Entry { start: Int, end: Int, padding: Int, parent: Int, depth: Int }
 
@@ -62,4 +64,33 @@ pub spec fn are_siblings(list: [Entry], a: Int, b: Int) -> Bool {
 
 pub spec fn are_clashing(list: [Entry], a: Int, b: Int) -> Bool {
   are_siblings(list, a, b) and list[a].start < list[b].end and list[b].start < list[a].end
+}
+
+pub spec fn is_child(list: [Entry], child: Int, parent: Int) -> Bool {
+  1 <= child < list.size and 0 <= parent < child and list[child].parent == parent
+}
+
+// Whether a span has all the fragments from first to last, inclusive.
+pub spec fn Entry.holds(self, first: Int, last: Int) -> Bool { @start <= first and last < @end }
+
+// Whether a span holds some fragments, and none of its children holds them all.
+pub spec fn owns(list: [Entry], at: Int, first: Int, last: Int) -> Bool {
+  0 <= at < list.size
+    and first <= last
+    and list[at].holds(first, last)
+    and every child in 1..list.size {
+      not (list[child].parent == at and list[child].holds(first, last))
+    }
+}
+
+// The total padding of the spans that hold some fragments.
+pub spec fn padding_around(list: [Entry], first: Int, last: Int) -> Int {
+  opaque
+  list.sum(entry => if entry.holds(first, last) { entry.padding } else { 0 })
+}
+
+// How many spans hold some fragments.
+pub spec fn depth_around(list: [Entry], first: Int, last: Int) -> Int {
+  opaque
+  list.sum(entry => if entry.depth > 0 and entry.holds(first, last) { 1 } else { 0 })
 }

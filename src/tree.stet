@@ -1,6 +1,7 @@
 // The caller's spans, checked and laid out flat, so that no later step has to recurse.
 import ./listing {
-  Entry, are_clashing, entry_for, fits_parent, has_problem, is_valid, listed, with_spans,
+  Entry, are_clashing, entry_for, fits_parent, has_problem, is_child, is_valid, listed, owns,
+  with_spans,
 }
 import ./text { max_measure }
 
@@ -65,6 +66,7 @@ pub data Tree {
   around: List<Level>,
   // For each fragment, the spans that are around both it and the one before it.
   shared: List<Level>,
+  list: ProofOnly<List<Entry>>,
 }
 
 pub spec fn Tree.is_unpadded(self) -> Bool {
@@ -84,11 +86,15 @@ pub fn flatten(spans: [Span], fragment_count: Size) -> Tree fails BadSpan {
   claim succeeds == is_valid(list)
   claim if fails BadSpan { index, problem } { has_problem(list, index + 1, problem) }
   claim if succeeds and is_unpadded { result.is_unpadded() }
+  claim if succeeds {
+    result.list == list and result.has_nodes(fragment_count) and result.has_levels(fragment_count)
+  }
 
   var nodes = nodes_of(spans, fragment_count)
   children = children_of(nodes, proof_only(list))
   for at in 0..nodes.size {
     invariant are_nodes_of(nodes, list)
+    invariant every i in 0..at { are_items(nodes[i].items, list, i) }
     invariant every a in 1..list.size {
       every b in 1..list.size { list[a].parent >= at or not are_clashing(list, a, b) }
     }
@@ -96,7 +102,8 @@ pub fn flatten(spans: [Span], fragment_count: Size) -> Tree fails BadSpan {
     nodes[at].items = items_of(at, children[at], nodes, proof_only(list))
   }
 
-  with_levels(nodes, fragment_count)
+  proof nodes_make_a_tree(nodes, list)
+  with_levels(nodes, fragment_count, proof_only(list))
 }
 
 // Returns a node for the whole text and for each span, with no items yet.
@@ -212,6 +219,7 @@ fn items_of(at: Int, children: [Int], nodes: [Node], list: ProofOnly<List<Entry>
     }
   }
 
+  claim if succeeds { are_items(result, list, at) }
   claim if fails BadSpan { index, problem } {
     problem is :overlaps_sibling and has_problem(list, index + 1, problem)
   }
@@ -231,31 +239,88 @@ fn items_of(at: Int, children: [Int], nodes: [Node], list: ProofOnly<List<Entry>
       every i in 0..j { list[in_order[i]].end <= list[in_order[j]].start }
     }
 
+    invariant list[at].start <= next <= list[at].end and are_items_up_to(items, list, at, next)
+
     if nodes[child].start < next {
       prove done > 0 and are_clashing(list, child, in_order[done - 1])
       fail BadSpan { index: child - 1, problem: :overlaps_sibling }
     }
 
-    for index in next..nodes[child].start { items.push(:fragment(index)) }
+    prove every other in in_order {
+      list[other].end <= next or list[child].start <= list[other].start
+    }
+
+    for index in next..nodes[child].start {
+      invariant are_items_up_to(items, list, at, index)
+
+      proof one_more_item(items, list, at, index, :fragment(index))
+      items.push(:fragment(index))
+    }
+
+    proof one_more_item(items, list, at, list[child].start, :node(child))
     items.push(:node(child))
     next = nodes[child].end
   }
 
-  for index in next..nodes[at].end { items.push(:fragment(index)) }
+  for index in next..nodes[at].end {
+    invariant are_items_up_to(items, list, at, index)
+
+    proof one_more_item(items, list, at, index, :fragment(index))
+    items.push(:fragment(index))
+  }
+
   items
 }
 
-fn with_levels(take nodes: List<Node>, fragment_count: Size) -> Tree {
+fn with_levels(
+  take nodes: List<Node>,
+  fragment_count: Size,
+  take list: ProofOnly<List<Entry>>,
+) -> Tree {
+  proved require are_whole_nodes(nodes, list, fragment_count)
   claim if every node in old nodes { node.level.padding == 0 } { result.is_unpadded() }
+  claim result.list == list
+    and result.has_nodes(fragment_count)
+    and result.has_levels(fragment_count)
 
   var around = List.filled(fragment_count, outside), shared = List.filled(fragment_count, outside)
-  for node in nodes {
-    for item in node.items {
+  proof listing.nothing_before_the_text(list)
+  for at, node in nodes {
+    invariant around.size == fragment_count and shared.size == fragment_count
+    invariant every i in 0..fragment_count {
+      around[i].is_around(list, i, i) or listing.owner(list, i, i) >= at
+    }
+
+    invariant every i in 0..fragment_count {
+      shared[i].is_around(list, i - 1, i) or i > 0 and listing.owner(list, i - 1, i) >= at
+    }
+
+    prove is_whole_node(node, list, at)
+    for done, item in node.items {
+      invariant around.size == fragment_count and shared.size == fragment_count
+      invariant every i in 0..fragment_count {
+        around[i].is_around(list, i, i)
+          or listing.owner(list, i, i) > at
+          or listing.owner(list, i, i) == at
+            and done < node.items.size
+            and node.items[done].first(list) <= i
+      }
+
+      invariant every i in 0..fragment_count {
+        shared[i].is_around(list, i - 1, i)
+          or i > 0
+            and (listing.owner(list, i - 1, i) > at
+              or listing.owner(list, i - 1, i) == at
+                and done < node.items.size
+                and node.items[done].first(list) <= i)
+      }
+
       start = item.start(nodes)
+      proof levels_of_item(list, node, at, done)
       if item is :fragment(_) { around[start] = node.level }
       if start > node.start { shared[start] = node.level }
     }
   }
 
-  Tree { nodes, around, shared }
+  Tree { nodes, around, shared, list }
 }

@@ -3,7 +3,7 @@ part of tree
 // Whether there's a node for each entry, and each fits its parent.
 spec fn are_nodes_of(nodes: [Node], list: [Entry]) -> Bool {
   nodes.size == list.size > 0
-    and list[0].start == 0
+    and 0 == list[0].start <= list[0].end
     and list[0].padding == 0
     and list[0].depth == 0
     and list[0].parent == -1
@@ -97,4 +97,136 @@ spec fn are_children(children: [Int], list: [Entry], parent: Int, end: Int) -> B
     and every j in 0..children.size {
       every i in 0..j { children[i] < children[j] }
     }
+}
+
+pub spec fn Level.is_around(self, list: [Entry], first: Int, last: Int) -> Bool {
+  @depth == listing.depth_around(list, first, last)
+    and @padding == listing.padding_around(list, first, last)
+}
+
+pub spec fn Tree.has_levels(self, fragment_count: Int) -> Bool {
+  listing.is_tree(@list)
+    and @list[0].end == fragment_count
+    and @around.size == fragment_count
+    and @shared.size == fragment_count
+    and (every i in 0..fragment_count { @around[i].is_around(@list, i, i) })
+    and every i in 0..fragment_count { @shared[i].is_around(@list, i - 1, i) }
+}
+
+pub spec fn Tree.has_nodes(self, fragment_count: Int) -> Bool {
+  are_whole_nodes(@nodes, @list, fragment_count)
+}
+
+spec fn are_whole_nodes(nodes: [Node], list: [Entry], fragment_count: Int) -> Bool {
+  listing.is_tree(list)
+    and list[0].end == fragment_count
+    and nodes.size == list.size
+    and every at in 0..nodes.size { is_whole_node(nodes[at], list, at) }
+}
+
+pub spec fn is_whole_node(node: Node, list: [Entry], at: Int) -> Bool {
+  0 <= at < list.size
+    and is_node_of(node, list[at])
+    and node.level.padding == listing.padding_inside(list, at)
+    and are_items(node.items, list, at)
+}
+
+proof fn nodes_make_a_tree(nodes: [Node], list: [Entry]) {
+  require are_nodes_of(nodes, list), is_valid(list)
+  require every at in 0..nodes.size { are_items(nodes[at].items, list, at) }
+  claim are_whole_nodes(nodes, list, list[0].end)
+
+  prove every at in 0..nodes.size {
+    nodes[at].level.padding == listing.padding_inside(list, at)
+      and 0 <= list[at].depth <= at
+      and list[0].encloses(list[at])
+  } by {
+    level_of_node(nodes, list, at)
+  }
+
+  prove every at in 1..nodes.size { listing.is_below_parent(list, at) } by {
+    prove adds_to_parent(nodes, at)
+  }
+}
+
+proof fn level_of_node(nodes: [Node], list: [Entry], at: Int) {
+  require are_nodes_of(nodes, list), 0 <= at < list.size
+  decreases at
+  claim nodes[at].level.padding == listing.padding_inside(list, at)
+  claim 0 <= list[at].depth <= at and list[0].encloses(list[at])
+
+  if at > 0 {
+    prove adds_to_parent(nodes, at) and fits_parent(list, at)
+    level_of_node(nodes, list, list[at].parent)
+  }
+}
+
+// An item has the fragments from its first up to its end.
+pub spec fn Item.first(self, list: [Entry]) -> Int {
+  match self {
+    :fragment(index) => index
+    :node(at) => if 0 <= at < list.size { list[at].start } else { 0 }
+  }
+}
+
+pub spec fn Item.end(self, list: [Entry]) -> Int {
+  match self {
+    :fragment(index) => index + 1
+    :node(at) => if 0 <= at < list.size { list[at].end } else { 0 }
+  }
+}
+
+pub spec fn Item.is_in(self, list: [Entry], at: Int) -> Bool {
+  0 <= at < list.size
+    and list[at].start <= @first(list) < @end(list) <= list[at].end
+    and match self {
+      :fragment(index) => owns(list, at, index, index)
+      :node(child) => is_child(list, child, at)
+    }
+}
+
+// Whether these are a span's children and its own fragments, in reading order.
+pub spec fn are_items(items: [Item], list: [Entry], at: Int) -> Bool {
+  0 <= at < list.size and are_items_up_to(items, list, at, list[at].end)
+}
+
+pub spec fn are_items_up_to(items: [Item], list: [Entry], at: Int, end: Int) -> Bool {
+  0 <= at < list.size
+    and (if items.is_empty() {
+      end == list[at].start
+    } else {
+      items[0].first(list) == list[at].start and items[items.size - 1].end(list) == end
+    })
+    and (every i in 0..items.size { items[i].is_in(list, at) })
+    and every i in 1..items.size { items[i - 1].end(list) == items[i].first(list) }
+}
+
+proof fn one_more_item(items: [Item], list: [Entry], at: Int, end: Int, item: Item) {
+  require are_items_up_to(items, list, at, end), item.is_in(list, at), item.first(list) == end
+  claim are_items_up_to(items + [item], list, at, item.end(list))
+}
+
+// A node is the innermost one at the start of each of its items, and at no other place in a child.
+pub proof fn levels_of_item(list: [Entry], node: Node, at: Int, position: Int) {
+  require listing.is_tree(list), is_whole_node(node, list, at), 0 <= position < node.items.size
+
+  spec item = node.items[position]
+  spec start = item.first(list)
+  claim item.is_in(list, at) and 0 <= start < list[0].end
+  claim if item is :fragment(_) { node.level.is_around(list, start, start) }
+  claim if start > node.start { node.level.is_around(list, start - 1, start) }
+  claim every i in start..item.end(list) { item is :fragment(_) or listing.owner(list, i, i) != at }
+  claim every i in start + 1..item.end(list) { listing.owner(list, i - 1, i) != at }
+
+  prove item.is_in(list, at)
+  if item is :fragment(_) { listing.level_of_owner(list, at, start, start) }
+  if start > node.start {
+    prove owns(list, at, start - 1, start) by {
+      if item is :node(child) {
+        prove every other in 1..list.size { not are_clashing(list, child, other) }
+      }
+    }
+
+    listing.level_of_owner(list, at, start - 1, start)
+  }
 }

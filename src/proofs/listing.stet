@@ -1,0 +1,108 @@
+part of listing
+
+// What flatten finds out about a list that it accepts.
+pub spec fn is_tree(list: [Entry]) -> Bool {
+  list.size > 0
+    and list[0].start == 0
+    and list[0].end >= 0
+    and list[0].padding == 0
+    and list[0].depth == 0
+    and list[0].parent == -1
+    and is_valid(list)
+    and every at in 1..list.size { is_below_parent(list, at) }
+}
+
+pub spec fn is_below_parent(list: [Entry], at: Int) -> Bool {
+  fits_parent(list, at)
+    and list[0].encloses(list[at])
+    and 1 <= list[at].depth <= at
+    and list[at].depth == list[list[at].parent].depth + 1
+}
+
+// The padding of a span and of all its ancestors.
+pub spec fn padding_inside(list: [Entry], at: Int) -> Int {
+  decreases at
+
+  if not (0 < at < list.size and 0 <= list[at].parent < at) { return 0 }
+  list[at].padding + padding_inside(list, list[at].parent)
+}
+
+// The innermost span that holds some fragments, which is the last one in the list.
+pub spec fn owner(list: [Entry], first: Int, last: Int) -> Int {
+  opaque
+
+  claim 0 <= result and (result == 0 or result < list.size and list[result].holds(first, last))
+  claim every at in result + 1..list.size { not list[at].holds(first, last) }
+
+  last_holder(list, list.size, first, last)
+}
+
+spec fn last_holder(list: [Entry], count: Int, first: Int, last: Int) -> Int {
+  require count <= list.size
+  decreases count
+  claim 0 <= result and (result == 0 or result < count and list[result].holds(first, last))
+  claim every at in result + 1..count { not list[at].holds(first, last) }
+
+  if count <= 1 { return 0 }
+  if list[count - 1].holds(first, last) {
+    count - 1
+  } else {
+    last_holder(list, count - 1, first, last)
+  }
+}
+
+// The spans that hold some fragments form a chain, in which each is the parent of the next.
+proof fn holders_form_a_chain(list: [Entry], count: Int, first: Int, last: Int) {
+  require is_tree(list), 1 <= count <= list.size, 0 <= first <= last < list[0].end
+  decreases count
+
+  spec inner = last_holder(list, count, first, last)
+  claim every at in 0..inner {
+    not list[at].holds(first, last)
+      or any child in 1..count { list[child].parent == at and list[child].holds(first, last) }
+  }
+
+  claim every b in 0..count {
+    every a in 0..b {
+      if list[a].holds(first, last) and list[b].holds(first, last) { list[a].encloses(list[b]) }
+    }
+  }
+
+  claim list[..count].sum(entry => if entry.holds(first, last) { entry.padding } else { 0 })
+    == padding_inside(list, inner)
+  claim list[..count].sum(entry => if entry.depth > 0 and entry.holds(first, last) { 1 } else { 0 })
+    == list[inner].depth
+
+  if count > 1 {
+    added = count - 1
+    holders_form_a_chain(list, added, first, last)
+    prove is_below_parent(list, added)
+    if list[added].holds(first, last) {
+      prove every other in 1..added { not are_clashing(list, added, other) }
+      prove list[added].parent == last_holder(list, added, first, last)
+    }
+  }
+}
+
+pub proof fn level_of_owner(list: [Entry], at: Int, first: Int, last: Int) {
+  require is_tree(list), owns(list, at, first, last)
+  claim padding_around(list, first, last) == padding_inside(list, at)
+  claim depth_around(list, first, last) == list[at].depth
+
+  if at > 0 { prove is_below_parent(list, at) }
+  holders_form_a_chain(list, list.size, first, last)
+  prove at == last_holder(list, list.size, first, last)
+  prove list[..list.size] == list
+  unfold padding_around(list, first, last)
+  unfold depth_around(list, first, last)
+}
+
+pub proof fn nothing_before_the_text(list: [Entry]) {
+  require is_tree(list)
+  claim padding_around(list, -1, 0) == 0 and depth_around(list, -1, 0) == 0
+
+  prove every at in 1..list.size { list[at].start >= 0 } by { prove is_below_parent(list, at) }
+
+  unfold padding_around(list, -1, 0)
+  unfold depth_around(list, -1, 0)
+}
