@@ -7,6 +7,7 @@ import ./src/across
 import ./src/down
 import ./src/geometry
 import ./src/listing
+import ./src/room
 import ./src/shape
 import ./src/simplify
 import ./src/text
@@ -92,6 +93,9 @@ pub fn arrange(fragments: [Fragment], spans: [Span], min_step: Size? = none) -> 
 
   // No fragment ends up on top of another, or out of reading order.
   claim if succeeds { text.is_in_order(result.fragments) }
+
+  // A space on a line only widens to the padding of the outlines that end or begin in it.
+  claim if succeeds { room.has_exact_spaces(list, fragments, result.fragments) }
 
   // Only bad input is refused, and a span that's blamed does have that problem.
   claim (fails BadFragment) == not is_good_text

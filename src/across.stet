@@ -1,19 +1,24 @@
 // Makes room between the neighbors on a line.
+import ./room
 import ./text { Fragment, is_in_order }
 import ./tree { Tree }
 
 // Moves fragments to the right until the outlines that end or begin between two neighbors fit in
 // the space there. The rest of the line moves along, so no space gets narrower.
 pub fn spread(fragments: [Fragment], tree: Tree) -> List<Fragment> {
+  proved require tree.has_levels(fragments.size)
   claim result.size == fragments.size
+  claim room.has_exact_spaces(tree.list, fragments, result)
   claim every i in 0..result.size { is_spread(fragments, result, i) }
   claim if tree.is_unpadded() and is_in_order(fragments) { result == fragments }
 
   var moved = List<Fragment>(), shift = 0
   for at, fragment in fragments {
     invariant at == 0 or shift == moved[at - 1].x - fragments[at - 1].x
+    invariant room.has_exact_spaces(tree.list, fragments[..at], moved)
 
     if at > 0 and fragments[at - 1].line == fragment.line {
+      proof room.padding_between_neighbors(tree.list, at)
       space = fragment.x - fragments[at - 1].box().right
       shift += max(0, tree.padding_before(at) - space)
     } else {
