@@ -14,6 +14,8 @@ import ./src/text
 import ./src/trace
 import ./src/tree
 
+part src/proofs/outlines
+
 pub type Point = geometry.Point
 pub type Rect = geometry.Rect
 pub type Polygon = geometry.Polygon
@@ -97,17 +99,42 @@ pub fn arrange(fragments: [Fragment], spans: [Span], min_step: Size? = none) -> 
   // A space on a line only widens to the padding of the outlines that end or begin in it.
   claim if succeeds { room.has_exact_spaces(list, fragments, result.fragments) }
 
+  // There's room for the outlines between the lines, and no line moves further than that takes.
+  claim if succeeds { room.has_room_between_lines(list, result.fragments) }
+  claim if succeeds {
+    room.has_least_room_between_lines(list, fragments, result.fragments)
+  }
+
   // Only bad input is refused, and a span that's blamed does have that problem.
   claim (fails BadFragment) == not is_good_text
   claim (fails BadSpan) == (is_good_text and not listing.is_valid(list))
   claim if fails BadSpan { index, problem } { listing.has_problem(list, index + 1, problem) }
 
   text.check_order(fragments)
+  prove text.is_well_formed(fragments) by { unfold text.is_well_formed(fragments) }
   nesting = tree.flatten(spans, fragments.size)
-  moved = down.spread(across.spread(fragments, nesting), nesting)
-  proof order_is_kept(fragments, moved)
+  moved = with_room(fragments, nesting)
+  proof if every span in spans { span.is_unpadded() } {
+    listing.unpadded_spans_are_listed(spans, fragments.size)
+    nothing_moves(list, fragments, moved, fragments.size)
+  }
+
   outlines = outlines_of(moved, nesting, min_step else text.typical_height(fragments))
   Layout { outlines, fragments: moved }
+}
+
+fn with_room(fragments: [Fragment], nesting: tree.Tree) -> List<Fragment> {
+  proved require nesting.has_levels(fragments.size) and text.is_well_formed(fragments)
+  claim is_spaced(nesting.list, fragments, result)
+  claim text.is_in_order(result) and text.is_well_formed(result)
+
+  widened = across.spread(fragments, nesting)
+  prove keeps_lines(fragments, widened)
+  proof order_is_kept(fragments, widened)
+  moved = down.spread(widened, nesting)
+  proof both_ways(nesting.list, fragments, widened, moved)
+  proof order_is_kept(fragments, moved)
+  moved
 }
 
 fn outlines_of(fragments: [Fragment], nesting: tree.Tree, min_step: Int) -> List<Outline> {
@@ -142,15 +169,5 @@ pub spec fn keeps_lines(given: [Fragment], moved: [Fragment]) -> Bool {
       } else {
         moved[i].x == given[i].x and moved[i].y - moved[i - 1].y >= given[i].y - given[i - 1].y
       }
-  }
-}
-
-proof fn order_is_kept(given: [Fragment], moved: [Fragment]) {
-  require text.is_in_order(given), keeps_lines(given, moved)
-  claim text.is_in_order(moved)
-
-  // A later line moves down at least as far as an earlier one.
-  prove every j in 0..given.size {
-    every i in 0..j { moved[i].y - given[i].y <= moved[j].y - given[j].y }
   }
 }

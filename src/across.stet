@@ -1,6 +1,6 @@
 // Makes room between the neighbors on a line.
 import ./room
-import ./text { Fragment, is_in_order }
+import ./text { Fragment }
 import ./tree { Tree }
 
 // Moves fragments to the right until the outlines that end or begin between two neighbors fit in
@@ -10,7 +10,6 @@ pub fn spread(fragments: [Fragment], tree: Tree) -> List<Fragment> {
   claim result.size == fragments.size
   claim room.has_exact_spaces(tree.list, fragments, result)
   claim every i in 0..result.size { is_spread(fragments, result, i) }
-  claim if tree.is_unpadded() and is_in_order(fragments) { result == fragments }
 
   var moved = List<Fragment>(), shift = 0
   for at, fragment in fragments {

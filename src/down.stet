@@ -5,13 +5,18 @@
 // that far below the earlier one. So in any column, outlines are stacked in reading order, which is
 // what lets each be described by just its top and bottom edges.
 import ./geometry { Rect }
-import ./text { Fragment, are_lines_stacked, space_between }
+import ./listing { Entry }
+import ./room { area_of, first_of, is_piece, last_of }
+import ./text { Fragment, space_between }
 import ./tree { Level, Tree }
 
+part proofs/down
+
 // A fragment, or the space between two of them. A space is at the level of the spans around both of
-// its neighbors, and a fragment counts as one deeper than the spans around it.
+// its neighbors.
 type Cell {
   box: Rect,
+  is_space: Bool,
   level: Level,
   since_start: Level,  // The outermost level from the start of the line to here.
   until_end: Level,    // The outermost level from here to the end of the line.
@@ -25,6 +30,8 @@ type Row {
   most_padding: Int,
   top: Int,
   bottom: Int,
+  start: ProofOnly<Int>,  // It has the fragments from start up to end.
+  end: ProofOnly<Int>,
 }
 
 type PlacedRow {
@@ -36,39 +43,38 @@ type PlacedRow {
 // Moves each line down until its outlines clear those above it. The lines below move along, so no
 // two get closer together.
 pub fn spread(fragments: [Fragment], tree: Tree) -> List<Fragment> {
-  spec needs_no_room = tree.is_unpadded() and are_lines_stacked(fragments)
+  proved require tree.has_levels(fragments.size) and text.is_well_formed(fragments)
   claim result.size == fragments.size
   claim every i in 0..result.size { is_spread(fragments, result, i) }
-  claim if needs_no_room { result == fragments }
+  claim room.has_room_between_lines(tree.list, result)
+  claim room.has_least_room_between_lines(tree.list, fragments, result)
 
+  spec source = Source { list: tree.list, fragments }
   var moved = List<Fragment>(), placed = List<PlacedRow>()
+  proof nothing_is_placed(source)
   while moved.size < fragments.size {
     decreases fragments.size - moved.size
-    invariant placed.is_empty() == moved.is_empty()
-    invariant if placed.last() is some(last) {
-      last.shift == moved[moved.size - 1].y - fragments[moved.size - 1].y
-        and (moved.size == fragments.size
-          or fragments[moved.size - 1].line != fragments[moved.size].line)
-    }
-
-    invariant if needs_no_room { moved == fragments[..moved.size] }
-    invariant if needs_no_room and placed.last() is some(last) {
-      every i in moved.size..fragments.size { last.reach <= fragments[i].y }
-    }
+    invariant are_placed(source, placed) and moved.size == end_of(placed) <= fragments.size
+    invariant every i in 0..moved.size { is_shifted(fragments, placed, moved, i) }
 
     start = moved.size
     end = end_of_line(fragments, start)
     row = row_of(fragments, tree, start, end)
-    shift = shift_below(placed, row)
+    shift = shift_below(placed, row, proof_only(source))
+    spec moved_before = moved
     for fragment in fragments[start..end] {
       moved.push(Fragment { ..fragment, y: fragment.y + shift })
     }
 
     var reach = row.bottom + shift + row.most_padding
     if placed.last() is some(last) { reach = max(reach, last.reach) }
-    placed.push(PlacedRow { row, shift, reach })
+    next = PlacedRow { row, shift, reach }
+    proof one_more_row(source, placed, next)
+    proof one_more_shift(fragments, placed, next, moved_before, moved)
+    placed.push(next)
   }
 
+  proof placed_rows_have_room(source, placed, moved)
   moved
 }
 
@@ -102,64 +108,152 @@ fn outer(a: Level, b: Level) -> Level {
   Level { depth: min(a.depth, b.depth), padding: min(a.padding, b.padding) }
 }
 
-fn Cell.new(box: Rect, level: Level) -> Cell {
-  Cell { box, level, since_start: level, until_end: level }
+fn Cell.new(box: Rect, is_space: Bool, level: Level) -> Cell {
+  Cell { box, is_space, level, since_start: level, until_end: level }
 }
 
 fn row_of(fragments: [Fragment], tree: Tree, start: Int, end: Int) -> Row {
+  spec source = Source { list: tree.list, fragments }
   require 0 <= start < end <= fragments.size
-  claim if tree.is_unpadded() { result.most_padding == 0 }
-  claim any i in start..end { result.top == fragments[i].y }
-  claim any i in start..end { result.bottom == fragments[i].y + fragments[i].height }
+  proved require tree.has_levels(fragments.size) and is_on_one_line(fragments, start, end)
+  claim result.start == start and result.end == end and is_row(source, result)
 
-  var cells = List<Cell>()
-  var top = fragments[start].y, bottom = fragments[start].box().bottom, most_padding = 0
-  for at in start..end {
-    if at > start {
-      cells.push(Cell(space_between(fragments[at - 1], fragments[at]), tree.shared[at]))
+  var cells = cells_of(fragments, tree, start, end)
+  spec plain = cells
+  for at in 1..cells.size {
+    invariant cells.size == plain.size
+    invariant every i in 0..cells.size {
+      cells[i] == Cell { ..plain[i], since_start: cells[i].since_start }
     }
 
-    box = fragments[at].box()
-    around = tree.around[at]
-    cells.push(Cell(box, Level { ..around, depth: around.depth + 1 }))
-    top = min(top, box.top)
-    bottom = max(bottom, box.bottom)
-    most_padding = max(most_padding, around.padding)
-  }
+    invariant every i in 0..at {
+      cells[i].since_start.is_around(tree.list, start, last_of(2 * start + i))
+    }
 
-  for at in 1..cells.size {
+    proof listing.outer_half(tree.list, start, first_of(2 * start + at), last_of(2 * start + at))
     cells[at].since_start = outer(cells[at - 1].since_start, cells[at].level)
   }
 
+  spec forward = cells
   for at in reverse 1..cells.size {
+    invariant cells.size == forward.size
+    invariant every i in 0..cells.size {
+      cells[i] == Cell { ..forward[i], until_end: cells[i].until_end }
+    }
+
+    invariant every i in at - 1..cells.size {
+      cells[i].until_end.is_around(tree.list, first_of(2 * start + i), end - 1)
+    }
+
+    proof listing.outer_half(
+      tree.list,
+      first_of(2 * start + at - 1),
+      first_of(2 * start + at),
+      end - 1,
+    )
     cells[at - 1].until_end = outer(cells[at - 1].level, cells[at].until_end)
   }
 
+  var top = cells[0].box.top, bottom = cells[0].box.bottom, most_padding = 0
+  for at, cell in cells {
+    invariant every i in 0..at { is_within(cells[i], top, bottom, most_padding) }
+
+    top = min(top, cell.box.top)
+    bottom = max(bottom, cell.box.bottom)
+    most_padding = max(most_padding, cell.level.padding)
+  }
+
   outermost = cells[0].until_end
-  Row { cells, entry: tree.shared[start], outermost, most_padding, top, bottom }
+  Row {
+    cells,
+    entry: tree.shared[start],
+    outermost,
+    most_padding,
+    top,
+    bottom,
+    start: proof_only(start),
+    end: proof_only(end),
+  }
+}
+
+fn cells_of(fragments: [Fragment], tree: Tree, start: Int, end: Int) -> List<Cell> {
+  spec source = Source { list: tree.list, fragments }
+  require 0 <= start < end <= fragments.size
+  proved require tree.has_levels(fragments.size) and is_on_one_line(fragments, start, end)
+  claim result.size == 2 * (end - start) - 1
+  claim every i in 0..result.size {
+    is_cell_of(source, result[i], 2 * start + i)
+      and result[i].since_start == result[i].level == result[i].until_end
+  }
+
+  var cells = List<Cell>()
+  for at in start..end {
+    invariant cells.size == max(0, 2 * (at - start) - 1)
+    invariant every i in 0..cells.size {
+      is_cell_of(source, cells[i], 2 * start + i)
+        and cells[i].since_start == cells[i].level == cells[i].until_end
+    }
+
+    if at > start {
+      space = space_between(fragments[at - 1], fragments[at])
+      prove area_of(fragments, 2 * at - 1).is_box(space) by {
+        unfold area_of(fragments, 2 * at - 1)
+      }
+
+      cells.push(Cell(space, true, tree.shared[at]))
+    }
+
+    box = fragments[at].box()
+    prove area_of(fragments, 2 * at).is_box(box) by { unfold area_of(fragments, 2 * at) }
+    cells.push(Cell(box, false, tree.around[at]))
+  }
+
+  cells
 }
 
 // Returns how far a row has to move down. An outline can reach past a short line, so this looks at
 // every row above that's near enough to matter.
-fn shift_below(placed: [PlacedRow], row: Row) -> Int {
-  claim if placed.last() is some(last) {
-    result >= last.shift
-      and (result == last.shift or last.reach + row.most_padding > row.top + last.shift)
-  } else {
-    result == 0
-  }
+fn shift_below(placed: [PlacedRow], row: Row, source: ProofOnly<Source>) -> Int {
+  proved require source.is_good()
+    and are_placed(source, placed)
+    and is_row(source, row)
+    and row.start == end_of(placed)
+  claim is_least_shift(source, placed, row, result)
 
   var shift = placed.last()?.shift else 0
   var between = row.entry
-  for upper in reverse placed {
-    if upper.reach + row.most_padding <= row.top + shift { break }
+  spec least = shift
+  for at, upper in reverse placed {
+    invariant at == 0 or between.is_around(source.list, placed[at - 1].row.end - 1, row.start)
+    invariant shift >= least
+      and every i in at..placed.size { clears(source, placed[i], row, shift) }
+    invariant shift == least or any i in 0..placed.size { rests_on(source, placed[i], row, shift) }
+
+    proof row_is_placed(source, placed, at)
+    proof rows_are_in_order(source, placed, at, placed.size - 1)
+    if upper.reach + row.most_padding <= row.top + shift {
+      prove every i in 0..at + 1 { clears(source, placed[i], row, shift) } by {
+        rows_are_in_order(source, placed, i, at)
+        listing.longer_is_outer(source.list, placed[i].row.start, row.start, row.start, row.end - 1)
+        row_lack_is_limited(source, placed[i].row, row, 0)
+      }
+
+      break
+    }
 
     always_shared = min(between.padding, min(upper.row.outermost.padding, row.outermost.padding))
     most_room = upper.row.most_padding + row.most_padding - 2 * always_shared
+    proof levels_across_rows(source, upper.row, row)
     if upper.row.bottom + upper.shift + most_room > row.top + shift {
-      shift = max(shift, upper.shift + lack_between(upper.row.cells, row.cells, between, most_room))
+      proof rows_can_be_swept(source, upper.row, row, between, most_room)
+      most = lack_between(upper.row.cells, row.cells, between, most_room)
+      proof most_lack_is_row_lack(source, upper.row, row, between, most)
+      shift = max(shift, upper.shift + most)
+    } else {
+      proof row_lack_is_limited(source, upper.row, row, always_shared)
     }
 
+    prove every i in at..placed.size { clears(source, placed[i], row, shift) }
     between = outer(between, outer(upper.row.outermost, upper.row.entry))
   }
 
@@ -169,13 +263,37 @@ fn shift_below(placed: [PlacedRow], row: Row) -> Int {
 // Returns how much further apart two rows have to be. between is the outermost level from the end
 // of one to the start of the other, and no two of their cells need more than most_room.
 fn lack_between(upper: [Cell], lower: [Cell], between: Level, most_room: Int) -> Int {
+  proved require can_be_swept(upper, lower, between, most_room)
+  claim is_most_lack(upper, lower, between, result)
+
   var most = 0, first = 0
-  for below in lower {
-    while first < upper.size and upper[first].box.right + most_room <= below.box.left { first += 1 }
-    for above in upper[first..] {
-      if below.box.right + most_room <= above.box.left { break }
-      most = max(most, lack(above, below, between))
+  for done, below in lower {
+    invariant 0 <= first <= upper.size
+    invariant is_most_lack(upper, lower[..done], between, most)
+    invariant every i in 0..first {
+      done == lower.size or upper[i].box.right + most_room <= lower[done].box.left
     }
+
+    while first < upper.size and upper[first].box.right + most_room <= below.box.left {
+      invariant 0 <= first <= upper.size
+        and every i in 0..first { upper[i].box.right + most_room <= below.box.left }
+
+      first += 1
+    }
+
+    spec most_before = most
+    for at in first..upper.size {
+      invariant most >= most_before
+        and every i in 0..at { cell_lack(upper[i], below, between) <= most }
+      invariant most == most_before
+        or any i in 0..upper.size { cell_lack(upper[i], below, between) == most }
+
+      if below.box.right + most_room <= upper[at].box.left { break }
+      most = max(most, lack(upper[at], below, between))
+    }
+
+    prove every i in 0..upper.size { cell_lack(upper[i], below, between) <= most }
+    prove lower[..done + 1][done] == below
   }
 
   most
@@ -183,15 +301,18 @@ fn lack_between(upper: [Cell], lower: [Cell], between: Level, most_room: Int) ->
 
 // Returns how much further down the lower of two cells has to be, or 0 if they're clear.
 fn lack(above: Cell, below: Cell, between: Level) -> Int {
+  claim result == cell_lack(above, below, between) by { unfold cell_lack(above, below, between) }
+
   shared = outer(between, outer(above.until_end, below.since_start))
 
   // A space is in the way only of what's outside its span.
-  if shared.depth == above.level.depth or shared.depth == below.level.depth { return 0 }
+  if above.is_space and shared.depth == above.level.depth { return 0 }
+  if below.is_space and shared.depth == below.level.depth { return 0 }
 
-  room = above.level.padding + below.level.padding - 2 * shared.padding
-  if above.box.right + room <= below.box.left or below.box.right + room <= above.box.left {
+  needed = above.level.padding + below.level.padding - 2 * shared.padding
+  if above.box.right + needed <= below.box.left or below.box.right + needed <= above.box.left {
     return 0
   }
 
-  max(0, above.box.bottom + room - below.box.top)
+  max(0, above.box.bottom + needed - below.box.top)
 }

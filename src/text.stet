@@ -60,6 +60,12 @@ pub spec fn are_lines_stacked(fragments: [Fragment]) -> Bool {
   }
 }
 
+// What stays true of the text as room is made in it.
+pub spec fn is_well_formed(fragments: [Fragment]) -> Bool {
+  opaque
+  is_in_order(fragments) and every f in fragments { f.width >= 0 and f.height >= 0 }
+}
+
 pub spec fn are_in_range(fragments: [Fragment]) -> Bool {
   every f in fragments {
     f.x.abs() < 1 << 31

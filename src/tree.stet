@@ -69,10 +69,6 @@ pub data Tree {
   list: ProofOnly<List<Entry>>,
 }
 
-pub spec fn Tree.is_unpadded(self) -> Bool {
-  (every level in @around { level.padding == 0 }) and every level in @shared { level.padding == 0 }
-}
-
 // The padding of the spans that end or begin between this fragment and the one before it.
 pub fn Tree.padding_before(self, index: Int) -> Int {
   @around[index - 1].padding + @around[index].padding - 2 * @shared[index].padding
@@ -82,10 +78,8 @@ type Pending { span: read Span, parent: Int }
 
 pub fn flatten(spans: [Span], fragment_count: Size) -> Tree fails BadSpan {
   spec list = listed(spans, fragment_count)
-  spec is_unpadded = every span in spans { span.is_unpadded() }
   claim succeeds == is_valid(list)
   claim if fails BadSpan { index, problem } { has_problem(list, index + 1, problem) }
-  claim if succeeds and is_unpadded { result.is_unpadded() }
   claim if succeeds {
     result.list == list and result.has_nodes(fragment_count) and result.has_levels(fragment_count)
   }
@@ -109,14 +103,9 @@ pub fn flatten(spans: [Span], fragment_count: Size) -> Tree fails BadSpan {
 // Returns a node for the whole text and for each span, with no items yet.
 fn nodes_of(spans: [Span], fragment_count: Size) -> List<Node> fails BadSpan {
   spec list = listed(spans, fragment_count)
-  spec is_unpadded = every span in spans { span.is_unpadded() }
   claim if succeeds { are_nodes_of(result, list) and list[0].end == fragment_count }
   claim if fails BadSpan { index, problem } {
     has_problem(list, index + 1, problem) and not fits_parent(list, index + 1)
-  }
-
-  claim if succeeds and is_unpadded {
-    every node in result { node.level.padding == 0 }
   }
 
   var nodes: List<Node> = [
@@ -134,13 +123,6 @@ fn nodes_of(spans: [Span], fragment_count: Size) -> List<Node> fails BadSpan {
     invariant finished(done, pending) == list
     invariant are_nodes_of(nodes, done) and done[0].end == fragment_count
     invariant every waiting in pending { 0 <= waiting.parent < nodes.size }
-    invariant if is_unpadded {
-      every waiting in pending { waiting.span.is_unpadded() }
-    }
-
-    invariant if is_unpadded {
-      every node in nodes { node.level.padding == 0 }
-    }
 
     at = nodes.size
     spec rest = pending
@@ -278,7 +260,6 @@ fn with_levels(
   take list: ProofOnly<List<Entry>>,
 ) -> Tree {
   proved require are_whole_nodes(nodes, list, fragment_count)
-  claim if every node in old nodes { node.level.padding == 0 } { result.is_unpadded() }
   claim result.list == list
     and result.has_nodes(fragment_count)
     and result.has_levels(fragment_count)

@@ -106,3 +106,97 @@ pub proof fn nothing_before_the_text(list: [Entry]) {
   unfold padding_around(list, -1, 0)
   unfold depth_around(list, -1, 0)
 }
+
+// Fewer spans hold a longer run of fragments.
+pub proof fn longer_is_outer(
+  list: [Entry],
+  first: Int,
+  inner_first: Int,
+  inner_last: Int,
+  last: Int,
+) {
+  require is_tree(list), first <= inner_first, inner_last <= last
+  claim 0 <= padding_around(list, first, last) <= padding_around(list, inner_first, inner_last)
+  claim 0 <= depth_around(list, first, last) <= depth_around(list, inner_first, inner_last)
+
+  prove every at in 1..list.size { list[at].padding >= 0 } by { prove fits_parent(list, at) }
+  prove every entry in list { entry.padding >= 0 }
+
+  unfold padding_around(list, first, last)
+  unfold padding_around(list, inner_first, inner_last)
+  unfold depth_around(list, first, last)
+  unfold depth_around(list, inner_first, inner_last)
+}
+
+// Spans nest, so those around a run are the ones around the outer of its two halves.
+pub proof fn outer_half(list: [Entry], first: Int, middle: Int, last: Int) {
+  require is_tree(list), 0 <= first <= middle <= last < list[0].end
+  claim padding_around(list, first, last)
+    == min(padding_around(list, first, middle), padding_around(list, middle, last))
+  claim depth_around(list, first, last)
+    == min(depth_around(list, first, middle), depth_around(list, middle, last))
+
+  longer_is_outer(list, first, first, middle, last)
+  longer_is_outer(list, first, middle, last, last)
+  holders_form_a_chain(list, list.size, middle, middle)
+  if list.find_where(entry => entry.holds(first, middle) and not entry.holds(first, last))
+      is some(at) {
+    prove every other in 0..list.size {
+      list[other].holds(middle, last) == list[other].holds(first, last)
+    }
+
+    same_holders(list, middle, last, first, last)
+  } else {
+    same_holders(list, first, middle, first, last)
+  }
+}
+
+proof fn same_holders(list: [Entry], a: Int, b: Int, c: Int, d: Int) {
+  require every entry in list { entry.holds(a, b) == entry.holds(c, d) }
+  claim padding_around(list, a, b) == padding_around(list, c, d)
+  claim depth_around(list, a, b) == depth_around(list, c, d)
+
+  unfold padding_around(list, a, b)
+  unfold padding_around(list, c, d)
+  unfold depth_around(list, a, b)
+  unfold depth_around(list, c, d)
+}
+
+pub proof fn unpadded_spans_are_listed(spans: [Span], fragment_count: Int) {
+  require every span in spans { span.is_unpadded() }
+  claim every entry in listed(spans, fragment_count) { entry.padding == 0 }
+
+  unpadded_spans_are_added(
+    [Entry { start: 0, end: fragment_count, padding: 0, parent: -1, depth: 0 }],
+    spans,
+    0,
+    0,
+  )
+  unfold listed(spans, fragment_count)
+}
+
+proof fn unpadded_spans_are_added(list: [Entry], siblings: [Span], from: Int, parent: Int) {
+  require every entry in list { entry.padding == 0 }
+  require every span in siblings { span.is_unpadded() }
+  claim every entry in with_spans(list, siblings, from, parent) { entry.padding == 0 }
+
+  if 0 <= from < siblings.size {
+    span = siblings[from]
+    prove span.is_unpadded()
+    with_span = list + [entry_for(list, span, parent)]
+    unpadded_spans_are_added(with_span, span.children, 0, list.size)
+    unpadded_spans_are_added(
+      with_spans(with_span, span.children, 0, list.size),
+      siblings,
+      from + 1,
+      parent,
+    )
+  }
+}
+
+pub proof fn no_padding_is_around(list: [Entry], first: Int, last: Int) {
+  require every entry in list { entry.padding == 0 }
+  claim padding_around(list, first, last) == 0
+
+  unfold padding_around(list, first, last)
+}

@@ -18,3 +18,52 @@ pub proof fn padding_between_neighbors(list: [Entry], i: Int) {
   unfold padding_around(list, i, i)
   unfold padding_around(list, i - 1, i)
 }
+
+// Lines never go back, and nor do the fragments on one.
+pub proof fn fragments_are_in_order(fragments: [Fragment], i: Int, j: Int) {
+  require text.is_well_formed(fragments), 0 <= i <= j < fragments.size
+  decreases j - i
+  claim fragments[i].line <= fragments[j].line
+  claim fragments[i].width >= 0
+    and fragments[i].height >= 0
+    and fragments[j].width >= 0
+    and fragments[j].height >= 0
+  claim if i < j and fragments[i].line == fragments[j].line {
+    fragments[i].x + fragments[i].width <= fragments[j].x
+  }
+
+  claim if fragments[i].line != fragments[j].line {
+    fragments[i].y + fragments[i].height <= fragments[j].y
+  }
+
+  unfold text.is_well_formed(fragments)
+  if i < j { fragments_are_in_order(fragments, i, j - 1) }
+}
+
+pub proof fn pieces_are_in_order(fragments: [Fragment], earlier: Int, later: Int) {
+  require text.is_well_formed(fragments),
+    is_piece(fragments, earlier),
+    is_piece(fragments, later),
+    earlier <= later
+
+  spec a = area_of(fragments, earlier)
+  spec b = area_of(fragments, later)
+  claim a.left <= a.right and a.top <= a.bottom and b.left <= b.right and b.top <= b.bottom
+  claim fragments[first_of(earlier)].line <= fragments[first_of(later)].line
+  claim if fragments[first_of(earlier)].line == fragments[first_of(later)].line {
+    earlier == later or a.right <= b.left
+  } else {
+    a.bottom <= b.top
+  }
+
+  fragments_are_in_order(fragments, first_of(earlier), last_of(earlier))
+  fragments_are_in_order(fragments, first_of(later), last_of(later))
+  unfold area_of(fragments, earlier)
+  unfold area_of(fragments, later)
+  if earlier < later {
+    fragments_are_in_order(fragments, first_of(earlier), first_of(later))
+    fragments_are_in_order(fragments, first_of(earlier), last_of(later))
+    fragments_are_in_order(fragments, last_of(earlier), first_of(later))
+    fragments_are_in_order(fragments, last_of(earlier), last_of(later))
+  }
+}

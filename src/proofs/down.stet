@@ -1,0 +1,670 @@
+part of down
+
+// The text before its lines are moved, and the spans around it.
+spec data Source { list: [Entry], fragments: [Fragment] }
+
+spec fn Source.is_good(self) -> Bool {
+  listing.is_tree(@list) and @list[0].end == @fragments.size and text.is_well_formed(@fragments)
+}
+
+// How much further down one piece has to move than another that's above it.
+spec fn Source.lack(self, upper: Int, lower: Int) -> Int {
+  opaque
+
+  claim result >= 0
+
+  if not room.is_in_the_way(@list, @fragments, upper, lower) { return 0 }
+  max(0, -room.spare_height(@list, @fragments, upper, lower))
+}
+
+// Whether these fragments are on one line, and it has no more after them.
+spec fn is_on_one_line(fragments: [Fragment], start: Int, end: Int) -> Bool {
+  0 <= start < end <= fragments.size
+    and (every i in start..end { fragments[i].line == fragments[start].line })
+    and (end == fragments.size or fragments[end].line != fragments[start].line)
+}
+
+spec fn is_cell_of(source: Source, cell: Cell, piece: Int) -> Bool {
+  is_piece(source.fragments, piece)
+    and area_of(source.fragments, piece).is_box(cell.box)
+    and cell.is_space == (piece % 2 == 1)
+    and cell.level.is_around(source.list, first_of(piece), last_of(piece))
+}
+
+spec fn is_within(cell: Cell, top: Int, bottom: Int, most_padding: Int) -> Bool {
+  top <= cell.box.top and cell.box.bottom <= bottom and cell.level.padding <= most_padding
+}
+
+spec fn is_cell_in(source: Source, row: Row, at: Int) -> Bool {
+  0 <= at < row.cells.size
+    and is_cell_of(source, row.cells[at], 2 * row.start + at)
+    and row.cells[at].since_start.is_around(source.list, row.start, last_of(2 * row.start + at))
+    and row.cells[at].until_end.is_around(source.list, first_of(2 * row.start + at), row.end - 1)
+    and is_within(row.cells[at], row.top, row.bottom, row.most_padding)
+}
+
+spec fn is_row(source: Source, row: Row) -> Bool {
+  opaque
+
+  claim if result {
+    0 <= row.start < row.end <= source.fragments.size
+      and row.cells.size == 2 * (row.end - row.start) - 1
+      and row.entry.is_around(source.list, row.start - 1, row.start)
+      and row.outermost.is_around(source.list, row.start, row.end - 1)
+  }
+
+  is_on_one_line(source.fragments, row.start, row.end)
+    and row.cells.size == 2 * (row.end - row.start) - 1
+    and row.entry.is_around(source.list, row.start - 1, row.start)
+    and row.outermost.is_around(source.list, row.start, row.end - 1)
+    and every at in 0..row.cells.size { is_cell_in(source, row, at) }
+}
+
+spec fn are_rows(source: Source, upper: Row, lower: Row) -> Bool {
+  source.is_good() and is_row(source, upper) and is_row(source, lower) and upper.end <= lower.start
+}
+
+// What `lack` returns.
+spec fn cell_lack(above: Cell, below: Cell, between: Level) -> Int {
+  opaque
+
+  claim result >= 0
+
+  depth = min(between.depth, min(above.until_end.depth, below.since_start.depth))
+  padding = min(between.padding, min(above.until_end.padding, below.since_start.padding))
+  needed = above.level.padding + below.level.padding - 2 * padding
+  if above.is_space and depth == above.level.depth
+      or below.is_space and depth == below.level.depth
+      or above.box.right + needed <= below.box.left
+      or below.box.right + needed <= above.box.left {
+    return 0
+  }
+
+  max(0, above.box.bottom + needed - below.box.top)
+}
+
+// The levels that two cells keep are enough to tell which spans they share.
+proof fn lack_of_cells(source: Source, upper: Row, lower: Row, between: Level, i: Int, j: Int) {
+  require are_rows(source, upper, lower), between.is_around(source.list, upper.end - 1, lower.start)
+  require 0 <= i < upper.cells.size, 0 <= j < lower.cells.size
+  claim cell_lack(upper.cells[i], lower.cells[j], between)
+    == source.lack(2 * upper.start + i, 2 * lower.start + j)
+
+  above = 2 * upper.start + i
+  below = 2 * lower.start + j
+  prove is_cell_in(source, upper, i)
+      and is_on_one_line(source.fragments, upper.start, upper.end) by {
+    unfold is_row(source, upper)
+  }
+
+  prove is_cell_in(source, lower, j) by { unfold is_row(source, lower) }
+  room.fragments_are_in_order(source.fragments, first_of(above), upper.end)
+  room.fragments_are_in_order(source.fragments, upper.end, first_of(below))
+  listing.outer_half(source.list, first_of(above), upper.end - 1, lower.start)
+  listing.outer_half(source.list, first_of(above), lower.start, last_of(below))
+  unfold cell_lack(upper.cells[i], lower.cells[j], between)
+  unfold source.lack(above, below)
+  unfold room.is_in_the_way(source.list, source.fragments, above, below)
+  unfold room.spare_height(source.list, source.fragments, above, below)
+}
+
+// The most room that any two cells of these rows can need, if the padding that they share is at
+// least always_shared.
+proof fn lack_is_limited(
+  source: Source,
+  upper: Row,
+  lower: Row,
+  always_shared: Int,
+  i: Int,
+  j: Int,
+) {
+  require are_rows(source, upper, lower), 0 <= i < upper.cells.size, 0 <= j < lower.cells.size
+  require always_shared <= listing.padding_around(source.list, upper.start, lower.end - 1)
+
+  spec most_room = upper.most_padding + lower.most_padding - 2 * always_shared
+  spec found = source.lack(2 * upper.start + i, 2 * lower.start + j)
+  claim found <= max(0, upper.bottom + most_room - lower.top)
+  claim found == 0 or not are_apart(upper.cells[i], lower.cells[j], most_room)
+
+  above = 2 * upper.start + i
+  below = 2 * lower.start + j
+  prove is_cell_in(source, upper, i) by { unfold is_row(source, upper) }
+  prove is_cell_in(source, lower, j) by { unfold is_row(source, lower) }
+  listing.longer_is_outer(source.list, upper.start, first_of(above), last_of(below), lower.end - 1)
+  unfold source.lack(above, below)
+  unfold room.is_in_the_way(source.list, source.fragments, above, below)
+  unfold room.spare_height(source.list, source.fragments, above, below)
+}
+
+proof fn levels_across_rows(source: Source, upper: Row, lower: Row) {
+  require are_rows(source, upper, lower)
+
+  spec list = source.list
+  claim listing.padding_around(list, upper.start, lower.end - 1) == min(
+    listing.padding_around(list, upper.end - 1, lower.start),
+    min(upper.outermost.padding, lower.outermost.padding),
+  )
+  claim upper.start == 0
+    or listing.padding_around(list, upper.start - 1, lower.start) == min(
+      listing.padding_around(list, upper.end - 1, lower.start),
+      min(upper.outermost.padding, upper.entry.padding),
+    )
+  claim upper.start == 0
+    or listing.depth_around(list, upper.start - 1, lower.start) == min(
+      listing.depth_around(list, upper.end - 1, lower.start),
+      min(upper.outermost.depth, upper.entry.depth),
+    )
+
+  listing.outer_half(list, upper.start, upper.end - 1, lower.start)
+  listing.outer_half(list, upper.start, lower.start, lower.end - 1)
+  if upper.start > 0 {
+    listing.outer_half(list, upper.start - 1, upper.start, lower.start)
+  }
+}
+
+spec fn are_apart(a: Cell, b: Cell, distance: Int) -> Bool {
+  a.box.right + distance <= b.box.left or b.box.right + distance <= a.box.left
+}
+
+spec fn run_rightward(cells: [Cell]) -> Bool {
+  every j in 0..cells.size {
+    every i in 0..j { cells[i].box.left <= cells[j].box.left }
+  }
+}
+
+// Whether only the cells that are near each other have to be compared.
+spec fn can_be_swept(upper: [Cell], lower: [Cell], between: Level, most_room: Int) -> Bool {
+  run_rightward(upper) and run_rightward(lower) and every j in 0..lower.size {
+    every i in 0..upper.size {
+      cell_lack(upper[i], lower[j], between) == 0 or not are_apart(upper[i], lower[j], most_room)
+    }
+  }
+}
+
+proof fn cells_run_rightward(source: Source, row: Row) {
+  require source.is_good(), is_row(source, row)
+  claim run_rightward(row.cells)
+
+  unfold is_row(source, row)
+  prove every j in 0..row.cells.size {
+    every i in 0..j { row.cells[i].box.left <= row.cells[j].box.left }
+  } by {
+    prove is_cell_in(source, row, i) and is_cell_in(source, row, j)
+    room.pieces_are_in_order(source.fragments, 2 * row.start + i, 2 * row.start + j)
+  }
+}
+
+proof fn rows_can_be_swept(source: Source, upper: Row, lower: Row, between: Level, most_room: Int) {
+  spec always_shared = listing.padding_around(source.list, upper.start, lower.end - 1)
+
+  require are_rows(source, upper, lower), between.is_around(source.list, upper.end - 1, lower.start)
+  require most_room == upper.most_padding + lower.most_padding - 2 * always_shared
+
+  claim can_be_swept(upper.cells, lower.cells, between, most_room)
+
+  cells_run_rightward(source, upper)
+  cells_run_rightward(source, lower)
+  prove every j in 0..lower.cells.size {
+    every i in 0..upper.cells.size {
+      cell_lack(upper.cells[i], lower.cells[j], between) == 0
+        or not are_apart(upper.cells[i], lower.cells[j], most_room)
+    }
+  } by {
+    lack_of_cells(source, upper, lower, between, i, j)
+    lack_is_limited(source, upper, lower, always_shared, i, j)
+  }
+}
+
+spec fn is_most_lack(upper: [Cell], lower: [Cell], between: Level, most: Int) -> Bool {
+  most >= 0
+    and (every j in 0..lower.size {
+      every i in 0..upper.size { cell_lack(upper[i], lower[j], between) <= most }
+    })
+    and (most == 0 or any j in 0..lower.size {
+      any i in 0..upper.size { cell_lack(upper[i], lower[j], between) == most }
+    })
+}
+
+// The most that any piece of one row lacks from any piece of another below it.
+spec fn row_lack(source: Source, upper: Row, lower: Row) -> Int {
+  opaque
+
+  claim result >= 0
+
+  most_of_pairs(source, upper, lower, lower.cells.size)
+}
+
+spec fn piece_lack(source: Source, upper: Row, lower: Row, i: Int, j: Int) -> Int {
+  source.lack(2 * upper.start + i, 2 * lower.start + j)
+}
+
+spec fn most_of_pairs(source: Source, upper: Row, lower: Row, count: Int) -> Int {
+  decreases count
+  claim result >= 0
+  claim every j in 0..count {
+    every i in 0..upper.cells.size { piece_lack(source, upper, lower, i, j) <= result }
+  }
+
+  claim result == 0 or any j in 0..count {
+    any i in 0..upper.cells.size { piece_lack(source, upper, lower, i, j) == result }
+  }
+
+  if count <= 0 { return 0 }
+  max(
+    most_of_pairs(source, upper, lower, count - 1),
+    most_above(source, upper, lower, upper.cells.size, count - 1),
+  )
+}
+
+spec fn most_above(source: Source, upper: Row, lower: Row, count: Int, j: Int) -> Int {
+  decreases count
+  claim result >= 0
+  claim every i in 0..count { piece_lack(source, upper, lower, i, j) <= result }
+  claim result == 0 or any i in 0..count { piece_lack(source, upper, lower, i, j) == result }
+
+  if count <= 0 { return 0 }
+  max(
+    most_above(source, upper, lower, count - 1, j),
+    piece_lack(source, upper, lower, count - 1, j),
+  )
+}
+
+proof fn most_lack_is_row_lack(source: Source, upper: Row, lower: Row, between: Level, most: Int) {
+  require are_rows(source, upper, lower), between.is_around(source.list, upper.end - 1, lower.start)
+  require is_most_lack(upper.cells, lower.cells, between, most)
+  claim most == row_lack(source, upper, lower)
+
+  prove every j in 0..lower.cells.size {
+    every i in 0..upper.cells.size {
+      cell_lack(upper.cells[i], lower.cells[j], between) == piece_lack(source, upper, lower, i, j)
+    }
+  } by {
+    lack_of_cells(source, upper, lower, between, i, j)
+  }
+
+  unfold row_lack(source, upper, lower)
+}
+
+proof fn row_lack_is_limited(source: Source, upper: Row, lower: Row, always_shared: Int) {
+  require are_rows(source, upper, lower)
+  require always_shared <= listing.padding_around(source.list, upper.start, lower.end - 1)
+
+  spec limit =
+    max(0, upper.bottom + upper.most_padding + lower.most_padding - 2 * always_shared - lower.top)
+  claim row_lack(source, upper, lower) <= limit
+
+  prove every j in 0..lower.cells.size {
+    every i in 0..upper.cells.size { piece_lack(source, upper, lower, i, j) <= limit }
+  } by {
+    lack_is_limited(source, upper, lower, always_shared, i, j)
+  }
+
+  unfold row_lack(source, upper, lower)
+}
+
+// Whether a shift is enough for every piece of a row to clear every piece of one above it.
+spec fn clears(source: Source, upper: PlacedRow, lower: Row, shift: Int) -> Bool {
+  upper.shift + row_lack(source, upper.row, lower) <= shift
+}
+
+spec fn rests_on(source: Source, upper: PlacedRow, lower: Row, shift: Int) -> Bool {
+  upper.shift + row_lack(source, upper.row, lower) == shift
+}
+
+spec fn is_least_shift(source: Source, placed: [PlacedRow], row: Row, shift: Int) -> Bool {
+  if placed.is_empty() { return shift == 0 }
+  (every i in 0..placed.size { clears(source, placed[i], row, shift) })
+    and (shift == placed[placed.size - 1].shift
+      or any i in 0..placed.size { rests_on(source, placed[i], row, shift) })
+}
+
+// How many fragments these rows have.
+spec fn end_of(placed: [PlacedRow]) -> Int {
+  if placed.is_empty() { 0 } else { placed[placed.size - 1].row.end }
+}
+
+spec fn comes_next(source: Source, placed: [PlacedRow], next: PlacedRow) -> Bool {
+  is_row(source, next.row)
+    and next.row.start == end_of(placed)
+    and is_least_shift(source, placed, next.row, next.shift)
+    and next.reach == max(
+      next.row.bottom + next.shift + next.row.most_padding,
+      if placed.is_empty() {
+        next.row.bottom + next.shift + next.row.most_padding
+      } else {
+        placed[placed.size - 1].reach
+      },
+    )
+}
+
+spec fn are_placed(source: Source, placed: [PlacedRow]) -> Bool {
+  opaque
+  every at in 0..placed.size { comes_next(source, placed[..at], placed[at]) }
+}
+
+proof fn nothing_is_placed(source: Source) {
+  claim are_placed(source, [])
+
+  unfold are_placed(source, [])
+}
+
+proof fn one_more_row(source: Source, placed: [PlacedRow], next: PlacedRow) {
+  require are_placed(source, placed), comes_next(source, placed, next)
+  claim are_placed(source, placed + [next])
+
+  all = placed + [next]
+  unfold are_placed(source, placed)
+  prove every at in 0..all.size { comes_next(source, all[..at], all[at]) } by {
+    prove identical(all[..at], placed[..at])
+    if at == placed.size { prove identical(all[..at], placed) }
+  }
+
+  unfold are_placed(source, all)
+}
+
+proof fn row_is_placed(source: Source, placed: [PlacedRow], at: Int) {
+  require are_placed(source, placed), 0 <= at < placed.size
+  claim comes_next(source, placed[..at], placed[at])
+  claim is_row(source, placed[at].row)
+  claim placed[at].row.start == if at == 0 { 0 } else { placed[at - 1].row.end }
+
+  unfold are_placed(source, placed)
+}
+
+proof fn rows_are_in_order(source: Source, placed: [PlacedRow], i: Int, j: Int) {
+  require are_placed(source, placed), 0 <= i <= j < placed.size
+  decreases j - i
+  claim is_row(source, placed[i].row) and is_row(source, placed[j].row)
+  claim placed[i].shift <= placed[j].shift
+  claim placed[i].row.bottom + placed[i].shift + placed[i].row.most_padding <= placed[j].reach
+  claim i == j
+    or placed[i].row.end <= placed[j].row.start
+      and clears(source, placed[i], placed[j].row, placed[j].shift)
+
+  row_is_placed(source, placed, j)
+  if i < j {
+    rows_are_in_order(source, placed, i, j - 1)
+    prove clears(source, placed[..j][i], placed[j].row, placed[j].shift)
+  }
+}
+
+// Whether a fragment has moved by the shift of a row that has it.
+spec fn is_shifted(fragments: [Fragment], placed: [PlacedRow], moved: [Fragment], i: Int) -> Bool {
+  0 <= i < fragments.size
+    and i < moved.size
+    and placed.size > 0
+    and placed[row_with(placed, i)].row.start <= i < placed[row_with(placed, i)].row.end
+    and moved[i] == Fragment { ..fragments[i], y: moved[i].y }
+    and moved[i].y == fragments[i].y + placed[row_with(placed, i)].shift
+}
+
+spec fn row_with(placed: [PlacedRow], i: Int) -> Int {
+  decreases placed.size
+  claim 0 <= result < max(1, placed.size)
+
+  if placed.size <= 1 { return 0 }
+  if placed[placed.size - 1].row.start <= i {
+    placed.size - 1
+  } else {
+    row_with(placed[..placed.size - 1], i)
+  }
+}
+
+proof fn one_more_shift(
+  fragments: [Fragment],
+  placed: [PlacedRow],
+  next: PlacedRow,
+  before: [Fragment],
+  moved: [Fragment],
+) {
+  require before.size == next.row.start <= next.row.end == moved.size,
+    moved.size <= fragments.size,
+    moved[..before.size] == before
+  require every i in 0..before.size { is_shifted(fragments, placed, before, i) }
+  require every i in before.size..moved.size {
+    moved[i] == Fragment { ..fragments[i], y: moved[i].y }
+      and moved[i].y == fragments[i].y + next.shift
+  }
+
+  claim every i in 0..moved.size { is_shifted(fragments, placed + [next], moved, i) } by {
+    prove identical((placed + [next])[..placed.size], placed)
+    if i < before.size {
+      prove is_shifted(fragments, placed, before, i)
+      prove row_with(placed + [next], i) == row_with(placed, i)
+    } else {
+      prove row_with(placed + [next], i) == placed.size
+    }
+  }
+}
+
+spec fn is_finished(source: Source, placed: [PlacedRow], moved: [Fragment]) -> Bool {
+  source.is_good()
+    and are_placed(source, placed)
+    and moved.size == source.fragments.size
+    and every i in 0..moved.size { is_shifted(source.fragments, placed, moved, i) }
+}
+
+// A row has all of a line, and nothing else.
+proof fn rows_are_lines(source: Source, placed: [PlacedRow], moved: [Fragment], i: Int, j: Int) {
+  require is_finished(source, placed, moved), 0 <= i <= j < moved.size
+  claim is_shifted(source.fragments, placed, moved, i)
+    and is_shifted(source.fragments, placed, moved, j)
+  claim row_with(placed, i) <= row_with(placed, j)
+  claim (row_with(placed, i) == row_with(placed, j))
+    == (source.fragments[i].line == source.fragments[j].line)
+
+  a = row_with(placed, i)
+  b = row_with(placed, j)
+  prove is_shifted(source.fragments, placed, moved, i)
+    and is_shifted(source.fragments, placed, moved, j)
+  rows_are_in_order(source, placed, min(a, b), max(a, b))
+  prove is_on_one_line(source.fragments, placed[a].row.start, placed[a].row.end) by {
+    unfold is_row(source, placed[a].row)
+  }
+
+  if a < b {
+    room.fragments_are_in_order(source.fragments, i, placed[a].row.end)
+    room.fragments_are_in_order(source.fragments, placed[a].row.end, j)
+  }
+}
+
+proof fn row_has_fragment(source: Source, placed: [PlacedRow], moved: [Fragment], at: Int, i: Int) {
+  require is_finished(source, placed, moved),
+    0 <= at < placed.size,
+    placed[at].row.start <= i < placed[at].row.end
+  claim 0 <= i < moved.size and row_with(placed, i) == at
+
+  rows_are_in_order(source, placed, min(at, row_with(placed, i)), max(at, row_with(placed, i)))
+  prove is_shifted(source.fragments, placed, moved, i)
+}
+
+proof fn piece_is_shifted(source: Source, placed: [PlacedRow], moved: [Fragment], piece: Int) {
+  require is_finished(source, placed, moved), 0 <= piece < 2 * moved.size - 1
+
+  spec given = area_of(source.fragments, piece)
+  spec at = row_with(placed, first_of(piece))
+  claim at < placed.size and is_piece(moved, piece) == is_piece(source.fragments, piece)
+  claim moved[first_of(piece)].line == source.fragments[first_of(piece)].line
+  claim if is_piece(moved, piece) {
+    area_of(moved, piece) == room.Area {
+      ..given,
+      top: given.top + placed[at].shift,
+      bottom: given.bottom + placed[at].shift,
+    } and 0 <= piece - 2 * placed[at].row.start < placed[at].row.cells.size
+  }
+
+  rows_are_lines(source, placed, moved, first_of(piece), last_of(piece))
+  row_is_placed(source, placed, at)
+  unfold area_of(source.fragments, piece)
+  unfold area_of(moved, piece)
+}
+
+proof fn pair_is_shifted(
+  source: Source,
+  placed: [PlacedRow],
+  moved: [Fragment],
+  upper: Int,
+  lower: Int,
+) {
+  require is_finished(source, placed, moved)
+  require room.is_in_the_way(source.list, moved, upper, lower)
+    or room.is_in_the_way(source.list, source.fragments, upper, lower)
+
+  spec a = row_with(placed, first_of(upper))
+  spec b = row_with(placed, first_of(lower))
+  claim room.is_in_the_way(source.list, moved, upper, lower)
+    and room.is_in_the_way(source.list, source.fragments, upper, lower)
+    and a < b < placed.size
+    and room.spare_height(source.list, moved, upper, lower)
+      == room.spare_height(source.list, source.fragments, upper, lower)
+        + placed[b].shift
+        - placed[a].shift
+
+  piece_is_shifted(source, placed, moved, upper)
+  piece_is_shifted(source, placed, moved, lower)
+  unfold room.is_in_the_way(source.list, moved, upper, lower)
+  unfold room.is_in_the_way(source.list, source.fragments, upper, lower)
+  room.fragments_are_in_order(
+    source.fragments,
+    min(first_of(upper), first_of(lower)),
+    max(first_of(upper), first_of(lower)),
+  )
+  rows_are_lines(source, placed, moved, first_of(upper), first_of(lower))
+  unfold room.spare_height(source.list, moved, upper, lower)
+  unfold room.spare_height(source.list, source.fragments, upper, lower)
+}
+
+proof fn pair_has_room(
+  source: Source,
+  placed: [PlacedRow],
+  moved: [Fragment],
+  upper: Int,
+  lower: Int,
+) {
+  require is_finished(source, placed, moved), room.is_in_the_way(source.list, moved, upper, lower)
+  claim room.spare_height(source.list, moved, upper, lower) >= 0
+
+  a = row_with(placed, first_of(upper))
+  b = row_with(placed, first_of(lower))
+  pair_is_shifted(source, placed, moved, upper, lower)
+  piece_is_shifted(source, placed, moved, upper)
+  piece_is_shifted(source, placed, moved, lower)
+  rows_are_in_order(source, placed, a, b)
+  prove piece_lack(
+    source,
+    placed[a].row,
+    placed[b].row,
+    upper - 2 * placed[a].row.start,
+    lower - 2 * placed[b].row.start,
+  ) <= row_lack(source, placed[a].row, placed[b].row) by {
+    unfold row_lack(source, placed[a].row, placed[b].row)
+  }
+
+  unfold source.lack(upper, lower)
+}
+
+proof fn resting_row_is_pressed(
+  source: Source,
+  placed: [PlacedRow],
+  moved: [Fragment],
+  a: Int,
+  b: Int,
+  line: Int,
+) {
+  require is_finished(source, placed, moved), 0 <= a < b < placed.size
+  require placed[a].shift < placed[b].shift,
+    rests_on(source, placed[a], placed[b].row, placed[b].shift)
+  require every i in placed[b].row.start..placed[b].row.end {
+    0 <= i < moved.size and moved[i].line == line
+  }
+
+  claim room.is_pressed(source.list, moved, line)
+
+  rows_are_in_order(source, placed, a, b)
+  above = placed[a].row
+  below = placed[b].row
+  prove every j in 0..below.cells.size {
+    every i in 0..above.cells.size {
+      if piece_lack(source, above, below, i, j) == row_lack(source, above, below) {
+        room.is_pressed(source.list, moved, line)
+      }
+    }
+  } by {
+    upper = 2 * above.start + i
+    lower = 2 * below.start + j
+    unfold source.lack(upper, lower)
+    pair_is_shifted(source, placed, moved, upper, lower)
+    row_has_fragment(source, placed, moved, a, first_of(upper))
+    row_has_fragment(source, placed, moved, b, first_of(lower))
+    prove room.spare_height(source.list, moved, upper, lower) == 0
+      and moved[first_of(lower)].line == line
+  }
+
+  unfold row_lack(source, above, below)
+}
+
+proof fn fragment_is_spread(source: Source, placed: [PlacedRow], moved: [Fragment], i: Int) {
+  require is_finished(source, placed, moved), 0 <= i < moved.size
+
+  spec given = source.fragments
+  claim is_spread(given, moved, i)
+  claim i == 0
+    or moved[i].y - given[i].y == moved[i - 1].y - given[i - 1].y
+    or room.is_pressed(source.list, moved, moved[i].line)
+
+  b = row_with(placed, i)
+  rows_are_lines(source, placed, moved, max(0, i - 1), i)
+  row_is_placed(source, placed, b)
+  if b > 0 { row_is_placed(source, placed, b - 1) }
+  if i > 0 and given[i - 1].line != given[i].line {
+    rows_are_in_order(source, placed, row_with(placed, i - 1), b)
+    row_has_fragment(source, placed, moved, b - 1, i - 1)
+    if placed[b].shift != placed[b - 1].shift {
+      prove every j in placed[b].row.start..placed[b].row.end {
+        0 <= j < moved.size and moved[j].line == moved[i].line
+      } by {
+        row_has_fragment(source, placed, moved, b, j)
+        rows_are_lines(source, placed, moved, i, j)
+      }
+
+      prove every a in 0..b {
+        if rests_on(source, placed[..b][a], placed[b].row, placed[b].shift) {
+          room.is_pressed(source.list, moved, moved[i].line)
+        }
+      } by {
+        rows_are_in_order(source, placed, a, b - 1)
+        resting_row_is_pressed(source, placed, moved, a, b, moved[i].line)
+      }
+    }
+  }
+}
+
+proof fn placed_rows_have_room(source: Source, placed: [PlacedRow], moved: [Fragment]) {
+  require is_finished(source, placed, moved)
+
+  spec given = source.fragments
+  claim every i in 0..moved.size { is_spread(given, moved, i) }
+  claim room.has_room_between_lines(source.list, moved)
+  claim room.has_least_room_between_lines(source.list, given, moved)
+
+  prove every i in 0..moved.size { is_spread(given, moved, i) } by {
+    fragment_is_spread(source, placed, moved, i)
+  }
+
+  prove every i in 1..moved.size {
+    moved[i].y - given[i].y == moved[i - 1].y - given[i - 1].y
+      or room.is_pressed(source.list, moved, moved[i].line)
+  } by {
+    fragment_is_spread(source, placed, moved, i)
+  }
+
+  prove every lower in 0..2 * moved.size {
+    every upper in 0..2 * moved.size {
+      if room.is_in_the_way(source.list, moved, upper, lower) {
+        room.spare_height(source.list, moved, upper, lower) >= 0
+      }
+    }
+  } by {
+    pair_has_room(source, placed, moved, upper, lower)
+  }
+}

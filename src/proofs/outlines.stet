@@ -1,0 +1,129 @@
+part of outlines
+
+spec fn is_spaced(list: [listing.Entry], given: [Fragment], moved: [Fragment]) -> Bool {
+  keeps_lines(given, moved)
+    and room.has_exact_spaces(list, given, moved)
+    and room.has_room_between_lines(list, moved)
+    and room.has_least_room_between_lines(list, given, moved)
+}
+
+proof fn both_ways(
+  list: [listing.Entry],
+  given: [Fragment],
+  widened: [Fragment],
+  moved: [Fragment],
+) {
+  require widened.size == given.size, moved.size == given.size
+  require every i in 0..given.size { across.is_spread(given, widened, i) }
+  require every i in 0..given.size { down.is_spread(widened, moved, i) }
+  require room.has_exact_spaces(list, given, widened),
+    room.has_least_room_between_lines(list, widened, moved)
+  claim keeps_lines(given, moved)
+  claim room.has_exact_spaces(list, given, moved)
+  claim room.has_least_room_between_lines(list, given, moved)
+}
+
+proof fn order_is_kept(given: [Fragment], moved: [Fragment]) {
+  require text.is_well_formed(given), keeps_lines(given, moved)
+  claim text.is_in_order(moved) and text.is_well_formed(moved)
+
+  unfold text.is_well_formed(given)
+  prove every j in 0..given.size {
+    every i in 0..j { moved[i].y - given[i].y <= moved[j].y - given[j].y }
+  } by {
+    later_lines_move_further(given, moved, i, j)
+  }
+
+  prove text.is_in_order(moved)
+  unfold text.is_well_formed(moved)
+}
+
+proof fn later_lines_move_further(given: [Fragment], moved: [Fragment], i: Int, j: Int) {
+  require keeps_lines(given, moved), 0 <= i <= j < given.size
+  decreases j - i
+  claim moved[i].y - given[i].y <= moved[j].y - given[j].y
+
+  if i < j { later_lines_move_further(given, moved, i, j - 1) }
+}
+
+// With no padding, the least room is none.
+proof fn nothing_moves(list: [listing.Entry], given: [Fragment], moved: [Fragment], count: Int) {
+  require text.is_well_formed(given),
+    text.is_well_formed(moved),
+    is_spaced(list, given, moved),
+    0 <= count <= given.size
+  require every entry in list { entry.padding == 0 }
+  decreases count
+  claim every i in 0..count { moved[i] == given[i] }
+
+  if count > 1 {
+    at = count - 1
+    nothing_moves(list, given, moved, at)
+    room.fragments_are_in_order(given, at - 1, at)
+    prove room.padding_between(list, at) == 0 by { unfold room.padding_between(list, at) }
+    if given[at - 1].line != given[at].line and moved[at].y > given[at].y {
+      prove every lower in 0..2 * moved.size {
+        every upper in 0..2 * moved.size {
+          if room.is_in_the_way(list, moved, upper, lower)
+              and moved[room.first_of(lower)].line == moved[at].line {
+            room.spare_height(list, moved, upper, lower) > 0
+          }
+        }
+      } by {
+        moved_line_has_height_to_spare(list, given, moved, at, upper, lower)
+      }
+
+      prove not room.is_pressed(list, moved, moved[at].line)
+    }
+
+    prove moved[at] == given[at]
+  }
+}
+
+proof fn moved_line_has_height_to_spare(
+  list: [listing.Entry],
+  given: [Fragment],
+  moved: [Fragment],
+  start: Int,
+  upper: Int,
+  lower: Int,
+) {
+  require text.is_well_formed(given), keeps_lines(given, moved), 1 <= start < given.size
+  require every entry in list { entry.padding == 0 }
+  require every i in 0..start { moved[i] == given[i] }
+  require given[start - 1].line < given[start].line, moved[start].y > given[start].y
+  require room.is_in_the_way(list, moved, upper, lower),
+    moved[room.first_of(lower)].line == moved[start].line
+  claim room.spare_height(list, moved, upper, lower) > 0
+
+  (a, b) = (room.first_of(upper), room.last_of(upper))
+  (c, d) = (room.first_of(lower), room.last_of(lower))
+  prove every i in 0..given.size {
+    moved[i].line == given[i].line and moved[i].height == given[i].height
+  }
+
+  prove given[b].line < given[start].line by {
+    unfold room.is_in_the_way(list, moved, upper, lower)
+  }
+
+  prove b < start by {
+    if b >= start { room.fragments_are_in_order(given, start, b) }
+  }
+
+  prove c >= start by {
+    if c < start { room.fragments_are_in_order(given, c, start - 1) }
+  }
+
+  room.fragments_are_in_order(given, a, c)
+  room.fragments_are_in_order(given, a, d)
+  room.fragments_are_in_order(given, b, c)
+  room.fragments_are_in_order(given, b, d)
+  later_lines_move_further(given, moved, start, c)
+  later_lines_move_further(given, moved, start, d)
+  listing.no_padding_is_around(list, a, b)
+  listing.no_padding_is_around(list, c, d)
+  listing.no_padding_is_around(list, a, d)
+  unfold room.spare_height(list, moved, upper, lower)
+  unfold room.area_of(moved, upper)
+  unfold room.area_of(moved, lower)
+}
