@@ -1,5 +1,7 @@
 // The top or the bottom edge of a shape, as a skyline.
 
+part proofs/edge
+
 // A level stretch of an edge. reach is how far out it lies: y on a bottom edge, and -y on a top
 // one. So a larger reach always means a larger shape, and the same code serves both.
 pub data Step { left: Int, right: Int, reach: Int }
@@ -7,18 +9,62 @@ pub data Step { left: Int, right: Int, reach: Int }
 // The steps run from left to right, and there may be gaps between them. None is empty, and two that
 // touch have different reaches.
 pub type Edge { pub readonly steps: List<Step> = [] }
+  claim are_in_order(@steps)
 
-pub fn Edge.new() -> Edge { Edge {} }
+pub fn Edge.new() -> Edge {
+  claim every x: Int { reach_at(result.steps, x) is none }
+
+  Edge {}
+}
 
 // Pushes the edge out to a step, wherever it isn't that far out already.
 pub fn Edge.cover(edit self, step: Step) {
+  claim every x: Int {
+    reach_at(@steps, x) == further(reach_at(old @steps, x), step.reach_at(x))
+  }
+
   if step.left >= step.right { return }
 
   // This takes in the steps that only touch the new one, since they may join it.
   start = @steps.partition_point(old_step => old_step.right < step.left)
   end = @steps.partition_point(old_step => old_step.left <= step.right)
+  prove every i in 0..start { @steps[i].right < step.left }
+  prove every i in end..@steps.size { step.right < @steps[i].left }
+  prove start <= end
+  merged = merge(@steps[start..end], step)
+  proof splice(@steps, start, end, step, merged)
+  @steps.replace_range(start, end, merged)
+}
+
+// Returns the further of a step and of some others that it touches, in each of their columns.
+fn merge(touching: [Step], step: Step) -> List<Step> {
+  require step.left < step.right
+  proved require are_in_order(touching)
+    and every other in touching { step.left <= other.right and other.left <= step.right }
+  claim is_merged(touching, step, result)
+
+  spec from = if touching.is_empty() { step.left } else { min(step.left, touching[0].left) }
   var merged = List<Step>(), rest = step
-  for old_step in @steps[start..end] {
+  for done, old_step in touching {
+    invariant rest == Step { ..step, left: rest.left }
+    invariant rest.left
+      == if done == 0 { step.left } else { min(step.right, touching[done - 1].right) }
+    invariant are_between(merged, from, if done == 0 { from } else { touching[done - 1].right })
+    invariant every x: Int {
+      reach_at(merged, x) == further(
+        reach_at(touching[..done], x),
+        if x < rest.left { step.reach_at(x) } else { none },
+      )
+    }
+
+    prove every x: Int {
+      reach_at(touching[..done + 1], x)
+        == further(reach_at(touching[..done], x), old_step.reach_at(x))
+    } by {
+      reach_of_more(touching[..done], old_step, x)
+      prove touching[..done + 1] == touching[..done] + [old_step]
+    }
+
     left = old_step.left.clamp(step.left, step.right)
     right = old_step.right.clamp(step.left, step.right)
     join(edit merged, Step { ..rest, right: left })
@@ -29,22 +75,58 @@ pub fn Edge.cover(edit self, step: Step) {
   }
 
   join(edit merged, rest)
-  @steps.replace_range(start, end, merged)
+  prove touching[..touching.size] == touching
+  merged
 }
 
 fn join(edit steps: List<Step>, step: Step) {
+  proved require are_in_order(steps)
+    and (step.left >= step.right or every other in steps { other.right <= step.left })
+  claim are_in_order(steps)
+  claim if step.left >= step.right {
+    steps == old steps
+  } else {
+    are_between(
+      steps,
+      if (old steps).is_empty() { step.left } else { (old steps)[0].left },
+      step.right,
+    )
+  }
+
+  claim every x: Int {
+    reach_at(steps, x) == further(reach_at(old steps, x), step.reach_at(x))
+  }
+
   if step.left >= step.right { return }
   if edit steps.last() is some(last) and last.right == step.left and last.reach == step.reach {
     last.right = step.right
   } else {
     steps.push(step)
   }
+
+  prove every x: Int {
+    reach_at(steps, x) == further(reach_at(old steps, x), step.reach_at(x))
+  } by {
+    unfold reach_at(steps, x)
+    unfold reach_at(old steps, x)
+  }
 }
 
 // Returns the steps that have a column from left up to right.
 pub fn Edge.over(self, left: Int, right: Int) -> [Step] {
+  require left < right
+  claim every x in left..right {
+    if reach_at(@steps, x) is some(reach) {
+      any step in result { step.reach == reach }
+    }
+  }
+
   start = @steps.partition_point(step => step.right <= left)
   end = @steps.partition_point(step => step.left < right)
+  prove every i in 0..start { @steps[i].right <= left }
+  prove every i in end..@steps.size { right <= @steps[i].left }
+  prove start <= end
+  prove every i in start..end { @steps[start..end][i - start] == @steps[i] }
   @steps[start..end]
 }
 
@@ -54,33 +136,71 @@ type Movable { step: Step, limit: Int }
 // Removes each step that's narrower than min_step, or is less than that short of its neighbor, by
 // pushing it out to that neighbor. A step is never pushed beyond its limit.
 pub fn Edge.smooth(edit self, min_step: Int, limit_of: fn(Step) -> Int) {
+  claim every x: Int {
+    (reach_at(@steps, x) is none) == (reach_at(old @steps, x) is none)
+  }
+
+  claim every step in old @steps {
+    every x in step.left..step.right {
+      reach_at(@steps, x) is some(reach) and step.reach <= reach <= max(step.reach, limit_of(step))
+    }
+  }
+
   if @steps.size < 2 { return }
 
   var steps = @steps.map(step => Movable { step, limit: limit_of(step) })
+  spec given = steps
   loop {
+    decreases steps.size
+    invariant narrows(given, steps)
+
     count = steps.size
-    steps = mirrored(joined_rightward(mirrored(joined_rightward(steps, min_step)), min_step))
+    steps = joined_both_ways(steps, min_step)
     if steps.size == count { break }
   }
 
-  @steps = steps.map(movable => movable.step)
+  smoothed = steps.map(movable => movable.step)
+  proof stays_in_bands(@steps, given, steps, smoothed)
+  @steps = smoothed
+}
+
+fn joined_both_ways(steps: [Movable], min_step: Int) -> List<Movable> {
+  proved require run_rightward(steps)
+  claim result.size <= steps.size and narrows(steps, result)
+
+  backward = mirrored(joined_rightward(steps, min_step))
+  mirrored(joined_rightward(backward, min_step))
 }
 
 // Joins steps to their neighbors on the right. Working outward like this stops as soon as a step is
 // wide enough, so a slope of many small steps becomes a few large ones and not a box.
 fn joined_rightward(steps: [Movable], min_step: Int) -> List<Movable> {
+  proved require run_rightward(steps)
+  claim result.size <= steps.size and narrows(steps, result)
+
   var joined = List<Movable>()
-  for movable in steps {
+  for done, movable in steps {
+    invariant joined.size <= done and narrows(steps[..done], joined)
+    invariant joined.is_empty() or joined[joined.size - 1].step.right == steps[done - 1].step.right
+
     var next = movable
+    proof one_more_band(steps[..done], joined, movable)
+    prove steps[..done + 1] == steps[..done] + [movable]
     while joined.last() is some(last) and can_join(last, next.step, min_step) {
+      invariant joined.size <= done and next.step.right == movable.step.right
+      invariant narrows(steps[..done + 1], joined + [next])
+
+      spec (before, outer) = (joined, next)
       next.step.left = last.step.left
       next.limit = min(next.limit, last.limit)
       joined.pop()
+      proof joining_narrows(before, outer, next)
     }
 
     joined.push(next)
   }
 
+  prove steps[..steps.size] == steps
   joined
 }
 
@@ -92,10 +212,15 @@ fn can_join(inner: Movable, outer: Step, min_step: Int) -> Bool {
 }
 
 fn mirrored(take steps: List<Movable>) -> List<Movable> {
+  proved require run_rightward(steps)
+  claim result.size == (old steps).size and run_rightward(result)
+  claim every x: Int { band_at(result, x) == band_at(old steps, -x - 1) }
+
   steps.reverse()
   for edit movable in steps {
     movable.step = Step { ..movable.step, left: -movable.step.right, right: -movable.step.left }
   }
 
+  proof mirror_bands(old steps, steps)
   steps
 }

@@ -1,0 +1,230 @@
+part of edge
+
+pub spec fn are_in_order(steps: [Step]) -> Bool {
+  (every i in 0..steps.size { steps[i].left < steps[i].right }) and every j in 0..steps.size {
+    every i in 0..j { steps[i].right <= steps[j].left }
+  }
+}
+
+spec fn are_between(steps: [Step], left: Int, right: Int) -> Bool {
+  are_in_order(steps)
+    and every i in 0..steps.size { left <= steps[i].left and steps[i].right <= right }
+}
+
+pub spec fn Step.reach_at(self, x: Int) -> Int? {
+  if @left <= x < @right { some(@reach) } else { none }
+}
+
+pub spec fn further(a: Int?, b: Int?) -> Int? {
+  if a is some(p) and b is some(q) { some(max(p, q)) } else if a is none { b } else { a }
+}
+
+// How far some steps reach in a column, or none if they have a gap there.
+pub spec fn reach_at(steps: [Step], x: Int) -> Int? {
+  opaque
+
+  decreases steps.size
+  claim every i in 0..steps.size {
+    if steps[i].left <= x < steps[i].right { result is some(reach) and steps[i].reach <= reach }
+  }
+
+  claim if result is some(reach) {
+    any i in 0..steps.size {
+      steps[i].left <= x < steps[i].right and steps[i].reach == reach
+    }
+  }
+
+  last = steps.last() else return none
+  further(reach_at(steps[..steps.size - 1], x), last.reach_at(x))
+}
+
+proof fn reach_of_more(steps: [Step], step: Step, x: Int) {
+  claim reach_at(steps + [step], x) == further(reach_at(steps, x), step.reach_at(x))
+
+  unfold reach_at(steps + [step], x)
+}
+
+proof fn reach_of_both(a: [Step], b: [Step], x: Int) {
+  decreases b.size
+  claim reach_at(a + b, x) == further(reach_at(a, x), reach_at(b, x))
+
+  if b.last() is some(last) {
+    rest = b[..b.size - 1]
+    reach_of_both(a, rest, x)
+    reach_of_more(a + rest, last, x)
+    reach_of_more(rest, last, x)
+    prove a + b == a + rest + [last] and b == rest + [last]
+  } else {
+    prove a + b == a
+  }
+}
+
+spec fn is_merged(touching: [Step], step: Step, merged: [Step]) -> Bool {
+  left = if touching.is_empty() { step.left } else { min(step.left, touching[0].left) }
+  right = if touching.is_empty() {
+    step.right
+  } else {
+    max(step.right, touching[touching.size - 1].right)
+  }
+
+  are_between(merged, left, right) and every x: Int {
+    reach_at(merged, x) == further(reach_at(touching, x), step.reach_at(x))
+  }
+}
+
+proof fn splice(steps: [Step], start: Int, end: Int, step: Step, merged: [Step]) {
+  require are_in_order(steps),
+    0 <= start <= end <= steps.size,
+    is_merged(steps[start..end], step, merged)
+  require every i in 0..start { steps[i].right < step.left }
+  require every i in end..steps.size { step.right < steps[i].left }
+
+  spec spliced = steps[..start] + merged + steps[end..]
+  claim are_in_order(spliced) by {
+    prove every i in 0..start {
+      every j in 0..merged.size { steps[i].right <= merged[j].left }
+    }
+
+    prove every i in end..steps.size {
+      every j in 0..merged.size { merged[j].right <= steps[i].left }
+    }
+  }
+
+  claim every x: Int {
+    reach_at(spliced, x) == further(reach_at(steps, x), step.reach_at(x))
+  } by {
+    reach_of_both(steps[..start], merged, x)
+    reach_of_both(steps[..start] + merged, steps[end..], x)
+    reach_of_both(steps[..start], steps[start..end], x)
+    reach_of_both(steps[..start] + steps[start..end], steps[end..], x)
+    prove steps == steps[..start] + steps[start..end] + steps[end..]
+  }
+}
+
+spec fn run_rightward(steps: [Movable]) -> Bool {
+  (every i in 0..steps.size { steps[i].step.left < steps[i].step.right })
+    and every j in 0..steps.size {
+      every i in 0..j { steps[i].step.right <= steps[j].step.left }
+    }
+}
+
+// The reaches that a column may still end up with.
+spec data Band { low: Int, high: Int }
+
+spec fn Movable.band(self) -> Band { Band { low: @step.reach, high: max(@step.reach, @limit) } }
+
+spec fn Movable.has(self, x: Int) -> Bool { @step.left <= x < @step.right }
+
+spec fn band_at(steps: [Movable], x: Int) -> Band? {
+  opaque
+
+  decreases steps.size
+  claim every i in 0..steps.size {
+    if steps[i].has(x) { result is not none }
+  }
+
+  claim if result is some(band) {
+    any i in 0..steps.size { steps[i].has(x) and steps[i].band() == band }
+  }
+
+  last = steps.last() else return none
+  if last.has(x) { some(last.band()) } else { band_at(steps[..steps.size - 1], x) }
+}
+
+spec fn is_narrower(before: Band?, after: Band?) -> Bool {
+  if before is some(a) {
+    after is some(b) and a.low <= b.low and b.high <= a.high
+  } else {
+    after is none
+  }
+}
+
+// Whether some steps have the same columns as before, and no column's band has widened.
+spec fn narrows(before: [Movable], after: [Movable]) -> Bool {
+  run_rightward(after) and every x: Int { is_narrower(band_at(before, x), band_at(after, x)) }
+}
+
+proof fn band_of_more(steps: [Movable], next: Movable, x: Int) {
+  claim band_at(steps + [next], x)
+    == if next.has(x) { some(next.band()) } else { band_at(steps, x) }
+
+  unfold band_at(steps + [next], x)
+}
+
+proof fn one_more_band(before: [Movable], after: [Movable], next: Movable) {
+  require narrows(before, after), next.step.left < next.step.right
+  require after.is_empty() or after[after.size - 1].step.right <= next.step.left
+  claim narrows(before + [next], after + [next])
+
+  prove every x: Int {
+    is_narrower(band_at(before + [next], x), band_at(after + [next], x))
+  } by {
+    band_of_more(before, next, x)
+    band_of_more(after, next, x)
+  }
+}
+
+proof fn joining_narrows(steps: [Movable], outer: Movable, joined: Movable) {
+  require steps.size > 0, run_rightward(steps + [outer])
+
+  spec inner = steps[steps.size - 1]
+
+  require inner.step.left == joined.step.left,
+    inner.step.right == outer.step.left,
+    outer.step.right == joined.step.right
+  require is_narrower(inner.band(), joined.band()), is_narrower(outer.band(), joined.band())
+
+  claim narrows(steps + [outer], steps[..steps.size - 1] + [joined])
+
+  rest = steps[..steps.size - 1]
+  prove steps == rest + [inner]
+  prove every i in 0..steps.size { (steps + [outer])[i] == steps[i] }
+  prove (steps + [outer])[steps.size] == outer
+  prove every x: Int {
+    is_narrower(band_at(steps + [outer], x), band_at(rest + [joined], x))
+  } by {
+    band_of_more(steps, outer, x)
+    band_of_more(rest, inner, x)
+    band_of_more(rest, joined, x)
+  }
+}
+
+proof fn mirror_bands(steps: [Movable], mirror: [Movable]) {
+  require run_rightward(steps), mirror.size == steps.size
+  require every i in 0..steps.size {
+    mirror[i].band() == steps[steps.size - 1 - i].band()
+      and mirror[i].step.left == -steps[steps.size - 1 - i].step.right
+      and mirror[i].step.right == -steps[steps.size - 1 - i].step.left
+  }
+
+  claim run_rightward(mirror)
+  claim every x: Int { band_at(mirror, x) == band_at(steps, -x - 1) } by {
+    if steps.find_where(each_one => each_one.has(-x - 1)) is some(i) {
+      prove mirror[steps.size - 1 - i].has(x)
+    }
+  }
+}
+
+proof fn stays_in_bands(before: [Step], given: [Movable], joined: [Movable], after: [Step]) {
+  require are_in_order(before),
+    narrows(given, joined),
+    given.size == before.size,
+    joined.size == after.size
+  require every i in 0..before.size { given[i].step == before[i] }
+  require every i in 0..after.size { joined[i].step == after[i] }
+  claim are_in_order(after)
+  claim every x: Int {
+    (reach_at(after, x) is none) == (reach_at(before, x) is none)
+  } by {
+    prove is_narrower(band_at(given, x), band_at(joined, x))
+  }
+
+  claim every i in 0..before.size {
+    every x in before[i].left..before[i].right {
+      reach_at(after, x) is some(reach) and before[i].reach <= reach <= given[i].band().high
+    }
+  } by {
+    prove band_at(given, x) == some(given[i].band())
+    prove is_narrower(band_at(given, x), band_at(joined, x))
+  }
+}
