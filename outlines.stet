@@ -138,6 +138,8 @@ fn with_room(fragments: [Fragment], nesting: tree.Tree) -> List<Fragment> {
 }
 
 fn outlines_of(fragments: [Fragment], nesting: tree.Tree, min_step: Int) -> List<Outline> {
+  proved require nesting.has_nodes(fragments.size) and text.is_well_formed(fragments)
+
   var shapes = shape.tight_shapes(fragments, nesting)
   simplify.simplify(edit shapes, fragments, nesting, min_step)
 

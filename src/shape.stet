@@ -1,8 +1,12 @@
 // The least shape that each span needs.
-import ./edge { Edge, Step }
+import ./edge { Edge, Step, further }
 import ./geometry { Rect }
+import ./listing { Entry, is_child, owns }
 import ./text { Fragment, space_between }
-import ./tree { Node, Tree }
+import ./tree { Item, Tree, every_item_is_listed, is_whole_node }
+import ./room
+
+part proofs/shape
 
 // Everything between two edges, which cover the same columns. So a shape has no holes, and it joins
 // its lines wherever one is above another.
@@ -14,7 +18,11 @@ pub data Shape {
   slivers: List<Rect> = [],
 }
 
-pub fn Shape.new() -> Shape { Shape { top: Edge(), bottom: Edge() } }
+pub fn Shape.new() -> Shape {
+  claim result.slivers.is_empty() and every side: Side, x: Int { result.reach_at(side, x) is none }
+
+  Shape { top: Edge(), bottom: Edge() }
+}
 
 pub type Side = top | bottom
 
@@ -32,17 +40,63 @@ pub fn Shape.edge(self, side: Side) -> edit Edge {
 }
 
 fn Shape.add_box(edit self, box: Rect, padding: Int) {
+  proved require @is_solid() and is_upright(box) and padding >= 0
+  spec is_sliver = padding == 0 and (box.left == box.right or box.top == box.bottom)
+  claim @slivers == if is_sliver { old @slivers + [box] } else { old @slivers }
+  claim every side: Side, x: Int {
+    @reach_at(side, x) == further(
+      (old self).reach_at(side, x),
+      if is_sliver { none } else { box_reach(box, padding, side, x) },
+    )
+  }
+
+  claim @is_solid() and (old self).grows_to(self)
+
   if padding == 0 and (box.left == box.right or box.top == box.bottom) {
     @slivers.push(box)
   } else {
-    for side in Side.all { @edge(side).cover(padded(side.of(box), padding)) }
+    @top.cover(padded(Side.top.of(box), padding))
+    @bottom.cover(padded(Side.bottom.of(box), padding))
   }
 }
 
 fn Shape.add_shape(edit self, inner: Shape, padding: Int) {
-  for step in inner.top.steps { @top.cover(padded(step, padding)) }
-  for step in inner.bottom.steps { @bottom.cover(padded(step, padding)) }
-  for box in inner.slivers { @add_box(box, padding) }
+  proved require @is_solid() and inner.is_solid() and padding >= 0
+  claim @is_solid() and (old self).grows_to(self) and @surrounds(inner, padding)
+
+  add_edge(edit @top, inner.top, padding)
+  add_edge(edit @bottom, inner.bottom, padding)
+  proof edges_are_added(old self, inner, padding, self)
+  spec with_edges = self
+  for box in inner.slivers {
+    invariant @is_solid() and with_edges.grows_to(self)
+
+    @add_box(box, padding)
+  }
+}
+
+fn add_edge(edit outer: Edge, inner: Edge, padding: Int) {
+  proved require padding >= 0
+  claim is_edge_added((old outer).steps, inner.steps, padding, outer.steps)
+
+  for done, step in inner.steps {
+    invariant every x: Int {
+      is_at_least(edge.reach_at(outer.steps, x), edge.reach_at((old outer).steps, x))
+    }
+
+    invariant every i in 0..done {
+      every x in inner.steps[i].left - padding..inner.steps[i].right + padding {
+        is_at_least(edge.reach_at(outer.steps, x), inner.steps[i].reach + padding)
+      }
+    }
+
+    invariant every x: Int {
+      is_old_or_added((old outer).steps, inner.steps, padding, x, edge.reach_at(outer.steps, x))
+    }
+
+    proof step_is_added((old outer).steps, inner.steps, padding, done)
+    outer.cover(padded(step, padding))
+  }
 }
 
 fn padded(step: Step, padding: Int) -> Step {
@@ -51,27 +105,111 @@ fn padded(step: Step, padding: Int) -> Step {
 
 // Returns a shape for each node. The first node isn't a span, so its shape is empty.
 pub fn tight_shapes(fragments: [Fragment], tree: Tree) -> List<Shape> {
+  proved require tree.has_nodes(fragments.size) and text.is_well_formed(fragments)
+  claim hold_their_spans(result, tree.list, fragments)
+
   var shapes = List.filled(tree.nodes.size, Shape())
   for at in reverse 1..tree.nodes.size {
-    shapes[at] = tight_shape(tree.nodes[at], fragments, tree, shapes)
+    invariant shapes.size == tree.nodes.size and every i in 0..shapes.size { shapes[i].is_solid() }
+    invariant every i in at..shapes.size { holds_span(shapes[i], shapes, tree.list, fragments, i) }
+
+    shape = tight_shape(at, fragments, tree, shapes)
+    prove every i in at..shapes.size {
+      holds_span(
+        shapes.with_item_at(at, shape)[i],
+        shapes.with_item_at(at, shape),
+        tree.list,
+        fragments,
+        i,
+      )
+    } by {
+      still_holds_span(
+        shapes.with_item_at(at, shape)[i],
+        shapes,
+        shapes.with_item_at(at, shape),
+        tree.list,
+        fragments,
+        i,
+      )
+    }
+
+    shapes[at] = shape
   }
 
   shapes
 }
 
-fn tight_shape(node: Node, fragments: [Fragment], tree: Tree, shapes: [Shape]) -> Shape {
+fn tight_shape(at: Int, fragments: [Fragment], tree: Tree, shapes: [Shape]) -> Shape {
+  require 1 <= at < tree.nodes.size
+  proved require tree.has_nodes(fragments.size) and text.is_well_formed(fragments)
+  proved require shapes.size == tree.nodes.size
+    and every i in 0..shapes.size { shapes[i].is_solid() }
+  claim result.is_solid() and holds_span(result, shapes, tree.list, fragments, at)
+
+  node = tree.nodes[at]
+  prove is_whole_node(node, tree.list, at) and listing.is_below_parent(tree.list, at)
   var shape = Shape()
-  for item in node.items {
-    start = item.start(tree.nodes)
-    if start > node.start and fragments[start - 1].line == fragments[start].line {
-      shape.add_box(space_between(fragments[start - 1], fragments[start]), node.padding)
+  for done, item in node.items {
+    invariant shape.is_solid()
+    invariant every i in 0..done {
+      shape.holds_item(node.items[i], node.padding, shapes, fragments)
     }
 
-    match item {
-      :fragment(index) => shape.add_box(fragments[index].box(), node.padding)
-      :node(child) => shape.add_shape(shapes[child], node.padding)
+    spec before = shape
+    shape.add_item(item, at, fragments, tree, shapes)
+    prove every i in 0..done {
+      shape.holds_item(node.items[i], node.padding, shapes, fragments)
+    } by {
+      growing_keeps_item(before, shape, node.items[i], node.padding, shapes, fragments)
     }
   }
 
+  prove every item: Item {
+    if item.is_in(tree.list, at) { node.items.has(item) }
+  } by {
+    every_item_is_listed(node.items, tree.list, at, item)
+  }
+
+  prove holds_span(shape, shapes, tree.list, fragments, at) by {
+    unfold holds_span(shape, shapes, tree.list, fragments, at)
+  }
+
   shape
+}
+
+// Adds one of a node's items, and the space before it if that's inside the node too.
+fn Shape.add_item(
+  edit self,
+  item: Item,
+  at: Int,
+  fragments: [Fragment],
+  tree: Tree,
+  shapes: [Shape],
+) {
+  require 1 <= at < tree.nodes.size
+  proved require tree.has_nodes(fragments.size)
+    and text.is_well_formed(fragments)
+    and item.is_in(tree.list, at)
+  proved require @is_solid()
+    and shapes.size == tree.nodes.size
+    and every i in 0..shapes.size { shapes[i].is_solid() }
+  claim @is_solid()
+    and (old self).grows_to(self)
+    and @holds_item(item, tree.list[at].padding, shapes, fragments)
+
+  node = tree.nodes[at]
+  prove is_whole_node(node, tree.list, at) and listing.is_below_parent(tree.list, at)
+  start = item.start(tree.nodes)
+  prove start == item.first(tree.list)
+  proof room.fragments_are_in_order(fragments, max(0, start - 1), start)
+  if start > node.start and fragments[start - 1].line == fragments[start].line {
+    @add_box(space_between(fragments[start - 1], fragments[start]), node.padding)
+  }
+
+  match item {
+    :fragment(index) => @add_box(fragments[index].box(), node.padding)
+    :node(child) => @add_shape(shapes[child], node.padding)
+  }
+
+  proof { unfold @holds_item(item, node.padding, shapes, fragments) }
 }

@@ -230,3 +230,27 @@ pub proof fn levels_of_item(list: [Entry], node: Node, at: Int, position: Int) {
     listing.level_of_owner(list, at, start - 1, start)
   }
 }
+
+pub proof fn items_are_in_order(items: [Item], list: [Entry], at: Int, i: Int, j: Int) {
+  require are_items(items, list, at), 0 <= i < j < items.size
+  decreases j - i
+  claim items[i].end(list) <= items[j].first(list)
+
+  if i < j - 1 {
+    items_are_in_order(items, list, at, i, j - 1)
+    prove items[j - 1].is_in(list, at)
+  }
+}
+
+pub proof fn every_item_is_listed(items: [Item], list: [Entry], at: Int, item: Item) {
+  require listing.is_tree(list), are_items(items, list, at), item.is_in(list, at)
+  claim items.has(item)
+
+  if items.find_where(other => item.first(list) < other.end(list)) is some(i) {
+    prove items[i].is_in(list, at) and items[i].first(list) <= item.first(list)
+    if item is :node(a) and items[i] is :node(b) { prove not are_clashing(list, a, b) }
+    prove items[i] == item
+  } else {
+    prove items[items.size - 1].end(list) <= item.first(list)
+  }
+}

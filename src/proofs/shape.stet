@@ -1,0 +1,180 @@
+part of shape
+
+pub spec fn Shape.reach_at(self, side: Side, x: Int) -> Int? {
+  if side is :top { edge.reach_at(@top.steps, x) } else { edge.reach_at(@bottom.steps, x) }
+}
+
+// Whether one reach goes as far as another. Any goes as far as none.
+pub spec fn is_at_least(reach: Int?, least: Int?) -> Bool {
+  if least is some(needed) { reach is some(actual) and actual >= needed }
+}
+
+pub spec fn is_upright(box: Rect) -> Bool { box.left <= box.right and box.top <= box.bottom }
+
+// Whether both edges have the same columns, with some height between them in each.
+pub spec fn Shape.is_solid(self) -> Bool {
+  (every box in @slivers { is_upright(box) }) and every x: Int {
+    if edge.reach_at(@top.steps, x) is some(top) {
+      edge.reach_at(@bottom.steps, x) is some(bottom) and -top < bottom
+    } else {
+      edge.reach_at(@bottom.steps, x) is none
+    }
+  }
+}
+
+pub spec fn Shape.grows_to(self, larger: Shape) -> Bool {
+  every side: Side, x: Int { is_at_least(larger.reach_at(side, x), @reach_at(side, x)) }
+}
+
+pub spec fn box_reach(box: Rect, padding: Int, side: Side, x: Int) -> Int? {
+  if not (box.left - padding <= x < box.right + padding) { return none }
+  some(padding + if side is :top { -box.top } else { box.bottom })
+}
+
+pub spec fn fragment_reach(fragment: Fragment, padding: Int, side: Side, x: Int) -> Int? {
+  if not (fragment.x - padding <= x < fragment.x + fragment.width + padding) { return none }
+  some(padding + if side is :top { -fragment.y } else { fragment.y + fragment.height })
+}
+
+// Whether an edge is beyond another by some padding, straight out and to both sides.
+pub spec fn is_beyond(outer: [Step], inner: [Step], padding: Int) -> Bool {
+  every x: Int {
+    every near in x - padding..x + padding + 1 {
+      if edge.reach_at(inner, x) is some(reach) {
+        is_at_least(edge.reach_at(outer, near), reach + padding)
+      }
+    }
+  }
+}
+
+pub spec fn Shape.surrounds(self, inner: Shape, padding: Int) -> Bool {
+  is_beyond(@top.steps, inner.top.steps, padding)
+    and is_beyond(@bottom.steps, inner.bottom.steps, padding)
+}
+
+spec fn is_old_or_added(before: [Step], inner: [Step], padding: Int, x: Int, reach: Int?) -> Bool {
+  reach == edge.reach_at(before, x) or any near in x - padding..x + padding + 1 {
+    edge.reach_at(inner, near) is some(inner_reach) and reach == some(inner_reach + padding)
+  }
+}
+
+// Whether an edge has moved out just as far as an inner one needs.
+spec fn is_edge_added(before: [Step], inner: [Step], padding: Int, after: [Step]) -> Bool {
+  is_beyond(after, inner, padding)
+    and (every x: Int {
+      is_at_least(edge.reach_at(after, x), edge.reach_at(before, x))
+    })
+    and every x: Int {
+      is_old_or_added(before, inner, padding, x, edge.reach_at(after, x))
+    }
+}
+
+proof fn step_is_added(before: [Step], inner: [Step], padding: Int, at: Int) {
+  require edge.are_in_order(inner), 0 <= at < inner.size, padding >= 0
+
+  spec step = inner[at]
+  claim every x in step.left - padding..step.right + padding {
+    is_old_or_added(before, inner, padding, x, step.reach + padding)
+  } by {
+    prove edge.reach_at(inner, max(step.left, min(x, step.right - 1))) == some(step.reach)
+  }
+}
+
+proof fn edges_are_added(before: Shape, inner: Shape, padding: Int, after: Shape) {
+  require before.is_solid(), inner.is_solid(), padding >= 0, after.slivers == before.slivers
+  require is_edge_added(before.top.steps, inner.top.steps, padding, after.top.steps)
+  require is_edge_added(before.bottom.steps, inner.bottom.steps, padding, after.bottom.steps)
+  claim after.is_solid() and before.grows_to(after) and after.surrounds(inner, padding)
+}
+
+pub spec fn Shape.holds_item(
+  self,
+  item: Item,
+  padding: Int,
+  shapes: [Shape],
+  fragments: [Fragment],
+) -> Bool {
+  opaque
+  match item {
+    :fragment(at) => 0 <= at < fragments.size
+      and (padding == 0 and fragments[at].height == 0 or every side: Side, x: Int {
+        is_at_least(@reach_at(side, x), fragment_reach(fragments[at], padding, side, x))
+      })
+    :node(child) => 0 <= child < shapes.size and @surrounds(shapes[child], padding)
+  }
+}
+
+pub proof fn growing_keeps_item(
+  before: Shape,
+  after: Shape,
+  item: Item,
+  padding: Int,
+  shapes: [Shape],
+  fragments: [Fragment],
+) {
+  require before.grows_to(after), before.holds_item(item, padding, shapes, fragments)
+  claim after.holds_item(item, padding, shapes, fragments)
+
+  prove every x: Int {
+    is_at_least(edge.reach_at(after.top.steps, x), edge.reach_at(before.top.steps, x))
+  } by {
+    prove is_at_least(after.reach_at(:top, x), before.reach_at(:top, x))
+  }
+
+  prove every x: Int {
+    is_at_least(edge.reach_at(after.bottom.steps, x), edge.reach_at(before.bottom.steps, x))
+  } by {
+    prove is_at_least(after.reach_at(:bottom, x), before.reach_at(:bottom, x))
+  }
+
+  unfold before.holds_item(item, padding, shapes, fragments)
+  unfold after.holds_item(item, padding, shapes, fragments)
+}
+
+// Whether a shape holds a span's own fragments and its children's shapes, with its padding.
+pub spec fn holds_span(
+  shape: Shape,
+  shapes: [Shape],
+  list: [Entry],
+  fragments: [Fragment],
+  at: Int,
+) -> Bool {
+  opaque
+  every item: Item {
+    if item.is_in(list, at) { shape.holds_item(item, list[at].padding, shapes, fragments) }
+  }
+}
+
+pub spec fn hold_their_spans(shapes: [Shape], list: [Entry], fragments: [Fragment]) -> Bool {
+  shapes.size == list.size
+    and (every at in 0..shapes.size { shapes[at].is_solid() })
+    and every at in 1..shapes.size { holds_span(shapes[at], shapes, list, fragments, at) }
+}
+
+pub proof fn still_holds_span(
+  shape: Shape,
+  before: [Shape],
+  after: [Shape],
+  list: [Entry],
+  fragments: [Fragment],
+  at: Int,
+) {
+  require holds_span(shape, before, list, fragments, at),
+    before.size == list.size,
+    after.size == list.size
+  require every child in 0..list.size {
+    if is_child(list, child, at) { identical(after[child], before[child]) }
+  }
+
+  claim holds_span(shape, after, list, fragments, at)
+
+  unfold holds_span(shape, before, list, fragments, at)
+  prove every item: Item {
+    if item.is_in(list, at) { shape.holds_item(item, list[at].padding, after, fragments) }
+  } by {
+    unfold shape.holds_item(item, list[at].padding, before, fragments)
+    unfold shape.holds_item(item, list[at].padding, after, fragments)
+  }
+
+  unfold holds_span(shape, after, list, fragments, at)
+}
