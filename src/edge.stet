@@ -142,7 +142,8 @@ pub fn Edge.smooth(edit self, min_step: Int, limit_of: fn(Step) -> Int) {
 
   claim every step in old @steps {
     every x in step.left..step.right {
-      reach_at(@steps, x) is some(reach) and step.reach <= reach <= max(step.reach, limit_of(step))
+      reach_at(@steps, x) is some(reach)
+        and (reach == step.reach or step.reach < reach <= limit_of(step))
     }
   }
 

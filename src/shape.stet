@@ -75,7 +75,8 @@ fn Shape.add_shape(edit self, inner: Shape, padding: Int) {
   }
 }
 
-fn add_edge(edit outer: Edge, inner: Edge, padding: Int) {
+// Pushes an edge out until it's beyond another by some padding.
+pub fn add_edge(edit outer: Edge, inner: Edge, padding: Int) {
   proved require padding >= 0
   claim is_edge_added((old outer).steps, inner.steps, padding, outer.steps)
 

@@ -1,52 +1,96 @@
 // Removes the small steps from shapes, by growing them into room that nothing else uses. No text
 // moves for this.
-import ./edge { Edge, Step }
-import ./shape { Shape, Side }
+import ./edge { Edge, Step, reach_at }
+import ./listing { Entry, is_child }
+import ./shape { Shape, Side, hold_their_spans, is_at_least, is_beyond }
 import ./text { Fragment }
-import ./tree { Item, Tree }
+import ./tree { Item, Tree, is_whole_node }
+
+part proofs/simplify
 
 // Parents go first, so that a child can use the room that its parent has gained.
 pub fn simplify(edit shapes: [Shape], fragments: [Fragment], tree: Tree, min_step: Int) {
+  proved require tree.has_nodes(fragments.size) and hold_their_spans(shapes, tree.list, fragments)
+  claim hold_their_spans(shapes, tree.list, fragments)
+
   for at, node in tree.nodes {
+    invariant hold_their_spans(shapes, tree.list, fragments)
+
     if node.items.all(item => item is :fragment(_)) { continue }
     for side in Side.all {
-      parent = if at == 0 { none } else { some(copy shapes[at].edge(side)) }
-      items = if side is :top { copy node.items } else { node.items.reversed() }
-      smooth_side(edit shapes, fragments, items, side, parent, node.padding, min_step)
+      invariant hold_their_spans(shapes, tree.list, fragments)
+
+      smooth_side(edit shapes, fragments, tree, at, side, min_step)
     }
   }
 }
 
-// Smooths one side of some siblings. In any column they're stacked in reading order, so a top edge
-// can only run into the bottoms of earlier items, and a bottom edge into the tops of later ones.
-// items is in the order that meets those first.
+// Smooths one side of a node's children. In any column they're stacked in reading order, so a top
+// edge can only run into the bottoms of earlier items, and a bottom edge into the tops of later
+// ones. So the items are taken in the order that meets those first.
 fn smooth_side(
   edit shapes: [Shape],
   fragments: [Fragment],
-  items: [Item],
+  tree: Tree,
+  at: Int,
   side: Side,
-  parent: Edge?,
-  padding: Int,
   min_step: Int,
 ) {
+  require 0 <= at < tree.nodes.size
+  proved require tree.has_nodes(fragments.size) and hold_their_spans(shapes, tree.list, fragments)
+  claim hold_their_spans(shapes, tree.list, fragments)
+
+  node = tree.nodes[at]
+  prove is_whole_node(node, tree.list, at)
+  parent = if at == 0 { none } else { some(copy shapes[at].edge(side)) }
+  items = if side is :top { copy node.items } else { node.items.reversed() }
+  prove every i in 0..items.size { items[i].is_in(tree.list, at) }
   var facing = Edge()
   for item in items {
+    invariant hold_their_spans(shapes, tree.list, fragments)
+    invariant if parent is some(outer) { outer.steps == shapes[at].steps(side) }
+
     match item {
       :fragment(index) => facing.cover(side.opposite().of(fragments[index].box()))
       :node(child) => {
-        shapes[child].edge(side).smooth(min_step, step => limit_of(step, facing, parent, padding))
-        for step in shapes[child].edge(side.opposite()).steps { facing.cover(step) }
+        spec before = shapes
+        proof child_is_inside(shapes, tree.list, fragments, at, child, side)
+        smooth_edge(edit shapes[child].edge(side), facing, parent, node.padding, min_step)
+        prove is_smoothed(before, shapes, child, side)
+        proof smoothing_keeps_spans(before, shapes, tree.list, fragments, at, child, side)
+        shape.add_edge(edit facing, shapes[child].edge(side.opposite()), 0)
       }
     }
   }
 }
 
+fn smooth_edge(edit own: Edge, facing: Edge, parent: Edge?, padding: Int, min_step: Int) {
+  proved require padding >= 0
+    and if parent is some(outer) { is_beyond(outer.steps, own.steps, padding) }
+  claim is_pushed_out((old own).steps, own.steps)
+  claim if parent is some(outer) { is_beyond(outer.steps, own.steps, padding) }
+  claim stops_short((old own).steps, own.steps, facing.steps)
+
+  own.smooth(min_step, step => limit_of(step, facing, parent, padding))
+}
+
 // Returns how far out a step can go, short of what faces it and inside its parent's padding.
 fn limit_of(step: Step, facing: Edge, parent: Edge?, padding: Int) -> Int {
+  require step.left < step.right and padding >= 0
+  claim every x in step.left..step.right {
+    if reach_at(facing.steps, x) is some(reach) { result <= -reach }
+  }
+
+  claim if parent is some(outer) {
+    every x in step.left - padding..step.right + padding {
+      if reach_at(outer.steps, x) is some(reach) { result <= reach - padding }
+    }
+  }
+
   var limit = Int.max_value()
   for other in facing.over(step.left, step.right) { limit = min(limit, -other.reach) }
-  if parent is some(edge) {
-    for other in edge.over(step.left - padding, step.right + padding) {
+  if parent is some(outer) {
+    for other in outer.over(step.left - padding, step.right + padding) {
       limit = min(limit, other.reach - padding)
     }
   }

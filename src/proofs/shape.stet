@@ -1,5 +1,9 @@
 part of shape
 
+pub spec fn Shape.steps(self, side: Side) -> [Step] {
+  if side is :top { @top.steps } else { @bottom.steps }
+}
+
 pub spec fn Shape.reach_at(self, side: Side, x: Int) -> Int? {
   if side is :top { edge.reach_at(@top.steps, x) } else { edge.reach_at(@bottom.steps, x) }
 }
@@ -8,6 +12,9 @@ pub spec fn Shape.reach_at(self, side: Side, x: Int) -> Int? {
 pub spec fn is_at_least(reach: Int?, least: Int?) -> Bool {
   if least is some(needed) { reach is some(actual) and actual >= needed }
 }
+
+// Whether a bottom edge and a top edge have gone past each other in a column.
+pub spec fn do_cross(a: Int?, b: Int?) -> Bool { a is some(p) and b is some(q) and p + q > 0 }
 
 pub spec fn is_upright(box: Rect) -> Bool { box.left <= box.right and box.top <= box.bottom }
 
