@@ -5,16 +5,14 @@ pub module
 
 import ./src/across
 import ./src/down
+import ./src/enclose
 import ./src/geometry
 import ./src/listing
 import ./src/room
-import ./src/shape
-import ./src/simplify
 import ./src/text
-import ./src/trace
 import ./src/tree
 
-part src/proofs/outlines
+part src/proofs/arrange
 
 pub type Point = geometry.Point
 pub type Rect = geometry.Rect
@@ -25,15 +23,8 @@ pub type FragmentProblem = text.FragmentProblem
 pub type Span = tree.Span
 pub type BadSpan = tree.BadSpan
 pub type SpanProblem = tree.SpanProblem
-
-pub data Outline {
-  start: Int,
-  end: Int,
-  depth: Int,  // This is 0 for a span with no parent.
-  // Usually one. There are more if the span's lines aren't above each other, and none if the
-  // span and its padding have no area.
-  polygons: List<Polygon>,
-}
+pub type Outline = enclose.Outline
+pub type Entry = listing.Entry  // Only claims use this.
 
 pub data Layout {
   // The caller's fragments, in the same order, at their new positions.
@@ -105,6 +96,13 @@ pub fn arrange(fragments: [Fragment], spans: [Span], min_step: Size? = none) -> 
     room.has_least_room_between_lines(list, fragments, result.fragments)
   }
 
+  // Each outline contains its own fragments and its children's outlines, with its padding.
+  claim if succeeds { enclose.matches_spans(result.outlines, list) }
+  claim if succeeds {
+    enclose.pads_own_fragments(result.outlines, list, result.fragments)
+      and enclose.pads_children(result.outlines, list)
+  }
+
   // Only bad input is refused, and a span that's blamed does have that problem.
   claim (fails BadFragment) == not is_good_text
   claim (fails BadSpan) == (is_good_text and not listing.is_valid(list))
@@ -119,7 +117,7 @@ pub fn arrange(fragments: [Fragment], spans: [Span], min_step: Size? = none) -> 
     nothing_moves(list, fragments, moved, fragments.size)
   }
 
-  outlines = outlines_of(moved, nesting, min_step else text.typical_height(fragments))
+  outlines = enclose.outlines_of(moved, nesting, min_step else text.typical_height(fragments))
   Layout { outlines, fragments: moved }
 }
 
@@ -135,27 +133,6 @@ fn with_room(fragments: [Fragment], nesting: tree.Tree) -> List<Fragment> {
   proof both_ways(nesting.list, fragments, widened, moved)
   proof order_is_kept(fragments, moved)
   moved
-}
-
-fn outlines_of(fragments: [Fragment], nesting: tree.Tree, min_step: Int) -> List<Outline> {
-  proved require nesting.has_nodes(fragments.size) and text.is_well_formed(fragments)
-
-  var shapes = shape.tight_shapes(fragments, nesting)
-  simplify.simplify(edit shapes, fragments, nesting, min_step)
-
-  var outlines = List<Outline>()
-  for at in 1..nesting.nodes.size {
-    node = nesting.nodes[at]
-    polygons = trace.polygons(shapes[at])
-    outlines.push(Outline {
-      start: node.start,
-      end: node.end,
-      depth: node.level.depth - 1,
-      polygons,
-    })
-  }
-
-  outlines
 }
 
 // Whether every fragment keeps its line and its size, each line keeps its indentation and moves as

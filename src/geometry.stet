@@ -21,3 +21,32 @@ pub fn Rect.enclosing(self, other: Rect) -> Rect {
 pub spec fn Rect.has(self, left: Int, top: Int, right: Int, bottom: Int) -> Bool {
   @left <= left and @top <= top and right <= @right and bottom <= @bottom
 }
+
+// How many times a polygon goes clockwise around the unit square whose top left corner is at x and
+// y. That's how many of its level sides pass above the square rightward, less those that do
+// leftward.
+pub spec fn Polygon.winding(self, x: Int, y: Int) -> Int {
+  opaque
+  if @corners.is_empty() { return 0 }
+  crossings(@corners, x, y) + crossing(@corners[@corners.size - 1], @corners[0], x, y)
+}
+
+pub spec fn crossings(path: [Point], x: Int, y: Int) -> Int {
+  opaque
+
+  decreases path.size
+
+  if path.size < 2 { return 0 }
+  crossings(path[..path.size - 1], x, y) + crossing(path[path.size - 2], path[path.size - 1], x, y)
+}
+
+pub spec fn crossing(from: Point, to: Point, x: Int, y: Int) -> Int {
+  if from.y != to.y or from.y > y { return 0 }
+  if from.x <= x < to.x { 1 } else if to.x <= x < from.x { -1 } else { 0 }
+}
+
+// Whether a unit square is inside any of these polygons.
+pub spec fn covers(polygons: [Polygon], x: Int, y: Int) -> Bool {
+  opaque
+  any polygon in polygons { polygon.winding(x, y) != 0 }
+}

@@ -1,31 +1,62 @@
 // Turns a shape into polygons.
-import ./geometry { Point, Polygon, Rect }
-import ./shape { Shape }
+import ./edge { Step, reach_at }
+import ./geometry { Point, Polygon, Rect, covers, crossing, crossings }
+import ./shape { Shape, Side }
+
+part proofs/trace
 
 // Returns a polygon for each piece of a shape, from left to right. Pieces that only meet at a
 // corner are kept apart, since that corner couldn't be rounded.
 pub fn polygons(shape: Shape) -> List<Polygon> {
+  proved require shape.is_solid()
+  claim every x: Int, y: Int { covers(result, x, y) == shape.has(x, y) }
+
   columns = columns_of(shape)
   var pieces = List<Polygon>(), start = 0
-  for end in 1..=columns.size {
+  prove every x: Int, y: Int { not covers(pieces, x, y) } by { unfold covers(pieces, x, y) }
+  for end in 1..columns.size + 1 {
+    invariant 0 <= start < end and (end <= columns.size or start == columns.size)
+    invariant every i in start + 1..min(end, columns.size) {
+      is_joined_to(columns[i - 1], columns[i])
+    }
+
+    invariant every x: Int, y: Int { covers(pieces, x, y) == fill(columns[..start], x, y) }
+
     if end == columns.size or not are_joined(columns[end - 1], columns[end]) {
-      pieces.push(polygon_around(columns[start..end]))
+      polygon = polygon_around(columns[start..end])
+      proof one_more_piece(pieces, polygon, columns, start, end)
+      pieces.push(polygon)
       start = end
     }
   }
 
+  prove columns[..start] == columns
   pieces
 }
 
 // Cuts a shape wherever either of its edges steps.
 fn columns_of(shape: Shape) -> List<Rect> {
+  proved require shape.is_solid()
+  claim are_columns(result) and every x: Int, y: Int { fill(result, x, y) == shape.has(x, y) }
+
   var columns = List<Rect>(), i = 0, j = 0
+  spec var done = Int.min_value()
+  prove every x: Int, y: Int { not fill(columns, x, y) } by { unfold fill(columns, x, y) }
   while i < shape.top.steps.size {
+    decreases shape.top.steps.size - i + shape.bottom.steps.size - j
+    invariant is_cut_at(shape.top.steps, shape.bottom.steps, i, j, done)
+    invariant are_columns(columns) and every column in columns { column.right <= done }
+    invariant every x: Int, y: Int { fill(columns, x, y) == (x < done and shape.has(x, y)) }
+
+    proof steps_line_up(shape, i, j, done)
     top = shape.top.steps[i]
     bottom = shape.bottom.steps[j]
     left = max(top.left, bottom.left)
     right = min(top.right, bottom.right)
-    columns.push(Rect { left, top: -top.reach, right, bottom: bottom.reach })
+    column = Rect { left, top: -top.reach, right, bottom: bottom.reach }
+    proof one_more_column(shape, i, j, done, columns, column)
+    columns.push(column)
+    spec done = right
     if top.right == right { i += 1 }
     if bottom.right == right { j += 1 }
   }
@@ -38,21 +69,47 @@ fn are_joined(a: Rect, b: Rect) -> Bool {
 }
 
 fn polygon_around(columns: [Rect]) -> Polygon {
-  var upper = List<Point>(), lower = List<Point>()
-  for column in columns {
-    extend_side(edit upper, column, column.top)
-    extend_side(edit lower, column, column.bottom)
+  proved require is_one_piece(columns)
+  claim every x: Int, y: Int {
+    result.winding(x, y) == if fill(columns, x, y) { 1 } else { 0 }
   }
 
+  upper = corners_along(columns, :top)
+  var lower = corners_along(columns, :bottom)
+  spec (top, bottom) = (upper, lower)
   lower.reverse()
-  Polygon { corners: upper + lower }
+  polygon = Polygon { corners: upper + lower }
+  prove every x: Int, y: Int {
+    polygon.winding(x, y) == if fill(columns, x, y) { 1 } else { 0 }
+  } by {
+    sides_enclose_columns(columns, top, bottom, polygon, x, y)
+  }
+
+  polygon
 }
 
-fn extend_side(edit corners: List<Point>, column: Rect, y: Int) {
-  if edit corners.last() is some(last) and last.y == y {
-    last.x = column.right
-  } else {
-    corners.push(Point { x: column.left, y })
-    corners.push(Point { x: column.right, y })
+// Returns the corners along the top or the bottom of some columns, from left to right.
+fn corners_along(columns: [Rect], side: Side) -> List<Point> {
+  proved require is_one_piece(columns)
+  claim follows(result, columns, side)
+
+  var corners = List<Point>()
+  for done, column in columns {
+    invariant if done == 0 { corners.is_empty() } else { follows(corners, columns[..done], side) }
+
+    y = if side is :top { column.top } else { column.bottom }
+    spec before = corners
+    if edit corners.last() is some(last) and last.y == y {
+      last.x = column.right
+    } else {
+      corners.push(Point { x: column.left, y })
+      corners.push(Point { x: column.right, y })
+    }
+
+    proof side_is_extended(before, corners, columns[..done], column, side)
+    prove columns[..done + 1] == columns[..done] + [column]
   }
+
+  prove columns[..columns.size] == columns
+  corners
 }

@@ -8,6 +8,12 @@ pub spec fn Shape.reach_at(self, side: Side, x: Int) -> Int? {
   if side is :top { edge.reach_at(@top.steps, x) } else { edge.reach_at(@bottom.steps, x) }
 }
 
+// Whether a shape has the unit square whose top left corner is at x and y.
+pub spec fn Shape.has(self, x: Int, y: Int) -> Bool {
+  is_at_least(edge.reach_at(@top.steps, x), -y)
+    and is_at_least(edge.reach_at(@bottom.steps, x), y + 1)
+}
+
 // Whether one reach goes as far as another. Any goes as far as none.
 pub spec fn is_at_least(reach: Int?, least: Int?) -> Bool {
   if least is some(needed) { reach is some(actual) and actual >= needed }
@@ -94,6 +100,13 @@ proof fn edges_are_added(before: Shape, inner: Shape, padding: Int, after: Shape
   claim after.is_solid() and before.grows_to(after) and after.surrounds(inner, padding)
 }
 
+pub spec fn Shape.holds_fragment(self, f: Fragment, padding: Int) -> Bool {
+  padding == 0 and f.height == 0 or every x in f.x - padding..f.x + f.width + padding {
+    is_at_least(@reach_at(:top, x), padding - f.y)
+      and is_at_least(@reach_at(:bottom, x), f.y + f.height + padding)
+  }
+}
+
 pub spec fn Shape.holds_item(
   self,
   item: Item,
@@ -103,10 +116,7 @@ pub spec fn Shape.holds_item(
 ) -> Bool {
   opaque
   match item {
-    :fragment(at) => 0 <= at < fragments.size
-      and (padding == 0 and fragments[at].height == 0 or every side: Side, x: Int {
-        is_at_least(@reach_at(side, x), fragment_reach(fragments[at], padding, side, x))
-      })
+    :fragment(at) => 0 <= at < fragments.size and @holds_fragment(fragments[at], padding)
     :node(child) => 0 <= child < shapes.size and @surrounds(shapes[child], padding)
   }
 }

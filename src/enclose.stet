@@ -1,0 +1,90 @@
+// Draws an outline around each span, once there's room for them all.
+import ./geometry { Polygon }
+import ./listing { Entry }
+import ./shape { Shape }
+import ./simplify
+import ./text { Fragment }
+import ./trace
+import ./tree { Item, Tree }
+
+part proofs/enclose
+
+pub data Outline {
+  start: Int,
+  end: Int,
+  depth: Int,  // This is 0 for a span with no parent.
+  // Usually one. There are more if the span's lines aren't above each other, and none if the
+  // span and its padding have no area.
+  polygons: List<Polygon>,
+}
+
+pub fn outlines_of(fragments: [Fragment], nesting: Tree, min_step: Int) -> List<Outline> {
+  proved require nesting.has_nodes(fragments.size) and text.is_well_formed(fragments)
+  claim matches_spans(result, nesting.list)
+  claim pads_own_fragments(result, nesting.list, fragments) and pads_children(result, nesting.list)
+
+  var shapes = shape.tight_shapes(fragments, nesting)
+  simplify.simplify(edit shapes, fragments, nesting, min_step)
+
+  var outlines = List<Outline>()
+  for at in 1..nesting.nodes.size {
+    invariant outlines.size == at - 1
+    invariant every i in 0..outlines.size {
+      traces(outlines[i], shapes[i + 1]) and outlines[i].is_for(nesting.list[i + 1])
+    }
+
+    node = nesting.nodes[at]
+    prove tree.is_whole_node(node, nesting.list, at)
+    polygons = trace.polygons(shapes[at])
+    outline = Outline { start: node.start, end: node.end, depth: node.level.depth - 1, polygons }
+    prove traces(outline, shapes[at]) by { unfold traces(outline, shapes[at]) }
+    outlines.push(outline)
+  }
+
+  proof outlines_hold_their_spans(outlines, shapes, nesting.list, fragments)
+  outlines
+}
+
+// Whether the unit square whose top left corner is at x and y is inside an outline.
+pub spec fn Outline.has(self, x: Int, y: Int) -> Bool { geometry.covers(@polygons, x, y) }
+
+pub spec fn Outline.is_for(self, span: Entry) -> Bool {
+  @start == span.start and @end == span.end and @depth == span.depth - 1
+}
+
+// The list starts with an entry for the whole text, which has no outline.
+pub spec fn matches_spans(outlines: [Outline], list: [Entry]) -> Bool {
+  list.size == outlines.size + 1 and every at in 1..list.size { outlines[at - 1].is_for(list[at]) }
+}
+
+pub spec fn pads_own_fragments(outlines: [Outline], list: [Entry], fragments: [Fragment]) -> Bool {
+  list.size == outlines.size + 1 and every at in 1..list.size, i in 0..fragments.size {
+    if listing.owns(list, at, i, i) {
+      outlines[at - 1].has_fragment(fragments[i], list[at].padding)
+    }
+  }
+}
+
+pub spec fn Outline.has_fragment(self, f: Fragment, padding: Int) -> Bool {
+  every x in f.x - padding..f.x + f.width + padding {
+    every y in f.y - padding..f.y + f.height + padding { @has(x, y) }
+  }
+}
+
+pub spec fn pads_children(outlines: [Outline], list: [Entry]) -> Bool {
+  list.size == outlines.size + 1 and every child in 1..list.size, parent in 1..child {
+    if list[child].parent == parent {
+      outlines[parent - 1].has_outline(outlines[child - 1], list[parent].padding)
+    }
+  }
+}
+
+pub spec fn Outline.has_outline(self, inner: Outline, padding: Int) -> Bool {
+  every x: Int, y: Int {
+    if inner.has(x, y) {
+      every near_x in x - padding..x + padding + 1 {
+        every near_y in y - padding..y + padding + 1 { @has(near_x, near_y) }
+      }
+    }
+  }
+}
