@@ -6,7 +6,7 @@ import ./text { Fragment, space_between }
 import ./tree { Item, Tree, every_item_is_listed, is_whole_node }
 import ./room
 
-part proofs/shape
+part proofs/shape, proofs/stacking
 
 // Everything between two edges, which cover the same columns. So a shape has no holes, and it joins
 // its lines wherever one is above another.
@@ -63,6 +63,7 @@ fn Shape.add_box(edit self, box: Rect, padding: Int) {
 fn Shape.add_shape(edit self, inner: Shape, padding: Int) {
   proved require @is_solid() and inner.is_solid() and padding >= 0
   claim @is_solid() and (old self).grows_to(self) and @surrounds(inner, padding)
+  claim adds_no_more(old self, inner, padding, self)
 
   add_edge(edit @top, inner.top, padding)
   add_edge(edit @bottom, inner.bottom, padding)
@@ -70,6 +71,7 @@ fn Shape.add_shape(edit self, inner: Shape, padding: Int) {
   spec with_edges = self
   for box in inner.slivers {
     invariant @is_solid() and with_edges.grows_to(self)
+    invariant adds_no_more(old self, inner, padding, self)
 
     @add_box(box, padding)
   }
@@ -108,11 +110,13 @@ fn padded(step: Step, padding: Int) -> Step {
 pub fn tight_shapes(fragments: [Fragment], tree: Tree) -> List<Shape> {
   proved require tree.has_nodes(fragments.size) and text.is_well_formed(fragments)
   claim hold_their_spans(result, tree.list, fragments)
+  claim if room.has_room(tree.list, fragments) { are_all_stacked(result, tree.list, fragments) }
 
   var shapes = List.filled(tree.nodes.size, Shape())
   for at in reverse 1..tree.nodes.size {
     invariant shapes.size == tree.nodes.size and every i in 0..shapes.size { shapes[i].is_solid() }
     invariant every i in at..shapes.size { holds_span(shapes[i], shapes, tree.list, fragments, i) }
+    invariant every i in at..shapes.size { is_tight(shapes[i], tree.list, fragments, i) }
 
     shape = tight_shape(at, fragments, tree, shapes)
     prove every i in at..shapes.size {
@@ -137,6 +141,10 @@ pub fn tight_shapes(fragments: [Fragment], tree: Tree) -> List<Shape> {
     shapes[at] = shape
   }
 
+  proof if room.has_room(tree.list, fragments) {
+    tight_shapes_are_stacked(shapes, tree.list, fragments)
+  }
+
   shapes
 }
 
@@ -145,13 +153,19 @@ fn tight_shape(at: Int, fragments: [Fragment], tree: Tree, shapes: [Shape]) -> S
   proved require tree.has_nodes(fragments.size) and text.is_well_formed(fragments)
   proved require shapes.size == tree.nodes.size
     and every i in 0..shapes.size { shapes[i].is_solid() }
+  proved require every i in at + 1..shapes.size { is_tight(shapes[i], tree.list, fragments, i) }
+  claim is_tight(result, tree.list, fragments, at)
   claim result.is_solid() and holds_span(result, shapes, tree.list, fragments, at)
 
   node = tree.nodes[at]
   prove is_whole_node(node, tree.list, at) and listing.is_below_parent(tree.list, at)
   var shape = Shape()
+  prove is_tight(shape, tree.list, fragments, at) by {
+    unfold is_tight(shape, tree.list, fragments, at)
+  }
+
   for done, item in node.items {
-    invariant shape.is_solid()
+    invariant shape.is_solid() and is_tight(shape, tree.list, fragments, at)
     invariant every i in 0..done {
       shape.holds_item(node.items[i], node.padding, shapes, fragments)
     }
@@ -194,6 +208,9 @@ fn Shape.add_item(
   proved require @is_solid()
     and shapes.size == tree.nodes.size
     and every i in 0..shapes.size { shapes[i].is_solid() }
+  proved require is_tight(self, tree.list, fragments, at)
+    and every i in at + 1..shapes.size { is_tight(shapes[i], tree.list, fragments, i) }
+  claim is_tight(self, tree.list, fragments, at)
   claim @is_solid()
     and (old self).grows_to(self)
     and @holds_item(item, tree.list[at].padding, shapes, fragments)
@@ -204,12 +221,30 @@ fn Shape.add_item(
   prove start == item.first(tree.list)
   proof room.fragments_are_in_order(fragments, max(0, start - 1), start)
   if start > node.start and fragments[start - 1].line == fragments[start].line {
-    @add_box(space_between(fragments[start - 1], fragments[start]), node.padding)
+    space = space_between(fragments[start - 1], fragments[start])
+    @add_box(space, node.padding)
+    prove room.area_of(fragments, 2 * start - 1).is_box(space) by {
+      unfold room.area_of(fragments, 2 * start - 1)
+    }
+
+    proof piece_keeps_tight(old self, self, tree.list, fragments, at, 2 * start - 1, space)
   }
 
+  spec before = self
   match item {
-    :fragment(index) => @add_box(fragments[index].box(), node.padding)
-    :node(child) => @add_shape(shapes[child], node.padding)
+    :fragment(index) => {
+      box = fragments[index].box()
+      @add_box(box, node.padding)
+      prove room.area_of(fragments, 2 * index).is_box(box) by {
+        unfold room.area_of(fragments, 2 * index)
+      }
+
+      proof piece_keeps_tight(before, self, tree.list, fragments, at, 2 * index, box)
+    }
+    :node(child) => {
+      @add_shape(shapes[child], node.padding)
+      proof child_keeps_tight(before, self, shapes[child], tree.list, fragments, at, child)
+    }
   }
 
   proof { unfold @holds_item(item, node.padding, shapes, fragments) }

@@ -200,3 +200,17 @@ pub proof fn no_padding_is_around(list: [Entry], first: Int, last: Int) {
 
   unfold padding_around(list, first, last)
 }
+
+pub proof fn level_inside(list: [Entry], at: Int, first: Int, last: Int) {
+  require is_tree(list), 0 <= at < list.size, first <= last, list[at].holds(first, last)
+  decreases list.size - at
+  claim padding_around(list, first, last) >= padding_inside(list, at)
+  claim depth_around(list, first, last) >= list[at].depth
+
+  if list.find_where(entry => entry.parent == at and entry.holds(first, last)) is some(child) {
+    prove is_below_parent(list, child)
+    level_inside(list, child, first, last)
+  } else {
+    level_of_owner(list, at, first, last)
+  }
+}

@@ -67,3 +67,45 @@ pub proof fn pieces_are_in_order(fragments: [Fragment], earlier: Int, later: Int
     fragments_are_in_order(fragments, last_of(earlier), last_of(later))
   }
 }
+
+// What drawing the outlines relies on.
+pub spec fn has_room(list: [Entry], fragments: [Fragment]) -> Bool {
+  opaque
+
+  claim if result {
+    listing.is_tree(list) and list[0].end == fragments.size and text.is_well_formed(fragments)
+  }
+
+  listing.is_tree(list)
+    and list[0].end == fragments.size
+    and text.is_well_formed(fragments)
+    and has_room_between_lines(list, fragments)
+    and every i in 1..fragments.size {
+      fragments[i - 1].line != fragments[i].line
+        or space_before(fragments, i) >= padding_between(list, i)
+    }
+}
+
+// The room between neighbors adds up to enough for any two fragments on a line.
+pub proof fn room_along_line(list: [Entry], fragments: [Fragment], i: Int, j: Int) {
+  require has_room(list, fragments),
+    0 <= i < j < fragments.size,
+    fragments[i].line == fragments[j].line
+  decreases j - i
+  claim fragments[j].x - fragments[i].x - fragments[i].width
+    >= padding_around(list, i, i) + padding_around(list, j, j) - 2 * padding_around(list, i, j)
+
+  fragments_are_in_order(fragments, i, j - 1)
+  fragments_are_in_order(fragments, j - 1, j)
+  prove space_before(fragments, j) >= padding_between(list, j) by {
+    unfold has_room(list, fragments)
+  }
+
+  padding_between_neighbors(list, j)
+  if i < j - 1 {
+    room_along_line(list, fragments, i, j - 1)
+    listing.outer_half(list, i, j - 1, j)
+    listing.longer_is_outer(list, i, j - 1, j - 1, j - 1)
+    listing.longer_is_outer(list, j - 1, j - 1, j - 1, j)
+  }
+}

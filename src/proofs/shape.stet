@@ -44,9 +44,9 @@ pub spec fn box_reach(box: Rect, padding: Int, side: Side, x: Int) -> Int? {
   some(padding + if side is :top { -box.top } else { box.bottom })
 }
 
-pub spec fn fragment_reach(fragment: Fragment, padding: Int, side: Side, x: Int) -> Int? {
-  if not (fragment.x - padding <= x < fragment.x + fragment.width + padding) { return none }
-  some(padding + if side is :top { -fragment.y } else { fragment.y + fragment.height })
+pub spec fn fragment_reach(f: Fragment, side: Side, x: Int) -> Int? {
+  if not (f.x <= x < f.x + f.width) { return none }
+  some(if side is :top { -f.y } else { f.y + f.height })
 }
 
 // Whether an edge is beyond another by some padding, straight out and to both sides.

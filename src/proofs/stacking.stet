@@ -1,0 +1,398 @@
+// A tight shape goes no further than its pieces of text do, with their padding. There's room
+// between those, so siblings' shapes are stacked in reading order.
+part of shape
+
+// How far a piece reaches in a column, with the padding of the spans around it that are inside one.
+spec fn piece_reach(
+  list: [Entry],
+  fragments: [Fragment],
+  piece: Int,
+  inside: Int,
+  side: Side,
+  x: Int,
+) -> Int? {
+  if not room.is_piece(fragments, piece) { return none }
+  area = room.area_of(fragments, piece)
+  padding = listing.padding_around(list, room.first_of(piece), room.last_of(piece))
+    - listing.padding_inside(list, inside)
+  if not (area.left - padding <= x < area.right + padding) { return none }
+  some(padding + if side is :top { -area.top } else { area.bottom })
+}
+
+// Whether some piece of a span goes at least this far.
+spec fn is_needed(
+  list: [Entry],
+  fragments: [Fragment],
+  at: Int,
+  side: Side,
+  x: Int,
+  reach: Int?,
+) -> Bool {
+  opaque
+
+  claim if reach is none { result }
+
+  reach is none
+    or 0 <= at < list.size and any piece in 2 * list[at].start..2 * list[at].end - 1 {
+      is_at_least(piece_reach(list, fragments, piece, list[at].parent, side, x), reach)
+    }
+}
+
+spec fn is_piece_in(list: [Entry], fragments: [Fragment], at: Int, box: Rect) -> Bool {
+  opaque
+  0 <= at < list.size and any piece in 2 * list[at].start..2 * list[at].end - 1 {
+    room.is_piece(fragments, piece) and room.area_of(fragments, piece).is_box(box)
+  }
+}
+
+spec fn is_tight(shape: Shape, list: [Entry], fragments: [Fragment], at: Int) -> Bool {
+  opaque
+  (every box in shape.slivers { is_piece_in(list, fragments, at, box) })
+    and every side: Side, x: Int {
+      is_needed(list, fragments, at, side, x, shape.reach_at(side, x))
+    }
+}
+
+// Whether all that a shape has gained is an inner one, with padding.
+spec fn adds_no_more(before: Shape, inner: Shape, padding: Int, after: Shape) -> Bool {
+  (every box in after.slivers { before.slivers.has(box) or inner.slivers.has(box) })
+    and every side: Side, x: Int {
+      is_old_or_added(before.steps(side), inner.steps(side), padding, x, after.reach_at(side, x))
+        or any box in inner.slivers { after.reach_at(side, x) == box_reach(box, padding, side, x) }
+    }
+}
+
+proof fn box_is_needed(
+  list: [Entry],
+  fragments: [Fragment],
+  at: Int,
+  box: Rect,
+  side: Side,
+  x: Int,
+) {
+  require listing.is_tree(list), 1 <= at < list.size, is_piece_in(list, fragments, at, box)
+
+  spec reach = box_reach(box, list[at].padding, side, x)
+  claim is_needed(list, fragments, at, side, x, reach)
+
+  prove listing.is_below_parent(list, at)
+  unfold is_piece_in(list, fragments, at, box)
+  prove every piece in 2 * list[at].start..2 * list[at].end - 1 {
+    if room.is_piece(fragments, piece) and room.area_of(fragments, piece).is_box(box) {
+      is_needed(list, fragments, at, side, x, reach)
+    }
+  } by {
+    listing.level_inside(list, at, room.first_of(piece), room.last_of(piece))
+    prove is_at_least(piece_reach(list, fragments, piece, list[at].parent, side, x), reach)
+    unfold is_needed(list, fragments, at, side, x, reach)
+  }
+}
+
+proof fn piece_keeps_tight(
+  before: Shape,
+  after: Shape,
+  list: [Entry],
+  fragments: [Fragment],
+  at: Int,
+  piece: Int,
+  box: Rect,
+) {
+  require listing.is_tree(list), 1 <= at < list.size, is_tight(before, list, fragments, at)
+  require 2 * list[at].start <= piece < 2 * list[at].end - 1,
+    room.is_piece(fragments, piece),
+    room.area_of(fragments, piece).is_box(box)
+  require every other in after.slivers { other == box or before.slivers.has(other) }
+  require every side: Side, x: Int {
+    after.reach_at(side, x) == before.reach_at(side, x)
+      or after.reach_at(side, x) == box_reach(box, list[at].padding, side, x)
+  }
+
+  claim is_tight(after, list, fragments, at)
+
+  prove is_piece_in(list, fragments, at, box) by { unfold is_piece_in(list, fragments, at, box) }
+
+  unfold is_tight(before, list, fragments, at)
+  prove every side: Side, x: Int {
+    is_needed(list, fragments, at, side, x, after.reach_at(side, x))
+  } by {
+    box_is_needed(list, fragments, at, box, side, x)
+  }
+
+  unfold is_tight(after, list, fragments, at)
+}
+
+proof fn child_is_needed(
+  list: [Entry],
+  fragments: [Fragment],
+  at: Int,
+  child: Int,
+  side: Side,
+  near: Int,
+  x: Int,
+  reach: Int,
+) {
+  require listing.is_tree(list), at > 0, is_child(list, child, at)
+
+  spec padding = list[at].padding
+
+  require is_needed(list, fragments, child, side, near, reach), x - padding <= near <= x + padding
+
+  claim is_needed(list, fragments, at, side, x, reach + padding)
+
+  prove listing.is_below_parent(list, at) and listing.is_below_parent(list, child)
+  unfold is_needed(list, fragments, child, side, near, reach)
+  prove every piece in 2 * list[child].start..2 * list[child].end - 1 {
+    if is_at_least(piece_reach(list, fragments, piece, at, side, near), reach) {
+      is_needed(list, fragments, at, side, x, reach + padding)
+    }
+  } by {
+    prove is_at_least(
+      piece_reach(list, fragments, piece, list[at].parent, side, x),
+      reach + padding,
+    )
+    unfold is_needed(list, fragments, at, side, x, reach + padding)
+  }
+}
+
+proof fn child_keeps_tight(
+  before: Shape,
+  after: Shape,
+  inner: Shape,
+  list: [Entry],
+  fragments: [Fragment],
+  at: Int,
+  child: Int,
+) {
+  require listing.is_tree(list), at > 0, is_child(list, child, at)
+  require is_tight(before, list, fragments, at), is_tight(inner, list, fragments, child)
+
+  spec padding = list[at].padding
+
+  require adds_no_more(before, inner, padding, after)
+
+  claim is_tight(after, list, fragments, at)
+
+  prove listing.fits_parent(list, child)
+  unfold is_tight(before, list, fragments, at)
+  unfold is_tight(inner, list, fragments, child)
+  prove every box in inner.slivers { is_piece_in(list, fragments, at, box) } by {
+    unfold is_piece_in(list, fragments, child, box)
+    unfold is_piece_in(list, fragments, at, box)
+  }
+
+  prove every side: Side, x: Int {
+    is_needed(list, fragments, at, side, x, after.reach_at(side, x))
+  } by {
+    prove is_needed(list, fragments, at, side, x, before.reach_at(side, x))
+    prove every box in inner.slivers {
+      is_needed(list, fragments, at, side, x, box_reach(box, padding, side, x))
+    } by {
+      box_is_needed(list, fragments, at, box, side, x)
+    }
+
+    prove every near in x - padding..x + padding + 1 {
+      if edge.reach_at(inner.steps(side), near) is some(reach) {
+        is_needed(list, fragments, at, side, x, reach + padding)
+      }
+    } by {
+      if inner.reach_at(side, near) is some(found) {
+        child_is_needed(list, fragments, at, child, side, near, x, found)
+      }
+    }
+  }
+
+  unfold is_tight(after, list, fragments, at)
+}
+
+pub spec fn item_reach(
+  shapes: [Shape],
+  fragments: [Fragment],
+  item: Item,
+  side: Side,
+  x: Int,
+) -> Int? {
+  match item {
+    :fragment(at) => if 0 <= at < fragments.size {
+      fragment_reach(fragments[at], side, x)
+    } else {
+      none
+    }
+    :node(at) => if 0 <= at < shapes.size { shapes[at].reach_at(side, x) } else { none }
+  }
+}
+
+// Whether one item is above another in every column that they share.
+pub spec fn are_stacked(shapes: [Shape], fragments: [Fragment], upper: Item, lower: Item) -> Bool {
+  opaque
+  every x: Int {
+    not do_cross(
+      item_reach(shapes, fragments, upper, :bottom, x),
+      item_reach(shapes, fragments, lower, :top, x),
+    )
+  }
+}
+
+// Whether two items are in the same node, with the first one earlier.
+pub spec fn are_in_turn(list: [Entry], at: Int, earlier: Item, later: Item) -> Bool {
+  earlier.is_in(list, at) and later.is_in(list, at) and earlier.end(list) <= later.first(list)
+}
+
+pub spec fn are_all_stacked(shapes: [Shape], list: [Entry], fragments: [Fragment]) -> Bool {
+  opaque
+  every at in 0..list.size, upper: Item, lower: Item {
+    if are_in_turn(list, at, upper, lower) { are_stacked(shapes, fragments, upper, lower) }
+  }
+}
+
+// No child holds a fragment of one item and a fragment of a later one.
+proof fn parent_owns_both(
+  list: [Entry],
+  at: Int,
+  earlier: Item,
+  later: Item,
+  first: Int,
+  last: Int,
+) {
+  require listing.is_tree(list), are_in_turn(list, at, earlier, later)
+  require earlier.first(list) <= first < earlier.end(list),
+    later.first(list) <= last < later.end(list)
+  claim listing.padding_around(list, first, last) == listing.padding_inside(list, at)
+  claim listing.depth_around(list, first, last) == list[at].depth
+
+  if earlier is :node(child) {
+    prove every other in 1..list.size { not listing.are_clashing(list, child, other) }
+  }
+
+  listing.level_of_owner(list, at, first, last)
+}
+
+proof fn pieces_do_not_cross(
+  list: [Entry],
+  fragments: [Fragment],
+  at: Int,
+  earlier: Item,
+  later: Item,
+  upper: Int,
+  lower: Int,
+  x: Int,
+) {
+  require room.has_room(list, fragments), are_in_turn(list, at, earlier, later)
+  require 2 * earlier.first(list) <= upper < 2 * earlier.end(list) - 1,
+    2 * later.first(list) <= lower < 2 * later.end(list) - 1
+  claim not do_cross(
+    piece_reach(list, fragments, upper, at, :bottom, x),
+    piece_reach(list, fragments, lower, at, :top, x),
+  )
+
+  if not (room.is_piece(fragments, upper) and room.is_piece(fragments, lower)) { return }
+  (a, b) = (room.first_of(upper), room.last_of(upper))
+  (c, d) = (room.first_of(lower), room.last_of(lower))
+  room.fragments_are_in_order(fragments, b, c)
+  if fragments[b].line == fragments[c].line {
+    parent_owns_both(list, at, earlier, later, b, c)
+    room.room_along_line(list, fragments, b, c)
+    listing.longer_is_outer(list, a, b, b, b)
+    listing.longer_is_outer(list, c, c, c, d)
+    prove room.area_of(fragments, upper).right <= fragments[b].x + fragments[b].width by {
+      unfold room.area_of(fragments, upper)
+    }
+
+    prove room.area_of(fragments, lower).left >= fragments[c].x by {
+      unfold room.area_of(fragments, lower)
+    }
+  } else {
+    parent_owns_both(list, at, earlier, later, a, d)
+    prove not room.is_shared_space(list, upper, upper, lower) by {
+      if earlier is :node(child) {
+        prove listing.is_below_parent(list, child)
+        listing.level_inside(list, child, a, b)
+      }
+    }
+
+    prove not room.is_shared_space(list, lower, upper, lower) by {
+      if later is :node(child) {
+        prove listing.is_below_parent(list, child)
+        listing.level_inside(list, child, c, d)
+      }
+    }
+
+    prove if room.is_in_the_way(list, fragments, upper, lower) {
+      room.spare_height(list, fragments, upper, lower) >= 0
+    } by {
+      unfold room.has_room(list, fragments)
+    }
+
+    unfold room.is_in_the_way(list, fragments, upper, lower)
+    unfold room.spare_height(list, fragments, upper, lower)
+  }
+}
+
+proof fn item_is_needed(
+  shapes: [Shape],
+  list: [Entry],
+  fragments: [Fragment],
+  at: Int,
+  item: Item,
+  side: Side,
+  x: Int,
+) {
+  require listing.is_tree(list),
+    item.is_in(list, at),
+    shapes.size == list.size,
+    Int.min_value() <= x <= Int.max_value()
+  require every i in 1..shapes.size { is_tight(shapes[i], list, fragments, i) }
+
+  spec reach = item_reach(shapes, fragments, item, side, x)
+  claim reach is none or any piece in 2 * item.first(list)..2 * item.end(list) - 1 {
+    is_at_least(piece_reach(list, fragments, piece, at, side, x), reach)
+  }
+
+  if item is :fragment(i) and 0 <= i < fragments.size {
+    listing.level_of_owner(list, at, i, i)
+    prove piece_reach(list, fragments, 2 * i, at, side, x) == reach by {
+      unfold room.area_of(fragments, 2 * i)
+    }
+  }
+
+  if item is :node(child) {
+    prove is_needed(list, fragments, child, side, x, shapes[child].reach_at(side, x)) by {
+      unfold is_tight(shapes[child], list, fragments, child)
+    }
+
+    unfold is_needed(list, fragments, child, side, x, shapes[child].reach_at(side, x))
+  }
+}
+
+proof fn tight_shapes_are_stacked(shapes: [Shape], list: [Entry], fragments: [Fragment]) {
+  require room.has_room(list, fragments), shapes.size == list.size
+  require every i in 1..shapes.size { is_tight(shapes[i], list, fragments, i) }
+  claim are_all_stacked(shapes, list, fragments)
+
+  prove every at in 0..list.size, upper: Item, lower: Item {
+    if are_in_turn(list, at, upper, lower) { are_stacked(shapes, fragments, upper, lower) }
+  } by {
+    prove every x: Int {
+      not do_cross(
+        item_reach(shapes, fragments, upper, :bottom, x),
+        item_reach(shapes, fragments, lower, :top, x),
+      )
+    } by {
+      item_is_needed(shapes, list, fragments, at, upper, :bottom, x)
+      item_is_needed(shapes, list, fragments, at, lower, :top, x)
+      prove every a in 2 * upper.first(list)..2 * upper.end(list) - 1 {
+        every b in 2 * lower.first(list)..2 * lower.end(list) - 1 {
+          not do_cross(
+            piece_reach(list, fragments, a, at, :bottom, x),
+            piece_reach(list, fragments, b, at, :top, x),
+          )
+        }
+      } by {
+        pieces_do_not_cross(list, fragments, at, upper, lower, a, b, x)
+      }
+    }
+
+    unfold are_stacked(shapes, fragments, upper, lower)
+  }
+
+  unfold are_all_stacked(shapes, list, fragments)
+}
