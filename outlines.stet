@@ -103,6 +103,12 @@ pub fn arrange(fragments: [Fragment], spans: [Span], min_step: Size? = none) -> 
       and enclose.pads_children(result.outlines, list)
   }
 
+  // It overlaps neither its siblings' outlines nor any fragment outside its span.
+  claim if succeeds { enclose.keeps_siblings_apart(result.outlines, list) }
+  claim if succeeds {
+    enclose.avoids_other_text(result.outlines, list, result.fragments)
+  }
+
   // Only bad input is refused, and a span that's blamed does have that problem.
   claim (fails BadFragment) == not is_good_text
   claim (fails BadSpan) == (is_good_text and not listing.is_valid(list))
@@ -124,7 +130,7 @@ pub fn arrange(fragments: [Fragment], spans: [Span], min_step: Size? = none) -> 
 fn with_room(fragments: [Fragment], nesting: tree.Tree) -> List<Fragment> {
   proved require nesting.has_levels(fragments.size) and text.is_well_formed(fragments)
   claim is_spaced(nesting.list, fragments, result)
-  claim text.is_in_order(result) and text.is_well_formed(result)
+  claim text.is_in_order(result) and room.has_room(nesting.list, result)
 
   widened = across.spread(fragments, nesting)
   prove keeps_lines(fragments, widened)
@@ -132,6 +138,7 @@ fn with_room(fragments: [Fragment], nesting: tree.Tree) -> List<Fragment> {
   moved = down.spread(widened, nesting)
   proof both_ways(nesting.list, fragments, widened, moved)
   proof order_is_kept(fragments, moved)
+  proof { unfold room.has_room(nesting.list, moved) }
   moved
 }
 

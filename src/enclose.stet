@@ -1,6 +1,7 @@
 // Draws an outline around each span, once there's room for them all.
 import ./geometry { Polygon }
 import ./listing { Entry }
+import ./room
 import ./shape { Shape }
 import ./simplify
 import ./text { Fragment }
@@ -19,9 +20,11 @@ pub data Outline {
 }
 
 pub fn outlines_of(fragments: [Fragment], nesting: Tree, min_step: Int) -> List<Outline> {
-  proved require nesting.has_nodes(fragments.size) and text.is_well_formed(fragments)
+  proved require nesting.has_nodes(fragments.size) and room.has_room(nesting.list, fragments)
   claim matches_spans(result, nesting.list)
   claim pads_own_fragments(result, nesting.list, fragments) and pads_children(result, nesting.list)
+  claim keeps_siblings_apart(result, nesting.list)
+    and avoids_other_text(result, nesting.list, fragments)
 
   var shapes = shape.tight_shapes(fragments, nesting)
   simplify.simplify(edit shapes, fragments, nesting, min_step)
@@ -42,6 +45,7 @@ pub fn outlines_of(fragments: [Fragment], nesting: Tree, min_step: Int) -> List<
   }
 
   proof outlines_hold_their_spans(outlines, shapes, nesting.list, fragments)
+  proof outlines_keep_apart(outlines, shapes, nesting.list, fragments)
   outlines
 }
 
@@ -86,5 +90,22 @@ pub spec fn Outline.has_outline(self, inner: Outline, padding: Int) -> Bool {
         every near_y in y - padding..y + padding + 1 { @has(near_x, near_y) }
       }
     }
+  }
+}
+
+pub spec fn keeps_siblings_apart(outlines: [Outline], list: [Entry]) -> Bool {
+  list.size == outlines.size + 1 and every a in 1..list.size, b in 1..list.size {
+    if listing.are_siblings(list, a, b) {
+      every x: Int, y: Int {
+        not (outlines[a - 1].has(x, y) and outlines[b - 1].has(x, y))
+      }
+    }
+  }
+}
+
+pub spec fn avoids_other_text(outlines: [Outline], list: [Entry], fragments: [Fragment]) -> Bool {
+  list.size == outlines.size + 1 and every at in 1..list.size, i in 0..fragments.size {
+    list[at].holds(i, i)
+      or every x: Int, y: Int { not (outlines[at - 1].has(x, y) and fragments[i].has(x, y)) }
   }
 }

@@ -2,7 +2,9 @@
 // moves for this.
 import ./edge { Edge, Step, reach_at }
 import ./listing { Entry, is_child }
-import ./shape { Shape, Side, hold_their_spans, is_at_least, is_beyond }
+import ./shape {
+  Shape, Side, are_all_stacked, hold_their_spans, is_at_least, is_beyond, keep_the_rules,
+}
 import ./text { Fragment }
 import ./tree { Item, Tree, is_whole_node }
 
@@ -10,15 +12,15 @@ part proofs/simplify
 
 // Parents go first, so that a child can use the room that its parent has gained.
 pub fn simplify(edit shapes: [Shape], fragments: [Fragment], tree: Tree, min_step: Int) {
-  proved require tree.has_nodes(fragments.size) and hold_their_spans(shapes, tree.list, fragments)
-  claim hold_their_spans(shapes, tree.list, fragments)
+  proved require tree.has_nodes(fragments.size) and keep_the_rules(shapes, tree.list, fragments)
+  claim keep_the_rules(shapes, tree.list, fragments)
 
   for at, node in tree.nodes {
-    invariant hold_their_spans(shapes, tree.list, fragments)
+    invariant keep_the_rules(shapes, tree.list, fragments)
 
     if node.items.all(item => item is :fragment(_)) { continue }
     for side in Side.all {
-      invariant hold_their_spans(shapes, tree.list, fragments)
+      invariant keep_the_rules(shapes, tree.list, fragments)
 
       smooth_side(edit shapes, fragments, tree, at, side, min_step)
     }
@@ -37,19 +39,28 @@ fn smooth_side(
   min_step: Int,
 ) {
   require 0 <= at < tree.nodes.size
-  proved require tree.has_nodes(fragments.size) and hold_their_spans(shapes, tree.list, fragments)
-  claim hold_their_spans(shapes, tree.list, fragments)
+  proved require tree.has_nodes(fragments.size) and keep_the_rules(shapes, tree.list, fragments)
+  claim keep_the_rules(shapes, tree.list, fragments)
 
   node = tree.nodes[at]
   prove is_whole_node(node, tree.list, at)
   parent = if at == 0 { none } else { some(copy shapes[at].edge(side)) }
   items = if side is :top { copy node.items } else { node.items.reversed() }
   prove every i in 0..items.size { items[i].is_in(tree.list, at) }
+  proof items_meet_in_order(node.items, items, tree.list, at, side)
   var facing = Edge()
-  for item in items {
-    invariant hold_their_spans(shapes, tree.list, fragments)
+  for done, item in items {
+    invariant keep_the_rules(shapes, tree.list, fragments)
     invariant if parent is some(outer) { outer.steps == shapes[at].steps(side) }
+    invariant every i in 0..shapes.size {
+      shapes[i].steps(side.opposite()) == (old shapes)[i].steps(side.opposite())
+    }
 
+    invariant every i in 0..done {
+      is_behind(facing.steps, old shapes, fragments, items[i], side.opposite())
+    }
+
+    spec faced = facing
     match item {
       :fragment(index) => facing.cover(side.opposite().of(fragments[index].box()))
       :node(child) => {
@@ -58,8 +69,29 @@ fn smooth_side(
         smooth_edge(edit shapes[child].edge(side), facing, parent, node.padding, min_step)
         prove is_smoothed(before, shapes, child, side)
         proof smoothing_keeps_spans(before, shapes, tree.list, fragments, at, child, side)
+        prove every other: Item {
+          if is_met_first(tree.list, at, other, item, side) {
+            is_behind(facing.steps, before, fragments, other, side.opposite())
+          }
+        } by {
+          prove items[..done].has(other)
+          prove is_behind(facing.steps, old shapes, fragments, other, side.opposite())
+          unfold is_behind(facing.steps, old shapes, fragments, other, side.opposite())
+          unfold is_behind(facing.steps, before, fragments, other, side.opposite())
+        }
+
+        proof smoothing_keeps_stacks(
+          before, shapes, tree.list, fragments, at, child, side, facing.steps,
+        )
         shape.add_edge(edit facing, shapes[child].edge(side.opposite()), 0)
       }
+    }
+
+    prove every i in 0..done + 1 {
+      is_behind(facing.steps, old shapes, fragments, items[i], side.opposite())
+    } by {
+      unfold is_behind(faced.steps, old shapes, fragments, items[i], side.opposite())
+      unfold is_behind(facing.steps, old shapes, fragments, items[i], side.opposite())
     }
   }
 }

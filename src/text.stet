@@ -33,6 +33,11 @@ pub fn Fragment.box(self) -> Rect {
   Rect { left: @x, top: @y, right: @x + @width, bottom: @y + @height }
 }
 
+// Whether a fragment has the unit square whose top left corner is at x and y.
+pub spec fn Fragment.has(self, x: Int, y: Int) -> Bool {
+  @x <= x < @x + @width and @y <= y < @y + @height
+}
+
 fn Fragment.is_in_range(self) -> Bool {
   -max_measure <= @x <= max_measure
     and -max_measure <= @y <= max_measure

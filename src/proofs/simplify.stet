@@ -88,3 +88,90 @@ proof fn smoothing_keeps_spans(
     unfold shape.holds_span(after[other], after, list, fragments, other)
   }
 }
+
+// Whether an edge is as far out as one side of an item.
+spec fn is_behind(
+  facing: [Step],
+  shapes: [Shape],
+  fragments: [Fragment],
+  item: Item,
+  side: Side,
+) -> Bool {
+  opaque
+  every x: Int {
+    is_at_least(reach_at(facing, x), shape.item_reach(shapes, fragments, item, side, x))
+  }
+}
+
+// Whether one side of an item faces another item in the same node.
+spec fn is_met_first(list: [Entry], at: Int, other: Item, item: Item, side: Side) -> Bool {
+  if side is :top {
+    shape.are_in_turn(list, at, other, item)
+  } else {
+    shape.are_in_turn(list, at, item, other)
+  }
+}
+
+proof fn items_meet_in_order(in_order: [Item], items: [Item], list: [Entry], at: Int, side: Side) {
+  require listing.is_tree(list), tree.are_items(in_order, list, at)
+  require items == if side is :top { in_order } else { in_order.reversed() }
+  claim every done in 0..items.size, other: Item {
+    if is_met_first(list, at, other, items[done], side) { items[..done].has(other) }
+  } by {
+    tree.every_item_is_listed(in_order, list, at, other)
+    if in_order.find(other) is some(i) {
+      j = if side is :top { done } else { items.size - 1 - done }
+      if i != j {
+        tree.items_are_in_order(in_order, list, at, min(i, j), max(i, j))
+      }
+
+      position = if side is :top { i } else { items.size - 1 - i }
+      prove position < done and items[..done][position] == other
+    }
+  }
+}
+
+proof fn smoothing_keeps_stacks(
+  before: [Shape],
+  after: [Shape],
+  list: [Entry],
+  fragments: [Fragment],
+  at: Int,
+  child: Int,
+  side: Side,
+  facing: [Step],
+) {
+  require are_all_stacked(before, list, fragments),
+    is_child(list, child, at),
+    is_smoothed(before, after, child, side)
+  require stops_short(before[child].steps(side), after[child].steps(side), facing)
+  require every other: Item {
+    if is_met_first(list, at, other, :node(child), side) {
+      is_behind(facing, before, fragments, other, side.opposite())
+    }
+  }
+
+  claim are_all_stacked(after, list, fragments)
+
+  unfold are_all_stacked(before, list, fragments)
+  prove every node in 0..list.size, upper: Item, lower: Item {
+    if shape.are_in_turn(list, node, upper, lower) {
+      shape.are_stacked(after, fragments, upper, lower)
+    }
+  } by {
+    unfold shape.are_stacked(before, fragments, upper, lower)
+    if side is :top and lower == :node(child) {
+      prove is_met_first(list, at, upper, lower, side)
+      unfold is_behind(facing, before, fragments, upper, side.opposite())
+    }
+
+    if side is :bottom and upper == :node(child) {
+      prove is_met_first(list, at, lower, upper, side)
+      unfold is_behind(facing, before, fragments, lower, side.opposite())
+    }
+
+    unfold shape.are_stacked(after, fragments, upper, lower)
+  }
+
+  unfold are_all_stacked(after, list, fragments)
+}

@@ -244,6 +244,10 @@ pub spec fn are_all_stacked(shapes: [Shape], list: [Entry], fragments: [Fragment
   }
 }
 
+pub spec fn keep_the_rules(shapes: [Shape], list: [Entry], fragments: [Fragment]) -> Bool {
+  hold_their_spans(shapes, list, fragments) and are_all_stacked(shapes, list, fragments)
+}
+
 // No child holds a fragment of one item and a fragment of a later one.
 proof fn parent_owns_both(
   list: [Entry],
