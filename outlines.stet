@@ -109,6 +109,11 @@ pub fn arrange(fragments: [Fragment], spans: [Span], min_step: Size? = none) -> 
     enclose.avoids_other_text(result.outlines, list, result.fragments)
   }
 
+  // Each polygon runs clockwise, turns a right angle at each corner, and never touches itself.
+  claim if succeeds {
+    every outline in result.outlines { outline.is_roundable() }
+  }
+
   // Only bad input is refused, and a span that's blamed does have that problem.
   claim (fails BadFragment) == not is_good_text
   claim (fails BadSpan) == (is_good_text and not listing.is_valid(list))

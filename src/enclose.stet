@@ -25,6 +25,7 @@ pub fn outlines_of(fragments: [Fragment], nesting: Tree, min_step: Int) -> List<
   claim pads_own_fragments(result, nesting.list, fragments) and pads_children(result, nesting.list)
   claim keeps_siblings_apart(result, nesting.list)
     and avoids_other_text(result, nesting.list, fragments)
+  claim every outline in result { outline.is_roundable() }
 
   var shapes = shape.tight_shapes(fragments, nesting)
   simplify.simplify(edit shapes, fragments, nesting, min_step)
@@ -32,6 +33,7 @@ pub fn outlines_of(fragments: [Fragment], nesting: Tree, min_step: Int) -> List<
   var outlines = List<Outline>()
   for at in 1..nesting.nodes.size {
     invariant outlines.size == at - 1
+    invariant every outline in outlines { outline.is_roundable() }
     invariant every i in 0..outlines.size {
       traces(outlines[i], shapes[i + 1]) and outlines[i].is_for(nesting.list[i + 1])
     }
@@ -51,6 +53,10 @@ pub fn outlines_of(fragments: [Fragment], nesting: Tree, min_step: Int) -> List<
 
 // Whether the unit square whose top left corner is at x and y is inside an outline.
 pub spec fn Outline.has(self, x: Int, y: Int) -> Bool { geometry.covers(@polygons, x, y) }
+
+pub spec fn Outline.is_roundable(self) -> Bool {
+  every polygon in @polygons { polygon.is_roundable() }
+}
 
 pub spec fn Outline.is_for(self, span: Entry) -> Bool {
   @start == span.start and @end == span.end and @depth == span.depth - 1

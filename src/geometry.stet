@@ -50,3 +50,41 @@ pub spec fn covers(polygons: [Polygon], x: Int, y: Int) -> Bool {
   opaque
   any polygon in polygons { polygon.winding(x, y) != 0 }
 }
+
+// Whether a polygon runs clockwise, turns a right angle at each corner, and never touches itself.
+pub spec fn Polygon.is_roundable(self) -> Bool {
+  opaque
+  count = @corners.size
+  count >= 4
+    and count % 2 == 0
+    and (every x: Int, y: Int { @winding(x, y) >= 0 })
+    and (every i in 0..count { @is_straight(i) })
+    and every j in 0..count {
+      every i in 0..j - 1 {
+        i == 0 and j == count - 1 or not do_touch(@side(i), @side(j))
+      }
+    }
+}
+
+// Whether a side has some length, and is level or upright in its turn.
+pub spec fn Polygon.is_straight(self, at: Int) -> Bool {
+  require 0 <= at < @corners.size
+
+  side = @side(at)
+  (side.top == side.bottom) == (at % 2 == 0) and (side.left == side.right) == (at % 2 == 1)
+}
+
+// The side that starts at a corner.
+pub spec fn Polygon.side(self, at: Int) -> Rect {
+  require 0 <= at < @corners.size
+
+  segment(@corners[at], @corners[if at + 1 == @corners.size { 0 } else { at + 1 }])
+}
+
+pub spec fn segment(a: Point, b: Point) -> Rect {
+  Rect { left: min(a.x, b.x), top: min(a.y, b.y), right: max(a.x, b.x), bottom: max(a.y, b.y) }
+}
+
+pub spec fn do_touch(a: Rect, b: Rect) -> Bool {
+  a.left <= b.right and b.left <= a.right and a.top <= b.bottom and b.top <= a.bottom
+}

@@ -1,15 +1,16 @@
 // Turns a shape into polygons.
 import ./edge { Step, reach_at }
-import ./geometry { Point, Polygon, Rect, covers, crossing, crossings }
+import ./geometry { Point, Polygon, Rect, covers, crossing, crossings, do_touch, segment }
 import ./shape { Shape, Side }
 
-part proofs/trace
+part proofs/corners, proofs/trace
 
 // Returns a polygon for each piece of a shape, from left to right. Pieces that only meet at a
 // corner are kept apart, since that corner couldn't be rounded.
 pub fn polygons(shape: Shape) -> List<Polygon> {
   proved require shape.is_solid()
   claim every x: Int, y: Int { covers(result, x, y) == shape.has(x, y) }
+  claim every polygon in result { polygon.is_roundable() }
 
   columns = columns_of(shape)
   var pieces = List<Polygon>(), start = 0
@@ -21,6 +22,7 @@ pub fn polygons(shape: Shape) -> List<Polygon> {
     }
 
     invariant every x: Int, y: Int { covers(pieces, x, y) == fill(columns[..start], x, y) }
+    invariant every piece in pieces { piece.is_roundable() }
 
     if end == columns.size or not are_joined(columns[end - 1], columns[end]) {
       polygon = polygon_around(columns[start..end])
@@ -70,6 +72,7 @@ fn are_joined(a: Rect, b: Rect) -> Bool {
 
 fn polygon_around(columns: [Rect]) -> Polygon {
   proved require is_one_piece(columns)
+  claim result.is_roundable()
   claim every x: Int, y: Int {
     result.winding(x, y) == if fill(columns, x, y) { 1 } else { 0 }
   }
@@ -85,17 +88,23 @@ fn polygon_around(columns: [Rect]) -> Polygon {
     sides_enclose_columns(columns, top, bottom, polygon, x, y)
   }
 
+  proof sides_can_be_rounded(columns, top, bottom, polygon)
+
   polygon
 }
 
 // Returns the corners along the top or the bottom of some columns, from left to right.
 fn corners_along(columns: [Rect], side: Side) -> List<Point> {
   proved require is_one_piece(columns)
-  claim follows(result, columns, side)
+  claim follows(result, columns, side) and is_staircase(result, columns, side)
 
   var corners = List<Point>()
   for done, column in columns {
-    invariant if done == 0 { corners.is_empty() } else { follows(corners, columns[..done], side) }
+    invariant if done == 0 {
+      corners.is_empty()
+    } else {
+      follows(corners, columns[..done], side) and is_staircase(corners, columns[..done], side)
+    }
 
     y = if side is :top { column.top } else { column.bottom }
     spec before = corners
@@ -107,6 +116,7 @@ fn corners_along(columns: [Rect], side: Side) -> List<Point> {
     }
 
     proof side_is_extended(before, corners, columns[..done], column, side)
+    proof staircase_is_extended(before, corners, columns[..done], column, side)
     prove columns[..done + 1] == columns[..done] + [column]
   }
 
