@@ -33,17 +33,24 @@ pub spec fn has_problem(list: [Entry], at: Int, problem: SpanProblem) -> Bool {
   1 <= at < list.size and 0 <= list[at].parent < at and match problem {
     :empty => list[at].start >= list[at].end
     :out_of_bounds => not list[list[at].parent].encloses(list[at])
-    :bad_padding => not (0 <= list[at].padding < 1 << 31)
+    :bad_padding => not (0 <= list[at].padding < 1 << 31) or total_padding(list[..=at]) > 1 << 58
     :overlaps_sibling => any other in 1..list.size { are_clashing(list, at, other) }
   }
 }
 
 // Whether each span covers some of its parent's fragments and none of its siblings', and has a
-// padding that's in range.
+// padding that's in range, alone and with the others.
 pub spec fn is_valid(list: [Entry]) -> Bool {
-  (every at in 1..list.size { fits_parent(list, at) }) and every a in 1..list.size {
-    every b in 1..list.size { not are_clashing(list, a, b) }
-  }
+  total_padding(list) <= 1 << 58
+    and (every at in 1..list.size { fits_parent(list, at) })
+    and every a in 1..list.size {
+      every b in 1..list.size { not are_clashing(list, a, b) }
+    }
+}
+
+pub spec fn total_padding(list: [Entry]) -> Int {
+  opaque
+  list.sum(entry => entry.padding)
 }
 
 pub spec fn fits_parent(list: [Entry], at: Int) -> Bool {

@@ -7,6 +7,10 @@ import ./text { max_measure }
 
 part proofs/tree
 
+// All the paddings together are held to this, so that no position can overflow an Int. It takes
+// more than 134 million spans to reach it.
+const max_total_padding = 1 << 58
+
 // Covers the fragments from start up to, but not including, end. Its outline stays at least padding
 // away from its own fragments and from its children's outlines.
 pub data Span { start: Int, end: Int, padding: Int = 0, children: List<Span> = [] }
@@ -27,7 +31,7 @@ pub BadSpan is Shown {
       :empty => "covers no fragments"
       :out_of_bounds => "reaches outside its parent, or outside the text"
       :overlaps_sibling => "shares a fragment with one of its siblings"
-      :bad_padding => "has a padding that's negative or beyond {max_measure}"
+      :bad_padding => "has a padding that's negative, beyond {max_measure}, or too much in total"
     }
 
     "span {@index} {reason}"
@@ -84,7 +88,7 @@ pub fn flatten(spans: [Span], fragment_count: Size) -> Tree fails BadSpan {
     result.list == list and result.has_nodes(fragment_count) and result.has_levels(fragment_count)
   }
 
-  var nodes = nodes_of(spans, fragment_count)
+  var nodes = nodes_of(spans, fragment_count, max_total_padding)
   children = children_of(nodes, proof_only(list))
   for at in 0..nodes.size {
     invariant are_nodes_of(nodes, list)
@@ -101,28 +105,37 @@ pub fn flatten(spans: [Span], fragment_count: Size) -> Tree fails BadSpan {
 }
 
 // Returns a node for the whole text and for each span, with no items yet.
-fn nodes_of(spans: [Span], fragment_count: Size) -> List<Node> fails BadSpan {
+fn nodes_of(spans: [Span], fragment_count: Size, padding_limit: Int) -> List<Node> fails BadSpan {
+  proved require padding_limit == 1 << 58
   spec list = listed(spans, fragment_count)
-  claim if succeeds { are_nodes_of(result, list) and list[0].end == fragment_count }
+  claim if succeeds {
+    are_nodes_of(result, list)
+      and list[0].end == fragment_count
+      and listing.total_padding(list) <= padding_limit
+  }
+
   claim if fails BadSpan { index, problem } {
-    has_problem(list, index + 1, problem) and not fits_parent(list, index + 1)
+    has_problem(list, index + 1, problem) and not is_valid(list)
   }
 
   var nodes: List<Node> = [
     Node { start: 0, end: fragment_count, padding: 0, parent: -1, level: outside },
   ]
-  var pending = List<Pending>()
+  var pending = List<Pending>(), total_padding = 0
   push_all(edit pending, spans, 0)
   spec var done: [Entry] = [
     Entry { start: 0, end: fragment_count, padding: 0, parent: -1, depth: 0 },
   ]
   proof pending_siblings(done, [], spans, 0, 0, pending)
   prove finished(done, pending) == list by { unfold listed(spans, fragment_count) }
+  proof { unfold listing.total_padding(done) }
   while pending.pop() is some(next) {
     decreases list.size - nodes.size
     invariant finished(done, pending) == list
     invariant are_nodes_of(nodes, done) and done[0].end == fragment_count
     invariant every waiting in pending { 0 <= waiting.parent < nodes.size }
+    invariant total_padding == listing.total_padding(done) <= padding_limit
+    invariant every node in nodes { 0 <= node.level.padding <= total_padding }
 
     at = nodes.size
     spec rest = pending
@@ -134,7 +147,13 @@ fn nodes_of(spans: [Span], fragment_count: Size) -> List<Node> fails BadSpan {
     prove done.is_prefix_of(list)
     prove list[at] == done[at] and list[next.parent] == before[next.parent]
     spec earlier = nodes
+    prove if is_valid(list) { fits_parent(list, at) }
     nodes.push(node_inside(nodes, next.parent, next.span))
+    total_padding += next.span.padding
+    proof listing.total_with_more(before, done[at])
+    proof listing.total_of_part(list, at + 1)
+    prove list[..at + 1] == done
+    if total_padding > padding_limit { fail BadSpan { index: at - 1, problem: :bad_padding } }
     proof one_more_node(earlier, before, nodes[at], done[at])
   }
 

@@ -47,4 +47,15 @@ test "a padding that's out of range is refused" {
   ]) fails BadSpan { index: 1, problem: :bad_padding }
 }
 
+test "the span that takes the total padding past its limit is refused" {
+  child = Span { start: 0, end: 1, padding: 4 }
+  spans = [
+    Span { start: 0, end: 1, padding: 3, children: [child] },
+    Span { start: 1, end: 2, padding: 2 },
+  ]
+  expect nodes_of(spans, 2, padding_limit: 9).size == 4
+  expect nodes_of(spans, 2, padding_limit: 8) fails BadSpan { index: 2, problem: :bad_padding }
+  expect nodes_of(spans, 2, padding_limit: 6) fails BadSpan { index: 1, problem: :bad_padding }
+}
+
 expect "{BadSpan { index: 2, problem: :empty }}" == "span 2 covers no fragments"

@@ -214,3 +214,23 @@ pub proof fn level_inside(list: [Entry], at: Int, first: Int, last: Int) {
     level_of_owner(list, at, first, last)
   }
 }
+
+pub proof fn total_with_more(list: [Entry], entry: Entry) {
+  claim total_padding(list + [entry]) == total_padding(list) + entry.padding
+
+  unfold total_padding(list + [entry])
+  unfold total_padding(list)
+}
+
+pub proof fn total_of_part(list: [Entry], count: Int) {
+  require 1 <= count <= list.size
+  claim if is_valid(list) { total_padding(list[..count]) <= 1 << 58 }
+
+  if is_valid(list) {
+    prove every at in 1..list.size { list[at].padding >= 0 } by { prove fits_parent(list, at) }
+    sum_join(list[..count], list[count..], entry => entry.padding)
+    prove list[count..].sum(entry => entry.padding) >= 0
+    unfold total_padding(list[..count])
+    unfold total_padding(list)
+  }
+}
