@@ -133,10 +133,13 @@ pub fn arrange(fragments: [Fragment], spans: [Span], min_step: Size? = none) -> 
 }
 
 fn with_room(fragments: [Fragment], nesting: tree.Tree) -> List<Fragment> {
-  proved require nesting.has_levels(fragments.size) and text.is_well_formed(fragments)
+  proved require nesting.has_levels(fragments.size)
+    and text.is_well_formed(fragments)
+    and text.are_in_range(fragments)
   claim is_spaced(nesting.list, fragments, result)
   claim text.is_in_order(result) and room.has_room(nesting.list, result)
 
+  prove text.is_in_order(fragments) by { unfold text.is_well_formed(fragments) }
   widened = across.spread(fragments, nesting)
   prove keeps_lines(fragments, widened)
   proof order_is_kept(fragments, widened)

@@ -1,4 +1,5 @@
 // Makes room between the neighbors on a line.
+import ./listing
 import ./room
 import ./text { Fragment }
 import ./tree { Tree }
@@ -7,7 +8,10 @@ import ./tree { Tree }
 // the space there. The rest of the line moves along, so no space gets narrower.
 pub fn spread(fragments: [Fragment], tree: Tree) -> List<Fragment> {
   proved require tree.has_levels(fragments.size)
+    and text.are_in_range(fragments)
+    and text.is_in_order(fragments)
   claim result.size == fragments.size
+  claim every f in result { f.is_near() }
   claim room.has_exact_spaces(tree.list, fragments, result)
   claim every i in 0..result.size { is_spread(fragments, result, i) }
 
@@ -15,9 +19,14 @@ pub fn spread(fragments: [Fragment], tree: Tree) -> List<Fragment> {
   for at, fragment in fragments {
     invariant at == 0 or shift == moved[at - 1].x - fragments[at - 1].x
     invariant room.has_exact_spaces(tree.list, fragments[..at], moved)
+    invariant 0 <= shift
+      and (at == 0 or shift <= listing.padding_passed(tree.list, at - 1))
+      and every f in moved { f.is_near() }
 
+    proof listing.padding_is_passed(tree.list, at - 1, at)
     if at > 0 and fragments[at - 1].line == fragment.line {
       proof room.padding_between_neighbors(tree.list, at)
+      proof room.room_is_passed(tree.list, at - 1, 2 * at - 2, 2 * at, at)
       space = fragment.x - fragments[at - 1].box().right
       shift += max(0, tree.padding_before(at) - space)
     } else {

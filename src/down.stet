@@ -44,6 +44,8 @@ type PlacedRow {
 // two get closer together.
 pub fn spread(fragments: [Fragment], tree: Tree) -> List<Fragment> {
   proved require tree.has_levels(fragments.size) and text.is_well_formed(fragments)
+  proved require every f in fragments { f.y < 1 << 31 }
+  claim every f in result { f.is_near() }
   claim result.size == fragments.size
   claim every i in 0..result.size { is_spread(fragments, result, i) }
   claim room.has_room_between_lines(tree.list, result)
@@ -56,16 +58,19 @@ pub fn spread(fragments: [Fragment], tree: Tree) -> List<Fragment> {
     decreases fragments.size - moved.size
     invariant are_placed(source, placed) and moved.size == end_of(placed) <= fragments.size
     invariant every i in 0..moved.size { is_shifted(fragments, placed, moved, i) }
+    invariant every f in moved { f.is_near() }
 
     start = moved.size
     end = end_of_line(fragments, start)
     row = row_of(fragments, tree, start, end)
     shift = shift_below(placed, row, proof_only(source))
     spec moved_before = moved
+    prove every f in fragments { f.is_near() } by { unfold text.is_well_formed(fragments) }
     for fragment in fragments[start..end] {
       moved.push(Fragment { ..fragment, y: fragment.y + shift })
     }
 
+    proof if not placed.is_empty() { shift_is_limited(source, placed, placed.size - 1, row) }
     var reach = row.bottom + shift + row.most_padding
     if placed.last() is some(last) { reach = max(reach, last.reach) }
     next = PlacedRow { row, shift, reach }
@@ -115,7 +120,9 @@ fn Cell.new(box: Rect, is_space: Bool, level: Level) -> Cell {
 fn row_of(fragments: [Fragment], tree: Tree, start: Int, end: Int) -> Row {
   spec source = Source { list: tree.list, fragments }
   require 0 <= start < end <= fragments.size
-  proved require tree.has_levels(fragments.size) and is_on_one_line(fragments, start, end)
+  proved require tree.has_levels(fragments.size)
+    and text.is_well_formed(fragments)
+    and is_on_one_line(fragments, start, end)
   claim result.start == start and result.end == end and is_row(source, result)
 
   var cells = cells_of(fragments, tree, start, end)
@@ -154,9 +161,15 @@ fn row_of(fragments: [Fragment], tree: Tree, start: Int, end: Int) -> Row {
     cells[at - 1].until_end = outer(cells[at - 1].level, cells[at].until_end)
   }
 
+  prove every i in 0..cells.size { cells[i].is_small() } by {
+    listing.padding_is_limited(tree.list, start, last_of(2 * start + i))
+    listing.padding_is_limited(tree.list, first_of(2 * start + i), end - 1)
+  }
+
   var top = cells[0].box.top, bottom = cells[0].box.bottom, most_padding = 0
   for at, cell in cells {
     invariant every i in 0..at { is_within(cells[i], top, bottom, most_padding) }
+    invariant is_near(top) and is_near(bottom) and is_padding(most_padding)
 
     top = min(top, cell.box.top)
     bottom = max(bottom, cell.box.bottom)
@@ -179,7 +192,9 @@ fn row_of(fragments: [Fragment], tree: Tree, start: Int, end: Int) -> Row {
 fn cells_of(fragments: [Fragment], tree: Tree, start: Int, end: Int) -> List<Cell> {
   spec source = Source { list: tree.list, fragments }
   require 0 <= start < end <= fragments.size
-  proved require tree.has_levels(fragments.size) and is_on_one_line(fragments, start, end)
+  proved require tree.has_levels(fragments.size)
+    and text.is_well_formed(fragments)
+    and is_on_one_line(fragments, start, end)
   claim result.size == 2 * (end - start) - 1
   claim every i in 0..result.size {
     is_cell_of(source, result[i], 2 * start + i)
@@ -195,6 +210,8 @@ fn cells_of(fragments: [Fragment], tree: Tree, start: Int, end: Int) -> List<Cel
     }
 
     if at > start {
+      proof room.piece_is_near(fragments, 2 * at - 1)
+      proof listing.padding_is_limited(tree.list, at - 1, at)
       space = space_between(fragments[at - 1], fragments[at])
       prove area_of(fragments, 2 * at - 1).is_box(space) by {
         unfold area_of(fragments, 2 * at - 1)
@@ -203,6 +220,8 @@ fn cells_of(fragments: [Fragment], tree: Tree, start: Int, end: Int) -> List<Cel
       cells.push(Cell(space, true, tree.shared[at]))
     }
 
+    proof room.piece_is_near(fragments, 2 * at)
+    proof listing.padding_is_limited(tree.list, at, at)
     box = fragments[at].box()
     prove area_of(fragments, 2 * at).is_box(box) by { unfold area_of(fragments, 2 * at) }
     cells.push(Cell(box, false, tree.around[at]))
@@ -219,17 +238,23 @@ fn shift_below(placed: [PlacedRow], row: Row, source: ProofOnly<Source>) -> Int 
     and is_row(source, row)
     and row.start == end_of(placed)
   claim is_least_shift(source, placed, row, result)
+  claim 0 <= result <= shift_limit(source, row) <= 1 << 60
 
   var shift = placed.last()?.shift else 0
   var between = row.entry
   spec least = shift
+  proof shift_limit_is_small(source, row)
+  proof if not placed.is_empty() { shift_is_limited(source, placed, placed.size - 1, row) }
   for at, upper in reverse placed {
     invariant at == 0 or between.is_around(source.list, placed[at - 1].row.end - 1, row.start)
+    invariant 0 <= shift <= shift_limit(source, row)
     invariant shift >= least
       and every i in at..placed.size { clears(source, placed[i], row, shift) }
     invariant shift == least or any i in 0..placed.size { rests_on(source, placed[i], row, shift) }
 
     proof row_is_placed(source, placed, at)
+    proof shift_is_limited(source, placed, at, row)
+    proof levels_are_limited(source, upper.row, row)
     proof rows_are_in_order(source, placed, at, placed.size - 1)
     if upper.reach + row.most_padding <= row.top + shift {
       prove every i in 0..at + 1 { clears(source, placed[i], row, shift) } by {
@@ -301,6 +326,7 @@ fn lack_between(upper: [Cell], lower: [Cell], between: Level, most_room: Int) ->
 
 // Returns how much further down the lower of two cells has to be, or 0 if they're clear.
 fn lack(above: Cell, below: Cell, between: Level) -> Int {
+  proved require above.is_small() and below.is_small() and is_padding(between.padding)
   claim result == cell_lack(above, below, between) by { unfold cell_lack(above, below, between) }
 
   shared = outer(between, outer(above.until_end, below.since_start))

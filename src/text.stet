@@ -30,7 +30,12 @@ pub BadFragment is Shown {
 }
 
 pub fn Fragment.box(self) -> Rect {
-  Rect { left: @x, top: @y, right: @x + @width, bottom: @y + @height }
+  Rect { left: @x, top: @y, right: far_side(@x, @width), bottom: far_side(@y, @height) }
+}
+
+// Only a caller's own fragment or layout can panic here, since arrange refuses one this large.
+fn far_side(position: Int, size: Int) -> Int {
+  position.checked_add(size) else panic("a fragment's far side doesn't fit an Int")
 }
 
 // Whether a fragment has the unit square whose top left corner is at x and y.
@@ -68,7 +73,15 @@ pub spec fn are_lines_stacked(fragments: [Fragment]) -> Bool {
 // What stays true of the text as room is made in it.
 pub spec fn is_well_formed(fragments: [Fragment]) -> Bool {
   opaque
-  is_in_order(fragments) and every f in fragments { f.width >= 0 and f.height >= 0 }
+  is_in_order(fragments) and every f in fragments { f.is_near() }
+}
+
+// Whether a fragment is no further out than making room can take it.
+pub spec fn Fragment.is_near(self) -> Bool {
+  -(1 << 31) < @x <= 1 << 61
+    and -(1 << 31) < @y <= 1 << 61
+    and 0 <= @width < 1 << 31
+    and 0 <= @height < 1 << 31
 }
 
 pub spec fn are_in_range(fragments: [Fragment]) -> Bool {

@@ -3,6 +3,7 @@ import ./listing {
   Entry, are_clashing, entry_for, fits_parent, has_problem, is_child, is_valid, listed, owns,
   with_spans,
 }
+import ./room
 import ./text { max_measure }
 
 part proofs/tree
@@ -57,6 +58,8 @@ pub data Node {
 
 // The index of an item's first fragment.
 pub fn Item.start(self, nodes: [Node]) -> Int {
+  proved require if self is :node(at) { 0 <= at < nodes.size }
+
   match self {
     :fragment(index) => index
     :node(at) => nodes[at].start
@@ -75,6 +78,12 @@ pub data Tree {
 
 // The padding of the spans that end or begin between this fragment and the one before it.
 pub fn Tree.padding_before(self, index: Int) -> Int {
+  proved require 1 <= index < @around.size and @has_levels(@around.size)
+  claim 0 <= result <= 1 << 59 and result == room.padding_between(@list, index)
+
+  proof room.padding_between_neighbors(@list, index)
+  proof listing.longer_is_outer(@list, index - 1, index - 1, index - 1, index)
+  proof listing.longer_is_outer(@list, index - 1, index, index, index)
   @around[index - 1].padding + @around[index].padding - 2 * @shared[index].padding
 }
 
@@ -135,7 +144,9 @@ fn nodes_of(spans: [Span], fragment_count: Size, padding_limit: Int) -> List<Nod
     invariant are_nodes_of(nodes, done) and done[0].end == fragment_count
     invariant every waiting in pending { 0 <= waiting.parent < nodes.size }
     invariant total_padding == listing.total_padding(done) <= padding_limit
-    invariant every node in nodes { 0 <= node.level.padding <= total_padding }
+    invariant every node in nodes {
+      0 <= node.level.padding <= total_padding and node.level.depth < nodes.size
+    }
 
     at = nodes.size
     spec rest = pending
@@ -191,6 +202,8 @@ fn children_of(nodes: [Node], list: ProofOnly<List<Entry>>) -> List<List<Int>> {
 
 fn node_inside(nodes: [Node], parent_at: Int, span: Span) -> Node fails BadSpan {
   require 0 <= parent_at < nodes.size
+  proved require 0 <= nodes[parent_at].level.padding <= 1 << 58
+    and nodes[parent_at].level.depth < nodes.size
 
   parent = nodes[parent_at]
   index = nodes.size - 1

@@ -24,7 +24,7 @@ proof fn both_ways(
 }
 
 proof fn order_is_kept(given: [Fragment], moved: [Fragment]) {
-  require text.is_well_formed(given), keeps_lines(given, moved)
+  require text.is_well_formed(given), keeps_lines(given, moved), every f in moved { f.is_near() }
   claim text.is_in_order(moved) and text.is_well_formed(moved)
 
   unfold text.is_well_formed(given)

@@ -24,9 +24,24 @@ spec fn is_on_one_line(fragments: [Fragment], start: Int, end: Int) -> Bool {
     and (end == fragments.size or fragments[end].line != fragments[start].line)
 }
 
+// Sums of a few of these can't overflow.
+spec fn is_near(position: Int) -> Bool { -(1 << 61) <= position <= (1 << 61) + (1 << 31) }
+spec fn is_padding(padding: Int) -> Bool { 0 <= padding <= 1 << 58 }
+
+spec fn Cell.is_small(self) -> Bool {
+  is_near(@box.left)
+    and is_near(@box.top)
+    and is_near(@box.right)
+    and is_near(@box.bottom)
+    and is_padding(@level.padding)
+    and is_padding(@since_start.padding)
+    and is_padding(@until_end.padding)
+}
+
 spec fn is_cell_of(source: Source, cell: Cell, piece: Int) -> Bool {
   is_piece(source.fragments, piece)
     and area_of(source.fragments, piece).is_box(cell.box)
+    and cell.is_small()
     and cell.is_space == (piece % 2 == 1)
     and cell.level.is_around(source.list, first_of(piece), last_of(piece))
 }
@@ -51,12 +66,18 @@ spec fn is_row(source: Source, row: Row) -> Bool {
       and row.cells.size == 2 * (row.end - row.start) - 1
       and row.entry.is_around(source.list, row.start - 1, row.start)
       and row.outermost.is_around(source.list, row.start, row.end - 1)
+      and is_near(row.top)
+      and is_near(row.bottom)
+      and is_padding(row.most_padding)
   }
 
   is_on_one_line(source.fragments, row.start, row.end)
     and row.cells.size == 2 * (row.end - row.start) - 1
     and row.entry.is_around(source.list, row.start - 1, row.start)
     and row.outermost.is_around(source.list, row.start, row.end - 1)
+    and is_near(row.top)
+    and is_near(row.bottom)
+    and is_padding(row.most_padding)
     and every at in 0..row.cells.size { is_cell_in(source, row, at) }
 }
 
@@ -167,18 +188,22 @@ spec fn are_apart(a: Cell, b: Cell, distance: Int) -> Bool {
 }
 
 spec fn run_rightward(cells: [Cell]) -> Bool {
-  every j in 0..cells.size {
+  (every i in 0..cells.size { cells[i].is_small() }) and every j in 0..cells.size {
     every i in 0..j { cells[i].box.left <= cells[j].box.left }
   }
 }
 
 // Whether only the cells that are near each other have to be compared.
 spec fn can_be_swept(upper: [Cell], lower: [Cell], between: Level, most_room: Int) -> Bool {
-  run_rightward(upper) and run_rightward(lower) and every j in 0..lower.size {
-    every i in 0..upper.size {
-      cell_lack(upper[i], lower[j], between) == 0 or not are_apart(upper[i], lower[j], most_room)
+  is_padding(between.padding)
+    and -(1 << 59) <= most_room <= 1 << 59
+    and run_rightward(upper)
+    and run_rightward(lower)
+    and every j in 0..lower.size {
+      every i in 0..upper.size {
+        cell_lack(upper[i], lower[j], between) == 0 or not are_apart(upper[i], lower[j], most_room)
+      }
     }
-  }
 }
 
 proof fn cells_run_rightward(source: Source, row: Row) {
@@ -186,6 +211,10 @@ proof fn cells_run_rightward(source: Source, row: Row) {
   claim run_rightward(row.cells)
 
   unfold is_row(source, row)
+  prove every i in 0..row.cells.size { row.cells[i].is_small() } by {
+    prove is_cell_in(source, row, i)
+  }
+
   prove every j in 0..row.cells.size {
     every i in 0..j { row.cells[i].box.left <= row.cells[j].box.left }
   } by {
@@ -202,6 +231,7 @@ proof fn rows_can_be_swept(source: Source, upper: Row, lower: Row, between: Leve
 
   claim can_be_swept(upper.cells, lower.cells, between, most_room)
 
+  levels_are_limited(source, upper, lower)
   cells_run_rightward(source, upper)
   cells_run_rightward(source, lower)
   prove every j in 0..lower.cells.size {
@@ -327,6 +357,8 @@ spec fn comes_next(source: Source, placed: [PlacedRow], next: PlacedRow) -> Bool
   is_row(source, next.row)
     and next.row.start == end_of(placed)
     and is_least_shift(source, placed, next.row, next.shift)
+    and 0 <= next.shift <= shift_limit(source, next.row)
+    and -(1 << 61) <= next.reach <= 1 << 62
     and next.reach == max(
       next.row.bottom + next.shift + next.row.most_padding,
       if placed.is_empty() {
@@ -667,4 +699,60 @@ proof fn placed_rows_have_room(source: Source, placed: [PlacedRow], moved: [Frag
   } by {
     pair_has_room(source, placed, moved, upper, lower)
   }
+}
+
+// A span can push a row down from the line where it begins or ends, and from the line next to that.
+spec fn shift_limit(source: Source, row: Row) -> Int {
+  listing.padding_passed(source.list, row.start) + listing.padding_passed(source.list, row.end - 1)
+}
+
+proof fn shift_limit_is_small(source: Source, row: Row) {
+  require source.is_good(), is_row(source, row)
+  claim 0 <= shift_limit(source, row) <= 1 << 60
+
+  listing.padding_is_passed(source.list, row.start, row.end - 1)
+}
+
+proof fn shift_is_limited(source: Source, placed: [PlacedRow], at: Int, row: Row) {
+  require source.is_good(),
+    are_placed(source, placed),
+    0 <= at < placed.size,
+    is_row(source, row),
+    row.start == end_of(placed)
+
+  spec upper = placed[at]
+  claim 0 <= upper.shift
+    and upper.shift + row_lack(source, upper.row, row) <= shift_limit(source, row)
+  claim -(1 << 61) <= upper.reach <= 1 << 62
+
+  row_is_placed(source, placed, at)
+  rows_are_in_order(source, placed, at, placed.size - 1)
+  passed = listing.padding_passed(source.list, row.end - 1)
+    - listing.padding_passed(source.list, upper.row.start)
+  listing.padding_is_passed(source.list, upper.row.start, row.end - 1)
+  listing.padding_is_passed(source.list, upper.row.end - 1, row.start)
+  prove every j in 0..row.cells.size {
+    every i in 0..upper.row.cells.size { piece_lack(source, upper.row, row, i, j) <= passed }
+  } by {
+    (above, below) = (2 * upper.row.start + i, 2 * row.start + j)
+    unfold source.lack(above, below)
+    room.room_is_passed(source.list, upper.row.start, above, below, row.end - 1)
+    room.pieces_are_in_order(source.fragments, above, below)
+    unfold room.is_in_the_way(source.list, source.fragments, above, below)
+    unfold room.spare_height(source.list, source.fragments, above, below)
+  }
+
+  unfold row_lack(source, upper.row, row)
+}
+
+proof fn levels_are_limited(source: Source, upper: Row, lower: Row) {
+  require are_rows(source, upper, lower)
+  claim is_padding(upper.outermost.padding) and is_padding(lower.outermost.padding)
+  claim is_padding(listing.padding_around(source.list, upper.end - 1, lower.start))
+  claim is_padding(listing.padding_around(source.list, upper.start, lower.end - 1))
+
+  listing.padding_is_limited(source.list, upper.start, upper.end - 1)
+  listing.padding_is_limited(source.list, lower.start, lower.end - 1)
+  listing.padding_is_limited(source.list, upper.end - 1, lower.start)
+  listing.padding_is_limited(source.list, upper.start, lower.end - 1)
 }

@@ -117,6 +117,7 @@ pub proof fn longer_is_outer(
 ) {
   require is_tree(list), first <= inner_first, inner_last <= last
   claim 0 <= padding_around(list, first, last) <= padding_around(list, inner_first, inner_last)
+  claim padding_around(list, inner_first, inner_last) <= 1 << 58
   claim 0 <= depth_around(list, first, last) <= depth_around(list, inner_first, inner_last)
 
   prove every at in 1..list.size { list[at].padding >= 0 } by { prove fits_parent(list, at) }
@@ -124,6 +125,7 @@ pub proof fn longer_is_outer(
 
   unfold padding_around(list, first, last)
   unfold padding_around(list, inner_first, inner_last)
+  unfold total_padding(list)
   unfold depth_around(list, first, last)
   unfold depth_around(list, inner_first, inner_last)
 }
@@ -233,4 +235,31 @@ pub proof fn total_of_part(list: [Entry], count: Int) {
     unfold total_padding(list[..count])
     unfold total_padding(list)
   }
+}
+
+pub proof fn padding_is_limited(list: [Entry], first: Int, last: Int) {
+  require is_tree(list)
+  claim 0 <= padding_around(list, first, last) <= 1 << 58
+
+  longer_is_outer(list, first, first, last, last)
+}
+
+// The padding of the spans that have begun by a fragment, and again of those that have ended. It
+// limits how far that fragment can be pushed.
+pub spec fn padding_passed(list: [Entry], i: Int) -> Int {
+  opaque
+  list.sum(entry => if entry.start <= i { entry.padding } else { 0 })
+    + list.sum(entry => if entry.end <= i { entry.padding } else { 0 })
+}
+
+pub proof fn padding_is_passed(list: [Entry], i: Int, j: Int) {
+  require is_tree(list), i <= j
+  claim 0 <= padding_passed(list, i) <= padding_passed(list, j) <= 1 << 59
+
+  prove every at in 1..list.size { list[at].padding >= 0 } by { prove fits_parent(list, at) }
+  prove every entry in list { entry.padding >= 0 }
+
+  unfold padding_passed(list, i)
+  unfold padding_passed(list, j)
+  unfold total_padding(list)
 }

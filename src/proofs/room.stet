@@ -24,10 +24,7 @@ pub proof fn fragments_are_in_order(fragments: [Fragment], i: Int, j: Int) {
   require text.is_well_formed(fragments), 0 <= i <= j < fragments.size
   decreases j - i
   claim fragments[i].line <= fragments[j].line
-  claim fragments[i].width >= 0
-    and fragments[i].height >= 0
-    and fragments[j].width >= 0
-    and fragments[j].height >= 0
+  claim fragments[i].is_near() and fragments[j].is_near()
   claim if i < j and fragments[i].line == fragments[j].line {
     fragments[i].x + fragments[i].width <= fragments[j].x
   }
@@ -108,4 +105,34 @@ pub proof fn room_along_line(list: [Entry], fragments: [Fragment], i: Int, j: In
     listing.longer_is_outer(list, i, j - 1, j - 1, j - 1)
     listing.longer_is_outer(list, j - 1, j - 1, j - 1, j)
   }
+}
+
+// A span that's around one piece and not another begins or ends between them.
+pub proof fn room_is_passed(list: [Entry], first: Int, earlier: Int, later: Int, last: Int) {
+  require listing.is_tree(list), 0 <= 2 * first <= earlier < later <= 2 * last
+  claim room_between(list, earlier, later)
+    <= listing.padding_passed(list, last) - listing.padding_passed(list, first)
+
+  prove every at in 1..list.size { list[at].padding >= 0 } by {
+    prove listing.fits_parent(list, at)
+  }
+
+  prove every entry in list { entry.padding >= 0 }
+
+  unfold padding_around(list, first_of(earlier), last_of(earlier))
+  unfold padding_around(list, first_of(later), last_of(later))
+  unfold padding_around(list, first_of(earlier), last_of(later))
+  unfold listing.padding_passed(list, first)
+  unfold listing.padding_passed(list, last)
+}
+
+pub proof fn piece_is_near(fragments: [Fragment], piece: Int) {
+  require text.is_well_formed(fragments), is_piece(fragments, piece)
+
+  spec area = area_of(fragments, piece)
+  claim -(1 << 61) <= area.left <= area.right <= (1 << 61) + (1 << 31)
+  claim -(1 << 61) <= area.top <= area.bottom <= (1 << 61) + (1 << 31)
+
+  fragments_are_in_order(fragments, first_of(piece), last_of(piece))
+  unfold area_of(fragments, piece)
 }
