@@ -3,6 +3,9 @@
 
 pub module
 
+must only panic explicitly
+must terminate
+
 import ./src/across
 import ./src/down
 import ./src/enclose
@@ -81,6 +84,7 @@ pub fn arrange(fragments: [Fragment], spans: [Span], min_step: Size? = none) -> 
     fails BadFragment | BadSpan {
   spec list = listing.listed(spans, fragments.size)
   spec is_good_text = text.are_in_range(fragments) and text.is_in_order(fragments)
+  claim never panics
   claim if succeeds { keeps_lines(fragments, result.fragments) }
   claim if succeeds and every span in spans { span.is_unpadded() } { result.fragments == fragments }
 

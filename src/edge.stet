@@ -19,6 +19,7 @@ pub fn Edge.new() -> Edge {
 
 // Pushes the edge out to a step, wherever it isn't that far out already.
 pub fn Edge.cover(edit self, step: Step) {
+  proved require step.is_near()
   claim every x: Int {
     reach_at(@steps, x) == further(reach_at(old @steps, x), step.reach_at(x))
   }
@@ -39,6 +40,7 @@ pub fn Edge.cover(edit self, step: Step) {
 // Returns the further of a step and of some others that it touches, in each of their columns.
 fn merge(touching: [Step], step: Step) -> List<Step> {
   require step.left < step.right
+  proved require step.is_near()
   proved require are_in_order(touching)
     and every other in touching { step.left <= other.right and other.left <= step.right }
   claim is_merged(touching, step, result)
@@ -80,6 +82,7 @@ fn merge(touching: [Step], step: Step) -> List<Step> {
 }
 
 fn join(edit steps: List<Step>, step: Step) {
+  proved require step.is_near()
   proved require are_in_order(steps)
     and (step.left >= step.right or every other in steps { other.right <= step.left })
   claim are_in_order(steps)
@@ -121,6 +124,8 @@ pub fn Edge.over(self, left: Int, right: Int) -> [Step] {
     }
   }
 
+  claim every step in result { step.is_near() }
+
   start = @steps.partition_point(step => step.right <= left)
   end = @steps.partition_point(step => step.left < right)
   prove every i in 0..start { @steps[i].right <= left }
@@ -135,21 +140,20 @@ type Movable { step: Step, limit: Int }
 
 // Removes each step that's narrower than min_step, or is less than that short of its neighbor, by
 // pushing it out to that neighbor. A step is never pushed beyond its limit.
-pub fn Edge.smooth(edit self, min_step: Int, limit_of: fn(Step) -> Int) {
+pub fn Edge.smooth(edit self, min_step: Int, limits: [Int]) {
+  require limits.size == @steps.size
   claim every x: Int {
     (reach_at(@steps, x) is none) == (reach_at(old @steps, x) is none)
   }
 
-  claim every step in old @steps {
+  claim every at, step in old @steps {
     every x in step.left..step.right {
       reach_at(@steps, x) is some(reach)
-        and (reach == step.reach or step.reach < reach <= limit_of(step))
+        and (reach == step.reach or step.reach < reach <= limits[at])
     }
   }
 
-  if @steps.size < 2 { return }
-
-  var steps = @steps.map(step => Movable { step, limit: limit_of(step) })
+  var steps = List.filled_by(@steps.size, at => Movable { step: @steps[at], limit: limits[at] })
   spec given = steps
   loop {
     decreases steps.size
@@ -157,7 +161,7 @@ pub fn Edge.smooth(edit self, min_step: Int, limit_of: fn(Step) -> Int) {
 
     count = steps.size
     steps = joined_both_ways(steps, min_step)
-    if steps.size == count { break }
+    if steps.size >= count { break }
   }
 
   smoothed = steps.map(movable => movable.step)
@@ -190,6 +194,7 @@ fn joined_rightward(steps: [Movable], min_step: Int) -> List<Movable> {
     while joined.last() is some(last) and can_join(last, next.step, min_step) {
       invariant joined.size <= done and next.step.right == movable.step.right
       invariant narrows(steps[..done + 1], joined + [next])
+      invariant next.step.is_near() and every other in joined { other.step.is_near() }
 
       spec (before, outer) = (joined, next)
       next.step.left = last.step.left
@@ -206,6 +211,8 @@ fn joined_rightward(steps: [Movable], min_step: Int) -> List<Movable> {
 }
 
 fn can_join(inner: Movable, outer: Step, min_step: Int) -> Bool {
+  proved require inner.step.is_near() and outer.is_near()
+
   rise = outer.reach - inner.step.reach
   width = inner.step.right - inner.step.left
   inner.step.right == outer.left

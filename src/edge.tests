@@ -32,7 +32,7 @@ fn edge_of(sizes: [(Int, Int)]) -> Edge {
 
 fn smoothed(sizes: [(Int, Int)], limit: Int = 1000) -> List<(Int, Int)> {
   var edge = edge_of(sizes)
-  edge.smooth(5, _ => limit)
+  edge.smooth(5, List.filled(edge.steps.size, limit))
   edge.steps.map(step => (step.right - step.left, step.reach))
 }
 
@@ -58,7 +58,7 @@ test "smoothing only pushes steps out, as far as their limit, and leaves none th
 ) {
   before = edge_of(drawn.map(((width, reach)) => (Int(width), Int(reach))))
   var after = copy before
-  after.smooth(min_step, _ => limit)
+  after.smooth(min_step, List.filled(after.steps.size, Int(limit)))
   for x in 0..drawn.sum(((width, _)) => width) {
     was = try reach_at(before.steps, x)
     expect was <= try reach_at(after.steps, x) <= max(was, limit)

@@ -32,6 +32,8 @@ pub fn Side.opposite(self) -> Side {
 
 // This side of a box, as a step.
 pub fn Side.of(self, box: Rect) -> Step {
+  proved require is_near(box)
+
   Step { left: box.left, right: box.right, reach: if self is :top { -box.top } else { box.bottom } }
 }
 
@@ -40,7 +42,7 @@ pub fn Shape.edge(self, side: Side) -> edit Edge {
 }
 
 fn Shape.add_box(edit self, box: Rect, padding: Int) {
-  proved require @is_solid() and is_upright(box) and padding >= 0
+  proved require @is_solid() and is_near(box) and 0 <= padding < 1 << 31
   spec is_sliver = padding == 0 and (box.left == box.right or box.top == box.bottom)
   claim @slivers == if is_sliver { old @slivers + [box] } else { old @slivers }
   claim every side: Side, x: Int {
@@ -61,7 +63,8 @@ fn Shape.add_box(edit self, box: Rect, padding: Int) {
 }
 
 fn Shape.add_shape(edit self, inner: Shape, padding: Int) {
-  proved require @is_solid() and inner.is_solid() and padding >= 0
+  proved require @is_solid() and inner.is_solid() and 0 <= padding < 1 << 31
+  proved require can_pad(inner.top.steps, padding) and can_pad(inner.bottom.steps, padding)
   claim @is_solid() and (old self).grows_to(self) and @surrounds(inner, padding)
   claim adds_no_more(old self, inner, padding, self)
 
@@ -79,7 +82,7 @@ fn Shape.add_shape(edit self, inner: Shape, padding: Int) {
 
 // Pushes an edge out until it's beyond another by some padding.
 pub fn add_edge(edit outer: Edge, inner: Edge, padding: Int) {
-  proved require padding >= 0
+  proved require padding >= 0 and can_pad(inner.steps, padding)
   claim is_edge_added((old outer).steps, inner.steps, padding, outer.steps)
 
   for done, step in inner.steps {
@@ -102,7 +105,7 @@ pub fn add_edge(edit outer: Edge, inner: Edge, padding: Int) {
   }
 }
 
-fn padded(step: Step, padding: Int) -> Step {
+inline fn padded(step: Step, padding: Int) -> Step {
   Step { left: step.left - padding, right: step.right + padding, reach: step.reach + padding }
 }
 
@@ -242,6 +245,8 @@ fn Shape.add_item(
       proof piece_keeps_tight(before, self, tree.list, fragments, at, 2 * index, box)
     }
     :node(child) => {
+      proof tight_shape_can_be_padded(shapes[child], tree.list, fragments, child, :top)
+      proof tight_shape_can_be_padded(shapes[child], tree.list, fragments, child, :bottom)
       @add_shape(shapes[child], node.padding)
       proof child_keeps_tight(before, self, shapes[child], tree.list, fragments, at, child)
     }

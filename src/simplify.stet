@@ -2,6 +2,7 @@
 // moves for this.
 import ./edge { Edge, Step, reach_at }
 import ./listing { Entry, is_child }
+import ./room
 import ./shape {
   Shape, Side, are_all_stacked, hold_their_spans, is_at_least, is_beyond, keep_the_rules,
 }
@@ -12,7 +13,9 @@ part proofs/simplify
 
 // Parents go first, so that a child can use the room that its parent has gained.
 pub fn simplify(edit shapes: [Shape], fragments: [Fragment], tree: Tree, min_step: Int) {
-  proved require tree.has_nodes(fragments.size) and keep_the_rules(shapes, tree.list, fragments)
+  proved require tree.has_nodes(fragments.size)
+    and text.is_well_formed(fragments)
+    and keep_the_rules(shapes, tree.list, fragments)
   claim keep_the_rules(shapes, tree.list, fragments)
 
   for at, node in tree.nodes {
@@ -39,7 +42,9 @@ fn smooth_side(
   min_step: Int,
 ) {
   require 0 <= at < tree.nodes.size
-  proved require tree.has_nodes(fragments.size) and keep_the_rules(shapes, tree.list, fragments)
+  proved require tree.has_nodes(fragments.size)
+    and text.is_well_formed(fragments)
+    and keep_the_rules(shapes, tree.list, fragments)
   claim keep_the_rules(shapes, tree.list, fragments)
 
   node = tree.nodes[at]
@@ -62,7 +67,10 @@ fn smooth_side(
 
     spec faced = facing
     match item {
-      :fragment(index) => facing.cover(side.opposite().of(fragments[index].box()))
+      :fragment(index) => {
+        proof room.fragments_are_in_order(fragments, index, index)
+        facing.cover(side.opposite().of(fragments[index].box()))
+      }
       :node(child) => {
         spec before = shapes
         proof child_is_inside(shapes, tree.list, fragments, at, child, side)
@@ -97,27 +105,30 @@ fn smooth_side(
 }
 
 fn smooth_edge(edit own: Edge, facing: Edge, parent: Edge?, padding: Int, min_step: Int) {
-  proved require padding >= 0
+  proved require 0 <= padding < 1 << 31
     and if parent is some(outer) { is_beyond(outer.steps, own.steps, padding) }
   claim is_pushed_out((old own).steps, own.steps)
   claim if parent is some(outer) { is_beyond(outer.steps, own.steps, padding) }
   claim stops_short((old own).steps, own.steps, facing.steps)
 
-  own.smooth(min_step, step => limit_of(step, facing, parent, padding))
+  if own.steps.size < 2 { return }
+
+  var limits = List<Int>()
+  for done, step in own.steps {
+    invariant limits.size == done
+      and every i in 0..done { is_limit(limits[i], own.steps[i], facing, parent, padding) }
+
+    limits.push(limit_of(step, facing, parent, padding))
+  }
+
+  own.smooth(min_step, limits)
 }
 
 // Returns how far out a step can go, short of what faces it and inside its parent's padding.
 fn limit_of(step: Step, facing: Edge, parent: Edge?, padding: Int) -> Int {
   require step.left < step.right and padding >= 0
-  claim every x in step.left..step.right {
-    if reach_at(facing.steps, x) is some(reach) { result <= -reach }
-  }
-
-  claim if parent is some(outer) {
-    every x in step.left - padding..step.right + padding {
-      if reach_at(outer.steps, x) is some(reach) { result <= reach - padding }
-    }
-  }
+  proved require step.is_near() and padding < 1 << 31
+  claim is_limit(result, step, facing, parent, padding)
 
   var limit = Int.max_value()
   for other in facing.over(step.left, step.right) { limit = min(limit, -other.reach) }

@@ -29,12 +29,12 @@ pub BadFragment is Shown {
   }
 }
 
-pub fn Fragment.box(self) -> Rect {
+pub inline fn Fragment.box(self) -> Rect {
   Rect { left: @x, top: @y, right: far_side(@x, @width), bottom: far_side(@y, @height) }
 }
 
 // Only a caller's own fragment or layout can panic here, since arrange refuses one this large.
-fn far_side(position: Int, size: Int) -> Int {
+inline fn far_side(position: Int, size: Int) -> Int {
   position.checked_add(size) else panic("a fragment's far side doesn't fit an Int")
 }
 

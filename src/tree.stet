@@ -139,7 +139,10 @@ fn nodes_of(spans: [Span], fragment_count: Size, padding_limit: Int) -> List<Nod
   prove finished(done, pending) == list by { unfold listed(spans, fragment_count) }
   proof { unfold listing.total_padding(done) }
   while pending.pop() is some(next) {
-    decreases list.size - nodes.size
+    // There's one pass for each span. The measure uses a looser limit on the nodes, which an
+    // importer can check without proving any claims.
+    invariant nodes.size <= list.size
+    decreases Size.max_items() - nodes.size
     invariant finished(done, pending) == list
     invariant are_nodes_of(nodes, done) and done[0].end == fragment_count
     invariant every waiting in pending { 0 <= waiting.parent < nodes.size }

@@ -1,9 +1,15 @@
 part of edge
 
+// Steps stay this near to 0, so the distance between any two fits an Int.
+pub spec fn is_near(position: Int) -> Bool { -(3 << 60) <= position <= 3 << 60 }
+
+pub spec fn Step.is_near(self) -> Bool { is_near(@left) and is_near(@right) and is_near(@reach) }
+
 pub spec fn are_in_order(steps: [Step]) -> Bool {
-  (every i in 0..steps.size { steps[i].left < steps[i].right }) and every j in 0..steps.size {
-    every i in 0..j { steps[i].right <= steps[j].left }
-  }
+  (every i in 0..steps.size { steps[i].left < steps[i].right and steps[i].is_near() })
+    and every j in 0..steps.size {
+      every i in 0..j { steps[i].right <= steps[j].left }
+    }
 }
 
 spec fn are_between(steps: [Step], left: Int, right: Int) -> Bool {
@@ -102,7 +108,9 @@ proof fn splice(steps: [Step], start: Int, end: Int, step: Step, merged: [Step])
 }
 
 spec fn run_rightward(steps: [Movable]) -> Bool {
-  (every i in 0..steps.size { steps[i].step.left < steps[i].step.right })
+  (every i in 0..steps.size {
+    steps[i].step.left < steps[i].step.right and steps[i].step.is_near()
+  })
     and every j in 0..steps.size {
       every i in 0..j { steps[i].step.right <= steps[j].step.left }
     }
@@ -152,7 +160,7 @@ proof fn band_of_more(steps: [Movable], next: Movable, x: Int) {
 }
 
 proof fn one_more_band(before: [Movable], after: [Movable], next: Movable) {
-  require narrows(before, after), next.step.left < next.step.right
+  require narrows(before, after), next.step.left < next.step.right, next.step.is_near()
   require after.is_empty() or after[after.size - 1].step.right <= next.step.left
   claim narrows(before + [next], after + [next])
 
@@ -165,7 +173,7 @@ proof fn one_more_band(before: [Movable], after: [Movable], next: Movable) {
 }
 
 proof fn joining_narrows(steps: [Movable], outer: Movable, joined: Movable) {
-  require steps.size > 0, run_rightward(steps + [outer])
+  require steps.size > 0, run_rightward(steps + [outer]), joined.step.is_near()
 
   spec inner = steps[steps.size - 1]
 

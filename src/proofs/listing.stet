@@ -27,6 +27,17 @@ pub spec fn padding_inside(list: [Entry], at: Int) -> Int {
   list[at].padding + padding_inside(list, list[at].parent)
 }
 
+pub proof fn padding_inside_is_not_negative(list: [Entry], at: Int) {
+  require is_tree(list), 0 <= at < list.size
+  decreases at
+  claim padding_inside(list, at) >= 0
+
+  if at > 0 {
+    prove fits_parent(list, at)
+    padding_inside_is_not_negative(list, list[at].parent)
+  }
+}
+
 // The innermost span that holds some fragments, which is the last one in the list.
 pub spec fn owner(list: [Entry], first: Int, last: Int) -> Int {
   opaque

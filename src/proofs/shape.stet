@@ -22,11 +22,23 @@ pub spec fn is_at_least(reach: Int?, least: Int?) -> Bool {
 // Whether a bottom edge and a top edge have gone past each other in a column.
 pub spec fn do_cross(a: Int?, b: Int?) -> Bool { a is some(p) and b is some(q) and p + q > 0 }
 
-pub spec fn is_upright(box: Rect) -> Bool { box.left <= box.right and box.top <= box.bottom }
+// Whether a box could be a piece of text.
+pub spec fn is_near(box: Rect) -> Bool {
+  -(1 << 61) <= box.left <= box.right <= (1 << 61) + (1 << 31)
+    and -(1 << 61) <= box.top <= box.bottom <= (1 << 61) + (1 << 31)
+}
+
+pub spec fn can_pad(steps: [Step], padding: Int) -> Bool {
+  every step in steps {
+    edge.is_near(step.left - padding)
+      and edge.is_near(step.right + padding)
+      and edge.is_near(step.reach + padding)
+  }
+}
 
 // Whether both edges have the same columns, with some height between them in each.
 pub spec fn Shape.is_solid(self) -> Bool {
-  (every box in @slivers { is_upright(box) }) and every x: Int {
+  (every box in @slivers { is_near(box) }) and every x: Int {
     if edge.reach_at(@top.steps, x) is some(top) {
       edge.reach_at(@bottom.steps, x) is some(bottom) and -top < bottom
     } else {

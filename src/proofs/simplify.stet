@@ -16,6 +16,18 @@ spec fn stops_short(before: [Step], after: [Step], facing: [Step]) -> Bool {
   }
 }
 
+// Whether a step could go this far, short of what faces it and inside its parent's padding.
+spec fn is_limit(limit: Int, step: Step, facing: Edge, parent: Edge?, padding: Int) -> Bool {
+  (every x in step.left..step.right {
+    if reach_at(facing.steps, x) is some(reach) { limit <= -reach }
+  })
+    and if parent is some(outer) {
+      every x in step.left - padding..step.right + padding {
+        if reach_at(outer.steps, x) is some(reach) { limit <= reach - padding }
+      }
+    }
+}
+
 // Whether nothing has changed, except that one edge of one shape has been pushed out.
 spec fn is_smoothed(before: [Shape], after: [Shape], child: Int, side: Side) -> Bool {
   0 <= child < before.size
@@ -37,7 +49,7 @@ proof fn child_is_inside(
   require listing.is_tree(list),
     hold_their_spans(shapes, list, fragments),
     Item.node(child).is_in(list, at)
-  claim list[at].padding >= 0
+  claim 0 <= list[at].padding < 1 << 31
   claim at == 0 or is_beyond(shapes[at].steps(side), shapes[child].steps(side), list[at].padding)
 
   if at > 0 {

@@ -400,3 +400,55 @@ proof fn tight_shapes_are_stacked(shapes: [Shape], list: [Entry], fragments: [Fr
 
   unfold are_all_stacked(shapes, list, fragments)
 }
+
+proof fn needed_reach_is_near(
+  list: [Entry],
+  fragments: [Fragment],
+  at: Int,
+  side: Side,
+  x: Int,
+  reach: Int,
+) {
+  require listing.is_tree(list),
+    text.is_well_formed(fragments),
+    1 <= at < list.size,
+    is_needed(list, fragments, at, side, x, reach)
+  claim -(5 << 59) <= x <= 5 << 59 and reach <= 5 << 59
+
+  unfold is_needed(list, fragments, at, side, x, reach)
+  prove listing.fits_parent(list, at)
+  listing.padding_inside_is_not_negative(list, list[at].parent)
+  prove every piece in 2 * list[at].start..2 * list[at].end - 1 {
+    if piece_reach(list, fragments, piece, list[at].parent, side, x) is some(found) {
+      -(5 << 59) <= x <= 5 << 59 and found <= 5 << 59
+    }
+  } by {
+    room.piece_is_near(fragments, piece)
+    listing.padding_is_limited(list, room.first_of(piece), room.last_of(piece))
+  }
+}
+
+proof fn tight_shape_can_be_padded(
+  shape: Shape,
+  list: [Entry],
+  fragments: [Fragment],
+  at: Int,
+  side: Side,
+) {
+  require listing.is_tree(list),
+    text.is_well_formed(fragments),
+    1 <= at < list.size,
+    is_tight(shape, list, fragments, at)
+
+  spec steps = shape.steps(side)
+  claim every step in steps {
+    -(5 << 59) <= step.left and step.right <= (5 << 59) + 1 and step.reach <= 5 << 59
+  } by {
+    unfold is_tight(shape, list, fragments, at)
+    prove step.is_near()
+      and shape.reach_at(side, step.left) == some(step.reach)
+      and shape.reach_at(side, step.right - 1) == some(step.reach)
+    needed_reach_is_near(list, fragments, at, side, step.left, step.reach)
+    needed_reach_is_near(list, fragments, at, side, step.right - 1, step.reach)
+  }
+}
