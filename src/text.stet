@@ -93,10 +93,19 @@ pub spec fn are_in_range(fragments: [Fragment]) -> Bool {
   }
 }
 
+// Whether the text is good up to a fragment, and isn't with it.
+pub spec fn is_first_bad(fragments: [Fragment], index: Int) -> Bool {
+  0 <= index < fragments.size
+    and are_in_range(fragments[..index])
+    and is_in_order(fragments[..index])
+    and not (are_in_range(fragments[..=index]) and is_in_order(fragments[..=index]))
+}
+
 // Refuses text that isn't in reading order, or that overlaps itself. With no padding such text
 // couldn't both stay where it is and have outlines that keep apart.
 pub fn check_order(fragments: [Fragment]) fails BadFragment {
   claim succeeds == (are_in_range(fragments) and is_in_order(fragments))
+  claim if fails BadFragment { index, .. } { is_first_bad(fragments, index) }
 
   var bottom = -max_measure, bottom_above = -max_measure
   for index, fragment in fragments {
