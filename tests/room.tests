@@ -1,6 +1,6 @@
 import outlines { BadFragment, BadSpan, Fragment, Span, arrange }
 import ./model
-import ./samples { random_sample, span, words }
+import ./samples { Sample, large_sample, random_sample, span, words }
 
 fn lefts(lines: [Str], spans: [Span]) -> List<Int> {
   arrange(words(lines), spans).fragments.map(fragment => fragment.x)
@@ -71,8 +71,7 @@ test "with no padding, nothing moves" (seed: u32) {
   expect arrange(sample.fragments, without_padding(sample.spans)).fragments == sample.fragments
 }
 
-fn expect_just_enough_room(seed: u32) {
-  sample = random_sample(seed)
+fn expect_just_enough_room(sample: Sample) {
   given = sample.fragments
   moved = arrange(given, sample.spans).fragments
   expect moved.map(f => (f.line, f.width, f.height)) == given.map(f => (f.line, f.width, f.height))
@@ -99,5 +98,9 @@ fn expect_just_enough_room(seed: u32) {
 }
 
 test "there's room for every outline, and wouldn't be with one unit less" (seed: u32) {
-  for offset in 0..25 { expect_just_enough_room(seed +% u32(offset)) }
+  for offset in 0..25 { expect_just_enough_room(random_sample(seed +% u32(offset))) }
+}
+
+test "a larger text gets just enough room too" {
+  expect_just_enough_room(large_sample(u32(each(0..12))))
 }

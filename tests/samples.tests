@@ -26,14 +26,19 @@ pub fn span(start: Int, end: Int, padding: Int, children: [Span] = []) -> Span {
 
 pub data Sample { fragments: List<Fragment>, spans: List<Span> }
 
-// Makes a small, crowded text, with ragged and indented lines, fragments of mixed heights, and
+// Makes a crowded text, with ragged and indented lines, fragments of mixed heights, and
 // some that are empty.
-pub fn random_sample(seed: u32) -> Sample {
+pub fn random_sample(
+  seed: u32,
+  most_lines: Int = 7,
+  most_per_line: Int = 5,
+  most_depth: Int = 4,
+) -> Sample {
   var rng = random.new(seed), fragments = List<Fragment>(), top = rng.between(-5, 5)
   is_even = rng.chance(0.3)
-  for line in 0..rng.between(1, 7) {
+  for line in 0..rng.between(1, most_lines) {
     var x = if rng.chance(0.3) { rng.between(-10, 25) } else { 0 }, bottom = top
-    for _ in 0..rng.below(6) {
+    for _ in 0..rng.below(most_per_line + 1) {
       y = if is_even { top } else { top + rng.below(4) }
       height = if is_even { 4 } else { rng.below(7) }
       width = rng.below(9)
@@ -46,7 +51,11 @@ pub fn random_sample(seed: u32) -> Sample {
   }
 
   most_padding = rng.choice([1, 2, 3, 9]) else panic("there are choices")
-  Sample { fragments, spans: random_spans(edit rng, 0, fragments.size, most_padding, 4) }
+  Sample { fragments, spans: random_spans(edit rng, 0, fragments.size, most_padding, most_depth) }
+}
+
+pub fn large_sample(seed: u32) -> Sample {
+  random_sample(seed, most_lines: 25, most_per_line: 15, most_depth: 10)
 }
 
 fn random_spans(edit rng: Rng, start: Int, end: Int, most_padding: Int, depth: Int) -> List<Span> {

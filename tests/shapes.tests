@@ -1,6 +1,7 @@
-import outlines { Fragment, Outline, Rect, arrange }
+import outlines { Fragment, Outline, Rect, Span, arrange }
+import ./model
 import ./rules
-import ./samples { random_sample, span, words }
+import ./samples { large_sample, random_sample, span, words }
 
 fn drawn(outline: Outline) -> List<Text> {
   outline.polygons.map(polygon => polygon.corners.map(point => "{point.x},{point.y}").join(" "))
@@ -73,6 +74,47 @@ test "outlines hold their own text and children, and overlap nothing else" (seed
   }
 }
 
+test "the outlines in a larger text keep the rules too" {
+  sample = large_sample(u32(each(0..12)))
+  rules.expect_rules(arrange(sample.fragments, sample.spans), sample.spans)
+}
+
+// Returns the spans in the order of their outlines.
+fn all_of(spans: [Span]) -> List<Span> {
+  var all = List<Span>()
+  for each_span in spans {
+    all.push(each_span)
+    all.extend(all_of(each_span.children))
+  }
+
+  all
+}
+
+// Returns a strip for each column of some boxes, from the highest of them there to the lowest.
+fn strips_around(boxes: [Rect]) -> List<Rect> {
+  var by_column = Map<Int, Rect>()
+  for box in boxes.filter(each_box => each_box.top < each_box.bottom) {
+    for x in box.left..box.right {
+      edit strip = by_column.get_or_insert(x, Rect { ..box, left: x, right: x + 1 })
+      strip.top = min(strip.top, box.top)
+      strip.bottom = max(strip.bottom, box.bottom)
+    }
+  }
+
+  by_column.values().sorted_by(strip => strip.left)
+}
+
+test "an outline that keeps every step is no larger than its span needs" (seed: u32) {
+  for offset in 0..25 {
+    sample = random_sample(seed +% u32(offset))
+    layout = arrange(sample.fragments, sample.spans, min_step: 0)
+    for at, each_span in all_of(sample.spans) {
+      expect rules.strips(layout.outlines[at])
+        == strips_around(model.needs(each_span, layout.fragments))
+    }
+  }
+}
+
 fn corner_count(outline: Outline) -> Int { outline.polygons.sum(polygon => polygon.corners.size) }
 
 test "simplifying moves no text, and only makes an outline larger, with no more corners" (
@@ -81,7 +123,7 @@ test "simplifying moves no text, and only makes an outline larger, with no more 
   sample = random_sample(seed)
   tight = arrange(sample.fragments, sample.spans, min_step: 0)
   simple = arrange(sample.fragments, sample.spans)
-  expect simple.fragments == tight.fragments
+  expect simple.fragments == tight.fragments and simple.bounds() == tight.bounds()
   for at, outline in simple.outlines {
     inside = rules.strips(outline)
     expect rules.strips(tight.outlines[at]).all(strip => rules.covers(inside, strip))

@@ -2,7 +2,7 @@
 import outlines { Fragment, Layout, Polygon, Rect, Span, arrange }
 import ./model { box_of, loose_fragments, padded }
 import ./rules { covers, strips }
-import ./samples { random_sample, span, words }
+import ./samples { large_sample, random_sample, span, words }
 
 // Returns the box that would fill each step in a polygon's top or bottom, if it's a small one.
 fn small_steps(polygon: Polygon, min_step: Int) -> List<Rect> {
@@ -78,6 +78,13 @@ test "a small step only stays if there's no room to fill it" (seed: u32) {
       edit next,
     )
   }
+}
+
+test "the small steps in a larger text are filled too" {
+  sample = large_sample(u32(each(0..12)))
+  layout = arrange(sample.fragments, sample.spans, min_step: 5)
+  var next = 0
+  expect_no_room(layout, span(0, layout.fragments.size, 0, sample.spans), none, 5, edit next)
 }
 
 test "a deeply nested outline is simplified too" {
