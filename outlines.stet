@@ -125,7 +125,6 @@ pub fn arrange(fragments: [Fragment], spans: [Span], min_step: Size? = none) -> 
   claim if fails BadSpan { index, problem } { listing.has_problem(list, index + 1, problem) }
 
   text.check_order(fragments)
-  prove text.is_well_formed(fragments) by { unfold text.is_well_formed(fragments) }
   nesting = tree.flatten(spans, fragments.size)
   moved = with_room(fragments, nesting)
   proof if every span in spans { span.is_unpadded() } {
@@ -144,15 +143,9 @@ fn with_room(fragments: [Fragment], nesting: tree.Tree) -> List<Fragment> {
   claim is_spaced(nesting.list, fragments, result)
   claim text.is_in_order(result) and room.has_room(nesting.list, result)
 
-  prove text.is_in_order(fragments) by { unfold text.is_well_formed(fragments) }
   widened = across.spread(fragments, nesting)
-  prove keeps_lines(fragments, widened)
   proof order_is_kept(fragments, widened)
-  moved = down.spread(widened, nesting)
-  proof both_ways(nesting.list, fragments, widened, moved)
-  proof order_is_kept(fragments, moved)
-  proof { unfold room.has_room(nesting.list, moved) }
-  moved
+  down.spread(widened, nesting)
 }
 
 // Whether every fragment keeps its line and its size, each line keeps its indentation and moves as

@@ -18,14 +18,12 @@ pub fn spread(fragments: [Fragment], tree: Tree) -> List<Fragment> {
   var moved = List<Fragment>(), shift = 0
   for at, fragment in fragments {
     invariant at == 0 or shift == moved[at - 1].x - fragments[at - 1].x
-    invariant room.has_exact_spaces(tree.list, fragments[..at], moved)
     invariant 0 <= shift
       and (at == 0 or shift <= listing.padding_passed(tree.list, at - 1))
       and every f in moved { f.is_near() }
 
     proof listing.padding_is_passed(tree.list, at - 1, at)
     if at > 0 and fragments[at - 1].line == fragment.line {
-      proof room.padding_between_neighbors(tree.list, at)
       proof room.room_is_passed(tree.list, at - 1, 2 * at - 2, 2 * at, at)
       space = fragment.x - fragments[at - 1].box().right
       shift += max(0, tree.padding_before(at) - space)

@@ -53,30 +53,24 @@ pub fn spread(fragments: [Fragment], tree: Tree) -> List<Fragment> {
 
   spec source = Source { list: tree.list, fragments }
   var moved = List<Fragment>(), placed = List<PlacedRow>()
-  proof nothing_is_placed(source)
   while moved.size < fragments.size {
     decreases fragments.size - moved.size
     invariant are_placed(source, placed) and moved.size == end_of(placed) <= fragments.size
+
+    // Each fragment so far has moved by its row's shift.
     invariant every i in 0..moved.size { is_shifted(fragments, placed, moved, i) }
-    invariant every f in moved { f.is_near() }
 
     start = moved.size
     end = end_of_line(fragments, start)
     row = row_of(fragments, tree, start, end)
     shift = shift_below(placed, row, proof_only(source))
-    spec moved_before = moved
-    prove every f in fragments { f.is_near() } by { unfold text.is_well_formed(fragments) }
     for fragment in fragments[start..end] {
       moved.push(Fragment { ..fragment, y: fragment.y + shift })
     }
 
-    proof if not placed.is_empty() { shift_is_limited(source, placed, placed.size - 1, row) }
     var reach = row.bottom + shift + row.most_padding
     if placed.last() is some(last) { reach = max(reach, last.reach) }
-    next = PlacedRow { row, shift, reach }
-    proof one_more_row(source, placed, next)
-    proof one_more_shift(fragments, placed, next, moved_before, moved)
-    placed.push(next)
+    placed.push(PlacedRow { row, shift, reach })
   }
 
   proof placed_rows_have_room(source, placed, moved)
@@ -126,13 +120,7 @@ fn row_of(fragments: [Fragment], tree: Tree, start: Int, end: Int) -> Row {
   claim result.start == start and result.end == end and is_row(source, result)
 
   var cells = cells_of(fragments, tree, start, end)
-  spec plain = cells
   for at in 1..cells.size {
-    invariant cells.size == plain.size
-    invariant every i in 0..cells.size {
-      cells[i] == Cell { ..plain[i], since_start: cells[i].since_start }
-    }
-
     invariant every i in 0..at {
       cells[i].since_start.is_around(tree.list, start, last_of(2 * start + i))
     }
@@ -141,13 +129,7 @@ fn row_of(fragments: [Fragment], tree: Tree, start: Int, end: Int) -> Row {
     cells[at].since_start = outer(cells[at - 1].since_start, cells[at].level)
   }
 
-  spec forward = cells
   for at in reverse 1..cells.size {
-    invariant cells.size == forward.size
-    invariant every i in 0..cells.size {
-      cells[i] == Cell { ..forward[i], until_end: cells[i].until_end }
-    }
-
     invariant every i in at - 1..cells.size {
       cells[i].until_end.is_around(tree.list, first_of(2 * start + i), end - 1)
     }
@@ -161,15 +143,11 @@ fn row_of(fragments: [Fragment], tree: Tree, start: Int, end: Int) -> Row {
     cells[at - 1].until_end = outer(cells[at - 1].level, cells[at].until_end)
   }
 
-  prove every i in 0..cells.size { cells[i].is_small() } by {
-    listing.padding_is_limited(tree.list, start, last_of(2 * start + i))
-    listing.padding_is_limited(tree.list, first_of(2 * start + i), end - 1)
-  }
+  prove every i in 0..cells.size { cells[i].is_small() }
 
   var top = cells[0].box.top, bottom = cells[0].box.bottom, most_padding = 0
   for at, cell in cells {
     invariant every i in 0..at { is_within(cells[i], top, bottom, most_padding) }
-    invariant is_near(top) and is_near(bottom) and is_padding(most_padding)
 
     top = min(top, cell.box.top)
     bottom = max(bottom, cell.box.bottom)
@@ -204,27 +182,19 @@ fn cells_of(fragments: [Fragment], tree: Tree, start: Int, end: Int) -> List<Cel
   var cells = List<Cell>()
   for at in start..end {
     invariant cells.size == max(0, 2 * (at - start) - 1)
-    invariant every i in 0..cells.size {
-      is_cell_of(source, cells[i], 2 * start + i)
-        and cells[i].since_start == cells[i].level == cells[i].until_end
-    }
 
     if at > start {
-      proof room.piece_is_near(fragments, 2 * at - 1)
       proof listing.padding_is_limited(tree.list, at - 1, at)
-      space = space_between(fragments[at - 1], fragments[at])
-      prove area_of(fragments, 2 * at - 1).is_box(space) by {
-        unfold area_of(fragments, 2 * at - 1)
-      }
-
-      cells.push(Cell(space, true, tree.shared[at]))
+      cells.push(
+        Cell(
+          space_between(fragments[at - 1], fragments[at]),
+          is_space: true,
+          level: tree.shared[at],
+        )
+      )
     }
 
-    proof room.piece_is_near(fragments, 2 * at)
-    proof listing.padding_is_limited(tree.list, at, at)
-    box = fragments[at].box()
-    prove area_of(fragments, 2 * at).is_box(box) by { unfold area_of(fragments, 2 * at) }
-    cells.push(Cell(box, false, tree.around[at]))
+    cells.push(Cell(fragments[at].box(), is_space: false, level: tree.around[at]))
   }
 
   cells
@@ -247,7 +217,6 @@ fn shift_below(placed: [PlacedRow], row: Row, source: ProofOnly<Source>) -> Int 
   proof if not placed.is_empty() { shift_is_limited(source, placed, placed.size - 1, row) }
   for at, upper in reverse placed {
     invariant at == 0 or between.is_around(source.list, placed[at - 1].row.end - 1, row.start)
-    invariant 0 <= shift <= shift_limit(source, row)
     invariant shift >= least
       and every i in at..placed.size { clears(source, placed[i], row, shift) }
     invariant shift == least or any i in 0..placed.size { rests_on(source, placed[i], row, shift) }
@@ -259,7 +228,6 @@ fn shift_below(placed: [PlacedRow], row: Row, source: ProofOnly<Source>) -> Int 
     if upper.reach + row.most_padding <= row.top + shift {
       prove every i in 0..at + 1 { clears(source, placed[i], row, shift) } by {
         rows_are_in_order(source, placed, i, at)
-        listing.longer_is_outer(source.list, placed[i].row.start, row.start, row.start, row.end - 1)
         row_lack_is_limited(source, placed[i].row, row, 0)
       }
 
@@ -278,7 +246,6 @@ fn shift_below(placed: [PlacedRow], row: Row, source: ProofOnly<Source>) -> Int 
       proof row_lack_is_limited(source, upper.row, row, always_shared)
     }
 
-    prove every i in at..placed.size { clears(source, placed[i], row, shift) }
     between = outer(between, outer(upper.row.outermost, upper.row.entry))
   }
 
@@ -293,18 +260,12 @@ fn lack_between(upper: [Cell], lower: [Cell], between: Level, most_room: Int) ->
 
   var most = 0, first = 0
   for done, below in lower {
-    invariant 0 <= first <= upper.size
     invariant is_most_lack(upper, lower[..done], between, most)
     invariant every i in 0..first {
       done == lower.size or upper[i].box.right + most_room <= lower[done].box.left
     }
 
-    while first < upper.size and upper[first].box.right + most_room <= below.box.left {
-      invariant 0 <= first <= upper.size
-        and every i in 0..first { upper[i].box.right + most_room <= below.box.left }
-
-      first += 1
-    }
+    while first < upper.size and upper[first].box.right + most_room <= below.box.left { first += 1 }
 
     spec most_before = most
     for at in first..upper.size {
@@ -316,9 +277,6 @@ fn lack_between(upper: [Cell], lower: [Cell], between: Level, most_room: Int) ->
       if below.box.right + most_room <= upper[at].box.left { break }
       most = max(most, lack(upper[at], below, between))
     }
-
-    prove every i in 0..upper.size { cell_lack(upper[i], below, between) <= most }
-    prove lower[..done + 1][done] == below
   }
 
   most
@@ -327,7 +285,7 @@ fn lack_between(upper: [Cell], lower: [Cell], between: Level, most_room: Int) ->
 // Returns how much further down the lower of two cells has to be, or 0 if they're clear.
 fn lack(above: Cell, below: Cell, between: Level) -> Int {
   proved require above.is_small() and below.is_small() and is_padding(between.padding)
-  claim result == cell_lack(above, below, between) by { unfold cell_lack(above, below, between) }
+  claim result == cell_lack(above, below, between)
 
   shared = outer(between, outer(above.until_end, below.since_start))
 

@@ -29,11 +29,7 @@ pub fn Edge.cover(edit self, step: Step) {
   // This takes in the steps that only touch the new one, since they may join it.
   start = @steps.partition_point(old_step => old_step.right < step.left)
   end = @steps.partition_point(old_step => old_step.left <= step.right)
-  prove every i in 0..start { @steps[i].right < step.left }
-  prove every i in end..@steps.size { step.right < @steps[i].left }
-  prove start <= end
   merged = merge(@steps[start..end], step)
-  proof splice(@steps, start, end, step, merged)
   @steps.replace_range(start, end, merged)
 }
 
@@ -48,7 +44,6 @@ fn merge(touching: [Step], step: Step) -> List<Step> {
   spec from = if touching.is_empty() { step.left } else { min(step.left, touching[0].left) }
   var merged = List<Step>(), rest = step
   for done, old_step in touching {
-    invariant rest == Step { ..step, left: rest.left }
     invariant rest.left
       == if done == 0 { step.left } else { min(step.right, touching[done - 1].right) }
     invariant are_between(merged, from, if done == 0 { from } else { touching[done - 1].right })
@@ -62,9 +57,6 @@ fn merge(touching: [Step], step: Step) -> List<Step> {
     prove every x: Int {
       reach_at(touching[..done + 1], x)
         == further(reach_at(touching[..done], x), old_step.reach_at(x))
-    } by {
-      reach_of_more(touching[..done], old_step, x)
-      prove touching[..done + 1] == touching[..done] + [old_step]
     }
 
     left = old_step.left.clamp(step.left, step.right)
@@ -77,7 +69,6 @@ fn merge(touching: [Step], step: Step) -> List<Step> {
   }
 
   join(edit merged, rest)
-  prove touching[..touching.size] == touching
   merged
 }
 
@@ -106,13 +97,6 @@ fn join(edit steps: List<Step>, step: Step) {
   } else {
     steps.push(step)
   }
-
-  prove every x: Int {
-    reach_at(steps, x) == further(reach_at(old steps, x), step.reach_at(x))
-  } by {
-    unfold reach_at(steps, x)
-    unfold reach_at(old steps, x)
-  }
 }
 
 // Returns the steps that have a column from left up to right.
@@ -128,10 +112,6 @@ pub fn Edge.over(self, left: Int, right: Int) -> [Step] {
 
   start = @steps.partition_point(step => step.right <= left)
   end = @steps.partition_point(step => step.left < right)
-  prove every i in 0..start { @steps[i].right <= left }
-  prove every i in end..@steps.size { right <= @steps[i].left }
-  prove start <= end
-  prove every i in start..end { @steps[start..end][i - start] == @steps[i] }
   @steps[start..end]
 }
 
@@ -157,6 +137,8 @@ pub fn Edge.smooth(edit self, min_step: Int, limits: [Int]) {
   spec given = steps
   loop {
     decreases steps.size
+
+    // Each column stays between its first reach and its limit.
     invariant narrows(given, steps)
 
     count = steps.size
@@ -189,12 +171,8 @@ fn joined_rightward(steps: [Movable], min_step: Int) -> List<Movable> {
     invariant joined.is_empty() or joined[joined.size - 1].step.right == steps[done - 1].step.right
 
     var next = movable
-    proof one_more_band(steps[..done], joined, movable)
-    prove steps[..done + 1] == steps[..done] + [movable]
     while joined.last() is some(last) and can_join(last, next.step, min_step) {
-      invariant joined.size <= done and next.step.right == movable.step.right
       invariant narrows(steps[..done + 1], joined + [next])
-      invariant next.step.is_near() and every other in joined { other.step.is_near() }
 
       spec (before, outer) = (joined, next)
       next.step.left = last.step.left
@@ -206,7 +184,6 @@ fn joined_rightward(steps: [Movable], min_step: Int) -> List<Movable> {
     joined.push(next)
   }
 
-  prove steps[..steps.size] == steps
   joined
 }
 

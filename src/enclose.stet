@@ -33,17 +33,18 @@ pub fn outlines_of(fragments: [Fragment], nesting: Tree, min_step: Int) -> List<
   var outlines = List<Outline>()
   for at in 1..nesting.nodes.size {
     invariant outlines.size == at - 1
-    invariant every outline in outlines { outline.is_roundable() }
-    invariant every i in 0..outlines.size {
-      traces(outlines[i], shapes[i + 1]) and outlines[i].is_for(nesting.list[i + 1])
-    }
+
+    // Each outline has just the unit squares of its shape, so it keeps the same rules.
+    invariant every i in 0..outlines.size { traces(outlines[i], shapes[i + 1]) }
 
     node = nesting.nodes[at]
-    prove tree.is_whole_node(node, nesting.list, at)
     polygons = trace.polygons(shapes[at])
-    outline = Outline { start: node.start, end: node.end, depth: node.level.depth - 1, polygons }
-    prove traces(outline, shapes[at]) by { unfold traces(outline, shapes[at]) }
-    outlines.push(outline)
+    outlines.push(Outline {
+      start: node.start,
+      end: node.end,
+      depth: node.level.depth - 1,
+      polygons,
+    })
   }
 
   proof outlines_hold_their_spans(outlines, shapes, nesting.list, fragments)

@@ -128,6 +128,7 @@ pub spec fn has_least_room_between_lines(
   }
 }
 
+// Whether some piece on a line has no height to spare from one that's in its way.
 pub spec fn is_pressed(list: [Entry], fragments: [Fragment], line: Int) -> Bool {
   any lower in 0..2 * fragments.size {
     any upper in 0..2 * fragments.size {

@@ -2,9 +2,9 @@
 import ./edge { Edge, Step, further }
 import ./geometry { Rect }
 import ./listing { Entry, is_child, owns }
+import ./room
 import ./text { Fragment, space_between }
 import ./tree { Item, Tree, every_item_is_listed, is_whole_node }
-import ./room
 
 part proofs/shape, proofs/stacking
 
@@ -86,18 +86,10 @@ pub fn add_edge(edit outer: Edge, inner: Edge, padding: Int) {
   claim is_edge_added((old outer).steps, inner.steps, padding, outer.steps)
 
   for done, step in inner.steps {
-    invariant every x: Int {
-      is_at_least(edge.reach_at(outer.steps, x), edge.reach_at((old outer).steps, x))
-    }
-
     invariant every i in 0..done {
       every x in inner.steps[i].left - padding..inner.steps[i].right + padding {
         is_at_least(edge.reach_at(outer.steps, x), inner.steps[i].reach + padding)
       }
-    }
-
-    invariant every x: Int {
-      is_old_or_added((old outer).steps, inner.steps, padding, x, edge.reach_at(outer.steps, x))
     }
 
     proof step_is_added((old outer).steps, inner.steps, padding, done)
@@ -117,31 +109,17 @@ pub fn tight_shapes(fragments: [Fragment], tree: Tree) -> List<Shape> {
 
   var shapes = List.filled(tree.nodes.size, Shape())
   for at in reverse 1..tree.nodes.size {
-    invariant shapes.size == tree.nodes.size and every i in 0..shapes.size { shapes[i].is_solid() }
     invariant every i in at..shapes.size { holds_span(shapes[i], shapes, tree.list, fragments, i) }
+
+    // No shape goes further than its text needs, which is what keeps it off its siblings.
     invariant every i in at..shapes.size { is_tight(shapes[i], tree.list, fragments, i) }
 
     shape = tight_shape(at, fragments, tree, shapes)
-    prove every i in at..shapes.size {
-      holds_span(
-        shapes.with_item_at(at, shape)[i],
-        shapes.with_item_at(at, shape),
-        tree.list,
-        fragments,
-        i,
-      )
-    } by {
-      still_holds_span(
-        shapes.with_item_at(at, shape)[i],
-        shapes,
-        shapes.with_item_at(at, shape),
-        tree.list,
-        fragments,
-        i,
-      )
-    }
-
+    spec before = shapes
     shapes[at] = shape
+    prove every i in at..shapes.size { holds_span(shapes[i], shapes, tree.list, fragments, i) } by {
+      still_holds_span(shapes[i], before, shapes, tree.list, fragments, i)
+    }
   }
 
   proof if room.has_room(tree.list, fragments) {
@@ -161,18 +139,9 @@ fn tight_shape(at: Int, fragments: [Fragment], tree: Tree, shapes: [Shape]) -> S
   claim result.is_solid() and holds_span(result, shapes, tree.list, fragments, at)
 
   node = tree.nodes[at]
-  prove is_whole_node(node, tree.list, at) and listing.is_below_parent(tree.list, at)
   var shape = Shape()
-  prove is_tight(shape, tree.list, fragments, at) by {
-    unfold is_tight(shape, tree.list, fragments, at)
-  }
 
   for done, item in node.items {
-    invariant shape.is_solid() and is_tight(shape, tree.list, fragments, at)
-    invariant every i in 0..done {
-      shape.holds_item(node.items[i], node.padding, shapes, fragments)
-    }
-
     spec before = shape
     shape.add_item(item, at, fragments, tree, shapes)
     prove every i in 0..done {
@@ -186,10 +155,6 @@ fn tight_shape(at: Int, fragments: [Fragment], tree: Tree, shapes: [Shape]) -> S
     if item.is_in(tree.list, at) { node.items.has(item) }
   } by {
     every_item_is_listed(node.items, tree.list, at, item)
-  }
-
-  prove holds_span(shape, shapes, tree.list, fragments, at) by {
-    unfold holds_span(shape, shapes, tree.list, fragments, at)
   }
 
   shape
@@ -221,15 +186,9 @@ fn Shape.add_item(
   node = tree.nodes[at]
   prove is_whole_node(node, tree.list, at) and listing.is_below_parent(tree.list, at)
   start = item.start(tree.nodes)
-  prove start == item.first(tree.list)
-  proof room.fragments_are_in_order(fragments, max(0, start - 1), start)
   if start > node.start and fragments[start - 1].line == fragments[start].line {
     space = space_between(fragments[start - 1], fragments[start])
     @add_box(space, node.padding)
-    prove room.area_of(fragments, 2 * start - 1).is_box(space) by {
-      unfold room.area_of(fragments, 2 * start - 1)
-    }
-
     proof piece_keeps_tight(old self, self, tree.list, fragments, at, 2 * start - 1, space)
   }
 
@@ -238,10 +197,6 @@ fn Shape.add_item(
     :fragment(index) => {
       box = fragments[index].box()
       @add_box(box, node.padding)
-      prove room.area_of(fragments, 2 * index).is_box(box) by {
-        unfold room.area_of(fragments, 2 * index)
-      }
-
       proof piece_keeps_tight(before, self, tree.list, fragments, at, 2 * index, box)
     }
     :node(child) => {
@@ -251,6 +206,4 @@ fn Shape.add_item(
       proof child_keeps_tight(before, self, shapes[child], tree.list, fragments, at, child)
     }
   }
-
-  proof { unfold @holds_item(item, node.padding, shapes, fragments) }
 }

@@ -19,12 +19,8 @@ pub fn simplify(edit shapes: [Shape], fragments: [Fragment], tree: Tree, min_ste
   claim keep_the_rules(shapes, tree.list, fragments)
 
   for at, node in tree.nodes {
-    invariant keep_the_rules(shapes, tree.list, fragments)
-
     if node.items.all(item => item is :fragment(_)) { continue }
     for side in Side.all {
-      invariant keep_the_rules(shapes, tree.list, fragments)
-
       smooth_side(edit shapes, fragments, tree, at, side, min_step)
     }
   }
@@ -55,7 +51,6 @@ fn smooth_side(
   proof items_meet_in_order(node.items, items, tree.list, at, side)
   var facing = Edge()
   for done, item in items {
-    invariant keep_the_rules(shapes, tree.list, fragments)
     invariant if parent is some(outer) { outer.steps == shapes[at].steps(side) }
     invariant every i in 0..shapes.size {
       shapes[i].steps(side.opposite()) == (old shapes)[i].steps(side.opposite())
@@ -67,15 +62,11 @@ fn smooth_side(
 
     spec faced = facing
     match item {
-      :fragment(index) => {
-        proof room.fragments_are_in_order(fragments, index, index)
-        facing.cover(side.opposite().of(fragments[index].box()))
-      }
+      :fragment(index) => facing.cover(side.opposite().of(fragments[index].box()))
       :node(child) => {
         spec before = shapes
         proof child_is_inside(shapes, tree.list, fragments, at, child, side)
         smooth_edge(edit shapes[child].edge(side), facing, parent, node.padding, min_step)
-        prove is_smoothed(before, shapes, child, side)
         proof smoothing_keeps_spans(before, shapes, tree.list, fragments, at, child, side)
         prove every other: Item {
           if is_met_first(tree.list, at, other, item, side) {
@@ -85,7 +76,6 @@ fn smooth_side(
           prove items[..done].has(other)
           prove is_behind(facing.steps, old shapes, fragments, other, side.opposite())
           unfold is_behind(facing.steps, old shapes, fragments, other, side.opposite())
-          unfold is_behind(facing.steps, before, fragments, other, side.opposite())
         }
 
         proof smoothing_keeps_stacks(

@@ -163,12 +163,9 @@ pub fn typical_height(fragments: [Fragment]) -> Int {
   heights = fragments.map(fragment => fragment.height).sorted()
   middle = fragments.size / 2
   proof {
-    count_join(heights[..middle], heights[middle..], height => height < heights[middle])
     prove heights[middle..].count(height => height < heights[middle]) == 0
     prove heights.count(height => height < heights[middle]) <= middle
     count_join(heights[..=middle], heights[middle + 1..], height => height > heights[middle])
-    prove heights[..=middle].count(height => height > heights[middle]) == 0
-    prove heights.count(height => height > heights[middle]) < heights.size - middle
   }
 
   heights[middle]

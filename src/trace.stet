@@ -14,25 +14,18 @@ pub fn polygons(shape: Shape) -> List<Polygon> {
 
   columns = columns_of(shape)
   var pieces = List<Polygon>(), start = 0
-  prove every x: Int, y: Int { not covers(pieces, x, y) } by { unfold covers(pieces, x, y) }
   for end in 1..columns.size + 1 {
     invariant 0 <= start < end and (end <= columns.size or start == columns.size)
-    invariant every i in start + 1..min(end, columns.size) {
-      is_joined_to(columns[i - 1], columns[i])
-    }
 
     invariant every x: Int, y: Int { covers(pieces, x, y) == fill(columns[..start], x, y) }
-    invariant every piece in pieces { piece.is_roundable() }
 
     if end == columns.size or not are_joined(columns[end - 1], columns[end]) {
       polygon = polygon_around(columns[start..end])
-      proof one_more_piece(pieces, polygon, columns, start, end)
       pieces.push(polygon)
       start = end
     }
   }
 
-  prove columns[..start] == columns
   pieces
 }
 
@@ -43,10 +36,8 @@ fn columns_of(shape: Shape) -> List<Rect> {
 
   var columns = List<Rect>(), i = 0, j = 0
   spec var done = Int.min_value()
-  prove every x: Int, y: Int { not fill(columns, x, y) } by { unfold fill(columns, x, y) }
   while i < shape.top.steps.size {
     decreases shape.top.steps.size - i + shape.bottom.steps.size - j
-    invariant is_cut_at(shape.top.steps, shape.bottom.steps, i, j, done)
     invariant are_columns(columns) and every column in columns { column.right <= done }
     invariant every x: Int, y: Int { fill(columns, x, y) == (x < done and shape.has(x, y)) }
 
@@ -56,7 +47,6 @@ fn columns_of(shape: Shape) -> List<Rect> {
     left = max(top.left, bottom.left)
     right = min(top.right, bottom.right)
     column = Rect { left, top: -top.reach, right, bottom: bottom.reach }
-    proof one_more_column(shape, i, j, done, columns, column)
     columns.push(column)
     spec done = right
     if top.right == right { i += 1 }
@@ -117,9 +107,7 @@ fn corners_along(columns: [Rect], side: Side) -> List<Point> {
 
     proof side_is_extended(before, corners, columns[..done], column, side)
     proof staircase_is_extended(before, corners, columns[..done], column, side)
-    prove columns[..done + 1] == columns[..done] + [column]
   }
 
-  prove columns[..columns.size] == columns
   corners
 }

@@ -100,8 +100,6 @@ pub fn flatten(spans: [Span], fragment_count: Size) -> Tree fails BadSpan {
   var nodes = nodes_of(spans, fragment_count, max_total_padding)
   children = children_of(nodes, proof_only(list))
   for at in 0..nodes.size {
-    invariant are_nodes_of(nodes, list)
-    invariant every i in 0..at { are_items(nodes[i].items, list, i) }
     invariant every a in 1..list.size {
       every b in 1..list.size { list[a].parent >= at or not are_clashing(list, a, b) }
     }
@@ -113,7 +111,8 @@ pub fn flatten(spans: [Span], fragment_count: Size) -> Tree fails BadSpan {
   with_levels(nodes, fragment_count, proof_only(list))
 }
 
-// Returns a node for the whole text and for each span, with no items yet.
+// Returns a node for the whole text and for each span, with no items yet. padding_limit is a
+// parameter only so that a test can reach it.
 fn nodes_of(spans: [Span], fragment_count: Size, padding_limit: Int) -> List<Node> fails BadSpan {
   proved require padding_limit == 1 << 58
   spec list = listed(spans, fragment_count)
@@ -136,13 +135,15 @@ fn nodes_of(spans: [Span], fragment_count: Size, padding_limit: Int) -> List<Nod
     Entry { start: 0, end: fragment_count, padding: 0, parent: -1, depth: 0 },
   ]
   proof pending_siblings(done, [], spans, 0, 0, pending)
-  prove finished(done, pending) == list by { unfold listed(spans, fragment_count) }
+  prove finished(done, pending) == list
   proof { unfold listing.total_padding(done) }
   while pending.pop() is some(next) {
     // There's one pass for each span. The measure uses a looser limit on the nodes, which an
     // importer can check without proving any claims.
     invariant nodes.size <= list.size
     decreases Size.max_items() - nodes.size
+
+    // Adding the pending spans to those that are done would give the whole list.
     invariant finished(done, pending) == list
     invariant are_nodes_of(nodes, done) and done[0].end == fragment_count
     invariant every waiting in pending { 0 <= waiting.parent < nodes.size }
@@ -158,9 +159,7 @@ fn nodes_of(spans: [Span], fragment_count: Size, padding_limit: Int) -> List<Nod
     push_all(edit pending, next.span.children, at)
     proof pending_siblings(done, rest, next.span.children, 0, at, pending)
     prove finished(done, pending) == list
-    prove done.is_prefix_of(list)
     prove list[at] == done[at] and list[next.parent] == before[next.parent]
-    spec earlier = nodes
     prove if is_valid(list) { fits_parent(list, at) }
     nodes.push(node_inside(nodes, next.parent, next.span))
     total_padding += next.span.padding
@@ -168,7 +167,6 @@ fn nodes_of(spans: [Span], fragment_count: Size, padding_limit: Int) -> List<Nod
     proof listing.total_of_part(list, at + 1)
     prove list[..at + 1] == done
     if total_padding > padding_limit { fail BadSpan { index: at - 1, problem: :bad_padding } }
-    proof one_more_node(earlier, before, nodes[at], done[at])
   }
 
   nodes
@@ -180,11 +178,7 @@ fn push_all(edit pending: List<Pending>, siblings: [Span], parent: Int) {
 
   claim is_pushed(old pending, siblings, 0, parent, pending)
 
-  for at, span in reverse siblings {
-    invariant is_pushed(old pending, siblings, at, parent, pending)
-
-    pending.push(Pending { span, parent })
-  }
+  for span in reverse siblings { pending.push(Pending { span, parent }) }
 }
 
 fn children_of(nodes: [Node], list: ProofOnly<List<Entry>>) -> List<List<Int>> {
@@ -194,7 +188,6 @@ fn children_of(nodes: [Node], list: ProofOnly<List<Entry>>) -> List<List<Int>> {
 
   var children = List.filled(nodes.size, List<Int>())
   for at in 1..nodes.size {
-    invariant children.size == nodes.size
     invariant every parent in 0..nodes.size { are_children(children[parent], list, parent, at) }
 
     children[nodes[at].parent].push(at)
@@ -242,16 +235,10 @@ fn items_of(at: Int, children: [Int], nodes: [Node], list: ProofOnly<List<Entry>
   }
 
   in_order = children.sorted_by(child => nodes[child].start)
-  prove every child in in_order { children.has(child) }
-  prove every child in children { in_order.has(child) }
-  prove every j in 0..in_order.size {
-    every i in 0..j { in_order[i] != in_order[j] }
-  }
 
   var items = List<Item>(), next = nodes[at].start
   for done, child in in_order {
     invariant next == if done == 0 { list[at].start } else { list[in_order[done - 1]].end }
-    invariant every i in 0..done { list[in_order[i]].end <= next }
     invariant every j in 0..done {
       every i in 0..j { list[in_order[i]].end <= list[in_order[j]].start }
     }
@@ -259,18 +246,12 @@ fn items_of(at: Int, children: [Int], nodes: [Node], list: ProofOnly<List<Entry>
     invariant list[at].start <= next <= list[at].end and are_items_up_to(items, list, at, next)
 
     if nodes[child].start < next {
-      prove done > 0 and are_clashing(list, child, in_order[done - 1])
       fail BadSpan { index: child - 1, problem: :overlaps_sibling }
-    }
-
-    prove every other in in_order {
-      list[other].end <= next or list[child].start <= list[other].start
     }
 
     for index in next..nodes[child].start {
       invariant are_items_up_to(items, list, at, index)
 
-      proof one_more_item(items, list, at, index, :fragment(index))
       items.push(:fragment(index))
     }
 
@@ -302,18 +283,12 @@ fn with_levels(
   var around = List.filled(fragment_count, outside), shared = List.filled(fragment_count, outside)
   proof listing.nothing_before_the_text(list)
   for at, node in nodes {
-    invariant around.size == fragment_count and shared.size == fragment_count
-    invariant every i in 0..fragment_count {
-      around[i].is_around(list, i, i) or listing.owner(list, i, i) >= at
-    }
-
     invariant every i in 0..fragment_count {
       shared[i].is_around(list, i - 1, i) or i > 0 and listing.owner(list, i - 1, i) >= at
     }
 
     prove is_whole_node(node, list, at)
     for done, item in node.items {
-      invariant around.size == fragment_count and shared.size == fragment_count
       invariant every i in 0..fragment_count {
         around[i].is_around(list, i, i)
           or listing.owner(list, i, i) > at

@@ -7,35 +7,14 @@ spec fn is_spaced(list: [listing.Entry], given: [Fragment], moved: [Fragment]) -
     and room.has_least_room_between_lines(list, given, moved)
 }
 
-proof fn both_ways(
-  list: [listing.Entry],
-  given: [Fragment],
-  widened: [Fragment],
-  moved: [Fragment],
-) {
-  require widened.size == given.size, moved.size == given.size
-  require every i in 0..given.size { across.is_spread(given, widened, i) }
-  require every i in 0..given.size { down.is_spread(widened, moved, i) }
-  require room.has_exact_spaces(list, given, widened),
-    room.has_least_room_between_lines(list, widened, moved)
-  claim keeps_lines(given, moved)
-  claim room.has_exact_spaces(list, given, moved)
-  claim room.has_least_room_between_lines(list, given, moved)
-}
-
 proof fn order_is_kept(given: [Fragment], moved: [Fragment]) {
   require text.is_well_formed(given), keeps_lines(given, moved), every f in moved { f.is_near() }
   claim text.is_in_order(moved) and text.is_well_formed(moved)
 
-  unfold text.is_well_formed(given)
+  // A later line moves down at least as far as an earlier one.
   prove every j in 0..given.size {
     every i in 0..j { moved[i].y - given[i].y <= moved[j].y - given[j].y }
-  } by {
-    later_lines_move_further(given, moved, i, j)
   }
-
-  prove text.is_in_order(moved)
-  unfold text.is_well_formed(moved)
 }
 
 proof fn later_lines_move_further(given: [Fragment], moved: [Fragment], i: Int, j: Int) {
@@ -59,8 +38,6 @@ proof fn nothing_moves(list: [listing.Entry], given: [Fragment], moved: [Fragmen
   if count > 1 {
     at = count - 1
     nothing_moves(list, given, moved, at)
-    room.fragments_are_in_order(given, at - 1, at)
-    prove room.padding_between(list, at) == 0 by { unfold room.padding_between(list, at) }
     if given[at - 1].line != given[at].line and moved[at].y > given[at].y {
       prove every lower in 0..2 * moved.size {
         every upper in 0..2 * moved.size {
@@ -72,11 +49,7 @@ proof fn nothing_moves(list: [listing.Entry], given: [Fragment], moved: [Fragmen
       } by {
         moved_line_has_height_to_spare(list, given, moved, at, upper, lower)
       }
-
-      prove not room.is_pressed(list, moved, moved[at].line)
     }
-
-    prove moved[at] == given[at]
   }
 }
 
@@ -98,13 +71,6 @@ proof fn moved_line_has_height_to_spare(
 
   (a, b) = (room.first_of(upper), room.last_of(upper))
   (c, d) = (room.first_of(lower), room.last_of(lower))
-  prove every i in 0..given.size {
-    moved[i].line == given[i].line and moved[i].height == given[i].height
-  }
-
-  prove given[b].line < given[start].line by {
-    unfold room.is_in_the_way(list, moved, upper, lower)
-  }
 
   prove b < start by {
     if b >= start { room.fragments_are_in_order(given, start, b) }
@@ -118,12 +84,7 @@ proof fn moved_line_has_height_to_spare(
   room.fragments_are_in_order(given, a, d)
   room.fragments_are_in_order(given, b, c)
   room.fragments_are_in_order(given, b, d)
-  later_lines_move_further(given, moved, start, c)
   later_lines_move_further(given, moved, start, d)
   listing.no_padding_is_around(list, a, b)
-  listing.no_padding_is_around(list, c, d)
   listing.no_padding_is_around(list, a, d)
-  unfold room.spare_height(list, moved, upper, lower)
-  unfold room.area_of(moved, upper)
-  unfold room.area_of(moved, lower)
 }

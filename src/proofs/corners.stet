@@ -37,19 +37,6 @@ spec fn is_staircase(path: [Point], columns: [Rect], side: Side) -> Bool {
     and every at in 0..path.size - 1 { is_tread_on(path, columns, side, at) }
 }
 
-proof fn on_more_columns(columns: [Rect], column: Rect, side: Side, x: Int, y: Int) {
-  claim if is_on(columns, side, x, y)
-      or column.left <= x <= column.right and y == y_of(column, side) {
-    is_on(columns + [column], side, x, y)
-  }
-
-  prove every i in 0..columns.size { (columns + [column])[i] == columns[i] }
-  prove (columns + [column])[columns.size] == column
-
-  unfold is_on(columns, side, x, y)
-  unfold is_on(columns + [column], side, x, y)
-}
-
 proof fn staircase_is_extended(
   before: [Point],
   after: [Point],
@@ -63,23 +50,6 @@ proof fn staircase_is_extended(
 
   spec all = columns + [column]
   claim is_staircase(after, all, side)
-
-  unfold is_staircase(before, columns, side)
-  if before.size > 0 { prove is_stair(before, before.size - 2) }
-  prove every at in 0..after.size - 1 { is_stair(after, at) } by {
-    if at < before.size - 1 { prove is_stair(before, at) }
-  }
-
-  prove every at in 0..after.size - 1 { is_tread_on(after, all, side, at) } by {
-    if at < before.size - 1 { prove is_tread_on(before, columns, side, at) }
-    if at % 2 == 0 {
-      prove every x in after[at].x..after[at + 1].x + 1 { is_on(all, side, x, after[at].y) } by {
-        on_more_columns(columns, column, side, x, after[at].y)
-      }
-    }
-  }
-
-  unfold is_staircase(after, all, side)
 }
 
 proof fn stairs_go_right(path: [Point], columns: [Rect], side: Side, i: Int, j: Int) {
@@ -89,11 +59,7 @@ proof fn stairs_go_right(path: [Point], columns: [Rect], side: Side, i: Int, j: 
   claim i == path.size - 1 or is_stair(path, i)
   claim j == 0 or is_stair(path, j - 1)
 
-  unfold is_staircase(path, columns, side)
-  if i < j {
-    prove is_stair(path, j - 1)
-    stairs_go_right(path, columns, side, i, j - 1)
-  }
+  if i < j { stairs_go_right(path, columns, side, i, j - 1) }
 }
 
 spec fn stair(path: [Point], at: Int) -> Rect {
@@ -106,7 +72,6 @@ proof fn stairs_keep_apart(path: [Point], columns: [Rect], side: Side, i: Int, j
   require is_staircase(path, columns, side), 0 <= i, i + 2 <= j < path.size - 1
   claim not do_touch(stair(path, i), stair(path, j))
 
-  stairs_go_right(path, columns, side, i, j + 1)
   stairs_go_right(path, columns, side, i + 1, j)
 }
 
@@ -116,28 +81,6 @@ proof fn stair_is_on(path: [Point], columns: [Rect], side: Side, at: Int, x: Int
     0 <= at < path.size - 1,
     stair(path, at).left <= x <= stair(path, at).right
   claim is_on(columns, side, x, path[at].y) and is_on(columns, side, x, path[at + 1].y)
-
-  unfold is_staircase(path, columns, side)
-  prove is_stair(path, at) and is_tread_on(path, columns, side, at)
-  if at % 2 == 1 {
-    prove is_stair(path, at - 1) and is_tread_on(path, columns, side, at - 1)
-    prove is_stair(path, at + 1) and is_tread_on(path, columns, side, at + 1)
-  }
-}
-
-proof fn top_is_above_bottom(columns: [Rect], x: Int, top: Int, bottom: Int) {
-  require is_one_piece(columns), is_on(columns, :top, x, top), is_on(columns, :bottom, x, bottom)
-  claim top < bottom
-
-  unfold is_on(columns, :top, x, top)
-  unfold is_on(columns, :bottom, x, bottom)
-  prove every j in 0..columns.size {
-    every i in 0..j {
-      if columns[j].left <= columns[i].right { is_joined_to(columns[i], columns[j]) }
-    }
-  } by {
-    prove is_joined_to(columns[j - 1], columns[j])
-  }
 }
 
 spec fn are_sides(columns: [Rect], upper: [Point], lower: [Point], polygon: Polygon) -> Bool {
@@ -149,37 +92,6 @@ spec fn are_sides(columns: [Rect], upper: [Point], lower: [Point], polygon: Poly
     and upper[upper.size - 1].x == lower[lower.size - 1].x
     and upper[upper.size - 1].y < lower[lower.size - 1].y
     and polygon.corners == upper + lower.reversed()
-}
-
-// The sides go along the top, down the right end, back along the bottom, and up the left end.
-proof fn side_of_polygon(
-  columns: [Rect],
-  upper: [Point],
-  lower: [Point],
-  polygon: Polygon,
-  at: Int,
-) {
-  require are_sides(columns, upper, lower, polygon), 0 <= at < polygon.corners.size
-
-  spec count = upper.size + lower.size
-  claim polygon.corners.size == count
-  claim polygon.side(at)
-    == if at < upper.size - 1 {
-      stair(upper, at)
-    } else if at == upper.size - 1 {
-      segment(upper[at], lower[lower.size - 1])
-    } else if at < count - 1 {
-      stair(lower, count - 2 - at)
-    } else {
-      segment(upper[0], lower[0])
-    }
-
-  claim polygon.is_straight(at)
-
-  if at < upper.size - 1 { stairs_go_right(upper, columns, :top, at, at) }
-  if upper.size <= at < count - 1 {
-    stairs_go_right(lower, columns, :bottom, count - 2 - at, count - 2 - at)
-  }
 }
 
 proof fn staircases_keep_apart(columns: [Rect], upper: [Point], lower: [Point], i: Int, j: Int) {
@@ -195,7 +107,6 @@ proof fn staircases_keep_apart(columns: [Rect], upper: [Point], lower: [Point], 
     x = max(a.left, b.left)
     stair_is_on(upper, columns, :top, i, x)
     stair_is_on(lower, columns, :bottom, j, x)
-    top_is_above_bottom(columns, x, a.bottom, b.top)
   }
 }
 
@@ -206,9 +117,7 @@ proof fn stair_is_between_ends(path: [Point], columns: [Rect], side: Side, at: I
   claim at == 0 or path[0].x < stair(path, at).left
   claim at == path.size - 2 or stair(path, at).right < path[path.size - 1].x
 
-  stairs_go_right(path, columns, side, 0, path.size - 1)
   stairs_go_right(path, columns, side, 0, at)
-  stairs_go_right(path, columns, side, at, at + 1)
   stairs_go_right(path, columns, side, at + 1, path.size - 1)
 }
 
@@ -225,8 +134,6 @@ proof fn sides_keep_apart(
   claim not do_touch(polygon.side(i), polygon.side(j))
 
   count = upper.size + lower.size
-  side_of_polygon(columns, upper, lower, polygon, i)
-  side_of_polygon(columns, upper, lower, polygon, j)
   if j < upper.size - 1 {
     stairs_keep_apart(upper, columns, :top, i, j)
   } else if i < upper.size - 1 {
@@ -249,9 +156,6 @@ proof fn sides_can_be_rounded(columns: [Rect], upper: [Point], lower: [Point], p
   claim polygon.is_roundable()
 
   count = polygon.corners.size
-  prove every i in 0..count { polygon.is_straight(i) } by {
-    side_of_polygon(columns, upper, lower, polygon, i)
-  }
 
   prove every j in 0..count {
     every i in 0..j - 1 {
@@ -260,6 +164,4 @@ proof fn sides_can_be_rounded(columns: [Rect], upper: [Point], lower: [Point], p
   } by {
     sides_keep_apart(columns, upper, lower, polygon, i, j)
   }
-
-  unfold polygon.is_roundable()
 }

@@ -85,7 +85,7 @@ spec fn are_rows(source: Source, upper: Row, lower: Row) -> Bool {
   source.is_good() and is_row(source, upper) and is_row(source, lower) and upper.end <= lower.start
 }
 
-// What `lack` returns.
+// What `lack` returns. lack_of_cells ties this to the rule that's stated on the spans.
 spec fn cell_lack(above: Cell, below: Cell, between: Level) -> Int {
   opaque
 
@@ -113,20 +113,11 @@ proof fn lack_of_cells(source: Source, upper: Row, lower: Row, between: Level, i
 
   above = 2 * upper.start + i
   below = 2 * lower.start + j
-  prove is_cell_in(source, upper, i)
-      and is_on_one_line(source.fragments, upper.start, upper.end) by {
-    unfold is_row(source, upper)
-  }
 
-  prove is_cell_in(source, lower, j) by { unfold is_row(source, lower) }
-  room.fragments_are_in_order(source.fragments, first_of(above), upper.end)
+  prove is_cell_in(source, lower, j)
   room.fragments_are_in_order(source.fragments, upper.end, first_of(below))
   listing.outer_half(source.list, first_of(above), upper.end - 1, lower.start)
   listing.outer_half(source.list, first_of(above), lower.start, last_of(below))
-  unfold cell_lack(upper.cells[i], lower.cells[j], between)
-  unfold source.lack(above, below)
-  unfold room.is_in_the_way(source.list, source.fragments, above, below)
-  unfold room.spare_height(source.list, source.fragments, above, below)
 }
 
 // The most room that any two cells of these rows can need, if the padding that they share is at
@@ -149,12 +140,8 @@ proof fn lack_is_limited(
 
   above = 2 * upper.start + i
   below = 2 * lower.start + j
-  prove is_cell_in(source, upper, i) by { unfold is_row(source, upper) }
-  prove is_cell_in(source, lower, j) by { unfold is_row(source, lower) }
+  prove is_cell_in(source, lower, j)
   listing.longer_is_outer(source.list, upper.start, first_of(above), last_of(below), lower.end - 1)
-  unfold source.lack(above, below)
-  unfold room.is_in_the_way(source.list, source.fragments, above, below)
-  unfold room.spare_height(source.list, source.fragments, above, below)
 }
 
 proof fn levels_across_rows(source: Source, upper: Row, lower: Row) {
@@ -210,15 +197,9 @@ proof fn cells_run_rightward(source: Source, row: Row) {
   require source.is_good(), is_row(source, row)
   claim run_rightward(row.cells)
 
-  unfold is_row(source, row)
-  prove every i in 0..row.cells.size { row.cells[i].is_small() } by {
-    prove is_cell_in(source, row, i)
-  }
-
   prove every j in 0..row.cells.size {
     every i in 0..j { row.cells[i].box.left <= row.cells[j].box.left }
   } by {
-    prove is_cell_in(source, row, i) and is_cell_in(source, row, j)
     room.pieces_are_in_order(source.fragments, 2 * row.start + i, 2 * row.start + j)
   }
 }
@@ -233,7 +214,6 @@ proof fn rows_can_be_swept(source: Source, upper: Row, lower: Row, between: Leve
 
   levels_are_limited(source, upper, lower)
   cells_run_rightward(source, upper)
-  cells_run_rightward(source, lower)
   prove every j in 0..lower.cells.size {
     every i in 0..upper.cells.size {
       cell_lack(upper.cells[i], lower.cells[j], between) == 0
@@ -311,8 +291,6 @@ proof fn most_lack_is_row_lack(source: Source, upper: Row, lower: Row, between: 
   } by {
     lack_of_cells(source, upper, lower, between, i, j)
   }
-
-  unfold row_lack(source, upper, lower)
 }
 
 proof fn row_lack_is_limited(source: Source, upper: Row, lower: Row, always_shared: Int) {
@@ -328,8 +306,6 @@ proof fn row_lack_is_limited(source: Source, upper: Row, lower: Row, always_shar
   } by {
     lack_is_limited(source, upper, lower, always_shared, i, j)
   }
-
-  unfold row_lack(source, upper, lower)
 }
 
 // Whether a shift is enough for every piece of a row to clear every piece of one above it.
@@ -374,33 +350,11 @@ spec fn are_placed(source: Source, placed: [PlacedRow]) -> Bool {
   every at in 0..placed.size { comes_next(source, placed[..at], placed[at]) }
 }
 
-proof fn nothing_is_placed(source: Source) {
-  claim are_placed(source, [])
-
-  unfold are_placed(source, [])
-}
-
-proof fn one_more_row(source: Source, placed: [PlacedRow], next: PlacedRow) {
-  require are_placed(source, placed), comes_next(source, placed, next)
-  claim are_placed(source, placed + [next])
-
-  all = placed + [next]
-  unfold are_placed(source, placed)
-  prove every at in 0..all.size { comes_next(source, all[..at], all[at]) } by {
-    prove identical(all[..at], placed[..at])
-    if at == placed.size { prove identical(all[..at], placed) }
-  }
-
-  unfold are_placed(source, all)
-}
-
 proof fn row_is_placed(source: Source, placed: [PlacedRow], at: Int) {
   require are_placed(source, placed), 0 <= at < placed.size
   claim comes_next(source, placed[..at], placed[at])
   claim is_row(source, placed[at].row)
   claim placed[at].row.start == if at == 0 { 0 } else { placed[at - 1].row.end }
-
-  unfold are_placed(source, placed)
 }
 
 proof fn rows_are_in_order(source: Source, placed: [PlacedRow], i: Int, j: Int) {
@@ -413,11 +367,7 @@ proof fn rows_are_in_order(source: Source, placed: [PlacedRow], i: Int, j: Int) 
     or placed[i].row.end <= placed[j].row.start
       and clears(source, placed[i], placed[j].row, placed[j].shift)
 
-  row_is_placed(source, placed, j)
-  if i < j {
-    rows_are_in_order(source, placed, i, j - 1)
-    prove clears(source, placed[..j][i], placed[j].row, placed[j].shift)
-  }
+  if i < j { rows_are_in_order(source, placed, i, j - 1) }
 }
 
 // Whether a fragment has moved by the shift of a row that has it.
@@ -442,33 +392,6 @@ spec fn row_with(placed: [PlacedRow], i: Int) -> Int {
   }
 }
 
-proof fn one_more_shift(
-  fragments: [Fragment],
-  placed: [PlacedRow],
-  next: PlacedRow,
-  before: [Fragment],
-  moved: [Fragment],
-) {
-  require before.size == next.row.start <= next.row.end == moved.size,
-    moved.size <= fragments.size,
-    moved[..before.size] == before
-  require every i in 0..before.size { is_shifted(fragments, placed, before, i) }
-  require every i in before.size..moved.size {
-    moved[i] == Fragment { ..fragments[i], y: moved[i].y }
-      and moved[i].y == fragments[i].y + next.shift
-  }
-
-  claim every i in 0..moved.size { is_shifted(fragments, placed + [next], moved, i) } by {
-    prove identical((placed + [next])[..placed.size], placed)
-    if i < before.size {
-      prove is_shifted(fragments, placed, before, i)
-      prove row_with(placed + [next], i) == row_with(placed, i)
-    } else {
-      prove row_with(placed + [next], i) == placed.size
-    }
-  }
-}
-
 spec fn is_finished(source: Source, placed: [PlacedRow], moved: [Fragment]) -> Bool {
   source.is_good()
     and are_placed(source, placed)
@@ -487,16 +410,10 @@ proof fn rows_are_lines(source: Source, placed: [PlacedRow], moved: [Fragment], 
 
   a = row_with(placed, i)
   b = row_with(placed, j)
-  prove is_shifted(source.fragments, placed, moved, i)
-    and is_shifted(source.fragments, placed, moved, j)
   rows_are_in_order(source, placed, min(a, b), max(a, b))
-  prove is_on_one_line(source.fragments, placed[a].row.start, placed[a].row.end) by {
-    unfold is_row(source, placed[a].row)
-  }
 
   if a < b {
     room.fragments_are_in_order(source.fragments, i, placed[a].row.end)
-    room.fragments_are_in_order(source.fragments, placed[a].row.end, j)
   }
 }
 
@@ -507,7 +424,6 @@ proof fn row_has_fragment(source: Source, placed: [PlacedRow], moved: [Fragment]
   claim 0 <= i < moved.size and row_with(placed, i) == at
 
   rows_are_in_order(source, placed, min(at, row_with(placed, i)), max(at, row_with(placed, i)))
-  prove is_shifted(source.fragments, placed, moved, i)
 }
 
 proof fn piece_is_shifted(source: Source, placed: [PlacedRow], moved: [Fragment], piece: Int) {
@@ -526,9 +442,6 @@ proof fn piece_is_shifted(source: Source, placed: [PlacedRow], moved: [Fragment]
   }
 
   rows_are_lines(source, placed, moved, first_of(piece), last_of(piece))
-  row_is_placed(source, placed, at)
-  unfold area_of(source.fragments, piece)
-  unfold area_of(moved, piece)
 }
 
 proof fn pair_is_shifted(
@@ -554,16 +467,7 @@ proof fn pair_is_shifted(
 
   piece_is_shifted(source, placed, moved, upper)
   piece_is_shifted(source, placed, moved, lower)
-  unfold room.is_in_the_way(source.list, moved, upper, lower)
-  unfold room.is_in_the_way(source.list, source.fragments, upper, lower)
-  room.fragments_are_in_order(
-    source.fragments,
-    min(first_of(upper), first_of(lower)),
-    max(first_of(upper), first_of(lower)),
-  )
   rows_are_lines(source, placed, moved, first_of(upper), first_of(lower))
-  unfold room.spare_height(source.list, moved, upper, lower)
-  unfold room.spare_height(source.list, source.fragments, upper, lower)
 }
 
 proof fn pair_has_room(
@@ -579,8 +483,6 @@ proof fn pair_has_room(
   a = row_with(placed, first_of(upper))
   b = row_with(placed, first_of(lower))
   pair_is_shifted(source, placed, moved, upper, lower)
-  piece_is_shifted(source, placed, moved, upper)
-  piece_is_shifted(source, placed, moved, lower)
   rows_are_in_order(source, placed, a, b)
   prove piece_lack(
     source,
@@ -588,11 +490,7 @@ proof fn pair_has_room(
     placed[b].row,
     upper - 2 * placed[a].row.start,
     lower - 2 * placed[b].row.start,
-  ) <= row_lack(source, placed[a].row, placed[b].row) by {
-    unfold row_lack(source, placed[a].row, placed[b].row)
-  }
-
-  unfold source.lack(upper, lower)
+  ) <= row_lack(source, placed[a].row, placed[b].row)
 }
 
 proof fn resting_row_is_pressed(
@@ -612,7 +510,6 @@ proof fn resting_row_is_pressed(
 
   claim room.is_pressed(source.list, moved, line)
 
-  rows_are_in_order(source, placed, a, b)
   above = placed[a].row
   below = placed[b].row
   prove every j in 0..below.cells.size {
@@ -624,15 +521,10 @@ proof fn resting_row_is_pressed(
   } by {
     upper = 2 * above.start + i
     lower = 2 * below.start + j
-    unfold source.lack(upper, lower)
     pair_is_shifted(source, placed, moved, upper, lower)
     row_has_fragment(source, placed, moved, a, first_of(upper))
     row_has_fragment(source, placed, moved, b, first_of(lower))
-    prove room.spare_height(source.list, moved, upper, lower) == 0
-      and moved[first_of(lower)].line == line
   }
-
-  unfold row_lack(source, above, below)
 }
 
 proof fn fragment_is_spread(source: Source, placed: [PlacedRow], moved: [Fragment], i: Int) {
@@ -649,22 +541,13 @@ proof fn fragment_is_spread(source: Source, placed: [PlacedRow], moved: [Fragmen
   row_is_placed(source, placed, b)
   if b > 0 { row_is_placed(source, placed, b - 1) }
   if i > 0 and given[i - 1].line != given[i].line {
-    rows_are_in_order(source, placed, row_with(placed, i - 1), b)
     row_has_fragment(source, placed, moved, b - 1, i - 1)
     if placed[b].shift != placed[b - 1].shift {
-      prove every j in placed[b].row.start..placed[b].row.end {
-        0 <= j < moved.size and moved[j].line == moved[i].line
-      } by {
-        row_has_fragment(source, placed, moved, b, j)
-        rows_are_lines(source, placed, moved, i, j)
-      }
-
       prove every a in 0..b {
         if rests_on(source, placed[..b][a], placed[b].row, placed[b].shift) {
           room.is_pressed(source.list, moved, moved[i].line)
         }
       } by {
-        rows_are_in_order(source, placed, a, b - 1)
         resting_row_is_pressed(source, placed, moved, a, b, moved[i].line)
       }
     }
@@ -725,7 +608,6 @@ proof fn shift_is_limited(source: Source, placed: [PlacedRow], at: Int, row: Row
     and upper.shift + row_lack(source, upper.row, row) <= shift_limit(source, row)
   claim -(1 << 61) <= upper.reach <= 1 << 62
 
-  row_is_placed(source, placed, at)
   rows_are_in_order(source, placed, at, placed.size - 1)
   passed = listing.padding_passed(source.list, row.end - 1)
     - listing.padding_passed(source.list, upper.row.start)
@@ -738,11 +620,7 @@ proof fn shift_is_limited(source: Source, placed: [PlacedRow], at: Int, row: Row
     unfold source.lack(above, below)
     room.room_is_passed(source.list, upper.row.start, above, below, row.end - 1)
     room.pieces_are_in_order(source.fragments, above, below)
-    unfold room.is_in_the_way(source.list, source.fragments, above, below)
-    unfold room.spare_height(source.list, source.fragments, above, below)
   }
-
-  unfold row_lack(source, upper.row, row)
 }
 
 proof fn levels_are_limited(source: Source, upper: Row, lower: Row) {
@@ -753,6 +631,4 @@ proof fn levels_are_limited(source: Source, upper: Row, lower: Row) {
 
   listing.padding_is_limited(source.list, upper.start, upper.end - 1)
   listing.padding_is_limited(source.list, lower.start, lower.end - 1)
-  listing.padding_is_limited(source.list, upper.end - 1, lower.start)
-  listing.padding_is_limited(source.list, upper.start, lower.end - 1)
 }

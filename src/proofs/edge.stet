@@ -44,27 +44,6 @@ pub spec fn reach_at(steps: [Step], x: Int) -> Int? {
   further(reach_at(steps[..steps.size - 1], x), last.reach_at(x))
 }
 
-proof fn reach_of_more(steps: [Step], step: Step, x: Int) {
-  claim reach_at(steps + [step], x) == further(reach_at(steps, x), step.reach_at(x))
-
-  unfold reach_at(steps + [step], x)
-}
-
-proof fn reach_of_both(a: [Step], b: [Step], x: Int) {
-  decreases b.size
-  claim reach_at(a + b, x) == further(reach_at(a, x), reach_at(b, x))
-
-  if b.last() is some(last) {
-    rest = b[..b.size - 1]
-    reach_of_both(a, rest, x)
-    reach_of_more(a + rest, last, x)
-    reach_of_more(rest, last, x)
-    prove a + b == a + rest + [last] and b == rest + [last]
-  } else {
-    prove a + b == a
-  }
-}
-
 spec fn is_merged(touching: [Step], step: Step, merged: [Step]) -> Bool {
   left = if touching.is_empty() { step.left } else { min(step.left, touching[0].left) }
   right = if touching.is_empty() {
@@ -75,35 +54,6 @@ spec fn is_merged(touching: [Step], step: Step, merged: [Step]) -> Bool {
 
   are_between(merged, left, right) and every x: Int {
     reach_at(merged, x) == further(reach_at(touching, x), step.reach_at(x))
-  }
-}
-
-proof fn splice(steps: [Step], start: Int, end: Int, step: Step, merged: [Step]) {
-  require are_in_order(steps),
-    0 <= start <= end <= steps.size,
-    is_merged(steps[start..end], step, merged)
-  require every i in 0..start { steps[i].right < step.left }
-  require every i in end..steps.size { step.right < steps[i].left }
-
-  spec spliced = steps[..start] + merged + steps[end..]
-  claim are_in_order(spliced) by {
-    prove every i in 0..start {
-      every j in 0..merged.size { steps[i].right <= merged[j].left }
-    }
-
-    prove every i in end..steps.size {
-      every j in 0..merged.size { merged[j].right <= steps[i].left }
-    }
-  }
-
-  claim every x: Int {
-    reach_at(spliced, x) == further(reach_at(steps, x), step.reach_at(x))
-  } by {
-    reach_of_both(steps[..start], merged, x)
-    reach_of_both(steps[..start] + merged, steps[end..], x)
-    reach_of_both(steps[..start], steps[start..end], x)
-    reach_of_both(steps[..start] + steps[start..end], steps[end..], x)
-    prove steps == steps[..start] + steps[start..end] + steps[end..]
   }
 }
 
@@ -152,26 +102,6 @@ spec fn narrows(before: [Movable], after: [Movable]) -> Bool {
   run_rightward(after) and every x: Int { is_narrower(band_at(before, x), band_at(after, x)) }
 }
 
-proof fn band_of_more(steps: [Movable], next: Movable, x: Int) {
-  claim band_at(steps + [next], x)
-    == if next.has(x) { some(next.band()) } else { band_at(steps, x) }
-
-  unfold band_at(steps + [next], x)
-}
-
-proof fn one_more_band(before: [Movable], after: [Movable], next: Movable) {
-  require narrows(before, after), next.step.left < next.step.right, next.step.is_near()
-  require after.is_empty() or after[after.size - 1].step.right <= next.step.left
-  claim narrows(before + [next], after + [next])
-
-  prove every x: Int {
-    is_narrower(band_at(before + [next], x), band_at(after + [next], x))
-  } by {
-    band_of_more(before, next, x)
-    band_of_more(after, next, x)
-  }
-}
-
 proof fn joining_narrows(steps: [Movable], outer: Movable, joined: Movable) {
   require steps.size > 0, run_rightward(steps + [outer]), joined.step.is_near()
 
@@ -183,18 +113,6 @@ proof fn joining_narrows(steps: [Movable], outer: Movable, joined: Movable) {
   require is_narrower(inner.band(), joined.band()), is_narrower(outer.band(), joined.band())
 
   claim narrows(steps + [outer], steps[..steps.size - 1] + [joined])
-
-  rest = steps[..steps.size - 1]
-  prove steps == rest + [inner]
-  prove every i in 0..steps.size { (steps + [outer])[i] == steps[i] }
-  prove (steps + [outer])[steps.size] == outer
-  prove every x: Int {
-    is_narrower(band_at(steps + [outer], x), band_at(rest + [joined], x))
-  } by {
-    band_of_more(steps, outer, x)
-    band_of_more(rest, inner, x)
-    band_of_more(rest, joined, x)
-  }
 }
 
 proof fn mirror_bands(steps: [Movable], mirror: [Movable]) {
@@ -206,11 +124,7 @@ proof fn mirror_bands(steps: [Movable], mirror: [Movable]) {
   }
 
   claim run_rightward(mirror)
-  claim every x: Int { band_at(mirror, x) == band_at(steps, -x - 1) } by {
-    if steps.find_where(each_one => each_one.has(-x - 1)) is some(i) {
-      prove mirror[steps.size - 1 - i].has(x)
-    }
-  }
+  claim every x: Int { band_at(mirror, x) == band_at(steps, -x - 1) }
 }
 
 proof fn stays_in_bands(before: [Step], given: [Movable], joined: [Movable], after: [Step]) {
@@ -223,8 +137,6 @@ proof fn stays_in_bands(before: [Step], given: [Movable], joined: [Movable], aft
   claim are_in_order(after)
   claim every x: Int {
     (reach_at(after, x) is none) == (reach_at(before, x) is none)
-  } by {
-    prove is_narrower(band_at(given, x), band_at(joined, x))
   }
 
   claim every i in 0..before.size {
@@ -233,6 +145,5 @@ proof fn stays_in_bands(before: [Step], given: [Movable], joined: [Movable], aft
     }
   } by {
     prove band_at(given, x) == some(given[i].band())
-    prove is_narrower(band_at(given, x), band_at(joined, x))
   }
 }

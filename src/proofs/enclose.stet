@@ -10,13 +10,6 @@ spec fn trace_all(outlines: [Outline], shapes: [Shape]) -> Bool {
     and every i in 0..outlines.size { traces(outlines[i], shapes[i + 1]) }
 }
 
-proof fn outline_has_square(outline: Outline, traced: Shape, x: Int, y: Int) {
-  require traces(outline, traced), traced.has(x, y)
-  claim outline.has(x, y)
-
-  unfold traces(outline, traced)
-}
-
 proof fn outline_has_fragment(
   outline: Outline,
   shapes: [Shape],
@@ -33,17 +26,7 @@ proof fn outline_has_fragment(
   spec (f, padding) = (fragments[i], list[at].padding)
   claim outline.has_fragment(f, padding)
 
-  prove shapes[at].holds_item(:fragment(i), padding, shapes, fragments) by {
-    prove Item.fragment(i).is_in(list, at)
-    unfold shape.holds_span(shapes[at], shapes, list, fragments, at)
-  }
-
-  unfold shapes[at].holds_item(:fragment(i), padding, shapes, fragments)
-  prove every x in f.x - padding..f.x + f.width + padding {
-    every y in f.y - padding..f.y + f.height + padding { outline.has(x, y) }
-  } by {
-    outline_has_square(outline, shapes[at], x, y)
-  }
+  prove shapes[at].holds_item(:fragment(i), padding, shapes, fragments)
 }
 
 proof fn outline_has_child(
@@ -67,23 +50,6 @@ proof fn outline_has_child(
 
   prove shapes[at].surrounds(shapes[child], padding) by {
     prove listing.fits_parent(list, child) and Item.node(child).is_in(list, at)
-    unfold shape.holds_span(shapes[at], shapes, list, fragments, at)
-    unfold shapes[at].holds_item(:node(child), padding, shapes, fragments)
-  }
-
-  prove every x: Int, y: Int {
-    if inner.has(x, y) {
-      every near_x in x - padding..x + padding + 1 {
-        every near_y in y - padding..y + padding + 1 { outer.has(near_x, near_y) }
-      }
-    }
-  } by {
-    prove shapes[child].has(x, y) by { unfold traces(inner, shapes[child]) }
-    prove every near_x in x - padding..x + padding + 1 {
-      every near_y in y - padding..y + padding + 1 { outer.has(near_x, near_y) }
-    } by {
-      outline_has_square(outer, shapes[at], near_x, near_y)
-    }
   }
 }
 
@@ -150,9 +116,6 @@ proof fn parent_has_square(
   prove listing.fits_parent(list, at)
     and listing.fits_parent(list, child)
     and Item.node(child).is_in(list, at)
-
-  unfold shape.holds_span(shapes[at], shapes, list, fragments, at)
-  unfold shapes[at].holds_item(:node(child), list[at].padding, shapes, fragments)
 }
 
 proof fn span_has_square(
@@ -173,13 +136,11 @@ proof fn span_has_square(
   claim shapes[at].has(x, y)
 
   if list.find_where(entry => entry.parent == at and entry.holds(i, i)) is some(child) {
-    prove listing.fits_parent(list, child)
     span_has_square(shapes, list, fragments, child, i, x, y)
     parent_has_square(shapes, list, fragments, at, child, x, y)
   } else {
     prove listing.fits_parent(list, at) and Item.fragment(i).is_in(list, at)
     unfold shape.holds_span(shapes[at], shapes, list, fragments, at)
-    unfold shapes[at].holds_item(:fragment(i), list[at].padding, shapes, fragments)
   }
 }
 
@@ -204,12 +165,6 @@ proof fn items_keep_apart(
     a != b,
     Int.min_value() <= x <= Int.max_value()
   claim not (item_has(shapes, fragments, a, x, y) and item_has(shapes, fragments, b, x, y))
-
-  if a is :node(i) and b is :node(j) { prove not listing.are_clashing(list, i, j) }
-  prove shape.are_in_turn(list, at, a, b) or shape.are_in_turn(list, at, b, a)
-  unfold shape.are_all_stacked(shapes, list, fragments)
-  unfold shape.are_stacked(shapes, fragments, a, b)
-  unfold shape.are_stacked(shapes, fragments, b, a)
 }
 
 proof fn siblings_keep_apart(
@@ -225,8 +180,6 @@ proof fn siblings_keep_apart(
     listing.are_siblings(list, a, b),
     Int.min_value() <= x <= Int.max_value()
   claim not (shapes[a].has(x, y) and shapes[b].has(x, y))
-
-  prove listing.fits_parent(list, a) and listing.fits_parent(list, b)
 
   items_keep_apart(shapes, list, fragments, list[a].parent, :node(a), :node(b), x, y)
 }
@@ -246,7 +199,6 @@ proof fn only_own_text(
   claim list[at].holds(i, i)
 
   parent = list[at].parent
-  prove listing.fits_parent(list, at)
   if parent > 0 {
     parent_has_square(shapes, list, fragments, parent, at, x, y)
     only_own_text(shapes, list, fragments, parent, i, x, y)
@@ -270,12 +222,6 @@ proof fn outlines_keep_apart(
 ) {
   require are_finished(shapes, list, fragments), trace_all(outlines, shapes)
   claim keeps_siblings_apart(outlines, list) and avoids_other_text(outlines, list, fragments)
-
-  prove every at in 1..list.size, x: Int, y: Int {
-    outlines[at - 1].has(x, y) == shapes[at].has(x, y)
-  } by {
-    unfold traces(outlines[at - 1], shapes[at])
-  }
 
   prove every a in 1..list.size, b in 1..list.size, x: Int, y: Int {
     if listing.are_siblings(list, a, b) {

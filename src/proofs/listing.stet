@@ -32,10 +32,7 @@ pub proof fn padding_inside_is_not_negative(list: [Entry], at: Int) {
   decreases at
   claim padding_inside(list, at) >= 0
 
-  if at > 0 {
-    prove fits_parent(list, at)
-    padding_inside_is_not_negative(list, list[at].parent)
-  }
+  if at > 0 { padding_inside_is_not_negative(list, list[at].parent) }
 }
 
 // The innermost span that holds some fragments, which is the last one in the list.
@@ -88,10 +85,6 @@ proof fn holders_form_a_chain(list: [Entry], count: Int, first: Int, last: Int) 
     added = count - 1
     holders_form_a_chain(list, added, first, last)
     prove is_below_parent(list, added)
-    if list[added].holds(first, last) {
-      prove every other in 1..added { not are_clashing(list, added, other) }
-      prove list[added].parent == last_holder(list, added, first, last)
-    }
   }
 }
 
@@ -100,22 +93,12 @@ pub proof fn level_of_owner(list: [Entry], at: Int, first: Int, last: Int) {
   claim padding_around(list, first, last) == padding_inside(list, at)
   claim depth_around(list, first, last) == list[at].depth
 
-  if at > 0 { prove is_below_parent(list, at) }
   holders_form_a_chain(list, list.size, first, last)
-  prove at == last_holder(list, list.size, first, last)
-  prove list[..list.size] == list
-  unfold padding_around(list, first, last)
-  unfold depth_around(list, first, last)
 }
 
 pub proof fn nothing_before_the_text(list: [Entry]) {
   require is_tree(list)
   claim padding_around(list, -1, 0) == 0 and depth_around(list, -1, 0) == 0
-
-  prove every at in 1..list.size { list[at].start >= 0 } by { prove is_below_parent(list, at) }
-
-  unfold padding_around(list, -1, 0)
-  unfold depth_around(list, -1, 0)
 }
 
 // Fewer spans hold a longer run of fragments.
@@ -130,15 +113,6 @@ pub proof fn longer_is_outer(
   claim 0 <= padding_around(list, first, last) <= padding_around(list, inner_first, inner_last)
   claim padding_around(list, inner_first, inner_last) <= 1 << 58
   claim 0 <= depth_around(list, first, last) <= depth_around(list, inner_first, inner_last)
-
-  prove every at in 1..list.size { list[at].padding >= 0 } by { prove fits_parent(list, at) }
-  prove every entry in list { entry.padding >= 0 }
-
-  unfold padding_around(list, first, last)
-  unfold padding_around(list, inner_first, inner_last)
-  unfold total_padding(list)
-  unfold depth_around(list, first, last)
-  unfold depth_around(list, inner_first, inner_last)
 }
 
 // Spans nest, so those around a run are the ones around the outer of its two halves.
@@ -157,8 +131,6 @@ pub proof fn outer_half(list: [Entry], first: Int, middle: Int, last: Int) {
     prove every other in 0..list.size {
       list[other].holds(middle, last) == list[other].holds(first, last)
     }
-
-    same_holders(list, middle, last, first, last)
   } else {
     same_holders(list, first, middle, first, last)
   }
@@ -168,11 +140,6 @@ proof fn same_holders(list: [Entry], a: Int, b: Int, c: Int, d: Int) {
   require every entry in list { entry.holds(a, b) == entry.holds(c, d) }
   claim padding_around(list, a, b) == padding_around(list, c, d)
   claim depth_around(list, a, b) == depth_around(list, c, d)
-
-  unfold padding_around(list, a, b)
-  unfold padding_around(list, c, d)
-  unfold depth_around(list, a, b)
-  unfold depth_around(list, c, d)
 }
 
 pub proof fn unpadded_spans_are_listed(spans: [Span], fragment_count: Int) {
@@ -185,7 +152,6 @@ pub proof fn unpadded_spans_are_listed(spans: [Span], fragment_count: Int) {
     0,
     0,
   )
-  unfold listed(spans, fragment_count)
 }
 
 proof fn unpadded_spans_are_added(list: [Entry], siblings: [Span], from: Int, parent: Int) {
@@ -195,7 +161,6 @@ proof fn unpadded_spans_are_added(list: [Entry], siblings: [Span], from: Int, pa
 
   if 0 <= from < siblings.size {
     span = siblings[from]
-    prove span.is_unpadded()
     with_span = list + [entry_for(list, span, parent)]
     unpadded_spans_are_added(with_span, span.children, 0, list.size)
     unpadded_spans_are_added(
@@ -210,8 +175,6 @@ proof fn unpadded_spans_are_added(list: [Entry], siblings: [Span], from: Int, pa
 pub proof fn no_padding_is_around(list: [Entry], first: Int, last: Int) {
   require every entry in list { entry.padding == 0 }
   claim padding_around(list, first, last) == 0
-
-  unfold padding_around(list, first, last)
 }
 
 pub proof fn level_inside(list: [Entry], at: Int, first: Int, last: Int) {
@@ -221,7 +184,6 @@ pub proof fn level_inside(list: [Entry], at: Int, first: Int, last: Int) {
   claim depth_around(list, first, last) >= list[at].depth
 
   if list.find_where(entry => entry.parent == at and entry.holds(first, last)) is some(child) {
-    prove is_below_parent(list, child)
     level_inside(list, child, first, last)
   } else {
     level_of_owner(list, at, first, last)
@@ -230,29 +192,16 @@ pub proof fn level_inside(list: [Entry], at: Int, first: Int, last: Int) {
 
 pub proof fn total_with_more(list: [Entry], entry: Entry) {
   claim total_padding(list + [entry]) == total_padding(list) + entry.padding
-
-  unfold total_padding(list + [entry])
-  unfold total_padding(list)
 }
 
 pub proof fn total_of_part(list: [Entry], count: Int) {
   require 1 <= count <= list.size
   claim if is_valid(list) { total_padding(list[..count]) <= 1 << 58 }
-
-  if is_valid(list) {
-    prove every at in 1..list.size { list[at].padding >= 0 } by { prove fits_parent(list, at) }
-    sum_join(list[..count], list[count..], entry => entry.padding)
-    prove list[count..].sum(entry => entry.padding) >= 0
-    unfold total_padding(list[..count])
-    unfold total_padding(list)
-  }
 }
 
 pub proof fn padding_is_limited(list: [Entry], first: Int, last: Int) {
   require is_tree(list)
   claim 0 <= padding_around(list, first, last) <= 1 << 58
-
-  longer_is_outer(list, first, first, last, last)
 }
 
 // The padding of the spans that have begun by a fragment, and again of those that have ended. It
@@ -268,9 +217,4 @@ pub proof fn padding_is_passed(list: [Entry], i: Int, j: Int) {
   claim 0 <= padding_passed(list, i) <= padding_passed(list, j) <= 1 << 59
 
   prove every at in 1..list.size { list[at].padding >= 0 } by { prove fits_parent(list, at) }
-  prove every entry in list { entry.padding >= 0 }
-
-  unfold padding_passed(list, i)
-  unfold padding_passed(list, j)
-  unfold total_padding(list)
 }

@@ -7,16 +7,7 @@ pub proof fn padding_between_neighbors(list: [Entry], i: Int) {
       + padding_around(list, i, i)
       - 2 * padding_around(list, i - 1, i)
 
-  prove every at in 1..list.size { list[at].start < list[at].end } by {
-    prove listing.fits_parent(list, at)
-  }
-
-  prove every entry in list { entry.padding == 0 or entry.start < entry.end }
-
-  unfold padding_between(list, i)
-  unfold padding_around(list, i - 1, i - 1)
-  unfold padding_around(list, i, i)
-  unfold padding_around(list, i - 1, i)
+  prove every at in 1..list.size { list[at].start < list[at].end }
 }
 
 // Lines never go back, and nor do the fragments on one.
@@ -33,7 +24,6 @@ pub proof fn fragments_are_in_order(fragments: [Fragment], i: Int, j: Int) {
     fragments[i].y + fragments[i].height <= fragments[j].y
   }
 
-  unfold text.is_well_formed(fragments)
   if i < j { fragments_are_in_order(fragments, i, j - 1) }
 }
 
@@ -53,15 +43,8 @@ pub proof fn pieces_are_in_order(fragments: [Fragment], earlier: Int, later: Int
     a.bottom <= b.top
   }
 
-  fragments_are_in_order(fragments, first_of(earlier), last_of(earlier))
-  fragments_are_in_order(fragments, first_of(later), last_of(later))
-  unfold area_of(fragments, earlier)
-  unfold area_of(fragments, later)
   if earlier < later {
-    fragments_are_in_order(fragments, first_of(earlier), first_of(later))
-    fragments_are_in_order(fragments, first_of(earlier), last_of(later))
     fragments_are_in_order(fragments, last_of(earlier), first_of(later))
-    fragments_are_in_order(fragments, last_of(earlier), last_of(later))
   }
 }
 
@@ -92,12 +75,6 @@ pub proof fn room_along_line(list: [Entry], fragments: [Fragment], i: Int, j: In
   claim fragments[j].x - fragments[i].x - fragments[i].width
     >= padding_around(list, i, i) + padding_around(list, j, j) - 2 * padding_around(list, i, j)
 
-  fragments_are_in_order(fragments, i, j - 1)
-  fragments_are_in_order(fragments, j - 1, j)
-  prove space_before(fragments, j) >= padding_between(list, j) by {
-    unfold has_room(list, fragments)
-  }
-
   padding_between_neighbors(list, j)
   if i < j - 1 {
     room_along_line(list, fragments, i, j - 1)
@@ -113,17 +90,9 @@ pub proof fn room_is_passed(list: [Entry], first: Int, earlier: Int, later: Int,
   claim room_between(list, earlier, later)
     <= listing.padding_passed(list, last) - listing.padding_passed(list, first)
 
-  prove every at in 1..list.size { list[at].padding >= 0 } by {
-    prove listing.fits_parent(list, at)
-  }
+  prove every at in 1..list.size { list[at].padding >= 0 }
 
   prove every entry in list { entry.padding >= 0 }
-
-  unfold padding_around(list, first_of(earlier), last_of(earlier))
-  unfold padding_around(list, first_of(later), last_of(later))
-  unfold padding_around(list, first_of(earlier), last_of(later))
-  unfold listing.padding_passed(list, first)
-  unfold listing.padding_passed(list, last)
 }
 
 pub proof fn piece_is_near(fragments: [Fragment], piece: Int) {
@@ -132,7 +101,4 @@ pub proof fn piece_is_near(fragments: [Fragment], piece: Int) {
   spec area = area_of(fragments, piece)
   claim -(1 << 61) <= area.left <= area.right <= (1 << 61) + (1 << 31)
   claim -(1 << 61) <= area.top <= area.bottom <= (1 << 61) + (1 << 31)
-
-  fragments_are_in_order(fragments, first_of(piece), last_of(piece))
-  unfold area_of(fragments, piece)
 }

@@ -145,19 +145,8 @@ pub proof fn growing_keeps_item(
   claim after.holds_item(item, padding, shapes, fragments)
 
   prove every x: Int {
-    is_at_least(edge.reach_at(after.top.steps, x), edge.reach_at(before.top.steps, x))
-  } by {
-    prove is_at_least(after.reach_at(:top, x), before.reach_at(:top, x))
-  }
-
-  prove every x: Int {
     is_at_least(edge.reach_at(after.bottom.steps, x), edge.reach_at(before.bottom.steps, x))
-  } by {
-    prove is_at_least(after.reach_at(:bottom, x), before.reach_at(:bottom, x))
   }
-
-  unfold before.holds_item(item, padding, shapes, fragments)
-  unfold after.holds_item(item, padding, shapes, fragments)
 }
 
 // Whether a shape holds a span's own fragments and its children's shapes, with its padding.
@@ -196,14 +185,4 @@ pub proof fn still_holds_span(
   }
 
   claim holds_span(shape, after, list, fragments, at)
-
-  unfold holds_span(shape, before, list, fragments, at)
-  prove every item: Item {
-    if item.is_in(list, at) { shape.holds_item(item, list[at].padding, after, fragments) }
-  } by {
-    unfold shape.holds_item(item, list[at].padding, before, fragments)
-    unfold shape.holds_item(item, list[at].padding, after, fragments)
-  }
-
-  unfold holds_span(shape, after, list, fragments, at)
 }

@@ -51,12 +51,6 @@ proof fn child_is_inside(
     Item.node(child).is_in(list, at)
   claim 0 <= list[at].padding < 1 << 31
   claim at == 0 or is_beyond(shapes[at].steps(side), shapes[child].steps(side), list[at].padding)
-
-  if at > 0 {
-    prove listing.fits_parent(list, at)
-    unfold shape.holds_span(shapes[at], shapes, list, fragments, at)
-    unfold shapes[at].holds_item(:node(child), list[at].padding, shapes, fragments)
-  }
 }
 
 proof fn smoothing_keeps_spans(
@@ -74,12 +68,9 @@ proof fn smoothing_keeps_spans(
   require at == 0 or is_beyond(before[at].steps(side), after[child].steps(side), list[at].padding)
   claim hold_their_spans(after, list, fragments)
 
-  prove before[child].is_solid()
-  prove after[child].is_solid() and before[child].grows_to(after[child]) by { cases side }
   prove every other in 1..after.size {
     shape.holds_span(after[other], after, list, fragments, other)
   } by {
-    unfold shape.holds_span(before[other], before, list, fragments, other)
     prove every item: Item {
       if item.is_in(list, other) {
         after[other].holds_item(item, list[other].padding, after, fragments)
@@ -93,11 +84,7 @@ proof fn smoothing_keeps_spans(
         before,
         fragments,
       )
-      unfold after[other].holds_item(item, list[other].padding, before, fragments)
-      unfold after[other].holds_item(item, list[other].padding, after, fragments)
     }
-
-    unfold shape.holds_span(after[other], after, list, fragments, other)
   }
 }
 
@@ -165,25 +152,9 @@ proof fn smoothing_keeps_stacks(
 
   claim are_all_stacked(after, list, fragments)
 
-  unfold are_all_stacked(before, list, fragments)
   prove every node in 0..list.size, upper: Item, lower: Item {
     if shape.are_in_turn(list, node, upper, lower) {
       shape.are_stacked(after, fragments, upper, lower)
     }
-  } by {
-    unfold shape.are_stacked(before, fragments, upper, lower)
-    if side is :top and lower == :node(child) {
-      prove is_met_first(list, at, upper, lower, side)
-      unfold is_behind(facing, before, fragments, upper, side.opposite())
-    }
-
-    if side is :bottom and upper == :node(child) {
-      prove is_met_first(list, at, lower, upper, side)
-      unfold is_behind(facing, before, fragments, lower, side.opposite())
-    }
-
-    unfold shape.are_stacked(after, fragments, upper, lower)
   }
-
-  unfold are_all_stacked(after, list, fragments)
 }

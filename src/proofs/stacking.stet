@@ -75,16 +75,12 @@ proof fn box_is_needed(
   spec reach = box_reach(box, list[at].padding, side, x)
   claim is_needed(list, fragments, at, side, x, reach)
 
-  prove listing.is_below_parent(list, at)
-  unfold is_piece_in(list, fragments, at, box)
   prove every piece in 2 * list[at].start..2 * list[at].end - 1 {
     if room.is_piece(fragments, piece) and room.area_of(fragments, piece).is_box(box) {
       is_needed(list, fragments, at, side, x, reach)
     }
   } by {
     listing.level_inside(list, at, room.first_of(piece), room.last_of(piece))
-    prove is_at_least(piece_reach(list, fragments, piece, list[at].parent, side, x), reach)
-    unfold is_needed(list, fragments, at, side, x, reach)
   }
 }
 
@@ -109,16 +105,11 @@ proof fn piece_keeps_tight(
 
   claim is_tight(after, list, fragments, at)
 
-  prove is_piece_in(list, fragments, at, box) by { unfold is_piece_in(list, fragments, at, box) }
-
-  unfold is_tight(before, list, fragments, at)
   prove every side: Side, x: Int {
     is_needed(list, fragments, at, side, x, after.reach_at(side, x))
   } by {
     box_is_needed(list, fragments, at, box, side, x)
   }
-
-  unfold is_tight(after, list, fragments, at)
 }
 
 proof fn child_is_needed(
@@ -138,20 +129,6 @@ proof fn child_is_needed(
   require is_needed(list, fragments, child, side, near, reach), x - padding <= near <= x + padding
 
   claim is_needed(list, fragments, at, side, x, reach + padding)
-
-  prove listing.is_below_parent(list, at) and listing.is_below_parent(list, child)
-  unfold is_needed(list, fragments, child, side, near, reach)
-  prove every piece in 2 * list[child].start..2 * list[child].end - 1 {
-    if is_at_least(piece_reach(list, fragments, piece, at, side, near), reach) {
-      is_needed(list, fragments, at, side, x, reach + padding)
-    }
-  } by {
-    prove is_at_least(
-      piece_reach(list, fragments, piece, list[at].parent, side, x),
-      reach + padding,
-    )
-    unfold is_needed(list, fragments, at, side, x, reach + padding)
-  }
 }
 
 proof fn child_keeps_tight(
@@ -172,18 +149,9 @@ proof fn child_keeps_tight(
 
   claim is_tight(after, list, fragments, at)
 
-  prove listing.fits_parent(list, child)
-  unfold is_tight(before, list, fragments, at)
-  unfold is_tight(inner, list, fragments, child)
-  prove every box in inner.slivers { is_piece_in(list, fragments, at, box) } by {
-    unfold is_piece_in(list, fragments, child, box)
-    unfold is_piece_in(list, fragments, at, box)
-  }
-
   prove every side: Side, x: Int {
     is_needed(list, fragments, at, side, x, after.reach_at(side, x))
   } by {
-    prove is_needed(list, fragments, at, side, x, before.reach_at(side, x))
     prove every box in inner.slivers {
       is_needed(list, fragments, at, side, x, box_reach(box, padding, side, x))
     } by {
@@ -200,8 +168,6 @@ proof fn child_keeps_tight(
       }
     }
   }
-
-  unfold is_tight(after, list, fragments, at)
 }
 
 pub spec fn item_reach(
@@ -263,10 +229,6 @@ proof fn parent_owns_both(
   claim listing.padding_around(list, first, last) == listing.padding_inside(list, at)
   claim listing.depth_around(list, first, last) == list[at].depth
 
-  if earlier is :node(child) {
-    prove every other in 1..list.size { not listing.are_clashing(list, child, other) }
-  }
-
   listing.level_of_owner(list, at, first, last)
 }
 
@@ -297,37 +259,15 @@ proof fn pieces_do_not_cross(
     room.room_along_line(list, fragments, b, c)
     listing.longer_is_outer(list, a, b, b, b)
     listing.longer_is_outer(list, c, c, c, d)
-    prove room.area_of(fragments, upper).right <= fragments[b].x + fragments[b].width by {
-      unfold room.area_of(fragments, upper)
-    }
-
-    prove room.area_of(fragments, lower).left >= fragments[c].x by {
-      unfold room.area_of(fragments, lower)
-    }
   } else {
     parent_owns_both(list, at, earlier, later, a, d)
-    prove not room.is_shared_space(list, upper, upper, lower) by {
-      if earlier is :node(child) {
-        prove listing.is_below_parent(list, child)
-        listing.level_inside(list, child, a, b)
-      }
-    }
+    prove not room.is_shared_space(list, upper, upper, lower)
 
-    prove not room.is_shared_space(list, lower, upper, lower) by {
-      if later is :node(child) {
-        prove listing.is_below_parent(list, child)
-        listing.level_inside(list, child, c, d)
-      }
-    }
+    prove not room.is_shared_space(list, lower, upper, lower)
 
     prove if room.is_in_the_way(list, fragments, upper, lower) {
       room.spare_height(list, fragments, upper, lower) >= 0
-    } by {
-      unfold room.has_room(list, fragments)
     }
-
-    unfold room.is_in_the_way(list, fragments, upper, lower)
-    unfold room.spare_height(list, fragments, upper, lower)
   }
 }
 
@@ -351,20 +291,7 @@ proof fn item_is_needed(
     is_at_least(piece_reach(list, fragments, piece, at, side, x), reach)
   }
 
-  if item is :fragment(i) and 0 <= i < fragments.size {
-    listing.level_of_owner(list, at, i, i)
-    prove piece_reach(list, fragments, 2 * i, at, side, x) == reach by {
-      unfold room.area_of(fragments, 2 * i)
-    }
-  }
-
-  if item is :node(child) {
-    prove is_needed(list, fragments, child, side, x, shapes[child].reach_at(side, x)) by {
-      unfold is_tight(shapes[child], list, fragments, child)
-    }
-
-    unfold is_needed(list, fragments, child, side, x, shapes[child].reach_at(side, x))
-  }
+  if item is :fragment(i) and 0 <= i < fragments.size { listing.level_of_owner(list, at, i, i) }
 }
 
 proof fn tight_shapes_are_stacked(shapes: [Shape], list: [Entry], fragments: [Fragment]) {
@@ -394,11 +321,7 @@ proof fn tight_shapes_are_stacked(shapes: [Shape], list: [Entry], fragments: [Fr
         pieces_do_not_cross(list, fragments, at, upper, lower, a, b, x)
       }
     }
-
-    unfold are_stacked(shapes, fragments, upper, lower)
   }
-
-  unfold are_all_stacked(shapes, list, fragments)
 }
 
 proof fn needed_reach_is_near(
@@ -415,17 +338,7 @@ proof fn needed_reach_is_near(
     is_needed(list, fragments, at, side, x, reach)
   claim -(5 << 59) <= x <= 5 << 59 and reach <= 5 << 59
 
-  unfold is_needed(list, fragments, at, side, x, reach)
-  prove listing.fits_parent(list, at)
   listing.padding_inside_is_not_negative(list, list[at].parent)
-  prove every piece in 2 * list[at].start..2 * list[at].end - 1 {
-    if piece_reach(list, fragments, piece, list[at].parent, side, x) is some(found) {
-      -(5 << 59) <= x <= 5 << 59 and found <= 5 << 59
-    }
-  } by {
-    room.piece_is_near(fragments, piece)
-    listing.padding_is_limited(list, room.first_of(piece), room.last_of(piece))
-  }
 }
 
 proof fn tight_shape_can_be_padded(
@@ -444,10 +357,6 @@ proof fn tight_shape_can_be_padded(
   claim every step in steps {
     -(5 << 59) <= step.left and step.right <= (5 << 59) + 1 and step.reach <= 5 << 59
   } by {
-    unfold is_tight(shape, list, fragments, at)
-    prove step.is_near()
-      and shape.reach_at(side, step.left) == some(step.reach)
-      and shape.reach_at(side, step.right - 1) == some(step.reach)
     needed_reach_is_near(list, fragments, at, side, step.left, step.reach)
     needed_reach_is_near(list, fragments, at, side, step.right - 1, step.reach)
   }

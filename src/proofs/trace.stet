@@ -25,43 +25,6 @@ spec fn fill(columns: [Rect], x: Int, y: Int) -> Bool {
   any i in 0..columns.size { columns[i].has(x, y, x + 1, y + 1) }
 }
 
-proof fn fill_of_both(a: [Rect], b: [Rect], x: Int, y: Int) {
-  claim fill(a + b, x, y) == (fill(a, x, y) or fill(b, x, y))
-
-  prove every i in 0..a.size { (a + b)[i] == a[i] }
-  prove every i in 0..b.size { (a + b)[a.size + i] == b[i] }
-
-  unfold fill(a + b, x, y)
-  unfold fill(a, x, y)
-  unfold fill(b, x, y)
-}
-
-proof fn one_more_piece(
-  pieces: [Polygon],
-  polygon: Polygon,
-  columns: [Rect],
-  start: Int,
-  end: Int,
-) {
-  require 0 <= start <= end <= columns.size
-  require every x: Int, y: Int { covers(pieces, x, y) == fill(columns[..start], x, y) }
-  require every x: Int, y: Int {
-    polygon.winding(x, y) == if fill(columns[start..end], x, y) { 1 } else { 0 }
-  }
-
-  claim every x: Int, y: Int {
-    covers(pieces + [polygon], x, y) == fill(columns[..end], x, y)
-  } by {
-    fill_of_both(columns[..start], columns[start..end], x, y)
-    prove columns[..end] == columns[..start] + columns[start..end]
-    prove covers(pieces + [polygon], x, y)
-        == (covers(pieces, x, y) or polygon.winding(x, y) != 0) by {
-      unfold covers(pieces + [polygon], x, y)
-      unfold covers(pieces, x, y)
-    }
-  }
-}
-
 // Whether the steps at i and j are the first of their edges that reach past x, and one of them
 // hasn't begun before it.
 spec fn is_cut_at(top: [Step], bottom: [Step], i: Int, j: Int, x: Int) -> Bool {
@@ -89,33 +52,7 @@ proof fn steps_line_up(shape: Shape, i: Int, j: Int, done: Int) {
 
   x = max(done, top[i].left)
   prove reach_at(top, x) == some(top[i].reach)
-  prove reach_at(bottom, x) is not none
-  prove j < bottom.size and bottom[j].left <= x
   prove reach_at(bottom, max(done, bottom[j].left)) == some(bottom[j].reach)
-  prove reach_at(top, max(done, bottom[j].left)) is not none
-}
-
-proof fn one_more_column(shape: Shape, i: Int, j: Int, done: Int, columns: [Rect], column: Rect) {
-  spec top = shape.top.steps
-  spec bottom = shape.bottom.steps
-
-  require is_cut_at(top, bottom, i, j, done), i < top.size, j < bottom.size
-  require column.left == max(done, top[i].left), column.left == max(done, bottom[j].left)
-  require column.right == min(top[i].right, bottom[j].right),
-    column.top == -top[i].reach,
-    column.bottom == bottom[j].reach
-  require every x: Int, y: Int { fill(columns, x, y) == (x < done and shape.has(x, y)) }
-
-  claim every x: Int, y: Int {
-    fill(columns + [column], x, y) == (x < column.right and shape.has(x, y))
-  } by {
-    fill_of_both(columns, [column], x, y)
-    prove fill([column], x, y) == column.has(x, y, x + 1, y + 1) by { unfold fill([column], x, y) }
-    if done <= x < column.left { prove reach_at(top, x) is none }
-    if column.left <= x < column.right {
-      prove reach_at(top, x) == some(top[i].reach) and reach_at(bottom, x) == some(bottom[j].reach)
-    }
-  }
 }
 
 spec fn y_of(column: Rect, side: Side) -> Int {
@@ -144,19 +81,6 @@ spec fn follows(path: [Point], columns: [Rect], side: Side) -> Bool {
     }
 }
 
-proof fn one_more_corner(path: [Point], corner: Point, x: Int, y: Int) {
-  claim crossings(path + [corner], x, y)
-    == if path.is_empty() {
-      0
-    } else {
-      crossings(path, x, y) + crossing(path[path.size - 1], corner, x, y)
-    }
-
-  prove (path + [corner])[..path.size] == path
-
-  unfold crossings(path + [corner], x, y)
-}
-
 spec fn extended(path: [Point], column: Rect, side: Side) -> [Point] {
   end = Point { x: column.right, y: y_of(column, side) }
   if path.size > 0 and path[path.size - 1].y == end.y {
@@ -182,32 +106,6 @@ proof fn side_is_extended(
   require column.left < column.right, every other in columns { other.right <= column.left }
   require after == extended(before, column, side)
   claim follows(after, columns + [column], side)
-
-  start = Point { x: column.left, y: y_of(column, side) }
-  end = Point { x: column.right, y: y_of(column, side) }
-  prove every x: Int, y: Int {
-    crossings(after, x, y) == if is_above(columns + [column], side, x, y) { 1 } else { 0 }
-  } by {
-    prove is_above(columns + [column], side, x, y)
-          == (is_above(columns, side, x, y) or crossing(start, end, x, y) == 1)
-        and (x < column.left or not is_above(columns, side, x, y))
-        and (columns.size > 0 or not is_above(columns, side, x, y)) by {
-      prove every i in 0..columns.size { (columns + [column])[i] == columns[i] }
-      prove (columns + [column])[columns.size] == column
-      unfold is_above(columns + [column], side, x, y)
-      unfold is_above(columns, side, x, y)
-    }
-
-    if before.size > 0 and before[before.size - 1].y == end.y {
-      rest = before[..before.size - 1]
-      prove before == rest + [start]
-      one_more_corner(rest, start, x, y)
-      one_more_corner(rest, end, x, y)
-    } else {
-      one_more_corner(before, start, x, y)
-      one_more_corner(before + [start], end, x, y)
-    }
-  }
 }
 
 // Going back along a path undoes its crossings.
@@ -221,15 +119,7 @@ proof fn there_and_back(out: [Point], path: [Point], x: Int, y: Int) {
 
   rest = path[..path.size - 1]
   last = path[path.size - 1]
-  prove path == rest + [last]
-  prove out + path.reversed() == out + [last] + rest.reversed()
-  one_more_corner(out, last, x, y)
-  one_more_corner(rest, last, x, y)
-  if rest.size > 0 {
-    there_and_back(out + [last], rest, x, y)
-  } else {
-    prove out + path.reversed() == out + [last]
-  }
+  if rest.size > 0 { there_and_back(out + [last], rest, x, y) }
 }
 
 proof fn sides_enclose_columns(
@@ -247,15 +137,4 @@ proof fn sides_enclose_columns(
 
   there_and_back(upper, lower, x, y)
   prove polygon.corners[0] == upper[0] and polygon.corners[polygon.corners.size - 1] == lower[0]
-  prove polygon.winding(x, y) == crossings(upper, x, y) - crossings(lower, x, y) by {
-    unfold polygon.winding(x, y)
-  }
-
-  prove fill(columns, x, y)
-        == (is_above(columns, :top, x, y) and not is_above(columns, :bottom, x, y))
-      and if is_above(columns, :bottom, x, y) { is_above(columns, :top, x, y) } by {
-    unfold fill(columns, x, y)
-    unfold is_above(columns, :top, x, y)
-    unfold is_above(columns, :bottom, x, y)
-  }
 }

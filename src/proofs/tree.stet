@@ -28,20 +28,6 @@ spec fn adds_to_parent(nodes: [Node], at: Int) -> Bool {
     and nodes[at].level.padding == nodes[nodes[at].parent].level.padding + nodes[at].padding
 }
 
-proof fn one_more_node(nodes: [Node], list: [Entry], node: Node, entry: Entry) {
-  require are_nodes_of(nodes, list), is_node_of(node, entry)
-  require fits_parent(list + [entry], list.size), adds_to_parent(nodes + [node], nodes.size)
-  claim are_nodes_of(nodes + [node], list + [entry])
-
-  prove every at in 1..list.size { fits_parent(list + [entry], at) } by {
-    prove fits_parent(list, at)
-  }
-
-  prove every at in 1..list.size { adds_to_parent(nodes + [node], at) } by {
-    prove adds_to_parent(nodes, at)
-  }
-}
-
 // The list that there will be once all the pending spans are added.
 spec fn finished(list: [Entry], pending: [Pending]) -> [Entry] {
   decreases pending.size
@@ -83,7 +69,6 @@ proof fn pending_siblings(
 
   if from < siblings.size {
     span = siblings[from]
-    prove after[after.size - 1].parent == parent and identical(after[after.size - 1].span, span)
     with_children = with_spans(list + [entry_for(list, span, parent)], span.children, 0, list.size)
     pending_siblings(with_children, before, siblings, from + 1, parent, after[..after.size - 1])
   }
@@ -140,24 +125,6 @@ proof fn nodes_make_a_tree(nodes: [Node], list: [Entry]) {
     nodes[at].level.padding == listing.padding_inside(list, at)
       and 0 <= list[at].depth <= at
       and list[0].encloses(list[at])
-  } by {
-    level_of_node(nodes, list, at)
-  }
-
-  prove every at in 1..nodes.size { listing.is_below_parent(list, at) } by {
-    prove adds_to_parent(nodes, at)
-  }
-}
-
-proof fn level_of_node(nodes: [Node], list: [Entry], at: Int) {
-  require are_nodes_of(nodes, list), 0 <= at < list.size
-  decreases at
-  claim nodes[at].level.padding == listing.padding_inside(list, at)
-  claim 0 <= list[at].depth <= at and list[0].encloses(list[at])
-
-  if at > 0 {
-    prove adds_to_parent(nodes, at) and fits_parent(list, at)
-    level_of_node(nodes, list, list[at].parent)
   }
 }
 
@@ -218,17 +185,8 @@ pub proof fn levels_of_item(list: [Entry], node: Node, at: Int, position: Int) {
   claim every i in start..item.end(list) { item is :fragment(_) or listing.owner(list, i, i) != at }
   claim every i in start + 1..item.end(list) { listing.owner(list, i - 1, i) != at }
 
-  prove item.is_in(list, at)
   if item is :fragment(_) { listing.level_of_owner(list, at, start, start) }
-  if start > node.start {
-    prove owns(list, at, start - 1, start) by {
-      if item is :node(child) {
-        prove every other in 1..list.size { not are_clashing(list, child, other) }
-      }
-    }
-
-    listing.level_of_owner(list, at, start - 1, start)
-  }
+  if start > node.start { listing.level_of_owner(list, at, start - 1, start) }
 }
 
 pub proof fn items_are_in_order(items: [Item], list: [Entry], at: Int, i: Int, j: Int) {
@@ -236,10 +194,7 @@ pub proof fn items_are_in_order(items: [Item], list: [Entry], at: Int, i: Int, j
   decreases j - i
   claim items[i].end(list) <= items[j].first(list)
 
-  if i < j - 1 {
-    items_are_in_order(items, list, at, i, j - 1)
-    prove items[j - 1].is_in(list, at)
-  }
+  if i < j - 1 { items_are_in_order(items, list, at, i, j - 1) }
 }
 
 pub proof fn every_item_is_listed(items: [Item], list: [Entry], at: Int, item: Item) {
