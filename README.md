@@ -42,7 +42,7 @@ demo/main.stet draws prose and code as SVG, and shows how to round the corners. 
 
 ## Using it
 - **Measurements** are whole numbers within ±(2³¹ − 1), and y grows downward. For fractions of a
-  pixel, use a smaller unit, such as 1/64.
+  pixel, use a smaller unit, such as 1/64. All the spans' paddings can add up to at most 2⁵⁸.
 - **Fragments** run from left to right and from top to bottom. They can have any size, but can't
   overlap, and each line has to be wholly below the one before. Mirror right-to-left text first.
 - **A span** covers at least one fragment, inside its parent and apart from its siblings. Bad input
@@ -63,22 +63,52 @@ large takes 2.5 s (bench/main.stet). Time grows quadratically along a single eno
 on one line, 100,000 siblings take 1.4 s, and 5,000 spans that each hold one more word take 2.3 s.
 
 ## What's proved
-For every call of `arrange` that returns:
+The claims are on `arrange` and `Layout.bounds`, in outlines.stet, and hold for input of any size.
+They don't depend on any check at run time.
+
+**The outlines,** as the polygons that you get, for any `min_step`:
+- Each span has one outline, in the order described above, with its start, end and depth.
+- An outline contains its own fragments and its children's outlines, with all of its padding.
+- It overlaps neither its siblings' outlines nor any fragment outside its span. They may touch.
+- Each polygon runs clockwise, turns a right angle at every corner, and never touches itself.
+
+**The text:**
 - Every fragment keeps its line and its size. A line keeps its indentation, and moves down as a
   whole. No space between fragments or lines gets narrower.
 - No two fragments overlap, and they stay in reading order.
+- A space on a line keeps its width, or widens to exactly the padding of the spans that end or
+  begin there, if that's more.
+- Two pieces of text on different lines are apart, sideways or downward, by the padding of the
+  spans that are around one and not the other. A piece is a fragment or the space between two, and
+  a space only counts against text from outside its spans. The first line stays where it is. Another
+  only moves further than the line above if one unit less would break that rule.
 - If no span has padding, no fragment moves.
 
-It's also proved that `BadFragment` is raised for just the fragments that are out of range, out of
-order or overlapping.
+**The call:**
+- `BadFragment` is raised just when a fragment is out of range, out of order or overlapping, and it
+  names the first such fragment.
+- Otherwise `BadSpan` is raised just when a span is empty, reaches outside its parent or the text,
+  shares a fragment with a sibling, or has padding that's out of range, alone or in total. The span
+  that it names does have that problem. Any other input gets a layout.
+- `arrange` always ends, and never panics unless memory runs out. That includes overflow.
+- `bounds()` is the smallest rectangle around the layout's fragments and polygons.
+
+The proofs assume that Stet's standard library does what it says. `stet add` repeats some of them,
+which takes about 20 seconds.
 
 ## What's only tested
+The proofs would allow an outline that's larger than it needs to be, or that isn't simplified at all.
 These are tested on random texts, against a plain model and by examining the polygons column by
 column:
-- An outline contains its own fragments and its children's outlines, with its padding.
-- It overlaps neither its siblings' outlines nor any fragment outside its span.
-- No space or line could be one unit tighter and still leave room for the outlines.
-- Each polygon runs clockwise, turns a right angle at every corner, and never touches itself.
+- With `min_step: 0`, an outline covers just what its span needs, with the dents filled in.
+- It covers the spaces between its fragments, and pads a child's fragment that has no area.
+- A small step only stays if there's no room to fill it. Simplifying moves no text, adds no corners,
+  and leaves alone a single polygon that has no small step.
+- One outline's polygons don't overlap each other, and run from left to right.
 
-Which spans are refused, and that the largest measurements don't overflow, are tested by examples.
-Indexes and sums that aren't proved safe are checked at run time.
+Examples test that `min_step` defaults to the median height, and which problem a `BadFragment`
+reports. The times above are only measured.
+
+## What's checked at run time
+If you build a `Layout` or a `Fragment` yourself, with a right or bottom side that doesn't fit an
+Int, `bounds()` or `box()` panics. That's the one call of `panic` that `stet add` reports.
