@@ -1,4 +1,5 @@
 import outlines { Fragment, Point, Rect, Span, arrange }
+import tasks
 import ./samples { span, words }
 
 test "the largest measurements don't overflow" {
@@ -35,4 +36,19 @@ test "a long text, with a span for each word, is spaced evenly to its end" {
   expect layout.fragments[99_999]
     == Fragment { line: 9999, x: 9 * 22, y: 9999 * 22, width: 10, height: 10 }
   expect layout.outlines[0].polygons.map(polygon => polygon.corners.size) == [4]
+}
+
+test "an unpadded chain of tokens that touch takes little memory" {
+  // This is like a+b+c+…, with a span for each partial sum.
+  fragments = List.filled_by(5000, at => {
+    Fragment { line: at / 10, x: at % 10 * 8, y: at / 10 * 12, width: 8, height: 10 }
+  })
+
+  var sum = span(0, 1, 0)
+  for end in 2..=fragments.size { sum = Span { start: 0, end, children: [sum] } }
+
+  spans: List<Span> = [sum]
+  layout =
+    tasks.isolated(limits: tasks.Limits { memory: 32 << 20 }, () => arrange(fragments, spans))
+  expect layout.fragments == fragments and layout.outlines.size == 5000
 }
