@@ -10,16 +10,13 @@ part proofs/shape, proofs/stacking
 
 // Everything between two edges, which cover the same columns. So a shape has no holes, and it joins
 // its lines wherever one is above another.
-pub data Shape {
-  top: Edge,
-  bottom: Edge,
-  // Boxes with no area. They aren't in the edges, but a parent's padding still has to go around
-  // them.
-  slivers: List<Rect> = [],
-}
+pub data Shape { top: Edge, bottom: Edge }
+
+// A fragment or a space, numbered as in room.stet.
+type Piece { number: Int, box: Rect }
 
 pub fn Shape.new() -> Shape {
-  claim result.slivers.is_empty() and every side: Side, x: Int { result.reach_at(side, x) is none }
+  claim every side: Side, x: Int { result.reach_at(side, x) is none }
 
   Shape { top: Edge(), bottom: Edge() }
 }
@@ -43,8 +40,24 @@ pub fn Shape.edge(self, side: Side) -> edit Edge {
 
 fn Shape.add_box(edit self, box: Rect, padding: Int) {
   proved require @is_solid() and is_near(box) and 0 <= padding < 1 << 31
+  proved require padding > 0 or box.top < box.bottom
+  claim every side: Side, x: Int {
+    @reach_at(side, x) == further((old self).reach_at(side, x), box_reach(box, padding, side, x))
+  }
+
+  claim @is_solid() and (old self).grows_to(self)
+
+  @top.cover(padded(Side.top.of(box), padding))
+  @bottom.cover(padded(Side.bottom.of(box), padding))
+}
+
+// A sliver is a piece with no area and no padding. It adds nothing to a shape, but the padding of a
+// span further out still has to go around it, so it's kept for that.
+fn Shape.add_piece(edit self, piece: Piece, padding: Int, edit slivers: List<Piece>) {
+  spec box = piece.box
+  proved require @is_solid() and is_near(box) and 0 <= padding < 1 << 31
   spec is_sliver = padding == 0 and (box.left == box.right or box.top == box.bottom)
-  claim @slivers == if is_sliver { old @slivers + [box] } else { old @slivers }
+  claim slivers == if is_sliver { old slivers + [piece] } else { old slivers }
   claim every side: Side, x: Int {
     @reach_at(side, x) == further(
       (old self).reach_at(side, x),
@@ -54,11 +67,10 @@ fn Shape.add_box(edit self, box: Rect, padding: Int) {
 
   claim @is_solid() and (old self).grows_to(self)
 
-  if padding == 0 and (box.left == box.right or box.top == box.bottom) {
-    @slivers.push(box)
+  if padding == 0 and (piece.box.left == piece.box.right or piece.box.top == piece.box.bottom) {
+    slivers.push(piece)
   } else {
-    @top.cover(padded(Side.top.of(box), padding))
-    @bottom.cover(padded(Side.bottom.of(box), padding))
+    @add_box(piece.box, padding)
   }
 }
 
@@ -71,13 +83,6 @@ fn Shape.add_shape(edit self, inner: Shape, padding: Int) {
   add_edge(edit @top, inner.top, padding)
   add_edge(edit @bottom, inner.bottom, padding)
   proof edges_are_added(old self, inner, padding, self)
-  spec with_edges = self
-  for box in inner.slivers {
-    invariant @is_solid() and with_edges.grows_to(self)
-    invariant adds_no_more(old self, inner, padding, self)
-
-    @add_box(box, padding)
-  }
 }
 
 // Pushes an edge out until it's beyond another by some padding.
@@ -107,14 +112,15 @@ pub fn tight_shapes(fragments: [Fragment], tree: Tree) -> List<Shape> {
   claim hold_their_spans(result, tree.list, fragments)
   claim if room.has_room(tree.list, fragments) { are_all_stacked(result, tree.list, fragments) }
 
-  var shapes = List.filled(tree.nodes.size, Shape())
+  var shapes = List.filled(tree.nodes.size, Shape()), slivers = List<Piece>()
   for at in reverse 1..tree.nodes.size {
+    invariant are_pieces(slivers, fragments)
     invariant every i in at..shapes.size { holds_span(shapes[i], shapes, tree.list, fragments, i) }
 
     // No shape goes further than its text needs, which is what keeps it off its siblings.
     invariant every i in at..shapes.size { is_tight(shapes[i], tree.list, fragments, i) }
 
-    shape = tight_shape(at, fragments, tree, shapes)
+    shape = tight_shape(at, fragments, tree, shapes, edit slivers)
     spec before = shapes
     shapes[at] = shape
     prove every i in at..shapes.size { holds_span(shapes[i], shapes, tree.list, fragments, i) } by {
@@ -129,13 +135,20 @@ pub fn tight_shapes(fragments: [Fragment], tree: Tree) -> List<Shape> {
   shapes
 }
 
-fn tight_shape(at: Int, fragments: [Fragment], tree: Tree, shapes: [Shape]) -> Shape {
+fn tight_shape(
+  at: Int,
+  fragments: [Fragment],
+  tree: Tree,
+  shapes: [Shape],
+  edit slivers: List<Piece>,
+) -> Shape {
   require 1 <= at < tree.nodes.size
   proved require tree.has_nodes(fragments.size) and text.is_well_formed(fragments)
   proved require shapes.size == tree.nodes.size
     and every i in 0..shapes.size { shapes[i].is_solid() }
   proved require every i in at + 1..shapes.size { is_tight(shapes[i], tree.list, fragments, i) }
-  claim is_tight(result, tree.list, fragments, at)
+  proved require are_pieces(slivers, fragments)
+  claim is_tight(result, tree.list, fragments, at) and are_pieces(slivers, fragments)
   claim result.is_solid() and holds_span(result, shapes, tree.list, fragments, at)
 
   node = tree.nodes[at]
@@ -143,11 +156,19 @@ fn tight_shape(at: Int, fragments: [Fragment], tree: Tree, shapes: [Shape]) -> S
 
   for done, item in node.items {
     spec before = shape
-    shape.add_item(item, at, fragments, tree, shapes)
+    shape.add_item(item, at, fragments, tree, shapes, edit slivers)
     prove every i in 0..done {
       shape.holds_item(node.items[i], node.padding, shapes, fragments)
     } by {
       growing_keeps_item(before, shape, node.items[i], node.padding, shapes, fragments)
+    }
+  }
+
+  if node.padding > 0 {
+    spec before = shape
+    shape.add_slivers(edit slivers, at, fragments, tree)
+    prove every item in node.items { shape.holds_item(item, node.padding, shapes, fragments) } by {
+      growing_keeps_item(before, shape, item, node.padding, shapes, fragments)
     }
   }
 
@@ -168,6 +189,7 @@ fn Shape.add_item(
   fragments: [Fragment],
   tree: Tree,
   shapes: [Shape],
+  edit slivers: List<Piece>,
 ) {
   require 1 <= at < tree.nodes.size
   proved require tree.has_nodes(fragments.size)
@@ -178,7 +200,8 @@ fn Shape.add_item(
     and every i in 0..shapes.size { shapes[i].is_solid() }
   proved require is_tight(self, tree.list, fragments, at)
     and every i in at + 1..shapes.size { is_tight(shapes[i], tree.list, fragments, i) }
-  claim is_tight(self, tree.list, fragments, at)
+  proved require are_pieces(slivers, fragments)
+  claim is_tight(self, tree.list, fragments, at) and are_pieces(slivers, fragments)
   claim @is_solid()
     and (old self).grows_to(self)
     and @holds_item(item, tree.list[at].padding, shapes, fragments)
@@ -188,7 +211,7 @@ fn Shape.add_item(
   start = item.start(tree.nodes)
   if start > node.start and fragments[start - 1].line == fragments[start].line {
     space = space_between(fragments[start - 1], fragments[start])
-    @add_box(space, node.padding)
+    @add_piece(Piece { number: 2 * start - 1, box: space }, node.padding, edit slivers)
     proof piece_keeps_tight(old self, self, tree.list, fragments, at, 2 * start - 1, space)
   }
 
@@ -196,7 +219,7 @@ fn Shape.add_item(
   match item {
     :fragment(index) => {
       box = fragments[index].box()
-      @add_box(box, node.padding)
+      @add_piece(Piece { number: 2 * index, box }, node.padding, edit slivers)
       proof piece_keeps_tight(before, self, tree.list, fragments, at, 2 * index, box)
     }
     :node(child) => {
@@ -205,5 +228,38 @@ fn Shape.add_item(
       @add_shape(shapes[child], node.padding)
       proof child_keeps_tight(before, self, shapes[child], tree.list, fragments, at, child)
     }
+  }
+}
+
+// Pads the slivers inside a node, and takes them off the list. They're the last ones there, since
+// the nodes inside it were the last to get their shapes.
+fn Shape.add_slivers(
+  edit self,
+  edit slivers: List<Piece>,
+  at: Int,
+  fragments: [Fragment],
+  tree: Tree,
+) {
+  require 1 <= at < tree.nodes.size
+  proved require tree.has_nodes(fragments.size) and tree.nodes[at].padding > 0
+  proved require @is_solid()
+    and is_tight(self, tree.list, fragments, at)
+    and are_pieces(slivers, fragments)
+  claim @is_solid() and is_tight(self, tree.list, fragments, at) and are_pieces(slivers, fragments)
+  claim (old self).grows_to(self)
+
+  node = tree.nodes[at]
+  prove is_whole_node(node, tree.list, at) and listing.is_below_parent(tree.list, at)
+  while slivers.last() is some(sliver) and 2 * node.start <= sliver.number < 2 * node.end - 1 {
+    decreases slivers.size
+    invariant @is_solid()
+      and is_tight(self, tree.list, fragments, at)
+      and are_pieces(slivers, fragments)
+    invariant (old self).grows_to(self)
+
+    spec before = self
+    @add_box(sliver.box, node.padding)
+    proof piece_keeps_tight(before, self, tree.list, fragments, at, sliver.number, sliver.box)
+    slivers.pop()
   }
 }

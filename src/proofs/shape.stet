@@ -28,6 +28,14 @@ pub spec fn is_near(box: Rect) -> Bool {
     and -(1 << 61) <= box.top <= box.bottom <= (1 << 61) + (1 << 31)
 }
 
+spec fn are_pieces(pieces: [Piece], fragments: [Fragment]) -> Bool {
+  every piece in pieces {
+    room.is_piece(fragments, piece.number)
+      and room.area_of(fragments, piece.number).is_box(piece.box)
+      and is_near(piece.box)
+  }
+}
+
 pub spec fn can_pad(steps: [Step], padding: Int) -> Bool {
   every step in steps {
     edge.is_near(step.left - padding)
@@ -38,7 +46,7 @@ pub spec fn can_pad(steps: [Step], padding: Int) -> Bool {
 
 // Whether both edges have the same columns, with some height between them in each.
 pub spec fn Shape.is_solid(self) -> Bool {
-  (every box in @slivers { is_near(box) }) and every x: Int {
+  every x: Int {
     if edge.reach_at(@top.steps, x) is some(top) {
       edge.reach_at(@bottom.steps, x) is some(bottom) and -top < bottom
     } else {
@@ -106,7 +114,7 @@ proof fn step_is_added(before: [Step], inner: [Step], padding: Int, at: Int) {
 }
 
 proof fn edges_are_added(before: Shape, inner: Shape, padding: Int, after: Shape) {
-  require before.is_solid(), inner.is_solid(), padding >= 0, after.slivers == before.slivers
+  require before.is_solid(), inner.is_solid(), padding >= 0
   require is_edge_added(before.top.steps, inner.top.steps, padding, after.top.steps)
   require is_edge_added(before.bottom.steps, inner.bottom.steps, padding, after.bottom.steps)
   claim after.is_solid() and before.grows_to(after) and after.surrounds(inner, padding)

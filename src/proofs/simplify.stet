@@ -33,7 +33,6 @@ spec fn is_smoothed(before: [Shape], after: [Shape], child: Int, side: Side) -> 
   0 <= child < before.size
     and after.size == before.size
     and (every at in 0..before.size { at == child or identical(after[at], before[at]) })
-    and after[child].slivers == before[child].slivers
     and after[child].steps(side.opposite()) == before[child].steps(side.opposite())
     and is_pushed_out(before[child].steps(side), after[child].steps(side))
 }

@@ -47,19 +47,16 @@ spec fn is_piece_in(list: [Entry], fragments: [Fragment], at: Int, box: Rect) ->
 
 spec fn is_tight(shape: Shape, list: [Entry], fragments: [Fragment], at: Int) -> Bool {
   opaque
-  (every box in shape.slivers { is_piece_in(list, fragments, at, box) })
-    and every side: Side, x: Int {
-      is_needed(list, fragments, at, side, x, shape.reach_at(side, x))
-    }
+  every side: Side, x: Int {
+    is_needed(list, fragments, at, side, x, shape.reach_at(side, x))
+  }
 }
 
 // Whether all that a shape has gained is an inner one, with padding.
 spec fn adds_no_more(before: Shape, inner: Shape, padding: Int, after: Shape) -> Bool {
-  (every box in after.slivers { before.slivers.has(box) or inner.slivers.has(box) })
-    and every side: Side, x: Int {
-      is_old_or_added(before.steps(side), inner.steps(side), padding, x, after.reach_at(side, x))
-        or any box in inner.slivers { after.reach_at(side, x) == box_reach(box, padding, side, x) }
-    }
+  every side: Side, x: Int {
+    is_old_or_added(before.steps(side), inner.steps(side), padding, x, after.reach_at(side, x))
+  }
 }
 
 proof fn box_is_needed(
@@ -97,7 +94,6 @@ proof fn piece_keeps_tight(
   require 2 * list[at].start <= piece < 2 * list[at].end - 1,
     room.is_piece(fragments, piece),
     room.area_of(fragments, piece).is_box(box)
-  require every other in after.slivers { other == box or before.slivers.has(other) }
   require every side: Side, x: Int {
     after.reach_at(side, x) == before.reach_at(side, x)
       or after.reach_at(side, x) == box_reach(box, list[at].padding, side, x)
@@ -152,12 +148,6 @@ proof fn child_keeps_tight(
   prove every side: Side, x: Int {
     is_needed(list, fragments, at, side, x, after.reach_at(side, x))
   } by {
-    prove every box in inner.slivers {
-      is_needed(list, fragments, at, side, x, box_reach(box, padding, side, x))
-    } by {
-      box_is_needed(list, fragments, at, box, side, x)
-    }
-
     prove every near in x - padding..x + padding + 1 {
       if edge.reach_at(inner.steps(side), near) is some(reach) {
         is_needed(list, fragments, at, side, x, reach + padding)
