@@ -1,12 +1,11 @@
 // Checks that a large text takes about as much time and memory as an ordinary one of the same size,
-// whatever its tree, its padding and its spacing are. It's a script because only optimized code is
-// fast enough.
+// whatever its tree, its padding, its spacing and its lines are. It's a script because only
+// optimized code is fast enough.
 import outlines { Fragment, Span }
 import random { Rng }
 import tasks
 
 const fragment_count = 150_000
-const ordinary_per_line = 12
 
 // These are several times what any of the texts needs. Work that grows with the square of the text
 // needs many times more.
@@ -16,13 +15,25 @@ const times_as_long = 10
 type Tree = flat | balanced | left_chain | right_chain
 type Padded = nothing | outermost | everything
 type Spacing = spaced | touching | with_carets
+type Lines = short | two_long | long_then_short
+
+fn starts_line(lines: Lines, at: Int) -> Bool {
+  match lines {
+    :short => at % 12 == 0
+    :two_long => at == fragment_count / 2
+    :long_then_short => at >= fragment_count / 2 and at % 12 == 0
+  }
+}
 
 // In a text with carets, every third fragment has no width, and is taller than the words.
-fn text_of(spacing: Spacing, per_line: Int) -> List<Fragment> {
-  var rng = random.new(1), fragments = List<Fragment>(), x = 0
+fn text_of(spacing: Spacing, lines: Lines) -> List<Fragment> {
+  var rng = random.new(1), fragments = List<Fragment>(), line = 0, x = 0
   for at in 0..fragment_count {
-    if at % per_line == 0 { x = 0 }
-    line = at / per_line
+    if starts_line(lines, at) {
+      line += 1
+      x = 0
+    }
+
     is_caret = spacing is :with_carets and at % 3 == 1
     width = if is_caret { 0 } else { rng.between(8, 80) }
     fragments.push(Fragment {
@@ -92,13 +103,15 @@ fn time(fragments: [Fragment], spans: [Span], most: Duration) -> Duration {
 // Returns how many texts go over a limit with these spans.
 fn count_failures(tree: Tree, padded: Padded) -> Int {
   spans = spans_of(tree, padded)
-  ordinary = time(text_of(:spaced, ordinary_per_line), spans, most: 30s)
+  ordinary = time(text_of(:spaced, :short), spans, most: 30s)
 
   var failures = 0
   for spacing in Spacing.all {
-    _ = time(text_of(spacing, ordinary_per_line), spans, most: ordinary * times_as_long) catch e {
-      Log.line("{tree.name}, {padded.name} padded, {spacing.name}: {e}")
-      failures += 1
+    for lines in Lines.all {
+      _ = time(text_of(spacing, lines), spans, most: ordinary * times_as_long) catch e {
+        Log.line("{tree.name}, {padded.name} padded, {spacing.name}, {lines.name}: {e}")
+        failures += 1
+      }
     }
   }
 
