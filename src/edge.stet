@@ -2,19 +2,63 @@
 
 part proofs/edge
 
+// Moving fewer steps than this is quicker than setting them aside. Most edges have fewer in all.
+const few_steps = 64
+
 // A level stretch of an edge. reach is how far out it lies: y on a bottom edge, and -y on a top
 // one. So a larger reach always means a larger shape, and the same code serves both.
 pub data Step { left: Int, right: Int, reach: Int }
 
 // The steps run from left to right, and there may be gaps between them. None is empty, and two that
 // touch have different reaches.
-pub type Edge { pub readonly steps: List<Step> = [] }
-  claim are_in_order(@steps)
+//
+// As in an editor's gap buffer, they're kept in two lists that meet where the last change was. Text
+// is covered in order, so the next change is nearby, and needn't move all the steps on its right.
+pub type Edge {
+  pub readonly steps: ProofOnly<List<Step>> = proof_only([]),
+  leading: List<Step> = [],
+  trailing: List<Step> = [],  // These run from right to left.
+}
+  claim are_in_order(@steps) and is_split(@steps, @leading, @trailing)
 
 pub fn Edge.new() -> Edge {
   claim every x: Int { reach_at(result.steps, x) is none }
 
   Edge {}
+}
+
+pub fn Edge.size(self) -> Int {
+  claim result == @steps.size
+
+  @leading.size + @trailing.size
+}
+
+// Returns a step, counting from the left.
+pub fn Edge.step(self, at: Int) -> Step {
+  proved require 0 <= at < @steps.size
+  claim result == @steps[at]
+
+  if at < @leading.size { @leading[at] } else { @trailing[@size() - 1 - at] }
+}
+
+// Makes the two lists meet a little after x.
+fn Edge.split_after(edit self, x: Int) {
+  claim @steps == old @steps
+  claim every i in @leading.size..@steps.size { x < @steps[i].left }
+
+  while @leading.size >= few_steps and @leading[@leading.size - few_steps].left > x {
+    invariant is_split(@steps, @leading, @trailing)
+
+    @trailing.push(@leading[@leading.size - 1])
+    @leading.pop()
+  }
+
+  while @trailing.last() is some(step) and step.left <= x {
+    invariant is_split(@steps, @leading, @trailing)
+
+    @leading.push(step)
+    @trailing.pop()
+  }
 }
 
 // Pushes the edge out to a step, wherever it isn't that far out already.
@@ -26,11 +70,14 @@ pub fn Edge.cover(edit self, step: Step) {
 
   if step.left >= step.right { return }
 
+  @split_after(step.right)
+
   // This takes in the steps that only touch the new one, since they may join it.
-  start = @steps.partition_point(old_step => old_step.right < step.left)
-  end = @steps.partition_point(old_step => old_step.left <= step.right)
-  merged = merge(@steps[start..end], step)
-  @steps.replace_range(start, end, merged)
+  start = @leading.partition_point(old_step => old_step.right < step.left)
+  end = @leading.partition_point(old_step => old_step.left <= step.right)
+  merged = merge(@leading[start..end], step)
+  @steps = proof_only(@steps[..start] + merged + @steps[end..])
+  @leading.replace_range(start, end, merged)
 }
 
 // Returns the further of a step and of some others that it touches, in each of their columns.
@@ -99,8 +146,8 @@ fn join(edit steps: List<Step>, step: Step) {
   }
 }
 
-// Returns the steps that have a column from left up to right.
-pub fn Edge.over(self, left: Int, right: Int) -> [Step] {
+// Returns the steps that have a column from left up to right, in no particular order.
+pub fn Edge.over(self, left: Int, right: Int) -> List<Step> {
   require left < right
   claim every x in left..right {
     if reach_at(@steps, x) is some(reach) {
@@ -110,9 +157,11 @@ pub fn Edge.over(self, left: Int, right: Int) -> [Step] {
 
   claim every step in result { step.is_near() }
 
-  start = @steps.partition_point(step => step.right <= left)
-  end = @steps.partition_point(step => step.left < right)
-  @steps[start..end]
+  start = @leading.partition_point(step => step.right <= left)
+  end = @leading.partition_point(step => step.left < right)
+  from = @trailing.partition_point(step => step.left >= right)
+  to = @trailing.partition_point(step => step.right > left)
+  @leading[start..end] + @trailing[from..to]
 }
 
 // A step, and the furthest that it may be pushed out.
@@ -121,7 +170,7 @@ type Movable { step: Step, limit: Int }
 // Removes each step that's narrower than min_step, or is less than that short of its neighbor, by
 // pushing it out to that neighbor. A step is never pushed beyond its limit.
 pub fn Edge.smooth(edit self, min_step: Int, limits: [Int]) {
-  require limits.size == @steps.size
+  proved require limits.size == @steps.size
   claim every x: Int {
     (reach_at(@steps, x) is none) == (reach_at(old @steps, x) is none)
   }
@@ -133,7 +182,7 @@ pub fn Edge.smooth(edit self, min_step: Int, limits: [Int]) {
     }
   }
 
-  var steps = List.filled_by(@steps.size, at => Movable { step: @steps[at], limit: limits[at] })
+  var steps = List.filled_by(@size(), at => Movable { step: @step(at), limit: limits[at] })
   spec given = steps
   loop {
     decreases steps.size
@@ -148,7 +197,7 @@ pub fn Edge.smooth(edit self, min_step: Int, limits: [Int]) {
 
   smoothed = steps.map(movable => movable.step)
   proof stays_in_bands(@steps, given, steps, smoothed)
-  @steps = smoothed
+  self = Edge { steps: proof_only(smoothed), leading: smoothed }
 }
 
 fn joined_both_ways(steps: [Movable], min_step: Int) -> List<Movable> {

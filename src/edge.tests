@@ -1,4 +1,8 @@
+import random
+
 type Small = Int where 0 <= it <= 12
+
+fn steps_of(edge: Edge) -> List<Step> { List.filled_by(edge.size(), at => edge.step(at)) }
 
 fn reach_at(steps: [Step], x: Int) -> Int? {
   steps.filter(step => step.left <= x < step.right).map(step => step.reach).max()
@@ -10,12 +14,28 @@ test "an edge is the furthest of the steps that it has covered" (
   steps = drawn.map(((left, right, reach)) => Step { left, right, reach: reach % 4 - 2 })
   var edge = Edge()
   for step in steps { edge.cover(step) }
-  for x in -1..14 { expect reach_at(edge.steps, x) == reach_at(steps, x) }
+  for x in -1..14 { expect reach_at(steps_of(edge), x) == reach_at(steps, x) }
 
-  expect edge.steps.all(step => step.left < step.right)
-  for at in 1..edge.steps.size {
-    (a, b) = (edge.steps[at - 1], edge.steps[at])
+  expect steps_of(edge).all(step => step.left < step.right)
+  for at in 1..edge.size() {
+    (a, b) = (edge.step(at - 1), edge.step(at))
     expect a.right < b.left or a.right == b.left and a.reach != b.reach
+  }
+}
+
+test "a long edge can be covered and searched anywhere, in any order" (seed: u32) {
+  var rng = random.new(seed), edge = Edge(), steps = List<Step>()
+  for _ in 0..8 * few_steps {
+    left = rng.below(8 * few_steps)
+    steps.push(Step { left, right: left + rng.between(1, 3), reach: rng.below(9) })
+    edge.cover(steps[steps.size - 1])
+  }
+
+  found = steps_of(edge)
+  for x in 0..8 * few_steps {
+    expect reach_at(found, x) == reach_at(steps, x)
+    expect edge.over(x, x + 5).sorted_by(step => step.left)
+      == found.filter(step => step.left < x + 5 and x < step.right)
   }
 }
 
@@ -32,8 +52,8 @@ fn edge_of(sizes: [(Int, Int)]) -> Edge {
 
 fn smoothed(sizes: [(Int, Int)], limit: Int = 1000) -> List<(Int, Int)> {
   var edge = edge_of(sizes)
-  edge.smooth(5, List.filled(edge.steps.size, limit))
-  edge.steps.map(step => (step.right - step.left, step.reach))
+  edge.smooth(5, List.filled(edge.size(), limit))
+  steps_of(edge).map(step => (step.right - step.left, step.reach))
 }
 
 test "narrow and shallow steps go, and large ones stay" {
@@ -58,14 +78,14 @@ test "smoothing only pushes steps out, as far as their limit, and leaves none th
 ) {
   before = edge_of(drawn.map(((width, reach)) => (Int(width), Int(reach))))
   var after = copy before
-  after.smooth(min_step, List.filled(after.steps.size, Int(limit)))
+  after.smooth(min_step, List.filled(after.size(), Int(limit)))
   for x in 0..drawn.sum(((width, _)) => width) {
-    was = try reach_at(before.steps, x)
-    expect was <= try reach_at(after.steps, x) <= max(was, limit)
+    was = try reach_at(steps_of(before), x)
+    expect was <= try reach_at(steps_of(after), x) <= max(was, limit)
   }
 
-  for at in 1..after.steps.size {
-    (a, b) = (after.steps[at - 1], after.steps[at])
+  for at in 1..after.size() {
+    (a, b) = (after.step(at - 1), after.step(at))
     (inner, outer) = if a.reach < b.reach { (a, b) } else { (b, a) }
     expect inner.reach < outer.reach
     expect outer.reach > limit

@@ -90,7 +90,7 @@ pub fn add_edge(edit outer: Edge, inner: Edge, padding: Int) {
   proved require padding >= 0 and can_pad(inner.steps, padding)
   claim is_edge_added((old outer).steps, inner.steps, padding, outer.steps)
 
-  for done, step in inner.steps {
+  for done in 0..inner.size() {
     invariant every i in 0..done {
       every x in inner.steps[i].left - padding..inner.steps[i].right + padding {
         is_at_least(edge.reach_at(outer.steps, x), inner.steps[i].reach + padding)
@@ -98,7 +98,7 @@ pub fn add_edge(edit outer: Edge, inner: Edge, padding: Int) {
     }
 
     proof step_is_added((old outer).steps, inner.steps, padding, done)
-    outer.cover(padded(step, padding))
+    outer.cover(padded(inner.step(done), padding))
   }
 }
 
@@ -250,16 +250,19 @@ fn Shape.add_slivers(
 
   node = tree.nodes[at]
   prove is_whole_node(node, tree.list, at) and listing.is_below_parent(tree.list, at)
+  var inside = List<Piece>()
   while slivers.last() is some(sliver) and 2 * node.start <= sliver.number < 2 * node.end - 1 {
-    decreases slivers.size
-    invariant @is_solid()
-      and is_tight(self, tree.list, fragments, at)
-      and are_pieces(slivers, fragments)
-    invariant (old self).grows_to(self)
+    inside.push(sliver)
+    slivers.pop()
+  }
+
+  // Siblings come in any order, and an edge is quickest to cover in reading order.
+  inside.sort_by(sliver => sliver.number)
+  for sliver in inside {
+    invariant @is_solid() and is_tight(self, tree.list, fragments, at) and (old self).grows_to(self)
 
     spec before = self
     @add_box(sliver.box, node.padding)
     proof piece_keeps_tight(before, self, tree.list, fragments, at, sliver.number, sliver.box)
-    slivers.pop()
   }
 }

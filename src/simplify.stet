@@ -101,14 +101,14 @@ fn smooth_edge(edit own: Edge, facing: Edge, parent: Edge?, padding: Int, min_st
   claim if parent is some(outer) { is_beyond(outer.steps, own.steps, padding) }
   claim stops_short((old own).steps, own.steps, facing.steps)
 
-  if own.steps.size < 2 { return }
+  if own.size() < 2 { return }
 
   var limits = List<Int>()
-  for done, step in own.steps {
+  for done in 0..own.size() {
     invariant limits.size == done
       and every i in 0..done { is_limit(limits[i], own.steps[i], facing, parent, padding) }
 
-    limits.push(limit_of(step, facing, parent, padding))
+    limits.push(limit_of(own.step(done), facing, parent, padding))
   }
 
   own.smooth(min_step, limits)

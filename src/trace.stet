@@ -36,14 +36,14 @@ fn columns_of(shape: Shape) -> List<Rect> {
 
   var columns = List<Rect>(), i = 0, j = 0
   spec var done = Int.min_value()
-  while i < shape.top.steps.size {
-    decreases shape.top.steps.size - i + shape.bottom.steps.size - j
+  while i < shape.top.size() {
+    decreases shape.top.size() - i + shape.bottom.size() - j
     invariant are_columns(columns) and every column in columns { column.right <= done }
     invariant every x: Int, y: Int { fill(columns, x, y) == (x < done and shape.has(x, y)) }
 
     proof steps_line_up(shape, i, j, done)
-    top = shape.top.steps[i]
-    bottom = shape.bottom.steps[j]
+    top = shape.top.step(i)
+    bottom = shape.bottom.step(j)
     left = max(top.left, bottom.left)
     right = min(top.right, bottom.right)
     column = Rect { left, top: -top.reach, right, bottom: bottom.reach }

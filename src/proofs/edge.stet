@@ -12,6 +12,13 @@ pub spec fn are_in_order(steps: [Step]) -> Bool {
     }
 }
 
+spec fn is_split(steps: [Step], leading: [Step], trailing: [Step]) -> Bool {
+  opaque
+  steps.size == leading.size + trailing.size
+    and (every i in 0..leading.size { leading[i] == steps[i] })
+    and every i in 0..trailing.size { trailing[i] == steps[steps.size - 1 - i] }
+}
+
 spec fn are_between(steps: [Step], left: Int, right: Int) -> Bool {
   are_in_order(steps)
     and every i in 0..steps.size { left <= steps[i].left and steps[i].right <= right }
