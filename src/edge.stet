@@ -209,7 +209,7 @@ fn joined_both_ways(steps: [Movable], min_step: Int) -> List<Movable> {
 }
 
 // Joins steps to their neighbors on the right. Working outward like this stops as soon as a step is
-// wide enough, so a slope of many small steps becomes a few large ones and not a box.
+// wide enough, so a slope of many narrow steps becomes a few large ones and not a box.
 fn joined_rightward(steps: [Movable], min_step: Int) -> List<Movable> {
   proved require run_rightward(steps)
   claim result.size <= steps.size and narrows(steps, result)

@@ -65,10 +65,14 @@ test "a step stays if there's no room to push it out" {
   expect smoothed([(4, 0), (20, 30)], limit: 29) == [(4, 0), (20, 30)]
 }
 
-test "a slope keeps its shape, whichever way it runs" {
+test "a slope of narrow steps keeps its shape, whichever way it runs" {
   slope = List.filled_by(6, at => (2, 10 * at))
   expect smoothed(slope) == [(6, 20), (6, 50)]
   expect smoothed(slope.reversed()) == [(6, 50), (6, 20)]
+}
+
+test "a slope of shallow steps is leveled, however high it climbs" {
+  expect smoothed(List.filled_by(6, at => (20, 4 * at))) == [(120, 20)]
 }
 
 test "smoothing only pushes steps out, as far as their limit, and leaves none that could go" (

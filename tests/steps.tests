@@ -1,5 +1,5 @@
 // Checks which steps are filled in, on the polygons that a caller gets.
-import outlines { Fragment, Layout, Polygon, Rect, Span, arrange }
+import outlines { Fragment, Layout, Outline, Polygon, Rect, Span, arrange }
 import ./model { box_of, loose_fragments, padded }
 import ./rules { covers, strips }
 import ./samples { large_sample, random_sample, span, words }
@@ -140,6 +140,43 @@ test "an outline with no small step is left as it is" (seed: u32) {
     for at, tight in arrange(sample.fragments, sample.spans, min_step: 0).outlines {
       if tight.polygons is [polygon] and small_steps(polygon, min_step).is_empty() {
         expect simple.outlines[at] == tight
+      }
+    }
+  }
+}
+
+test "the default is the median height of the whole text" (seed: u32) {
+  sample = large_sample(seed)
+  heights = sample.fragments.map(fragment => fragment.height).sorted()
+  median = heights.get(heights.size / 2) else 0
+  expect arrange(sample.fragments, sample.spans) == arrange(sample.fragments, sample.spans, median)
+}
+
+// Returns how far out an outline's top or bottom lies in each column, from left to right.
+fn reaches(outline: Outline, is_top: Bool) -> List<(Int, Int)> {
+  strips(outline).map(strip => (strip.left, if is_top { -strip.top } else { strip.bottom }))
+}
+
+// Expects each step to stay where it is, unless it's narrow or another is just beyond it.
+fn expect_large_steps_stay(tight: [(Int, Int)], simple: [(Int, Int)], min_step: Int) {
+  expect simple.size == tight.size
+  for at, (x, reach) in tight {
+    is_wide = at + min_step <= tight.size
+      and tight[at..at + min_step] == List.filled_by(min_step, i => (x + i, reach))
+    if is_wide and not tight.any(((_, other)) => reach < other < reach + min_step) {
+      expect simple[at..at + min_step] == tight[at..at + min_step]
+    }
+  }
+}
+
+test "a large step stays, even in an outline that has small ones" (seed: u32) {
+  min_step: Size = each(2, 3, 5)
+  for offset in 0..25 {
+    sample = random_sample(seed +% u32(offset))
+    simple = arrange(sample.fragments, sample.spans, min_step).outlines
+    for at, tight in arrange(sample.fragments, sample.spans, min_step: 0).outlines {
+      for is_top in [true, false] {
+        expect_large_steps_stay(reaches(tight, is_top), reaches(simple[at], is_top), min_step)
       }
     }
   }
