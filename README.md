@@ -86,7 +86,7 @@ They don't depend on any check at run time.
 
 **The call:**
 - `BadFragment` is raised just when a fragment is out of range, out of order or overlapping, and it
-  names the first such fragment.
+  names the first such fragment, with a problem that it does have.
 - Otherwise `BadSpan` is raised just when a span is empty, reaches outside its parent or the text,
   shares a fragment with a sibling, or has padding that's out of range, alone or in total. The span
   that it names does have that problem. Any other input gets a layout.
@@ -104,10 +104,11 @@ column:
 - It covers the spaces between its fragments, and pads a child's fragment that has no area.
 - A small step only stays if there's no room to fill it. Simplifying moves no text, adds no corners,
   and leaves alone a single polygon that has no small step.
+- A wide step stays, unless another lies less than `min_step` beyond it.
+- `min_step` defaults to the median height.
 - One outline's polygons don't overlap each other, and run from left to right.
 
-Examples test that `min_step` defaults to the median height, and which problem a `BadFragment`
-reports. The times above are only measured.
+The times above are only measured.
 
 ## What's checked at run time
 If you build a `Layout` or a `Fragment` yourself, with a right or bottom side that doesn't fit an

@@ -118,9 +118,12 @@ pub fn arrange(fragments: [Fragment], spans: [Span], min_step: Size? = none) -> 
     every outline in result.outlines { outline.is_roundable() }
   }
 
-  // Only bad input is refused, and a span that's blamed does have that problem.
+  // Only bad input is refused, and a fragment or a span that's blamed does have that problem.
   claim (fails BadFragment) == not is_good_text
-  claim if fails BadFragment { index, .. } { text.is_first_bad(fragments, index) }
+  claim if fails BadFragment { index, problem } {
+    text.is_first_bad(fragments, index) and text.has_problem(fragments, index, problem)
+  }
+
   claim (fails BadSpan) == (is_good_text and not listing.is_valid(list))
   claim if fails BadSpan { index, problem } { listing.has_problem(list, index + 1, problem) }
 

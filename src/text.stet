@@ -101,11 +101,26 @@ pub spec fn is_first_bad(fragments: [Fragment], index: Int) -> Bool {
     and not (are_in_range(fragments[..=index]) and is_in_order(fragments[..=index]))
 }
 
+pub spec fn has_problem(fragments: [Fragment], at: Int, problem: FragmentProblem) -> Bool {
+  0 <= at < fragments.size and match problem {
+    :out_of_range => not are_in_range(fragments[at..=at])
+    :line_out_of_order => at > 0 and fragments[at].line < fragments[at - 1].line
+    :overlaps_previous => at > 0
+      and fragments[at].line == fragments[at - 1].line
+      and fragments[at].x < fragments[at - 1].x + fragments[at - 1].width
+    :overlaps_line_above => any above in fragments[..at] {
+      above.line < fragments[at].line and fragments[at].y < above.y + above.height
+    }
+  }
+}
+
 // Refuses text that isn't in reading order, or that overlaps itself. With no padding such text
 // couldn't both stay where it is and have outlines that keep apart.
 pub fn check_order(fragments: [Fragment]) fails BadFragment {
   claim succeeds == (are_in_range(fragments) and is_in_order(fragments))
-  claim if fails BadFragment { index, .. } { is_first_bad(fragments, index) }
+  claim if fails BadFragment { index, problem } {
+    is_first_bad(fragments, index) and has_problem(fragments, index, problem)
+  }
 
   var bottom = -max_measure, bottom_above = -max_measure
   for index, fragment in fragments {
