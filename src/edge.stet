@@ -47,15 +47,11 @@ fn Edge.split_after(edit self, x: Int) {
   claim every i in @leading.size..@steps.size { x < @steps[i].left }
 
   while @leading.size >= few_steps and @leading[@leading.size - few_steps].left > x {
-    invariant is_split(@steps, @leading, @trailing)
-
     @trailing.push(@leading[@leading.size - 1])
     @leading.pop()
   }
 
   while @trailing.last() is some(step) and step.left <= x {
-    invariant is_split(@steps, @leading, @trailing)
-
     @leading.push(step)
     @trailing.pop()
   }

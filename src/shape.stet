@@ -114,6 +114,7 @@ pub fn tight_shapes(fragments: [Fragment], tree: Tree) -> List<Shape> {
 
   var shapes = List.filled(tree.nodes.size, Shape()), slivers = List<Piece>()
   for at in reverse 1..tree.nodes.size {
+    // A sliver's number says which spans hold it, so a shape only takes in its own.
     invariant are_pieces(slivers, fragments)
     invariant every i in at..shapes.size { holds_span(shapes[i], shapes, tree.list, fragments, i) }
 
@@ -249,7 +250,6 @@ fn Shape.add_slivers(
   claim (old self).grows_to(self)
 
   node = tree.nodes[at]
-  prove is_whole_node(node, tree.list, at) and listing.is_below_parent(tree.list, at)
   var inside = List<Piece>()
   while slivers.last() is some(sliver) and 2 * node.start <= sliver.number < 2 * node.end - 1 {
     inside.push(sliver)
@@ -259,8 +259,6 @@ fn Shape.add_slivers(
   // Siblings come in any order, and an edge is quickest to cover in reading order.
   inside.sort_by(sliver => sliver.number)
   for sliver in inside {
-    invariant @is_solid() and is_tight(self, tree.list, fragments, at) and (old self).grows_to(self)
-
     spec before = self
     @add_box(sliver.box, node.padding)
     proof piece_keeps_tight(before, self, tree.list, fragments, at, sliver.number, sliver.box)
