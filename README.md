@@ -106,7 +106,7 @@ column:
   and leaves alone a single polygon that has no small step.
 - A wide step stays, unless another lies less than `min_step` beyond it.
 - `min_step` defaults to the median height.
-- One outline's polygons don't overlap each other, and run from left to right.
+- One outline's polygons don't overlap each other or share a side, and run from left to right.
 
 The times above are only measured.
 

@@ -57,6 +57,16 @@ pub fn covers(inside: [Rect], box: Rect) -> Bool {
 
 fn has_area(box: Rect) -> Bool { box.left < box.right and box.top < box.bottom }
 
+// Counts the runs of strips in which each shares some of a side with the one before.
+fn piece_count(inside: [Rect]) -> Int {
+  var count = 0
+  for at, strip in inside {
+    if at == 0 or not overlap(Rect { ..strip, left: strip.left - 1 }, inside[at - 1]) { count += 1 }
+  }
+
+  count
+}
+
 // Checks some siblings, whose outlines start at next, and returns the strips of them all.
 fn expect_siblings(layout: Layout, spans: [Span], depth: Int, edit next: Int) -> List<Rect> {
   var taken = List<Rect>()
@@ -67,6 +77,7 @@ fn expect_siblings(layout: Layout, spans: [Span], depth: Int, edit next: Int) ->
     for polygon in outline.polygons { expect_roundable(polygon) }
 
     inside = strips(outline)
+    expect outline.polygons.size == piece_count(inside)
     children = expect_siblings(layout, span.children, depth + 1, edit next)
     expect children.all(strip => covers(inside, padded(strip, span.padding)))
     expect model.needs(span, layout.fragments).all(box => covers(inside, box))
