@@ -10,6 +10,17 @@
   line would leave between two longer lines of the same span.
 - **Can a span have several polygons?** We say yes. One that ends a line and goes on at the start of
   the next could only be joined by a thin corridor, which would need room of its own.
+- **Should fragments whose boxes overlap be refused?** We refuse them, even by one unit. That turns
+  away kerned neighbors, lines that are closer than their font's height, and a tall fragment that
+  hangs beside the next line. The caller has to trim the boxes. Accepting them would mean letting
+  unpadded siblings overlap, or trimming them here.
+- **Should a wide gap absorb a move?** We say no, so no space gets narrower. One padded word then
+  shifts a tab-aligned column on its line out of true, and moves every later paragraph down.
+- **May an outline cover a caret that's outside its span?** Lines part for a fragment with no width,
+  but filling in a small step can still cover it. Keeping clear of it would leave the step.
+- **Do chains of thousands of padded spans matter?** We assume not, and they cost their square
+  (README.md). On one line that could be avoided by simplifying each child before its parent goes
+  around it, which would change the outlines.
 
 ## Rules that must always hold
 1. My text stays on the lines where I put it, in order, and is never squeezed closer together.
@@ -31,4 +42,6 @@
 - Pieces of a span that meet only at a corner are separate polygons, listed from left to right.
 - A fragment with no area gets its padding like any other. With none, it adds nothing to an outline,
   and a neighbor's outline may cover its position.
+- A run of steps that each rise by less than `min_step` is leveled to its furthest, however far that
+  is in all.
 - Siblings may be given in any order. Outlines, and the index in a `BadSpan`, follow that order.

@@ -59,8 +59,11 @@ demo/main.stet draws prose and code as SVG, and shows how to round the corners. 
   corner's radius to half of its shorter side.
 
 A syntax tree of 20,000 spans over 10,000 fragments takes about 20 ms, and one that's 100 times as
-large takes 2.5 s (bench/main.stet). Time grows quadratically along a single enormous line or chain:
-on one line, 100,000 siblings take 1.4 s, and 5,000 spans that each hold one more word take 2.3 s.
+large takes 3 s and 1.2 GB, however long its lines are (bench/main.stet). Two things cost more:
+- **A chain of padded spans,** each holding one more word than the last, takes time and memory that
+  grow with its square. 5,000 of them take 0.3 s and 100 MB, or on one line, 3 s and 800 MB.
+- **Padding that reaches across thousands of lines** is slow. A million units of it around a million
+  fragments take 10 s.
 
 ## What's proved
 The claims are on `arrange` and `Layout.bounds`, in outlines.stet, and hold for input of any size.
@@ -91,7 +94,8 @@ They don't depend on any check at run time.
   shares a fragment with a sibling, or has padding that's out of range, alone or in total. The span
   that it names does have that problem. Any other input gets a layout.
 - `arrange` always ends, and never panics unless memory runs out. That includes overflow.
-- `bounds()` is the smallest rectangle around the layout's fragments and polygons.
+- `bounds()` is the smallest rectangle around the layout's fragments and polygons, or none if it
+  has no fragments.
 
 The proofs assume that Stet's standard library does what it says. `stet add` repeats some of them,
 which takes about 20 seconds.
@@ -108,7 +112,8 @@ column:
 - `min_step` defaults to the median height.
 - One outline's polygons don't overlap each other or share a side, and run from left to right.
 
-The times above are only measured.
+Scripts in test/ check that long lines, words that touch and unpadded chains cost about as much as
+ordinary text. The times above are only measured.
 
 ## What's checked at run time
 If you build a `Layout` or a `Fragment` yourself, with a right or bottom side that doesn't fit an
