@@ -1,26 +1,7 @@
 # Notes
 
 ## Open questions
-- **Does padding indent a line?** The spec adds only the room that neighboring outlines need, and
-  nothing is to the left of a line or above the first one. So outlines hang into those margins, and
-  the text keeps its indentation.
-- **May padding use the space that's already there?** We say yes, for the same reason. So outlines
-  can touch each other and the next word, though they never overlap.
-- **How closely does an outline follow its lines?** We fill in the dent that a short or indented
-  line would leave between two longer lines of the same span.
-- **Can a span have several polygons?** We say yes. One that ends a line and goes on at the start of
-  the next could only be joined by a thin corridor, which would need room of its own.
-- **Should fragments whose boxes overlap be refused?** We refuse them, even by one unit. That turns
-  away kerned neighbors, lines that are closer than their font's height, and a tall fragment that
-  hangs beside the next line. The caller has to trim the boxes. Accepting them would mean letting
-  unpadded siblings overlap, or trimming them here.
-- **Should a wide gap absorb a move?** We say no, so no space gets narrower. One padded word then
-  shifts a tab-aligned column on its line out of true, and moves every later paragraph down.
-- **May an outline cover a caret that's outside its span?** Lines part for a fragment with no width,
-  but filling in a small step can still cover it. Keeping clear of it would leave the step.
-- **Do chains of thousands of padded spans matter?** We assume not, and they cost their square
-  (README.md). On one line that could be avoided by simplifying each child before its parent goes
-  around it, which would change the outlines.
+None.
 
 ## Rules that must always hold
 1. My text stays on the lines where I put it, in order, and is never squeezed closer together.
@@ -28,20 +9,47 @@
 3. A span's outline contains its own fragments and its children's outlines, with all the padding
    that I asked for.
 4. An outline never overlaps its siblings' outlines, or text that isn't in its span.
-5. Nothing moves further than the outlines around it need.
-6. I can round every corner of a polygon: it runs clockwise, turns a right angle at each point, and
+5. No sibling's outline, no text from outside the span, and no side of its parent's outline comes
+   nearer to an outline than the margin that I asked for, however steps are filled.
+6. Nothing moves further than the paddings and margins need.
+7. I can round every corner of a polygon: it runs clockwise, turns a right angle at each point, and
    never touches itself.
 
 ## Other rules
+**Margins**
+- A margin is clear space outside an outline, and is 0 unless given. Two things are that far apart
+  if they are so sideways or downward. An outline's own pieces need no margin between them.
+- Two siblings need the larger of their margins between them.
+- A parent stands off from a child by its own padding or the child's margin, whichever is larger,
+  even if it has no padding. Its own margin starts at its outline.
+- A margin has the same range as a padding, and can't be above 0 on a span with no padding.
+- Paddings and margins count toward one total, in the order given, with a span's padding before its
+  margin. The one that goes past the limit is refused, as `bad_padding` or `bad_margin`.
+
+**Making room**
+- Fragments whose boxes overlap are refused, even by one unit. The caller has to trim kerned
+  neighbors, tight lines, and a tall fragment that hangs beside the next line.
+- Neither padding nor a margin indents a line or moves the first one. Outlines hang past the edges
+  of the text, and the layout's bounds leave out the margins.
+- Padding and margins use the space that's already there. So with no margin, outlines can touch each
+  other and the next word.
+- A wide gap doesn't absorb a move. One padded word shifts a tab-aligned column on its line, and
+  every later paragraph moves down with a line that does.
 - A space between two fragments on a line belongs to the spans around both. Lines part so that an
-  outline from outside those spans doesn't reach into it.
+  outline from outside those spans keeps its margin from it.
 - That space is as tall as the heights that the two fragments share. If they share none, it reaches
   from the top of one to the bottom of the other.
 - An outline stays below the earlier text in its columns, and above the later text, even where it
-  could get past without touching.
-- Pieces of a span that meet only at a corner are separate polygons, listed from left to right.
-- A fragment with no area gets its padding like any other. With none, it adds nothing to an outline,
-  and a neighbor's outline may cover its position.
+  could get past without touching. The columns within its margin count too.
+- A chain of thousands of padded spans may cost its square.
+
+**Shapes**
+- The dent that a short or indented line leaves between two longer lines of a span is filled in.
+- A span may have several polygons, as when it ends one line and starts the next. Pieces that meet
+  only at a corner are separate too. They're listed from left to right.
+- A fragment with no area gets its padding like any other. With none, it adds nothing to an outline.
+- Lines and spaces part for a fragment with no area, but filling a small step may cover it, or come
+  nearer to it than the margin. Filling never enters a margin otherwise.
 - A run of steps that each rise by less than `min_step` is leveled to its furthest, however far that
   is in all.
 - Siblings may be given in any order. Outlines, and the index in a `BadSpan`, follow that order.
