@@ -49,8 +49,8 @@ demo/main.stet draws prose and code as SVG, and shows how to round the corners. 
   fails with `BadFragment` or `BadSpan`, which says which one is wrong, and why.
 - **`layout.outlines`** has an entry for each span, with parents before their children, which is the
   order to paint them in. A span has several polygons if its lines aren't above each other.
-- **Outlines hang into the margins,** so that lines keep their indentation. `layout.bounds()` gives
-  the rectangle around everything.
+- **Outlines hang past the edges of the text,** so that lines keep their indentation.
+  `layout.bounds()` gives the rectangle around everything.
 - **Padding uses the space that's already there,** so an outline can touch its neighbors. To keep
   it apart, wrap the span in a parent that you don't draw, as the demo does.
 - **Small steps are filled in** where there's room, without moving any text. Small means less than

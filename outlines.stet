@@ -38,7 +38,7 @@ pub data Layout {
 }
 
 // The smallest rectangle around all the fragments and outlines, or none if there's no text.
-// Outlines hang into the margins, so it can start above or to the left of the text.
+// Outlines hang past the edges of the text, so it can start above it or to its left.
 pub fn Layout.bounds(self) -> Rect? {
   claim (result is none) == @fragments.is_empty()
   claim if result is some(bounds) { @is_within(bounds) }

@@ -19,7 +19,7 @@ test "nested paddings add up, apart from those around both neighbors" {
   expect lefts(["a b c d"], [span(0, 3, 20, [inner])]) == [0, 23, 46, 76]
 }
 
-test "an outline hangs into the margin, so a line keeps its indentation" {
+test "an outline hangs past the edge of the text, so a line keeps its indentation" {
   expect lefts(["a", "  b"], [span(0, 2, 9, [span(1, 2, 9)])]) == [0, 20]
 }
 
