@@ -4,14 +4,20 @@ import ./tree { Span, SpanProblem }
 part proofs/listing
 
 // A span, with the position of its parent in the same list.
-pub spec data Entry { start: Int, end: Int, padding: Int, parent: Int, depth: Int }
+pub spec data Entry { start: Int, end: Int, padding: Int, margin: Int, parent: Int, depth: Int }
+
+// What a span counts toward the limit on the total.
+pub spec fn Entry.allowance(self) -> Int { @padding + @margin }
 
 // An entry for the whole text, and then the spans as they were given, each parent before its
 // children. So the entry at 1 is the span whose outline, or whose index in a BadSpan, is 0.
 pub spec fn listed(spans: [Span], fragment_count: Int) -> [Entry] {
   opaque
-  whole = Entry { start: 0, end: fragment_count, padding: 0, parent: -1, depth: 0 }
-  with_spans([whole], spans, 0, 0)
+  with_spans([whole_text(fragment_count)], spans, 0, 0)
+}
+
+pub spec fn whole_text(fragment_count: Int) -> Entry {
+  Entry { start: 0, end: fragment_count, padding: 0, margin: 0, parent: -1, depth: 0 }
 }
 
 // Adds the siblings from one of them on, and all that's inside them.
@@ -26,31 +32,41 @@ pub spec fn with_spans(list: [Entry], siblings: [Span], from: Int, parent: Int) 
 
 pub spec fn entry_for(list: [Entry], span: Span, parent: Int) -> Entry {
   depth = if 0 <= parent < list.size { list[parent].depth + 1 } else { 0 }
-  Entry { start: span.start, end: span.end, padding: span.padding, parent, depth }
+  Entry {
+    start: span.start,
+    end: span.end,
+    padding: span.padding,
+    margin: span.margin,
+    parent,
+    depth,
+  }
 }
 
 pub spec fn has_problem(list: [Entry], at: Int, problem: SpanProblem) -> Bool {
   1 <= at < list.size and 0 <= list[at].parent < at and match problem {
     :empty => list[at].start >= list[at].end
     :out_of_bounds => not list[list[at].parent].encloses(list[at])
-    :bad_padding => not (0 <= list[at].padding < 1 << 31) or total_padding(list[..=at]) > 1 << 58
+    :bad_padding => not (0 <= list[at].padding < 1 << 31)
+      or total_allowance(list[..at]) + list[at].padding > 1 << 58
+    :bad_margin => not list[at].has_good_margin()
+      or total_allowance(list[..at]) + list[at].padding <= 1 << 58 < total_allowance(list[..=at])
     :overlaps_sibling => any other in 1..list.size { are_clashing(list, at, other) }
   }
 }
 
 // Whether each span covers some of its parent's fragments and none of its siblings', and has a
-// padding that's in range, alone and with the others.
+// padding and a margin that are in range, alone and with the others.
 pub spec fn is_valid(list: [Entry]) -> Bool {
-  total_padding(list) <= 1 << 58
+  total_allowance(list) <= 1 << 58
     and (every at in 1..list.size { fits_parent(list, at) })
     and every a in 1..list.size {
       every b in 1..list.size { not are_clashing(list, a, b) }
     }
 }
 
-pub spec fn total_padding(list: [Entry]) -> Int {
+pub spec fn total_allowance(list: [Entry]) -> Int {
   opaque
-  list.sum(entry => entry.padding)
+  list.sum(entry => entry.allowance())
 }
 
 pub spec fn fits_parent(list: [Entry], at: Int) -> Bool {
@@ -59,6 +75,11 @@ pub spec fn fits_parent(list: [Entry], at: Int) -> Bool {
     and list[at].start < list[at].end
     and list[list[at].parent].encloses(list[at])
     and 0 <= list[at].padding < 1 << 31
+    and list[at].has_good_margin()
+}
+
+pub spec fn Entry.has_good_margin(self) -> Bool {
+  0 <= @margin < 1 << 31 and (@margin == 0 or @padding > 0)
 }
 
 pub spec fn Entry.encloses(self, inner: Entry) -> Bool {

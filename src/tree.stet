@@ -8,20 +8,21 @@ import ./text { max_measure }
 
 part proofs/tree
 
-// All the paddings together are held to this, so that no position can overflow an Int. It takes
-// more than 134 million spans to reach it.
-const max_total_padding = 1 << 58
+// All the paddings and margins together are held to this, so that no position can overflow an Int.
+// It takes more than 67 million spans to reach it.
+const max_total = 1 << 58
 
 // Covers the fragments from start up to, but not including, end. Its outline stays at least padding
-// away from its own fragments and from its children's outlines.
-pub data Span { start: Int, end: Int, padding: Int = 0, children: List<Span> = [] }
+// away from its own fragments and from its children's outlines. margin is the clear space
+// outside its outline, and can only be above 0 if padding is.
+pub data Span { start: Int, end: Int, padding: Int = 0, margin: Int = 0, children: List<Span> = [] }
 
 // Whether neither a span nor any span inside it has padding.
 pub spec fn Span.is_unpadded(self) -> Bool {
   @padding == 0 and every child in @children { child.is_unpadded() }
 }
 
-pub type SpanProblem = empty | out_of_bounds | overlaps_sibling | bad_padding
+pub type SpanProblem = empty | out_of_bounds | overlaps_sibling | bad_padding | bad_margin
 
 // index counts the spans in the order they were given, with each parent before its children.
 pub data BadSpan { index: Int, problem: SpanProblem }
@@ -33,6 +34,8 @@ pub BadSpan is Shown {
       :out_of_bounds => "reaches outside its parent, or outside the text"
       :overlaps_sibling => "shares a fragment with one of its siblings"
       :bad_padding => "has a padding that's negative, beyond {max_measure}, or too much in total"
+      :bad_margin => "has a margin that's negative, beyond {max_measure}, too much in total, "
+        + "or above 0 with no padding"
     }
 
     "span {@index} {reason}"
@@ -51,6 +54,7 @@ pub data Node {
   start: Int,
   end: Int,
   padding: Int,
+  margin: Int,
   parent: Int,             // This is -1 for the whole text.
   level: Level,            // This includes the node itself.
   items: List<Item> = [],  // These are in reading order.
@@ -97,7 +101,7 @@ pub fn flatten(spans: [Span], fragment_count: Size) -> Tree fails BadSpan {
     result.list == list and result.has_nodes(fragment_count) and result.has_levels(fragment_count)
   }
 
-  var nodes = nodes_of(spans, fragment_count, max_total_padding)
+  var nodes = nodes_of(spans, fragment_count, max_total)
   children = children_of(nodes, proof_only(list))
   for at in 0..nodes.size {
     invariant every a in 1..list.size {
@@ -111,15 +115,15 @@ pub fn flatten(spans: [Span], fragment_count: Size) -> Tree fails BadSpan {
   with_levels(nodes, fragment_count, proof_only(list))
 }
 
-// Returns a node for the whole text and for each span, with no items yet. padding_limit is a
-// parameter only so that a test can reach it.
-fn nodes_of(spans: [Span], fragment_count: Size, padding_limit: Int) -> List<Node> fails BadSpan {
-  proved require padding_limit == 1 << 58
+// Returns a node for the whole text and for each span, with no items yet. limit is a parameter
+// only so that a test can reach it.
+fn nodes_of(spans: [Span], fragment_count: Size, limit: Int) -> List<Node> fails BadSpan {
+  proved require limit == 1 << 58
   spec list = listed(spans, fragment_count)
   claim if succeeds {
     are_nodes_of(result, list)
       and list[0].end == fragment_count
-      and listing.total_padding(list) <= padding_limit
+      and listing.total_allowance(list) <= limit
   }
 
   claim if fails BadSpan { index, problem } {
@@ -127,16 +131,14 @@ fn nodes_of(spans: [Span], fragment_count: Size, padding_limit: Int) -> List<Nod
   }
 
   var nodes: List<Node> = [
-    Node { start: 0, end: fragment_count, padding: 0, parent: -1, level: outside },
+    Node { start: 0, end: fragment_count, padding: 0, margin: 0, parent: -1, level: outside },
   ]
-  var pending = List<Pending>(), total_padding = 0
+  var pending = List<Pending>(), total = 0
   push_all(edit pending, spans, 0)
-  spec var done: [Entry] = [
-    Entry { start: 0, end: fragment_count, padding: 0, parent: -1, depth: 0 },
-  ]
+  spec var done: [Entry] = [listing.whole_text(fragment_count)]
   proof pending_siblings(done, [], spans, 0, 0, pending)
   prove finished(done, pending) == list
-  proof { unfold listing.total_padding(done) }
+  proof { unfold listing.total_allowance(done) }
   while pending.pop() is some(next) {
     // There's one pass for each span. The measure uses a looser limit on the nodes, which an
     // importer can check without proving any claims.
@@ -147,9 +149,9 @@ fn nodes_of(spans: [Span], fragment_count: Size, padding_limit: Int) -> List<Nod
     invariant finished(done, pending) == list
     invariant are_nodes_of(nodes, done) and done[0].end == fragment_count
     invariant every waiting in pending { 0 <= waiting.parent < nodes.size }
-    invariant total_padding == listing.total_padding(done) <= padding_limit
+    invariant total == listing.total_allowance(done) <= limit
     invariant every node in nodes {
-      0 <= node.level.padding <= total_padding and node.level.depth < nodes.size
+      0 <= node.level.padding <= total and node.level.depth < nodes.size
     }
 
     at = nodes.size
@@ -162,11 +164,13 @@ fn nodes_of(spans: [Span], fragment_count: Size, padding_limit: Int) -> List<Nod
     prove list[at] == done[at] and list[next.parent] == before[next.parent]
     prove if is_valid(list) { fits_parent(list, at) }
     nodes.push(node_inside(nodes, next.parent, next.span))
-    total_padding += next.span.padding
     proof listing.total_with_more(before, done[at])
     proof listing.total_of_part(list, at + 1)
     prove list[..at + 1] == done
-    if total_padding > padding_limit { fail BadSpan { index: at - 1, problem: :bad_padding } }
+    total += next.span.padding
+    if total > limit { fail BadSpan { index: at - 1, problem: :bad_padding } }
+    total += next.span.margin
+    if total > limit { fail BadSpan { index: at - 1, problem: :bad_margin } }
   }
 
   nodes
@@ -214,8 +218,20 @@ fn node_inside(nodes: [Node], parent_at: Int, span: Span) -> Node fails BadSpan 
     fail BadSpan { index, problem: :bad_padding }
   }
 
+  // Text with no padding mustn't move, and a margin would move it.
+  if span.margin < 0 or span.margin > max_measure or span.margin > 0 and span.padding == 0 {
+    fail BadSpan { index, problem: :bad_margin }
+  }
+
   level = Level { depth: parent.level.depth + 1, padding: parent.level.padding + span.padding }
-  Node { start: span.start, end: span.end, padding: span.padding, parent: parent_at, level }
+  Node {
+    start: span.start,
+    end: span.end,
+    padding: span.padding,
+    margin: span.margin,
+    parent: parent_at,
+    level,
+  }
 }
 
 // Returns a node's children, along with the fragments that none of them covers.

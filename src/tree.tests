@@ -53,9 +53,32 @@ test "the span that takes the total padding past its limit is refused" {
     Span { start: 0, end: 1, padding: 3, children: [child] },
     Span { start: 1, end: 2, padding: 2 },
   ]
-  expect nodes_of(spans, 2, padding_limit: 9).size == 4
-  expect nodes_of(spans, 2, padding_limit: 8) fails BadSpan { index: 2, problem: :bad_padding }
-  expect nodes_of(spans, 2, padding_limit: 6) fails BadSpan { index: 1, problem: :bad_padding }
+  expect nodes_of(spans, 2, limit: 9).size == 4
+  expect nodes_of(spans, 2, limit: 8) fails BadSpan { index: 2, problem: :bad_padding }
+  expect nodes_of(spans, 2, limit: 6) fails BadSpan { index: 1, problem: :bad_padding }
 }
 
+test "a margin that's out of range, or on a span with no padding, is refused" {
+  (padding, margin) = each((1, -1), (1, max_measure + 1), (0, 1), (0, -1))
+  spans = [Span { start: 0, end: 1, padding, margin }]
+  expect flatten(spans, 1) fails BadSpan { index: 0, problem: :bad_margin }
+  expect flatten([Span { start: 0, end: 1, padding: 5, children: spans }], 1) fails BadSpan {
+    index: 1,
+    problem: :bad_margin,
+  }
+}
+
+test "margins count toward the total, and what takes it past its limit is blamed" {
+  spans = [
+    Span { start: 0, end: 1, padding: 3, margin: 4 },
+    Span { start: 1, end: 2, padding: 2, margin: 1 },
+  ]
+
+  expect nodes_of(spans, 2, limit: 10).size == 3
+  expect nodes_of(spans, 2, limit: 9) fails BadSpan { index: 1, problem: :bad_margin }
+  expect nodes_of(spans, 2, limit: 8) fails BadSpan { index: 1, problem: :bad_padding }
+  expect nodes_of(spans, 2, limit: 6) fails BadSpan { index: 0, problem: :bad_margin }
+}
+
+expect "{BadSpan { index: 0, problem: :bad_margin }}".starts_with("span 0 has a margin that's")
 expect "{BadSpan { index: 2, problem: :empty }}" == "span 2 covers no fragments"

@@ -6,6 +6,7 @@ pub spec fn is_tree(list: [Entry]) -> Bool {
     and list[0].start == 0
     and list[0].end >= 0
     and list[0].padding == 0
+    and list[0].margin == 0
     and list[0].depth == 0
     and list[0].parent == -1
     and is_valid(list)
@@ -146,12 +147,7 @@ pub proof fn unpadded_spans_are_listed(spans: [Span], fragment_count: Int) {
   require every span in spans { span.is_unpadded() }
   claim every entry in listed(spans, fragment_count) { entry.padding == 0 }
 
-  unpadded_spans_are_added(
-    [Entry { start: 0, end: fragment_count, padding: 0, parent: -1, depth: 0 }],
-    spans,
-    0,
-    0,
-  )
+  unpadded_spans_are_added([whole_text(fragment_count)], spans, 0, 0)
 }
 
 proof fn unpadded_spans_are_added(list: [Entry], siblings: [Span], from: Int, parent: Int) {
@@ -191,12 +187,12 @@ pub proof fn level_inside(list: [Entry], at: Int, first: Int, last: Int) {
 }
 
 pub proof fn total_with_more(list: [Entry], entry: Entry) {
-  claim total_padding(list + [entry]) == total_padding(list) + entry.padding
+  claim total_allowance(list + [entry]) == total_allowance(list) + entry.allowance()
 }
 
 pub proof fn total_of_part(list: [Entry], count: Int) {
   require 1 <= count <= list.size
-  claim if is_valid(list) { total_padding(list[..count]) <= 1 << 58 }
+  claim if is_valid(list) { total_allowance(list[..count]) <= 1 << 58 }
 }
 
 pub proof fn padding_is_limited(list: [Entry], first: Int, last: Int) {

@@ -5,6 +5,7 @@ spec fn are_nodes_of(nodes: [Node], list: [Entry]) -> Bool {
   nodes.size == list.size > 0
     and 0 == list[0].start <= list[0].end
     and list[0].padding == 0
+    and list[0].margin == 0
     and list[0].depth == 0
     and list[0].parent == -1
     and nodes[0].level == outside
@@ -17,6 +18,7 @@ spec fn is_node_of(node: Node, entry: Entry) -> Bool {
   node.start == entry.start
     and node.end == entry.end
     and node.padding == entry.padding
+    and node.margin == entry.margin
     and node.parent == entry.parent
     and node.level.depth == entry.depth
 }
