@@ -91,7 +91,7 @@ pub fn arrange(fragments: [Fragment], spans: [Span], min_step: Size? = none) -> 
   // No fragment ends up on top of another, or out of reading order.
   claim if succeeds { text.is_in_order(result.fragments) }
 
-  // A space on a line only widens to the padding of the outlines that end or begin in it.
+  // A space on a line only widens to what the outlines that end or begin in it need.
   claim if succeeds { room.has_exact_spaces(list, fragments, result.fragments) }
 
   // There's room for the outlines between the lines, and no line moves further than that takes.

@@ -5,7 +5,7 @@ import ./text { Fragment }
 import ./tree { Tree }
 
 // Moves fragments to the right until the outlines that end or begin between two neighbors fit in
-// the space there. The rest of the line moves along, so no space gets narrower.
+// the space there, with their margin. The rest of the line moves along, so no space gets narrower.
 pub fn spread(fragments: [Fragment], tree: Tree) -> List<Fragment> {
   proved require tree.has_levels(fragments.size)
     and text.are_in_range(fragments)
@@ -19,14 +19,14 @@ pub fn spread(fragments: [Fragment], tree: Tree) -> List<Fragment> {
   for at, fragment in fragments {
     invariant at == 0 or shift == moved[at - 1].x - fragments[at - 1].x
     invariant 0 <= shift
-      and (at == 0 or shift <= listing.padding_passed(tree.list, at - 1))
+      and (at == 0 or shift <= listing.allowance_passed(tree.list, at - 1))
       and every f in moved { f.is_near() }
 
-    proof listing.padding_is_passed(tree.list, at - 1, at)
+    proof listing.allowance_is_passed(tree.list, at - 1, at)
     if at > 0 and fragments[at - 1].line == fragment.line {
       proof room.room_is_passed(tree.list, at - 1, 2 * at - 2, 2 * at, at)
       space = fragment.x - fragments[at - 1].box().right
-      shift += max(0, tree.padding_before(at) - space)
+      shift += max(0, tree.room_before(at) - space)
     } else {
       shift = 0
     }

@@ -104,7 +104,7 @@ fn end_of_line(fragments: [Fragment], start: Int) -> Int {
 }
 
 fn outer(a: Level, b: Level) -> Level {
-  Level { depth: min(a.depth, b.depth), padding: min(a.padding, b.padding) }
+  Level { depth: min(a.depth, b.depth), thickness: min(a.thickness, b.thickness) }
 }
 
 fn Cell.new(box: Rect, is_space: Bool, level: Level) -> Cell {
@@ -151,13 +151,13 @@ fn row_of(fragments: [Fragment], tree: Tree, start: Int, end: Int) -> Row {
 
     top = min(top, cell.box.top)
     bottom = max(bottom, cell.box.bottom)
-    most_padding = max(most_padding, cell.level.padding)
+    most_padding = max(most_padding, cell.level.thickness)
   }
 
   outermost = cells[0].until_end
   Row {
     cells,
-    entry: tree.shared[start],
+    entry: tree.gaps[start].level,
     outermost,
     most_padding,
     top,
@@ -184,12 +184,12 @@ fn cells_of(fragments: [Fragment], tree: Tree, start: Int, end: Int) -> List<Cel
     invariant cells.size == max(0, 2 * (at - start) - 1)
 
     if at > start {
-      proof listing.padding_is_limited(tree.list, at - 1, at)
+      proof listing.thickness_is_limited(tree.list, at - 1, at)
       cells.push(
         Cell(
           space_between(fragments[at - 1], fragments[at]),
           is_space: true,
-          level: tree.shared[at],
+          level: tree.gaps[at].level,
         )
       )
     }
@@ -234,7 +234,8 @@ fn shift_below(placed: [PlacedRow], row: Row, source: ProofOnly<Source>) -> Int 
       break
     }
 
-    always_shared = min(between.padding, min(upper.row.outermost.padding, row.outermost.padding))
+    always_shared =
+      min(between.thickness, min(upper.row.outermost.thickness, row.outermost.thickness))
     most_room = upper.row.most_padding + row.most_padding - 2 * always_shared
     proof levels_across_rows(source, upper.row, row)
     if upper.row.bottom + upper.shift + most_room > row.top + shift {
@@ -284,7 +285,7 @@ fn lack_between(upper: [Cell], lower: [Cell], between: Level, most_room: Int) ->
 
 // Returns how much further down the lower of two cells has to be, or 0 if they're clear.
 fn lack(above: Cell, below: Cell, between: Level) -> Int {
-  proved require above.is_small() and below.is_small() and is_padding(between.padding)
+  proved require above.is_small() and below.is_small() and is_padding(between.thickness)
   claim result == cell_lack(above, below, between)
 
   shared = outer(between, outer(above.until_end, below.since_start))
@@ -293,7 +294,7 @@ fn lack(above: Cell, below: Cell, between: Level) -> Int {
   if above.is_space and shared.depth == above.level.depth { return 0 }
   if below.is_space and shared.depth == below.level.depth { return 0 }
 
-  needed = above.level.padding + below.level.padding - 2 * shared.padding
+  needed = above.level.thickness + below.level.thickness - 2 * shared.thickness
   if above.box.right + needed <= below.box.left or below.box.right + needed <= above.box.left {
     return 0
   }

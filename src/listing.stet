@@ -4,7 +4,18 @@ import ./tree { Span, SpanProblem }
 part proofs/listing
 
 // A span, with the position of its parent in the same list.
-pub spec data Entry { start: Int, end: Int, padding: Int, margin: Int, parent: Int, depth: Int }
+pub spec data Entry {
+  start: Int,
+  end: Int,
+  padding: Int,
+  margin: Int,
+  overhang: Int,  // The part of its margin that doesn't fit in its parent's padding.
+  parent: Int,
+  depth: Int,
+}
+
+// What a span adds to the distance from its text to the outlines further out.
+pub spec fn Entry.thickness(self) -> Int { @padding + @overhang }
 
 // What a span counts toward the limit on the total.
 pub spec fn Entry.allowance(self) -> Int { @padding + @margin }
@@ -17,7 +28,7 @@ pub spec fn listed(spans: [Span], fragment_count: Int) -> [Entry] {
 }
 
 pub spec fn whole_text(fragment_count: Int) -> Entry {
-  Entry { start: 0, end: fragment_count, padding: 0, margin: 0, parent: -1, depth: 0 }
+  Entry { start: 0, end: fragment_count, padding: 0, margin: 0, overhang: 0, parent: -1, depth: 0 }
 }
 
 // Adds the siblings from one of them on, and all that's inside them.
@@ -31,14 +42,15 @@ pub spec fn with_spans(list: [Entry], siblings: [Span], from: Int, parent: Int) 
 }
 
 pub spec fn entry_for(list: [Entry], span: Span, parent: Int) -> Entry {
-  depth = if 0 <= parent < list.size { list[parent].depth + 1 } else { 0 }
+  outer = if 0 <= parent < list.size { list[parent] } else { whole_text(0) }
   Entry {
     start: span.start,
     end: span.end,
     padding: span.padding,
     margin: span.margin,
+    overhang: max(0, span.margin - outer.padding),
     parent,
-    depth,
+    depth: outer.depth + 1,
   }
 }
 
@@ -111,14 +123,24 @@ pub spec fn owns(list: [Entry], at: Int, first: Int, last: Int) -> Bool {
     }
 }
 
-// The total padding of the spans that hold some fragments.
-pub spec fn padding_around(list: [Entry], first: Int, last: Int) -> Int {
+// The total thickness of the spans that hold some fragments.
+pub spec fn thickness_around(list: [Entry], first: Int, last: Int) -> Int {
   opaque
-  list.sum(entry => if entry.holds(first, last) { entry.padding } else { 0 })
+  list.sum(entry => if entry.holds(first, last) { entry.thickness() } else { 0 })
 }
 
 // How many spans hold some fragments.
 pub spec fn depth_around(list: [Entry], first: Int, last: Int) -> Int {
   opaque
   list.sum(entry => if entry.depth > 0 and entry.holds(first, last) { 1 } else { 0 })
+}
+
+// The outermost span that holds one fragment and not another. If there's none, this has no margin.
+pub spec fn outermost(list: [Entry], i: Int, other: Int) -> Entry {
+  opaque
+  if list.find_where(entry => entry.holds(i, i) and not entry.holds(other, other)) is some(at) {
+    list[at]
+  } else {
+    whole_text(0)
+  }
 }

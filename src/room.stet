@@ -1,14 +1,26 @@
 // The words that claims use for the room between pieces of text. None of this runs.
 import ./geometry { Rect }
-import ./listing { Entry, depth_around, padding_around }
+import ./listing { Entry, depth_around, thickness_around }
 import ./text { Fragment }
 
 part proofs/room
 
-// The padding of the spans that end or begin just before a fragment.
-pub spec fn padding_between(list: [Entry], i: Int) -> Int {
+// The thickness of the spans that end or begin just before a fragment.
+pub spec fn thickness_between(list: [Entry], i: Int) -> Int {
   opaque
-  list.sum(entry => if entry.end == i or entry.start == i { entry.padding } else { 0 })
+  list.sum(entry => if entry.end == i or entry.start == i { entry.thickness() } else { 0 })
+}
+
+// Of the spans that part two fragments, the outermost on each side has no parent's outline to push
+// out. So those two leave out their overhangs, and share the larger of their margins.
+pub spec fn margin_adjustment(list: [Entry], first: Int, last: Int) -> Int {
+  (a, b) = (listing.outermost(list, first, last), listing.outermost(list, last, first))
+  max(a.margin, b.margin) - a.overhang - b.overhang
+}
+
+// The room for the outlines that end or begin just before a fragment, and the margin between them.
+pub spec fn room_before(list: [Entry], i: Int) -> Int {
+  thickness_between(list, i) + margin_adjustment(list, i - 1, i)
 }
 
 // The width of the space before a fragment.
@@ -22,7 +34,7 @@ pub spec fn space_before(fragments: [Fragment], i: Int) -> Int {
 pub spec fn has_exact_spaces(list: [Entry], given: [Fragment], moved: [Fragment]) -> Bool {
   moved.size == given.size and every i in 1..given.size {
     given[i - 1].line != given[i].line
-      or space_before(moved, i) == max(space_before(given, i), padding_between(list, i))
+      or space_before(moved, i) == max(space_before(given, i), room_before(list, i))
   }
 }
 
@@ -65,9 +77,9 @@ pub spec fn area_of(fragments: [Fragment], piece: Int) -> Area {
 
 // The padding of the spans that are around one of two pieces and not the other.
 pub spec fn room_between(list: [Entry], earlier: Int, later: Int) -> Int {
-  padding_around(list, first_of(earlier), last_of(earlier))
-    + padding_around(list, first_of(later), last_of(later))
-    - 2 * padding_around(list, first_of(earlier), last_of(later))
+  thickness_around(list, first_of(earlier), last_of(earlier))
+    + thickness_around(list, first_of(later), last_of(later))
+    - 2 * thickness_around(list, first_of(earlier), last_of(later))
 }
 
 // Whether a piece is a space whose spans all hold two pieces. Their outlines may reach into it.

@@ -42,10 +42,33 @@ pub BadSpan is Shown {
   }
 }
 
-// How many spans are around a place in the text, and the sum of their paddings.
-pub data Level { depth: Int, padding: Int }
+// A span's margin. The overhang is the part that doesn't fit in its parent's padding, and so pushes
+// the parent's outline out. They're 32 bits, since a large text keeps millions of them.
+pub data Margin { width: u32, overhang: u32 }
 
-pub const outside = Level { depth: 0, padding: 0 }
+const no_margin = Margin { width: 0, overhang: 0 }
+
+// How many spans are around a place in the text, and the sum of their paddings and overhangs.
+pub data Level { depth: Int, thickness: Int }
+
+pub const outside = Level { depth: 0, thickness: 0 }
+
+// The text from one fragment to another.
+pub data Run {
+  level: Level,               // The spans around all of it.
+  first: Margin = no_margin,  // That of the outermost span that holds only its first end.
+  last: Margin = no_margin,   // The same for its last end.
+}
+
+// How far apart the two ends have to be, given their levels. The outermost spans at the two ends
+// are siblings, which share their margins.
+pub fn Run.room(self, first: Level, last: Level) -> Int {
+  proved require @level.is_small() and first.is_small() and last.is_small()
+
+  first_reach = first.thickness - @level.thickness - @first.overhang
+  last_reach = last.thickness - @level.thickness - @last.overhang
+  first_reach + max(@first.width, @last.width) + last_reach
+}
 
 // Something directly inside a node, by its index among the fragments or the nodes.
 pub type Item = fragment(Int) | node(Int)
@@ -54,7 +77,7 @@ pub data Node {
   start: Int,
   end: Int,
   padding: Int,
-  margin: Int,
+  margin: Margin,
   parent: Int,             // This is -1 for the whole text.
   level: Level,            // This includes the node itself.
   items: List<Item> = [],  // These are in reading order.
@@ -70,25 +93,34 @@ pub fn Item.start(self, nodes: [Node]) -> Int {
   }
 }
 
+pub fn Item.margin(self, nodes: [Node]) -> Margin {
+  proved require if self is :node(at) { 0 <= at < nodes.size }
+
+  match self {
+    :fragment(_) => no_margin
+    :node(at) => nodes[at].margin
+  }
+}
+
 pub data Tree {
   // The first node stands for the whole text. The spans follow, each parent before its children.
   nodes: List<Node>,
   // For each fragment, the spans around it.
   around: List<Level>,
-  // For each fragment, the spans that are around both it and the one before it.
-  shared: List<Level>,
+  // For each fragment, the run from the one before it.
+  gaps: List<Run>,
   list: ProofOnly<List<Entry>>,
 }
 
-// The padding of the spans that end or begin between this fragment and the one before it.
-pub fn Tree.padding_before(self, index: Int) -> Int {
+// The room that outlines and margins need between this fragment and the one before it.
+pub fn Tree.room_before(self, index: Int) -> Int {
   proved require 1 <= index < @around.size and @has_levels(@around.size)
-  claim 0 <= result <= 1 << 59 and result == room.padding_between(@list, index)
+  claim 0 <= result <= 1 << 59 and result == room.room_before(@list, index)
 
-  proof room.padding_between_neighbors(@list, index)
+  proof room.thickness_between_neighbors(@list, index)
   proof listing.longer_is_outer(@list, index - 1, index - 1, index - 1, index)
   proof listing.longer_is_outer(@list, index - 1, index, index, index)
-  @around[index - 1].padding + @around[index].padding - 2 * @shared[index].padding
+  @gaps[index].room(@around[index - 1], @around[index])
 }
 
 type Pending { span: read Span, parent: Int }
@@ -131,7 +163,14 @@ fn nodes_of(spans: [Span], fragment_count: Size, limit: Int) -> List<Node> fails
   }
 
   var nodes: List<Node> = [
-    Node { start: 0, end: fragment_count, padding: 0, margin: 0, parent: -1, level: outside },
+    Node {
+      start: 0,
+      end: fragment_count,
+      padding: 0,
+      margin: no_margin,
+      parent: -1,
+      level: outside,
+    },
   ]
   var pending = List<Pending>(), total = 0
   push_all(edit pending, spans, 0)
@@ -151,7 +190,7 @@ fn nodes_of(spans: [Span], fragment_count: Size, limit: Int) -> List<Node> fails
     invariant every waiting in pending { 0 <= waiting.parent < nodes.size }
     invariant total == listing.total_allowance(done) <= limit
     invariant every node in nodes {
-      0 <= node.level.padding <= total and node.level.depth < nodes.size
+      0 <= node.level.thickness <= total and node.level.depth < nodes.size
     }
 
     at = nodes.size
@@ -202,7 +241,7 @@ fn children_of(nodes: [Node], list: ProofOnly<List<Entry>>) -> List<List<Int>> {
 
 fn node_inside(nodes: [Node], parent_at: Int, span: Span) -> Node fails BadSpan {
   require 0 <= parent_at < nodes.size
-  proved require 0 <= nodes[parent_at].level.padding <= 1 << 58
+  proved require 0 <= nodes[parent_at].level.thickness <= 1 << 58
     and nodes[parent_at].level.depth < nodes.size
 
   parent = nodes[parent_at]
@@ -223,15 +262,13 @@ fn node_inside(nodes: [Node], parent_at: Int, span: Span) -> Node fails BadSpan 
     fail BadSpan { index, problem: :bad_margin }
   }
 
-  level = Level { depth: parent.level.depth + 1, padding: parent.level.padding + span.padding }
-  Node {
-    start: span.start,
-    end: span.end,
-    padding: span.padding,
-    margin: span.margin,
-    parent: parent_at,
-    level,
+  margin = Margin { width: u32(span.margin), overhang: u32(max(0, span.margin - parent.padding)) }
+  level = Level {
+    depth: parent.level.depth + 1,
+    thickness: parent.level.thickness + span.padding + margin.overhang,
   }
+
+  Node { start: span.start, end: span.end, padding: span.padding, margin, parent: parent_at, level }
 }
 
 // Returns a node's children, along with the fragments that none of them covers.
@@ -296,11 +333,12 @@ fn with_levels(
     and result.has_nodes(fragment_count)
     and result.has_levels(fragment_count)
 
-  var around = List.filled(fragment_count, outside), shared = List.filled(fragment_count, outside)
+  var around = List.filled(fragment_count, outside)
+  var gaps = List.filled(fragment_count, Run { level: outside })
   proof listing.nothing_before_the_text(list)
   for at, node in nodes {
     invariant every i in 0..fragment_count {
-      shared[i].is_around(list, i - 1, i) or i > 0 and listing.owner(list, i - 1, i) >= at
+      gaps[i].is_from(list, i - 1, i) or i > 0 and listing.owner(list, i - 1, i) >= at
     }
 
     prove is_whole_node(node, list, at)
@@ -314,7 +352,7 @@ fn with_levels(
       }
 
       invariant every i in 0..fragment_count {
-        shared[i].is_around(list, i - 1, i)
+        gaps[i].is_from(list, i - 1, i)
           or i > 0
             and (listing.owner(list, i - 1, i) > at
               or listing.owner(list, i - 1, i) == at
@@ -325,9 +363,12 @@ fn with_levels(
       start = item.start(nodes)
       proof levels_of_item(list, node, at, done)
       if item is :fragment(_) { around[start] = node.level }
-      if start > node.start { shared[start] = node.level }
+      if done > 0 {
+        first = node.items[done - 1].margin(nodes)
+        gaps[start] = Run { level: node.level, first, last: item.margin(nodes) }
+      }
     }
   }
 
-  Tree { nodes, around, shared, list }
+  Tree { nodes, around, gaps, list }
 }

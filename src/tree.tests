@@ -5,9 +5,9 @@ test "spans keep the caller's order, and their items are in reading order" {
   expect tree.nodes.map(node => (node.start, node.end)) == [(0, 6), (1, 5), (3, 5), (1, 2)]
   expect tree.nodes[0].items == [:fragment(0), :node(1), :fragment(5)]
   expect tree.nodes[1].items == [:node(3), :fragment(2), :node(2)]
-  expect tree.around.map(level => level.padding) == [0, 6, 2, 3, 3, 0]
-  expect tree.shared.map(level => level.padding) == [0, 0, 2, 2, 3, 0]
-  expect tree.shared.map(level => level.depth) == [0, 0, 1, 1, 2, 0]
+  expect tree.around.map(level => level.thickness) == [0, 6, 2, 3, 3, 0]
+  expect tree.gaps.map(gap => gap.level.thickness) == [0, 0, 2, 2, 3, 0]
+  expect tree.gaps.map(gap => gap.level.depth) == [0, 0, 1, 1, 2, 0]
 }
 
 fn inside_parent(children: [Span]) -> Tree { flatten([Span { start: 1, end: 4, children }], 5) }

@@ -24,6 +24,15 @@ pub fn span(start: Int, end: Int, padding: Int, children: [Span] = []) -> Span {
   Span { start, end, padding, children }
 }
 
+pub fn spaced(start: Int, end: Int, padding: Int, margin: Int, children: [Span] = []) -> Span {
+  Span { start, end, padding, margin, children }
+}
+
+// Makes a fragment that's 20 wide and 10 high, unless it's told otherwise.
+pub fn placed(line: Int, x: Int, y: Int, width: Int = 20, height: Int = 10) -> Fragment {
+  Fragment { line, x, y, width, height }
+}
+
 pub data Sample { fragments: List<Fragment>, spans: List<Span> }
 
 // Makes a crowded text, with ragged and indented lines, fragments of mixed heights, and

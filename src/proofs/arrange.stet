@@ -85,6 +85,6 @@ proof fn moved_line_has_height_to_spare(
   room.fragments_are_in_order(given, b, c)
   room.fragments_are_in_order(given, b, d)
   later_lines_move_further(given, moved, start, d)
-  listing.no_padding_is_around(list, a, b)
-  listing.no_padding_is_around(list, a, d)
+  listing.no_thickness_is_around(list, a, b)
+  listing.no_thickness_is_around(list, a, d)
 }

@@ -33,9 +33,9 @@ spec fn Cell.is_small(self) -> Bool {
     and is_near(@box.top)
     and is_near(@box.right)
     and is_near(@box.bottom)
-    and is_padding(@level.padding)
-    and is_padding(@since_start.padding)
-    and is_padding(@until_end.padding)
+    and is_padding(@level.thickness)
+    and is_padding(@since_start.thickness)
+    and is_padding(@until_end.thickness)
 }
 
 spec fn is_cell_of(source: Source, cell: Cell, piece: Int) -> Bool {
@@ -47,7 +47,7 @@ spec fn is_cell_of(source: Source, cell: Cell, piece: Int) -> Bool {
 }
 
 spec fn is_within(cell: Cell, top: Int, bottom: Int, most_padding: Int) -> Bool {
-  top <= cell.box.top and cell.box.bottom <= bottom and cell.level.padding <= most_padding
+  top <= cell.box.top and cell.box.bottom <= bottom and cell.level.thickness <= most_padding
 }
 
 spec fn is_cell_in(source: Source, row: Row, at: Int) -> Bool {
@@ -92,8 +92,8 @@ spec fn cell_lack(above: Cell, below: Cell, between: Level) -> Int {
   claim result >= 0
 
   depth = min(between.depth, min(above.until_end.depth, below.since_start.depth))
-  padding = min(between.padding, min(above.until_end.padding, below.since_start.padding))
-  needed = above.level.padding + below.level.padding - 2 * padding
+  padding = min(between.thickness, min(above.until_end.thickness, below.since_start.thickness))
+  needed = above.level.thickness + below.level.thickness - 2 * padding
   if above.is_space and depth == above.level.depth
       or below.is_space and depth == below.level.depth
       or above.box.right + needed <= below.box.left
@@ -131,7 +131,7 @@ proof fn lack_is_limited(
   j: Int,
 ) {
   require are_rows(source, upper, lower), 0 <= i < upper.cells.size, 0 <= j < lower.cells.size
-  require always_shared <= listing.padding_around(source.list, upper.start, lower.end - 1)
+  require always_shared <= listing.thickness_around(source.list, upper.start, lower.end - 1)
 
   spec most_room = upper.most_padding + lower.most_padding - 2 * always_shared
   spec found = source.lack(2 * upper.start + i, 2 * lower.start + j)
@@ -148,14 +148,14 @@ proof fn levels_across_rows(source: Source, upper: Row, lower: Row) {
   require are_rows(source, upper, lower)
 
   spec list = source.list
-  claim listing.padding_around(list, upper.start, lower.end - 1) == min(
-    listing.padding_around(list, upper.end - 1, lower.start),
-    min(upper.outermost.padding, lower.outermost.padding),
+  claim listing.thickness_around(list, upper.start, lower.end - 1) == min(
+    listing.thickness_around(list, upper.end - 1, lower.start),
+    min(upper.outermost.thickness, lower.outermost.thickness),
   )
   claim upper.start == 0
-    or listing.padding_around(list, upper.start - 1, lower.start) == min(
-      listing.padding_around(list, upper.end - 1, lower.start),
-      min(upper.outermost.padding, upper.entry.padding),
+    or listing.thickness_around(list, upper.start - 1, lower.start) == min(
+      listing.thickness_around(list, upper.end - 1, lower.start),
+      min(upper.outermost.thickness, upper.entry.thickness),
     )
   claim upper.start == 0
     or listing.depth_around(list, upper.start - 1, lower.start) == min(
@@ -182,7 +182,7 @@ spec fn run_rightward(cells: [Cell]) -> Bool {
 
 // Whether only the cells that are near each other have to be compared.
 spec fn can_be_swept(upper: [Cell], lower: [Cell], between: Level, most_room: Int) -> Bool {
-  is_padding(between.padding)
+  is_padding(between.thickness)
     and -(1 << 59) <= most_room <= 1 << 59
     and run_rightward(upper)
     and run_rightward(lower)
@@ -205,7 +205,7 @@ proof fn cells_run_rightward(source: Source, row: Row) {
 }
 
 proof fn rows_can_be_swept(source: Source, upper: Row, lower: Row, between: Level, most_room: Int) {
-  spec always_shared = listing.padding_around(source.list, upper.start, lower.end - 1)
+  spec always_shared = listing.thickness_around(source.list, upper.start, lower.end - 1)
 
   require are_rows(source, upper, lower), between.is_around(source.list, upper.end - 1, lower.start)
   require most_room == upper.most_padding + lower.most_padding - 2 * always_shared
@@ -295,7 +295,7 @@ proof fn most_lack_is_row_lack(source: Source, upper: Row, lower: Row, between: 
 
 proof fn row_lack_is_limited(source: Source, upper: Row, lower: Row, always_shared: Int) {
   require are_rows(source, upper, lower)
-  require always_shared <= listing.padding_around(source.list, upper.start, lower.end - 1)
+  require always_shared <= listing.thickness_around(source.list, upper.start, lower.end - 1)
 
   spec limit =
     max(0, upper.bottom + upper.most_padding + lower.most_padding - 2 * always_shared - lower.top)
@@ -586,14 +586,15 @@ proof fn placed_rows_have_room(source: Source, placed: [PlacedRow], moved: [Frag
 
 // A span can push a row down from the line where it begins or ends, and from the line next to that.
 spec fn shift_limit(source: Source, row: Row) -> Int {
-  listing.padding_passed(source.list, row.start) + listing.padding_passed(source.list, row.end - 1)
+  listing.allowance_passed(source.list, row.start)
+    + listing.allowance_passed(source.list, row.end - 1)
 }
 
 proof fn shift_limit_is_small(source: Source, row: Row) {
   require source.is_good(), is_row(source, row)
   claim 0 <= shift_limit(source, row) <= 1 << 60
 
-  listing.padding_is_passed(source.list, row.start, row.end - 1)
+  listing.allowance_is_passed(source.list, row.start, row.end - 1)
 }
 
 proof fn shift_is_limited(source: Source, placed: [PlacedRow], at: Int, row: Row) {
@@ -609,10 +610,10 @@ proof fn shift_is_limited(source: Source, placed: [PlacedRow], at: Int, row: Row
   claim -(1 << 61) <= upper.reach <= 1 << 62
 
   rows_are_in_order(source, placed, at, placed.size - 1)
-  passed = listing.padding_passed(source.list, row.end - 1)
-    - listing.padding_passed(source.list, upper.row.start)
-  listing.padding_is_passed(source.list, upper.row.start, row.end - 1)
-  listing.padding_is_passed(source.list, upper.row.end - 1, row.start)
+  passed = listing.allowance_passed(source.list, row.end - 1)
+    - listing.allowance_passed(source.list, upper.row.start)
+  listing.allowance_is_passed(source.list, upper.row.start, row.end - 1)
+  listing.allowance_is_passed(source.list, upper.row.end - 1, row.start)
   prove every j in 0..row.cells.size {
     every i in 0..upper.row.cells.size { piece_lack(source, upper.row, row, i, j) <= passed }
   } by {
@@ -625,10 +626,10 @@ proof fn shift_is_limited(source: Source, placed: [PlacedRow], at: Int, row: Row
 
 proof fn levels_are_limited(source: Source, upper: Row, lower: Row) {
   require are_rows(source, upper, lower)
-  claim is_padding(upper.outermost.padding) and is_padding(lower.outermost.padding)
-  claim is_padding(listing.padding_around(source.list, upper.end - 1, lower.start))
-  claim is_padding(listing.padding_around(source.list, upper.start, lower.end - 1))
+  claim is_padding(upper.outermost.thickness) and is_padding(lower.outermost.thickness)
+  claim is_padding(listing.thickness_around(source.list, upper.end - 1, lower.start))
+  claim is_padding(listing.thickness_around(source.list, upper.start, lower.end - 1))
 
-  listing.padding_is_limited(source.list, upper.start, upper.end - 1)
-  listing.padding_is_limited(source.list, lower.start, lower.end - 1)
+  listing.thickness_is_limited(source.list, upper.start, upper.end - 1)
+  listing.thickness_is_limited(source.list, lower.start, lower.end - 1)
 }

@@ -7,6 +7,7 @@ pub spec fn is_tree(list: [Entry]) -> Bool {
     and list[0].end >= 0
     and list[0].padding == 0
     and list[0].margin == 0
+    and list[0].overhang == 0
     and list[0].depth == 0
     and list[0].parent == -1
     and is_valid(list)
@@ -20,20 +21,20 @@ pub spec fn is_below_parent(list: [Entry], at: Int) -> Bool {
     and list[at].depth == list[list[at].parent].depth + 1
 }
 
-// The padding of a span and of all its ancestors.
-pub spec fn padding_inside(list: [Entry], at: Int) -> Int {
+// The thickness of a span and of all its ancestors.
+pub spec fn thickness_inside(list: [Entry], at: Int) -> Int {
   decreases at
 
   if not (0 < at < list.size and 0 <= list[at].parent < at) { return 0 }
-  list[at].padding + padding_inside(list, list[at].parent)
+  list[at].thickness() + thickness_inside(list, list[at].parent)
 }
 
-pub proof fn padding_inside_is_not_negative(list: [Entry], at: Int) {
+pub proof fn thickness_inside_is_not_negative(list: [Entry], at: Int) {
   require is_tree(list), 0 <= at < list.size
   decreases at
-  claim padding_inside(list, at) >= 0
+  claim thickness_inside(list, at) >= 0
 
-  if at > 0 { padding_inside_is_not_negative(list, list[at].parent) }
+  if at > 0 { thickness_inside_is_not_negative(list, list[at].parent) }
 }
 
 // The innermost span that holds some fragments, which is the last one in the list.
@@ -77,8 +78,8 @@ proof fn holders_form_a_chain(list: [Entry], count: Int, first: Int, last: Int) 
     }
   }
 
-  claim list[..count].sum(entry => if entry.holds(first, last) { entry.padding } else { 0 })
-    == padding_inside(list, inner)
+  claim list[..count].sum(entry => if entry.holds(first, last) { entry.thickness() } else { 0 })
+    == thickness_inside(list, inner)
   claim list[..count].sum(entry => if entry.depth > 0 and entry.holds(first, last) { 1 } else { 0 })
     == list[inner].depth
 
@@ -91,7 +92,7 @@ proof fn holders_form_a_chain(list: [Entry], count: Int, first: Int, last: Int) 
 
 pub proof fn level_of_owner(list: [Entry], at: Int, first: Int, last: Int) {
   require is_tree(list), owns(list, at, first, last)
-  claim padding_around(list, first, last) == padding_inside(list, at)
+  claim thickness_around(list, first, last) == thickness_inside(list, at)
   claim depth_around(list, first, last) == list[at].depth
 
   holders_form_a_chain(list, list.size, first, last)
@@ -99,7 +100,7 @@ pub proof fn level_of_owner(list: [Entry], at: Int, first: Int, last: Int) {
 
 pub proof fn nothing_before_the_text(list: [Entry]) {
   require is_tree(list)
-  claim padding_around(list, -1, 0) == 0 and depth_around(list, -1, 0) == 0
+  claim thickness_around(list, -1, 0) == 0 and depth_around(list, -1, 0) == 0
 }
 
 // Fewer spans hold a longer run of fragments.
@@ -111,16 +112,16 @@ pub proof fn longer_is_outer(
   last: Int,
 ) {
   require is_tree(list), first <= inner_first, inner_last <= last
-  claim 0 <= padding_around(list, first, last) <= padding_around(list, inner_first, inner_last)
-  claim padding_around(list, inner_first, inner_last) <= 1 << 58
+  claim 0 <= thickness_around(list, first, last) <= thickness_around(list, inner_first, inner_last)
+  claim thickness_around(list, inner_first, inner_last) <= 1 << 58
   claim 0 <= depth_around(list, first, last) <= depth_around(list, inner_first, inner_last)
 }
 
 // Spans nest, so those around a run are the ones around the outer of its two halves.
 pub proof fn outer_half(list: [Entry], first: Int, middle: Int, last: Int) {
   require is_tree(list), 0 <= first <= middle <= last < list[0].end
-  claim padding_around(list, first, last)
-    == min(padding_around(list, first, middle), padding_around(list, middle, last))
+  claim thickness_around(list, first, last)
+    == min(thickness_around(list, first, middle), thickness_around(list, middle, last))
   claim depth_around(list, first, last)
     == min(depth_around(list, first, middle), depth_around(list, middle, last))
 
@@ -139,7 +140,7 @@ pub proof fn outer_half(list: [Entry], first: Int, middle: Int, last: Int) {
 
 proof fn same_holders(list: [Entry], a: Int, b: Int, c: Int, d: Int) {
   require every entry in list { entry.holds(a, b) == entry.holds(c, d) }
-  claim padding_around(list, a, b) == padding_around(list, c, d)
+  claim thickness_around(list, a, b) == thickness_around(list, c, d)
   claim depth_around(list, a, b) == depth_around(list, c, d)
 }
 
@@ -168,15 +169,15 @@ proof fn unpadded_spans_are_added(list: [Entry], siblings: [Span], from: Int, pa
   }
 }
 
-pub proof fn no_padding_is_around(list: [Entry], first: Int, last: Int) {
+pub proof fn no_thickness_is_around(list: [Entry], first: Int, last: Int) {
   require every entry in list { entry.padding == 0 }
-  claim padding_around(list, first, last) == 0
+  claim thickness_around(list, first, last) == 0
 }
 
 pub proof fn level_inside(list: [Entry], at: Int, first: Int, last: Int) {
   require is_tree(list), 0 <= at < list.size, first <= last, list[at].holds(first, last)
   decreases list.size - at
-  claim padding_around(list, first, last) >= padding_inside(list, at)
+  claim thickness_around(list, first, last) >= thickness_inside(list, at)
   claim depth_around(list, first, last) >= list[at].depth
 
   if list.find_where(entry => entry.parent == at and entry.holds(first, last)) is some(child) {
@@ -195,22 +196,22 @@ pub proof fn total_of_part(list: [Entry], count: Int) {
   claim if is_valid(list) { total_allowance(list[..count]) <= 1 << 58 }
 }
 
-pub proof fn padding_is_limited(list: [Entry], first: Int, last: Int) {
+pub proof fn thickness_is_limited(list: [Entry], first: Int, last: Int) {
   require is_tree(list)
-  claim 0 <= padding_around(list, first, last) <= 1 << 58
+  claim 0 <= thickness_around(list, first, last) <= 1 << 58
 }
 
-// The padding of the spans that have begun by a fragment, and again of those that have ended. It
+// The allowance of the spans that have begun by a fragment, and again of those that have ended. It
 // limits how far that fragment can be pushed.
-pub spec fn padding_passed(list: [Entry], i: Int) -> Int {
+pub spec fn allowance_passed(list: [Entry], i: Int) -> Int {
   opaque
-  list.sum(entry => if entry.start <= i { entry.padding } else { 0 })
-    + list.sum(entry => if entry.end <= i { entry.padding } else { 0 })
+  list.sum(entry => if entry.start <= i { entry.allowance() } else { 0 })
+    + list.sum(entry => if entry.end <= i { entry.allowance() } else { 0 })
 }
 
-pub proof fn padding_is_passed(list: [Entry], i: Int, j: Int) {
+pub proof fn allowance_is_passed(list: [Entry], i: Int, j: Int) {
   require is_tree(list), i <= j
-  claim 0 <= padding_passed(list, i) <= padding_passed(list, j) <= 1 << 59
+  claim 0 <= allowance_passed(list, i) <= allowance_passed(list, j) <= 1 << 59
 
   prove every at in 1..list.size { list[at].padding >= 0 } by { prove fits_parent(list, at) }
 }

@@ -1,11 +1,11 @@
 part of room
 
-pub proof fn padding_between_neighbors(list: [Entry], i: Int) {
+pub proof fn thickness_between_neighbors(list: [Entry], i: Int) {
   require listing.is_tree(list)
-  claim padding_between(list, i)
-    == padding_around(list, i - 1, i - 1)
-      + padding_around(list, i, i)
-      - 2 * padding_around(list, i - 1, i)
+  claim thickness_between(list, i)
+    == thickness_around(list, i - 1, i - 1)
+      + thickness_around(list, i, i)
+      - 2 * thickness_around(list, i - 1, i)
 
   prove every at in 1..list.size { list[at].start < list[at].end }
 }
@@ -62,7 +62,7 @@ pub spec fn has_room(list: [Entry], fragments: [Fragment]) -> Bool {
     and has_room_between_lines(list, fragments)
     and every i in 1..fragments.size {
       fragments[i - 1].line != fragments[i].line
-        or space_before(fragments, i) >= padding_between(list, i)
+        or space_before(fragments, i) >= room_before(list, i)
     }
 }
 
@@ -73,9 +73,11 @@ pub proof fn room_along_line(list: [Entry], fragments: [Fragment], i: Int, j: In
     fragments[i].line == fragments[j].line
   decreases j - i
   claim fragments[j].x - fragments[i].x - fragments[i].width
-    >= padding_around(list, i, i) + padding_around(list, j, j) - 2 * padding_around(list, i, j)
+    >= thickness_around(list, i, i)
+      + thickness_around(list, j, j)
+      - 2 * thickness_around(list, i, j)
 
-  padding_between_neighbors(list, j)
+  thickness_between_neighbors(list, j)
   if i < j - 1 {
     room_along_line(list, fragments, i, j - 1)
     listing.outer_half(list, i, j - 1, j)
@@ -88,7 +90,7 @@ pub proof fn room_along_line(list: [Entry], fragments: [Fragment], i: Int, j: In
 pub proof fn room_is_passed(list: [Entry], first: Int, earlier: Int, later: Int, last: Int) {
   require listing.is_tree(list), 0 <= 2 * first <= earlier < later <= 2 * last
   claim room_between(list, earlier, later)
-    <= listing.padding_passed(list, last) - listing.padding_passed(list, first)
+    <= listing.allowance_passed(list, last) - listing.allowance_passed(list, first)
 
   prove every at in 1..list.size { list[at].padding >= 0 }
 

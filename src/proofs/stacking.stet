@@ -13,8 +13,8 @@ spec fn piece_reach(
 ) -> Int? {
   if not room.is_piece(fragments, piece) { return none }
   area = room.area_of(fragments, piece)
-  padding = listing.padding_around(list, room.first_of(piece), room.last_of(piece))
-    - listing.padding_inside(list, inside)
+  padding = listing.thickness_around(list, room.first_of(piece), room.last_of(piece))
+    - listing.thickness_inside(list, inside)
   if not (area.left - padding <= x < area.right + padding) { return none }
   some(padding + if side is :top { -area.top } else { area.bottom })
 }
@@ -216,7 +216,7 @@ proof fn parent_owns_both(
   require listing.is_tree(list), are_in_turn(list, at, earlier, later)
   require earlier.first(list) <= first < earlier.end(list),
     later.first(list) <= last < later.end(list)
-  claim listing.padding_around(list, first, last) == listing.padding_inside(list, at)
+  claim listing.thickness_around(list, first, last) == listing.thickness_inside(list, at)
   claim listing.depth_around(list, first, last) == list[at].depth
 
   listing.level_of_owner(list, at, first, last)
@@ -328,7 +328,7 @@ proof fn needed_reach_is_near(
     is_needed(list, fragments, at, side, x, reach)
   claim -(5 << 59) <= x <= 5 << 59 and reach <= 5 << 59
 
-  listing.padding_inside_is_not_negative(list, list[at].parent)
+  listing.thickness_inside_is_not_negative(list, list[at].parent)
 }
 
 proof fn tight_shape_can_be_padded(

@@ -18,7 +18,7 @@ spec fn is_node_of(node: Node, entry: Entry) -> Bool {
   node.start == entry.start
     and node.end == entry.end
     and node.padding == entry.padding
-    and node.margin == entry.margin
+    and node.margin.is_of(entry)
     and node.parent == entry.parent
     and node.level.depth == entry.depth
 }
@@ -27,7 +27,8 @@ spec fn adds_to_parent(nodes: [Node], at: Int) -> Bool {
   0 <= at < nodes.size
     and 0 <= nodes[at].parent < at
     and nodes[at].level.depth == nodes[nodes[at].parent].level.depth + 1
-    and nodes[at].level.padding == nodes[nodes[at].parent].level.padding + nodes[at].padding
+    and nodes[at].level.thickness
+      == nodes[nodes[at].parent].level.thickness + nodes[at].padding + nodes[at].margin.overhang
 }
 
 // The list that there will be once all the pending spans are added.
@@ -88,16 +89,29 @@ spec fn are_children(children: [Int], list: [Entry], parent: Int, end: Int) -> B
 
 pub spec fn Level.is_around(self, list: [Entry], first: Int, last: Int) -> Bool {
   @depth == listing.depth_around(list, first, last)
-    and @padding == listing.padding_around(list, first, last)
+    and @thickness == listing.thickness_around(list, first, last)
+}
+
+// Sums of a few of these can't overflow.
+pub spec fn Level.is_small(self) -> Bool { 0 <= @thickness <= 1 << 58 }
+
+pub spec fn Margin.is_of(self, entry: Entry) -> Bool {
+  @width == entry.margin and @overhang == entry.overhang
+}
+
+pub spec fn Run.is_from(self, list: [Entry], first: Int, last: Int) -> Bool {
+  @level.is_around(list, first, last)
+    and @first.is_of(listing.outermost(list, first, last))
+    and @last.is_of(listing.outermost(list, last, first))
 }
 
 pub spec fn Tree.has_levels(self, fragment_count: Int) -> Bool {
   listing.is_tree(@list)
     and @list[0].end == fragment_count
     and @around.size == fragment_count
-    and @shared.size == fragment_count
+    and @gaps.size == fragment_count
     and (every i in 0..fragment_count { @around[i].is_around(@list, i, i) })
-    and every i in 0..fragment_count { @shared[i].is_around(@list, i - 1, i) }
+    and every i in 0..fragment_count { @gaps[i].is_from(@list, i - 1, i) }
 }
 
 pub spec fn Tree.has_nodes(self, fragment_count: Int) -> Bool {
@@ -114,7 +128,7 @@ spec fn are_whole_nodes(nodes: [Node], list: [Entry], fragment_count: Int) -> Bo
 pub spec fn is_whole_node(node: Node, list: [Entry], at: Int) -> Bool {
   0 <= at < list.size
     and is_node_of(node, list[at])
-    and node.level.padding == listing.padding_inside(list, at)
+    and node.level.thickness == listing.thickness_inside(list, at)
     and are_items(node.items, list, at)
 }
 
@@ -124,7 +138,7 @@ proof fn nodes_make_a_tree(nodes: [Node], list: [Entry]) {
   claim are_whole_nodes(nodes, list, list[0].end)
 
   prove every at in 0..nodes.size {
-    nodes[at].level.padding == listing.padding_inside(list, at)
+    nodes[at].level.thickness == listing.thickness_inside(list, at)
       and 0 <= list[at].depth <= at
       and list[0].encloses(list[at])
   }
