@@ -1,14 +1,14 @@
 // Makes room between lines.
 //
-// Two pieces of text need as much room between them as the padding of the spans that are around one
-// and not the other. Wherever they're closer than that from side to side, the later one has to be
-// that far below the earlier one. So in any column, outlines are stacked in reading order, which is
-// what lets each be described by just its top and bottom edges.
+// Two pieces of text need room between them for the outlines that are around one and not the other,
+// and for their margins. Wherever they're closer than that from side to side, the later one has to
+// be that far below the earlier one. So in any column, outlines are stacked in reading order, which
+// is what lets each be described by just its top and bottom edges.
 import ./geometry { Rect }
 import ./listing { Entry }
 import ./room { area_of, first_of, is_piece, last_of }
 import ./text { Fragment, space_between }
-import ./tree { Level, Tree }
+import ./tree { Level, Run, Tree }
 
 part proofs/down
 
@@ -18,16 +18,16 @@ type Cell {
   box: Rect,
   is_space: Bool,
   level: Level,
-  since_start: Level,  // The outermost level from the start of the line to here.
-  until_end: Level,    // The outermost level from here to the end of the line.
+  since_start: Run,  // From the start of the line to here.
+  until_end: Run,    // From here to the end of the line.
 }
 
 // A line, at the height where the caller put it.
 type Row {
   cells: List<Cell>,
-  entry: Level,  // The spans that come into it from the line above.
-  outermost: Level,
-  most_padding: Int,
+  entry: Run,  // From the end of the line above to the start of this one.
+  whole: Run,
+  most_allowance: Int,
   top: Int,
   bottom: Int,
   start: ProofOnly<Int>,  // It has the fragments from start up to end.
@@ -37,7 +37,7 @@ type Row {
 type PlacedRow {
   row: Row,
   shift: Int,
-  reach: Int,  // No outline around this line or an earlier one has to go below this.
+  reach: Int,  // No outline or margin around this line or an earlier one has to go below this.
 }
 
 // Moves each line down until its outlines clear those above it. The lines below move along, so no
@@ -68,7 +68,7 @@ pub fn spread(fragments: [Fragment], tree: Tree) -> List<Fragment> {
       moved.push(Fragment { ..fragment, y: fragment.y + shift })
     }
 
-    var reach = row.bottom + shift + row.most_padding
+    var reach = row.bottom + shift + row.most_allowance
     if placed.last() is some(last) { reach = max(reach, last.reach) }
     placed.push(PlacedRow { row, shift, reach })
   }
@@ -103,12 +103,8 @@ fn end_of_line(fragments: [Fragment], start: Int) -> Int {
   end
 }
 
-fn outer(a: Level, b: Level) -> Level {
-  Level { depth: min(a.depth, b.depth), thickness: min(a.thickness, b.thickness) }
-}
-
-fn Cell.new(box: Rect, is_space: Bool, level: Level) -> Cell {
-  Cell { box, is_space, level, since_start: level, until_end: level }
+fn Cell.new(box: Rect, is_space: Bool, run: Run) -> Cell {
+  Cell { box, is_space, level: run.level, since_start: run, until_end: run }
 }
 
 fn row_of(fragments: [Fragment], tree: Tree, start: Int, end: Int) -> Row {
@@ -122,16 +118,16 @@ fn row_of(fragments: [Fragment], tree: Tree, start: Int, end: Int) -> Row {
   var cells = cells_of(fragments, tree, start, end)
   for at in 1..cells.size {
     invariant every i in 0..at {
-      cells[i].since_start.is_around(tree.list, start, last_of(2 * start + i))
+      cells[i].since_start.is_from(tree.list, start, last_of(2 * start + i))
     }
 
     proof listing.outer_half(tree.list, start, first_of(2 * start + at), last_of(2 * start + at))
-    cells[at].since_start = outer(cells[at - 1].since_start, cells[at].level)
+    cells[at].since_start = cells[at - 1].since_start.then(cells[at].since_start)
   }
 
   for at in reverse 1..cells.size {
     invariant every i in at - 1..cells.size {
-      cells[i].until_end.is_around(tree.list, first_of(2 * start + i), end - 1)
+      cells[i].until_end.is_from(tree.list, first_of(2 * start + i), end - 1)
     }
 
     proof listing.outer_half(
@@ -140,26 +136,26 @@ fn row_of(fragments: [Fragment], tree: Tree, start: Int, end: Int) -> Row {
       first_of(2 * start + at),
       end - 1,
     )
-    cells[at - 1].until_end = outer(cells[at - 1].level, cells[at].until_end)
+    cells[at - 1].until_end = cells[at - 1].until_end.then(cells[at].until_end)
   }
 
   prove every i in 0..cells.size { cells[i].is_small() }
 
-  var top = cells[0].box.top, bottom = cells[0].box.bottom, most_padding = 0
+  var top = cells[0].box.top, bottom = cells[0].box.bottom, most_allowance = 0
   for at, cell in cells {
-    invariant every i in 0..at { is_within(cells[i], top, bottom, most_padding) }
+    invariant every i in 0..at { is_within(cells[i], top, bottom, most_allowance) }
 
     top = min(top, cell.box.top)
     bottom = max(bottom, cell.box.bottom)
-    most_padding = max(most_padding, cell.level.thickness)
+    most_allowance = max(most_allowance, cell.level.allowance)
   }
 
-  outermost = cells[0].until_end
+  whole = cells[0].until_end
   Row {
     cells,
-    entry: tree.gaps[start].level,
-    outermost,
-    most_padding,
+    entry: tree.gaps[start],
+    whole,
+    most_allowance,
     top,
     bottom,
     start: proof_only(start),
@@ -176,7 +172,8 @@ fn cells_of(fragments: [Fragment], tree: Tree, start: Int, end: Int) -> List<Cel
   claim result.size == 2 * (end - start) - 1
   claim every i in 0..result.size {
     is_cell_of(source, result[i], 2 * start + i)
-      and result[i].since_start == result[i].level == result[i].until_end
+      and result[i].since_start == result[i].until_end
+      and result[i].until_end.is_from(tree.list, first_of(2 * start + i), last_of(2 * start + i))
   }
 
   var cells = List<Cell>()
@@ -186,15 +183,11 @@ fn cells_of(fragments: [Fragment], tree: Tree, start: Int, end: Int) -> List<Cel
     if at > start {
       proof listing.thickness_is_limited(tree.list, at - 1, at)
       cells.push(
-        Cell(
-          space_between(fragments[at - 1], fragments[at]),
-          is_space: true,
-          level: tree.gaps[at].level,
-        )
+        Cell(space_between(fragments[at - 1], fragments[at]), is_space: true, run: tree.gaps[at])
       )
     }
 
-    cells.push(Cell(fragments[at].box(), is_space: false, level: tree.around[at]))
+    cells.push(Cell(fragments[at].box(), is_space: false, run: Run { level: tree.around[at] }))
   }
 
   cells
@@ -216,7 +209,7 @@ fn shift_below(placed: [PlacedRow], row: Row, source: ProofOnly<Source>) -> Int 
   proof shift_limit_is_small(source, row)
   proof if not placed.is_empty() { shift_is_limited(source, placed, placed.size - 1, row) }
   for at, upper in reverse placed {
-    invariant at == 0 or between.is_around(source.list, placed[at - 1].row.end - 1, row.start)
+    invariant at == 0 or between.is_from(source.list, placed[at - 1].row.end - 1, row.start)
     invariant shift >= least
       and every i in at..placed.size { clears(source, placed[i], row, shift) }
     invariant shift == least or any i in 0..placed.size { rests_on(source, placed[i], row, shift) }
@@ -225,7 +218,7 @@ fn shift_below(placed: [PlacedRow], row: Row, source: ProofOnly<Source>) -> Int 
     proof shift_is_limited(source, placed, at, row)
     proof levels_are_limited(source, upper.row, row)
     proof rows_are_in_order(source, placed, at, placed.size - 1)
-    if upper.reach + row.most_padding <= row.top + shift {
+    if upper.reach + row.most_allowance <= row.top + shift {
       prove every i in 0..at + 1 { clears(source, placed[i], row, shift) } by {
         rows_are_in_order(source, placed, i, at)
         row_lack_is_limited(source, placed[i].row, row, 0)
@@ -234,10 +227,9 @@ fn shift_below(placed: [PlacedRow], row: Row, source: ProofOnly<Source>) -> Int 
       break
     }
 
-    always_shared =
-      min(between.thickness, min(upper.row.outermost.thickness, row.outermost.thickness))
-    most_room = upper.row.most_padding + row.most_padding - 2 * always_shared
-    proof levels_across_rows(source, upper.row, row)
+    always_shared = upper.row.whole.then(between).then(row.whole).level.allowance
+    most_room = upper.row.most_allowance + row.most_allowance - 2 * always_shared
+    proof levels_across_rows(source, upper.row, row, between)
     if upper.row.bottom + upper.shift + most_room > row.top + shift {
       proof rows_can_be_swept(source, upper.row, row, between, most_room)
       most = lack_between(upper.row.cells, row.cells, between, most_room)
@@ -247,15 +239,15 @@ fn shift_below(placed: [PlacedRow], row: Row, source: ProofOnly<Source>) -> Int 
       proof row_lack_is_limited(source, upper.row, row, always_shared)
     }
 
-    between = outer(between, outer(upper.row.outermost, upper.row.entry))
+    between = upper.row.entry.then(upper.row.whole).then(between)
   }
 
   shift
 }
 
-// Returns how much further apart two rows have to be. between is the outermost level from the end
-// of one to the start of the other, and no two of their cells need more than most_room.
-fn lack_between(upper: [Cell], lower: [Cell], between: Level, most_room: Int) -> Int {
+// Returns how much further apart two rows have to be. between is the run from the end of one to
+// the start of the other, and no two of their cells need more than most_room.
+fn lack_between(upper: [Cell], lower: [Cell], between: Run, most_room: Int) -> Int {
   proved require can_be_swept(upper, lower, between, most_room)
   claim is_most_lack(upper, lower, between, result)
 
@@ -284,17 +276,17 @@ fn lack_between(upper: [Cell], lower: [Cell], between: Level, most_room: Int) ->
 }
 
 // Returns how much further down the lower of two cells has to be, or 0 if they're clear.
-fn lack(above: Cell, below: Cell, between: Level) -> Int {
-  proved require above.is_small() and below.is_small() and is_padding(between.thickness)
+fn lack(above: Cell, below: Cell, between: Run) -> Int {
+  proved require above.is_small() and below.is_small() and between.level.is_small()
   claim result == cell_lack(above, below, between)
 
-  shared = outer(between, outer(above.until_end, below.since_start))
+  run = above.until_end.then(between).then(below.since_start)
 
   // A space is in the way only of what's outside its span.
-  if above.is_space and shared.depth == above.level.depth { return 0 }
-  if below.is_space and shared.depth == below.level.depth { return 0 }
+  if above.is_space and run.level.depth == above.level.depth { return 0 }
+  if below.is_space and run.level.depth == below.level.depth { return 0 }
 
-  needed = above.level.thickness + below.level.thickness - 2 * shared.thickness
+  needed = run.room(above.level, below.level)
   if above.box.right + needed <= below.box.left or below.box.right + needed <= above.box.left {
     return 0
   }

@@ -75,11 +75,13 @@ pub spec fn area_of(fragments: [Fragment], piece: Int) -> Area {
   Area { ..shared, top: min(a.y, b.y), bottom: max(a.y + a.height, b.y + b.height) }
 }
 
-// The padding of the spans that are around one of two pieces and not the other.
+// The room for the outlines that are around one of two pieces and not the other, and the margin
+// between them.
 pub spec fn room_between(list: [Entry], earlier: Int, later: Int) -> Int {
   thickness_around(list, first_of(earlier), last_of(earlier))
     + thickness_around(list, first_of(later), last_of(later))
     - 2 * thickness_around(list, first_of(earlier), last_of(later))
+    + margin_adjustment(list, first_of(earlier), last_of(later))
 }
 
 // Whether a piece is a space whose spans all hold two pieces. Their outlines may reach into it.

@@ -48,16 +48,27 @@ pub data Margin { width: u32, overhang: u32 }
 
 const no_margin = Margin { width: 0, overhang: 0 }
 
-// How many spans are around a place in the text, and the sum of their paddings and overhangs.
-pub data Level { depth: Int, thickness: Int }
+// The spans around a place in the text.
+pub data Level {
+  depth: Int,
+  thickness: Int,  // The sum of their paddings and overhangs.
+  allowance: Int,  // The sum of their paddings and margins, which is the most room they can need.
+}
 
-pub const outside = Level { depth: 0, thickness: 0 }
+pub const outside = Level { depth: 0, thickness: 0, allowance: 0 }
 
 // The text from one fragment to another.
 pub data Run {
   level: Level,               // The spans around all of it.
   first: Margin = no_margin,  // That of the outermost span that holds only its first end.
   last: Margin = no_margin,   // The same for its last end.
+}
+
+// Extends a run by one that starts where it ends. Spans nest, so the outer of the two decides.
+pub fn Run.then(self, next: Run) -> Run {
+  if @level.depth < next.level.depth { return self }
+  if next.level.depth < @level.depth { return next }
+  Run { ..self, last: next.last }
 }
 
 // How far apart the two ends have to be, given their levels. The outermost spans at the two ends
@@ -190,7 +201,7 @@ fn nodes_of(spans: [Span], fragment_count: Size, limit: Int) -> List<Node> fails
     invariant every waiting in pending { 0 <= waiting.parent < nodes.size }
     invariant total == listing.total_allowance(done) <= limit
     invariant every node in nodes {
-      0 <= node.level.thickness <= total and node.level.depth < nodes.size
+      node.level.is_small() and node.level.allowance <= total and node.level.depth < nodes.size
     }
 
     at = nodes.size
@@ -241,8 +252,7 @@ fn children_of(nodes: [Node], list: ProofOnly<List<Entry>>) -> List<List<Int>> {
 
 fn node_inside(nodes: [Node], parent_at: Int, span: Span) -> Node fails BadSpan {
   require 0 <= parent_at < nodes.size
-  proved require 0 <= nodes[parent_at].level.thickness <= 1 << 58
-    and nodes[parent_at].level.depth < nodes.size
+  proved require nodes[parent_at].level.is_small() and nodes[parent_at].level.depth < nodes.size
 
   parent = nodes[parent_at]
   index = nodes.size - 1
@@ -266,6 +276,7 @@ fn node_inside(nodes: [Node], parent_at: Int, span: Span) -> Node fails BadSpan 
   level = Level {
     depth: parent.level.depth + 1,
     thickness: parent.level.thickness + span.padding + margin.overhang,
+    allowance: parent.level.allowance + span.padding + span.margin,
   }
 
   Node { start: span.start, end: span.end, padding: span.padding, margin, parent: parent_at, level }

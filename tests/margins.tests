@@ -1,4 +1,4 @@
-import outlines { BadSpan, Layout, arrange }
+import outlines { BadSpan, Layout, Rect, Span, arrange }
 import ./samples { placed, spaced, span, words }
 
 fn positions(layout: Layout) -> Text { layout.fragments.map(f => "{f.x},{f.y}").join(" ") }
@@ -26,6 +26,55 @@ test "a child's margin only takes room on a line where it doesn't fit in its par
 test "siblings keep their margins inside a parent, however much padding it has" {
   children = [spaced(0, 1, 2, 11), spaced(1, 2, 2, 7)]
   expect positions(arrange(words(["a b"]), [span(0, 2, each(0, 7, 9, 50), children)])) == "0,0 25,0"
+}
+
+test "lines part by the larger of two margins, which the bounds leave out" {
+  (upper, lower) = each((3, 1), (1, 3))
+  layout =
+    arrange([placed(0, 0, 0), placed(1, 0, 12)], [spaced(0, 1, 2, upper), spaced(1, 2, 2, lower)])
+  expect positions(layout) == "0,0 0,17"
+  expect drawn(layout) == ["-2,-2 22,-2 22,12 -2,12", "-2,15 22,15 22,29 -2,29"]
+  expect layout.bounds() == Rect { left: -2, top: -2, right: 22, bottom: 29 }
+}
+
+test "a line doesn't move for an outline that's far enough to one side" {
+  spans = [spaced(0, 1, 2, 3)]
+  expect positions(arrange([placed(0, 0, 0), placed(1, 25, 12)], spans)) == "0,0 25,12"
+  expect positions(arrange([placed(0, 0, 0), placed(1, 24, 12)], spans)) == "0,0 24,15"
+}
+
+fn tops(lines: [Str], spans: [Span]) -> List<Int> {
+  arrange(words(lines), spans).fragments.map(fragment => fragment.y)
+}
+
+test "a margin reaches past a short line, even inside its parent's padding" {
+  spans = [span(0, 3, each(0, 100), [spaced(0, 1, 1, 20)])]
+  expect tops(["      a", "b", "      c"], spans) == [0, 12, 31]
+}
+
+test "a margin only keeps clear of a space that's in some other span" {
+  lines: List<Str> = ["a     b", "   c"]
+  expect tops(lines, [spaced(2, 3, 1, 4)]) == [0, 0, 12]
+  expect tops(lines, [spaced(0, 3, 1, 4, [spaced(2, 3, 1, 4)])]) == [0, 0, 12]
+  expect tops(lines, [span(0, 2, 0), spaced(2, 3, 1, 4)]) == [0, 0, 15]
+}
+
+test "a span's own lines need no margin between them" {
+  expect tops(["a b", "c"], [spaced(0, 3, 1, 50)]) == [0, 0, 12]
+}
+
+test "a span that wraps keeps its margin from the words beside it and above it" {
+  fragments = [
+    placed(0, 0, 0, 30, 16),
+    placed(0, 35, 0, 50, 16),
+    placed(1, 0, 18, 50, 16),
+    placed(1, 55, 18, 30, 16),
+  ]
+
+  layout = arrange(fragments, [span(0, 4, 4, [spaced(1, 3, 6, 2)])])
+  expect positions(layout) == "0,0 38,0 0,24 58,24"
+  expect drawn(layout)
+    == ["-10,-10 98,-10 98,50 -10,50", "-6,18 32,18 32,-6 94,-6 94,22 56,22 56,46 -6,46"]
 }
 
 test "a wrong margin is refused, and the largest one moves nothing that's alone" {

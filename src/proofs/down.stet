@@ -26,16 +26,16 @@ spec fn is_on_one_line(fragments: [Fragment], start: Int, end: Int) -> Bool {
 
 // Sums of a few of these can't overflow.
 spec fn is_near(position: Int) -> Bool { -(1 << 61) <= position <= (1 << 61) + (1 << 31) }
-spec fn is_padding(padding: Int) -> Bool { 0 <= padding <= 1 << 58 }
+spec fn is_allowance(allowance: Int) -> Bool { 0 <= allowance <= 1 << 58 }
 
 spec fn Cell.is_small(self) -> Bool {
   is_near(@box.left)
     and is_near(@box.top)
     and is_near(@box.right)
     and is_near(@box.bottom)
-    and is_padding(@level.thickness)
-    and is_padding(@since_start.thickness)
-    and is_padding(@until_end.thickness)
+    and @level.is_small()
+    and @since_start.level.is_small()
+    and @until_end.level.is_small()
 }
 
 spec fn is_cell_of(source: Source, cell: Cell, piece: Int) -> Bool {
@@ -46,16 +46,16 @@ spec fn is_cell_of(source: Source, cell: Cell, piece: Int) -> Bool {
     and cell.level.is_around(source.list, first_of(piece), last_of(piece))
 }
 
-spec fn is_within(cell: Cell, top: Int, bottom: Int, most_padding: Int) -> Bool {
-  top <= cell.box.top and cell.box.bottom <= bottom and cell.level.thickness <= most_padding
+spec fn is_within(cell: Cell, top: Int, bottom: Int, most_allowance: Int) -> Bool {
+  top <= cell.box.top and cell.box.bottom <= bottom and cell.level.allowance <= most_allowance
 }
 
 spec fn is_cell_in(source: Source, row: Row, at: Int) -> Bool {
   0 <= at < row.cells.size
     and is_cell_of(source, row.cells[at], 2 * row.start + at)
-    and row.cells[at].since_start.is_around(source.list, row.start, last_of(2 * row.start + at))
-    and row.cells[at].until_end.is_around(source.list, first_of(2 * row.start + at), row.end - 1)
-    and is_within(row.cells[at], row.top, row.bottom, row.most_padding)
+    and row.cells[at].since_start.is_from(source.list, row.start, last_of(2 * row.start + at))
+    and row.cells[at].until_end.is_from(source.list, first_of(2 * row.start + at), row.end - 1)
+    and is_within(row.cells[at], row.top, row.bottom, row.most_allowance)
 }
 
 spec fn is_row(source: Source, row: Row) -> Bool {
@@ -64,20 +64,20 @@ spec fn is_row(source: Source, row: Row) -> Bool {
   claim if result {
     0 <= row.start < row.end <= source.fragments.size
       and row.cells.size == 2 * (row.end - row.start) - 1
-      and row.entry.is_around(source.list, row.start - 1, row.start)
-      and row.outermost.is_around(source.list, row.start, row.end - 1)
+      and row.entry.is_from(source.list, row.start - 1, row.start)
+      and row.whole.is_from(source.list, row.start, row.end - 1)
       and is_near(row.top)
       and is_near(row.bottom)
-      and is_padding(row.most_padding)
+      and is_allowance(row.most_allowance)
   }
 
   is_on_one_line(source.fragments, row.start, row.end)
     and row.cells.size == 2 * (row.end - row.start) - 1
-    and row.entry.is_around(source.list, row.start - 1, row.start)
-    and row.outermost.is_around(source.list, row.start, row.end - 1)
+    and row.entry.is_from(source.list, row.start - 1, row.start)
+    and row.whole.is_from(source.list, row.start, row.end - 1)
     and is_near(row.top)
     and is_near(row.bottom)
-    and is_padding(row.most_padding)
+    and is_allowance(row.most_allowance)
     and every at in 0..row.cells.size { is_cell_in(source, row, at) }
 }
 
@@ -86,14 +86,14 @@ spec fn are_rows(source: Source, upper: Row, lower: Row) -> Bool {
 }
 
 // What `lack` returns. lack_of_cells ties this to the rule that's stated on the spans.
-spec fn cell_lack(above: Cell, below: Cell, between: Level) -> Int {
+spec fn cell_lack(above: Cell, below: Cell, between: Run) -> Int {
   opaque
 
   claim result >= 0
 
-  depth = min(between.depth, min(above.until_end.depth, below.since_start.depth))
-  padding = min(between.thickness, min(above.until_end.thickness, below.since_start.thickness))
-  needed = above.level.thickness + below.level.thickness - 2 * padding
+  run = above.until_end.then(between).then(below.since_start)
+  depth = run.level.depth
+  needed = run.needs(above.level, below.level)
   if above.is_space and depth == above.level.depth
       or below.is_space and depth == below.level.depth
       or above.box.right + needed <= below.box.left
@@ -105,8 +105,8 @@ spec fn cell_lack(above: Cell, below: Cell, between: Level) -> Int {
 }
 
 // The levels that two cells keep are enough to tell which spans they share.
-proof fn lack_of_cells(source: Source, upper: Row, lower: Row, between: Level, i: Int, j: Int) {
-  require are_rows(source, upper, lower), between.is_around(source.list, upper.end - 1, lower.start)
+proof fn lack_of_cells(source: Source, upper: Row, lower: Row, between: Run, i: Int, j: Int) {
+  require are_rows(source, upper, lower), between.is_from(source.list, upper.end - 1, lower.start)
   require 0 <= i < upper.cells.size, 0 <= j < lower.cells.size
   claim cell_lack(upper.cells[i], lower.cells[j], between)
     == source.lack(2 * upper.start + i, 2 * lower.start + j)
@@ -120,8 +120,8 @@ proof fn lack_of_cells(source: Source, upper: Row, lower: Row, between: Level, i
   listing.outer_half(source.list, first_of(above), lower.start, last_of(below))
 }
 
-// The most room that any two cells of these rows can need, if the padding that they share is at
-// least always_shared.
+// The most room that any two cells of these rows can need, if the allowance that they share is
+// at least always_shared.
 proof fn lack_is_limited(
   source: Source,
   upper: Row,
@@ -131,9 +131,9 @@ proof fn lack_is_limited(
   j: Int,
 ) {
   require are_rows(source, upper, lower), 0 <= i < upper.cells.size, 0 <= j < lower.cells.size
-  require always_shared <= listing.thickness_around(source.list, upper.start, lower.end - 1)
+  require always_shared <= listing.allowance_around(source.list, upper.start, lower.end - 1)
 
-  spec most_room = upper.most_padding + lower.most_padding - 2 * always_shared
+  spec most_room = upper.most_allowance + lower.most_allowance - 2 * always_shared
   spec found = source.lack(2 * upper.start + i, 2 * lower.start + j)
   claim found <= max(0, upper.bottom + most_room - lower.top)
   claim found == 0 or not are_apart(upper.cells[i], lower.cells[j], most_room)
@@ -144,30 +144,13 @@ proof fn lack_is_limited(
   listing.longer_is_outer(source.list, upper.start, first_of(above), last_of(below), lower.end - 1)
 }
 
-proof fn levels_across_rows(source: Source, upper: Row, lower: Row) {
-  require are_rows(source, upper, lower)
+proof fn levels_across_rows(source: Source, upper: Row, lower: Row, between: Run) {
+  require are_rows(source, upper, lower), between.is_from(source.list, upper.end - 1, lower.start)
 
   spec list = source.list
-  claim listing.thickness_around(list, upper.start, lower.end - 1) == min(
-    listing.thickness_around(list, upper.end - 1, lower.start),
-    min(upper.outermost.thickness, lower.outermost.thickness),
-  )
+  claim upper.whole.then(between).then(lower.whole).is_from(list, upper.start, lower.end - 1)
   claim upper.start == 0
-    or listing.thickness_around(list, upper.start - 1, lower.start) == min(
-      listing.thickness_around(list, upper.end - 1, lower.start),
-      min(upper.outermost.thickness, upper.entry.thickness),
-    )
-  claim upper.start == 0
-    or listing.depth_around(list, upper.start - 1, lower.start) == min(
-      listing.depth_around(list, upper.end - 1, lower.start),
-      min(upper.outermost.depth, upper.entry.depth),
-    )
-
-  listing.outer_half(list, upper.start, upper.end - 1, lower.start)
-  listing.outer_half(list, upper.start, lower.start, lower.end - 1)
-  if upper.start > 0 {
-    listing.outer_half(list, upper.start - 1, upper.start, lower.start)
-  }
+    or upper.entry.then(upper.whole).then(between).is_from(list, upper.start - 1, lower.start)
 }
 
 spec fn are_apart(a: Cell, b: Cell, distance: Int) -> Bool {
@@ -181,8 +164,8 @@ spec fn run_rightward(cells: [Cell]) -> Bool {
 }
 
 // Whether only the cells that are near each other have to be compared.
-spec fn can_be_swept(upper: [Cell], lower: [Cell], between: Level, most_room: Int) -> Bool {
-  is_padding(between.thickness)
+spec fn can_be_swept(upper: [Cell], lower: [Cell], between: Run, most_room: Int) -> Bool {
+  between.level.is_small()
     and -(1 << 59) <= most_room <= 1 << 59
     and run_rightward(upper)
     and run_rightward(lower)
@@ -204,11 +187,11 @@ proof fn cells_run_rightward(source: Source, row: Row) {
   }
 }
 
-proof fn rows_can_be_swept(source: Source, upper: Row, lower: Row, between: Level, most_room: Int) {
-  spec always_shared = listing.thickness_around(source.list, upper.start, lower.end - 1)
+proof fn rows_can_be_swept(source: Source, upper: Row, lower: Row, between: Run, most_room: Int) {
+  spec always_shared = listing.allowance_around(source.list, upper.start, lower.end - 1)
 
-  require are_rows(source, upper, lower), between.is_around(source.list, upper.end - 1, lower.start)
-  require most_room == upper.most_padding + lower.most_padding - 2 * always_shared
+  require are_rows(source, upper, lower), between.is_from(source.list, upper.end - 1, lower.start)
+  require most_room == upper.most_allowance + lower.most_allowance - 2 * always_shared
 
   claim can_be_swept(upper.cells, lower.cells, between, most_room)
 
@@ -225,7 +208,7 @@ proof fn rows_can_be_swept(source: Source, upper: Row, lower: Row, between: Leve
   }
 }
 
-spec fn is_most_lack(upper: [Cell], lower: [Cell], between: Level, most: Int) -> Bool {
+spec fn is_most_lack(upper: [Cell], lower: [Cell], between: Run, most: Int) -> Bool {
   most >= 0
     and (every j in 0..lower.size {
       every i in 0..upper.size { cell_lack(upper[i], lower[j], between) <= most }
@@ -279,8 +262,8 @@ spec fn most_above(source: Source, upper: Row, lower: Row, count: Int, j: Int) -
   )
 }
 
-proof fn most_lack_is_row_lack(source: Source, upper: Row, lower: Row, between: Level, most: Int) {
-  require are_rows(source, upper, lower), between.is_around(source.list, upper.end - 1, lower.start)
+proof fn most_lack_is_row_lack(source: Source, upper: Row, lower: Row, between: Run, most: Int) {
+  require are_rows(source, upper, lower), between.is_from(source.list, upper.end - 1, lower.start)
   require is_most_lack(upper.cells, lower.cells, between, most)
   claim most == row_lack(source, upper, lower)
 
@@ -295,10 +278,12 @@ proof fn most_lack_is_row_lack(source: Source, upper: Row, lower: Row, between: 
 
 proof fn row_lack_is_limited(source: Source, upper: Row, lower: Row, always_shared: Int) {
   require are_rows(source, upper, lower)
-  require always_shared <= listing.thickness_around(source.list, upper.start, lower.end - 1)
+  require always_shared <= listing.allowance_around(source.list, upper.start, lower.end - 1)
 
-  spec limit =
-    max(0, upper.bottom + upper.most_padding + lower.most_padding - 2 * always_shared - lower.top)
+  spec limit = max(
+    0,
+    upper.bottom + upper.most_allowance + lower.most_allowance - 2 * always_shared - lower.top,
+  )
   claim row_lack(source, upper, lower) <= limit
 
   prove every j in 0..lower.cells.size {
@@ -336,9 +321,9 @@ spec fn comes_next(source: Source, placed: [PlacedRow], next: PlacedRow) -> Bool
     and 0 <= next.shift <= shift_limit(source, next.row)
     and -(1 << 61) <= next.reach <= 1 << 62
     and next.reach == max(
-      next.row.bottom + next.shift + next.row.most_padding,
+      next.row.bottom + next.shift + next.row.most_allowance,
       if placed.is_empty() {
-        next.row.bottom + next.shift + next.row.most_padding
+        next.row.bottom + next.shift + next.row.most_allowance
       } else {
         placed[placed.size - 1].reach
       },
@@ -362,7 +347,7 @@ proof fn rows_are_in_order(source: Source, placed: [PlacedRow], i: Int, j: Int) 
   decreases j - i
   claim is_row(source, placed[i].row) and is_row(source, placed[j].row)
   claim placed[i].shift <= placed[j].shift
-  claim placed[i].row.bottom + placed[i].shift + placed[i].row.most_padding <= placed[j].reach
+  claim placed[i].row.bottom + placed[i].shift + placed[i].row.most_allowance <= placed[j].reach
   claim i == j
     or placed[i].row.end <= placed[j].row.start
       and clears(source, placed[i], placed[j].row, placed[j].shift)
@@ -626,9 +611,9 @@ proof fn shift_is_limited(source: Source, placed: [PlacedRow], at: Int, row: Row
 
 proof fn levels_are_limited(source: Source, upper: Row, lower: Row) {
   require are_rows(source, upper, lower)
-  claim is_padding(upper.outermost.thickness) and is_padding(lower.outermost.thickness)
-  claim is_padding(listing.thickness_around(source.list, upper.end - 1, lower.start))
-  claim is_padding(listing.thickness_around(source.list, upper.start, lower.end - 1))
+  claim upper.whole.level.is_small() and lower.whole.level.is_small()
+  claim is_allowance(listing.allowance_around(source.list, upper.end - 1, lower.start))
+  claim is_allowance(listing.allowance_around(source.list, upper.start, lower.end - 1))
 
   listing.thickness_is_limited(source.list, upper.start, upper.end - 1)
   listing.thickness_is_limited(source.list, lower.start, lower.end - 1)
