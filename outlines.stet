@@ -100,7 +100,8 @@ pub fn arrange(fragments: [Fragment], spans: [Span], min_step: Size? = none) -> 
     room.has_least_room_between_lines(list, fragments, result.fragments)
   }
 
-  // Each outline contains its own fragments and its children's outlines, with its padding.
+  // Each outline contains its own fragments and its children's outlines, with its padding, or with
+  // a child's margin if that's more.
   claim if succeeds { enclose.matches_spans(result.outlines, list) }
   claim if succeeds {
     enclose.pads_own_fragments(result.outlines, list, result.fragments)

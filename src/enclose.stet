@@ -85,7 +85,10 @@ pub spec fn Outline.has_fragment(self, f: Fragment, padding: Int) -> Bool {
 pub spec fn pads_children(outlines: [Outline], list: [Entry]) -> Bool {
   list.size == outlines.size + 1 and every child in 1..list.size, parent in 1..child {
     if list[child].parent == parent {
-      outlines[parent - 1].has_outline(outlines[child - 1], list[parent].padding)
+      outlines[parent - 1].has_outline(
+        outlines[child - 1],
+        max(list[parent].padding, list[child].margin),
+      )
     }
   }
 }

@@ -159,17 +159,26 @@ fn tight_shape(
     spec before = shape
     shape.add_item(item, at, fragments, tree, shapes, edit slivers)
     prove every i in 0..done {
-      shape.holds_item(node.items[i], node.padding, shapes, fragments)
+      shape.holds_item(node.items[i], node.items[i].standoff(tree.list, at), shapes, fragments)
     } by {
-      growing_keeps_item(before, shape, node.items[i], node.padding, shapes, fragments)
+      growing_keeps_item(
+        before,
+        shape,
+        node.items[i],
+        node.items[i].standoff(tree.list, at),
+        shapes,
+        fragments,
+      )
     }
   }
 
   if node.padding > 0 {
     spec before = shape
     shape.add_slivers(edit slivers, at, fragments, tree)
-    prove every item in node.items { shape.holds_item(item, node.padding, shapes, fragments) } by {
-      growing_keeps_item(before, shape, item, node.padding, shapes, fragments)
+    prove every item in node.items {
+      shape.holds_item(item, item.standoff(tree.list, at), shapes, fragments)
+    } by {
+      growing_keeps_item(before, shape, item, item.standoff(tree.list, at), shapes, fragments)
     }
   }
 
@@ -205,7 +214,7 @@ fn Shape.add_item(
   claim is_tight(self, tree.list, fragments, at) and are_pieces(slivers, fragments)
   claim @is_solid()
     and (old self).grows_to(self)
-    and @holds_item(item, tree.list[at].padding, shapes, fragments)
+    and @holds_item(item, item.standoff(tree.list, at), shapes, fragments)
 
   node = tree.nodes[at]
   prove is_whole_node(node, tree.list, at) and listing.is_below_parent(tree.list, at)
@@ -226,7 +235,7 @@ fn Shape.add_item(
     :node(child) => {
       proof tight_shape_can_be_padded(shapes[child], tree.list, fragments, child, :top)
       proof tight_shape_can_be_padded(shapes[child], tree.list, fragments, child, :bottom)
-      @add_shape(shapes[child], node.padding)
+      @add_shape(shapes[child], node.standoff(tree.nodes[child]))
       proof child_keeps_tight(before, self, shapes[child], tree.list, fragments, at, child)
     }
   }

@@ -66,7 +66,8 @@ fn smooth_side(
       :node(child) => {
         spec before = shapes
         proof child_is_inside(shapes, tree.list, fragments, at, child, side)
-        smooth_edge(edit shapes[child].edge(side), facing, parent, node.padding, min_step)
+        standoff = node.standoff(tree.nodes[child])
+        smooth_edge(edit shapes[child].edge(side), facing, parent, standoff, min_step)
         proof smoothing_keeps_spans(before, shapes, tree.list, fragments, at, child, side)
         prove every other: Item {
           if is_met_first(tree.list, at, other, item, side) {

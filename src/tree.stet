@@ -113,6 +113,9 @@ pub fn Item.margin(self, nodes: [Node]) -> Margin {
   }
 }
 
+// How far a node's outline stands off from a child's.
+pub fn Node.standoff(self, child: Node) -> Int { max(@padding, child.margin.width) }
+
 pub data Tree {
   // The first node stands for the whole text. The spans follow, each parent before its children.
   nodes: List<Node>,

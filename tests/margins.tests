@@ -77,6 +77,19 @@ test "a span that wraps keeps its margin from the words beside it and above it" 
     == ["-10,-10 98,-10 98,50 -10,50", "-6,18 32,18 32,-6 94,-6 94,22 56,22 56,46 -6,46"]
 }
 
+test "a parent stands off by its padding or its child's margin, whichever is larger" {
+  (padding, margin, child_margin, expected, x) = each(
+    (4, 1, 3, "-6,-6 26,-6 26,16 -6,16", 27),
+    (4, 1, 7, "-9,-9 29,-9 29,19 -9,19", 30),
+    (0, 0, 7, "-9,-9 29,-9 29,19 -9,19", 29),
+  )
+
+  parent = spaced(0, 1, padding, margin, [spaced(0, 1, 2, child_margin)])
+  layout = arrange([placed(0, 0, 0), placed(0, 20, 0)], [parent])
+  expect drawn(layout) == [expected, "-2,-2 22,-2 22,12 -2,12"]
+  expect positions(layout) == "0,0 {x},0"
+}
+
 test "a wrong margin is refused, and the largest one moves nothing that's alone" {
   fragments = [placed(0, 0, 0)]
   for wrong in [spaced(0, 1, 1, -1), spaced(0, 1, 1, 2_147_483_648), spaced(0, 1, 0, 1)] {

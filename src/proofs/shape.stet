@@ -157,7 +157,7 @@ pub proof fn growing_keeps_item(
   }
 }
 
-// Whether a shape holds a span's own fragments and its children's shapes, with its padding.
+// Whether a shape holds a span's own fragments and its children's shapes, each at its standoff.
 pub spec fn holds_span(
   shape: Shape,
   shapes: [Shape],
@@ -167,7 +167,9 @@ pub spec fn holds_span(
 ) -> Bool {
   opaque
   every item: Item {
-    if item.is_in(list, at) { shape.holds_item(item, list[at].padding, shapes, fragments) }
+    if item.is_in(list, at) {
+      shape.holds_item(item, item.standoff(list, at), shapes, fragments)
+    }
   }
 }
 

@@ -170,6 +170,15 @@ pub spec fn Item.end(self, list: [Entry]) -> Int {
   }
 }
 
+pub spec fn Item.margin_in(self, list: [Entry]) -> Int {
+  if self is :node(at) and 0 <= at < list.size { list[at].margin } else { 0 }
+}
+
+// How far a span's outline has to be from one of its items.
+pub spec fn Item.standoff(self, list: [Entry], at: Int) -> Int {
+  if 0 <= at < list.size { max(list[at].padding, @margin_in(list)) } else { 0 }
+}
+
 pub spec fn Item.is_in(self, list: [Entry], at: Int) -> Bool {
   0 <= at < list.size
     and list[at].start <= @first(list) < @end(list) <= list[at].end
