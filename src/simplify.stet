@@ -11,6 +11,13 @@ import ./tree { Item, Tree, is_whole_node }
 
 part proofs/simplify
 
+// The near sides of the items that a step could run into. Margins are shared, so a step keeps its
+// own margin from the items, and only has to stay out of theirs.
+type Facing { items: Edge, margins: Edge }
+
+// What a span's steps have to keep from the items that face them, and from its parent's outline.
+type Clearance { margin: Int, standoff: Int }
+
 // Parents go first, so that a child can use the room that its parent has gained.
 pub fn simplify(edit shapes: [Shape], fragments: [Fragment], tree: Tree, min_step: Int) {
   proved require tree.has_nodes(fragments.size)
@@ -49,7 +56,7 @@ fn smooth_side(
   items = if side is :top { copy node.items } else { node.items.reversed() }
   prove every i in 0..items.size { items[i].is_in(tree.list, at) }
   proof items_meet_in_order(node.items, items, tree.list, at, side)
-  var facing = Edge()
+  var facing = Facing { items: Edge(), margins: Edge() }
   for done, item in items {
     invariant if parent is some(outer) { outer.steps == shapes[at].steps(side) }
     invariant every i in 0..shapes.size {
@@ -57,75 +64,82 @@ fn smooth_side(
     }
 
     invariant every i in 0..done {
-      is_behind(facing.steps, old shapes, fragments, items[i], side.opposite())
+      is_behind(facing, old shapes, tree.list, fragments, items[i], side.opposite())
     }
 
     spec faced = facing
     match item {
-      :fragment(index) => facing.cover(side.opposite().of(fragments[index].box()))
+      :fragment(index) => facing.items.cover(side.opposite().of(fragments[index].box()))
       :node(child) => {
         spec before = shapes
         proof child_is_inside(shapes, tree.list, fragments, at, child, side)
-        standoff = node.standoff(tree.nodes[child])
-        smooth_edge(edit shapes[child].edge(side), facing, parent, standoff, min_step)
+        margin = Int(tree.nodes[child].margin.width)
+        clearance = Clearance { margin, standoff: node.standoff(tree.nodes[child]) }
+        smooth_edge(edit shapes[child].edge(side), facing, parent, clearance, min_step)
         proof smoothing_keeps_spans(before, shapes, tree.list, fragments, at, child, side)
         prove every other: Item {
           if is_met_first(tree.list, at, other, item, side) {
-            is_behind(facing.steps, before, fragments, other, side.opposite())
+            is_behind(facing, before, tree.list, fragments, other, side.opposite())
           }
         } by {
           prove items[..done].has(other)
-          prove is_behind(facing.steps, old shapes, fragments, other, side.opposite())
-          unfold is_behind(facing.steps, old shapes, fragments, other, side.opposite())
+          prove is_behind(facing, old shapes, tree.list, fragments, other, side.opposite())
+          unfold is_behind(facing, old shapes, tree.list, fragments, other, side.opposite())
         }
 
-        proof smoothing_keeps_stacks(
-          before, shapes, tree.list, fragments, at, child, side, facing.steps,
-        )
-        shape.add_edge(edit facing, shapes[child].edge(side.opposite()), 0)
+        proof smoothing_keeps_stacks(before, shapes, tree.list, fragments, at, child, side, facing)
+        shape.add_edge(edit facing.items, shapes[child].edge(side.opposite()), 0)
+        if margin > 0 {
+          shape.add_edge(edit facing.margins, shapes[child].edge(side.opposite()), margin)
+        }
       }
     }
 
     prove every i in 0..done + 1 {
-      is_behind(facing.steps, old shapes, fragments, items[i], side.opposite())
+      is_behind(facing, old shapes, tree.list, fragments, items[i], side.opposite())
     } by {
-      unfold is_behind(faced.steps, old shapes, fragments, items[i], side.opposite())
-      unfold is_behind(facing.steps, old shapes, fragments, items[i], side.opposite())
+      unfold is_behind(faced, old shapes, tree.list, fragments, items[i], side.opposite())
+      unfold is_behind(facing, old shapes, tree.list, fragments, items[i], side.opposite())
     }
   }
 }
 
-fn smooth_edge(edit own: Edge, facing: Edge, parent: Edge?, padding: Int, min_step: Int) {
-  proved require 0 <= padding < 1 << 31
-    and if parent is some(outer) { is_beyond(outer.steps, own.steps, padding) }
+fn smooth_edge(edit own: Edge, facing: Facing, parent: Edge?, clearance: Clearance, min_step: Int) {
+  proved require clearance.is_small()
+    and if parent is some(outer) { is_beyond(outer.steps, own.steps, clearance.standoff) }
   claim is_pushed_out((old own).steps, own.steps)
-  claim if parent is some(outer) { is_beyond(outer.steps, own.steps, padding) }
-  claim stops_short((old own).steps, own.steps, facing.steps)
+  claim if parent is some(outer) { is_beyond(outer.steps, own.steps, clearance.standoff) }
+  claim stops_short((old own).steps, own.steps, facing, clearance.margin)
 
   if own.size() < 2 { return }
 
   var limits = List<Int>()
   for done in 0..own.size() {
     invariant limits.size == done
-      and every i in 0..done { is_limit(limits[i], own.steps[i], facing, parent, padding) }
+      and every i in 0..done { is_limit(limits[i], own.steps[i], facing, parent, clearance) }
 
-    limits.push(limit_of(own.step(done), facing, parent, padding))
+    limits.push(limit_of(own.step(done), facing, parent, clearance))
   }
 
   own.smooth(min_step, limits)
 }
 
-// Returns how far out a step can go, short of what faces it and inside its parent's padding.
-fn limit_of(step: Step, facing: Edge, parent: Edge?, padding: Int) -> Int {
-  require step.left < step.right and padding >= 0
-  proved require step.is_near() and padding < 1 << 31
-  claim is_limit(result, step, facing, parent, padding)
+// Returns how far out a step can go, clear of what faces it and well inside its parent.
+fn limit_of(step: Step, facing: Facing, parent: Edge?, clearance: Clearance) -> Int {
+  require step.left < step.right
+  proved require step.is_near() and clearance.is_small()
+  claim is_limit(result, step, facing, parent, clearance)
 
+  Clearance { margin, standoff } = clearance
   var limit = Int.max_value()
-  for other in facing.over(step.left, step.right) { limit = min(limit, -other.reach) }
+  for other in facing.items.over(step.left - margin, step.right + margin) {
+    limit = min(limit, -other.reach - margin)
+  }
+
+  for other in facing.margins.over(step.left, step.right) { limit = min(limit, -other.reach) }
   if parent is some(outer) {
-    for other in outer.over(step.left - padding, step.right + padding) {
-      limit = min(limit, other.reach - padding)
+    for other in outer.over(step.left - standoff, step.right + standoff) {
+      limit = min(limit, other.reach - standoff)
     }
   }
 

@@ -90,6 +90,22 @@ test "a parent stands off by its padding or its child's margin, whichever is lar
   expect positions(layout) == "0,0 {x},0"
 }
 
+test "a step stays if the outline's own margin needs it" {
+  fragments = [placed(0, 40, 0), placed(1, 0, 14, 30, 14), placed(1, 30, 18, 30, 10)]
+  (margin, expected) =
+    each((2, "-2,12 62,12 62,30 -2,30"), (3, "-2,12 32,12 32,16 62,16 62,30 -2,30"))
+
+  layout = arrange(fragments, [spaced(1, 3, 2, margin)])
+  expect drawn(layout) == [expected] and layout.fragments == fragments
+}
+
+test "a step stays if a neighbor's margin needs it, and two margins are shared there too" {
+  fragments = [placed(0, 40, -1), placed(1, 0, 14, 30, 14), placed(1, 30, 18, 30, 10)]
+  (neighbor, own, corners) = each((2, 0, 4), (2, 2, 4), (3, 0, 6), (3, 2, 6))
+  layout = arrange(fragments, [spaced(0, 1, 1, neighbor), spaced(1, 3, 2, own)])
+  expect layout.outlines[1].polygons[0].corners.size == corners and layout.fragments == fragments
+}
+
 test "a wrong margin is refused, and the largest one moves nothing that's alone" {
   fragments = [placed(0, 0, 0)]
   for wrong in [spaced(0, 1, 1, -1), spaced(0, 1, 1, 2_147_483_648), spaced(0, 1, 0, 1)] {

@@ -22,6 +22,11 @@ pub spec fn is_at_least(reach: Int?, least: Int?) -> Bool {
 // Whether a bottom edge and a top edge have gone past each other in a column.
 pub spec fn do_cross(a: Int?, b: Int?) -> Bool { a is some(p) and b is some(q) and p + q > 0 }
 
+// Whether they're nearer than a margin.
+pub spec fn are_within(a: Int?, b: Int?, margin: Int) -> Bool {
+  a is some(p) and b is some(q) and p + q + margin > 0
+}
+
 // Whether a box could be a piece of text.
 pub spec fn is_near(box: Rect) -> Bool {
   -(1 << 61) <= box.left <= box.right <= (1 << 61) + (1 << 31)

@@ -8,22 +8,37 @@ spec fn is_pushed_out(before: [Step], after: [Step]) -> Bool {
   }
 }
 
-// Whether an edge has only moved where that doesn't take it past an edge that faces it.
-spec fn stops_short(before: [Step], after: [Step], facing: [Step]) -> Bool {
+spec fn Clearance.is_small(self) -> Bool { 0 <= @margin < 1 << 31 and 0 <= @standoff < 1 << 31 }
+
+// Whether an edge has only moved where that keeps it clear of what faces it.
+spec fn stops_short(before: [Step], after: [Step], facing: Facing, margin: Int) -> Bool {
   every x: Int {
     reach_at(after, x) == reach_at(before, x)
-      or not shape.do_cross(reach_at(after, x), reach_at(facing, x))
+      or not shape.are_within(reach_at(after, x), reach_at(facing.margins.steps, x), 0)
+        and every near in x - margin..x + margin + 1 {
+          not shape.are_within(reach_at(after, x), reach_at(facing.items.steps, near), margin)
+        }
   }
 }
 
-// Whether a step could go this far, short of what faces it and inside its parent's padding.
-spec fn is_limit(limit: Int, step: Step, facing: Edge, parent: Edge?, padding: Int) -> Bool {
-  (every x in step.left..step.right {
-    if reach_at(facing.steps, x) is some(reach) { limit <= -reach }
+// Whether a step could go this far, clear of what faces it and well inside its parent.
+spec fn is_limit(
+  limit: Int,
+  step: Step,
+  facing: Facing,
+  parent: Edge?,
+  clearance: Clearance,
+) -> Bool {
+  (margin, standoff) = (clearance.margin, clearance.standoff)
+  (every x in step.left - margin..step.right + margin {
+    if reach_at(facing.items.steps, x) is some(reach) { limit <= -reach - margin }
   })
+    and (every x in step.left..step.right {
+      if reach_at(facing.margins.steps, x) is some(reach) { limit <= -reach }
+    })
     and if parent is some(outer) {
-      every x in step.left - padding..step.right + padding {
-        if reach_at(outer.steps, x) is some(reach) { limit <= reach - padding }
+      every x in step.left - standoff..step.right + standoff {
+        if reach_at(outer.steps, x) is some(reach) { limit <= reach - standoff }
       }
     }
 }
@@ -87,18 +102,23 @@ proof fn smoothing_keeps_spans(
   }
 }
 
-// Whether an edge is as far out as one side of an item.
+// Whether what faces a step takes in one side of an item, and that item's margin.
 spec fn is_behind(
-  facing: [Step],
+  facing: Facing,
   shapes: [Shape],
+  list: [Entry],
   fragments: [Fragment],
   item: Item,
   side: Side,
 ) -> Bool {
   opaque
-  every x: Int {
-    is_at_least(reach_at(facing, x), shape.item_reach(shapes, fragments, item, side, x))
-  }
+  margin = item.margin_in(list)
+  (every x: Int {
+    is_at_least(reach_at(facing.items.steps, x), shape.item_reach(shapes, fragments, item, side, x))
+  })
+    and if item is :node(at) and 0 <= at < shapes.size and margin > 0 {
+      is_beyond(facing.margins.steps, shapes[at].steps(side), margin)
+    }
 }
 
 // Whether one side of an item faces another item in the same node.
@@ -137,15 +157,20 @@ proof fn smoothing_keeps_stacks(
   at: Int,
   child: Int,
   side: Side,
-  facing: [Step],
+  facing: Facing,
 ) {
   require are_all_stacked(before, list, fragments),
     is_child(list, child, at),
     is_smoothed(before, after, child, side)
-  require stops_short(before[child].steps(side), after[child].steps(side), facing)
+  require stops_short(
+    before[child].steps(side),
+    after[child].steps(side),
+    facing,
+    list[child].margin,
+  )
   require every other: Item {
     if is_met_first(list, at, other, :node(child), side) {
-      is_behind(facing, before, fragments, other, side.opposite())
+      is_behind(facing, before, list, fragments, other, side.opposite())
     }
   }
 
