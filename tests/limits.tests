@@ -1,6 +1,6 @@
 import outlines { Fragment, Point, Rect, Span, arrange }
 import tasks
-import ./samples { span, words }
+import ./samples { spaced, span, words }
 
 test "the largest measurements don't overflow" {
   most = 0x7fff_ffff
@@ -16,6 +16,15 @@ test "the largest measurements don't overflow" {
     == [(-most, -most), (4 * most, -most), (most, 4 * most)]
   expect layout.bounds()
     == Rect { left: -3 * most, top: -3 * most, right: 7 * most, bottom: 7 * most }
+}
+
+test "the largest margins don't overflow" {
+  most = 0x7fff_ffff
+  spans = List.filled_by(3, at => spaced(at, at + 1, 1, most, [spaced(at, at + 1, most, most)]))
+  layout = arrange(words(["a b", "c"]), spans)
+  expect layout.fragments.map(f => (f.x, f.y)) == [(0, 0), (5 * most + 10, 0), (0, 5 * most + 10)]
+  expect layout.bounds()
+    == Rect { left: -2 * most, top: -2 * most, right: 7 * most + 20, bottom: 7 * most + 20 }
 }
 
 test "spans can nest 100,000 deep" {

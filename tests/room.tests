@@ -62,6 +62,7 @@ fn without_padding(spans: [Span]) -> List<Span> {
   spans.map(each_span => Span {
     ..each_span,
     padding: 0,
+    margin: 0,
     children: without_padding(each_span.children),
   })
 }
@@ -102,5 +103,5 @@ test "there's room for every outline, and wouldn't be with one unit less" (seed:
 }
 
 test "a larger text gets just enough room too" {
-  expect_just_enough_room(large_sample(u32(each(0..12))))
+  expect_just_enough_room(large_sample(u32(each(0..24))))
 }

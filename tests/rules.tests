@@ -27,7 +27,7 @@ fn expect_roundable(polygon: Polygon) {
   expect twice_area > 0  // With y growing downward, that's clockwise.
 }
 
-fn overlap(a: Rect, b: Rect) -> Bool {
+pub fn overlap(a: Rect, b: Rect) -> Bool {
   a.left < b.right and b.left < a.right and a.top < b.bottom and b.top < a.bottom
 }
 
@@ -67,9 +67,10 @@ fn piece_count(inside: [Rect]) -> Int {
   count
 }
 
-// Checks some siblings, whose outlines start at next, and returns the strips of them all.
-fn expect_siblings(layout: Layout, spans: [Span], depth: Int, edit next: Int) -> List<Rect> {
-  var taken = List<Rect>()
+// Checks some siblings, whose outlines start at next, and returns the strips of them all, each
+// with its span's margin.
+fn expect_siblings(layout: Layout, spans: [Span], depth: Int, edit next: Int) -> List<(Rect, Int)> {
+  var taken = List<(Rect, Int)>()
   for span in spans {
     outline = layout.outlines[next]
     next += 1
@@ -79,20 +80,29 @@ fn expect_siblings(layout: Layout, spans: [Span], depth: Int, edit next: Int) ->
     inside = strips(outline)
     expect outline.polygons.size == piece_count(inside)
     children = expect_siblings(layout, span.children, depth + 1, edit next)
-    expect children.all(strip => covers(inside, padded(strip, span.padding)))
+    expect children.all(
+      ((strip, margin)) => covers(inside, padded(strip, max(span.padding, margin)))
+    )
     expect model.needs(span, layout.fragments).all(box => covers(inside, box))
     for at, fragment in layout.fragments {
       box = box_of(fragment)
       if span.start <= at < span.end {
         expect covers(inside, padded(box, span.padding))
       } else if has_area(box) {
-        expect not inside.any(strip => overlap(strip, box))
+        expect not inside.any(strip => overlap(padded(strip, span.margin), box))
       }
     }
 
     for strip in inside {
-      expect not taken.any(other => overlap(strip, other))
-      taken.push(strip)
+      expect not taken.any(
+        ((other, margin)) => overlap(padded(strip, max(span.margin, margin)), other)
+      )
+    }
+
+    // An outline's own strips need no margin between them.
+    for at, strip in inside {
+      expect not inside[..at].any(other => overlap(strip, other))
+      taken.push((strip, span.margin))
     }
   }
 

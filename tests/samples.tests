@@ -36,7 +36,7 @@ pub fn placed(line: Int, x: Int, y: Int, width: Int = 20, height: Int = 10) -> F
 pub data Sample { fragments: List<Fragment>, spans: List<Span> }
 
 // Makes a crowded text, with ragged and indented lines, fragments of mixed heights, and
-// some that are empty.
+// some that are empty. Two texts in five have no margins.
 pub fn random_sample(
   seed: u32,
   most_lines: Int = 7,
@@ -60,7 +60,17 @@ pub fn random_sample(
   }
 
   most_padding = rng.choice([1, 2, 3, 9]) else panic("there are choices")
-  Sample { fragments, spans: random_spans(edit rng, 0, fragments.size, most_padding, most_depth) }
+  spans = random_spans(edit rng, 0, fragments.size, most_padding, most_depth)
+  most_margin = rng.choice([0, 0, 1, 3, 9]) else panic("there are choices")
+  Sample { fragments, spans: with_margins(edit rng, spans, most_margin) }
+}
+
+fn with_margins(edit rng: Rng, spans: [Span], most: Int) -> List<Span> {
+  spans.map(given => Span {
+    ..given,
+    margin: if given.padding > 0 { rng.below(most + 1) } else { 0 },
+    children: with_margins(edit rng, given.children, most),
+  })
 }
 
 pub fn large_sample(seed: u32) -> Sample {

@@ -66,7 +66,7 @@ test "a small step stays where a neighbor needs the room" {
     == ["-1,11 37,11 37,9 53,9 53,25 -1,25"]
 }
 
-test "outlines hold their own text and children, and overlap nothing else" (seed: u32) {
+test "outlines hold their own text and children, and keep clear of all else" (seed: u32) {
   min_step: Size? = each(none, some(0), some(2), some(1000))
   for offset in 0..25 {
     sample = random_sample(seed +% u32(offset))
@@ -75,7 +75,7 @@ test "outlines hold their own text and children, and overlap nothing else" (seed
 }
 
 test "the outlines in a larger text keep the rules too" {
-  sample = large_sample(u32(each(0..12)))
+  sample = large_sample(u32(each(0..24)))
   rules.expect_rules(arrange(sample.fragments, sample.spans), sample.spans)
 }
 
@@ -111,6 +111,20 @@ test "an outline that keeps every step is no larger than its span needs" (seed: 
     for at, each_span in all_of(sample.spans) {
       expect rules.strips(layout.outlines[at])
         == strips_around(model.needs(each_span, layout.fragments))
+    }
+  }
+}
+
+test "an outline that keeps every step is its margin from fragments with no area too" (seed: u32) {
+  for offset in 0..25 {
+    sample = random_sample(seed +% u32(offset))
+    layout = arrange(sample.fragments, sample.spans, min_step: 0)
+    for at, each_span in all_of(sample.spans) {
+      others = layout.fragments[..each_span.start] + layout.fragments[each_span.end..]
+      for strip in rules.strips(layout.outlines[at]) {
+        clear = model.padded(strip, each_span.margin)
+        expect not others.any(fragment => rules.overlap(clear, model.box_of(fragment)))
+      }
     }
   }
 }

@@ -30,8 +30,8 @@ fn is_in_the_way(upper: Rect, lower: Rect) -> Bool {
   max(upper.left, lower.left) < min(upper.right, lower.right) and lower.top < upper.bottom
 }
 
-// Expects that filling any small step of a span's children would run into a neighbor, or into the
-// span's padding. inside is the span's strips, or none if it stands for the whole text.
+// Expects that filling any small step of a span's children would come too near a neighbor, or the
+// span's own outline. inside is the span's strips, or none if it stands for the whole text.
 fn expect_no_room(
   layout: Layout,
   parent: Span,
@@ -39,28 +39,30 @@ fn expect_no_room(
   min_step: Int,
   edit next: Int,
 ) {
-  // The boxes that the children and the loose fragments take up, each with where it's read.
+  // The boxes that the children and the loose fragments take up, each with where it's read and
+  // its margin.
   var taken = loose_fragments(parent.start, parent.end, parent.children)
-    .map(at => (at, box_of(layout.fragments[at])))
-  var steps = List<(Int, Rect)>()
+    .map(at => (at, 0, box_of(layout.fragments[at])))
+  var steps = List<(Int, Int, Rect)>()
   for child in parent.children {
     outline = layout.outlines[next]
     next += 1
-    for strip in strips(outline) { taken.push((child.start, strip)) }
+    for strip in strips(outline) { taken.push((child.start, child.margin, strip)) }
     for polygon in outline.polygons {
-      for step in small_steps(polygon, min_step) { steps.push((child.start, step)) }
+      for step in small_steps(polygon, min_step) { steps.push((child.start, child.margin, step)) }
     }
 
     expect_no_room(layout, child, strips(outline), min_step, edit next)
   }
 
-  for (start, step) in steps {
-    meets_neighbor = taken.any(((at, box)) => {
-      at < start and is_in_the_way(box, step) or at > start and is_in_the_way(step, box)
+  for (start, margin, step) in steps {
+    meets_neighbor = taken.any(((at, other_margin, box)) => {
+      clear = padded(step, max(margin, other_margin))
+      at < start and is_in_the_way(box, clear) or at > start and is_in_the_way(clear, box)
     })
 
     expect meets_neighbor
-      or inside is some(boxes) and not covers(boxes, padded(step, parent.padding))
+      or inside is some(boxes) and not covers(boxes, padded(step, max(parent.padding, margin)))
   }
 }
 
@@ -81,7 +83,7 @@ test "a small step only stays if there's no room to fill it" (seed: u32) {
 }
 
 test "the small steps in a larger text are filled too" {
-  sample = large_sample(u32(each(0..12)))
+  sample = large_sample(u32(each(0..24)))
   layout = arrange(sample.fragments, sample.spans, min_step: 5)
   var next = 0
   expect_no_room(layout, span(0, layout.fragments.size, 0, sample.spans), none, 5, edit next)
