@@ -17,23 +17,26 @@ fn running_text(count: Int, per_line: Int) -> List<Fragment> {
 
 // Splits the text at random, again and again, as a syntax tree does.
 // allow(may-not-terminate): each part is smaller, and random splits go only about log n deep.
-fn syntax_tree(edit rng: Rng, start: Int, end: Int) -> Span {
-  if end - start == 1 { return Span { start, end, padding: 2 } }
+fn syntax_tree(edit rng: Rng, start: Int, end: Int, margin: Int) -> Span {
+  if end - start == 1 { return Span { start, end, padding: 2, margin } }
   middle = rng.between(start + 1, end - 1)
-  children: List<Span> = [syntax_tree(edit rng, start, middle), syntax_tree(edit rng, middle, end)]
-  Span { start, end, padding: 2, children }
+  children: List<Span> = [
+    syntax_tree(edit rng, start, middle, margin),
+    syntax_tree(edit rng, middle, end, margin),
+  ]
+  Span { start, end, padding: 2, margin, children }
 }
 
-fn every_word(count: Int) -> Span {
-  children = List.filled_by(count, at => Span { start: at, end: at + 1, padding: 2 })
-  Span { start: 0, end: count, padding: 2, children }
+fn every_word(count: Int, margin: Int) -> Span {
+  children = List.filled_by(count, at => Span { start: at, end: at + 1, padding: 2, margin })
+  Span { start: 0, end: count, padding: 2, margin, children }
 }
 
 // Each span has one word and then all the rest, as in a linked list.
-fn chain(count: Int) -> Span {
-  var span = Span { start: count - 1, end: count, padding: 2 }
+fn chain(count: Int, margin: Int) -> Span {
+  var span = Span { start: count - 1, end: count, padding: 2, margin }
   for start in reverse 0..count - 1 {
-    span = Span { start, end: count, padding: 2, children: [span] }
+    span = Span { start, end: count, padding: 2, margin, children: [span] }
   }
 
   span
@@ -50,15 +53,21 @@ fn time(name: Str, span: Span, per_line: Int) {
   )
 }
 
-fn main() {
+fn time_all(margin: Int) {
+  Console.print("padding 2, margin {margin}")
   var rng = random.new(2)
-  time("syntax tree", syntax_tree(edit rng, 0, 10_000), 12)
-  time("syntax tree", syntax_tree(edit rng, 0, 1_000_000), 12)
-  time("every word", every_word(1_000_000), 12)
+  time("syntax tree", syntax_tree(edit rng, 0, 10_000, margin), 12)
+  time("syntax tree", syntax_tree(edit rng, 0, 1_000_000, margin), 12)
+  time("every word", every_word(1_000_000, margin), 12)
   for per_line in [50_000, 100_000] {
-    time("syntax tree", syntax_tree(edit rng, 0, 100_000), per_line)
-    time("every word", every_word(100_000), per_line)
+    time("syntax tree", syntax_tree(edit rng, 0, 100_000, margin), per_line)
+    time("every word", every_word(100_000, margin), per_line)
   }
 
-  for per_line in [12, 5000] { time("chain", chain(5000), per_line) }
+  for per_line in [12, 5000] { time("chain", chain(5000, margin), per_line) }
+}
+
+fn main() {
+  // The last doesn't fit in a parent's padding.
+  for margin in [0, 2, 3] { time_all(margin) }
 }
