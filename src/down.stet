@@ -8,7 +8,7 @@ import ./geometry { Rect }
 import ./listing { Entry }
 import ./room { area_of, first_of, is_piece, last_of }
 import ./text { Fragment, space_between }
-import ./tree { Level, Run, Tree }
+import ./tree { Level, Run, Tree, is_thickness, outside }
 
 part proofs/down
 
@@ -27,7 +27,7 @@ type Row {
   cells: List<Cell>,
   entry: Run,  // From the end of the line above to the start of this one.
   whole: Run,
-  most_allowance: Int,
+  most_thickness: Int,
   top: Int,
   bottom: Int,
   start: ProofOnly<Int>,  // It has the fragments from start up to end.
@@ -52,7 +52,7 @@ pub fn spread(fragments: [Fragment], tree: Tree) -> List<Fragment> {
   claim room.has_least_room_between_lines(tree.list, fragments, result)
 
   spec source = Source { list: tree.list, fragments }
-  var moved = List<Fragment>(), placed = List<PlacedRow>()
+  var moved = List<Fragment>(), placed = List<PlacedRow>(), so_far = Run { level: outside }
   while moved.size < fragments.size {
     decreases fragments.size - moved.size
     invariant are_placed(source, placed) and moved.size == end_of(placed) <= fragments.size
@@ -63,12 +63,13 @@ pub fn spread(fragments: [Fragment], tree: Tree) -> List<Fragment> {
     start = moved.size
     end = end_of_line(fragments, start)
     row = row_of(fragments, tree, start, end)
-    shift = shift_below(placed, row, proof_only(source))
+    so_far = if start == 0 { row.whole } else { so_far.then(row.entry).then(row.whole) }
+    shift = shift_below(placed, row, so_far, proof_only(source))
     for fragment in fragments[start..end] {
       moved.push(Fragment { ..fragment, y: fragment.y + shift })
     }
 
-    var reach = row.bottom + shift + row.most_allowance
+    var reach = row.bottom + shift + row.most_thickness
     if placed.last() is some(last) { reach = max(reach, last.reach) }
     placed.push(PlacedRow { row, shift, reach })
   }
@@ -141,13 +142,13 @@ fn row_of(fragments: [Fragment], tree: Tree, start: Int, end: Int) -> Row {
 
   prove every i in 0..cells.size { cells[i].is_small() }
 
-  var top = cells[0].box.top, bottom = cells[0].box.bottom, most_allowance = 0
+  var top = cells[0].box.top, bottom = cells[0].box.bottom, most_thickness = 0
   for at, cell in cells {
-    invariant every i in 0..at { is_within(cells[i], top, bottom, most_allowance) }
+    invariant every i in 0..at { is_within(cells[i], top, bottom, most_thickness) }
 
     top = min(top, cell.box.top)
     bottom = max(bottom, cell.box.bottom)
-    most_allowance = max(most_allowance, cell.level.allowance)
+    most_thickness = max(most_thickness, cell.level.thickness)
   }
 
   whole = cells[0].until_end
@@ -155,7 +156,7 @@ fn row_of(fragments: [Fragment], tree: Tree, start: Int, end: Int) -> Row {
     cells,
     entry: tree.gaps[start],
     whole,
-    most_allowance,
+    most_thickness,
     top,
     bottom,
     start: proof_only(start),
@@ -194,12 +195,14 @@ fn cells_of(fragments: [Fragment], tree: Tree, start: Int, end: Int) -> List<Cel
 }
 
 // Returns how far a row has to move down. An outline can reach past a short line, so this looks at
-// every row above that's near enough to matter.
-fn shift_below(placed: [PlacedRow], row: Row, source: ProofOnly<Source>) -> Int {
+// every row above that's near enough to matter. so_far runs from the start of the text to the end
+// of the row.
+fn shift_below(placed: [PlacedRow], row: Row, so_far: Run, source: ProofOnly<Source>) -> Int {
   proved require source.is_good()
     and are_placed(source, placed)
     and is_row(source, row)
     and row.start == end_of(placed)
+    and so_far.is_from(source.list, 0, row.end - 1)
   claim is_least_shift(source, placed, row, result)
   claim 0 <= result <= shift_limit(source, row) <= 1 << 60
 
@@ -218,7 +221,7 @@ fn shift_below(placed: [PlacedRow], row: Row, source: ProofOnly<Source>) -> Int 
     proof shift_is_limited(source, placed, at, row)
     proof levels_are_limited(source, upper.row, row)
     proof rows_are_in_order(source, placed, at, placed.size - 1)
-    if upper.reach + row.most_allowance <= row.top + shift {
+    if upper.reach + row.most_thickness + so_far.most_extra() <= row.top + shift {
       prove every i in 0..at + 1 { clears(source, placed[i], row, shift) } by {
         rows_are_in_order(source, placed, i, at)
         row_lack_is_limited(source, placed[i].row, row, 0)
@@ -227,8 +230,7 @@ fn shift_below(placed: [PlacedRow], row: Row, source: ProofOnly<Source>) -> Int 
       break
     }
 
-    always_shared = upper.row.whole.then(between).then(row.whole).level.allowance
-    most_room = upper.row.most_allowance + row.most_allowance - 2 * always_shared
+    most_room = most_room_between(upper.row, row, between)
     proof levels_across_rows(source, upper.row, row, between)
     if upper.row.bottom + upper.shift + most_room > row.top + shift {
       proof rows_can_be_swept(source, upper.row, row, between, most_room)
@@ -236,13 +238,25 @@ fn shift_below(placed: [PlacedRow], row: Row, source: ProofOnly<Source>) -> Int 
       proof most_lack_is_row_lack(source, upper.row, row, between, most)
       shift = max(shift, upper.shift + most)
     } else {
-      proof row_lack_is_limited(source, upper.row, row, always_shared)
+      proof row_lack_is_limited(source, upper.row, row, most_room)
     }
 
     between = upper.row.entry.then(upper.row.whole).then(between)
   }
 
   shift
+}
+
+// Returns a limit on the room that any two cells of these rows need. It has to be close, or the
+// cells of every row near a wide margin would be compared.
+fn most_room_between(upper: Row, lower: Row, between: Run) -> Int {
+  if between.level.depth < min(upper.whole.level.depth, lower.whole.level.depth) {
+    // The same two siblings part every pair of cells.
+    return between.room(upper.most_thickness, lower.most_thickness)
+  }
+
+  both = upper.whole.then(between).then(lower.whole)
+  upper.most_thickness + lower.most_thickness + both.most_extra()
 }
 
 // Returns how much further apart two rows have to be. between is the run from the end of one to
@@ -277,7 +291,7 @@ fn lack_between(upper: [Cell], lower: [Cell], between: Run, most_room: Int) -> I
 
 // Returns how much further down the lower of two cells has to be, or 0 if they're clear.
 fn lack(above: Cell, below: Cell, between: Run) -> Int {
-  proved require above.is_small() and below.is_small() and between.level.is_small()
+  proved require above.is_small() and below.is_small() and is_thickness(between.level.thickness)
   claim result == cell_lack(above, below, between)
 
   run = above.until_end.then(between).then(below.since_start)
@@ -286,7 +300,7 @@ fn lack(above: Cell, below: Cell, between: Run) -> Int {
   if above.is_space and run.level.depth == above.level.depth { return 0 }
   if below.is_space and run.level.depth == below.level.depth { return 0 }
 
-  needed = run.room(above.level, below.level)
+  needed = run.room(above.level.thickness, below.level.thickness)
   if above.box.right + needed <= below.box.left or below.box.right + needed <= above.box.left {
     return 0
   }

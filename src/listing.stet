@@ -129,11 +129,6 @@ pub spec fn thickness_around(list: [Entry], first: Int, last: Int) -> Int {
   list.sum(entry => if entry.holds(first, last) { entry.thickness() } else { 0 })
 }
 
-pub spec fn allowance_around(list: [Entry], first: Int, last: Int) -> Int {
-  opaque
-  list.sum(entry => if entry.holds(first, last) { entry.allowance() } else { 0 })
-}
-
 // How many spans hold some fragments.
 pub spec fn depth_around(list: [Entry], first: Int, last: Int) -> Int {
   opaque

@@ -48,37 +48,50 @@ pub data Margin { width: u32, overhang: u32 }
 
 const no_margin = Margin { width: 0, overhang: 0 }
 
-// The spans around a place in the text.
-pub data Level {
-  depth: Int,
-  thickness: Int,  // The sum of their paddings and overhangs.
-  allowance: Int,  // The sum of their paddings and margins, which is the most room they can need.
+// The part of a margin that does fit in the parent's padding.
+fn Margin.inset(self) -> u32 {
+  proved require @overhang <= @width
+
+  @width - @overhang
 }
 
-pub const outside = Level { depth: 0, thickness: 0, allowance: 0 }
+// How many spans are around a place in the text, and the sum of their paddings and overhangs.
+pub data Level { depth: Int, thickness: Int }
+
+pub const outside = Level { depth: 0, thickness: 0 }
 
 // The text from one fragment to another.
 pub data Run {
-  level: Level,               // The spans around all of it.
-  first: Margin = no_margin,  // That of the outermost span that holds only its first end.
-  last: Margin = no_margin,   // The same for its last end.
+  level: Level,  // The spans around all of it.
+  // The margins of the outermost span that holds just its first end, and just its last.
+  first: Margin = no_margin,
+  last: Margin = no_margin,
+  // The largest inset of the spans that begin or end in it, directly inside those around it all.
+  most_inset: u32 = 0,
 }
 
 // Extends a run by one that starts where it ends. Spans nest, so the outer of the two decides.
 pub fn Run.then(self, next: Run) -> Run {
   if @level.depth < next.level.depth { return self }
   if next.level.depth < @level.depth { return next }
-  Run { ..self, last: next.last }
+  Run { ..self, last: next.last, most_inset: max(@most_inset, next.most_inset) }
 }
 
-// How far apart the two ends have to be, given their levels. The outermost spans at the two ends
-// are siblings, which share their margins.
-pub fn Run.room(self, first: Level, last: Level) -> Int {
-  proved require @level.is_small() and first.is_small() and last.is_small()
+// How far apart a run's two ends have to be, given the thickness around each. The outermost spans
+// at the ends are siblings, which share their margins.
+pub fn Run.room(self, first: Int, last: Int) -> Int {
+  proved require is_thickness(@level.thickness) and is_thickness(first) and is_thickness(last)
 
-  first_reach = first.thickness - @level.thickness - @first.overhang
-  last_reach = last.thickness - @level.thickness - @last.overhang
+  first_reach = first - @level.thickness - @first.overhang
+  last_reach = last - @level.thickness - @last.overhang
   first_reach + max(@first.width, @last.width) + last_reach
+}
+
+// The most that any two places in a run can need, beyond the thickness around each of them.
+pub fn Run.most_extra(self) -> Int {
+  proved require is_thickness(@level.thickness)
+
+  @most_inset - 2 * @level.thickness
 }
 
 // Something directly inside a node, by its index among the fragments or the nodes.
@@ -134,7 +147,7 @@ pub fn Tree.room_before(self, index: Int) -> Int {
   proof room.thickness_between_neighbors(@list, index)
   proof listing.longer_is_outer(@list, index - 1, index - 1, index - 1, index)
   proof listing.longer_is_outer(@list, index - 1, index, index, index)
-  @gaps[index].room(@around[index - 1], @around[index])
+  @gaps[index].room(@around[index - 1].thickness, @around[index].thickness)
 }
 
 type Pending { span: read Span, parent: Int }
@@ -204,7 +217,7 @@ fn nodes_of(spans: [Span], fragment_count: Size, limit: Int) -> List<Node> fails
     invariant every waiting in pending { 0 <= waiting.parent < nodes.size }
     invariant total == listing.total_allowance(done) <= limit
     invariant every node in nodes {
-      node.level.is_small() and node.level.allowance <= total and node.level.depth < nodes.size
+      0 <= node.level.thickness <= total and node.level.depth < nodes.size
     }
 
     at = nodes.size
@@ -255,7 +268,8 @@ fn children_of(nodes: [Node], list: ProofOnly<List<Entry>>) -> List<List<Int>> {
 
 fn node_inside(nodes: [Node], parent_at: Int, span: Span) -> Node fails BadSpan {
   require 0 <= parent_at < nodes.size
-  proved require nodes[parent_at].level.is_small() and nodes[parent_at].level.depth < nodes.size
+  proved require is_thickness(nodes[parent_at].level.thickness)
+    and nodes[parent_at].level.depth < nodes.size
 
   parent = nodes[parent_at]
   index = nodes.size - 1
@@ -279,7 +293,6 @@ fn node_inside(nodes: [Node], parent_at: Int, span: Span) -> Node fails BadSpan 
   level = Level {
     depth: parent.level.depth + 1,
     thickness: parent.level.thickness + span.padding + margin.overhang,
-    allowance: parent.level.allowance + span.padding + span.margin,
   }
 
   Node { start: span.start, end: span.end, padding: span.padding, margin, parent: parent_at, level }
@@ -379,7 +392,9 @@ fn with_levels(
       if item is :fragment(_) { around[start] = node.level }
       if done > 0 {
         first = node.items[done - 1].margin(nodes)
-        gaps[start] = Run { level: node.level, first, last: item.margin(nodes) }
+        last = item.margin(nodes)
+        most_inset = max(first.inset(), last.inset())
+        gaps[start] = Run { level: node.level, first, last, most_inset }
       }
     }
   }

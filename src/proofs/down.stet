@@ -26,16 +26,15 @@ spec fn is_on_one_line(fragments: [Fragment], start: Int, end: Int) -> Bool {
 
 // Sums of a few of these can't overflow.
 spec fn is_near(position: Int) -> Bool { -(1 << 61) <= position <= (1 << 61) + (1 << 31) }
-spec fn is_allowance(allowance: Int) -> Bool { 0 <= allowance <= 1 << 58 }
 
 spec fn Cell.is_small(self) -> Bool {
   is_near(@box.left)
     and is_near(@box.top)
     and is_near(@box.right)
     and is_near(@box.bottom)
-    and @level.is_small()
-    and @since_start.level.is_small()
-    and @until_end.level.is_small()
+    and is_thickness(@level.thickness)
+    and is_thickness(@since_start.level.thickness)
+    and is_thickness(@until_end.level.thickness)
 }
 
 spec fn is_cell_of(source: Source, cell: Cell, piece: Int) -> Bool {
@@ -46,8 +45,8 @@ spec fn is_cell_of(source: Source, cell: Cell, piece: Int) -> Bool {
     and cell.level.is_around(source.list, first_of(piece), last_of(piece))
 }
 
-spec fn is_within(cell: Cell, top: Int, bottom: Int, most_allowance: Int) -> Bool {
-  top <= cell.box.top and cell.box.bottom <= bottom and cell.level.allowance <= most_allowance
+spec fn is_within(cell: Cell, top: Int, bottom: Int, most_thickness: Int) -> Bool {
+  top <= cell.box.top and cell.box.bottom <= bottom and cell.level.thickness <= most_thickness
 }
 
 spec fn is_cell_in(source: Source, row: Row, at: Int) -> Bool {
@@ -55,7 +54,7 @@ spec fn is_cell_in(source: Source, row: Row, at: Int) -> Bool {
     and is_cell_of(source, row.cells[at], 2 * row.start + at)
     and row.cells[at].since_start.is_from(source.list, row.start, last_of(2 * row.start + at))
     and row.cells[at].until_end.is_from(source.list, first_of(2 * row.start + at), row.end - 1)
-    and is_within(row.cells[at], row.top, row.bottom, row.most_allowance)
+    and is_within(row.cells[at], row.top, row.bottom, row.most_thickness)
 }
 
 spec fn is_row(source: Source, row: Row) -> Bool {
@@ -68,7 +67,7 @@ spec fn is_row(source: Source, row: Row) -> Bool {
       and row.whole.is_from(source.list, row.start, row.end - 1)
       and is_near(row.top)
       and is_near(row.bottom)
-      and is_allowance(row.most_allowance)
+      and is_thickness(row.most_thickness)
   }
 
   is_on_one_line(source.fragments, row.start, row.end)
@@ -77,7 +76,7 @@ spec fn is_row(source: Source, row: Row) -> Bool {
     and row.whole.is_from(source.list, row.start, row.end - 1)
     and is_near(row.top)
     and is_near(row.bottom)
-    and is_allowance(row.most_allowance)
+    and is_thickness(row.most_thickness)
     and every at in 0..row.cells.size { is_cell_in(source, row, at) }
 }
 
@@ -93,7 +92,7 @@ spec fn cell_lack(above: Cell, below: Cell, between: Run) -> Int {
 
   run = above.until_end.then(between).then(below.since_start)
   depth = run.level.depth
-  needed = run.needs(above.level, below.level)
+  needed = run.needs(above.level.thickness, below.level.thickness)
   if above.is_space and depth == above.level.depth
       or below.is_space and depth == below.level.depth
       or above.box.right + needed <= below.box.left
@@ -131,9 +130,9 @@ proof fn lack_is_limited(
   j: Int,
 ) {
   require are_rows(source, upper, lower), 0 <= i < upper.cells.size, 0 <= j < lower.cells.size
-  require always_shared <= listing.allowance_around(source.list, upper.start, lower.end - 1)
+  require always_shared <= listing.thickness_around(source.list, upper.start, lower.end - 1)
 
-  spec most_room = upper.most_allowance + lower.most_allowance - 2 * always_shared
+  spec most_room = upper.most_thickness + lower.most_thickness - 2 * always_shared
   spec found = source.lack(2 * upper.start + i, 2 * lower.start + j)
   claim found <= max(0, upper.bottom + most_room - lower.top)
   claim found == 0 or not are_apart(upper.cells[i], lower.cells[j], most_room)
@@ -165,7 +164,7 @@ spec fn run_rightward(cells: [Cell]) -> Bool {
 
 // Whether only the cells that are near each other have to be compared.
 spec fn can_be_swept(upper: [Cell], lower: [Cell], between: Run, most_room: Int) -> Bool {
-  between.level.is_small()
+  is_thickness(between.level.thickness)
     and -(1 << 59) <= most_room <= 1 << 59
     and run_rightward(upper)
     and run_rightward(lower)
@@ -188,10 +187,10 @@ proof fn cells_run_rightward(source: Source, row: Row) {
 }
 
 proof fn rows_can_be_swept(source: Source, upper: Row, lower: Row, between: Run, most_room: Int) {
-  spec always_shared = listing.allowance_around(source.list, upper.start, lower.end - 1)
+  spec always_shared = listing.thickness_around(source.list, upper.start, lower.end - 1)
 
   require are_rows(source, upper, lower), between.is_from(source.list, upper.end - 1, lower.start)
-  require most_room == upper.most_allowance + lower.most_allowance - 2 * always_shared
+  require most_room == upper.most_thickness + lower.most_thickness - 2 * always_shared
 
   claim can_be_swept(upper.cells, lower.cells, between, most_room)
 
@@ -278,11 +277,11 @@ proof fn most_lack_is_row_lack(source: Source, upper: Row, lower: Row, between: 
 
 proof fn row_lack_is_limited(source: Source, upper: Row, lower: Row, always_shared: Int) {
   require are_rows(source, upper, lower)
-  require always_shared <= listing.allowance_around(source.list, upper.start, lower.end - 1)
+  require always_shared <= listing.thickness_around(source.list, upper.start, lower.end - 1)
 
   spec limit = max(
     0,
-    upper.bottom + upper.most_allowance + lower.most_allowance - 2 * always_shared - lower.top,
+    upper.bottom + upper.most_thickness + lower.most_thickness - 2 * always_shared - lower.top,
   )
   claim row_lack(source, upper, lower) <= limit
 
@@ -321,9 +320,9 @@ spec fn comes_next(source: Source, placed: [PlacedRow], next: PlacedRow) -> Bool
     and 0 <= next.shift <= shift_limit(source, next.row)
     and -(1 << 61) <= next.reach <= 1 << 62
     and next.reach == max(
-      next.row.bottom + next.shift + next.row.most_allowance,
+      next.row.bottom + next.shift + next.row.most_thickness,
       if placed.is_empty() {
-        next.row.bottom + next.shift + next.row.most_allowance
+        next.row.bottom + next.shift + next.row.most_thickness
       } else {
         placed[placed.size - 1].reach
       },
@@ -347,7 +346,7 @@ proof fn rows_are_in_order(source: Source, placed: [PlacedRow], i: Int, j: Int) 
   decreases j - i
   claim is_row(source, placed[i].row) and is_row(source, placed[j].row)
   claim placed[i].shift <= placed[j].shift
-  claim placed[i].row.bottom + placed[i].shift + placed[i].row.most_allowance <= placed[j].reach
+  claim placed[i].row.bottom + placed[i].shift + placed[i].row.most_thickness <= placed[j].reach
   claim i == j
     or placed[i].row.end <= placed[j].row.start
       and clears(source, placed[i], placed[j].row, placed[j].shift)
@@ -611,9 +610,9 @@ proof fn shift_is_limited(source: Source, placed: [PlacedRow], at: Int, row: Row
 
 proof fn levels_are_limited(source: Source, upper: Row, lower: Row) {
   require are_rows(source, upper, lower)
-  claim upper.whole.level.is_small() and lower.whole.level.is_small()
-  claim is_allowance(listing.allowance_around(source.list, upper.end - 1, lower.start))
-  claim is_allowance(listing.allowance_around(source.list, upper.start, lower.end - 1))
+  claim is_thickness(upper.whole.level.thickness) and is_thickness(lower.whole.level.thickness)
+  claim is_thickness(listing.thickness_around(source.list, upper.end - 1, lower.start))
+  claim is_thickness(listing.thickness_around(source.list, upper.start, lower.end - 1))
 
   listing.thickness_is_limited(source.list, upper.start, upper.end - 1)
   listing.thickness_is_limited(source.list, lower.start, lower.end - 1)

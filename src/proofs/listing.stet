@@ -215,3 +215,16 @@ pub proof fn allowance_is_passed(list: [Entry], i: Int, j: Int) {
 
   prove every at in 1..list.size { list[at].padding >= 0 } by { prove fits_parent(list, at) }
 }
+
+// The part of a span's margin that fits in its parent's padding.
+pub spec fn Entry.inset(self) -> Int { @margin - @overhang }
+
+// Whether there's a limit on the insets of the outermost spans that begin or end in a run.
+pub spec fn are_insets_within(list: [Entry], first: Int, last: Int, most: Int) -> Bool {
+  opaque
+  every i in first..last + 1, j in i..last + 1 {
+    if depth_around(list, i, j) == depth_around(list, first, last) {
+      outermost(list, i, j).inset() <= most and outermost(list, j, i).inset() <= most
+    }
+  }
+}

@@ -90,11 +90,10 @@ spec fn are_children(children: [Int], list: [Entry], parent: Int, end: Int) -> B
 pub spec fn Level.is_around(self, list: [Entry], first: Int, last: Int) -> Bool {
   @depth == listing.depth_around(list, first, last)
     and @thickness == listing.thickness_around(list, first, last)
-    and @allowance == listing.allowance_around(list, first, last)
 }
 
 // Sums of a few of these can't overflow.
-pub spec fn Level.is_small(self) -> Bool { 0 <= @thickness <= @allowance <= 1 << 58 }
+pub spec fn is_thickness(thickness: Int) -> Bool { 0 <= thickness <= 1 << 58 }
 
 pub spec fn Margin.is_of(self, entry: Entry) -> Bool {
   @width == entry.margin and @overhang == entry.overhang
@@ -104,12 +103,13 @@ pub spec fn Run.is_from(self, list: [Entry], first: Int, last: Int) -> Bool {
   @level.is_around(list, first, last)
     and @first.is_of(listing.outermost(list, first, last))
     and @last.is_of(listing.outermost(list, last, first))
+    and listing.are_insets_within(list, first, last, @most_inset)
 }
 
-// What Run.room returns. Run.room's callers tie this to the rule that's stated on the spans.
-pub spec fn Run.needs(self, first: Level, last: Level) -> Int {
-  first.thickness
-    + last.thickness
+// What Run.room returns.
+pub spec fn Run.needs(self, first: Int, last: Int) -> Int {
+  first
+    + last
     - 2 * @level.thickness
     + max(@first.width, @last.width)
     - @first.overhang
