@@ -108,7 +108,8 @@ pub fn arrange(fragments: [Fragment], spans: [Span], min_step: Size? = none) -> 
       and enclose.pads_children(result.outlines, list)
   }
 
-  // It overlaps neither its siblings' outlines nor any fragment outside its span.
+  // It keeps its margin from its siblings' outlines and from any fragment outside its span, and so
+  // overlaps neither.
   claim if succeeds { enclose.keeps_siblings_apart(result.outlines, list) }
   claim if succeeds {
     enclose.avoids_other_text(result.outlines, list, result.fragments)

@@ -8,7 +8,7 @@ import ./geometry { Rect }
 import ./listing { Entry }
 import ./room { area_of, first_of, is_piece, last_of }
 import ./text { Fragment, space_between }
-import ./tree { Level, Run, Tree, is_thickness, outside }
+import ./tree { Level, Run, Tree, is_thickness, outside, runs_join }
 
 part proofs/down
 
@@ -37,7 +37,7 @@ type Row {
 type PlacedRow {
   row: Row,
   shift: Int,
-  reach: Int,  // No outline or margin around this line or an earlier one has to go below this.
+  reach: Int,  // The lowest that this line or an earlier one goes, with its thickness.
 }
 
 // Moves each line down until its outlines clear those above it. The lines below move along, so no
@@ -56,6 +56,7 @@ pub fn spread(fragments: [Fragment], tree: Tree) -> List<Fragment> {
   while moved.size < fragments.size {
     decreases fragments.size - moved.size
     invariant are_placed(source, placed) and moved.size == end_of(placed) <= fragments.size
+    invariant moved.is_empty() or so_far.is_from(tree.list, 0, moved.size - 1)
 
     // Each fragment so far has moved by its row's shift.
     invariant every i in 0..moved.size { is_shifted(fragments, placed, moved, i) }
@@ -63,6 +64,7 @@ pub fn spread(fragments: [Fragment], tree: Tree) -> List<Fragment> {
     start = moved.size
     end = end_of_line(fragments, start)
     row = row_of(fragments, tree, start, end)
+    proof if start > 0 { row_extends_run(source, so_far, row) }
     so_far = if start == 0 { row.whole } else { so_far.then(row.entry).then(row.whole) }
     shift = shift_below(placed, row, so_far, proof_only(source))
     for fragment in fragments[start..end] {
@@ -122,7 +124,14 @@ fn row_of(fragments: [Fragment], tree: Tree, start: Int, end: Int) -> Row {
       cells[i].since_start.is_from(tree.list, start, last_of(2 * start + i))
     }
 
-    proof listing.outer_half(tree.list, start, first_of(2 * start + at), last_of(2 * start + at))
+    proof runs_join(
+      tree.list,
+      cells[at - 1].since_start,
+      cells[at].since_start,
+      start,
+      first_of(2 * start + at),
+      last_of(2 * start + at),
+    )
     cells[at].since_start = cells[at - 1].since_start.then(cells[at].since_start)
   }
 
@@ -131,8 +140,10 @@ fn row_of(fragments: [Fragment], tree: Tree, start: Int, end: Int) -> Row {
       cells[i].until_end.is_from(tree.list, first_of(2 * start + i), end - 1)
     }
 
-    proof listing.outer_half(
+    proof runs_join(
       tree.list,
+      cells[at - 1].until_end,
+      cells[at].until_end,
       first_of(2 * start + at - 1),
       first_of(2 * start + at),
       end - 1,
@@ -188,6 +199,7 @@ fn cells_of(fragments: [Fragment], tree: Tree, start: Int, end: Int) -> List<Cel
       )
     }
 
+    proof listing.no_margin_within(tree.list, at)
     cells.push(Cell(fragments[at].box(), is_space: false, run: Run { level: tree.around[at] }))
   }
 
@@ -210,6 +222,7 @@ fn shift_below(placed: [PlacedRow], row: Row, so_far: Run, source: ProofOnly<Sou
   var between = row.entry
   spec least = shift
   proof shift_limit_is_small(source, row)
+  proof listing.thickness_is_limited(source.list, 0, row.end - 1)
   proof if not placed.is_empty() { shift_is_limited(source, placed, placed.size - 1, row) }
   for at, upper in reverse placed {
     invariant at == 0 or between.is_from(source.list, placed[at - 1].row.end - 1, row.start)
@@ -224,13 +237,15 @@ fn shift_below(placed: [PlacedRow], row: Row, so_far: Run, source: ProofOnly<Sou
     if upper.reach + row.most_thickness + so_far.most_extra() <= row.top + shift {
       prove every i in 0..at + 1 { clears(source, placed[i], row, shift) } by {
         rows_are_in_order(source, placed, i, at)
-        row_lack_is_limited(source, placed[i].row, row, 0)
+        most_room = placed[i].row.most_thickness + row.most_thickness + so_far.most_extra()
+        run_limits_room(source, placed[i].row, row, so_far, 0, most_room)
+        row_lack_is_limited(source, placed[i].row, row, most_room)
       }
 
       break
     }
 
-    most_room = most_room_between(upper.row, row, between)
+    most_room = most_room_between(upper.row, row, between, source)
     proof levels_across_rows(source, upper.row, row, between)
     if upper.row.bottom + upper.shift + most_room > row.top + shift {
       proof rows_can_be_swept(source, upper.row, row, between, most_room)
@@ -249,14 +264,23 @@ fn shift_below(placed: [PlacedRow], row: Row, so_far: Run, source: ProofOnly<Sou
 
 // Returns a limit on the room that any two cells of these rows need. It has to be close, or the
 // cells of every row near a wide margin would be compared.
-fn most_room_between(upper: Row, lower: Row, between: Run) -> Int {
+fn most_room_between(upper: Row, lower: Row, between: Run, source: ProofOnly<Source>) -> Int {
+  proved require are_rows(source, upper, lower)
+    and between.is_from(source.list, upper.end - 1, lower.start)
+  claim limits_room(source, upper, lower, result) and -(1 << 60) <= result <= 1 << 60
+
+  proof levels_are_limited(source, upper, lower)
   if between.level.depth < min(upper.whole.level.depth, lower.whole.level.depth) {
     // The same two siblings part every pair of cells.
+    proof siblings_limit_room(source, upper, lower, between)
     return between.room(upper.most_thickness, lower.most_thickness)
   }
 
   both = upper.whole.then(between).then(lower.whole)
-  upper.most_thickness + lower.most_thickness + both.most_extra()
+  proof levels_across_rows(source, upper, lower, between)
+  most_room = upper.most_thickness + lower.most_thickness + both.most_extra()
+  proof run_limits_room(source, upper, lower, both, upper.start, most_room)
+  most_room
 }
 
 // Returns how much further apart two rows have to be. between is the run from the end of one to

@@ -178,13 +178,18 @@ pub fn Edge.smooth(edit self, min_step: Int, limits: [Int]) {
     }
   }
 
+  // A step only goes as far as another one already does.
+  claim every step in @steps {
+    any other in old @steps { step.reach <= other.reach }
+  }
+
   var steps = List.filled_by(@size(), at => Movable { step: @step(at), limit: limits[at] })
   spec given = steps
   loop {
     decreases steps.size
 
     // Each column stays between its first reach and its limit.
-    invariant narrows(given, steps)
+    invariant narrows(given, steps) and go_no_further(given, steps)
 
     count = steps.size
     steps = joined_both_ways(steps, min_step)
@@ -198,7 +203,7 @@ pub fn Edge.smooth(edit self, min_step: Int, limits: [Int]) {
 
 fn joined_both_ways(steps: [Movable], min_step: Int) -> List<Movable> {
   proved require run_rightward(steps)
-  claim result.size <= steps.size and narrows(steps, result)
+  claim result.size <= steps.size and narrows(steps, result) and go_no_further(steps, result)
 
   backward = mirrored(joined_rightward(steps, min_step))
   mirrored(joined_rightward(backward, min_step))
@@ -208,11 +213,12 @@ fn joined_both_ways(steps: [Movable], min_step: Int) -> List<Movable> {
 // wide enough, so a slope of many narrow steps becomes a few large ones and not a box.
 fn joined_rightward(steps: [Movable], min_step: Int) -> List<Movable> {
   proved require run_rightward(steps)
-  claim result.size <= steps.size and narrows(steps, result)
+  claim result.size <= steps.size and narrows(steps, result) and go_no_further(steps, result)
 
   var joined = List<Movable>()
   for done, movable in steps {
     invariant joined.size <= done and narrows(steps[..done], joined)
+    invariant go_no_further(steps, joined)
     invariant joined.is_empty() or joined[joined.size - 1].step.right == steps[done - 1].step.right
 
     var next = movable
@@ -244,6 +250,7 @@ fn can_join(inner: Movable, outer: Step, min_step: Int) -> Bool {
 fn mirrored(take steps: List<Movable>) -> List<Movable> {
   proved require run_rightward(steps)
   claim result.size == (old steps).size and run_rightward(result)
+  claim go_no_further(old steps, result)
   claim every x: Int { band_at(result, x) == band_at(old steps, -x - 1) }
 
   steps.reverse()

@@ -1,5 +1,5 @@
 // Draws an outline around each span, once there's room for them all.
-import ./geometry { Polygon }
+import ./geometry { Point, Polygon }
 import ./listing { Entry }
 import ./room
 import ./shape { Shape }
@@ -103,11 +103,20 @@ pub spec fn Outline.has_outline(self, inner: Outline, padding: Int) -> Bool {
   }
 }
 
+// Whether an outline has a unit square that's less than a margin from this one, both sideways and
+// downward. With no margin, that's whether it has this one.
+pub spec fn Outline.is_near(self, x: Int, y: Int, margin: Int) -> Bool {
+  any own_x: Int, own_y: Int {
+    @has(own_x, own_y) and (own_x - x).abs() <= margin and (own_y - y).abs() <= margin
+  }
+}
+
+// This covers each pair in both orders, so they're apart by the larger of their margins.
 pub spec fn keeps_siblings_apart(outlines: [Outline], list: [Entry]) -> Bool {
   list.size == outlines.size + 1 and every a in 1..list.size, b in 1..list.size {
     if listing.are_siblings(list, a, b) {
       every x: Int, y: Int {
-        not (outlines[a - 1].has(x, y) and outlines[b - 1].has(x, y))
+        not (outlines[a - 1].is_near(x, y, list[a].margin) and outlines[b - 1].has(x, y))
       }
     }
   }
@@ -115,7 +124,8 @@ pub spec fn keeps_siblings_apart(outlines: [Outline], list: [Entry]) -> Bool {
 
 pub spec fn avoids_other_text(outlines: [Outline], list: [Entry], fragments: [Fragment]) -> Bool {
   list.size == outlines.size + 1 and every at in 1..list.size, i in 0..fragments.size {
-    list[at].holds(i, i)
-      or every x: Int, y: Int { not (outlines[at - 1].has(x, y) and fragments[i].has(x, y)) }
+    list[at].holds(i, i) or every x: Int, y: Int {
+      not (outlines[at - 1].is_near(x, y, list[at].margin) and fragments[i].has(x, y))
+    }
   }
 }

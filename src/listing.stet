@@ -1,7 +1,7 @@
 // The words that claims use for the caller's spans. None of this runs.
 import ./tree { Span, SpanProblem }
 
-part proofs/listing
+part proofs/listing, proofs/margins
 
 // A span, with the position of its parent in the same list.
 pub spec data Entry {

@@ -109,7 +109,7 @@ inline fn padded(step: Step, padding: Int) -> Step {
 // Returns a shape for each node. The first node isn't a span, so its shape is empty.
 pub fn tight_shapes(fragments: [Fragment], tree: Tree) -> List<Shape> {
   proved require tree.has_nodes(fragments.size) and text.is_well_formed(fragments)
-  claim hold_their_spans(result, tree.list, fragments)
+  claim hold_their_spans(result, tree.list, fragments) and have_headroom(result)
   claim if room.has_room(tree.list, fragments) { are_all_stacked(result, tree.list, fragments) }
 
   var shapes = List.filled(tree.nodes.size, Shape()), slivers = List<Piece>()
@@ -131,6 +131,13 @@ pub fn tight_shapes(fragments: [Fragment], tree: Tree) -> List<Shape> {
 
   proof if room.has_room(tree.list, fragments) {
     tight_shapes_are_stacked(shapes, tree.list, fragments)
+  }
+
+  prove every at in 1..shapes.size {
+    has_headroom(shapes[at].top.steps) and has_headroom(shapes[at].bottom.steps)
+  } by {
+    tight_shape_has_headroom(shapes[at], tree.list, fragments, at, :top)
+    tight_shape_has_headroom(shapes[at], tree.list, fragments, at, :bottom)
   }
 
   shapes
@@ -233,9 +240,13 @@ fn Shape.add_item(
       proof piece_keeps_tight(before, self, tree.list, fragments, at, 2 * index, box)
     }
     :node(child) => {
-      proof tight_shape_can_be_padded(shapes[child], tree.list, fragments, child, :top)
-      proof tight_shape_can_be_padded(shapes[child], tree.list, fragments, child, :bottom)
-      @add_shape(shapes[child], node.standoff(tree.nodes[child]))
+      standoff = node.standoff(tree.nodes[child])
+      prove is_whole_node(tree.nodes[child], tree.list, child)
+      proof tight_shape_has_headroom(shapes[child], tree.list, fragments, child, :top)
+      proof tight_shape_has_headroom(shapes[child], tree.list, fragments, child, :bottom)
+      proof headroom_is_enough(shapes[child].top.steps, standoff)
+      proof headroom_is_enough(shapes[child].bottom.steps, standoff)
+      @add_shape(shapes[child], standoff)
       proof child_keeps_tight(before, self, shapes[child], tree.list, fragments, at, child)
     }
   }

@@ -4,7 +4,8 @@ import ./edge { Edge, Step, reach_at }
 import ./listing { Entry, is_child }
 import ./room
 import ./shape {
-  Shape, Side, are_all_stacked, hold_their_spans, is_at_least, is_beyond, keep_the_rules,
+  Shape, Side, are_all_stacked, are_within, has_headroom, hold_their_spans, is_at_least, is_beyond,
+  keep_the_rules,
 }
 import ./text { Fragment }
 import ./tree { Item, Tree, is_whole_node }
@@ -72,6 +73,7 @@ fn smooth_side(
       :fragment(index) => facing.items.cover(side.opposite().of(fragments[index].box()))
       :node(child) => {
         spec before = shapes
+        prove is_whole_node(tree.nodes[child], tree.list, child)
         proof child_is_inside(shapes, tree.list, fragments, at, child, side)
         margin = Int(tree.nodes[child].margin.width)
         clearance = Clearance { margin, standoff: node.standoff(tree.nodes[child]) }
@@ -90,16 +92,19 @@ fn smooth_side(
         proof smoothing_keeps_stacks(before, shapes, tree.list, fragments, at, child, side, facing)
         shape.add_edge(edit facing.items, shapes[child].edge(side.opposite()), 0)
         if margin > 0 {
+          proof shape.headroom_is_enough(shapes[child].steps(side.opposite()), margin)
           shape.add_edge(edit facing.margins, shapes[child].edge(side.opposite()), margin)
         }
       }
     }
 
+    prove is_behind(facing, old shapes, tree.list, fragments, item, side.opposite())
     prove every i in 0..done + 1 {
       is_behind(facing, old shapes, tree.list, fragments, items[i], side.opposite())
     } by {
-      unfold is_behind(faced, old shapes, tree.list, fragments, items[i], side.opposite())
-      unfold is_behind(facing, old shapes, tree.list, fragments, items[i], side.opposite())
+      if i < done {
+        stays_behind(faced, facing, old shapes, tree.list, fragments, items[i], side.opposite())
+      }
     }
   }
 }
@@ -108,6 +113,7 @@ fn smooth_edge(edit own: Edge, facing: Facing, parent: Edge?, clearance: Clearan
   proved require clearance.is_small()
     and if parent is some(outer) { is_beyond(outer.steps, own.steps, clearance.standoff) }
   claim is_pushed_out((old own).steps, own.steps)
+  claim if has_headroom((old own).steps) { has_headroom(own.steps) }
   claim if parent is some(outer) { is_beyond(outer.steps, own.steps, clearance.standoff) }
   claim stops_short((old own).steps, own.steps, facing, clearance.margin)
 
@@ -122,6 +128,7 @@ fn smooth_edge(edit own: Edge, facing: Facing, parent: Edge?, clearance: Clearan
   }
 
   own.smooth(min_step, limits)
+  proof if has_headroom((old own).steps) { smoothing_keeps_headroom((old own).steps, own.steps) }
 }
 
 // Returns how far out a step can go, clear of what faces it and well inside its parent.

@@ -13,8 +13,8 @@ part proofs/tree
 const max_total = 1 << 58
 
 // Covers the fragments from start up to, but not including, end. Its outline stays at least padding
-// away from its own fragments and from its children's outlines. margin is the clear space
-// outside its outline, and can only be above 0 if padding is.
+// away from its own fragments and from its children's outlines. margin is the clear space outside
+// its outline, and can only be above 0 if padding is.
 pub data Span { start: Int, end: Int, padding: Int = 0, margin: Int = 0, children: List<Span> = [] }
 
 // Whether neither a span nor any span inside it has padding.
@@ -147,6 +147,10 @@ pub fn Tree.room_before(self, index: Int) -> Int {
   proof room.thickness_between_neighbors(@list, index)
   proof listing.longer_is_outer(@list, index - 1, index - 1, index - 1, index)
   proof listing.longer_is_outer(@list, index - 1, index, index, index)
+  proof listing.outermost_is_limited(@list, index - 1, index)
+  proof listing.outermost_is_limited(@list, index, index - 1)
+  proof listing.allowance_is_passed(@list, index - 1, index)
+  proof room.room_is_passed(@list, index - 1, 2 * index - 2, 2 * index, index)
   @gaps[index].room(@around[index - 1].thickness, @around[index].thickness)
 }
 
@@ -270,6 +274,7 @@ fn node_inside(nodes: [Node], parent_at: Int, span: Span) -> Node fails BadSpan 
   require 0 <= parent_at < nodes.size
   proved require is_thickness(nodes[parent_at].level.thickness)
     and nodes[parent_at].level.depth < nodes.size
+    and nodes[parent_at].padding >= 0
 
   parent = nodes[parent_at]
   index = nodes.size - 1
@@ -362,10 +367,9 @@ fn with_levels(
 
   var around = List.filled(fragment_count, outside)
   var gaps = List.filled(fragment_count, Run { level: outside })
-  proof listing.nothing_before_the_text(list)
   for at, node in nodes {
     invariant every i in 0..fragment_count {
-      gaps[i].is_from(list, i - 1, i) or i > 0 and listing.owner(list, i - 1, i) >= at
+      i == 0 or gaps[i].is_from(list, i - 1, i) or listing.owner(list, i - 1, i) >= at
     }
 
     prove is_whole_node(node, list, at)
@@ -379,22 +383,24 @@ fn with_levels(
       }
 
       invariant every i in 0..fragment_count {
-        gaps[i].is_from(list, i - 1, i)
-          or i > 0
-            and (listing.owner(list, i - 1, i) > at
-              or listing.owner(list, i - 1, i) == at
-                and done < node.items.size
-                and node.items[done].first(list) <= i)
+        i == 0
+          or gaps[i].is_from(list, i - 1, i)
+          or listing.owner(list, i - 1, i) > at
+          or listing.owner(list, i - 1, i) == at
+            and done < node.items.size
+            and node.items[done].first(list) <= i
       }
 
       start = item.start(nodes)
       proof levels_of_item(list, node, at, done)
       if item is :fragment(_) { around[start] = node.level }
       if done > 0 {
+        proof listing.entries_are_in_range(list)
         first = node.items[done - 1].margin(nodes)
         last = item.margin(nodes)
         most_inset = max(first.inset(), last.inset())
         gaps[start] = Run { level: node.level, first, last, most_inset }
+        proof margins_of_neighbors(list, nodes, at, done, gaps[start])
       }
     }
   }

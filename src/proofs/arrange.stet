@@ -31,13 +31,14 @@ proof fn nothing_moves(list: [listing.Entry], given: [Fragment], moved: [Fragmen
     text.is_well_formed(moved),
     is_spaced(list, given, moved),
     0 <= count <= given.size
-  require every entry in list { entry.padding == 0 }
+  require listing.is_tree(list), every entry in list { entry.padding == 0 }
   decreases count
   claim every i in 0..count { moved[i] == given[i] }
 
   if count > 1 {
     at = count - 1
     nothing_moves(list, given, moved, at)
+    room.no_margin_is_needed(list, at - 1, at)
     if given[at - 1].line != given[at].line and moved[at].y > given[at].y {
       prove every lower in 0..2 * moved.size {
         every upper in 0..2 * moved.size {
@@ -62,7 +63,7 @@ proof fn moved_line_has_height_to_spare(
   lower: Int,
 ) {
   require text.is_well_formed(given), keeps_lines(given, moved), 1 <= start < given.size
-  require every entry in list { entry.padding == 0 }
+  require listing.is_tree(list), every entry in list { entry.padding == 0 }
   require every i in 0..start { moved[i] == given[i] }
   require given[start - 1].line < given[start].line, moved[start].y > given[start].y
   require room.is_in_the_way(list, moved, upper, lower),
@@ -87,4 +88,6 @@ proof fn moved_line_has_height_to_spare(
   later_lines_move_further(given, moved, start, d)
   listing.no_thickness_is_around(list, a, b)
   listing.no_thickness_is_around(list, a, d)
+  listing.no_thickness_is_around(list, c, d)
+  room.no_margin_is_needed(list, a, d)
 }

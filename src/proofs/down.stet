@@ -63,7 +63,7 @@ spec fn is_row(source: Source, row: Row) -> Bool {
   claim if result {
     0 <= row.start < row.end <= source.fragments.size
       and row.cells.size == 2 * (row.end - row.start) - 1
-      and row.entry.is_from(source.list, row.start - 1, row.start)
+      and (row.start == 0 or row.entry.is_from(source.list, row.start - 1, row.start))
       and row.whole.is_from(source.list, row.start, row.end - 1)
       and is_near(row.top)
       and is_near(row.bottom)
@@ -72,7 +72,7 @@ spec fn is_row(source: Source, row: Row) -> Bool {
 
   is_on_one_line(source.fragments, row.start, row.end)
     and row.cells.size == 2 * (row.end - row.start) - 1
-    and row.entry.is_from(source.list, row.start - 1, row.start)
+    and (row.start == 0 or row.entry.is_from(source.list, row.start - 1, row.start))
     and row.whole.is_from(source.list, row.start, row.end - 1)
     and is_near(row.top)
     and is_near(row.bottom)
@@ -115,32 +115,101 @@ proof fn lack_of_cells(source: Source, upper: Row, lower: Row, between: Run, i: 
 
   prove is_cell_in(source, lower, j)
   room.fragments_are_in_order(source.fragments, upper.end, first_of(below))
-  listing.outer_half(source.list, first_of(above), upper.end - 1, lower.start)
-  listing.outer_half(source.list, first_of(above), lower.start, last_of(below))
+  prove is_cell_in(source, upper, i)
+  (until_end, since_start) = (upper.cells[i].until_end, lower.cells[j].since_start)
+  runs_join(source.list, until_end, between, first_of(above), upper.end - 1, lower.start)
+  runs_join(
+    source.list,
+    until_end.then(between),
+    since_start,
+    first_of(above),
+    lower.start,
+    last_of(below),
+  )
 }
 
-// The most room that any two cells of these rows can need, if the allowance that they share is
-// at least always_shared.
-proof fn lack_is_limited(
+// Whether no two pieces of these rows need more than this much room.
+spec fn limits_room(source: Source, upper: Row, lower: Row, most_room: Int) -> Bool {
+  opaque
+  every above in 2 * upper.start..2 * upper.end - 1, below in 2 * lower.start..2 * lower.end - 1 {
+    room.room_between(source.list, above, below) <= most_room
+  }
+}
+
+proof fn piece_is_within(source: Source, row: Row, piece: Int) {
+  require is_row(source, row), 2 * row.start <= piece < 2 * row.end - 1
+  claim listing.thickness_around(source.list, first_of(piece), last_of(piece)) <= row.most_thickness
+
+  prove is_cell_in(source, row, piece - 2 * row.start)
+}
+
+// Any run that takes in two rows gives a limit for them.
+proof fn run_limits_room(
   source: Source,
   upper: Row,
   lower: Row,
-  always_shared: Int,
-  i: Int,
-  j: Int,
+  run: Run,
+  first: Int,
+  most_room: Int,
 ) {
-  require are_rows(source, upper, lower), 0 <= i < upper.cells.size, 0 <= j < lower.cells.size
-  require always_shared <= listing.thickness_around(source.list, upper.start, lower.end - 1)
+  require are_rows(source, upper, lower), 0 <= first <= upper.start
+  require run.is_from(source.list, first, lower.end - 1)
+  require most_room
+    == upper.most_thickness + lower.most_thickness + run.most_inset - 2 * run.level.thickness
+  claim limits_room(source, upper, lower, most_room)
 
-  spec most_room = upper.most_thickness + lower.most_thickness - 2 * always_shared
+  list = source.list
+  prove every above in 2 * upper.start..2 * upper.end - 1, below in 2 * lower.start
+      ..2 * lower.end - 1 {
+    room.room_between(list, above, below) <= most_room
+  } by {
+    (i, j) = (first_of(above), last_of(below))
+    piece_is_within(source, upper, above)
+    piece_is_within(source, lower, below)
+    listing.longer_is_outer(list, first, i, j, lower.end - 1)
+    listing.inset_is_limited(list, first, i, j, lower.end - 1, run.most_inset)
+    listing.outermost_is_around(list, i, j)
+    listing.outermost_is_around(list, j, i)
+  }
+}
+
+proof fn siblings_limit_room(source: Source, upper: Row, lower: Row, between: Run) {
+  require are_rows(source, upper, lower), between.is_from(source.list, upper.end - 1, lower.start)
+  require between.level.depth < min(upper.whole.level.depth, lower.whole.level.depth)
+
+  spec most_room = between.needs(upper.most_thickness, lower.most_thickness)
+  claim limits_room(source, upper, lower, most_room)
+
+  list = source.list
+  prove every above in 2 * upper.start..2 * upper.end - 1, below in 2 * lower.start
+      ..2 * lower.end - 1 {
+    room.room_between(list, above, below) <= most_room
+  } by {
+    (i, j) = (first_of(above), last_of(below))
+    piece_is_within(source, upper, above)
+    piece_is_within(source, lower, below)
+    listing.longer_is_outer(list, upper.start, i, upper.end - 1, upper.end - 1)
+    listing.longer_is_outer(list, lower.start, lower.start, j, lower.end - 1)
+    listing.outermost_of_halves(list, i, upper.end - 1, lower.start)
+    listing.outermost_of_halves(list, i, lower.start, j)
+  }
+}
+
+proof fn lack_is_limited(source: Source, upper: Row, lower: Row, most_room: Int, i: Int, j: Int) {
+  require are_rows(source, upper, lower), 0 <= i < upper.cells.size, 0 <= j < lower.cells.size
+  require limits_room(source, upper, lower, most_room)
+
   spec found = source.lack(2 * upper.start + i, 2 * lower.start + j)
   claim found <= max(0, upper.bottom + most_room - lower.top)
   claim found == 0 or not are_apart(upper.cells[i], lower.cells[j], most_room)
 
   above = 2 * upper.start + i
   below = 2 * lower.start + j
+  prove is_cell_in(source, upper, i)
   prove is_cell_in(source, lower, j)
-  listing.longer_is_outer(source.list, upper.start, first_of(above), last_of(below), lower.end - 1)
+  prove room.room_between(source.list, above, below) <= most_room by {
+    unfold limits_room(source, upper, lower, most_room)
+  }
 }
 
 proof fn levels_across_rows(source: Source, upper: Row, lower: Row, between: Run) {
@@ -150,6 +219,31 @@ proof fn levels_across_rows(source: Source, upper: Row, lower: Row, between: Run
   claim upper.whole.then(between).then(lower.whole).is_from(list, upper.start, lower.end - 1)
   claim upper.start == 0
     or upper.entry.then(upper.whole).then(between).is_from(list, upper.start - 1, lower.start)
+
+  runs_join(list, upper.whole, between, upper.start, upper.end - 1, lower.start)
+  runs_join(list, upper.whole.then(between), lower.whole, upper.start, lower.start, lower.end - 1)
+  if upper.start > 0 {
+    runs_join(list, upper.entry, upper.whole, upper.start - 1, upper.start, upper.end - 1)
+    runs_join(
+      list,
+      upper.entry.then(upper.whole),
+      between,
+      upper.start - 1,
+      upper.end - 1,
+      lower.start,
+    )
+  }
+}
+
+proof fn row_extends_run(source: Source, so_far: Run, row: Row) {
+  require source.is_good(),
+    is_row(source, row),
+    row.start > 0,
+    so_far.is_from(source.list, 0, row.start - 1)
+  claim so_far.then(row.entry).then(row.whole).is_from(source.list, 0, row.end - 1)
+
+  runs_join(source.list, so_far, row.entry, 0, row.start - 1, row.start)
+  runs_join(source.list, so_far.then(row.entry), row.whole, 0, row.start, row.end - 1)
 }
 
 spec fn are_apart(a: Cell, b: Cell, distance: Int) -> Bool {
@@ -165,7 +259,7 @@ spec fn run_rightward(cells: [Cell]) -> Bool {
 // Whether only the cells that are near each other have to be compared.
 spec fn can_be_swept(upper: [Cell], lower: [Cell], between: Run, most_room: Int) -> Bool {
   is_thickness(between.level.thickness)
-    and -(1 << 59) <= most_room <= 1 << 59
+    and -(1 << 60) <= most_room <= 1 << 60
     and run_rightward(upper)
     and run_rightward(lower)
     and every j in 0..lower.size {
@@ -187,11 +281,8 @@ proof fn cells_run_rightward(source: Source, row: Row) {
 }
 
 proof fn rows_can_be_swept(source: Source, upper: Row, lower: Row, between: Run, most_room: Int) {
-  spec always_shared = listing.thickness_around(source.list, upper.start, lower.end - 1)
-
   require are_rows(source, upper, lower), between.is_from(source.list, upper.end - 1, lower.start)
-  require most_room == upper.most_thickness + lower.most_thickness - 2 * always_shared
-
+  require limits_room(source, upper, lower, most_room), -(1 << 60) <= most_room <= 1 << 60
   claim can_be_swept(upper.cells, lower.cells, between, most_room)
 
   levels_are_limited(source, upper, lower)
@@ -203,7 +294,7 @@ proof fn rows_can_be_swept(source: Source, upper: Row, lower: Row, between: Run,
     }
   } by {
     lack_of_cells(source, upper, lower, between, i, j)
-    lack_is_limited(source, upper, lower, always_shared, i, j)
+    lack_is_limited(source, upper, lower, most_room, i, j)
   }
 }
 
@@ -275,20 +366,17 @@ proof fn most_lack_is_row_lack(source: Source, upper: Row, lower: Row, between: 
   }
 }
 
-proof fn row_lack_is_limited(source: Source, upper: Row, lower: Row, always_shared: Int) {
+proof fn row_lack_is_limited(source: Source, upper: Row, lower: Row, most_room: Int) {
   require are_rows(source, upper, lower)
-  require always_shared <= listing.thickness_around(source.list, upper.start, lower.end - 1)
+  require limits_room(source, upper, lower, most_room)
 
-  spec limit = max(
-    0,
-    upper.bottom + upper.most_thickness + lower.most_thickness - 2 * always_shared - lower.top,
-  )
+  spec limit = max(0, upper.bottom + most_room - lower.top)
   claim row_lack(source, upper, lower) <= limit
 
   prove every j in 0..lower.cells.size {
     every i in 0..upper.cells.size { piece_lack(source, upper, lower, i, j) <= limit }
   } by {
-    lack_is_limited(source, upper, lower, always_shared, i, j)
+    lack_is_limited(source, upper, lower, most_room, i, j)
   }
 }
 

@@ -109,6 +109,13 @@ spec fn narrows(before: [Movable], after: [Movable]) -> Bool {
   run_rightward(after) and every x: Int { is_narrower(band_at(before, x), band_at(after, x)) }
 }
 
+spec fn go_no_further(before: [Movable], after: [Movable]) -> Bool {
+  opaque
+  every movable in after {
+    any other in before { movable.step.reach <= other.step.reach }
+  }
+}
+
 proof fn joining_narrows(steps: [Movable], outer: Movable, joined: Movable) {
   require steps.size > 0, run_rightward(steps + [outer]), joined.step.is_near()
 

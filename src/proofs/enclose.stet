@@ -18,7 +18,8 @@ proof fn outline_has_fragment(
   at: Int,
   i: Int,
 ) {
-  require shape.hold_their_spans(shapes, list, fragments),
+  require listing.is_tree(list),
+    shape.hold_their_spans(shapes, list, fragments),
     1 <= at < list.size,
     traces(outline, shapes[at])
   require 0 <= i < fragments.size, i <= Int.max_value(), listing.owns(list, at, i, i)
@@ -45,7 +46,7 @@ proof fn outline_has_child(
     child <= Int.max_value()
   require traces(outer, shapes[at]), traces(inner, shapes[child])
 
-  spec padding = list[at].padding
+  spec padding = max(list[at].padding, list[child].margin)
   claim outer.has_outline(inner, padding)
 
   prove shapes[at].surrounds(shapes[child], padding) by {
@@ -75,7 +76,10 @@ proof fn outlines_hold_their_spans(
 
   prove every child in 1..list.size, parent in 1..child {
     if list[child].parent == parent {
-      outlines[parent - 1].has_outline(outlines[child - 1], list[parent].padding)
+      outlines[parent - 1].has_outline(
+        outlines[child - 1],
+        max(list[parent].padding, list[child].margin),
+      )
     }
   } by {
     outline_has_child(
@@ -98,24 +102,31 @@ spec fn are_finished(shapes: [Shape], list: [Entry], fragments: [Fragment]) -> B
     and fragments.size <= Int.max_value()
 }
 
+// Whether two unit squares are less than a margin apart, or are the same one.
+spec fn are_near(a: Point, b: Point, margin: Int) -> Bool {
+  (a.x - b.x).abs() <= margin and (a.y - b.y).abs() <= margin
+}
+
 proof fn parent_has_square(
   shapes: [Shape],
   list: [Entry],
   fragments: [Fragment],
   at: Int,
   child: Int,
-  x: Int,
-  y: Int,
+  own: Point,
+  near: Point,
 ) {
   require are_finished(shapes, list, fragments),
     at > 0,
     listing.is_child(list, child, at),
-    shapes[child].has(x, y)
-  claim shapes[at].has(x, y)
+    shapes[child].has(own.x, own.y),
+    are_near(own, near, list[child].margin)
+  claim shapes[at].has(near.x, near.y)
 
   prove listing.fits_parent(list, at)
     and listing.fits_parent(list, child)
     and Item.node(child).is_in(list, at)
+  prove shapes[at].surrounds(shapes[child], max(list[at].padding, list[child].margin))
 }
 
 proof fn span_has_square(
@@ -124,29 +135,31 @@ proof fn span_has_square(
   fragments: [Fragment],
   at: Int,
   i: Int,
-  x: Int,
-  y: Int,
+  square: Point,
 ) {
   require are_finished(shapes, list, fragments),
     1 <= at < list.size,
     0 <= i < fragments.size,
     list[at].holds(i, i),
-    fragments[i].has(x, y)
+    fragments[i].has(square.x, square.y)
   decreases list.size - at
-  claim shapes[at].has(x, y)
+  claim shapes[at].has(square.x, square.y)
 
   if list.find_where(entry => entry.parent == at and entry.holds(i, i)) is some(child) {
-    span_has_square(shapes, list, fragments, child, i, x, y)
-    parent_has_square(shapes, list, fragments, at, child, x, y)
+    span_has_square(shapes, list, fragments, child, i, square)
+    parent_has_square(shapes, list, fragments, at, child, square, square)
   } else {
     prove listing.fits_parent(list, at) and Item.fragment(i).is_in(list, at)
     unfold shape.holds_span(shapes[at], shapes, list, fragments, at)
   }
 }
 
-spec fn item_has(shapes: [Shape], fragments: [Fragment], item: Item, x: Int, y: Int) -> Bool {
-  shape.is_at_least(shape.item_reach(shapes, fragments, item, :top, x), -y)
-    and shape.is_at_least(shape.item_reach(shapes, fragments, item, :bottom, x), y + 1)
+spec fn item_has(shapes: [Shape], fragments: [Fragment], item: Item, square: Point) -> Bool {
+  shape.is_at_least(shape.item_reach(shapes, fragments, item, :top, square.x), -square.y)
+    and shape.is_at_least(
+      shape.item_reach(shapes, fragments, item, :bottom, square.x),
+      square.y + 1,
+    )
 }
 
 proof fn items_keep_apart(
@@ -156,15 +169,25 @@ proof fn items_keep_apart(
   at: Int,
   a: Item,
   b: Item,
-  x: Int,
-  y: Int,
+  own: Point,
+  near: Point,
 ) {
   require are_finished(shapes, list, fragments),
     a.is_in(list, at),
     b.is_in(list, at),
     a != b,
-    Int.min_value() <= x <= Int.max_value()
-  claim not (item_has(shapes, fragments, a, x, y) and item_has(shapes, fragments, b, x, y))
+    are_near(own, near, a.entry(list).margin)
+  claim not (item_has(shapes, fragments, a, own) and item_has(shapes, fragments, b, near))
+
+  margin = shape.margin_between(list, a, b)
+  prove shape.are_in_turn(list, at, a, b) or shape.are_in_turn(list, at, b, a)
+  if shape.are_in_turn(list, at, a, b) {
+    prove shape.are_stacked(shapes, fragments, a, b, margin)
+    unfold shape.are_stacked(shapes, fragments, a, b, margin)
+  } else {
+    prove shape.are_stacked(shapes, fragments, b, a, margin)
+    unfold shape.are_stacked(shapes, fragments, b, a, margin)
+  }
 }
 
 proof fn siblings_keep_apart(
@@ -173,15 +196,15 @@ proof fn siblings_keep_apart(
   fragments: [Fragment],
   a: Int,
   b: Int,
-  x: Int,
-  y: Int,
+  own: Point,
+  near: Point,
 ) {
   require are_finished(shapes, list, fragments),
     listing.are_siblings(list, a, b),
-    Int.min_value() <= x <= Int.max_value()
-  claim not (shapes[a].has(x, y) and shapes[b].has(x, y))
+    are_near(own, near, list[a].margin)
+  claim not (shapes[a].has(own.x, own.y) and shapes[b].has(near.x, near.y))
 
-  items_keep_apart(shapes, list, fragments, list[a].parent, :node(a), :node(b), x, y)
+  items_keep_apart(shapes, list, fragments, list[a].parent, :node(a), :node(b), own, near)
 }
 
 proof fn only_own_text(
@@ -190,27 +213,29 @@ proof fn only_own_text(
   fragments: [Fragment],
   at: Int,
   i: Int,
-  x: Int,
-  y: Int,
+  own: Point,
+  near: Point,
 ) {
   require are_finished(shapes, list, fragments), 1 <= at < list.size, 0 <= i < fragments.size
-  require shapes[at].has(x, y), fragments[i].has(x, y), Int.min_value() <= x <= Int.max_value()
+  require shapes[at].has(own.x, own.y),
+    fragments[i].has(near.x, near.y),
+    are_near(own, near, list[at].margin)
   decreases at
   claim list[at].holds(i, i)
 
   parent = list[at].parent
   if parent > 0 {
-    parent_has_square(shapes, list, fragments, parent, at, x, y)
-    only_own_text(shapes, list, fragments, parent, i, x, y)
+    parent_has_square(shapes, list, fragments, parent, at, own, near)
+    only_own_text(shapes, list, fragments, parent, i, near, near)
   }
 
   if list.find_where(entry => entry.parent == parent and entry.holds(i, i)) is some(other) {
-    span_has_square(shapes, list, fragments, other, i, x, y)
+    span_has_square(shapes, list, fragments, other, i, near)
     if other != at {
-      siblings_keep_apart(shapes, list, fragments, at, other, x, y)
+      siblings_keep_apart(shapes, list, fragments, at, other, own, near)
     }
   } else {
-    items_keep_apart(shapes, list, fragments, parent, :node(at), :fragment(i), x, y)
+    items_keep_apart(shapes, list, fragments, parent, :node(at), :fragment(i), own, near)
   }
 }
 
@@ -223,17 +248,24 @@ proof fn outlines_keep_apart(
   require are_finished(shapes, list, fragments), trace_all(outlines, shapes)
   claim keeps_siblings_apart(outlines, list) and avoids_other_text(outlines, list, fragments)
 
-  prove every a in 1..list.size, b in 1..list.size, x: Int, y: Int {
-    if listing.are_siblings(list, a, b) {
-      not (outlines[a - 1].has(x, y) and outlines[b - 1].has(x, y))
+  prove every a in 1..list.size, b in 1..list.size, x: Int, y: Int, own_x: Int, own_y: Int {
+    if listing.are_siblings(list, a, b)
+        and (own_x - x).abs() <= list[a].margin
+        and (own_y - y).abs() <= list[a].margin {
+      not (outlines[a - 1].has(own_x, own_y) and outlines[b - 1].has(x, y))
     }
   } by {
-    siblings_keep_apart(shapes, list, fragments, a, b, x, y)
+    siblings_keep_apart(shapes, list, fragments, a, b, Point { x: own_x, y: own_y }, Point { x, y })
   }
 
-  prove every at in 1..list.size, i in 0..fragments.size, x: Int, y: Int {
-    if outlines[at - 1].has(x, y) and fragments[i].has(x, y) { list[at].holds(i, i) }
+  prove every at in 1..list.size, i in 0..fragments.size, x: Int, y: Int, own_x: Int, own_y: Int {
+    if outlines[at - 1].has(own_x, own_y)
+        and fragments[i].has(x, y)
+        and (own_x - x).abs() <= list[at].margin
+        and (own_y - y).abs() <= list[at].margin {
+      list[at].holds(i, i)
+    }
   } by {
-    only_own_text(shapes, list, fragments, at, i, x, y)
+    only_own_text(shapes, list, fragments, at, i, Point { x: own_x, y: own_y }, Point { x, y })
   }
 }

@@ -19,6 +19,23 @@ pub spec fn is_below_parent(list: [Entry], at: Int) -> Bool {
     and list[0].encloses(list[at])
     and 1 <= list[at].depth <= at
     and list[at].depth == list[list[at].parent].depth + 1
+    and list[at].overhang == max(0, list[at].margin - list[list[at].parent].padding)
+}
+
+pub proof fn entries_are_in_range(list: [Entry]) {
+  require is_tree(list)
+  claim every entry in list {
+    entry.padding >= 0 and 0 <= entry.overhang <= entry.margin and entry.has_good_margin()
+  }
+
+  prove every at in 1..list.size {
+    list[at].padding >= 0
+      and 0 <= list[at].overhang <= list[at].margin
+      and list[at].has_good_margin()
+  } by {
+    prove is_below_parent(list, at)
+    prove list[at].parent == 0 or is_below_parent(list, list[at].parent)
+  }
 }
 
 // The thickness of a span and of all its ancestors.
@@ -94,13 +111,9 @@ pub proof fn level_of_owner(list: [Entry], at: Int, first: Int, last: Int) {
   require is_tree(list), owns(list, at, first, last)
   claim thickness_around(list, first, last) == thickness_inside(list, at)
   claim depth_around(list, first, last) == list[at].depth
+  claim owner(list, first, last) == at
 
   holders_form_a_chain(list, list.size, first, last)
-}
-
-pub proof fn nothing_before_the_text(list: [Entry]) {
-  require is_tree(list)
-  claim thickness_around(list, -1, 0) == 0 and depth_around(list, -1, 0) == 0
 }
 
 // Fewer spans hold a longer run of fragments.
@@ -115,6 +128,8 @@ pub proof fn longer_is_outer(
   claim 0 <= thickness_around(list, first, last) <= thickness_around(list, inner_first, inner_last)
   claim thickness_around(list, inner_first, inner_last) <= 1 << 58
   claim 0 <= depth_around(list, first, last) <= depth_around(list, inner_first, inner_last)
+
+  entries_are_in_range(list)
 }
 
 // Spans nest, so those around a run are the ones around the outer of its two halves.
@@ -170,8 +185,10 @@ proof fn unpadded_spans_are_added(list: [Entry], siblings: [Span], from: Int, pa
 }
 
 pub proof fn no_thickness_is_around(list: [Entry], first: Int, last: Int) {
-  require every entry in list { entry.padding == 0 }
+  require is_tree(list), every entry in list { entry.padding == 0 }
   claim thickness_around(list, first, last) == 0
+
+  entries_are_in_range(list)
 }
 
 pub proof fn level_inside(list: [Entry], at: Int, first: Int, last: Int) {
@@ -199,6 +216,8 @@ pub proof fn total_of_part(list: [Entry], count: Int) {
 pub proof fn thickness_is_limited(list: [Entry], first: Int, last: Int) {
   require is_tree(list)
   claim 0 <= thickness_around(list, first, last) <= 1 << 58
+
+  entries_are_in_range(list)
 }
 
 // The allowance of the spans that have begun by a fragment, and again of those that have ended. It
@@ -213,18 +232,5 @@ pub proof fn allowance_is_passed(list: [Entry], i: Int, j: Int) {
   require is_tree(list), i <= j
   claim 0 <= allowance_passed(list, i) <= allowance_passed(list, j) <= 1 << 59
 
-  prove every at in 1..list.size { list[at].padding >= 0 } by { prove fits_parent(list, at) }
-}
-
-// The part of a span's margin that fits in its parent's padding.
-pub spec fn Entry.inset(self) -> Int { @margin - @overhang }
-
-// Whether there's a limit on the insets of the outermost spans that begin or end in a run.
-pub spec fn are_insets_within(list: [Entry], first: Int, last: Int, most: Int) -> Bool {
-  opaque
-  every i in first..last + 1, j in i..last + 1 {
-    if depth_around(list, i, j) == depth_around(list, first, last) {
-      outermost(list, i, j).inset() <= most and outermost(list, j, i).inset() <= most
-    }
-  }
+  entries_are_in_range(list)
 }

@@ -72,18 +72,41 @@ pub proof fn room_along_line(list: [Entry], fragments: [Fragment], i: Int, j: In
     0 <= i < j < fragments.size,
     fragments[i].line == fragments[j].line
   decreases j - i
-  claim fragments[j].x - fragments[i].x - fragments[i].width
-    >= thickness_around(list, i, i)
-      + thickness_around(list, j, j)
-      - 2 * thickness_around(list, i, j)
+  claim fragments[j].x - fragments[i].x - fragments[i].width >= room_apart(list, i, j)
 
   thickness_between_neighbors(list, j)
   if i < j - 1 {
     room_along_line(list, fragments, i, j - 1)
-    listing.outer_half(list, i, j - 1, j)
-    listing.longer_is_outer(list, i, j - 1, j - 1, j - 1)
-    listing.longer_is_outer(list, j - 1, j - 1, j - 1, j)
+    room_adds_up(list, i, j - 1, j)
   }
+}
+
+// The room between two fragments.
+pub spec fn room_apart(list: [Entry], i: Int, j: Int) -> Int {
+  thickness_around(list, i, i)
+    + thickness_around(list, j, j)
+    - 2 * thickness_around(list, i, j)
+    + margin_adjustment(list, i, j)
+}
+
+// A fragment between two others never brings them closer than their margins allow.
+proof fn room_adds_up(list: [Entry], first: Int, middle: Int, last: Int) {
+  require listing.is_tree(list), 0 <= first <= middle <= last < list[0].end
+  claim room_apart(list, first, last)
+    <= room_apart(list, first, middle) + room_apart(list, middle, last)
+
+  listing.outermost_of_halves(list, first, middle, last)
+  listing.outermost_is_limited(list, first, middle)
+  listing.outermost_is_limited(list, middle, first)
+  listing.outermost_is_limited(list, middle, last)
+  listing.outermost_is_limited(list, last, middle)
+}
+
+pub proof fn no_margin_is_needed(list: [Entry], first: Int, last: Int) {
+  require listing.is_tree(list), every entry in list { entry.padding == 0 }
+  claim margin_adjustment(list, first, last) == 0 and thickness_between(list, last) == 0
+
+  listing.entries_are_in_range(list)
 }
 
 // A span that's around one piece and not another begins or ends between them.
@@ -92,9 +115,16 @@ pub proof fn room_is_passed(list: [Entry], first: Int, earlier: Int, later: Int,
   claim room_between(list, earlier, later)
     <= listing.allowance_passed(list, last) - listing.allowance_passed(list, first)
 
-  prove every at in 1..list.size { list[at].padding >= 0 }
-
-  prove every entry in list { entry.padding >= 0 }
+  (i, j) = (first_of(earlier), last_of(later))
+  listing.entries_are_in_range(list)
+  listing.outermost_is_around(list, i, j)
+  listing.outermost_is_around(list, j, i)
+  prove thickness_around(list, i, last_of(earlier))
+      + thickness_around(list, first_of(later), j)
+      - 2 * thickness_around(list, i, j)
+      + listing.insets_around(list, i, j)
+      + listing.insets_around(list, j, i)
+    <= listing.allowance_passed(list, last) - listing.allowance_passed(list, first)
 }
 
 pub proof fn piece_is_near(fragments: [Fragment], piece: Int) {

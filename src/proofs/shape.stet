@@ -19,10 +19,7 @@ pub spec fn is_at_least(reach: Int?, least: Int?) -> Bool {
   if least is some(needed) { reach is some(actual) and actual >= needed }
 }
 
-// Whether a bottom edge and a top edge have gone past each other in a column.
-pub spec fn do_cross(a: Int?, b: Int?) -> Bool { a is some(p) and b is some(q) and p + q > 0 }
-
-// Whether they're nearer than a margin.
+// Whether a bottom edge and a top edge are less than a margin apart, or have gone past each other.
 pub spec fn are_within(a: Int?, b: Int?, margin: Int) -> Bool {
   a is some(p) and b is some(q) and p + q + margin > 0
 }
@@ -46,6 +43,32 @@ pub spec fn can_pad(steps: [Step], padding: Int) -> Bool {
     edge.is_near(step.left - padding)
       and edge.is_near(step.right + padding)
       and edge.is_near(step.reach + padding)
+  }
+}
+
+// Whether an edge is far enough from overflow for any padding or margin to go around it.
+pub spec fn has_headroom(steps: [Step]) -> Bool {
+  opaque
+  every x: Int {
+    if edge.reach_at(steps, x) is some(reach) { -(5 << 59) <= x <= 5 << 59 and reach <= 5 << 59 }
+  }
+}
+
+pub spec fn have_headroom(shapes: [Shape]) -> Bool {
+  every at in 1..shapes.size {
+    has_headroom(shapes[at].top.steps) and has_headroom(shapes[at].bottom.steps)
+  }
+}
+
+pub proof fn headroom_is_enough(steps: [Step], padding: Int) {
+  require edge.are_in_order(steps), has_headroom(steps), 0 <= padding < 1 << 31
+  claim can_pad(steps, padding)
+
+  prove every step in steps {
+    -(5 << 59) <= step.left and step.right <= (5 << 59) + 1 and step.reach <= 5 << 59
+  } by {
+    prove edge.reach_at(steps, step.left) == some(step.reach)
+    prove edge.reach_at(steps, step.right - 1) == some(step.reach)
   }
 }
 

@@ -14,9 +14,9 @@ spec fn Clearance.is_small(self) -> Bool { 0 <= @margin < 1 << 31 and 0 <= @stan
 spec fn stops_short(before: [Step], after: [Step], facing: Facing, margin: Int) -> Bool {
   every x: Int {
     reach_at(after, x) == reach_at(before, x)
-      or not shape.are_within(reach_at(after, x), reach_at(facing.margins.steps, x), 0)
+      or not are_within(reach_at(after, x), reach_at(facing.margins.steps, x), 0)
         and every near in x - margin..x + margin + 1 {
-          not shape.are_within(reach_at(after, x), reach_at(facing.items.steps, near), margin)
+          not are_within(reach_at(after, x), reach_at(facing.items.steps, near), margin)
         }
   }
 }
@@ -52,6 +52,19 @@ spec fn is_smoothed(before: [Shape], after: [Shape], child: Int, side: Side) -> 
     and is_pushed_out(before[child].steps(side), after[child].steps(side))
 }
 
+proof fn smoothing_keeps_headroom(before: [Step], after: [Step]) {
+  require edge.are_in_order(before), has_headroom(before), is_pushed_out(before, after)
+  require every step in after {
+    any other in before { step.reach <= other.reach }
+  }
+
+  claim has_headroom(after)
+
+  prove every step in before { step.reach <= 5 << 59 } by {
+    prove reach_at(before, step.left) == some(step.reach)
+  }
+}
+
 proof fn child_is_inside(
   shapes: [Shape],
   list: [Entry],
@@ -63,8 +76,10 @@ proof fn child_is_inside(
   require listing.is_tree(list),
     hold_their_spans(shapes, list, fragments),
     Item.node(child).is_in(list, at)
-  claim 0 <= list[at].padding < 1 << 31
-  claim at == 0 or is_beyond(shapes[at].steps(side), shapes[child].steps(side), list[at].padding)
+
+  spec standoff = Item.node(child).standoff(list, at)
+  claim 0 <= standoff < 1 << 31
+  claim at == 0 or is_beyond(shapes[at].steps(side), shapes[child].steps(side), standoff)
 }
 
 proof fn smoothing_keeps_spans(
@@ -79,7 +94,12 @@ proof fn smoothing_keeps_spans(
   require hold_their_spans(before, list, fragments),
     is_child(list, child, at),
     is_smoothed(before, after, child, side)
-  require at == 0 or is_beyond(before[at].steps(side), after[child].steps(side), list[at].padding)
+  require at == 0
+    or is_beyond(
+      before[at].steps(side),
+      after[child].steps(side),
+      max(list[at].padding, list[child].margin),
+    )
   claim hold_their_spans(after, list, fragments)
 
   prove every other in 1..after.size {
@@ -87,14 +107,14 @@ proof fn smoothing_keeps_spans(
   } by {
     prove every item: Item {
       if item.is_in(list, other) {
-        after[other].holds_item(item, list[other].padding, after, fragments)
+        after[other].holds_item(item, item.standoff(list, other), after, fragments)
       }
     } by {
       shape.growing_keeps_item(
         before[other],
         after[other],
         item,
-        list[other].padding,
+        item.standoff(list, other),
         before,
         fragments,
       )
@@ -112,13 +132,65 @@ spec fn is_behind(
   side: Side,
 ) -> Bool {
   opaque
-  margin = item.margin_in(list)
+  margin = item.entry(list).margin
   (every x: Int {
     is_at_least(reach_at(facing.items.steps, x), shape.item_reach(shapes, fragments, item, side, x))
   })
     and if item is :node(at) and 0 <= at < shapes.size and margin > 0 {
       is_beyond(facing.margins.steps, shapes[at].steps(side), margin)
     }
+}
+
+proof fn stays_behind(
+  before: Facing,
+  after: Facing,
+  shapes: [Shape],
+  list: [Entry],
+  fragments: [Fragment],
+  item: Item,
+  side: Side,
+) {
+  require is_behind(before, shapes, list, fragments, item, side)
+  require every x: Int {
+    is_at_least(reach_at(after.items.steps, x), reach_at(before.items.steps, x))
+  }
+
+  require every x: Int {
+    is_at_least(reach_at(after.margins.steps, x), reach_at(before.margins.steps, x))
+  }
+
+  claim is_behind(after, shapes, list, fragments, item, side)
+}
+
+// An edge that stops short of what faces it keeps the larger margin from each item there.
+proof fn keeps_clear(
+  before: [Step],
+  after: [Step],
+  facing: Facing,
+  own: Int,
+  shapes: [Shape],
+  list: [Entry],
+  fragments: [Fragment],
+  item: Item,
+  side: Side,
+  x: Int,
+  near: Int,
+) {
+  spec margin = max(own, item.entry(list).margin)
+
+  require own >= 0, shapes.size == list.size, stops_short(before, after, facing, own)
+  require is_behind(facing, shapes, list, fragments, item, side)
+  require Int.min_value() <= x <= Int.max_value(), Int.min_value() <= near <= Int.max_value()
+  require x - margin <= near <= x + margin
+
+  claim reach_at(after, x) == reach_at(before, x)
+    or not are_within(
+      reach_at(after, x),
+      shape.item_reach(shapes, fragments, item, side, near),
+      margin,
+    )
+
+  unfold is_behind(facing, shapes, list, fragments, item, side)
 }
 
 // Whether one side of an item faces another item in the same node.
@@ -160,6 +232,8 @@ proof fn smoothing_keeps_stacks(
   facing: Facing,
 ) {
   require are_all_stacked(before, list, fragments),
+    listing.is_tree(list),
+    before.size == list.size,
     is_child(list, child, at),
     is_smoothed(before, after, child, side)
   require stops_short(
@@ -178,7 +252,56 @@ proof fn smoothing_keeps_stacks(
 
   prove every node in 0..list.size, upper: Item, lower: Item {
     if shape.are_in_turn(list, node, upper, lower) {
-      shape.are_stacked(after, fragments, upper, lower)
+      shape.are_stacked(after, fragments, upper, lower, shape.margin_between(list, upper, lower))
+    }
+  } by {
+    margin = shape.margin_between(list, upper, lower)
+    prove shape.are_stacked(before, fragments, upper, lower, margin)
+    prove every x: Int, near: Int {
+      if x - margin <= near <= x + margin {
+        not are_within(
+          shape.item_reach(after, fragments, upper, :bottom, x),
+          shape.item_reach(after, fragments, lower, :top, near),
+          margin,
+        )
+      }
+    } by {
+      (was, now) = (before[child].steps(side), after[child].steps(side))
+      prove listing.fits_parent(list, child)
+      prove not are_within(
+        shape.item_reach(before, fragments, upper, :bottom, x),
+        shape.item_reach(before, fragments, lower, :top, near),
+        margin,
+      )
+      if side is :bottom and upper == :node(child) {
+        keeps_clear(
+          was,
+          now,
+          facing,
+          list[child].margin,
+          before,
+          list,
+          fragments,
+          lower,
+          :top,
+          x,
+          near,
+        )
+      } else if side is :top and lower == :node(child) {
+        keeps_clear(
+          was,
+          now,
+          facing,
+          list[child].margin,
+          before,
+          list,
+          fragments,
+          upper,
+          :bottom,
+          near,
+          x,
+        )
+      }
     }
   }
 }

@@ -2,19 +2,23 @@
 // between those, so siblings' shapes are stacked in reading order.
 part of shape
 
-// How far a piece reaches in a column, with the padding of the spans around it that are inside one.
+// The thickness that's outside a span's outline.
+spec fn thickness_outside(list: [Entry], at: Int) -> Int {
+  if 0 <= at < list.size { listing.thickness_inside(list, at) - list[at].padding } else { 0 }
+}
+
+// How far a piece reaches in a column, with the thickness around it apart from what's outside.
 spec fn piece_reach(
   list: [Entry],
   fragments: [Fragment],
   piece: Int,
-  inside: Int,
+  outside: Int,
   side: Side,
   x: Int,
 ) -> Int? {
   if not room.is_piece(fragments, piece) { return none }
   area = room.area_of(fragments, piece)
-  padding = listing.thickness_around(list, room.first_of(piece), room.last_of(piece))
-    - listing.thickness_inside(list, inside)
+  padding = listing.thickness_around(list, room.first_of(piece), room.last_of(piece)) - outside
   if not (area.left - padding <= x < area.right + padding) { return none }
   some(padding + if side is :top { -area.top } else { area.bottom })
 }
@@ -34,7 +38,7 @@ spec fn is_needed(
 
   reach is none
     or 0 <= at < list.size and any piece in 2 * list[at].start..2 * list[at].end - 1 {
-      is_at_least(piece_reach(list, fragments, piece, list[at].parent, side, x), reach)
+      is_at_least(piece_reach(list, fragments, piece, thickness_outside(list, at), side, x), reach)
     }
 }
 
@@ -120,11 +124,14 @@ proof fn child_is_needed(
 ) {
   require listing.is_tree(list), at > 0, is_child(list, child, at)
 
-  spec padding = list[at].padding
+  spec padding = max(list[at].padding, list[child].margin)
 
   require is_needed(list, fragments, child, side, near, reach), x - padding <= near <= x + padding
 
   claim is_needed(list, fragments, at, side, x, reach + padding)
+
+  prove listing.is_below_parent(list, child)
+  prove thickness_outside(list, child) == thickness_outside(list, at) + padding
 }
 
 proof fn child_keeps_tight(
@@ -139,7 +146,7 @@ proof fn child_keeps_tight(
   require listing.is_tree(list), at > 0, is_child(list, child, at)
   require is_tight(before, list, fragments, at), is_tight(inner, list, fragments, child)
 
-  spec padding = list[at].padding
+  spec padding = max(list[at].padding, list[child].margin)
 
   require adds_no_more(before, inner, padding, after)
 
@@ -177,14 +184,28 @@ pub spec fn item_reach(
   }
 }
 
-// Whether one item is above another in every column that they share.
-pub spec fn are_stacked(shapes: [Shape], fragments: [Fragment], upper: Item, lower: Item) -> Bool {
+// The margin that two items share.
+pub spec fn margin_between(list: [Entry], a: Item, b: Item) -> Int {
+  max(a.entry(list).margin, b.entry(list).margin)
+}
+
+// Whether one item is a margin above another, in any two columns that are within that margin.
+pub spec fn are_stacked(
+  shapes: [Shape],
+  fragments: [Fragment],
+  upper: Item,
+  lower: Item,
+  margin: Int,
+) -> Bool {
   opaque
-  every x: Int {
-    not do_cross(
-      item_reach(shapes, fragments, upper, :bottom, x),
-      item_reach(shapes, fragments, lower, :top, x),
-    )
+  every x: Int, near: Int {
+    if x - margin <= near <= x + margin {
+      not are_within(
+        item_reach(shapes, fragments, upper, :bottom, x),
+        item_reach(shapes, fragments, lower, :top, near),
+        margin,
+      )
+    }
   }
 }
 
@@ -196,33 +217,24 @@ pub spec fn are_in_turn(list: [Entry], at: Int, earlier: Item, later: Item) -> B
 pub spec fn are_all_stacked(shapes: [Shape], list: [Entry], fragments: [Fragment]) -> Bool {
   opaque
   every at in 0..list.size, upper: Item, lower: Item {
-    if are_in_turn(list, at, upper, lower) { are_stacked(shapes, fragments, upper, lower) }
+    if are_in_turn(list, at, upper, lower) {
+      are_stacked(shapes, fragments, upper, lower, margin_between(list, upper, lower))
+    }
   }
 }
 
 pub spec fn keep_the_rules(shapes: [Shape], list: [Entry], fragments: [Fragment]) -> Bool {
-  hold_their_spans(shapes, list, fragments) and are_all_stacked(shapes, list, fragments)
+  hold_their_spans(shapes, list, fragments)
+    and are_all_stacked(shapes, list, fragments)
+    and have_headroom(shapes)
 }
 
-// No child holds a fragment of one item and a fragment of a later one.
-proof fn parent_owns_both(
-  list: [Entry],
-  at: Int,
-  earlier: Item,
-  later: Item,
-  first: Int,
-  last: Int,
-) {
-  require listing.is_tree(list), are_in_turn(list, at, earlier, later)
-  require earlier.first(list) <= first < earlier.end(list),
-    later.first(list) <= last < later.end(list)
-  claim listing.thickness_around(list, first, last) == listing.thickness_inside(list, at)
-  claim listing.depth_around(list, first, last) == list[at].depth
-
-  listing.level_of_owner(list, at, first, last)
+// The thickness that's outside an item, or its outline.
+spec fn thickness_outside_item(list: [Entry], at: Int, item: Item) -> Int {
+  listing.thickness_inside(list, at) + item.entry(list).overhang
 }
 
-proof fn pieces_do_not_cross(
+proof fn pieces_keep_apart(
   list: [Entry],
   fragments: [Fragment],
   at: Int,
@@ -231,13 +243,20 @@ proof fn pieces_do_not_cross(
   upper: Int,
   lower: Int,
   x: Int,
+  near: Int,
 ) {
   require room.has_room(list, fragments), are_in_turn(list, at, earlier, later)
   require 2 * earlier.first(list) <= upper < 2 * earlier.end(list) - 1,
     2 * later.first(list) <= lower < 2 * later.end(list) - 1
-  claim not do_cross(
-    piece_reach(list, fragments, upper, at, :bottom, x),
-    piece_reach(list, fragments, lower, at, :top, x),
+
+  spec margin = margin_between(list, earlier, later)
+
+  require x - margin <= near <= x + margin
+
+  claim not are_within(
+    piece_reach(list, fragments, upper, thickness_outside_item(list, at, earlier), :bottom, x),
+    piece_reach(list, fragments, lower, thickness_outside_item(list, at, later), :top, near),
+    margin,
   )
 
   if not (room.is_piece(fragments, upper) and room.is_piece(fragments, lower)) { return }
@@ -245,12 +264,12 @@ proof fn pieces_do_not_cross(
   (c, d) = (room.first_of(lower), room.last_of(lower))
   room.fragments_are_in_order(fragments, b, c)
   if fragments[b].line == fragments[c].line {
-    parent_owns_both(list, at, earlier, later, b, c)
+    tree.items_are_outermost(list, at, earlier, later, b, c)
     room.room_along_line(list, fragments, b, c)
     listing.longer_is_outer(list, a, b, b, b)
     listing.longer_is_outer(list, c, c, c, d)
   } else {
-    parent_owns_both(list, at, earlier, later, a, d)
+    tree.items_are_outermost(list, at, earlier, later, a, d)
     prove not room.is_shared_space(list, upper, upper, lower)
 
     prove not room.is_shared_space(list, lower, upper, lower)
@@ -278,10 +297,16 @@ proof fn item_is_needed(
 
   spec reach = item_reach(shapes, fragments, item, side, x)
   claim reach is none or any piece in 2 * item.first(list)..2 * item.end(list) - 1 {
-    is_at_least(piece_reach(list, fragments, piece, at, side, x), reach)
+    is_at_least(
+      piece_reach(list, fragments, piece, thickness_outside_item(list, at, item), side, x),
+      reach,
+    )
   }
 
   if item is :fragment(i) and 0 <= i < fragments.size { listing.level_of_owner(list, at, i, i) }
+  if item is :node(child) {
+    prove thickness_outside(list, child) == thickness_outside_item(list, at, item)
+  }
 }
 
 proof fn tight_shapes_are_stacked(shapes: [Shape], list: [Entry], fragments: [Fragment]) {
@@ -290,25 +315,32 @@ proof fn tight_shapes_are_stacked(shapes: [Shape], list: [Entry], fragments: [Fr
   claim are_all_stacked(shapes, list, fragments)
 
   prove every at in 0..list.size, upper: Item, lower: Item {
-    if are_in_turn(list, at, upper, lower) { are_stacked(shapes, fragments, upper, lower) }
+    if are_in_turn(list, at, upper, lower) {
+      are_stacked(shapes, fragments, upper, lower, margin_between(list, upper, lower))
+    }
   } by {
-    prove every x: Int {
-      not do_cross(
-        item_reach(shapes, fragments, upper, :bottom, x),
-        item_reach(shapes, fragments, lower, :top, x),
-      )
+    margin = margin_between(list, upper, lower)
+    prove every x: Int, near: Int {
+      if x - margin <= near <= x + margin {
+        not are_within(
+          item_reach(shapes, fragments, upper, :bottom, x),
+          item_reach(shapes, fragments, lower, :top, near),
+          margin,
+        )
+      }
     } by {
       item_is_needed(shapes, list, fragments, at, upper, :bottom, x)
-      item_is_needed(shapes, list, fragments, at, lower, :top, x)
+      item_is_needed(shapes, list, fragments, at, lower, :top, near)
       prove every a in 2 * upper.first(list)..2 * upper.end(list) - 1 {
         every b in 2 * lower.first(list)..2 * lower.end(list) - 1 {
-          not do_cross(
-            piece_reach(list, fragments, a, at, :bottom, x),
-            piece_reach(list, fragments, b, at, :top, x),
+          not are_within(
+            piece_reach(list, fragments, a, thickness_outside_item(list, at, upper), :bottom, x),
+            piece_reach(list, fragments, b, thickness_outside_item(list, at, lower), :top, near),
+            margin,
           )
         }
       } by {
-        pieces_do_not_cross(list, fragments, at, upper, lower, a, b, x)
+        pieces_keep_apart(list, fragments, at, upper, lower, a, b, x, near)
       }
     }
   }
@@ -328,10 +360,13 @@ proof fn needed_reach_is_near(
     is_needed(list, fragments, at, side, x, reach)
   claim -(5 << 59) <= x <= 5 << 59 and reach <= 5 << 59
 
+  prove listing.is_below_parent(list, at)
+
   listing.thickness_inside_is_not_negative(list, list[at].parent)
+  prove thickness_outside(list, at) >= 0
 }
 
-proof fn tight_shape_can_be_padded(
+proof fn tight_shape_has_headroom(
   shape: Shape,
   list: [Entry],
   fragments: [Fragment],
@@ -342,12 +377,15 @@ proof fn tight_shape_can_be_padded(
     text.is_well_formed(fragments),
     1 <= at < list.size,
     is_tight(shape, list, fragments, at)
+  claim has_headroom(shape.steps(side))
 
-  spec steps = shape.steps(side)
-  claim every step in steps {
-    -(5 << 59) <= step.left and step.right <= (5 << 59) + 1 and step.reach <= 5 << 59
+  prove every x: Int {
+    if edge.reach_at(shape.steps(side), x) is some(reach) {
+      -(5 << 59) <= x <= 5 << 59 and reach <= 5 << 59
+    }
   } by {
-    needed_reach_is_near(list, fragments, at, side, step.left, step.reach)
-    needed_reach_is_near(list, fragments, at, side, step.right - 1, step.reach)
+    if shape.reach_at(side, x) is some(found) {
+      needed_reach_is_near(list, fragments, at, side, x, found)
+    }
   }
 }

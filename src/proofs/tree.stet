@@ -6,6 +6,7 @@ spec fn are_nodes_of(nodes: [Node], list: [Entry]) -> Bool {
     and 0 == list[0].start <= list[0].end
     and list[0].padding == 0
     and list[0].margin == 0
+    and list[0].overhang == 0
     and list[0].depth == 0
     and list[0].parent == -1
     and nodes[0].level == outside
@@ -27,6 +28,8 @@ spec fn adds_to_parent(nodes: [Node], at: Int) -> Bool {
   0 <= at < nodes.size
     and 0 <= nodes[at].parent < at
     and nodes[at].level.depth == nodes[nodes[at].parent].level.depth + 1
+    and nodes[at].margin.overhang
+      == max(0, Int(nodes[at].margin.width) - nodes[nodes[at].parent].padding)
     and nodes[at].level.thickness
       == nodes[nodes[at].parent].level.thickness + nodes[at].padding + nodes[at].margin.overhang
 }
@@ -116,13 +119,30 @@ pub spec fn Run.needs(self, first: Int, last: Int) -> Int {
     - @last.overhang
 }
 
+pub proof fn runs_join(list: [Entry], a: Run, b: Run, first: Int, middle: Int, last: Int) {
+  require listing.is_tree(list), 0 <= first <= middle <= last < list[0].end
+  require a.is_from(list, first, middle), b.is_from(list, middle, last)
+  claim a.then(b).is_from(list, first, last)
+
+  listing.outermost_of_halves(list, first, middle, last)
+  listing.insets_of_halves(
+    list,
+    first,
+    middle,
+    last,
+    a.most_inset,
+    b.most_inset,
+    a.then(b).most_inset,
+  )
+}
+
 pub spec fn Tree.has_levels(self, fragment_count: Int) -> Bool {
   listing.is_tree(@list)
     and @list[0].end == fragment_count
     and @around.size == fragment_count
     and @gaps.size == fragment_count
     and (every i in 0..fragment_count { @around[i].is_around(@list, i, i) })
-    and every i in 0..fragment_count { @gaps[i].is_from(@list, i - 1, i) }
+    and every i in 1..fragment_count { @gaps[i].is_from(@list, i - 1, i) }
 }
 
 pub spec fn Tree.has_nodes(self, fragment_count: Int) -> Bool {
@@ -170,13 +190,14 @@ pub spec fn Item.end(self, list: [Entry]) -> Int {
   }
 }
 
-pub spec fn Item.margin_in(self, list: [Entry]) -> Int {
-  if self is :node(at) and 0 <= at < list.size { list[at].margin } else { 0 }
+// The span that an item is. A fragment gets an entry with no margin.
+pub spec fn Item.entry(self, list: [Entry]) -> Entry {
+  if self is :node(at) and 0 <= at < list.size { list[at] } else { listing.whole_text(0) }
 }
 
 // How far a span's outline has to be from one of its items.
 pub spec fn Item.standoff(self, list: [Entry], at: Int) -> Int {
-  if 0 <= at < list.size { max(list[at].padding, @margin_in(list)) } else { 0 }
+  if 0 <= at < list.size { max(list[at].padding, @entry(list).margin) } else { 0 }
 }
 
 pub spec fn Item.is_in(self, list: [Entry], at: Int) -> Bool {
@@ -217,12 +238,66 @@ pub proof fn levels_of_item(list: [Entry], node: Node, at: Int, position: Int) {
   spec start = item.first(list)
   claim item.is_in(list, at) and 0 <= start < list[0].end
   claim if item is :fragment(_) { node.level.is_around(list, start, start) }
-  claim if start > node.start { node.level.is_around(list, start - 1, start) }
   claim every i in start..item.end(list) { item is :fragment(_) or listing.owner(list, i, i) != at }
   claim every i in start + 1..item.end(list) { listing.owner(list, i - 1, i) != at }
 
   if item is :fragment(_) { listing.level_of_owner(list, at, start, start) }
-  if start > node.start { listing.level_of_owner(list, at, start - 1, start) }
+}
+
+// Two items that meet are the outermost spans there.
+proof fn margins_of_neighbors(list: [Entry], nodes: [Node], at: Int, position: Int, run: Run) {
+  require are_whole_nodes(nodes, list, list[0].end),
+    0 <= at < nodes.size,
+    0 < position < nodes[at].items.size
+
+  spec (before, item) = (nodes[at].items[position - 1], nodes[at].items[position])
+  spec start = item.first(list)
+
+  require run.level == nodes[at].level,
+    run.first.is_of(before.entry(list)),
+    run.last.is_of(item.entry(list))
+  require run.most_inset >= max(before.entry(list).inset(), item.entry(list).inset())
+
+  claim run.is_from(list, start - 1, start)
+
+  prove is_whole_node(nodes[at], list, at)
+  prove before.is_in(list, at) and item.is_in(list, at) and before.end(list) == start
+  items_are_outermost(list, at, before, item, start - 1, start)
+  listing.insets_of_neighbors(list, start, run.most_inset)
+}
+
+// No child holds a fragment of one item and a fragment of a later one.
+pub proof fn items_are_outermost(
+  list: [Entry],
+  at: Int,
+  earlier: Item,
+  later: Item,
+  first: Int,
+  last: Int,
+) {
+  require listing.is_tree(list), earlier.is_in(list, at), later.is_in(list, at)
+  require earlier.first(list)
+    <= first
+    < earlier.end(list)
+    <= later.first(list)
+    <= last
+    < later.end(list)
+  claim listing.thickness_around(list, first, last) == listing.thickness_inside(list, at)
+  claim listing.depth_around(list, first, last) == list[at].depth
+  claim listing.outermost(list, first, last) == earlier.entry(list)
+  claim listing.outermost(list, last, first) == later.entry(list)
+
+  prove every child in 1..list.size {
+    not (list[child].parent == at and list[child].holds(first, last))
+  } by {
+    if earlier is :node(other) { prove not are_clashing(list, child, other) }
+  }
+
+  listing.level_of_owner(list, at, first, last)
+  listing.outermost_is_child(list, at, first, last)
+  listing.outermost_is_child(list, at, last, first)
+  if earlier is :node(child) { listing.only_one_child(list, at, child, first) }
+  if later is :node(child) { listing.only_one_child(list, at, child, last) }
 }
 
 pub proof fn items_are_in_order(items: [Item], list: [Entry], at: Int, i: Int, j: Int) {
