@@ -56,6 +56,8 @@ pub fn spread(fragments: [Fragment], tree: Tree) -> List<Fragment> {
   while moved.size < fragments.size {
     decreases fragments.size - moved.size
     invariant are_placed(source, placed) and moved.size == end_of(placed) <= fragments.size
+
+    // so_far takes in all the rows that are placed.
     invariant moved.is_empty() or so_far.is_from(tree.list, 0, moved.size - 1)
 
     // Each fragment so far has moved by its row's shift.
@@ -199,7 +201,6 @@ fn cells_of(fragments: [Fragment], tree: Tree, start: Int, end: Int) -> List<Cel
       )
     }
 
-    proof listing.no_margin_within(tree.list, at)
     cells.push(Cell(fragments[at].box(), is_space: false, run: Run { level: tree.around[at] }))
   }
 
@@ -232,7 +233,6 @@ fn shift_below(placed: [PlacedRow], row: Row, so_far: Run, source: ProofOnly<Sou
 
     proof row_is_placed(source, placed, at)
     proof shift_is_limited(source, placed, at, row)
-    proof levels_are_limited(source, upper.row, row)
     proof rows_are_in_order(source, placed, at, placed.size - 1)
     if upper.reach + row.most_thickness + so_far.most_extra() <= row.top + shift {
       prove every i in 0..at + 1 { clears(source, placed[i], row, shift) } by {
@@ -252,8 +252,6 @@ fn shift_below(placed: [PlacedRow], row: Row, so_far: Run, source: ProofOnly<Sou
       most = lack_between(upper.row.cells, row.cells, between, most_room)
       proof most_lack_is_row_lack(source, upper.row, row, between, most)
       shift = max(shift, upper.shift + most)
-    } else {
-      proof row_lack_is_limited(source, upper.row, row, most_room)
     }
 
     between = upper.row.entry.then(upper.row.whole).then(between)

@@ -218,18 +218,15 @@ fn joined_rightward(steps: [Movable], min_step: Int) -> List<Movable> {
   var joined = List<Movable>()
   for done, movable in steps {
     invariant joined.size <= done and narrows(steps[..done], joined)
-    invariant go_no_further(steps, joined)
     invariant joined.is_empty() or joined[joined.size - 1].step.right == steps[done - 1].step.right
 
     var next = movable
     while joined.last() is some(last) and can_join(last, next.step, min_step) {
       invariant narrows(steps[..done + 1], joined + [next])
 
-      spec (before, outer) = (joined, next)
       next.step.left = last.step.left
       next.limit = min(next.limit, last.limit)
       joined.pop()
-      proof joining_narrows(before, outer, next)
     }
 
     joined.push(next)

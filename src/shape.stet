@@ -241,11 +241,9 @@ fn Shape.add_item(
     }
     :node(child) => {
       standoff = node.standoff(tree.nodes[child])
-      prove is_whole_node(tree.nodes[child], tree.list, child)
       proof tight_shape_has_headroom(shapes[child], tree.list, fragments, child, :top)
       proof tight_shape_has_headroom(shapes[child], tree.list, fragments, child, :bottom)
       proof headroom_is_enough(shapes[child].top.steps, standoff)
-      proof headroom_is_enough(shapes[child].bottom.steps, standoff)
       @add_shape(shapes[child], standoff)
       proof child_keeps_tight(before, self, shapes[child], tree.list, fragments, at, child)
     }

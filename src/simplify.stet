@@ -86,7 +86,6 @@ fn smooth_side(
         } by {
           prove items[..done].has(other)
           prove is_behind(facing, old shapes, tree.list, fragments, other, side.opposite())
-          unfold is_behind(facing, old shapes, tree.list, fragments, other, side.opposite())
         }
 
         proof smoothing_keeps_stacks(before, shapes, tree.list, fragments, at, child, side, facing)

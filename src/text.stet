@@ -179,7 +179,6 @@ pub fn typical_height(fragments: [Fragment]) -> Int {
   middle = fragments.size / 2
   proof {
     prove heights[middle..].count(height => height < heights[middle]) == 0
-    prove heights.count(height => height < heights[middle]) <= middle
     count_join(heights[..=middle], heights[middle + 1..], height => height > heights[middle])
   }
 

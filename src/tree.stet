@@ -148,7 +148,6 @@ pub fn Tree.room_before(self, index: Int) -> Int {
   proof listing.longer_is_outer(@list, index - 1, index - 1, index - 1, index)
   proof listing.longer_is_outer(@list, index - 1, index, index, index)
   proof listing.outermost_is_limited(@list, index - 1, index)
-  proof listing.outermost_is_limited(@list, index, index - 1)
   proof listing.allowance_is_passed(@list, index - 1, index)
   proof room.room_is_passed(@list, index - 1, 2 * index - 2, 2 * index, index)
   @gaps[index].room(@around[index - 1].thickness, @around[index].thickness)
@@ -207,8 +206,6 @@ fn nodes_of(spans: [Span], fragment_count: Size, limit: Int) -> List<Node> fails
   push_all(edit pending, spans, 0)
   spec var done: [Entry] = [listing.whole_text(fragment_count)]
   proof pending_siblings(done, [], spans, 0, 0, pending)
-  prove finished(done, pending) == list
-  proof { unfold listing.total_allowance(done) }
   while pending.pop() is some(next) {
     // There's one pass for each span. The measure uses a looser limit on the nodes, which an
     // importer can check without proving any claims.
@@ -340,7 +337,6 @@ fn items_of(at: Int, children: [Int], nodes: [Node], list: ProofOnly<List<Entry>
       items.push(:fragment(index))
     }
 
-    proof one_more_item(items, list, at, list[child].start, :node(child))
     items.push(:node(child))
     next = nodes[child].end
   }
@@ -368,11 +364,11 @@ fn with_levels(
   var around = List.filled(fragment_count, outside)
   var gaps = List.filled(fragment_count, Run { level: outside })
   for at, node in nodes {
-    invariant every i in 0..fragment_count {
-      i == 0 or gaps[i].is_from(list, i - 1, i) or listing.owner(list, i - 1, i) >= at
+    // Each gap is filled in by the innermost node around both of its sides.
+    invariant every i in 1..fragment_count {
+      gaps[i].is_from(list, i - 1, i) or listing.owner(list, i - 1, i) >= at
     }
 
-    prove is_whole_node(node, list, at)
     for done, item in node.items {
       invariant every i in 0..fragment_count {
         around[i].is_around(list, i, i)

@@ -73,21 +73,7 @@ proof fn moved_line_has_height_to_spare(
   (a, b) = (room.first_of(upper), room.last_of(upper))
   (c, d) = (room.first_of(lower), room.last_of(lower))
 
-  prove b < start by {
-    if b >= start { room.fragments_are_in_order(given, start, b) }
-  }
-
-  prove c >= start by {
-    if c < start { room.fragments_are_in_order(given, c, start - 1) }
-  }
-
-  room.fragments_are_in_order(given, a, c)
-  room.fragments_are_in_order(given, a, d)
-  room.fragments_are_in_order(given, b, c)
-  room.fragments_are_in_order(given, b, d)
   later_lines_move_further(given, moved, start, d)
   listing.no_thickness_is_around(list, a, b)
-  listing.no_thickness_is_around(list, a, d)
-  listing.no_thickness_is_around(list, c, d)
   room.no_margin_is_needed(list, a, d)
 }

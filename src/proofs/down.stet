@@ -139,8 +139,6 @@ spec fn limits_room(source: Source, upper: Row, lower: Row, most_room: Int) -> B
 proof fn piece_is_within(source: Source, row: Row, piece: Int) {
   require is_row(source, row), 2 * row.start <= piece < 2 * row.end - 1
   claim listing.thickness_around(source.list, first_of(piece), last_of(piece)) <= row.most_thickness
-
-  prove is_cell_in(source, row, piece - 2 * row.start)
 }
 
 // Any run that takes in two rows gives a limit for them.
@@ -165,11 +163,9 @@ proof fn run_limits_room(
   } by {
     (i, j) = (first_of(above), last_of(below))
     piece_is_within(source, upper, above)
-    piece_is_within(source, lower, below)
     listing.longer_is_outer(list, first, i, j, lower.end - 1)
     listing.inset_is_limited(list, first, i, j, lower.end - 1, run.most_inset)
     listing.outermost_is_around(list, i, j)
-    listing.outermost_is_around(list, j, i)
   }
 }
 
@@ -187,7 +183,6 @@ proof fn siblings_limit_room(source: Source, upper: Row, lower: Row, between: Ru
   } by {
     (i, j) = (first_of(above), last_of(below))
     piece_is_within(source, upper, above)
-    piece_is_within(source, lower, below)
     listing.longer_is_outer(list, upper.start, i, upper.end - 1, upper.end - 1)
     listing.longer_is_outer(list, lower.start, lower.start, j, lower.end - 1)
     listing.outermost_of_halves(list, i, upper.end - 1, lower.start)
@@ -203,13 +198,8 @@ proof fn lack_is_limited(source: Source, upper: Row, lower: Row, most_room: Int,
   claim found <= max(0, upper.bottom + most_room - lower.top)
   claim found == 0 or not are_apart(upper.cells[i], lower.cells[j], most_room)
 
-  above = 2 * upper.start + i
-  below = 2 * lower.start + j
   prove is_cell_in(source, upper, i)
   prove is_cell_in(source, lower, j)
-  prove room.room_between(source.list, above, below) <= most_room by {
-    unfold limits_room(source, upper, lower, most_room)
-  }
 }
 
 proof fn levels_across_rows(source: Source, upper: Row, lower: Row, between: Run) {
@@ -690,7 +680,6 @@ proof fn shift_is_limited(source: Source, placed: [PlacedRow], at: Int, row: Row
     every i in 0..upper.row.cells.size { piece_lack(source, upper.row, row, i, j) <= passed }
   } by {
     (above, below) = (2 * upper.row.start + i, 2 * row.start + j)
-    unfold source.lack(above, below)
     room.room_is_passed(source.list, upper.row.start, above, below, row.end - 1)
     room.pieces_are_in_order(source.fragments, above, below)
   }

@@ -116,19 +116,6 @@ spec fn go_no_further(before: [Movable], after: [Movable]) -> Bool {
   }
 }
 
-proof fn joining_narrows(steps: [Movable], outer: Movable, joined: Movable) {
-  require steps.size > 0, run_rightward(steps + [outer]), joined.step.is_near()
-
-  spec inner = steps[steps.size - 1]
-
-  require inner.step.left == joined.step.left,
-    inner.step.right == outer.step.left,
-    outer.step.right == joined.step.right
-  require is_narrower(inner.band(), joined.band()), is_narrower(outer.band(), joined.band())
-
-  claim narrows(steps + [outer], steps[..steps.size - 1] + [joined])
-}
-
 proof fn mirror_bands(steps: [Movable], mirror: [Movable]) {
   require run_rightward(steps), mirror.size == steps.size
   require every i in 0..steps.size {
@@ -157,7 +144,5 @@ proof fn stays_in_bands(before: [Step], given: [Movable], joined: [Movable], aft
     every x in before[i].left..before[i].right {
       reach_at(after, x) is some(reach) and before[i].reach <= reach <= given[i].band().high
     }
-  } by {
-    prove band_at(given, x) == some(given[i].band())
   }
 }

@@ -180,13 +180,10 @@ proof fn items_keep_apart(
   claim not (item_has(shapes, fragments, a, own) and item_has(shapes, fragments, b, near))
 
   margin = shape.margin_between(list, a, b)
-  prove shape.are_in_turn(list, at, a, b) or shape.are_in_turn(list, at, b, a)
   if shape.are_in_turn(list, at, a, b) {
     prove shape.are_stacked(shapes, fragments, a, b, margin)
-    unfold shape.are_stacked(shapes, fragments, a, b, margin)
   } else {
     prove shape.are_stacked(shapes, fragments, b, a, margin)
-    unfold shape.are_stacked(shapes, fragments, b, a, margin)
   }
 }
 

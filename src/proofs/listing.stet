@@ -27,15 +27,6 @@ pub proof fn entries_are_in_range(list: [Entry]) {
   claim every entry in list {
     entry.padding >= 0 and 0 <= entry.overhang <= entry.margin and entry.has_good_margin()
   }
-
-  prove every at in 1..list.size {
-    list[at].padding >= 0
-      and 0 <= list[at].overhang <= list[at].margin
-      and list[at].has_good_margin()
-  } by {
-    prove is_below_parent(list, at)
-    prove list[at].parent == 0 or is_below_parent(list, list[at].parent)
-  }
 }
 
 // The thickness of a span and of all its ancestors.
@@ -44,14 +35,6 @@ pub spec fn thickness_inside(list: [Entry], at: Int) -> Int {
 
   if not (0 < at < list.size and 0 <= list[at].parent < at) { return 0 }
   list[at].thickness() + thickness_inside(list, list[at].parent)
-}
-
-pub proof fn thickness_inside_is_not_negative(list: [Entry], at: Int) {
-  require is_tree(list), 0 <= at < list.size
-  decreases at
-  claim thickness_inside(list, at) >= 0
-
-  if at > 0 { thickness_inside_is_not_negative(list, list[at].parent) }
 }
 
 // The innermost span that holds some fragments, which is the last one in the list.
@@ -132,33 +115,6 @@ pub proof fn longer_is_outer(
   entries_are_in_range(list)
 }
 
-// Spans nest, so those around a run are the ones around the outer of its two halves.
-pub proof fn outer_half(list: [Entry], first: Int, middle: Int, last: Int) {
-  require is_tree(list), 0 <= first <= middle <= last < list[0].end
-  claim thickness_around(list, first, last)
-    == min(thickness_around(list, first, middle), thickness_around(list, middle, last))
-  claim depth_around(list, first, last)
-    == min(depth_around(list, first, middle), depth_around(list, middle, last))
-
-  longer_is_outer(list, first, first, middle, last)
-  longer_is_outer(list, first, middle, last, last)
-  holders_form_a_chain(list, list.size, middle, middle)
-  if list.find_where(entry => entry.holds(first, middle) and not entry.holds(first, last))
-      is some(at) {
-    prove every other in 0..list.size {
-      list[other].holds(middle, last) == list[other].holds(first, last)
-    }
-  } else {
-    same_holders(list, first, middle, first, last)
-  }
-}
-
-proof fn same_holders(list: [Entry], a: Int, b: Int, c: Int, d: Int) {
-  require every entry in list { entry.holds(a, b) == entry.holds(c, d) }
-  claim thickness_around(list, a, b) == thickness_around(list, c, d)
-  claim depth_around(list, a, b) == depth_around(list, c, d)
-}
-
 pub proof fn unpadded_spans_are_listed(spans: [Span], fragment_count: Int) {
   require every span in spans { span.is_unpadded() }
   claim every entry in listed(spans, fragment_count) { entry.padding == 0 }
@@ -187,8 +143,6 @@ proof fn unpadded_spans_are_added(list: [Entry], siblings: [Span], from: Int, pa
 pub proof fn no_thickness_is_around(list: [Entry], first: Int, last: Int) {
   require is_tree(list), every entry in list { entry.padding == 0 }
   claim thickness_around(list, first, last) == 0
-
-  entries_are_in_range(list)
 }
 
 pub proof fn level_inside(list: [Entry], at: Int, first: Int, last: Int) {
@@ -216,8 +170,6 @@ pub proof fn total_of_part(list: [Entry], count: Int) {
 pub proof fn thickness_is_limited(list: [Entry], first: Int, last: Int) {
   require is_tree(list)
   claim 0 <= thickness_around(list, first, last) <= 1 << 58
-
-  entries_are_in_range(list)
 }
 
 // The allowance of the spans that have begun by a fragment, and again of those that have ended. It

@@ -14,47 +14,16 @@ pub spec fn child_with(list: [Entry], at: Int, i: Int) -> Entry {
   }
 }
 
-pub proof fn only_one_child(list: [Entry], at: Int, child: Int, i: Int) {
-  require is_tree(list), is_child(list, child, at), list[child].holds(i, i)
-  claim child_with(list, at, i) == list[child]
-
-  if list.find_where(entry => entry.parent == at and entry.holds(i, i)) is some(found) {
-    prove not are_clashing(list, found, child)
-  }
-}
-
-pub proof fn owner_owns(list: [Entry], first: Int, last: Int) {
-  require is_tree(list), 0 <= first <= last < list[0].end
-  claim owns(list, owner(list, first, last), first, last)
-
-  at = owner(list, first, last)
-  prove every child in 1..list.size {
-    not (list[child].parent == at and list[child].holds(first, last))
-  } by {
-    prove fits_parent(list, child)
-  }
-}
-
 pub proof fn outermost_is_child(list: [Entry], at: Int, i: Int, other: Int) {
   require is_tree(list), owns(list, at, min(i, other), max(i, other))
   claim outermost(list, i, other) == child_with(list, at, i)
 
   (first, last) = (min(i, other), max(i, other))
-  prove at == 0 or is_below_parent(list, at)
   if list.find_where(entry => entry.holds(i, i) and not entry.holds(other, other)) is some(found) {
     // Its parent comes before it, and so holds both.
     parent = list[found].parent
-    prove found > 0 and fits_parent(list, found)
-    prove list[parent].holds(first, last)
-    prove every child in 1..list.size {
-      not (list[child].parent == parent and list[child].holds(first, last))
-    } by {
-      prove not are_clashing(list, found, child)
-    }
-
     level_of_owner(list, parent, first, last)
     level_of_owner(list, at, first, last)
-    only_one_child(list, at, found, i)
   }
 }
 
@@ -71,16 +40,9 @@ pub proof fn outermost_is_limited(list: [Entry], i: Int, other: Int) {
   claim entry.inset() <= list[owner(list, first, last)].padding
 
   at = owner(list, first, last)
-  owner_owns(list, first, last)
   outermost_is_child(list, at, i, other)
-  level_of_owner(list, at, first, last)
   longer_is_outer(list, first, i, i, last)
   entries_are_in_range(list)
-  if list.find_where(inner => inner.parent == at and inner.holds(i, i)) is some(child) {
-    prove is_below_parent(list, child)
-    only_one_child(list, at, child, i)
-    level_inside(list, child, i, i)
-  }
 }
 
 // Part of a run is either owned by the same span, or is inside one of its children.
@@ -98,10 +60,8 @@ pub proof fn part_of_run(list: [Entry], at: Int, first: Int, i: Int, j: Int, las
 
   level_of_owner(list, at, first, last)
   if list.find_where(entry => entry.parent == at and entry.holds(i, j)) is some(child) {
-    prove is_below_parent(list, child)
+    // That child holds both ends of the part, and is a level deeper than the run.
     level_inside(list, child, i, j)
-    only_one_child(list, at, child, i)
-    only_one_child(list, at, child, j)
   } else {
     level_of_owner(list, at, i, j)
     outermost_is_child(list, at, i, j)
@@ -130,8 +90,6 @@ pub proof fn outermost_of_halves(list: [Entry], first: Int, middle: Int, last: I
     == if after <= before { outermost(list, last, middle) } else { outermost(list, middle, first) }
 
   at = owner(list, first, last)
-  owner_owns(list, first, last)
-  outer_half(list, first, middle, last)
   part_of_run(list, at, first, first, last, last)
   part_of_run(list, at, first, first, middle, last)
   part_of_run(list, at, first, middle, last, last)
@@ -151,20 +109,6 @@ pub spec fn inset_between(list: [Entry], i: Int, j: Int) -> Int {
   max(outermost(list, i, j).inset(), outermost(list, j, i).inset())
 }
 
-pub proof fn no_margin_within(list: [Entry], i: Int) {
-  claim outermost(list, i, i) == whole_text(0) and are_insets_within(list, i, i, 0)
-
-  unfold outermost(list, i, i)
-}
-
-pub proof fn insets_of_neighbors(list: [Entry], i: Int, most: Int) {
-  require most >= 0, inset_between(list, i - 1, i) <= most
-  claim are_insets_within(list, i - 1, i, most)
-
-  no_margin_within(list, i - 1)
-  no_margin_within(list, i)
-}
-
 pub proof fn insets_of_halves(
   list: [Entry],
   first: Int,
@@ -180,7 +124,6 @@ pub proof fn insets_of_halves(
   require b <= most or depth_around(list, first, middle) < depth_around(list, middle, last)
   claim are_insets_within(list, first, last, most)
 
-  outer_half(list, first, middle, last)
   prove every i in first..last + 1, j in i..last + 1 {
     if depth_around(list, i, j) == depth_around(list, first, last) {
       inset_between(list, i, j) <= most
@@ -197,9 +140,6 @@ proof fn inset_is_within(list: [Entry], first: Int, i: Int, j: Int, last: Int, m
   claim depth_around(list, i, j) > depth_around(list, first, last)
     or depth_around(list, i, j) == depth_around(list, first, last)
       and inset_between(list, i, j) <= most
-
-  longer_is_outer(list, first, i, j, last)
-  unfold are_insets_within(list, first, last, most)
 }
 
 // Deeper in a run, an inset fits in padding that the run's own level leaves out.
@@ -209,10 +149,8 @@ pub proof fn inset_is_limited(list: [Entry], first: Int, i: Int, j: Int, last: I
   claim inset_between(list, i, j)
     <= most + thickness_around(list, i, j) - thickness_around(list, first, last)
 
-  inset_is_within(list, first, i, j, last, most)
   longer_is_outer(list, first, i, j, last)
   at = owner(list, i, j)
-  owner_owns(list, i, j)
   level_of_owner(list, at, i, j)
   outermost_is_limited(list, i, j)
   outermost_is_limited(list, j, i)
@@ -220,13 +158,6 @@ pub proof fn inset_is_limited(list: [Entry], first: Int, i: Int, j: Int, last: I
   if list[at].holds(first, last) {
     level_inside(list, at, first, last)
   } else {
-    prove thickness_around(list, i, j) - thickness_around(list, first, last)
-      == list.sum(entry => if entry.holds(i, j) and not entry.holds(first, last) {
-        entry.thickness()
-      } else {
-        0
-      })
-
     prove list[at].thickness()
       <= list.sum(entry => if entry.holds(i, j) and not entry.holds(first, last) {
         entry.thickness()

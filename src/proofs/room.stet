@@ -42,10 +42,6 @@ pub proof fn pieces_are_in_order(fragments: [Fragment], earlier: Int, later: Int
   } else {
     a.bottom <= b.top
   }
-
-  if earlier < later {
-    fragments_are_in_order(fragments, last_of(earlier), first_of(later))
-  }
 }
 
 // What drawing the outlines relies on.
@@ -105,8 +101,6 @@ proof fn room_adds_up(list: [Entry], first: Int, middle: Int, last: Int) {
 pub proof fn no_margin_is_needed(list: [Entry], first: Int, last: Int) {
   require listing.is_tree(list), every entry in list { entry.padding == 0 }
   claim margin_adjustment(list, first, last) == 0 and thickness_between(list, last) == 0
-
-  listing.entries_are_in_range(list)
 }
 
 // A span that's around one piece and not another begins or ends between them.

@@ -179,10 +179,6 @@ pub proof fn growing_keeps_item(
 ) {
   require before.grows_to(after), before.holds_item(item, padding, shapes, fragments)
   claim after.holds_item(item, padding, shapes, fragments)
-
-  prove every x: Int {
-    is_at_least(edge.reach_at(after.bottom.steps, x), edge.reach_at(before.bottom.steps, x))
-  }
 }
 
 // Whether a shape holds a span's own fragments and its children's shapes, each at its standoff.

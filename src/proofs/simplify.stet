@@ -189,8 +189,6 @@ proof fn keeps_clear(
       shape.item_reach(shapes, fragments, item, side, near),
       margin,
     )
-
-  unfold is_behind(facing, shapes, list, fragments, item, side)
 }
 
 // Whether one side of an item faces another item in the same node.
@@ -267,12 +265,6 @@ proof fn smoothing_keeps_stacks(
       }
     } by {
       (was, now) = (before[child].steps(side), after[child].steps(side))
-      prove listing.fits_parent(list, child)
-      prove not are_within(
-        shape.item_reach(before, fragments, upper, :bottom, x),
-        shape.item_reach(before, fragments, lower, :top, near),
-        margin,
-      )
       if side is :bottom and upper == :node(child) {
         keeps_clear(
           was,

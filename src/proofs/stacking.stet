@@ -129,9 +129,6 @@ proof fn child_is_needed(
   require is_needed(list, fragments, child, side, near, reach), x - padding <= near <= x + padding
 
   claim is_needed(list, fragments, at, side, x, reach + padding)
-
-  prove listing.is_below_parent(list, child)
-  prove thickness_outside(list, child) == thickness_outside(list, at) + padding
 }
 
 proof fn child_keeps_tight(
@@ -304,9 +301,6 @@ proof fn item_is_needed(
   }
 
   if item is :fragment(i) and 0 <= i < fragments.size { listing.level_of_owner(list, at, i, i) }
-  if item is :node(child) {
-    prove thickness_outside(list, child) == thickness_outside_item(list, at, item)
-  }
 }
 
 proof fn tight_shapes_are_stacked(shapes: [Shape], list: [Entry], fragments: [Fragment]) {
@@ -361,9 +355,6 @@ proof fn needed_reach_is_near(
   claim -(5 << 59) <= x <= 5 << 59 and reach <= 5 << 59
 
   prove listing.is_below_parent(list, at)
-
-  listing.thickness_inside_is_not_negative(list, list[at].parent)
-  prove thickness_outside(list, at) >= 0
 }
 
 proof fn tight_shape_has_headroom(

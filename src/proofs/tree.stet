@@ -261,9 +261,7 @@ proof fn margins_of_neighbors(list: [Entry], nodes: [Node], at: Int, position: I
   claim run.is_from(list, start - 1, start)
 
   prove is_whole_node(nodes[at], list, at)
-  prove before.is_in(list, at) and item.is_in(list, at) and before.end(list) == start
   items_are_outermost(list, at, before, item, start - 1, start)
-  listing.insets_of_neighbors(list, start, run.most_inset)
 }
 
 // No child holds a fragment of one item and a fragment of a later one.
@@ -287,17 +285,9 @@ pub proof fn items_are_outermost(
   claim listing.outermost(list, first, last) == earlier.entry(list)
   claim listing.outermost(list, last, first) == later.entry(list)
 
-  prove every child in 1..list.size {
-    not (list[child].parent == at and list[child].holds(first, last))
-  } by {
-    if earlier is :node(other) { prove not are_clashing(list, child, other) }
-  }
-
   listing.level_of_owner(list, at, first, last)
   listing.outermost_is_child(list, at, first, last)
   listing.outermost_is_child(list, at, last, first)
-  if earlier is :node(child) { listing.only_one_child(list, at, child, first) }
-  if later is :node(child) { listing.only_one_child(list, at, child, last) }
 }
 
 pub proof fn items_are_in_order(items: [Item], list: [Entry], at: Int, i: Int, j: Int) {
