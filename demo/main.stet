@@ -36,12 +36,9 @@ fn parse(source: Str) -> Document {
     for letter in text.chars {
       count = document.fragments.size
       match letter {
-        '[' => open.push(Span { start: count, end: count, padding })
+        '[' => open.push(Span { start: count, end: count, padding, margin })
         ']' => {
-          inner = Span { ..open.pop() else panic("a bracket isn't opened"), end: count }
-
-          // A wrapper that isn't drawn keeps an outline from touching its neighbors.
-          span = Span { start: inner.start, end: count, padding: margin, children: [inner] }
+          span = Span { ..open.pop() else panic("a bracket isn't opened"), end: count }
           if edit open.last() is some(parent) {
             parent.children.push(span)
           } else {
@@ -106,8 +103,7 @@ const colors: List<(Text, Text)> = [
 fn picture(words: [Text], layout: Layout) -> Html {
   var parts = List<Html>()
   for outline in layout.outlines {
-    if outline.depth % 2 == 0 { continue }  // It's a wrapper.
-    (fill, stroke) = colors[outline.depth / 2 % colors.size]
+    (fill, stroke) = colors[outline.depth % colors.size]
     for polygon in outline.polygons {
       parts.push("<path d='{rounded_path(polygon)}' fill='{fill}' stroke='{stroke}'/>\n")
     }
