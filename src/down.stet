@@ -8,9 +8,9 @@ import ./geometry { Rect }
 import ./listing { Entry }
 import ./room { area_of, first_of, is_piece, last_of }
 import ./text { Fragment, space_between }
-import ./tree { Level, Run, Tree, is_thickness, outside, runs_join }
+import ./tree { Level, Run, Tree, is_thickness, runs_join }
 
-part proofs/down
+part proofs/down, proofs/groups
 
 // A fragment, or the space between two of them. A space is at the level of the spans around both of
 // its neighbors.
@@ -40,6 +40,14 @@ type PlacedRow {
   reach: Int,  // The lowest that this line or an earlier one goes, with its thickness.
 }
 
+// A row, and those just above it that stay inside the spans it continues. Later rows can pass over
+// them all at once, so a long span isn't slow just because its margin is wide.
+type Group {
+  first: Int,  // The index of its first row.
+  run: Run,    // From the end of the row before that, if there is one.
+  reach: Int,  // The lowest that any of its rows goes, with its thickness.
+}
+
 // Moves each line down until its outlines clear those above it. The lines below move along, so no
 // two get closer together.
 pub fn spread(fragments: [Fragment], tree: Tree) -> List<Fragment> {
@@ -52,13 +60,11 @@ pub fn spread(fragments: [Fragment], tree: Tree) -> List<Fragment> {
   claim room.has_least_room_between_lines(tree.list, fragments, result)
 
   spec source = Source { list: tree.list, fragments }
-  var moved = List<Fragment>(), placed = List<PlacedRow>(), so_far = Run { level: outside }
+  var moved = List<Fragment>(), placed = List<PlacedRow>(), groups = List<Group>()
   while moved.size < fragments.size {
     decreases fragments.size - moved.size
     invariant are_placed(source, placed) and moved.size == end_of(placed) <= fragments.size
-
-    // so_far takes in all the rows that are placed.
-    invariant moved.is_empty() or so_far.is_from(tree.list, 0, moved.size - 1)
+    invariant are_grouped(source, placed, groups)
 
     // Each fragment so far has moved by its row's shift.
     invariant every i in 0..moved.size { is_shifted(fragments, placed, moved, i) }
@@ -66,16 +72,17 @@ pub fn spread(fragments: [Fragment], tree: Tree) -> List<Fragment> {
     start = moved.size
     end = end_of_line(fragments, start)
     row = row_of(fragments, tree, start, end)
-    proof if start > 0 { row_extends_run(source, so_far, row) }
-    so_far = if start == 0 { row.whole } else { so_far.then(row.entry).then(row.whole) }
-    shift = shift_below(placed, row, so_far, proof_only(source))
+    shift = shift_below(placed, groups, row, proof_only(source))
     for fragment in fragments[start..end] {
       moved.push(Fragment { ..fragment, y: fragment.y + shift })
     }
 
     var reach = row.bottom + shift + row.most_thickness
     if placed.last() is some(last) { reach = max(reach, last.reach) }
+    spec before = placed
     placed.push(PlacedRow { row, shift, reach })
+    proof groups_are_kept(source, before, placed, groups)
+    groups.push(last_group(placed, groups, proof_only(source)))
   }
 
   proof placed_rows_have_room(source, placed, moved)
@@ -207,45 +214,108 @@ fn cells_of(fragments: [Fragment], tree: Tree, start: Int, end: Int) -> List<Cel
   cells
 }
 
+// Returns the group that ends with the last row, given those of all the rows before it.
+fn last_group(placed: [PlacedRow], groups: [Group], source: ProofOnly<Source>) -> Group {
+  require placed.size == groups.size + 1
+  proved require source.is_good()
+    and are_placed(source, placed)
+    and are_groups(source, placed, groups)
+  claim is_group(source, placed, result, groups.size)
+
+  last = placed[groups.size]
+  proof row_is_group(source, placed, groups.size)
+  var group = Group {
+    first: groups.size,
+    run: if groups.is_empty() { last.row.whole } else { last.row.entry.then(last.row.whole) },
+    reach: last.row.bottom + last.shift + last.row.most_thickness,
+  }
+
+  while group.first > 0 and groups[group.first - 1].run.level.depth >= group.run.level.depth {
+    decreases group.first
+    invariant is_group(source, placed, group, groups.size) and 0 <= group.first <= groups.size
+
+    above = groups[group.first - 1]
+    spec below = group
+    group = Group {
+      first: above.first,
+      run: above.run.then(group.run),
+      reach: max(above.reach, group.reach),
+    }
+
+    proof groups_join(source, placed, above, below, groups.size, group)
+  }
+
+  group
+}
+
 // Returns how far a row has to move down. An outline can reach past a short line, so this looks at
-// every row above that's near enough to matter. so_far runs from the start of the text to the end
-// of the row.
-fn shift_below(placed: [PlacedRow], row: Row, so_far: Run, source: ProofOnly<Source>) -> Int {
+// every row above that's near enough to matter.
+fn shift_below(placed: [PlacedRow], groups: [Group], row: Row, source: ProofOnly<Source>) -> Int {
   proved require source.is_good()
     and are_placed(source, placed)
     and is_row(source, row)
     and row.start == end_of(placed)
-    and so_far.is_from(source.list, 0, row.end - 1)
+    and are_grouped(source, placed, groups)
   claim is_least_shift(source, placed, row, result)
   claim 0 <= result <= shift_limit(source, row) <= 1 << 60
 
   var shift = placed.last()?.shift else 0
-  var between = row.entry
+  var between = row.entry, left = placed.size
   spec least = shift
   proof shift_limit_is_small(source, row)
-  proof listing.thickness_is_limited(source.list, 0, row.end - 1)
   proof if not placed.is_empty() { shift_is_limited(source, placed, placed.size - 1, row) }
-  for at, upper in reverse placed {
-    invariant at == 0 or between.is_from(source.list, placed[at - 1].row.end - 1, row.start)
+  while left > 0 {
+    decreases left
+    invariant 0 <= left <= placed.size
+    invariant left == 0 or between.is_from(source.list, placed[left - 1].row.end - 1, row.start)
     invariant shift >= least
-      and every i in at..placed.size { clears(source, placed[i], row, shift) }
+      and every i in left..placed.size { clears(source, placed[i], row, shift) }
     invariant shift == least or any i in 0..placed.size { rests_on(source, placed[i], row, shift) }
 
+    at = left - 1
+    upper = placed[at]
     proof row_is_placed(source, placed, at)
     proof shift_is_limited(source, placed, at, row)
     proof rows_are_in_order(source, placed, at, placed.size - 1)
-    if upper.reach + row.most_thickness + so_far.most_extra() <= row.top + shift {
+    if upper.reach + row.most_thickness <= row.top + shift {
       prove every i in 0..at + 1 { clears(source, placed[i], row, shift) } by {
         rows_are_in_order(source, placed, i, at)
-        most_room = placed[i].row.most_thickness + row.most_thickness + so_far.most_extra()
-        run_limits_room(source, placed[i].row, row, so_far, 0, most_room)
-        row_lack_is_limited(source, placed[i].row, row, most_room)
+        thickness_limits_room(source, placed[i].row, row)
+        row_lack_is_limited(
+          source,
+          placed[i].row,
+          row,
+          placed[i].row.most_thickness + row.most_thickness,
+        )
       }
 
       break
     }
 
-    most_room = most_room_between(upper.row, row, between, source)
+    group = groups[at]
+    proof group_is_above(source, placed, group, at, row, between)
+    extra = most_extra(group.run, between, row.whole)
+    if group.reach + row.most_thickness + extra <= row.top + shift {
+      proof group_is_cleared(source, placed, group, at, row, between, shift)
+      between = group.run.then(between)
+      left = group.first
+      continue
+    }
+
+    proof levels_are_limited(source, upper.row, row)
+    most_room = upper.row.most_thickness
+      + row.most_thickness
+      + most_extra(upper.row.whole, between, row.whole)
+    proof runs_limit_room(
+      source,
+      upper.row,
+      row,
+      upper.row.whole,
+      between,
+      upper.row.start,
+      upper.row.end - 1,
+      most_room,
+    )
     proof levels_across_rows(source, upper.row, row, between)
     if upper.row.bottom + upper.shift + most_room > row.top + shift {
       proof rows_can_be_swept(source, upper.row, row, between, most_room)
@@ -255,30 +325,24 @@ fn shift_below(placed: [PlacedRow], row: Row, so_far: Run, source: ProofOnly<Sou
     }
 
     between = upper.row.entry.then(upper.row.whole).then(between)
+    left = at
   }
 
   shift
 }
 
-// Returns a limit on the room that any two cells of these rows need. It has to be close, or the
-// cells of every row near a wide margin would be compared.
-fn most_room_between(upper: Row, lower: Row, between: Run, source: ProofOnly<Source>) -> Int {
-  proved require are_rows(source, upper, lower)
-    and between.is_from(source.list, upper.end - 1, lower.start)
-  claim limits_room(source, upper, lower, result) and -(1 << 60) <= result <= 1 << 60
+// Returns the most room that a cell of one run and a cell of a later one can need, beyond their own
+// thicknesses. It has to be close, or the cells of every row near a wide margin would be compared.
+fn most_extra(upper: Run, between: Run, lower: Run) -> Int {
+  proved require is_thickness(upper.level.thickness)
+    and is_thickness(between.level.thickness)
+    and is_thickness(lower.level.thickness)
+  claim result == extra_limit(upper, between, lower) and -(1 << 60) < result < 1 << 33
 
-  proof levels_are_limited(source, upper, lower)
-  if between.level.depth < min(upper.whole.level.depth, lower.whole.level.depth) {
-    // The same two siblings part every pair of cells.
-    proof siblings_limit_room(source, upper, lower, between)
-    return between.room(upper.most_thickness, lower.most_thickness)
-  }
-
-  both = upper.whole.then(between).then(lower.whole)
-  proof levels_across_rows(source, upper, lower, between)
-  most_room = upper.most_thickness + lower.most_thickness + both.most_extra()
-  proof run_limits_room(source, upper, lower, both, upper.start, most_room)
-  most_room
+  // If both runs are inside spans of their own, the same two siblings part every pair of cells.
+  if between.level.depth < min(upper.level.depth, lower.level.depth) { return between.room(0, 0) }
+  both = upper.then(between).then(lower)
+  both.most_inset - 2 * both.level.thickness
 }
 
 // Returns how much further apart two rows have to be. between is the run from the end of one to

@@ -87,13 +87,6 @@ pub fn Run.room(self, first: Int, last: Int) -> Int {
   first_reach + max(@first.width, @last.width) + last_reach
 }
 
-// The most that any two places in a run can need, beyond the thickness around each of them.
-pub fn Run.most_extra(self) -> Int {
-  proved require is_thickness(@level.thickness)
-
-  @most_inset - 2 * @level.thickness
-}
-
 // Something directly inside a node, by its index among the fragments or the nodes.
 pub type Item = fragment(Int) | node(Int)
 

@@ -3,7 +3,7 @@ import outlines { Fragment, Span }
 import random
 import tasks
 
-const count = 120_000
+const count = 360_000
 const times_as_long = 5
 
 fn text_of(per_line: Int) -> List<Fragment> {
@@ -50,6 +50,16 @@ fn nest(margin: Int) -> List<Span> {
   spans
 }
 
+// Gives each of a text's shortest lines a span, inside two that have half of the text each.
+fn sections(margin: Int) -> List<Span> {
+  lines = runs(12, 2, min(margin, 3))
+  middle = lines.size / 2
+  [
+    Span { start: 0, end: count / 2, padding: 2, margin, children: lines[..middle] },
+    Span { start: count / 2, end: count, padding: 2, margin, children: lines[middle..] },
+  ]
+}
+
 fn time(fragments: [Fragment], spans: [Span], most: Duration) -> Duration {
   limits = tasks.Limits { cpu: :total(most) }
   start = Clock.monotonic()
@@ -78,6 +88,7 @@ fn main() -> u8 {
     + count_failures("a tree", halves(0, count, 0), halves(0, count, 3))
     + count_failures("paragraphs far apart", runs(6000, 2, 0), runs(6000, 2, 10_000))
     + count_failures("the whole text", runs(count, 2, 0), runs(count, 2, 0x7fff_ffff))
+    + count_failures("sections far apart", sections(0), sections(0x7fff_ffff))
     + count_failures("a deep nest", nest(0), nest(30))
 
   if failures == 0 { 0 } else { 1 }

@@ -141,52 +141,76 @@ proof fn piece_is_within(source: Source, row: Row, piece: Int) {
   claim listing.thickness_around(source.list, first_of(piece), last_of(piece)) <= row.most_thickness
 }
 
-// Any run that takes in two rows gives a limit for them.
-proof fn run_limits_room(
+// An inset fits in the padding that two pieces share, so they need no more than their thicknesses.
+proof fn thickness_limits_room(source: Source, upper: Row, lower: Row) {
+  require are_rows(source, upper, lower)
+
+  spec most_room = upper.most_thickness + lower.most_thickness
+  claim limits_room(source, upper, lower, most_room)
+
+  list = source.list
+  prove every above in 2 * upper.start..2 * upper.end - 1, below in 2 * lower.start
+      ..2 * lower.end - 1 {
+    room.room_between(list, above, below) <= most_room
+  } by {
+    (i, j) = (first_of(above), last_of(below))
+    piece_is_within(source, upper, above)
+    piece_is_within(source, lower, below)
+    listing.outermost_is_limited(list, i, j)
+    listing.outermost_is_limited(list, j, i)
+    listing.entries_are_in_range(list)
+    prove list[listing.owner(list, i, j)].padding <= listing.thickness_around(list, i, j)
+  }
+}
+
+// What `most_extra` returns.
+spec fn extra_limit(upper: Run, between: Run, lower: Run) -> Int {
+  if between.level.depth < min(upper.level.depth, lower.level.depth) { return between.needs(0, 0) }
+  both = upper.then(between).then(lower)
+  both.most_inset - 2 * both.level.thickness
+}
+
+// Any run that takes in the upper of two rows gives a limit for them.
+proof fn runs_limit_room(
   source: Source,
   upper: Row,
   lower: Row,
   run: Run,
+  between: Run,
   first: Int,
+  last: Int,
   most_room: Int,
 ) {
-  require are_rows(source, upper, lower), 0 <= first <= upper.start
-  require run.is_from(source.list, first, lower.end - 1)
+  require are_rows(source, upper, lower),
+    0 <= first <= upper.start,
+    upper.end - 1 <= last < lower.start
+  require run.is_from(source.list, first, last), between.is_from(source.list, last, lower.start)
   require most_room
-    == upper.most_thickness + lower.most_thickness + run.most_inset - 2 * run.level.thickness
+    == upper.most_thickness + lower.most_thickness + extra_limit(run, between, lower.whole)
   claim limits_room(source, upper, lower, most_room)
 
   list = source.list
+  both = run.then(between).then(lower.whole)
+  runs_join(list, run, between, first, last, lower.start)
+  runs_join(list, run.then(between), lower.whole, first, lower.start, lower.end - 1)
   prove every above in 2 * upper.start..2 * upper.end - 1, below in 2 * lower.start
       ..2 * lower.end - 1 {
     room.room_between(list, above, below) <= most_room
   } by {
     (i, j) = (first_of(above), last_of(below))
     piece_is_within(source, upper, above)
-    listing.longer_is_outer(list, first, i, j, lower.end - 1)
-    listing.inset_is_limited(list, first, i, j, lower.end - 1, run.most_inset)
-    listing.outermost_is_around(list, i, j)
-  }
-}
-
-proof fn siblings_limit_room(source: Source, upper: Row, lower: Row, between: Run) {
-  require are_rows(source, upper, lower), between.is_from(source.list, upper.end - 1, lower.start)
-  require between.level.depth < min(upper.whole.level.depth, lower.whole.level.depth)
-
-  spec most_room = between.needs(upper.most_thickness, lower.most_thickness)
-  claim limits_room(source, upper, lower, most_room)
-
-  list = source.list
-  prove every above in 2 * upper.start..2 * upper.end - 1, below in 2 * lower.start
-      ..2 * lower.end - 1 {
-    room.room_between(list, above, below) <= most_room
-  } by {
-    (i, j) = (first_of(above), last_of(below))
-    piece_is_within(source, upper, above)
-    listing.longer_is_outer(list, upper.start, i, upper.end - 1, upper.end - 1)
-    listing.longer_is_outer(list, lower.start, lower.start, j, lower.end - 1)
-    listing.outermost_of_halves(list, i, upper.end - 1, lower.start)
-    listing.outermost_of_halves(list, i, lower.start, j)
+    piece_is_within(source, lower, below)
+    if between.level.depth < min(run.level.depth, lower.whole.level.depth) {
+      listing.longer_is_outer(list, first, i, last, last)
+      listing.longer_is_outer(list, lower.start, lower.start, j, lower.end - 1)
+      listing.outermost_of_halves(list, i, last, lower.start)
+      listing.outermost_of_halves(list, i, lower.start, j)
+    } else {
+      listing.longer_is_outer(list, first, i, j, lower.end - 1)
+      listing.inset_is_limited(list, first, i, j, lower.end - 1, both.most_inset)
+      listing.outermost_is_around(list, i, j)
+      listing.outermost_is_around(list, j, i)
+    }
   }
 }
 
@@ -206,12 +230,9 @@ proof fn levels_across_rows(source: Source, upper: Row, lower: Row, between: Run
   require are_rows(source, upper, lower), between.is_from(source.list, upper.end - 1, lower.start)
 
   spec list = source.list
-  claim upper.whole.then(between).then(lower.whole).is_from(list, upper.start, lower.end - 1)
   claim upper.start == 0
     or upper.entry.then(upper.whole).then(between).is_from(list, upper.start - 1, lower.start)
 
-  runs_join(list, upper.whole, between, upper.start, upper.end - 1, lower.start)
-  runs_join(list, upper.whole.then(between), lower.whole, upper.start, lower.start, lower.end - 1)
   if upper.start > 0 {
     runs_join(list, upper.entry, upper.whole, upper.start - 1, upper.start, upper.end - 1)
     runs_join(
@@ -223,17 +244,6 @@ proof fn levels_across_rows(source: Source, upper: Row, lower: Row, between: Run
       lower.start,
     )
   }
-}
-
-proof fn row_extends_run(source: Source, so_far: Run, row: Row) {
-  require source.is_good(),
-    is_row(source, row),
-    row.start > 0,
-    so_far.is_from(source.list, 0, row.start - 1)
-  claim so_far.then(row.entry).then(row.whole).is_from(source.list, 0, row.end - 1)
-
-  runs_join(source.list, so_far, row.entry, 0, row.start - 1, row.start)
-  runs_join(source.list, so_far.then(row.entry), row.whole, 0, row.start, row.end - 1)
 }
 
 spec fn are_apart(a: Cell, b: Cell, distance: Int) -> Bool {
