@@ -63,8 +63,11 @@ pub fn spread(fragments: [Fragment], tree: Tree) -> List<Fragment> {
   var moved = List<Fragment>(), placed = List<PlacedRow>(), groups = List<Group>()
   while moved.size < fragments.size {
     decreases fragments.size - moved.size
-    invariant are_placed(source, placed) and moved.size == end_of(placed) <= fragments.size
-    invariant are_grouped(source, placed, groups)
+
+    // Each row so far clears those above it, and has its group.
+    invariant are_placed(source, placed)
+      and moved.size == end_of(placed) <= fragments.size
+      and are_grouped(source, placed, groups)
 
     // Each fragment so far has moved by its row's shift.
     invariant every i in 0..moved.size { is_shifted(fragments, placed, moved, i) }
@@ -79,9 +82,7 @@ pub fn spread(fragments: [Fragment], tree: Tree) -> List<Fragment> {
 
     var reach = row.bottom + shift + row.most_thickness
     if placed.last() is some(last) { reach = max(reach, last.reach) }
-    spec before = placed
     placed.push(PlacedRow { row, shift, reach })
-    proof groups_are_kept(source, before, placed, groups)
     groups.push(last_group(placed, groups, proof_only(source)))
   }
 
@@ -232,6 +233,8 @@ fn last_group(placed: [PlacedRow], groups: [Group], source: ProofOnly<Source>) -
 
   while group.first > 0 and groups[group.first - 1].run.level.depth >= group.run.level.depth {
     decreases group.first
+
+    // The group only ever takes in whole groups above it.
     invariant is_group(source, placed, group, groups.size) and 0 <= group.first <= groups.size
 
     above = groups[group.first - 1]
@@ -266,7 +269,6 @@ fn shift_below(placed: [PlacedRow], groups: [Group], row: Row, source: ProofOnly
   proof if not placed.is_empty() { shift_is_limited(source, placed, placed.size - 1, row) }
   while left > 0 {
     decreases left
-    invariant 0 <= left <= placed.size
     invariant left == 0 or between.is_from(source.list, placed[left - 1].row.end - 1, row.start)
     invariant shift >= least
       and every i in left..placed.size { clears(source, placed[i], row, shift) }
@@ -274,7 +276,6 @@ fn shift_below(placed: [PlacedRow], groups: [Group], row: Row, source: ProofOnly
 
     at = left - 1
     upper = placed[at]
-    proof row_is_placed(source, placed, at)
     proof shift_is_limited(source, placed, at, row)
     proof rows_are_in_order(source, placed, at, placed.size - 1)
     if upper.reach + row.most_thickness <= row.top + shift {

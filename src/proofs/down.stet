@@ -154,11 +154,8 @@ proof fn thickness_limits_room(source: Source, upper: Row, lower: Row) {
     room.room_between(list, above, below) <= most_room
   } by {
     (i, j) = (first_of(above), last_of(below))
-    piece_is_within(source, upper, above)
-    piece_is_within(source, lower, below)
     listing.outermost_is_limited(list, i, j)
     listing.outermost_is_limited(list, j, i)
-    listing.entries_are_in_range(list)
     prove list[listing.owner(list, i, j)].padding <= listing.thickness_around(list, i, j)
   }
 }
@@ -199,7 +196,6 @@ proof fn runs_limit_room(
   } by {
     (i, j) = (first_of(above), last_of(below))
     piece_is_within(source, upper, above)
-    piece_is_within(source, lower, below)
     if between.level.depth < min(run.level.depth, lower.whole.level.depth) {
       listing.longer_is_outer(list, first, i, last, last)
       listing.longer_is_outer(list, lower.start, lower.start, j, lower.end - 1)

@@ -23,13 +23,6 @@ spec fn are_grouped(source: Source, placed: [PlacedRow], groups: [Group]) -> Boo
   groups.size == placed.size and are_groups(source, placed, groups)
 }
 
-proof fn groups_are_kept(source: Source, before: [PlacedRow], after: [PlacedRow], groups: [Group]) {
-  require are_grouped(source, before, groups),
-    after.size >= before.size,
-    identical(after[..before.size], before)
-  claim are_groups(source, after, groups)
-}
-
 proof fn row_is_group(source: Source, placed: [PlacedRow], at: Int) {
   require source.is_good(), are_placed(source, placed), 0 <= at < placed.size
 
@@ -37,10 +30,8 @@ proof fn row_is_group(source: Source, placed: [PlacedRow], at: Int) {
   claim is_row(source, row) and 0 <= placed[at].shift <= 1 << 60 and (row.start == 0) == (at == 0)
   claim at == 0 or row.entry.then(row.whole).is_from(source.list, row.start - 1, row.end - 1)
 
-  row_is_placed(source, placed, at)
   shift_limit_is_small(source, row)
   if at > 0 {
-    row_is_placed(source, placed, at - 1)
     runs_join(source.list, row.entry, row.whole, row.start - 1, row.start, row.end - 1)
   }
 }
@@ -107,7 +98,6 @@ proof fn group_is_above(
   levels_are_limited(source, placed[last].row, row)
   listing.thickness_is_limited(source.list, first, placed[last].row.end - 1)
   row_is_placed(source, placed, group.first)
-  if group.first > 0 { row_is_placed(source, placed, group.first - 1) }
   rows_are_in_order(source, placed, group.first, last)
   runs_join(source.list, group.run, between, first, placed[last].row.end - 1, row.start)
 }

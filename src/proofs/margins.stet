@@ -41,7 +41,6 @@ pub proof fn outermost_is_limited(list: [Entry], i: Int, other: Int) {
 
   at = owner(list, first, last)
   outermost_is_child(list, at, i, other)
-  longer_is_outer(list, first, i, i, last)
   entries_are_in_range(list)
 }
 
@@ -154,17 +153,7 @@ pub proof fn inset_is_limited(list: [Entry], first: Int, i: Int, j: Int, last: I
   level_of_owner(list, at, i, j)
   outermost_is_limited(list, i, j)
   outermost_is_limited(list, j, i)
-  entries_are_in_range(list)
-  if list[at].holds(first, last) {
-    level_inside(list, at, first, last)
-  } else {
-    prove list[at].thickness()
-      <= list.sum(entry => if entry.holds(i, j) and not entry.holds(first, last) {
-        entry.thickness()
-      } else {
-        0
-      })
-  }
+  if list[at].holds(first, last) { level_inside(list, at, first, last) }
 }
 
 // The insets of all the spans that hold one fragment and not another.
