@@ -43,10 +43,13 @@ type PlacedRow {
 // A row, and those just above it that stay inside the spans it continues. Later rows can pass over
 // them all at once, so a long span isn't slow just because its margin is wide.
 type Group {
-  first: Int,  // The index of its first row.
-  run: Run,    // From the end of the row before that, if there is one.
+  size: RowCount,
+  run: Run,    // From the end of the row before its first, if there is one.
   reach: Int,  // The lowest that any of its rows goes, with its thickness.
 }
+
+// This shows an importer that a loop over groups ends, without proving any claims.
+type RowCount = Int where it >= 1
 
 // Moves each line down until its outlines clear those above it. The lines below move along, so no
 // two get closer together.
@@ -226,21 +229,23 @@ fn last_group(placed: [PlacedRow], groups: [Group], source: ProofOnly<Source>) -
   last = placed[groups.size]
   proof row_is_group(source, placed, groups.size)
   var group = Group {
-    first: groups.size,
+    size: 1,
     run: if groups.is_empty() { last.row.whole } else { last.row.entry.then(last.row.whole) },
     reach: last.row.bottom + last.shift + last.row.most_thickness,
   }
 
-  while group.first > 0 and groups[group.first - 1].run.level.depth >= group.run.level.depth {
-    decreases group.first
+  var left = groups.size
+  while left > 0 and groups[left - 1].run.level.depth >= group.run.level.depth {
+    decreases left
 
     // The group only ever takes in whole groups above it.
-    invariant is_group(source, placed, group, groups.size) and 0 <= group.first <= groups.size
+    invariant is_group(source, placed, group, groups.size) and left == group.first(groups.size)
 
-    above = groups[group.first - 1]
+    above = groups[left - 1]
+    left -= above.size
     spec below = group
     group = Group {
-      first: above.first,
+      size: above.size + group.size,
       run: above.run.then(group.run),
       reach: max(above.reach, group.reach),
     }
@@ -299,7 +304,7 @@ fn shift_below(placed: [PlacedRow], groups: [Group], row: Row, source: ProofOnly
     if group.reach + row.most_thickness + extra <= row.top + shift {
       proof group_is_cleared(source, placed, group, at, row, between, shift)
       between = group.run.then(between)
-      left = group.first
+      left -= group.size
       continue
     }
 

@@ -1,16 +1,19 @@
 // A row that clears a group's reach clears each row in it.
 part of down
 
+// The index of a group's first row, given that of its last.
+spec fn Group.first(self, last: Int) -> Int { last + 1 - @size }
+
 // Whether a group has the rows from its first up to this one.
 spec fn is_group(source: Source, placed: [PlacedRow], group: Group, last: Int) -> Bool {
-  0 <= group.first <= last < placed.size
+  0 <= group.first(last) <= last < placed.size
     and group.run.is_from(
       source.list,
-      max(0, placed[group.first].row.start - 1),
+      max(0, placed[group.first(last)].row.start - 1),
       placed[last].row.end - 1,
     )
     and -(1 << 61) <= group.reach <= 1 << 62
-    and every i in group.first..last + 1 {
+    and every i in group.first(last)..last + 1 {
       placed[i].row.bottom + placed[i].shift + placed[i].row.most_thickness <= group.reach
     }
 }
@@ -45,21 +48,22 @@ proof fn groups_join(
   joined: Group,
 ) {
   require source.is_good(), are_placed(source, placed)
-  require is_group(source, placed, below, last), is_group(source, placed, above, below.first - 1)
-  require joined.first == above.first,
+  require is_group(source, placed, below, last),
+    is_group(source, placed, above, below.first(last) - 1)
+  require joined.size == above.size + below.size,
     joined.run == above.run.then(below.run),
     joined.reach == max(above.reach, below.reach)
   claim is_group(source, placed, joined, last)
 
-  row_is_placed(source, placed, below.first)
-  rows_are_in_order(source, placed, above.first, below.first - 1)
-  rows_are_in_order(source, placed, below.first, last)
+  row_is_placed(source, placed, below.first(last))
+  rows_are_in_order(source, placed, joined.first(last), below.first(last) - 1)
+  rows_are_in_order(source, placed, below.first(last), last)
   runs_join(
     source.list,
     above.run,
     below.run,
-    max(0, placed[above.first].row.start - 1),
-    placed[below.first].row.start - 1,
+    max(0, placed[joined.first(last)].row.start - 1),
+    placed[below.first(last)].row.start - 1,
     placed[last].row.end - 1,
   )
 }
@@ -91,14 +95,15 @@ proof fn group_is_above(
   claim is_thickness(group.run.level.thickness)
     and is_thickness(between.level.thickness)
     and is_thickness(row.whole.level.thickness)
-  claim group.first == 0
-    or group.run.then(between).is_from(source.list, placed[group.first - 1].row.end - 1, row.start)
+  claim group.first(last) == 0
+    or group.run.then(between)
+      .is_from(source.list, placed[group.first(last) - 1].row.end - 1, row.start)
 
-  first = max(0, placed[group.first].row.start - 1)
+  first = max(0, placed[group.first(last)].row.start - 1)
   levels_are_limited(source, placed[last].row, row)
   listing.thickness_is_limited(source.list, first, placed[last].row.end - 1)
-  row_is_placed(source, placed, group.first)
-  rows_are_in_order(source, placed, group.first, last)
+  row_is_placed(source, placed, group.first(last))
+  rows_are_in_order(source, placed, group.first(last), last)
   runs_join(source.list, group.run, between, first, placed[last].row.end - 1, row.start)
 }
 
@@ -116,10 +121,10 @@ proof fn group_is_cleared(
   require is_above(source, placed, group, last, row, between), placed[last].shift <= shift
   require group.reach + row.most_thickness + extra <= row.top + shift
 
-  claim every i in group.first..last + 1 { clears(source, placed[i], row, shift) } by {
-    first = max(0, placed[group.first].row.start - 1)
+  claim every i in group.first(last)..last + 1 { clears(source, placed[i], row, shift) } by {
+    first = max(0, placed[group.first(last)].row.start - 1)
     most_room = placed[i].row.most_thickness + row.most_thickness + extra
-    rows_are_in_order(source, placed, group.first, i)
+    rows_are_in_order(source, placed, group.first(last), i)
     rows_are_in_order(source, placed, i, last)
     runs_limit_room(
       source,
