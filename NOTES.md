@@ -1,7 +1,10 @@
 # Notes
 
 ## Open questions
-None.
+1. **Should an aligned line move when no span has padding?** The ticket gives an aligned fragment the
+   x of the one that it names, but SPEC.md and rule 2 say that with no padding nothing moves. They
+   clash only if the caller gave the two different x's. For now rule 2 wins, so that line stays where
+   it is. Padding on any one span, anywhere in the text, lines it up.
 
 ## Rules that must always hold
 1. My text stays on the lines where I put it, in order, and is never squeezed closer together.
@@ -11,9 +14,10 @@ None.
 4. An outline never overlaps its siblings' outlines, or text that isn't in its span.
 5. No sibling's outline, no text from outside the span, and no side of its parent's outline comes
    nearer to an outline than the margin that I asked for, however steps are filled.
-6. Nothing moves further than the paddings and margins need.
+6. Nothing moves further than the paddings, margins and aligned lines need.
 7. I can round every corner of a polygon: it runs clockwise, turns a right angle at each point, and
    never touches itself.
+8. Text that I lined up by aligning it is still lined up once room has been made.
 
 ## Other rules
 **Margins**
@@ -26,11 +30,19 @@ None.
 - Paddings and margins count toward one total, in the order given, with a span's padding before its
   margin. The one that goes past the limit is refused, as `bad_padding` or `bad_margin`.
 
+**Aligned lines**
+- The first fragment of a line may be aligned with a fragment on any earlier line, and gets the x
+  that one ends up with. The rest of its line comes along, and the named fragment never moves for it.
+- The two needn't be given the same x, so an aligned line can move left as well as right. With no
+  padding on any span it stays where it is (question 1).
+- Any other alignment is refused as `bad_alignment`, padding or not. A fragment that also has some
+  other problem is refused for that one.
+
 **Making room**
 - Fragments whose boxes overlap are refused, even by one unit. The caller has to trim kerned
   neighbors, tight lines, and a tall fragment that hangs beside the next line.
-- Neither padding nor a margin indents a line or moves the first one. Outlines hang past the edges
-  of the text, and the layout's bounds leave out the margins.
+- Neither padding nor a margin moves the first line, or indents one that isn't aligned. Outlines hang
+  past the edges of the text, and the layout's bounds leave out the margins.
 - Padding and margins use the space that's already there. So with no margin, outlines can touch each
   other and the next word.
 - A wide gap doesn't absorb a move. One padded word shifts a tab-aligned column on its line, and
