@@ -83,7 +83,7 @@ pub spec fn Layout.is_within(self, bounds: Rect) -> Bool {
 pub fn arrange(fragments: [Fragment], spans: [Span], min_step: Size? = none) -> Layout
     fails BadFragment | BadSpan {
   spec list = listing.listed(spans, fragments.size)
-  spec is_good_text = text.are_in_range(fragments) and text.is_in_order(fragments)
+  spec is_good_text = text.are_good(fragments, fragments.size)
   claim never panics
   claim if succeeds { keeps_lines(fragments, result.fragments) }
   claim if succeeds and every span in spans { span.is_unpadded() } { result.fragments == fragments }

@@ -6,13 +6,23 @@ pub const max_measure = 0x7fff_ffff
 
 // A piece of text that's never split, such as a word or a token. x and y are its top left corner.
 // Line numbers only have to increase, so a blank line needs no fragment.
-pub data Fragment { line: Int, x: Int, y: Int, width: Int, height: Int }
+pub data Fragment {
+  line: Int,
+  x: Int,
+  y: Int,
+  width: Int,
+  height: Int,
+  // The index of a fragment on an earlier line, to start this line under. Only the first fragment
+  // of a line can have one.
+  aligned_with: Int? = none,
+}
 
 pub type FragmentProblem =
   | out_of_range
   | line_out_of_order
   | overlaps_previous
   | overlaps_line_above
+  | bad_alignment
 
 pub data BadFragment { index: Int, problem: FragmentProblem }
 
@@ -23,6 +33,8 @@ pub BadFragment is Shown {
       :line_out_of_order => "has a lower line number than the one before it"
       :overlaps_previous => "starts to the left of where the one before it ends"
       :overlaps_line_above => "starts above the bottom of an earlier line"
+      :bad_alignment => "has an alignment, but isn't first on its line, "
+        + "or doesn't name a fragment on an earlier line"
     }
 
     "fragment {@index} {reason}"
@@ -93,12 +105,27 @@ pub spec fn are_in_range(fragments: [Fragment]) -> Bool {
   }
 }
 
+// Whether a fragment is aligned with none, or else starts a line and names one on an earlier line.
+pub spec fn has_good_alignment(fragments: [Fragment], at: Int) -> Bool {
+  0 <= at < fragments.size
+    and if fragments[at].aligned_with is some(named) {
+      0 <= named < at
+        and fragments[named].line < fragments[at].line
+        and fragments[at - 1].line != fragments[at].line
+    }
+}
+
+// Whether the first count fragments have no problem.
+pub spec fn are_good(fragments: [Fragment], count: Int) -> Bool {
+  0 <= count <= fragments.size
+    and are_in_range(fragments[..count])
+    and is_in_order(fragments[..count])
+    and every at in 0..count { has_good_alignment(fragments, at) }
+}
+
 // Whether the text is good up to a fragment, and isn't with it.
 pub spec fn is_first_bad(fragments: [Fragment], index: Int) -> Bool {
-  0 <= index < fragments.size
-    and are_in_range(fragments[..index])
-    and is_in_order(fragments[..index])
-    and not (are_in_range(fragments[..=index]) and is_in_order(fragments[..=index]))
+  0 <= index < fragments.size and are_good(fragments, index) and not are_good(fragments, index + 1)
 }
 
 pub spec fn has_problem(fragments: [Fragment], at: Int, problem: FragmentProblem) -> Bool {
@@ -111,20 +138,22 @@ pub spec fn has_problem(fragments: [Fragment], at: Int, problem: FragmentProblem
     :overlaps_line_above => any above in fragments[..at] {
       above.line < fragments[at].line and fragments[at].y < above.y + above.height
     }
+    :bad_alignment => not has_good_alignment(fragments, at)
   }
 }
 
 // Refuses text that isn't in reading order, or that overlaps itself. With no padding such text
-// couldn't both stay where it is and have outlines that keep apart.
+// couldn't both stay where it is and have outlines that keep apart. An alignment has to
+// follow that order too.
 pub fn check_order(fragments: [Fragment]) fails BadFragment {
-  claim succeeds == (are_in_range(fragments) and is_in_order(fragments))
+  claim succeeds == are_good(fragments, fragments.size)
   claim if fails BadFragment { index, problem } {
     is_first_bad(fragments, index) and has_problem(fragments, index, problem)
   }
 
   var bottom = -max_measure, bottom_above = -max_measure
   for index, fragment in fragments {
-    invariant are_in_range(fragments[..index]) and is_in_order(fragments[..index])
+    invariant are_good(fragments, index)
     invariant every i in 0..index { fragments[i].y + fragments[i].height <= bottom }
     invariant every i in 0..index {
       fragments[i].line == fragments[index - 1].line
@@ -152,6 +181,12 @@ pub fn check_order(fragments: [Fragment]) fails BadFragment {
 
     if fragment.y < bottom_above { fail BadFragment { index, problem: :overlaps_line_above } }
     bottom = max(bottom, fragment.y + fragment.height)
+
+    // If a fragment starts a line, all those before it are on earlier lines.
+    if fragment.aligned_with is some(named)
+        and not (0 <= named < index and fragments[index - 1].line < fragment.line) {
+      fail BadFragment { index, problem: :bad_alignment }
+    }
   }
 }
 

@@ -43,3 +43,7 @@ test "a measurement that's out of range is refused" {
 
 expect "{BadFragment { index: 4, problem: :overlaps_line_above }}"
   == "fragment 4 starts above the bottom of an earlier line"
+
+expect "{BadFragment { index: 2, problem: :bad_alignment }}".starts_with(
+  "fragment 2 has an alignment, but "
+)
