@@ -1,4 +1,4 @@
-// Makes room between the neighbors on a line.
+// Makes room between the neighbors on a line, and keeps aligned lines under what they name.
 import ./listing
 import ./room
 import ./text { Fragment }
@@ -6,6 +6,7 @@ import ./tree { Tree }
 
 // Moves fragments to the right until the outlines that end or begin between two neighbors fit in
 // the space there, with their margin. The rest of the line moves along, so no space gets narrower.
+// An aligned line starts where the fragment that it names has already gone.
 pub fn spread(fragments: [Fragment], tree: Tree) -> List<Fragment> {
   proved require tree.has_levels(fragments.size)
     and text.are_in_range(fragments)
@@ -15,6 +16,8 @@ pub fn spread(fragments: [Fragment], tree: Tree) -> List<Fragment> {
   claim room.has_exact_spaces(tree.list, fragments, result)
   claim every i in 0..result.size { is_spread(fragments, result, i) }
 
+  // Text with no padding mustn't move, even where the caller hasn't lined it up.
+  may_move = tree.has_padding()
   var moved = List<Fragment>(), shift = 0
   for at, fragment in fragments {
     invariant at == 0 or shift == moved[at - 1].x - fragments[at - 1].x
@@ -27,6 +30,8 @@ pub fn spread(fragments: [Fragment], tree: Tree) -> List<Fragment> {
       proof room.room_is_passed(tree.list, at - 1, 2 * at - 2, 2 * at, at)
       space = fragment.x - fragments[at - 1].box().right
       shift += max(0, tree.room_before(at) - space)
+    } else if may_move and fragment.aligned_with is some(named) {
+      shift = moved[named].x - fragment.x
     } else {
       shift = 0
     }

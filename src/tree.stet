@@ -132,6 +132,8 @@ pub data Tree {
   list: ProofOnly<List<Entry>>,
 }
 
+pub fn Tree.has_padding(self) -> Bool { @nodes.any(node => node.padding > 0) }
+
 // The room that outlines and margins need between this fragment and the one before it.
 pub fn Tree.room_before(self, index: Int) -> Int {
   proved require 1 <= index < @around.size and @has_levels(@around.size)

@@ -1,14 +1,5 @@
-import outlines { BadSpan, Layout, Rect, Span, arrange }
-import ./samples { placed, spaced, span, words }
-
-fn positions(layout: Layout) -> Text { layout.fragments.map(f => "{f.x},{f.y}").join(" ") }
-
-// Returns the polygons of all the outlines.
-fn drawn(layout: Layout) -> List<Text> {
-  layout.outlines.flat_map(outline => {
-    outline.polygons.map(polygon => polygon.corners.map(point => "{point.x},{point.y}").join(" "))
-  })
-}
+import outlines { BadSpan, Rect, Span, arrange }
+import ./samples { drawn, placed, positions, spaced, span, words }
 
 test "neighbors on a line share the larger of their margins, and use the space that's there" {
   fragments = [0, 20, 40, 70].map(x => placed(0, x, 0))

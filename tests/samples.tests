@@ -1,5 +1,5 @@
-// Texts for the other tests to arrange.
-import outlines { Fragment, Span }
+// Texts for the other tests to arrange, and ways to write out what they get.
+import outlines { Fragment, Layout, Span }
 import random { Rng }
 
 // Measures a word as 10 units for each letter and 10 high, in lines that are 12 apart.
@@ -31,6 +31,15 @@ pub fn spaced(start: Int, end: Int, padding: Int, margin: Int, children: [Span] 
 // Makes a fragment that's 20 wide and 10 high, unless it's told otherwise.
 pub fn placed(line: Int, x: Int, y: Int, width: Int = 20, height: Int = 10) -> Fragment {
   Fragment { line, x, y, width, height }
+}
+
+pub fn positions(layout: Layout) -> Text { layout.fragments.map(f => "{f.x},{f.y}").join(" ") }
+
+// Returns the polygons of all the outlines.
+pub fn drawn(layout: Layout) -> List<Text> {
+  layout.outlines.flat_map(outline => {
+    outline.polygons.map(polygon => polygon.corners.map(point => "{point.x},{point.y}").join(" "))
+  })
 }
 
 pub data Sample { fragments: List<Fragment>, spans: List<Span> }
