@@ -27,6 +27,23 @@ test "the largest margins don't overflow" {
     == Rect { left: -2 * most, top: -2 * most, right: 7 * most + 20, bottom: 7 * most + 20 }
 }
 
+test "aligned lines can add up to far more than the largest measurement" {
+  most = 0x7fff_ffff
+  fragments = List.filled_by(2000, at => Fragment {
+    line: at / 2,
+    x: if at % 2 == 0 { -most } else { most },
+    y: at / 2 * 10,
+    width: most,
+    height: 10,
+    aligned_with: if at > 0 and at % 2 == 0 { some(at - 1) } else { none },
+  })
+
+  layout = arrange(fragments, [span(0, 2000, 1)])
+  expect layout.fragments[1999].x == 1999 * most
+  expect layout.bounds()
+    == Rect { left: -most - 1, top: -1, right: 2000 * most + 1, bottom: 10_001 }
+}
+
 test "spans can nest 100,000 deep" {
   var nested = span(0, 1, 1)
   for _ in 1..100_000 {

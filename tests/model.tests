@@ -89,3 +89,12 @@ pub fn width_needed_after(at: Int, spans: [Span]) -> Int {
 
   width + margin
 }
+
+fn has_padding(spans: [Span]) -> Bool {
+  spans.any(span => span.padding > 0 or has_padding(span.children))
+}
+
+// Returns where a line has to start, given its first fragment and where the others ended up.
+pub fn start_of_line(first: Fragment, moved: [Fragment], spans: [Span]) -> Int {
+  if first.aligned_with is some(named) and has_padding(spans) { moved[named].x } else { first.x }
+}

@@ -1,6 +1,6 @@
 import outlines { BadFragment, BadSpan, Fragment, Span, arrange }
 import ./model
-import ./samples { Sample, large_sample, random_sample, span, words }
+import ./samples { Sample, large_sample, random_sample, span, with_alignments, words }
 
 fn lefts(lines: [Str], spans: [Span]) -> List<Int> {
   arrange(words(lines), spans).fragments.map(fragment => fragment.x)
@@ -70,12 +70,16 @@ fn without_padding(spans: [Span]) -> List<Span> {
 test "with no padding, nothing moves" (seed: u32) {
   sample = random_sample(seed)
   expect arrange(sample.fragments, without_padding(sample.spans)).fragments == sample.fragments
+
+  aligned = with_alignments(sample, seed).fragments
+  expect arrange(aligned, without_padding(sample.spans)).fragments == aligned
 }
 
 fn expect_just_enough_room(sample: Sample) {
   given = sample.fragments
   moved = arrange(given, sample.spans).fragments
   expect moved.map(f => (f.line, f.width, f.height)) == given.map(f => (f.line, f.width, f.height))
+  expect moved.map(f => f.aligned_with) == given.map(f => f.aligned_with)
   expect model.has_room(moved, 0, moved.size, sample.spans)
 
   var drop_before = 0
@@ -87,7 +91,8 @@ fn expect_just_enough_room(sample: Sample) {
         == max(space, model.width_needed_after(at - 1, sample.spans))
       expect drop == drop_before
     } else {
-      expect fragment.x == given[at].x and drop >= drop_before
+      expect fragment.x == model.start_of_line(given[at], moved, sample.spans)
+      expect drop >= drop_before
       if drop > drop_before {
         raised = moved[..at] + moved[at..].map(f => Fragment { ..f, y: f.y - 1 })
         expect not model.has_room(raised, 0, raised.size, sample.spans)
@@ -104,4 +109,16 @@ test "there's room for every outline, and wouldn't be with one unit less" (seed:
 
 test "a larger text gets just enough room too" {
   expect_just_enough_room(large_sample(u32(each(0..24))))
+}
+
+test "a text with aligned lines gets just enough room" (seed: u32) {
+  for offset in 0..25 {
+    next = seed +% u32(offset)
+    expect_just_enough_room(with_alignments(random_sample(next), next))
+  }
+}
+
+test "a larger text with aligned lines gets just enough room too" {
+  seed = u32(each(0..24))
+  expect_just_enough_room(with_alignments(large_sample(seed), seed))
 }

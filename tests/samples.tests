@@ -86,6 +86,27 @@ pub fn large_sample(seed: u32) -> Sample {
   random_sample(seed, most_lines: 25, most_per_line: 15, most_depth: 10)
 }
 
+// Aligns most of a sample's lines with any earlier fragment. In half of the texts they're lined up
+// to begin with.
+pub fn with_alignments(sample: Sample, seed: u32) -> Sample {
+  var rng = random.new(seed ^ 0x5555_5555), fragments = copy sample.fragments, shift = 0
+  is_lined_up = rng.chance(0.5)
+  for at in 1..fragments.size {
+    if fragments[at - 1].line != fragments[at].line {
+      shift = 0
+      if rng.chance(0.7) {
+        named = rng.below(at)
+        fragments[at].aligned_with = named
+        if is_lined_up { shift = fragments[named].x - fragments[at].x }
+      }
+    }
+
+    fragments[at].x += shift
+  }
+
+  Sample { fragments, spans: sample.spans }
+}
+
 fn random_spans(edit rng: Rng, start: Int, end: Int, most_padding: Int, depth: Int) -> List<Span> {
   var spans = List<Span>(), at = start
   while depth > 0 and at < end {

@@ -1,7 +1,7 @@
 import outlines { Fragment, Outline, Rect, Span, arrange }
 import ./model
 import ./rules
-import ./samples { large_sample, random_sample, span, words }
+import ./samples { large_sample, random_sample, span, with_alignments, words }
 
 fn drawn(outline: Outline) -> List<Text> {
   outline.polygons.map(polygon => polygon.corners.map(point => "{point.x},{point.y}").join(" "))
@@ -77,6 +77,15 @@ test "outlines hold their own text and children, and keep clear of all else" (se
 test "the outlines in a larger text keep the rules too" {
   sample = large_sample(u32(each(0..24)))
   rules.expect_rules(arrange(sample.fragments, sample.spans), sample.spans)
+}
+
+test "the outlines around aligned lines keep the rules too" (seed: u32) {
+  min_step: Size? = each(none, some(0))
+  for offset in 0..25 {
+    next = seed +% u32(offset)
+    sample = with_alignments(random_sample(next), next)
+    rules.expect_rules(arrange(sample.fragments, sample.spans, min_step), sample.spans)
+  }
 }
 
 // Returns the spans in the order of their outlines.
