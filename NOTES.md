@@ -37,6 +37,9 @@
   padding on any span it stays where it is (question 1).
 - Any other alignment is refused as `bad_alignment`, padding or not. A fragment that also has some
   other problem is refused for that one.
+- The distances by which aligned fragments are given to the left of those that they name can add up
+  to 2⁶⁰. The one that goes past that is refused as `bad_alignment` too, since a position could
+  overflow. It takes more than 268 million aligned lines, and text that's lined up adds nothing.
 
 **Making room**
 - Fragments whose boxes overlap are refused, even by one unit. The caller has to trim kerned

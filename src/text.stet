@@ -4,6 +4,11 @@ import ./geometry { Rect }
 // Measurements are held to 32 bits, so that adding them up along a text can't overflow an Int.
 pub const max_measure = 0x7fff_ffff
 
+// An aligned fragment that's given to the left of the one it names is pulled right, and pulls add
+// up from line to line. Their total is held to this, so that no position can overflow an Int. It
+// takes more than 268 million aligned lines to reach it.
+const max_pull = 1 << 60
+
 // A piece of text that's never split, such as a word or a token. x and y are its top left corner.
 // Line numbers only have to increase, so a blank line needs no fragment.
 pub data Fragment {
@@ -34,7 +39,7 @@ pub BadFragment is Shown {
       :overlaps_previous => "starts to the left of where the one before it ends"
       :overlaps_line_above => "starts above the bottom of an earlier line"
       :bad_alignment => "has an alignment, but isn't first on its line, "
-        + "or doesn't name a fragment on an earlier line"
+        + "doesn't name a fragment on an earlier line, or moves too far in total"
     }
 
     "fragment {@index} {reason}"
@@ -105,13 +110,30 @@ pub spec fn are_in_range(fragments: [Fragment]) -> Bool {
   }
 }
 
-// Whether a fragment is aligned with none, or else starts a line and names one on an earlier line.
+// Whether a fragment is aligned with none, or else starts a line, names one on an earlier line, and
+// doesn't take the total pull past its limit.
 pub spec fn has_good_alignment(fragments: [Fragment], at: Int) -> Bool {
   0 <= at < fragments.size
     and if fragments[at].aligned_with is some(named) {
       0 <= named < at
         and fragments[named].line < fragments[at].line
         and fragments[at - 1].line != fragments[at].line
+        and total_pull(fragments, at + 1) <= 1 << 60
+    }
+}
+
+// How far the first count fragments are to the left of those that they're aligned with, in all.
+pub spec fn total_pull(fragments: [Fragment], count: Int) -> Int {
+  decreases count
+  claim result >= 0
+
+  if not (0 < count <= fragments.size) { return 0 }
+  last = fragments[count - 1]
+  total_pull(fragments, count - 1)
+    + if last.aligned_with is some(named) and 0 <= named < count {
+      max(0, fragments[named].x - last.x)
+    } else {
+      0
     }
 }
 
@@ -144,16 +166,18 @@ pub spec fn has_problem(fragments: [Fragment], at: Int, problem: FragmentProblem
 
 // Refuses text that isn't in reading order, or that overlaps itself. With no padding such text
 // couldn't both stay where it is and have outlines that keep apart. An alignment has to
-// follow that order too.
-pub fn check_order(fragments: [Fragment]) fails BadFragment {
+// follow that order too. pull_limit is a parameter only so that a test can reach it.
+pub fn check_order(fragments: [Fragment], pull_limit: Int = max_pull) fails BadFragment {
+  proved require pull_limit == 1 << 60
   claim succeeds == are_good(fragments, fragments.size)
   claim if fails BadFragment { index, problem } {
     is_first_bad(fragments, index) and has_problem(fragments, index, problem)
   }
 
-  var bottom = -max_measure, bottom_above = -max_measure
+  var bottom = -max_measure, bottom_above = -max_measure, pull = 0
   for index, fragment in fragments {
     invariant are_good(fragments, index)
+    invariant pull == total_pull(fragments, index) <= pull_limit
     invariant every i in 0..index { fragments[i].y + fragments[i].height <= bottom }
     invariant every i in 0..index {
       fragments[i].line == fragments[index - 1].line
@@ -182,10 +206,14 @@ pub fn check_order(fragments: [Fragment]) fails BadFragment {
     if fragment.y < bottom_above { fail BadFragment { index, problem: :overlaps_line_above } }
     bottom = max(bottom, fragment.y + fragment.height)
 
-    // If a fragment starts a line, all those before it are on earlier lines.
-    if fragment.aligned_with is some(named)
-        and not (0 <= named < index and fragments[index - 1].line < fragment.line) {
-      fail BadFragment { index, problem: :bad_alignment }
+    if fragment.aligned_with is some(named) {
+      // If a fragment starts a line, all those before it are on earlier lines.
+      if not (0 <= named < index and fragments[index - 1].line < fragment.line) {
+        fail BadFragment { index, problem: :bad_alignment }
+      }
+
+      pull += max(0, fragments[named].x - fragment.x)
+      if pull > pull_limit { fail BadFragment { index, problem: :bad_alignment } }
     }
   }
 }

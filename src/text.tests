@@ -41,6 +41,25 @@ test "a measurement that's out of range is refused" {
   }
 }
 
+test "the alignment that takes the total pull past its limit is refused" {
+  // The aligned lines have to go 7 to the right, 30 to the left, nowhere, and 5 to the right.
+  fragments = List.filled_by(5, line => Fragment {
+    ..word(line, [0, -7, 30, 0, -5][line], 10 * line),
+    aligned_with: if line > 0 { some(0) } else { none },
+  })
+
+  check_order(fragments, pull_limit: 12)
+  expect check_order(fragments, pull_limit: each(7, 11)) fails BadFragment {
+    index: 4,
+    problem: :bad_alignment,
+  }
+
+  expect check_order(fragments, pull_limit: 6) fails BadFragment {
+    index: 1,
+    problem: :bad_alignment,
+  }
+}
+
 expect "{BadFragment { index: 4, problem: :overlaps_line_above }}"
   == "fragment 4 starts above the bottom of an earlier line"
 
