@@ -88,6 +88,18 @@ pub fn arrange(fragments: [Fragment], spans: [Span], min_step: Size? = none) -> 
   claim if succeeds { keeps_lines(fragments, result.fragments) }
   claim if succeeds and every span in spans { span.is_unpadded() } { result.fragments == fragments }
 
+  // An aligned fragment gets the x that the one it names ends up with, unless nothing may move.
+  claim if succeeds and any span in spans { not span.is_unpadded() } {
+    every i in 0..fragments.size { text.is_lined_up(result.fragments, i) }
+  }
+
+  // With padding or without, making room never undoes what the caller had lined up.
+  claim if succeeds {
+    every i in 0..fragments.size {
+      if text.is_lined_up(fragments, i) { text.is_lined_up(result.fragments, i) }
+    }
+  }
+
   // No fragment ends up on top of another, or out of reading order.
   claim if succeeds { text.is_in_order(result.fragments) }
 
@@ -132,8 +144,8 @@ pub fn arrange(fragments: [Fragment], spans: [Span], min_step: Size? = none) -> 
   text.check_order(fragments)
   nesting = tree.flatten(spans, fragments.size)
   moved = with_room(fragments, nesting)
+  proof listing.unpadded_spans_are_listed(spans, fragments.size)
   proof if every span in spans { span.is_unpadded() } {
-    listing.unpadded_spans_are_listed(spans, fragments.size)
     nothing_moves(list, fragments, moved, fragments.size)
   }
 
@@ -142,9 +154,10 @@ pub fn arrange(fragments: [Fragment], spans: [Span], min_step: Size? = none) -> 
 }
 
 fn with_room(fragments: [Fragment], nesting: tree.Tree) -> List<Fragment> {
-  proved require nesting.has_levels(fragments.size)
+  proved require nesting.has_nodes(fragments.size)
+    and nesting.has_levels(fragments.size)
     and text.is_well_formed(fragments)
-    and text.are_in_range(fragments)
+    and text.are_good(fragments, fragments.size)
   claim is_spaced(nesting.list, fragments, result)
   claim text.is_in_order(result) and room.has_room(nesting.list, result)
 
@@ -153,8 +166,8 @@ fn with_room(fragments: [Fragment], nesting: tree.Tree) -> List<Fragment> {
   down.spread(widened, nesting)
 }
 
-// Whether every fragment keeps its line and its size, each line keeps its indentation and moves as
-// a whole, and no space between fragments or lines gets narrower.
+// Whether every fragment keeps its line and its size, each line moves as a whole and keeps its
+// indentation unless it's aligned, and no space between fragments or lines gets narrower.
 pub spec fn keeps_lines(given: [Fragment], moved: [Fragment]) -> Bool {
   moved.size == given.size and every i in 0..given.size {
     moved[i] == Fragment { ..given[i], x: moved[i].x, y: moved[i].y }
@@ -164,7 +177,8 @@ pub spec fn keeps_lines(given: [Fragment], moved: [Fragment]) -> Bool {
         moved[i].x - moved[i - 1].x >= given[i].x - given[i - 1].x
           and moved[i].y - moved[i - 1].y == given[i].y - given[i - 1].y
       } else {
-        moved[i].x == given[i].x and moved[i].y - moved[i - 1].y >= given[i].y - given[i - 1].y
+        (given[i].aligned_with is not none or moved[i].x == given[i].x)
+          and moved[i].y - moved[i - 1].y >= given[i].y - given[i - 1].y
       }
   }
 }

@@ -8,23 +8,31 @@ import ./tree { Tree }
 // the space there, with their margin. The rest of the line moves along, so no space gets narrower.
 // An aligned line starts where the fragment that it names has already gone.
 pub fn spread(fragments: [Fragment], tree: Tree) -> List<Fragment> {
-  proved require tree.has_levels(fragments.size)
-    and text.are_in_range(fragments)
-    and text.is_in_order(fragments)
+  proved require tree.has_nodes(fragments.size)
+    and tree.has_levels(fragments.size)
+    and text.are_good(fragments, fragments.size)
   claim result.size == fragments.size
   claim every f in result { f.is_near() }
   claim room.has_exact_spaces(tree.list, fragments, result)
   claim every i in 0..result.size { is_spread(fragments, result, i) }
+  claim every i in 0..result.size { is_aligned(tree.list, fragments, result, i) }
 
   // Text with no padding mustn't move, even where the caller hasn't lined it up.
   may_move = tree.has_padding()
   var moved = List<Fragment>(), shift = 0
   for at, fragment in fragments {
     invariant at == 0 or shift == moved[at - 1].x - fragments[at - 1].x
-    invariant 0 <= shift
-      and (at == 0 or shift <= listing.allowance_passed(tree.list, at - 1))
-      and every f in moved { f.is_near() }
+    invariant every f in moved { f.is_near() }
+    invariant every i in 0..at { is_aligned(tree.list, fragments, moved, i) }
 
+    // Only spans and pulls move a fragment right, which is why no position can overflow.
+    invariant text.total_pull(fragments, at) <= 1 << 60
+    invariant every i in 0..at {
+      moved[i].x - fragments[i].x
+        <= listing.allowance_passed(tree.list, at - 1) + text.total_pull(fragments, at)
+    }
+
+    prove text.has_good_alignment(fragments, at)
     proof listing.allowance_is_passed(tree.list, at - 1, at)
     if at > 0 and fragments[at - 1].line == fragment.line {
       proof room.room_is_passed(tree.list, at - 1, 2 * at - 2, 2 * at, at)
@@ -43,7 +51,7 @@ pub fn spread(fragments: [Fragment], tree: Tree) -> List<Fragment> {
 }
 
 // Whether a fragment has only moved sideways, and the space before it hasn't narrowed. The first
-// one on a line stays where it is.
+// one on a line stays where it is, unless it's aligned.
 pub spec fn is_spread(given: [Fragment], moved: [Fragment], i: Int) -> Bool {
   0 <= i < given.size
     and i < moved.size
@@ -51,6 +59,22 @@ pub spec fn is_spread(given: [Fragment], moved: [Fragment], i: Int) -> Bool {
     and if i > 0 and given[i - 1].line == given[i].line {
       moved[i].x - moved[i - 1].x >= given[i].x - given[i - 1].x
     } else {
-      moved[i].x == given[i].x
+      given[i].aligned_with is not none or moved[i].x == given[i].x
+    }
+}
+
+// Whether a fragment that's aligned has been lined up, or with no padding, has stayed where it is.
+pub spec fn is_aligned(
+  list: [listing.Entry],
+  given: [Fragment],
+  moved: [Fragment],
+  i: Int,
+) -> Bool {
+  0 <= i < given.size
+    and i < moved.size
+    and if listing.is_unpadded(list) {
+      given[i].aligned_with is none or moved[i].x == given[i].x
+    } else {
+      text.is_lined_up(moved, i)
     }
 }

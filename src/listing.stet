@@ -76,6 +76,10 @@ pub spec fn is_valid(list: [Entry]) -> Bool {
     }
 }
 
+pub spec fn is_unpadded(list: [Entry]) -> Bool {
+  every entry in list { entry.padding == 0 }
+}
+
 pub spec fn total_allowance(list: [Entry]) -> Int {
   opaque
   list.sum(entry => entry.allowance())

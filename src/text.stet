@@ -137,6 +137,14 @@ pub spec fn total_pull(fragments: [Fragment], count: Int) -> Int {
     }
 }
 
+// Whether a fragment has the same x as the one that it's aligned with, if there is one.
+pub spec fn is_lined_up(fragments: [Fragment], at: Int) -> Bool {
+  0 <= at < fragments.size
+    and if fragments[at].aligned_with is some(named) {
+      0 <= named < at and fragments[at].x == fragments[named].x
+    }
+}
+
 // Whether the first count fragments have no problem.
 pub spec fn are_good(fragments: [Fragment], count: Int) -> Bool {
   0 <= count <= fragments.size

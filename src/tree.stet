@@ -132,7 +132,12 @@ pub data Tree {
   list: ProofOnly<List<Entry>>,
 }
 
-pub fn Tree.has_padding(self) -> Bool { @nodes.any(node => node.padding > 0) }
+pub fn Tree.has_padding(self) -> Bool {
+  proved require @has_nodes(@around.size)
+  claim result == not listing.is_unpadded(@list)
+
+  @nodes.any(node => node.padding > 0)
+}
 
 // The room that outlines and margins need between this fragment and the one before it.
 pub fn Tree.room_before(self, index: Int) -> Int {

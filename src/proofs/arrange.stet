@@ -2,6 +2,7 @@ part of outlines
 
 spec fn is_spaced(list: [listing.Entry], given: [Fragment], moved: [Fragment]) -> Bool {
   keeps_lines(given, moved)
+    and (every i in 0..given.size { across.is_aligned(list, given, moved, i) })
     and room.has_exact_spaces(list, given, moved)
     and room.has_room_between_lines(list, moved)
     and room.has_least_room_between_lines(list, given, moved)

@@ -116,16 +116,15 @@ pub proof fn longer_is_outer(
 }
 
 pub proof fn unpadded_spans_are_listed(spans: [Span], fragment_count: Int) {
-  require every span in spans { span.is_unpadded() }
-  claim every entry in listed(spans, fragment_count) { entry.padding == 0 }
+  claim is_unpadded(listed(spans, fragment_count)) == every span in spans { span.is_unpadded() }
 
   unpadded_spans_are_added([whole_text(fragment_count)], spans, 0, 0)
 }
 
 proof fn unpadded_spans_are_added(list: [Entry], siblings: [Span], from: Int, parent: Int) {
-  require every entry in list { entry.padding == 0 }
-  require every span in siblings { span.is_unpadded() }
-  claim every entry in with_spans(list, siblings, from, parent) { entry.padding == 0 }
+  require from >= 0
+  claim is_unpadded(with_spans(list, siblings, from, parent))
+    == (is_unpadded(list) and every i in from..siblings.size { siblings[i].is_unpadded() })
 
   if 0 <= from < siblings.size {
     span = siblings[from]
