@@ -40,6 +40,40 @@ fn main() {
 demo/main.stet draws prose and code as SVG, and shows how to round the corners. Build it with
 `stet build demo/main.stet -o tmp/demo`, and run `tmp/demo > tmp/demo.svg`.
 
+## Starting a line under a word
+Making room pushes words to the right, which would leave a continuation line behind. To keep the line
+under a word, set `aligned_with` on its first fragment to that word's index.
+
+```stet
+import local/outlines { Fragment, Span }
+
+fn main() {
+  // max(low,
+  //     high)
+  fragments = [
+    Fragment { line: 0, x: 0, y: 0, width: 40, height: 16 },
+    Fragment { line: 0, x: 40, y: 0, width: 40, height: 16 },
+    Fragment { line: 1, x: 40, y: 20, width: 40, height: 16, aligned_with: 1 },
+    Fragment { line: 1, x: 80, y: 20, width: 10, height: 16 },
+  ]
+
+  layout = outlines.arrange(fragments, [Span { start: 1, end: 2, padding: 3 }])
+  Console.print(layout.fragments.map(f => "{f.x},{f.y}").join(" "))
+}
+```
+```text
+0,0 43,0 43,20 83,20
+```
+
+- **The text lines up, not the outlines.** The aligned fragment gets the x that the named one ends up
+  with, and the rest of its line comes along. The named fragment never moves for it.
+- **Name a fragment on any earlier line,** even a line that's aligned itself. Several lines can name
+  the same one. Any other index, or an alignment on a fragment that isn't first on its line, fails
+  with `BadFragment` and `bad_alignment`.
+- **Give the two fragments the same x.** If you don't, the line is moved left or right to match,
+  unless no span has padding, since then nothing moves at all. The distances by which lines start too
+  far left can add up to at most 2⁶⁰.
+
 ## Using it
 - **Measurements** are whole numbers within ±(2³¹ − 1), and y grows downward. For fractions of a
   pixel, use a smaller unit, such as 1/64. All the paddings and margins can add up to at most 2⁵⁸.
@@ -49,7 +83,7 @@ demo/main.stet draws prose and code as SVG, and shows how to round the corners. 
   fails with `BadFragment` or `BadSpan`, which says which one is wrong, and why.
 - **`layout.outlines`** has an entry for each span, with parents before their children, which is the
   order to paint them in. A span has several polygons if its lines aren't above each other.
-- **Outlines hang past the edges of the text,** so that lines keep their indentation.
+- **Outlines hang past the edges of the text,** so a line that isn't aligned keeps its indentation.
   `layout.bounds()` gives the rectangle around the fragments and polygons, without margins.
 - **Padding uses the space that's already there,** so an outline can touch its neighbors. To keep
   it apart, give the span a `margin`, as the demo does.
@@ -63,7 +97,8 @@ demo/main.stet draws prose and code as SVG, and shows how to round the corners. 
 
 A syntax tree of 20,000 spans over 10,000 fragments takes about 20 ms, and one that's 100 times as
 large takes 3 s and 1.3 GB, however long its lines are (bench/main.stet). A margin on every span
-adds about a fifth to the time. Two things cost more:
+adds about a fifth to the time. Aligning lines adds next to nothing, though if it turns 100,000 of
+them into a staircase, outlining its steps takes two or three times as long. Two things cost more:
 - **A chain of padded spans,** each holding one more word than the last, takes time and memory that
   grow with its square. 5,000 of them take 0.3 s and 100 MB, or on one line, 3 s and 800 MB.
 - **Padding or a margin that reaches across thousands of words** of a long line is slow. A million
@@ -82,8 +117,10 @@ They don't depend on any check at run time.
 - Each polygon runs clockwise, turns a right angle at every corner, and never touches itself.
 
 **The text:**
-- Every fragment keeps its line and its size. A line keeps its indentation, and moves down as a
-  whole. No space between fragments or lines gets narrower.
+- Every fragment keeps its line, its size and what it's aligned with. A line moves down as a whole,
+  and keeps its indentation unless it's aligned. No space between fragments or lines gets narrower.
+- If any span has padding, an aligned fragment gets the x that the one it names ends up with. If you
+  gave the two the same x, they end up with the same x, padding or not.
 - No two fragments overlap, and they stay in reading order.
 - Two pieces of text need room for the outlines that are around one and not the other. On each side
   that's the innermost span's padding, and for each span further out, its padding or its child's
@@ -94,11 +131,12 @@ They don't depend on any check at run time.
   A piece is a fragment or the space between two, and a space only counts against text from outside
   its spans. The first line stays where it is. Another only moves further than the line above if
   one unit less would break that rule.
-- If no span has padding, no fragment moves.
+- If no span has padding, no fragment moves, even one that's aligned.
 
 **The call:**
-- `BadFragment` is raised just when a fragment is out of range, out of order or overlapping, and it
-  names the first such fragment, with a problem that it does have.
+- `BadFragment` is raised just when a fragment is out of range, out of order, overlapping or wrongly
+  aligned, which includes going past the total above. It names the first such fragment, with a
+  problem that it does have.
 - Otherwise `BadSpan` is raised just when a span is empty, reaches outside its parent or the text,
   shares a fragment with a sibling, has a padding or a margin that's out of range, alone or in
   total, or has a margin and no padding. The span that it names does have that problem, which is
@@ -125,8 +163,8 @@ column:
 - One outline's polygons don't overlap each other or share a side, and run from left to right.
 
 Scripts in test/ check that long lines, words that touch and unpadded chains cost about as much as
-ordinary text, and that margins take about as long as padding alone. The times above are only
-measured.
+ordinary text, that margins take about as long as padding alone, and that aligning 100,000 lines
+takes no more than a few times as long as aligning none. The times above are only measured.
 
 ## What's checked at run time
 If you build a `Layout` or a `Fragment` yourself, with a right or bottom side that doesn't fit an
