@@ -112,8 +112,9 @@ They don't depend on any check at run time.
 - Each span has one outline, in the order described above, with its start, end and depth.
 - An outline contains its own fragments and its children's outlines, with all of its padding.
 - It also contains each child's margin, all the way around that child.
-- It's at least its margin, sideways or downward, from its siblings' outlines and from any fragment
-  with an area that's outside its span. With no margin they may touch, but never overlap.
+- It's at least its margin, sideways or downward, from its siblings' outlines and from the fragments
+  outside its span. With no margin they may touch, but never overlap. This leaves out a fragment with
+  no area, such as a caret, which a filled step can cover.
 - Each polygon runs clockwise, turns a right angle at every corner, and never touches itself.
 
 **The text:**
@@ -122,31 +123,33 @@ They don't depend on any check at run time.
 - If any span has padding, an aligned fragment gets the x that the one it names ends up with. If you
   gave the two the same x, they end up with the same x, padding or not.
 - No two fragments overlap, and they stay in reading order.
-- Two pieces of text need room for the outlines that are around one and not the other. On each side
-  that's the innermost span's padding, and for each span further out, its padding or its child's
-  margin, whichever is larger. Between the two sides comes the larger of the two outermost margins.
-- A space on a line keeps its width, or widens to exactly the room that the fragments beside it
-  need, if that's more.
-- Two pieces of text on different lines are apart, sideways or downward, by the room that they need.
-  A piece is a fragment or the space between two, and a space only counts against text from outside
-  its spans. The first line stays where it is. Another only moves further than the line above if
-  one unit less would break that rule.
 - If no span has padding, no fragment moves, even one that's aligned.
+
+**The room that's made.** Two fragments need room between them for the outlines that are around one
+and not the other. The innermost outline on each side takes its padding. Each one further out adds
+its padding or its child's margin, whichever is larger. The two outermost are apart by the larger of
+their margins.
+- A space on a line keeps its width, or widens to exactly that room, if that's more.
+- Fragments on different lines are apart by that room, sideways or downward. The space between two
+  neighbors on a line is kept clear in the same way, but only of text from outside its spans.
+- The first line never moves down. Each later line moves down with the one above, and only as much
+  further as the last rule needs.
 
 **The call:**
 - `BadFragment` is raised just when a fragment is out of range, out of order, overlapping or wrongly
-  aligned, which includes going past the total above. It names the first such fragment, with a
-  problem that it does have.
+  aligned, which includes passing the limit of 2⁶⁰ on aligned lines. It names the first such
+  fragment, with a problem that it does have.
 - Otherwise `BadSpan` is raised just when a span is empty, reaches outside its parent or the text,
   shares a fragment with a sibling, has a padding or a margin that's out of range, alone or in
-  total, or has a margin and no padding. The span that it names does have that problem, which is
-  `bad_margin` if it's the margin. Any other input gets a layout.
-- `arrange` always ends, and never panics unless memory runs out. That includes overflow.
+  total, or has a margin and no padding. It names one such span, with a problem that it does have.
+- Any other input gets a layout.
+- `arrange` always ends, and never panics, even by overflow, unless memory runs out. How much time
+  and memory it takes isn't proved.
 - `bounds()` is the smallest rectangle around the layout's fragments and polygons, or none if it
   has no fragments.
 
 The proofs assume that Stet's standard library does what it says. `stet add` repeats some of them,
-which takes about 20 seconds.
+which can take a minute or two the first time.
 
 ## What's only tested
 The proofs would allow an outline that's larger than it needs to be, or that isn't simplified at all.
