@@ -57,3 +57,55 @@ parts the lines.
   the column at 103 and 100, though the gap before it is 55 wide.
 - **Boxes that overlap by one unit refuse the whole text,** as `0,0 19,0` does. Widths that are
   rounded up from a font's fractions can do that.
+
+## 2027-01-09, a second review, at 9e8d703
+I found no wrong layout and no panic. I found two more costs that README.md rules out, and neither
+needs a chain, a long line or an alignment. The code hasn't changed, so the two above still stand.
+
+**Tried,** from a separate project that imports the package, built with `stet build`:
+- 24,000 random texts with superscripts, lines of mixed sizes and blank gaps, in which every fragment
+  has some area. I judged them by real distances, where the tests go by reading order. None of 17,801
+  small steps that stayed had room to be filled, and none of 28,800 lines that moved had a unit to spare.
+- The same texts scaled by 2²⁰ and moved, and with fragments cut in two, give the same positions and
+  shapes. An unpadded span around the whole text moves nothing.
+- 20,000 random texts against the package as it was before alignment (d803180) and before margins
+  (be14726). The answers are identical, and a tree of 600,000 spans takes about as long.
+- 1,568 random mixes of line length, indentation, heights, units, tree, padding, margin and
+  `min_step`, each with 100,000 fragments. None took 3 s.
+- Spans 3 million deep, a million fragments on one line, folded and sorted lines, and the messages
+  of nine kinds of refusal.
+
+### Bugs
+**1. Folded lines, given with no height, take minutes if a word beside the fold is outlined.**
+- Input: an editor hides n lines and outlines the "…" that stands for them. Line 0 has fragments at
+  x = 0 (60 wide) and x = 70 (20 wide), with y = 0 and height 16. Lines 1 to n each have one fragment,
+  with x = 0, y = 16, width 40 and height 0. The only span holds fragment 1, with padding 2.
+- Right answer: one rectangle, in well under a second. README.md says that fragments "can have any
+  size", and that just two things cost more, a chain of padded spans and very wide padding. This has
+  neither. With n = 100,000, it takes 0.03 s if the lines are 1 high, or if the span is on fragment 0.
+- What it did: 50,000 lines took 12 s, 100,000 took 51 s, and 200,000 took 202 s. Hidden fragments
+  with no width are slow too.
+
+**2. One span around lines that keep getting wider costs its square.** This needs a less likely text,
+such as a list that's sorted by width and measured in 1/64 of a pixel, as README.md suggests.
+- Input: line i has one fragment, with x = 0, y = 1280i, width 1280 + i/2 and height 1024. The only
+  span holds them all, with padding 128.
+- Right answer: the same outline, which has under 200 corners, in well under a second, by the same
+  words of README.md. With the widest line first, 200,000 lines take 0.08 s.
+- What it did: 50,000 lines took 3 s, 100,000 took 12 s, and 200,000 took 42 s.
+
+### For the owner to decide
+These follow NOTES.md or README.md, but could hurt a user. They're written as above, and the first
+three are about fragments with no area.
+- **A caret moves the text after it.** In `0,0 30,0`, with padding 3 on fragment 0, nothing moves.
+  Add a caret with no width at 20,0, and the last word goes to 33. So the line jumps as the caret passes.
+- **Hidden lines can turn off step filling everywhere,** since they count toward the median height.
+  Take `0,0 30,0 60,0`, in a span with padding 1 whose child pads the middle word by 2. The outer
+  outline is a rectangle. Add four later lines with no height, and it has 12 corners.
+- **A fold opens if its hidden words keep their spans.** 1,000 lines with no height, each in a span
+  with padding 2, push the next visible line down by 4,000.
+- **An outline can narrow to a hairline, which is never filled.** Take `21,0 / 0,100`, in one span
+  with padding 1. Its two lines are joined by a neck that's 1 wide and 88 long.
+- **A padded chain with one word to a line is as slow as one on a single line,** which README.md
+  doesn't lead one to expect. With padding 2 and lines 20 apart, 5,000 spans that each run to the last
+  word took 6 s and 800 MB, where it says 0.3 s and 100 MB. 15,000 took 48 s and 7.7 GB.
