@@ -1,11 +1,5 @@
 # Notes
 
-## Open questions
-1. **Should an aligned line move when no span has padding?** The ticket gives an aligned fragment the
-   x of the one that it names, but SPEC.md and rule 2 say that with no padding nothing moves. They
-   clash only if the caller gave the two different x's. For now rule 2 wins, so that line stays where
-   it is. Padding on any one span, anywhere in the text, lines it up.
-
 ## Rules that must always hold
 1. My text stays on the lines where I put it, in order, and is never squeezed closer together.
 2. If I ask for no padding, nothing moves.
@@ -33,8 +27,9 @@
 **Aligned lines**
 - The first fragment of a line may be aligned with a fragment on any earlier line, and gets the x
   that one ends up with. The rest of its line comes along, and the named fragment never moves for it.
-- The two needn't be given the same x, so an aligned line can move left as well as right. With no
-  padding on any span it stays where it is (question 1).
+- The two needn't be given the same x, so an aligned line can move left as well as right.
+- With no padding on any span, an aligned line that was given another x stays where it is. Padding
+  on any one span, anywhere in the text, lines it up.
 - Any other alignment is refused as `bad_alignment`, padding or not. A fragment that also has some
   other problem is refused for that one.
 - The distances by which aligned fragments are given to the left of those that they name can add up
