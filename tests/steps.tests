@@ -2,7 +2,7 @@
 import outlines { Fragment, Layout, Outline, Polygon, Rect, Span, arrange }
 import ./model { box_of, loose_fragments, padded }
 import ./rules { covers, strips }
-import ./samples { large_sample, random_sample, span, words }
+import ./samples { drawn, large_sample, placed, random_sample, span, words }
 
 // Returns the box that would fill each step in a polygon's top or bottom, if it's a small one.
 fn small_steps(polygon: Polygon, min_step: Int) -> List<Rect> {
@@ -132,6 +132,22 @@ test "a step is small if it's less than the median height, or the size that's gi
 
   expect corners_beside(19, [2, 10, 3], min_step: 20) == 4
   expect corners_beside(5, [2, 10, 3], min_step: 5) == 6
+}
+
+test "hidden lines don't turn an outline jagged" {
+  shown = List.filled_by(3, at => placed(0, 30 * at, 0))
+  fragments = shown + List.filled_by(4, at => placed(at + 1, 0, 40, height: 0))
+  spans = [span(0, 3, 1, [span(1, 2, 2)])]
+  expect arrange(fragments, spans).fragments == fragments
+  expect drawn(arrange(fragments, spans))[0] == "-1,-3 81,-3 81,13 -1,13"
+  expect drawn(arrange(fragments, spans, min_step: 0))[0]
+    == "-1,-1 27,-1 27,-3 53,-3 53,-1 81,-1 81,11 53,11 53,13 27,13 27,11 -1,11"
+}
+
+test "every step is kept if no fragment has a height" {
+  fragments = List.filled_by(3, at => placed(0, 30 * at, 0, height: 0))
+  expect drawn(arrange(fragments, [span(0, 3, 1, [span(1, 2, 2)])]))[0]
+    == "-1,-1 27,-1 27,-3 53,-3 53,-1 81,-1 81,1 53,1 53,3 27,3 27,1 -1,1"
 }
 
 test "an outline with no small step is left as it is" (seed: u32) {
