@@ -239,11 +239,14 @@ pub fn space_between(before: Fragment, after: Fragment) -> Rect {
   }
 }
 
-// The median height of the fragments, or 0 if there are none.
+// The median height of the fragments that have some height, or 0 if none has.
 pub fn typical_height(fragments: [Fragment]) -> Int {
-  // No more than half are shorter, and fewer than half are taller.
-  claim 2 * fragments.count(f => f.height < result) <= fragments.size
-  claim fragments.is_empty() or 2 * fragments.count(f => f.height > result) < fragments.size
+  spec shown = fragments.count(f => f.height > 0)
+  claim if shown == 0 { result == 0 } else { result > 0 }
+
+  // No more than half of those are shorter, and fewer than half are taller.
+  claim 2 * fragments.count(f => 0 < f.height < result) <= shown
+  claim shown == 0 or 2 * fragments.count(f => f.height > result) < shown
 
   if fragments.is_empty() { return 0 }
   heights = fragments.map(fragment => fragment.height).sorted()

@@ -163,11 +163,18 @@ test "an outline with no small step is left as it is" (seed: u32) {
   }
 }
 
-test "the default is the median height of the whole text" (seed: u32) {
+test "the default is the median height of the fragments that have some" (seed: u32) {
   sample = large_sample(seed)
-  heights = sample.fragments.map(fragment => fragment.height).sorted()
+  heights = sample.fragments.map(fragment => fragment.height).filter(height => height > 0).sorted()
   median = heights.get(heights.size / 2) else 0
   expect arrange(sample.fragments, sample.spans) == arrange(sample.fragments, sample.spans, median)
+}
+
+test "hidden lines far below a text change none of its outlines" (seed: u32, widths: List<u8>) {
+  sample = random_sample(seed)
+  hidden = List.filled_by(widths.size, at => placed(100 + at, 0, 10_000, widths[at], height: 0))
+  expect arrange(sample.fragments + hidden, sample.spans).outlines
+    == arrange(sample.fragments, sample.spans).outlines
 }
 
 // Returns how far out an outline's top or bottom lies in each column, from left to right.
