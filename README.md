@@ -91,9 +91,10 @@ fn main() {
   to have one. Margins are shared, not added: two siblings are apart by the larger of theirs, and a
   parent stands off by its own padding or its child's margin, whichever is larger.
 - **Small steps are filled in** where there's room, without moving any text or entering a margin.
-  Small means less than the fragments' median height, or `min_step` if you pass it, as in
-  `arrange(fragments, spans, min_step: 12)`. A step stays if a neighbor needs the room, so hold a
-  corner's radius to half of its shorter side.
+  Small means less than `min_step`, as in `arrange(fragments, spans, min_step: 12)`. It defaults to
+  the median height of the fragments that have some height, or 0 if none has, so folded lines don't
+  count. A step stays if a neighbor needs the room, so hold a corner's radius to half of its shorter
+  side.
 
 A syntax tree of 20,000 spans over 10,000 fragments takes about 20 ms, and one that's 100 times as
 large takes 3 s and 1.3 GB, however long its lines are (bench/main.stet). A margin on every span
@@ -162,7 +163,7 @@ column:
 - A small step only stays if there's no room to fill it. Simplifying moves no text, adds no corners,
   and leaves alone a single polygon that has no small step.
 - A wide step stays, unless another lies less than `min_step` beyond it.
-- `min_step` defaults to the median height.
+- `min_step` defaults to the median height, and fragments with no height never change it.
 - One outline's polygons don't overlap each other or share a side, and run from left to right.
 
 Scripts in test/ check that long lines, words that touch and unpadded chains cost about as much as

@@ -78,8 +78,8 @@ pub spec fn Layout.is_within(self, bounds: Rect) -> Bool {
 // Makes room for the spans' outlines, and traces them. The fragments have to be in reading order.
 //
 // A step in an outline that's narrower or shallower than min_step is filled in, if there's room for
-// that without moving anything. The default is the fragments' median height, and 0 keeps every
-// step.
+// that without moving anything. The default is the median height of the fragments that have some
+// height, and 0 keeps every step.
 pub fn arrange(fragments: [Fragment], spans: [Span], min_step: Size? = none) -> Layout
     fails BadFragment | BadSpan {
   spec list = listing.listed(spans, fragments.size)

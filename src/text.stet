@@ -248,12 +248,18 @@ pub fn typical_height(fragments: [Fragment]) -> Int {
   claim 2 * fragments.count(f => 0 < f.height < result) <= shown
   claim shown == 0 or 2 * fragments.count(f => f.height > result) < shown
 
-  if fragments.is_empty() { return 0 }
-  heights = fragments.map(fragment => fragment.height).sorted()
-  middle = fragments.size / 2
+  heights = fragments.map(fragment => fragment.height).filter(height => height > 0).sorted()
+  if heights.is_empty() { return 0 }
+  middle = heights.size / 2
   proof {
-    prove heights[middle..].count(height => height < heights[middle]) == 0
-    count_join(heights[..=middle], heights[middle + 1..], height => height > heights[middle])
+    median = heights[middle]
+    prove median > 0 and heights.size == shown
+    prove heights.count(height => height < median) == fragments.count(f => 0 < f.height < median)
+    prove heights.count(height => height > median) == fragments.count(f => f.height > median)
+    prove heights[middle..].count(height => height < median) == 0
+    prove heights[..=middle].count(height => height > median) == 0
+    count_join(heights[..=middle], heights[middle + 1..], height => height > median)
+    prove heights.count(height => height > median) < heights.size - middle
   }
 
   heights[middle]
