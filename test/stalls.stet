@@ -1,0 +1,58 @@
+// Checks the answers to some large texts that once took many seconds, and to their mirror images.
+import outlines { Fragment, Layout, Outline, Point, Rect, Span }
+import ./large { arrange_within, images_of }
+
+// Each text needs a small part of this.
+const most_time = 2s
+
+// Returns 1 if a text goes over a limit or gets the wrong answer, and otherwise 0.
+fn check(name: Str, fragments: [Fragment], spans: [Span], is_right: fn(Layout) -> Bool) -> Int {
+  layout = arrange_within(most_time, fragments, spans) catch e {
+    Log.line("{name}: {e}")
+    return 1
+  }
+
+  if is_right(layout) { return 0 }
+  Log.line("{name}: the answer is wrong")
+  1
+}
+
+// Whether an outline is the rectangle around its first and last fragments, with some padding.
+fn is_box(outline: Outline, fragments: [Fragment], padding: Int) -> Bool {
+  Rect { left, top, right, bottom } =
+    fragments[outline.start].box().enclosing(fragments[outline.end - 1].box())
+  outline.polygons is [polygon]
+    and polygon.corners == [
+      Point { x: left - padding, y: top - padding },
+      Point { x: right + padding, y: top - padding },
+      Point { x: right + padding, y: bottom + padding },
+      Point { x: left - padding, y: bottom + padding },
+    ]
+}
+
+fn are_boxes(layout: Layout, fragments: [Fragment], padding: Int) -> Bool {
+  layout.fragments == fragments
+    and layout.outlines.all(outline => is_box(outline, fragments, padding))
+}
+
+fn fold(hidden_width: Int) -> Int {
+  shown: List<Fragment> = [
+    Fragment { line: 0, x: 0, y: 0, width: 60, height: 16 },
+    Fragment { line: 0, x: 70, y: 0, width: 20, height: 16 },
+  ]
+
+  hidden = List.filled_by(50_000, at => {
+    Fragment { line: at + 1, x: 0, y: 16, width: hidden_width, height: 0 }
+  })
+
+  images_of(shown + hidden).sum(fragments => {
+    at = fragments.find_where(f => f.width == 20) else panic("one word is 20 wide")
+    spans: List<Span> = [Span { start: at, end: at + 1, padding: 2 }]
+    check("a fold", fragments, spans, layout => are_boxes(layout, fragments, 2))
+  })
+}
+
+fn main() -> u8 {
+  failures = fold(hidden_width: 40) + fold(hidden_width: 0)
+  if failures == 0 { 0 } else { 1 }
+}
