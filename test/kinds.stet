@@ -1,0 +1,87 @@
+// Draws large texts of kinds that are easy to make slow, though their answers are small. Each has
+// to take about as long as ordinary text with as many fragments and the same spans.
+import outlines { Fragment, Span }
+import random { Rng }
+import ./large { arrange_within, images_of }
+
+const count = 100_000
+const draws = 12
+
+// Work that grows with the square of the text takes many times more than this.
+const times_as_long = 10
+
+// Returns 1 if a text costs too much, and otherwise 0.
+fn check(name: Str, fragments: [Fragment], spans: [Span]) -> Int {
+  ordinary = List.filled_by(fragments.size, at => {
+    Fragment { line: at / 12, x: 50 * (at % 12), y: 20 * (at / 12), width: 40, height: 16 }
+  })
+
+  start = Clock.monotonic()
+  _ = arrange_within(30s, ordinary, spans)
+  most = max(Clock.monotonic() - start, 100ms) * times_as_long
+  _ = arrange_within(most, fragments, spans) catch e {
+    Log.line("{name}: {e}")
+    return 1
+  }
+
+  0
+}
+
+fn padded(edit rng: Rng, start: Int, end: Int) -> Span {
+  Span { start, end, padding: rng.between(1, 4), margin: rng.below(4) }
+}
+
+// Puts some spans in one around the whole text, with padding or without, or leaves them bare.
+fn maybe_inside(edit rng: Rng, take spans: List<Span>, end: Int) -> List<Span> {
+  match rng.below(3) {
+    0 => spans
+    1 => [Span { start: 0, end, children: spans }]
+    else => [Span { ..padded(edit rng, 0, end), children: spans }]
+  }
+}
+
+// Makes a few lines, short or very long, that are each followed by many with no height.
+fn folded_text(edit rng: Rng) -> List<Fragment> {
+  folds = rng.between(1, 3)
+  words = if rng.chance(0.5) { rng.between(3, 12) } else { count / 2 / folds }
+  most_width = 40 * rng.below(2)
+  var fragments = List<Fragment>(), line = 0
+  for fold in 0..folds {
+    for at in 0..words {
+      fragments.push(Fragment { line, x: 50 * at, y: 16 * fold, width: 40, height: 16 })
+    }
+
+    line += 1
+    for _ in words..count / folds {
+      width = rng.below(most_width + 1)
+      fragments.push(Fragment { line, x: rng.below(8), y: 16 * (fold + 1), width, height: 0 })
+      line += 1
+    }
+  }
+
+  fragments
+}
+
+// Outlines some of the words that aren't above the hidden lines, which may have unpadded spans.
+fn folds(seed: Int) -> Int {
+  var rng = random.new(u64(seed))
+  images_of(folded_text(edit rng)).sum(fragments => {
+    has_hidden_spans = rng.chance(0.5)
+    var spans = List<Span>()
+    for at, f in fragments {
+      if f.height == 0 {
+        if has_hidden_spans { spans.push(Span { start: at, end: at + 1 }) }
+      } else if f.x.abs() >= 100 and rng.chance(0.7) {
+        spans.push(padded(edit rng, at, at + 1))
+      }
+    }
+
+    check("folds {seed}", fragments, maybe_inside(edit rng, spans, fragments.size))
+  })
+}
+
+fn main() -> u8 {
+  var failures = 0
+  for seed in 0..draws { failures += folds(seed) }
+  if failures == 0 { 0 } else { 1 }
+}
