@@ -40,8 +40,9 @@ type PlacedRow {
   reach: Int,  // The lowest that this line or an earlier one goes, with its thickness.
 }
 
-// A row, and those just above it that stay inside the spans it continues. Later rows can pass over
-// them all at once, so a long span isn't slow just because its margin is wide.
+// A row and some of those just above it, which a later row can pass over all at once. The sizes are
+// powers of two, as in a Fenwick tree, so a few groups lead from any row to one that's in its way.
+// That keeps a wide margin fast, and padding that reaches across lines with no height.
 type Group {
   size: RowCount,
   run: Run,    // From the end of the row before its first, if there is one.
@@ -235,7 +236,7 @@ fn last_group(placed: [PlacedRow], groups: [Group], source: ProofOnly<Source>) -
   }
 
   var left = groups.size
-  while left > 0 and groups[left - 1].run.level.depth >= group.run.level.depth {
+  while left > 0 and groups[left - 1].size == group.size {
     decreases left
 
     // The group only ever takes in whole groups above it.
@@ -357,13 +358,16 @@ fn lack_between(upper: [Cell], lower: [Cell], between: Run, most_room: Int) -> I
   proved require can_be_swept(upper, lower, between, most_room)
   claim is_most_lack(upper, lower, between, result)
 
-  var most = 0, first = 0
-  for done, below in lower {
+  // A long row can be near thousands of short ones, so this passes over both of its ends.
+  var most = 0, first = count_before(upper, lower[0], most_room)
+  for done in count_before(lower, upper[0], most_room)..lower.size {
     invariant is_most_lack(upper, lower[..done], between, most)
     invariant every i in 0..first {
       done == lower.size or upper[i].box.right + most_room <= lower[done].box.left
     }
 
+    if first == upper.size { break }
+    below = lower[done]
     while first < upper.size and upper[first].box.right + most_room <= below.box.left { first += 1 }
 
     spec most_before = most
@@ -379,6 +383,15 @@ fn lack_between(upper: [Cell], lower: [Cell], between: Run, most_room: Int) -> I
   }
 
   most
+}
+
+// Returns how many of a row's cells are some distance or more to the left of another cell.
+fn count_before(cells: [Cell], other: Cell, distance: Int) -> Int {
+  proved require run_rightward(cells) and other.is_small() and -(1 << 60) <= distance <= 1 << 60
+  claim 0 <= result <= cells.size
+  claim every i in 0..result { cells[i].box.right + distance <= other.box.left }
+
+  cells.partition_point(cell => cell.box.right + distance <= other.box.left)
 }
 
 // Returns how much further down the lower of two cells has to be, or 0 if they're clear.

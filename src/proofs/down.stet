@@ -247,9 +247,15 @@ spec fn are_apart(a: Cell, b: Cell, distance: Int) -> Bool {
 }
 
 spec fn run_rightward(cells: [Cell]) -> Bool {
-  (every i in 0..cells.size { cells[i].is_small() }) and every j in 0..cells.size {
-    every i in 0..j { cells[i].box.left <= cells[j].box.left }
-  }
+  cells.size > 0
+    and (every i in 0..cells.size { cells[i].is_small() })
+    and every j in 0..cells.size {
+      every i in 0..j { is_left_of(cells[i], cells[j]) }
+    }
+}
+
+spec fn is_left_of(a: Cell, b: Cell) -> Bool {
+  a.box.left <= b.box.left and a.box.right <= b.box.right
 }
 
 // Whether only the cells that are near each other have to be compared.
@@ -270,7 +276,7 @@ proof fn cells_run_rightward(source: Source, row: Row) {
   claim run_rightward(row.cells)
 
   prove every j in 0..row.cells.size {
-    every i in 0..j { row.cells[i].box.left <= row.cells[j].box.left }
+    every i in 0..j { is_left_of(row.cells[i], row.cells[j]) }
   } by {
     room.pieces_are_in_order(source.fragments, 2 * row.start + i, 2 * row.start + j)
   }
