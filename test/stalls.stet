@@ -52,7 +52,29 @@ fn fold(hidden_width: Int) -> Int {
   })
 }
 
+// Each even line starts under the second word of the one before, and the odd lines stay behind.
+fn staircase() -> Int {
+  in_place = List.filled_by(200_000, at => {
+    line = at / 2
+    x = 30 * (at % 2) + if line % 2 == 0 { 15 * line } else { 0 }
+    Fragment { line, x, y: 20 * line, width: 20, height: 10 }
+  })
+
+  aligned = List.filled_by(in_place.size, at => Fragment {
+    ..in_place[at],
+    x: 30 * (at % 2),
+    aligned_with: if at > 0 and at % 4 == 0 { some(at - 3) } else { none },
+  })
+
+  spans = List.filled_by(aligned.size, at => Span { start: at, end: at + 1, padding: 2, margin: 2 })
+  moved = List.filled_by(aligned.size, at => Fragment { ..aligned[at], x: in_place[at].x })
+  check("an aligned staircase", aligned, spans, layout => are_boxes(layout, moved, 2))
+    + images_of(in_place).sum(fragments => {
+      check("a staircase", fragments, spans, layout => are_boxes(layout, fragments, 2))
+    })
+}
+
 fn main() -> u8 {
-  failures = fold(hidden_width: 40) + fold(hidden_width: 0)
+  failures = fold(hidden_width: 40) + fold(hidden_width: 0) + staircase()
   if failures == 0 { 0 } else { 1 }
 }
