@@ -80,8 +80,31 @@ fn folds(seed: Int) -> Int {
   })
 }
 
+// Gives each run of a few fragments a padded span.
+fn phrases(edit rng: Rng) -> List<Span> {
+  size = rng.choice([1, 2, 4]) else panic("there are choices")
+  List.filled_by(count / size, at => padded(edit rng, size * at, size * (at + 1)))
+}
+
+// Each line starts far from the one before. It's on one of several staircases, which lead either
+// way or straight down, or else it's anywhere at all.
+fn scattered_lines(seed: Int) -> Int {
+  var rng = random.new(u64(seed)), fragments = List<Fragment>()
+  slopes = List.filled_by(rng.between(2, 4), at => if at == 0 { 30 } else { rng.between(-30, 30) })
+  is_anywhere = rng.chance(0.3)
+  for line in 0..count / 2 {
+    x = if is_anywhere { rng.below(50 * count) } else { line * slopes[line % slopes.size] }
+    for word in 0..2 {
+      fragments.push(Fragment { line, x: x + 30 * word, y: 20 * line, width: 20, height: 10 })
+    }
+  }
+
+  spans = phrases(edit rng)
+  check("scattered lines {seed}", fragments, maybe_inside(edit rng, spans, count))
+}
+
 fn main() -> u8 {
   var failures = 0
-  for seed in 0..draws { failures += folds(seed) }
+  for seed in 0..draws { failures += folds(seed) + scattered_lines(seed) }
   if failures == 0 { 0 } else { 1 }
 }
