@@ -1,9 +1,9 @@
 // The top or the bottom edge of a shape, as a skyline.
 
-part proofs/edge
+part proofs/blocks, proofs/edge
 
-// Moving fewer steps than this is quicker than setting them aside. Most edges have fewer in all.
-const few_steps = 64
+// It's quick to move or copy this many steps. Most edges have fewer in all.
+pub const few_steps = 64
 
 // A level stretch of an edge. reach is how far out it lies: y on a bottom edge, and -y on a top
 // one. So a larger reach always means a larger shape, and the same code serves both.
@@ -12,14 +12,16 @@ pub data Step { left: Int, right: Int, reach: Int }
 // The steps run from left to right, and there may be gaps between them. None is empty, and two that
 // touch have different reaches.
 //
-// As in an editor's gap buffer, they're kept in two lists that meet where the last change was. Text
-// is covered in order, so the next change is nearby, and needn't move all the steps on its right.
+// They're kept in blocks, so that a change anywhere only moves the steps near it.
 pub type Edge {
   pub readonly steps: ProofOnly<List<Step>> = proof_only([]),
-  leading: List<Step> = [],
-  trailing: List<Step> = [],  // These run from right to left.
+  first: List<Step> = [],  // This is block 0, and is all that most edges need.
+  later: List<List<Step>> = [],
 }
-  claim are_in_order(@steps) and is_split(@steps, @leading, @trailing)
+  claim are_in_order(@steps) and is_split(@steps, @first, @later)
+
+// Some of one block's steps.
+type Stretch { block: Int, start: Int, end: Int }
 
 pub fn Edge.new() -> Edge {
   claim every x: Int { reach_at(result.steps, x) is none }
@@ -27,34 +29,77 @@ pub fn Edge.new() -> Edge {
   Edge {}
 }
 
-pub fn Edge.size(self) -> Int {
-  claim result == @steps.size
+// Returns the steps, from left to right.
+pub fn Edge.list(self) -> List<Step> {
+  claim result == @steps
 
-  @leading.size + @trailing.size
+  if @later.is_empty() { copy @first } else { @first + @later.flat_map(block => block) }
 }
 
-// Returns a step, counting from the left.
-pub fn Edge.step(self, at: Int) -> Step {
-  proved require 0 <= at < @steps.size
-  claim result == @steps[at]
+fn Edge.block(self, at: Int) -> read List<Step> {
+  proved require 0 <= at <= @later.size
 
-  if at < @leading.size { @leading[at] } else { @trailing[@size() - 1 - at] }
+  if at == 0 { @first } else { @later[at - 1] }
 }
 
-// Makes the two lists meet a little after x.
-fn Edge.split_after(edit self, x: Int) {
-  claim @steps == old @steps
-  claim every i in @leading.size..@steps.size { x < @steps[i].left }
+// Returns the first and the last of the blocks that may have a step that touches some columns.
+fn Edge.blocks_near(self, left: Int, right: Int) -> (Int, Int) {
+  claim 0 <= result.0 <= result.1 <= @later.size
+  claim every step in before(@first, @later, result.0) { step.right < left }
+  claim every step in joined(@later[result.1..]) { right < step.left }
 
-  while @leading.size >= few_steps and @leading[@leading.size - few_steps].left > x {
-    @trailing.push(@leading[@leading.size - 1])
-    @leading.pop()
+  from = @later.partition_point(block => block[0].left < left)
+  to = from + @later[from..].partition_point(block => block[0].left <= right)
+  proof blocks_are_in_order(@steps, @first, @later, from)
+  proof blocks_are_in_order(@steps, @first, @later, to)
+  (from, to)
+}
+
+// Brings the steps that touch some columns into one block, and returns where they are.
+fn Edge.gather(edit self, left: Int, right: Int) -> Stretch {
+  proved require left < right
+  claim @steps == old @steps and @has_touching(result, left, right)
+
+  (from, to) = @blocks_near(left, right)
+  if from < to {
+    more = @later[from..to].flat_map(block => block)
+    @later.remove_range(from, to)
+    if from == 0 { @first.append(more) } else { @later[from - 1].append(more) }
+    proof blocks_are_joined(@steps, old @first, old @later, from, to, @first, @later)
   }
 
-  while @trailing.last() is some(step) and step.left <= x {
-    @leading.push(step)
-    @trailing.pop()
+  block = @block(from)
+  proof blocks_are_in_order(@steps, @first, @later, from)
+  Stretch {
+    block: from,
+    start: block.partition_point(step => step.right < left),
+    end: block.partition_point(step => step.left <= right),
   }
+}
+
+fn Edge.replace(edit self, stretch: Stretch, take steps: List<Step>) {
+  proved require @has(stretch) and are_in_order(@replaced(stretch, steps))
+  claim @steps == (old self).replaced(stretch, old steps)
+
+  Stretch { block: at, start, end } = stretch
+  proof joined_around(@first, @later, at)
+  @steps = proof_only(@replaced(stretch, steps))
+  edit block = if at == 0 { @first } else { @later[at - 1] }
+  block.replace_range(start, end, steps)
+  if block.size > 2 * few_steps {
+    half = block.split_off(block.size / 2)
+    @later.insert(at, half)
+    proof joined_in_two(@later[at..], 1)
+    prove @later[at + 1..] == (old @later)[at..]
+  } else if block.is_empty() and at > 0 {
+    _ = @later.remove(at - 1)
+    proof joined_in_two(@later, at - 1)
+    prove @later[..at - 1] == (old @later)[..at - 1] and @later[at - 1..] == (old @later)[at..]
+    return
+  }
+
+  proof joined_around(@first, @later, at)
+  prove before(@first, @later, at) == before(old @first, old @later, at)
 }
 
 // Pushes the edge out to a step, wherever it isn't that far out already.
@@ -66,14 +111,9 @@ pub fn Edge.cover(edit self, step: Step) {
 
   if step.left >= step.right { return }
 
-  @split_after(step.right)
-
   // This takes in the steps that only touch the new one, since they may join it.
-  start = @leading.partition_point(old_step => old_step.right < step.left)
-  end = @leading.partition_point(old_step => old_step.left <= step.right)
-  merged = merge(@leading[start..end], step)
-  @steps = proof_only(@steps[..start] + merged + @steps[end..])
-  @leading.replace_range(start, end, merged)
+  touching = @gather(step.left, step.right)
+  @replace(touching, merge(@block(touching.block)[touching.start..touching.end], step))
 }
 
 // Returns the further of a step and of some others that it touches, in each of their columns.
@@ -142,22 +182,42 @@ fn join(edit steps: List<Step>, step: Step) {
   }
 }
 
-// Returns the steps that have a column from left up to right, in no particular order.
+// Returns the steps that have a column from left up to right.
 pub fn Edge.over(self, left: Int, right: Int) -> List<Step> {
   require left < right
+  claim every step in result {
+    @steps.has(step) and step.is_near() and step.is_over(left, right)
+  }
+
+  claim every step in @steps {
+    if step.is_over(left, right) { result.has(step) }
+  }
+
   claim every x in left..right {
     if reach_at(@steps, x) is some(reach) {
       any step in result { step.reach == reach }
     }
   }
 
-  claim every step in result { step.is_near() }
+  (from, to) = @blocks_near(left, right)
+  var found = List<Step>()
+  for at in from..to + 1 {
+    invariant every step in found { @steps.has(step) and step.is_over(left, right) }
+    invariant every step in before(@first, @later, at) {
+      if step.is_over(left, right) { found.has(step) }
+    }
 
-  start = @leading.partition_point(step => step.right <= left)
-  end = @leading.partition_point(step => step.left < right)
-  from = @trailing.partition_point(step => step.left >= right)
-  to = @trailing.partition_point(step => step.right > left)
-  @leading[start..end] + @trailing[from..to]
+    proof blocks_are_in_order(@steps, @first, @later, at)
+    block = @block(at)
+    start = block.partition_point(step => step.right <= left)
+    end = block.partition_point(step => step.left < right)
+    found.extend(block[start..end])
+    proof one_more_block(@first, @later, at)
+  }
+
+  proof blocks_are_in_order(@steps, @first, @later, to)
+  proof one_more_block(@first, @later, to)
+  found
 }
 
 // A step, and the furthest that it may be pushed out.
@@ -183,7 +243,8 @@ pub fn Edge.smooth(edit self, min_step: Int, limits: [Int]) {
     any other in old @steps { step.reach <= other.reach }
   }
 
-  var steps = List.filled_by(@size(), at => Movable { step: @step(at), limit: limits[at] })
+  listed = @list()
+  var steps = List.filled_by(listed.size, at => Movable { step: listed[at], limit: limits[at] })
   spec given = steps
   loop {
     decreases steps.size
@@ -198,7 +259,7 @@ pub fn Edge.smooth(edit self, min_step: Int, limits: [Int]) {
 
   smoothed = steps.map(movable => movable.step)
   proof stays_in_bands(@steps, given, steps, smoothed)
-  self = Edge { steps: proof_only(smoothed), leading: smoothed }
+  self = Edge { steps: proof_only(smoothed), first: smoothed }
 }
 
 fn joined_both_ways(steps: [Movable], min_step: Int) -> List<Movable> {

@@ -2,8 +2,6 @@ import random
 
 type Small = Int where 0 <= it <= 12
 
-fn steps_of(edge: Edge) -> List<Step> { List.filled_by(edge.size(), at => edge.step(at)) }
-
 fn reach_at(steps: [Step], x: Int) -> Int? {
   steps.filter(step => step.left <= x < step.right).map(step => step.reach).max()
 }
@@ -14,11 +12,11 @@ test "an edge is the furthest of the steps that it has covered" (
   steps = drawn.map(((left, right, reach)) => Step { left, right, reach: reach % 4 - 2 })
   var edge = Edge()
   for step in steps { edge.cover(step) }
-  for x in -1..14 { expect reach_at(steps_of(edge), x) == reach_at(steps, x) }
+  for x in -1..14 { expect reach_at(edge.list(), x) == reach_at(steps, x) }
 
-  expect steps_of(edge).all(step => step.left < step.right)
-  for at in 1..edge.size() {
-    (a, b) = (edge.step(at - 1), edge.step(at))
+  expect edge.list().all(step => step.left < step.right)
+  for at in 1..edge.list().size {
+    (a, b) = (edge.list()[at - 1], edge.list()[at])
     expect a.right < b.left or a.right == b.left and a.reach != b.reach
   }
 }
@@ -31,12 +29,26 @@ test "a long edge can be covered and searched anywhere, in any order" (seed: u32
     edge.cover(steps[steps.size - 1])
   }
 
-  found = steps_of(edge)
+  found = edge.list()
   for x in 0..8 * few_steps {
     expect reach_at(found, x) == reach_at(steps, x)
-    expect edge.over(x, x + 5).sorted_by(step => step.left)
-      == found.filter(step => step.left < x + 5 and x < step.right)
+    expect edge.over(x, x + 5) == found.filter(step => step.left < x + 5 and x < step.right)
   }
+}
+
+test "a wide step can cover several blocks, and joins the steps that are level with it" (
+  a: u16,
+  b: u16,
+) {
+  count = 10 * few_steps
+  var edge = edge_of(List.filled_by(count, at => (1, at % 3)))
+  (left, right, reach) = (min(a % count, b % count), max(a % count, b % count), each(0..4))
+  edge.cover(Step { left, right, reach })
+
+  covered = List.filled_by(count, x => if left <= x < right { max(x % 3, reach) } else { x % 3 })
+  runs = covered.chunks_by(level => level).map(run => (run.size, run[0]))
+  expect edge.list().map(step => (step.right - step.left, step.reach)) == runs
+  expect edge.over(0, count) == edge.list()
 }
 
 // Makes an edge from the widths and reaches of steps that touch.
@@ -52,8 +64,8 @@ fn edge_of(sizes: [(Int, Int)]) -> Edge {
 
 fn smoothed(sizes: [(Int, Int)], limit: Int = 1000) -> List<(Int, Int)> {
   var edge = edge_of(sizes)
-  edge.smooth(5, List.filled(edge.size(), limit))
-  steps_of(edge).map(step => (step.right - step.left, step.reach))
+  edge.smooth(5, List.filled(edge.list().size, limit))
+  edge.list().map(step => (step.right - step.left, step.reach))
 }
 
 test "narrow and shallow steps go, and large ones stay" {
@@ -82,14 +94,14 @@ test "smoothing only pushes steps out, as far as their limit, and leaves none th
 ) {
   before = edge_of(drawn.map(((width, reach)) => (Int(width), Int(reach))))
   var after = copy before
-  after.smooth(min_step, List.filled(after.size(), Int(limit)))
+  after.smooth(min_step, List.filled(after.list().size, Int(limit)))
   for x in 0..drawn.sum(((width, _)) => width) {
-    was = try reach_at(steps_of(before), x)
-    expect was <= try reach_at(steps_of(after), x) <= max(was, limit)
+    was = try reach_at(before.list(), x)
+    expect was <= try reach_at(after.list(), x) <= max(was, limit)
   }
 
-  for at in 1..after.size() {
-    (a, b) = (after.step(at - 1), after.step(at))
+  for at in 1..after.list().size {
+    (a, b) = (after.list()[at - 1], after.list()[at])
     (inner, outer) = if a.reach < b.reach { (a, b) } else { (b, a) }
     expect inner.reach < outer.reach
     expect outer.reach > limit

@@ -90,7 +90,7 @@ pub fn add_edge(edit outer: Edge, inner: Edge, padding: Int) {
   proved require padding >= 0 and can_pad(inner.steps, padding)
   claim is_edge_added((old outer).steps, inner.steps, padding, outer.steps)
 
-  for done in 0..inner.size() {
+  for done, step in inner.list() {
     invariant every i in 0..done {
       every x in inner.steps[i].left - padding..inner.steps[i].right + padding {
         is_at_least(edge.reach_at(outer.steps, x), inner.steps[i].reach + padding)
@@ -98,7 +98,7 @@ pub fn add_edge(edit outer: Edge, inner: Edge, padding: Int) {
     }
 
     proof step_is_added((old outer).steps, inner.steps, padding, done)
-    outer.cover(padded(inner.step(done), padding))
+    outer.cover(padded(step, padding))
   }
 }
 

@@ -116,14 +116,15 @@ fn smooth_edge(edit own: Edge, facing: Facing, parent: Edge?, clearance: Clearan
   claim if parent is some(outer) { is_beyond(outer.steps, own.steps, clearance.standoff) }
   claim stops_short((old own).steps, own.steps, facing, clearance.margin)
 
-  if own.size() < 2 { return }
+  steps = own.list()
+  if steps.size < 2 { return }
 
   var limits = List<Int>()
-  for done in 0..own.size() {
+  for done, step in steps {
     invariant limits.size == done
       and every i in 0..done { is_limit(limits[i], own.steps[i], facing, parent, clearance) }
 
-    limits.push(limit_of(own.step(done), facing, parent, clearance))
+    limits.push(limit_of(step, facing, parent, clearance))
   }
 
   own.smooth(min_step, limits)

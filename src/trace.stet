@@ -34,16 +34,17 @@ fn columns_of(shape: Shape) -> List<Rect> {
   proved require shape.is_solid()
   claim are_columns(result) and every x: Int, y: Int { fill(result, x, y) == shape.has(x, y) }
 
+  (tops, bottoms) = (shape.top.list(), shape.bottom.list())
   var columns = List<Rect>(), i = 0, j = 0
   spec var done = Int.min_value()
-  while i < shape.top.size() {
-    decreases shape.top.size() - i + shape.bottom.size() - j
+  while i < tops.size {
+    decreases tops.size - i + bottoms.size - j
     invariant are_columns(columns) and every column in columns { column.right <= done }
     invariant every x: Int, y: Int { fill(columns, x, y) == (x < done and shape.has(x, y)) }
 
     proof steps_line_up(shape, i, j, done)
-    top = shape.top.step(i)
-    bottom = shape.bottom.step(j)
+    top = tops[i]
+    bottom = bottoms[j]
     left = max(top.left, bottom.left)
     right = min(top.right, bottom.right)
     column = Rect { left, top: -top.reach, right, bottom: bottom.reach }

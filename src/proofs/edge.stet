@@ -12,13 +12,6 @@ pub spec fn are_in_order(steps: [Step]) -> Bool {
     }
 }
 
-spec fn is_split(steps: [Step], leading: [Step], trailing: [Step]) -> Bool {
-  opaque
-  steps.size == leading.size + trailing.size
-    and (every i in 0..leading.size { leading[i] == steps[i] })
-    and every i in 0..trailing.size { trailing[i] == steps[steps.size - 1 - i] }
-}
-
 spec fn are_between(steps: [Step], left: Int, right: Int) -> Bool {
   are_in_order(steps)
     and every i in 0..steps.size { left <= steps[i].left and steps[i].right <= right }
@@ -27,6 +20,8 @@ spec fn are_between(steps: [Step], left: Int, right: Int) -> Bool {
 pub spec fn Step.reach_at(self, x: Int) -> Int? {
   if @left <= x < @right { some(@reach) } else { none }
 }
+
+pub spec fn Step.is_over(self, left: Int, right: Int) -> Bool { left < @right and @left < right }
 
 pub spec fn further(a: Int?, b: Int?) -> Int? {
   if a is some(p) and b is some(q) { some(max(p, q)) } else if a is none { b } else { a }
