@@ -74,7 +74,40 @@ fn staircase() -> Int {
     })
 }
 
+fn wider_and_wider() -> Int {
+  lines = List.filled_by(100_000, line => {
+    Fragment { line, x: 0, y: 1280 * line, width: 1280 + line / 2, height: 1024 }
+  })
+
+  // The right side steps out by min_step every 2,048 lines.
+  var corners: List<Point> = [Point { x: -128, y: -128 }, Point { x: 2255, y: -128 }]
+  for step in 0..48 {
+    (x, y) = (2255 + 1024 * step, 2_170_752 + 2048 * 1280 * step)
+    corners.extend([Point { x, y }, Point { x: x + 1024, y }])
+  }
+
+  corners.extend([Point { x: 51_407, y: 127_999_872 }, Point { x: -128, y: 127_999_872 }])
+
+  spans: List<Span> = [Span { start: 0, end: lines.size, padding: 128 }]
+  var failures = check("wider and wider", lines, spans, layout => {
+    layout.outlines[0].polygons.map(polygon => polygon.corners) == [copy corners]
+      and layout.bounds() == Rect { left: -128, top: -128, right: 51_407, bottom: 127_999_872 }
+  })
+
+  for at, fragments in images_of(lines) {
+    (across, down) = (if at % 2 == 0 { 1 } else { -1 }, if at < 2 { 1 } else { -1 })
+    failures += check("wider and wider, image {at}", fragments, spans, layout => {
+      found = layout.outlines[0].polygons.flat_map(polygon => polygon.corners)
+      layout.fragments == fragments
+        and found.map(point => (across * point.x, down * point.y)).sorted()
+          == corners.map(point => (point.x, point.y)).sorted()
+    })
+  }
+
+  failures
+}
+
 fn main() -> u8 {
-  failures = fold(hidden_width: 40) + fold(hidden_width: 0) + staircase()
+  failures = fold(hidden_width: 40) + fold(hidden_width: 0) + staircase() + wider_and_wider()
   if failures == 0 { 0 } else { 1 }
 }
