@@ -103,8 +103,45 @@ fn scattered_lines(seed: Int) -> Int {
   check("scattered lines {seed}", fragments, maybe_inside(edit rng, spans, count))
 }
 
+// Makes wide lines that lie under thousands of small steps. Either they keep getting wider, on one
+// side or both and maybe with short lines among them, or they follow a long line of uneven words.
+fn wide_text(edit rng: Rng) -> List<Fragment> {
+  words = if rng.chance(0.3) { count / 2 } else { 0 }
+  var fragments = List.filled_by(words, at => {
+    Fragment { line: 0, x: 8 * at, y: at % 3, width: 6, height: 14 }
+  })
+
+  (most_left, short_share) = (rng.below(3), 0.3 * F64(rng.below(2)))
+  height = if rng.chance(0.3) { 0 } else { 16 }
+  var left = 0, right = 8 * words + 20
+  for line in 1..=count - words {
+    left -= rng.below(most_left + 1)
+    right += rng.below(3)
+    width = if rng.chance(short_share) { 20 } else { right - left }
+    fragments.push(Fragment { line, x: left, y: 20 * line, width, height })
+  }
+
+  fragments
+}
+
+fn wide_lines(seed: Int) -> Int {
+  var rng = random.new(u64(seed))
+  images_of(wide_text(edit rng)).sum(fragments => {
+    children = match rng.below(3) {
+      0 => []
+      1 => phrases(edit rng)
+      else => List.filled_by(count, at => Span { start: at, end: at + 1 })
+    }
+
+    check("wide lines {seed}", fragments, [Span { ..padded(edit rng, 0, count), children }])
+  })
+}
+
 fn main() -> u8 {
   var failures = 0
-  for seed in 0..draws { failures += folds(seed) + scattered_lines(seed) }
+  for seed in 0..draws {
+    failures += folds(seed) + scattered_lines(seed) + wide_lines(seed)
+  }
+
   if failures == 0 { 0 } else { 1 }
 }
