@@ -3,7 +3,7 @@
 part proofs/blocks, proofs/edge
 
 // It's quick to move or copy this many steps. Most edges have fewer in all.
-pub const few_steps = 64
+const few_steps = 64
 
 // A level stretch of an edge. reach is how far out it lies: y on a bottom edge, and -y on a top
 // one. So a larger reach always means a larger shape, and the same code serves both.
@@ -35,6 +35,9 @@ pub fn Edge.list(self) -> List<Step> {
 
   if @later.is_empty() { copy @first } else { @first + @later.flat_map(block => block) }
 }
+
+// Whether an edge has, or has had, more than a few steps.
+pub fn Edge.is_long(self) -> Bool { @first.size > few_steps or not @later.is_empty() }
 
 fn Edge.block(self, at: Int) -> read List<Step> {
   proved require 0 <= at <= @later.size

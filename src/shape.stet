@@ -6,7 +6,7 @@ import ./room
 import ./text { Fragment, space_between }
 import ./tree { Item, Tree, every_item_is_listed, is_whole_node }
 
-part proofs/shape, proofs/stacking
+part proofs/parts, proofs/shape, proofs/stacking
 
 // Everything between two edges, which cover the same columns. So a shape has no holes, and it joins
 // its lines wherever one is above another.
@@ -14,6 +14,12 @@ pub data Shape { top: Edge, bottom: Edge }
 
 // A fragment or a space, numbered as in room.stet.
 type Piece { number: Int, box: Rect }
+
+// The parts of a shape that have been set aside while it's built, and the line that it's got to.
+//
+// Covering a step takes time for each step that it touches, even those that stay further out. So if
+// one shape took in every line, each wide line would pay for all the steps before it.
+type Parts { shapes: List<Shape> = [], line: Int }
 
 pub fn Shape.new() -> Shape {
   claim every side: Side, x: Int { result.reach_at(side, x) is none }
@@ -83,6 +89,39 @@ fn Shape.add_shape(edit self, inner: Shape, padding: Int) {
   add_edge(edit @top, inner.top, padding)
   add_edge(edit @bottom, inner.bottom, padding)
   proof edges_are_added(old self, inner, padding, self)
+}
+
+// Sets a shape aside and starts again, if it's long and the text has gone on to another line.
+fn Shape.move_to(edit self, line: Int, edit parts: Parts) {
+  claim identical(self, old self) and identical(parts.shapes, (old parts).shapes)
+    or identical(parts.shapes, (old parts).shapes + [old self]) and @is_empty()
+
+  if line != parts.line and (@top.is_long() or @bottom.is_long()) {
+    parts.shapes.push(replace(edit self, Shape()))
+  }
+
+  parts.line = line
+}
+
+// Takes in the parts that came before a shape in reading order. Each edge gets them from the inside
+// outward, so that a step replaces those that it touches, and none is paid for twice.
+fn Shape.add_parts(edit self, take parts: List<Shape>) {
+  proved require @is_solid() and every part in parts { part.is_solid() }
+  claim @is_solid() and @is_union(old parts + [old self])
+
+  if parts.is_empty() { return }
+  parts.push(replace(edit self, Shape()))
+  for at, part in reverse parts {
+    invariant is_furthest(@top.steps, parts[at..], :top)
+
+    add_edge(edit @top, part.top, 0)
+  }
+
+  for at, part in parts {
+    invariant is_furthest(@bottom.steps, parts[..at], :bottom)
+
+    add_edge(edit @bottom, part.bottom, 0)
+  }
 }
 
 // Pushes an edge out until it's beyond another by some padding.
@@ -160,33 +199,36 @@ fn tight_shape(
   claim result.is_solid() and holds_span(result, shapes, tree.list, fragments, at)
 
   node = tree.nodes[at]
-  var shape = Shape()
+  var shape = Shape(), parts = Parts { line: fragments[node.start].line }
 
   for done, item in node.items {
+    invariant shape.is_solid() and is_tight(shape, tree.list, fragments, at)
+    invariant are_tight(parts.shapes, tree.list, fragments, at)
+    invariant every i in 0..done {
+      any part in parts.shapes + [shape] {
+        part.holds_item(node.items[i], node.items[i].standoff(tree.list, at), shapes, fragments)
+      }
+    }
+
+    shape.move_to(fragments[item.start(tree.nodes)].line, edit parts)
     spec before = shape
     shape.add_item(item, at, fragments, tree, shapes, edit slivers)
-    prove every i in 0..done {
-      shape.holds_item(node.items[i], node.items[i].standoff(tree.list, at), shapes, fragments)
-    } by {
-      growing_keeps_item(
-        before,
-        shape,
-        node.items[i],
-        node.items[i].standoff(tree.list, at),
-        shapes,
-        fragments,
-      )
-    }
+    proof growing_keeps_items(before, shape, tree.list, at, shapes, fragments)
+  }
+
+  spec all = parts.shapes + [shape]
+  shape.add_parts(take parts.shapes)
+  proof union_is_tight(shape, all, tree.list, fragments, at)
+  prove every item in node.items {
+    shape.holds_item(item, item.standoff(tree.list, at), shapes, fragments)
+  } by {
+    union_holds_item(shape, all, item, item.standoff(tree.list, at), shapes, fragments)
   }
 
   if node.padding > 0 {
     spec before = shape
     shape.add_slivers(edit slivers, at, fragments, tree)
-    prove every item in node.items {
-      shape.holds_item(item, item.standoff(tree.list, at), shapes, fragments)
-    } by {
-      growing_keeps_item(before, shape, item, item.standoff(tree.list, at), shapes, fragments)
-    }
+    proof growing_keeps_items(before, shape, tree.list, at, shapes, fragments)
   }
 
   prove every item: Item {
@@ -274,11 +316,23 @@ fn Shape.add_slivers(
     slivers.pop()
   }
 
-  // Siblings come in any order, and an edge is quickest to cover in reading order.
+  if inside.is_empty() { return }
+
+  // Siblings come in any order, and a shape is built in reading order.
   inside.sort_by(sliver => sliver.number)
+  var around = Shape(), parts = Parts { line: fragments[node.start].line }
   for sliver in inside {
-    spec before = self
-    @add_box(sliver.box, node.padding)
-    proof piece_keeps_tight(before, self, tree.list, fragments, at, sliver.number, sliver.box)
+    invariant are_tight(parts.shapes + [around], tree.list, fragments, at)
+
+    around.move_to(fragments[sliver.number / 2].line, edit parts)
+    spec before = around
+    around.add_box(sliver.box, node.padding)
+    proof piece_keeps_tight(before, around, tree.list, fragments, at, sliver.number, sliver.box)
   }
+
+  spec all = parts.shapes + [around]
+  around.add_parts(take parts.shapes)
+  proof union_is_tight(around, all, tree.list, fragments, at)
+  @add_shape(around, 0)
+  proof adding_keeps_tight(old self, around, self, tree.list, fragments, at)
 }

@@ -124,6 +124,20 @@ test "an outline that keeps every step is no larger than its span needs" (seed: 
   }
 }
 
+test "an outline with hundreds of steps is no larger than its span needs either" {
+  seed = u32(each(0..12))
+  sample = random_sample(seed, most_lines: 5, most_per_line: 300, most_depth: 0)
+  count = sample.fragments.size
+
+  // The child leaves the fragments with no area for its parent to pad.
+  spans = [span(0, count, 2, [span(count / 8, count, 0)])]
+  layout = arrange(sample.fragments, spans, min_step: 0)
+  for at, each_span in all_of(spans) {
+    expect rules.strips(layout.outlines[at])
+      == strips_around(model.needs(each_span, layout.fragments))
+  }
+}
+
 test "an outline that keeps every step is its margin from fragments with no area too" (seed: u32) {
   for offset in 0..25 {
     sample = random_sample(seed +% u32(offset))
