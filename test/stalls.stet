@@ -1,6 +1,6 @@
 // Checks the answers to some large texts that once took many seconds, and to their mirror images.
 import outlines { Fragment, Layout, Outline, Point, Rect, Span }
-import ./large { arrange_within, images_of }
+import ./large { arrange_within, chain, images_of }
 
 // Each text needs a small part of this.
 const most_time = 2s
@@ -107,7 +107,46 @@ fn wider_and_wider() -> Int {
   failures
 }
 
+// The operands of a long sum are outlined, and the spans around them have no padding.
+fn long_sum() -> Int {
+  fragments = List.filled_by(10_000, at => {
+    Fragment { line: 0, x: 20 * at, y: 0, width: 10, height: 16 }
+  })
+
+  operands = List.filled_by(fragments.size, at => Span { start: at, end: at + 1, padding: 2 })
+  [true, false].sum(is_rightward => {
+    spans = chain(order_of(fragments.size, is_rightward), operands)
+    check("a long sum", fragments, spans, layout => {
+      layout.outlines.size == 20_000 and are_boxes(layout, fragments, 2)
+    })
+  })
+}
+
+fn mixed_heights() -> Int {
+  words = List.filled_by(15_000, at => {
+    Fragment { line: 0, x: 12 * at, y: 2 * (at % 2), width: 10, height: 16 - 2 * (at % 2) }
+  })
+
+  // The chain starts at a tall word, so each of its spans is as tall as that.
+  images_of(words).sum(fragments => {
+    is_rightward = fragments[0].height == 16
+    check("mixed heights", fragments, chain(order_of(words.size, is_rightward), []), layout => {
+      layout.outlines.size == 15_000 and are_boxes(layout, fragments, 0)
+    })
+  })
+}
+
+fn order_of(count: Int, is_rightward: Bool) -> List<Int> {
+  List.filled_by(count, at => if is_rightward { at } else { count - 1 - at })
+}
+
 fn main() -> u8 {
-  failures = fold(hidden_width: 40) + fold(hidden_width: 0) + staircase() + wider_and_wider()
+  failures = long_sum()
+    + mixed_heights()
+    + fold(hidden_width: 40)
+    + fold(hidden_width: 0)
+    + wider_and_wider()
+    + staircase()
+
   if failures == 0 { 0 } else { 1 }
 }
