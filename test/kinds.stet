@@ -2,7 +2,7 @@
 // to take about as long as ordinary text with as many fragments and the same spans.
 import outlines { Fragment, Span }
 import random { Rng }
-import ./large { arrange_within, images_of }
+import ./large { arrange_within, chain, images_of }
 
 const count = 100_000
 const draws = 12
@@ -137,10 +137,60 @@ fn wide_lines(seed: Int) -> Int {
   })
 }
 
+// Makes a few long lines of words whose heights are all the same, of two kinds or of many.
+fn uneven_text(edit rng: Rng, words: Int) -> List<Fragment> {
+  per_line = words.ceil_div(rng.between(1, 3))
+  most_lack = rng.choice([0, 1, 200]) else panic("there are choices")
+  var fragments = List<Fragment>(), x = 0
+  for at in 0..words {
+    if at % per_line == 0 { x = 0 }
+    line = at / per_line
+    (above, below) = (rng.below(most_lack + 1), rng.below(most_lack + 1))
+    width = rng.between(500, 5000)
+    fragments.push(Fragment {
+      line,
+      x,
+      y: 1280 * line + above,
+      width,
+      height: 1024 - above - below,
+    })
+
+    x += width + 500 * rng.below(3)
+  }
+
+  fragments
+}
+
+// The chain grows to the right, to the left or both ways, and may have text around it.
+fn chains(seed: Int) -> Int {
+  var rng = random.new(u64(seed))
+  fragments = uneven_text(edit rng, count / 2)
+  outside = 100 * rng.below(2)
+  var before = List.filled_by(fragments.size - 2 * outside, at => outside + at)
+  var after = before.split_off(before.size * (seed % 3) / 2).reversed(), order = List<Int>()
+  while (if rng.chance(0.5) {
+    before.pop() else after.pop()
+  } else {
+    after.pop() else before.pop()
+  }) is some(at) {
+    order.push(at)
+  }
+
+  // Level words need outlines of their own to make any steps.
+  has_operands = fragments.all(f => f.height == 1024) or rng.chance(0.5)
+  operands = if has_operands {
+    List.filled_by(fragments.size, at => padded(edit rng, at, at + 1))
+  } else {
+    []
+  }
+
+  check("chains {seed}", fragments, maybe_inside(edit rng, chain(order, operands), fragments.size))
+}
+
 fn main() -> u8 {
   var failures = 0
   for seed in 0..draws {
-    failures += folds(seed) + scattered_lines(seed) + wide_lines(seed)
+    failures += folds(seed) + scattered_lines(seed) + wide_lines(seed) + chains(seed)
   }
 
   if failures == 0 { 0 } else { 1 }
