@@ -119,6 +119,57 @@ pub fn Edge.cover(edit self, step: Step) {
   @replace(touching, merge(@block(touching.block)[touching.start..touching.end], step))
 }
 
+// Makes the columns from left up to right the same as another edge's, gaps and all.
+pub fn Edge.paste(edit self, source: Edge, left: Int, right: Int) {
+  proved require left < right and is_near(left) and is_near(right)
+  claim every x: Int {
+    reach_at(@steps, x) == reach_at(if left <= x < right { source.steps } else { old @steps }, x)
+  }
+
+  @erase(left, right)
+  spec erased = @steps
+  steps = source.over(left, right)
+  for done, step in steps {
+    invariant every x: Int {
+      reach_at(@steps, x)
+        == if left <= x < right { reach_at(steps[..done], x) } else { reach_at(erased, x) }
+    }
+
+    @cover(Step { ..step, left: max(step.left, left), right: min(step.right, right) })
+  }
+}
+
+fn Edge.erase(edit self, left: Int, right: Int) {
+  proved require left < right and is_near(left) and is_near(right)
+  claim every x: Int {
+    reach_at(@steps, x) == if left <= x < right { none } else { reach_at(old @steps, x) }
+  }
+
+  touching = @gather(left, right)
+  @replace(touching, ends_of(@block(touching.block)[touching.start..touching.end], left, right))
+}
+
+// Returns the parts of some steps that are outside the columns that they touch.
+fn ends_of(touching: [Step], left: Int, right: Int) -> List<Step> {
+  proved require left < right and is_near(left) and is_near(right)
+  proved require are_in_order(touching)
+    and every step in touching { left <= step.right and step.left <= right }
+  claim if touching.is_empty() {
+    result.is_empty()
+  } else {
+    are_between(result, touching[0].left, touching[touching.size - 1].right)
+  }
+
+  claim every x: Int {
+    reach_at(result, x) == if left <= x < right { none } else { reach_at(touching, x) }
+  }
+
+  var ends = List<Step>()
+  if touching.first() is some(step) { join(edit ends, Step { ..step, right: left }) }
+  if touching.last() is some(step) { join(edit ends, Step { ..step, left: right }) }
+  ends
+}
+
 // Returns the further of a step and of some others that it touches, in each of their columns.
 fn merge(touching: [Step], step: Step) -> List<Step> {
   require step.left < step.right
@@ -192,9 +243,7 @@ pub fn Edge.over(self, left: Int, right: Int) -> List<Step> {
     @steps.has(step) and step.is_near() and step.is_over(left, right)
   }
 
-  claim every step in @steps {
-    if step.is_over(left, right) { result.has(step) }
-  }
+  claim every x in left..right { reach_at(result, x) == reach_at(@steps, x) }
 
   claim every x in left..right {
     if reach_at(@steps, x) is some(reach) {
@@ -226,9 +275,14 @@ pub fn Edge.over(self, left: Int, right: Int) -> List<Step> {
 // A step, and the furthest that it may be pushed out.
 type Movable { step: Step, limit: Int }
 
+// Which steps are smoothed. A dent is a step that's short of both of its neighbors, and that can
+// join the one on its right. Smoothing always starts by filling those, so the result is the same
+// if some of them have been filled already.
+pub type Smoothing = all_steps | dents
+
 // Removes each step that's narrower than min_step, or is less than that short of its neighbor, by
 // pushing it out to that neighbor. A step is never pushed beyond its limit.
-pub fn Edge.smooth(edit self, min_step: Int, limits: [Int]) {
+pub fn Edge.smooth(edit self, min_step: Int, limits: [Int], which: Smoothing = :all_steps) {
   proved require limits.size == @steps.size
   claim every x: Int {
     (reach_at(@steps, x) is none) == (reach_at(old @steps, x) is none)
@@ -256,7 +310,11 @@ pub fn Edge.smooth(edit self, min_step: Int, limits: [Int]) {
     invariant narrows(given, steps) and go_no_further(given, steps)
 
     count = steps.size
-    steps = joined_both_ways(steps, min_step)
+    steps = match which {
+      :all_steps => joined_both_ways(steps, min_step)
+      :dents => joined_rightward(steps, min_step, :dents)
+    }
+
     if steps.size >= count { break }
   }
 
@@ -269,13 +327,13 @@ fn joined_both_ways(steps: [Movable], min_step: Int) -> List<Movable> {
   proved require run_rightward(steps)
   claim result.size <= steps.size and narrows(steps, result) and go_no_further(steps, result)
 
-  backward = mirrored(joined_rightward(steps, min_step))
-  mirrored(joined_rightward(backward, min_step))
+  backward = mirrored(joined_rightward(steps, min_step, :all_steps))
+  mirrored(joined_rightward(backward, min_step, :all_steps))
 }
 
 // Joins steps to their neighbors on the right. Working outward like this stops as soon as a step is
 // wide enough, so a slope of many narrow steps becomes a few large ones and not a box.
-fn joined_rightward(steps: [Movable], min_step: Int) -> List<Movable> {
+fn joined_rightward(steps: [Movable], min_step: Int, which: Smoothing) -> List<Movable> {
   proved require run_rightward(steps)
   claim result.size <= steps.size and narrows(steps, result) and go_no_further(steps, result)
 
@@ -288,6 +346,7 @@ fn joined_rightward(steps: [Movable], min_step: Int) -> List<Movable> {
     while joined.last() is some(last) and can_join(last, next.step, min_step) {
       invariant narrows(steps[..done + 1], joined + [next])
 
+      if which is :dents and last.step.reach < next.step.reach and not ends_inward(joined) { break }
       next.step.left = last.step.left
       next.limit = min(next.limit, last.limit)
       joined.pop()
@@ -297,6 +356,13 @@ fn joined_rightward(steps: [Movable], min_step: Int) -> List<Movable> {
   }
 
   joined
+}
+
+// Whether the last of some steps touches the one before it, and is short of that.
+fn ends_inward(steps: [Movable]) -> Bool {
+  steps is [.., outer, inner]
+    and outer.step.right == inner.step.left
+    and inner.step.reach < outer.step.reach
 }
 
 fn can_join(inner: Movable, outer: Step, min_step: Int) -> Bool {

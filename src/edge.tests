@@ -51,6 +51,34 @@ test "a wide step can cover several blocks, and joins the steps that are level w
   expect edge.over(0, count) == edge.list()
 }
 
+test "pasting changes just the columns that it's given" (
+  own: List<(Small, Small, Small)>,
+  other: List<(Small, Small, Small)>,
+  left: Small,
+  width: Small,
+) {
+  var edge = Edge(), source = Edge()
+  for (a, b, reach) in own { edge.cover(Step { left: a, right: b, reach: reach % 3 }) }
+  for (a, b, reach) in other { source.cover(Step { left: a, right: b, reach: reach % 3 }) }
+  before = edge.list()
+  edge.paste(source, left, left + width + 1)
+  for x in -1..14 {
+    expect reach_at(edge.list(), x)
+      == reach_at(if left <= x <= left + width { source.list() } else { before }, x)
+  }
+}
+
+test "a long edge can be erased a little at a time, from either end" {
+  count = 10 * few_steps
+  var edge = edge_of(List.filled_by(count, at => (1, at % 3)))
+  is_rightward = each(true, false)
+  for done in 0..count {
+    expect edge.list().size == count - done and edge.over(0, count) == edge.list()
+    x = if is_rightward { done } else { count - 1 - done }
+    edge.paste(Edge(), x, x + 1)
+  }
+}
+
 // Makes an edge from the widths and reaches of steps that touch.
 fn edge_of(sizes: [(Int, Int)]) -> Edge {
   var edge = Edge(), left = 0
@@ -107,4 +135,24 @@ test "smoothing only pushes steps out, as far as their limit, and leaves none th
     expect outer.reach > limit
       or min(outer.reach - inner.reach, inner.right - inner.left) >= min_step
   }
+}
+
+test "a dent is filled up to its right side, and the ends and slopes stay" {
+  var edge = edge_of([(2, 0), (2, 3), (2, 2), (2, 1), (2, 2), (2, 4), (2, 1)])
+  edge.smooth(5, List.filled(7, 9), :dents)
+  expect edge.list() == edge_of([(2, 0), (2, 3), (8, 4), (2, 1)]).list()
+}
+
+test "filling some of the dents first doesn't change how an edge is smoothed" (
+  drawn: List<(Small, Small, Bool)>,
+  limit: Small,
+  min_step: Small,
+) {
+  var plain = edge_of(drawn.map(((width, reach, _)) => (Int(width), Int(reach))))
+  var filled = copy plain
+  limits = List.filled_by(plain.list().size, at => if drawn[at].2 { Int(limit) } else { 0 })
+  filled.smooth(min_step, limits, :dents)
+  filled.smooth(min_step, List.filled(filled.list().size, Int(limit)))
+  plain.smooth(min_step, List.filled(plain.list().size, Int(limit)))
+  expect filled.list() == plain.list()
 }
