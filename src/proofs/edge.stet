@@ -46,6 +46,8 @@ pub spec fn reach_at(steps: [Step], x: Int) -> Int? {
   further(reach_at(steps[..steps.size - 1], x), last.reach_at(x))
 }
 
+pub spec fn Edge.has_column(self, x: Int) -> Bool { reach_at(@steps, x) is not none }
+
 spec fn is_merged(touching: [Step], step: Step, merged: [Step]) -> Bool {
   left = if touching.is_empty() { step.left } else { min(step.left, touching[0].left) }
   right = if touching.is_empty() {

@@ -1,0 +1,123 @@
+// An edge that's kept ready for smoothing while it changes, a few columns at a time.
+import ./edge { Edge, Step, reach_at }
+import ./shape { is_at_least }
+
+// An edge, and the same one with its dents filled. Both are smoothed to the same thing, but a long
+// line of uneven words has thousands of steps in the first, and only a few in the second.
+pub data DentedEdge { exact: Edge, filled: Edge }
+
+pub fn DentedEdge.new(exact: Edge) -> DentedEdge {
+  claim result.exact.steps == exact.steps and result.filled.steps == exact.steps
+
+  DentedEdge { exact, filled: exact }
+}
+
+// Whether each column is either as it should be, or has been filled no further than a ceiling.
+pub spec fn DentedEdge.is_under(self, ceiling: [Step]) -> Bool {
+  every x: Int {
+    (exact, filled) = (reach_at(@exact.steps, x), reach_at(@filled.steps, x))
+    filled == exact
+      or exact is not none
+        and is_at_least(filled, exact)
+        and is_at_least(reach_at(ceiling, x), filled)
+  }
+}
+
+// Takes some columns from another edge, and leaves no dent filled in them or beside them.
+pub fn DentedEdge.paste(edit self, source: Edge, columns: Edge) {
+  claim every x: Int {
+    reach_at(@exact.steps, x)
+      == reach_at(if columns.has_column(x) { source.steps } else { (old @exact).steps }, x)
+  }
+
+  claim every x: Int {
+    reach_at(@filled.steps, x) == reach_at(@exact.steps, x)
+      or not columns.has_column(x)
+        and reach_at(@filled.steps, x) == reach_at((old @filled).steps, x)
+  }
+
+  runs = columns.list()
+  for done, run in runs {
+    invariant every x: Int {
+      reach_at(@exact.steps, x) == reach_at(
+        if reach_at(runs[..done], x) is none { (old @exact).steps } else { source.steps },
+        x,
+      )
+    }
+
+    invariant every x: Int {
+      reach_at(@filled.steps, x) == reach_at(@exact.steps, x)
+        or reach_at(runs[..done], x) is none
+          and reach_at(@filled.steps, x) == reach_at((old @filled).steps, x)
+    }
+
+    // A dent was filled for the sake of the steps beside it, so it's opened all the way to those.
+    var left = run.left, right = run.right
+    while @hidden_step(left - 1) is some(step) {
+      decreases left + (3 << 60)
+      invariant edge.is_near(left) and left <= run.left
+
+      left = step.left
+    }
+
+    while @hidden_step(right) is some(step) {
+      decreases (3 << 60) - right
+      invariant edge.is_near(right) and right >= run.right
+
+      right = step.right
+    }
+
+    @exact.paste(source, run.left, run.right)
+    @filled.paste(@exact, left, right)
+  }
+}
+
+// Returns the exact edge's step in a column, if that's been filled.
+fn DentedEdge.hidden_step(self, x: Int) -> Step? {
+  proved require x < Int.max_value()
+  claim if result is some(step) { step.left <= x < step.right and step.is_near() }
+
+  step = try @exact.over(x, x + 1).first()
+  if @filled.over(x, x + 1).any(filled => filled.reach > step.reach) { step } else { none }
+}
+
+// Fills the dents that stay inside a ceiling, apart from those in some columns.
+pub fn DentedEdge.fill(edit self, ceiling: Edge, except: Edge, min_step: Int) {
+  proved require every x: Int {
+    except.has_column(x) or is_at_least(reach_at(ceiling.steps, x), reach_at(@filled.steps, x))
+  }
+
+  proved require @is_under(ceiling.steps)
+  claim @exact.steps == (old @exact).steps and @is_under(ceiling.steps)
+  claim every x: Int {
+    if except.has_column(x) {
+      reach_at(@filled.steps, x) == reach_at((old @filled).steps, x)
+    }
+  }
+
+  var limits = List<Int>()
+  for done, step in @filled.list() {
+    invariant limits.size == done
+      and every i in 0..done { is_limit(limits[i], @filled.steps[i], ceiling, except) }
+
+    limits.push(limit_of(step, ceiling, except))
+  }
+
+  @filled.smooth(min_step, limits, :dents)
+}
+
+spec fn is_limit(limit: Int, step: Step, ceiling: Edge, except: Edge) -> Bool {
+  limit == step.reach or every x in step.left..step.right {
+    not except.has_column(x) and if reach_at(ceiling.steps, x) is some(reach) { limit <= reach }
+  }
+}
+
+fn limit_of(step: Step, ceiling: Edge, except: Edge) -> Int {
+  require step.left < step.right
+  claim is_limit(result, step, ceiling, except)
+
+  if not except.over(step.left, step.right).is_empty() { return step.reach }
+  var limit = Int.max_value()
+  for other in ceiling.over(step.left, step.right) { limit = min(limit, other.reach) }
+  limit
+}
