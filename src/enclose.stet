@@ -1,5 +1,6 @@
 // Draws an outline around each span, once there's room for them all.
 import ./geometry { Point, Polygon }
+import ./heirs { Sharing }
 import ./listing { Entry }
 import ./room
 import ./shape { Shape }
@@ -19,7 +20,12 @@ pub data Outline {
   polygons: List<Polygon>,
 }
 
-pub fn outlines_of(fragments: [Fragment], nesting: Tree, min_step: Int) -> List<Outline> {
+pub fn outlines_of(
+  fragments: [Fragment],
+  nesting: Tree,
+  min_step: Int,
+  sharing: Sharing = :where_it_pays,
+) -> List<Outline> {
   proved require nesting.has_nodes(fragments.size) and room.has_room(nesting.list, fragments)
   claim matches_spans(result, nesting.list)
   claim pads_own_fragments(result, nesting.list, fragments) and pads_children(result, nesting.list)
@@ -27,8 +33,8 @@ pub fn outlines_of(fragments: [Fragment], nesting: Tree, min_step: Int) -> List<
     and avoids_other_text(result, nesting.list, fragments)
   claim every outline in result { outline.is_roundable() }
 
-  var shapes = shape.tight_shapes(fragments, nesting)
-  simplify.simplify(edit shapes, fragments, nesting, min_step)
+  least = shape.tight_shapes(fragments, nesting, sharing)
+  shapes = simplify.simplify(least, fragments, nesting, min_step)
 
   var outlines = List<Outline>()
   for at in 1..nesting.nodes.size {

@@ -1,16 +1,24 @@
 // The least shape that each span needs.
 import ./edge { Edge, Step, further }
 import ./geometry { Rect }
+import ./heirs { Difference, Sharing }
 import ./listing { Entry, is_child, owns }
 import ./room
 import ./text { Fragment, space_between }
 import ./tree { Item, Tree, every_item_is_listed, is_whole_node }
 
-part proofs/parts, proofs/shape, proofs/stacking
+part proofs/least, proofs/parts, proofs/shape, proofs/stacking
 
 // Everything between two edges, which cover the same columns. So a shape has no holes, and it joins
 // its lines wherever one is above another.
 pub data Shape { top: Edge, bottom: Edge }
+
+// The least shape of each node. The first node isn't a span, so its shape is empty.
+pub data LeastShapes {
+  shapes: List<Shape>,  // An heir's is empty here, since its parent has taken it over.
+  differences: Map<Int, Difference>,  // There's one for each node that has an heir.
+  all: ProofOnly<List<Shape>>,  // This has the heirs' shapes too.
+}
 
 // A fragment or a space, numbered as in room.stet.
 type Piece { number: Int, box: Rect }
@@ -43,6 +51,8 @@ pub fn Side.of(self, box: Rect) -> Step {
 pub fn Shape.edge(self, side: Side) -> edit Edge {
   if side is :top { @top } else { @bottom }
 }
+
+pub fn Shape.is_long(self) -> Bool { @top.is_long() or @bottom.is_long() }
 
 fn Shape.add_box(edit self, box: Rect, padding: Int) {
   proved require @is_solid() and is_near(box) and 0 <= padding < 1 << 31
@@ -96,9 +106,7 @@ fn Shape.move_to(edit self, line: Int, edit parts: Parts) {
   claim identical(self, old self) and identical(parts.shapes, (old parts).shapes)
     or identical(parts.shapes, (old parts).shapes + [old self]) and @is_empty()
 
-  if line != parts.line and (@top.is_long() or @bottom.is_long()) {
-    parts.shapes.push(replace(edit self, Shape()))
-  }
+  if line != parts.line and @is_long() { parts.shapes.push(replace(edit self, Shape())) }
 
   parts.line = line
 }
@@ -145,41 +153,91 @@ inline fn padded(step: Step, padding: Int) -> Step {
   Step { left: step.left - padding, right: step.right + padding, reach: step.reach + padding }
 }
 
-// Returns a shape for each node. The first node isn't a span, so its shape is empty.
-pub fn tight_shapes(fragments: [Fragment], tree: Tree) -> List<Shape> {
+pub fn tight_shapes(fragments: [Fragment], tree: Tree, sharing: Sharing) -> LeastShapes {
   proved require tree.has_nodes(fragments.size) and text.is_well_formed(fragments)
-  claim hold_their_spans(result, tree.list, fragments) and have_headroom(result)
-  claim if room.has_room(tree.list, fragments) { are_all_stacked(result, tree.list, fragments) }
+  claim result.is_whole(tree.list, fragments)
+  claim hold_their_spans(result.all, tree.list, fragments) and have_headroom(result.all)
+  claim if room.has_room(tree.list, fragments) { are_all_stacked(result.all, tree.list, fragments) }
 
   var shapes = List.filled(tree.nodes.size, Shape()), slivers = List<Piece>()
+  var differences = Map<Int, Difference>()
+  spec var all: [Shape] = shapes
   for at in reverse 1..tree.nodes.size {
     // A sliver's number says which spans hold it, so a shape only takes in its own.
     invariant are_pieces(slivers, fragments)
-    invariant every i in at..shapes.size { holds_span(shapes[i], shapes, tree.list, fragments, i) }
+    invariant all.size == shapes.size and are_ready(all, tree.list, fragments, at)
+    invariant every i in at..all.size { holds_span(all[i], all, tree.list, fragments, i) }
 
     // No shape goes further than its text needs, which is what keeps it off its siblings.
-    invariant every i in at..shapes.size { is_tight(shapes[i], tree.list, fragments, i) }
+    invariant are_ready(shapes, tree.list, fragments, at)
+    invariant are_kept(shapes, differences, all, tree.list, fragments, at)
 
-    shape = tight_shape(at, fragments, tree, shapes, edit slivers)
-    spec before = shapes
-    shapes[at] = shape
-    prove every i in at..shapes.size { holds_span(shapes[i], shapes, tree.list, fragments, i) } by {
-      still_holds_span(shapes[i], before, shapes, tree.list, fragments, i)
+    spec (given, noted) = (shapes, differences)
+    if heirs.heir_of(at, tree, shapes, sharing) is some(heir) {
+      differences[at] = take_over(at, heir, fragments, tree, edit shapes, edit slivers)
+    } else {
+      shapes[at] = tight_shape(at, fragments, tree, shapes, edit slivers)
     }
+
+    proof shape_is_added(given, noted, all, shapes, differences, tree.list, fragments, at)
+    spec all = all.with_item_at(at, shapes[at])
   }
 
   proof if room.has_room(tree.list, fragments) {
-    tight_shapes_are_stacked(shapes, tree.list, fragments)
+    tight_shapes_are_stacked(all, tree.list, fragments)
   }
 
-  prove every at in 1..shapes.size {
-    has_headroom(shapes[at].top.steps) and has_headroom(shapes[at].bottom.steps)
+  prove every at in 1..all.size {
+    has_headroom(all[at].top.steps) and has_headroom(all[at].bottom.steps)
   } by {
-    tight_shape_has_headroom(shapes[at], tree.list, fragments, at, :top)
-    tight_shape_has_headroom(shapes[at], tree.list, fragments, at, :bottom)
+    tight_shape_has_headroom(all[at], tree.list, fragments, at, :top)
+    tight_shape_has_headroom(all[at], tree.list, fragments, at, :bottom)
   }
 
-  shapes
+  LeastShapes { shapes, differences, all: proof_only(all) }
+}
+
+// Makes a node's shape by adding the rest of its items to its heir's, and returns what changed.
+fn take_over(
+  at: Int,
+  heir: Int,
+  fragments: [Fragment],
+  tree: Tree,
+  edit shapes: List<Shape>,
+  edit slivers: List<Piece>,
+) -> Difference {
+  proved require tree.has_nodes(fragments.size) and text.is_well_formed(fragments)
+  proved require heirs.can_inherit(tree.list, at, heir)
+    and are_ready(shapes, tree.list, fragments, at + 1)
+    and are_pieces(slivers, fragments)
+  claim are_pieces(slivers, fragments) and result.heir == heir
+  claim are_ready(shapes, tree.list, fragments, at)
+  claim every i in 0..shapes.size {
+    i == at or i == heir or identical(shapes[i], (old shapes)[i])
+  }
+
+  claim holds_span(shapes[at], old shapes, tree.list, fragments, at)
+  claim result.is_for((old shapes).with_item_at(at, shapes[at]), tree.list, fragments, at)
+
+  var shape = replace(edit shapes[heir], Shape())
+  prove is_tight(shapes[heir], tree.list, fragments, heir)
+  prove is_whole_node(tree.nodes[at], tree.list, at)
+  rest = tight_shape(at, fragments, tree, shapes, edit slivers)
+  difference = Difference(heir, shape, rest, tree.nodes[at], fragments)
+  shape.add_shape(rest, 0)
+  proof shape_is_taken_over(
+    old shapes,
+    shapes,
+    rest,
+    shape,
+    difference,
+    tree.nodes[at].items,
+    tree.list,
+    fragments,
+    at,
+  )
+  shapes[at] = shape
+  difference
 }
 
 fn tight_shape(

@@ -1,7 +1,7 @@
 import ./tree { Span, flatten }
 
 fn shapes_of(fragments: [Fragment], span: Span) -> List<Shape> {
-  tight_shapes(fragments, flatten([span], fragments.size))
+  tight_shapes(fragments, flatten([span], fragments.size), :off).shapes
 }
 
 fn step(left: Int, right: Int, reach: Int) -> Step { Step { left, right, reach } }

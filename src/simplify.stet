@@ -1,16 +1,17 @@
 // Removes the small steps from shapes, by growing them into room that nothing else uses. No text
 // moves for this.
 import ./edge { Edge, Step, reach_at }
+import ./heirs { Difference, Heritage }
 import ./listing { Entry, is_child }
 import ./room
 import ./shape {
-  Shape, Side, are_all_stacked, are_within, has_headroom, hold_their_spans, is_at_least, is_beyond,
-  keep_the_rules,
+  LeastShapes, Shape, Side, are_all_stacked, are_within, has_headroom, hold_their_spans,
+  is_at_least, is_beyond, keep_the_rules,
 }
 import ./text { Fragment }
 import ./tree { Item, Tree, is_whole_node }
 
-part proofs/simplify
+part proofs/plan, proofs/simplify
 
 // The near sides of the items that a step could run into. Margins are shared, so a step keeps its
 // own margin from the items, and only has to stay out of theirs.
@@ -20,18 +21,58 @@ type Facing { items: Edge, margins: Edge }
 type Clearance { margin: Int, standoff: Int }
 
 // Parents go first, so that a child can use the room that its parent has gained.
-pub fn simplify(edit shapes: [Shape], fragments: [Fragment], tree: Tree, min_step: Int) {
+pub fn simplify(
+  take least: LeastShapes,
+  fragments: [Fragment],
+  tree: Tree,
+  min_step: Int,
+) -> List<Shape> {
   proved require tree.has_nodes(fragments.size)
     and text.is_well_formed(fragments)
-    and keep_the_rules(shapes, tree.list, fragments)
-  claim keep_the_rules(shapes, tree.list, fragments)
+    and least.is_whole(tree.list, fragments)
+    and keep_the_rules(least.all, tree.list, fragments)
+  claim keep_the_rules(result, tree.list, fragments)
+
+  LeastShapes { shapes: stored, differences, all: tight } = take least
+  spec plan = Plan { list: tree.list, fragments, tight, differences }
+  var shapes = take stored, all = copy tight, heritages = Map<Int, Heritage>()
+  for at in 0..shapes.size {
+    invariant every i in 0..at {
+      if differences.has(i) {
+        heritages.get(i) is some(found) and found.is_for(shapes[i], shapes[i])
+      }
+    }
+
+    if differences.has(at) { heritages[at] = Heritage(shapes[at]) }
+  }
 
   for at, node in tree.nodes {
+    // Only the heirs of this node and later ones have yet to get their shapes.
+    invariant keep_the_rules(all, tree.list, fragments) and plan.is_at(at, shapes, all, heritages)
+
+    if differences.get(at) is some(difference) and heritages.swap_remove(at) is some(found) {
+      var heritage = take found
+      heir = difference.heir
+      shapes[heir] = heritage.hand_down(difference, shapes[at], min_step, tight, proof_only(at))
+      proof heir_keeps_the_rules(plan, all, difference, shapes[heir], at)
+      all = proof_only(all.with_item_at(heir, shapes[heir]))
+      if differences.has(heir) { heritages[heir] = heritage }
+    }
+
+    prove plan.is_at(at + 1, shapes, all, heritages)
     if node.items.all(item => item is :fragment(_)) { continue }
     for side in Side.all {
-      smooth_side(edit shapes, fragments, tree, at, side, min_step)
+      invariant keep_the_rules(all, tree.list, fragments)
+        and plan.is_at(at + 1, shapes, all, heritages)
+
+      spec (shapes_before, all_before) = (shapes, all)
+      smooth_side(edit shapes, edit all, fragments, tree, at, side, min_step)
+      proof smoothing_keeps_plan(plan, shapes_before, all_before, shapes, all, heritages, at)
     }
   }
+
+  prove identical(shapes, all)
+  shapes
 }
 
 // Smooths one side of a node's children. In any column they're stacked in reading order, so a top
@@ -39,6 +80,7 @@ pub fn simplify(edit shapes: [Shape], fragments: [Fragment], tree: Tree, min_ste
 // ones. So the items are taken in the order that meets those first.
 fn smooth_side(
   edit shapes: [Shape],
+  edit all: ProofOnly<List<Shape>>,
   fragments: [Fragment],
   tree: Tree,
   at: Int,
@@ -48,8 +90,11 @@ fn smooth_side(
   require 0 <= at < tree.nodes.size
   proved require tree.has_nodes(fragments.size)
     and text.is_well_formed(fragments)
-    and keep_the_rules(shapes, tree.list, fragments)
-  claim keep_the_rules(shapes, tree.list, fragments)
+    and keep_the_rules(all, tree.list, fragments)
+    and heirs.share_children(shapes, all, tree.list, at)
+    and identical(shapes[at], all[at])
+  claim keep_the_rules(all, tree.list, fragments)
+  claim have_children_grown(old shapes, old all, shapes, all, tree.list, at)
 
   node = tree.nodes[at]
   prove is_whole_node(node, tree.list, at)
@@ -59,36 +104,39 @@ fn smooth_side(
   proof items_meet_in_order(node.items, items, tree.list, at, side)
   var facing = Facing { items: Edge(), margins: Edge() }
   for done, item in items {
-    invariant if parent is some(outer) { outer.steps == shapes[at].steps(side) }
-    invariant every i in 0..shapes.size {
-      shapes[i].steps(side.opposite()) == (old shapes)[i].steps(side.opposite())
+    invariant if parent is some(outer) { outer.steps == all[at].steps(side) }
+    invariant keep_the_rules(all, tree.list, fragments)
+    invariant have_children_grown(old shapes, old all, shapes, all, tree.list, at)
+    invariant every i in 0..all.size {
+      all[i].steps(side.opposite()) == (old all)[i].steps(side.opposite())
     }
 
     invariant every i in 0..done {
-      is_behind(facing, old shapes, tree.list, fragments, items[i], side.opposite())
+      is_behind(facing, old all, tree.list, fragments, items[i], side.opposite())
     }
 
     spec faced = facing
     match item {
       :fragment(index) => facing.items.cover(side.opposite().of(fragments[index].box()))
       :node(child) => {
-        spec before = shapes
+        spec before = all
         prove is_whole_node(tree.nodes[child], tree.list, child)
-        proof child_is_inside(shapes, tree.list, fragments, at, child, side)
+        proof child_is_inside(all, tree.list, fragments, at, child, side)
         margin = Int(tree.nodes[child].margin.width)
         clearance = Clearance { margin, standoff: node.standoff(tree.nodes[child]) }
         smooth_edge(edit shapes[child].edge(side), facing, parent, clearance, min_step)
-        proof smoothing_keeps_spans(before, shapes, tree.list, fragments, at, child, side)
+        all = proof_only(all.with_item_at(child, shapes[child]))
+        proof smoothing_keeps_spans(before, all, tree.list, fragments, at, child, side)
         prove every other: Item {
           if is_met_first(tree.list, at, other, item, side) {
             is_behind(facing, before, tree.list, fragments, other, side.opposite())
           }
         } by {
           prove items[..done].has(other)
-          prove is_behind(facing, old shapes, tree.list, fragments, other, side.opposite())
+          prove is_behind(facing, old all, tree.list, fragments, other, side.opposite())
         }
 
-        proof smoothing_keeps_stacks(before, shapes, tree.list, fragments, at, child, side, facing)
+        proof smoothing_keeps_stacks(before, all, tree.list, fragments, at, child, side, facing)
         shape.add_edge(edit facing.items, shapes[child].edge(side.opposite()), 0)
         if margin > 0 {
           proof shape.headroom_is_enough(shapes[child].steps(side.opposite()), margin)
@@ -97,12 +145,12 @@ fn smooth_side(
       }
     }
 
-    prove is_behind(facing, old shapes, tree.list, fragments, item, side.opposite())
+    prove is_behind(facing, old all, tree.list, fragments, item, side.opposite())
     prove every i in 0..done + 1 {
-      is_behind(facing, old shapes, tree.list, fragments, items[i], side.opposite())
+      is_behind(facing, old all, tree.list, fragments, items[i], side.opposite())
     } by {
       if i < done {
-        stays_behind(faced, facing, old shapes, tree.list, fragments, items[i], side.opposite())
+        stays_behind(faced, facing, old all, tree.list, fragments, items[i], side.opposite())
       }
     }
   }

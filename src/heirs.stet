@@ -1,0 +1,147 @@
+// Lets a chain of spans with no padding share one shape.
+//
+// Such a span has nearly the same shape as its largest child, and on a long line that can be
+// thousands of steps. So the span takes the child's shape over, and only what it changes is noted.
+// Spans are simplified from the outside in, and each then hands the shape back to that child, its
+// heir, with the dents already filled.
+import ./dents { DentedEdge }
+import ./edge { Edge, Step, reach_at }
+import ./listing { Entry, is_child }
+import ./shape { Shape, Side, is_at_least }
+import ./text { Fragment }
+import ./tree { Item, Node, Tree, is_whole_node }
+
+part proofs/heirs
+
+// When a span has an heir. The outlines are the same either way, so this is only for tests.
+pub type Sharing = off | where_it_pays | always
+
+// How an heir's shape differs from its parent's.
+pub data Difference {
+  heir: Int,
+  columns: Edge,  // These have the parent's other items in them, or their margins.
+  part: Shape,    // This is the heir's shape in those columns.
+}
+
+// A span's least shape, as it's handed down.
+pub data Heritage { top: DentedEdge, bottom: DentedEdge }
+
+pub fn Heritage.new(least: Shape) -> Heritage {
+  claim result.is_for(least, least)
+
+  Heritage { top: DentedEdge(least.top), bottom: DentedEdge(least.bottom) }
+}
+
+// Returns the child whose shape a span should take over, if there is one.
+pub fn heir_of(at: Int, tree: Tree, shapes: [Shape], sharing: Sharing) -> Int? {
+  require 1 <= at < tree.nodes.size
+  proved require shapes.size == tree.nodes.size == tree.list.size
+    and tree.has_nodes(tree.list[0].end)
+  claim if result is some(heir) { can_inherit(tree.list, at, heir) }
+
+  node = tree.nodes[at]
+  prove is_whole_node(node, tree.list, at)
+  if node.padding > 0 or sharing is :off { return none }
+  for item in node.items {
+    :node(child) = item else continue
+    prove is_whole_node(tree.nodes[child], tree.list, child)
+    if tree.nodes[child].margin.width > 0 { continue }
+    if sharing is :always or is_worth_sharing(node, tree.nodes[child], shapes[child]) {
+      return child
+    }
+  }
+
+  none
+}
+
+// Sharing takes several times as long as copying, for each step that the two shapes don't share.
+fn is_worth_sharing(node: Node, child: Node, least: Shape) -> Bool {
+  proved require 0 <= node.start <= child.start <= child.end <= node.end
+
+  (own, all) = (child.end - child.start, node.end - node.start)
+  least.is_long() and all - own <= all / 8
+}
+
+// Notes the part of an heir's shape that its parent will change by adding the rest of its items.
+pub fn Difference.new(
+  heir: Int,
+  least: Shape,
+  rest: Shape,
+  node: Node,
+  fragments: [Fragment],
+) -> Difference {
+  proved require text.is_well_formed(fragments) and every item in node.items {
+    if item is :fragment(index) { 0 <= index < fragments.size }
+  }
+
+  claim result.heir == heir and result.has_part_of(least)
+  claim every x: Int {
+    if rest.top.has_column(x) { result.columns.has_column(x) }
+  }
+
+  claim every item in node.items { result.has_fragment(item, fragments) }
+
+  var columns = Edge()
+  steps = rest.top.list()
+  for done, step in steps {
+    invariant every x: Int {
+      if reach_at(steps[..done], x) is not none { columns.has_column(x) }
+    }
+
+    columns.cover(Step { ..step, reach: 0 })
+  }
+
+  // A fragment with no height adds nothing to the shape, but a step still mustn't pass it.
+  for done, item in node.items {
+    invariant every x: Int {
+      if rest.top.has_column(x) { columns.has_column(x) }
+    }
+
+    invariant every i in 0..done { has_fragment(columns, node.items[i], fragments) }
+
+    if item is :fragment(index) {
+      box = fragments[index].box()
+      columns.cover(Step { left: box.left, right: box.right, reach: 0 })
+    }
+  }
+
+  var part = Shape()
+  runs = columns.list()
+  for done, run in runs {
+    invariant every side: Side, x: Int {
+      if reach_at(runs[..done], x) is not none { part.reach_at(side, x) == least.reach_at(side, x) }
+    }
+
+    part.top.paste(least.top, run.left, run.right)
+    part.bottom.paste(least.bottom, run.left, run.right)
+  }
+
+  Difference { heir, columns, part }
+}
+
+// Turns a span's heritage into its heir's, and returns a shape for the heir that will be simplified
+// just as its least one would. parent is the span's finished shape.
+pub fn Heritage.hand_down(
+  edit self,
+  difference: Difference,
+  parent: Shape,
+  min_step: Int,
+  least: ProofOnly<List<Shape>>,
+  at: ProofOnly<Int>,
+) -> Shape {
+  proved require 0 <= at < least.size
+    and 0 <= difference.heir < least.size
+    and @is_for(least[at], parent)
+    and difference.leads(least[at], least[difference.heir])
+  claim @is_for(least[difference.heir], result)
+  claim is_filled(least[difference.heir], result, parent, difference.columns)
+
+  // Outside those columns the heir has no neighbors, so only its parent could stop a dent's
+  // filling.
+  Difference { columns, part, .. } = difference
+  @top.paste(part.top, columns)
+  @top.fill(parent.top, except: columns, min_step)
+  @bottom.paste(part.bottom, columns)
+  @bottom.fill(parent.bottom, except: columns, min_step)
+  Shape { top: @top.filled, bottom: @bottom.filled }
+}

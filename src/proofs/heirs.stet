@@ -1,0 +1,175 @@
+part of heirs
+
+pub spec fn can_inherit(list: [Entry], at: Int, heir: Int) -> Bool {
+  at >= 1 and Item.node(heir).is_in(list, at) and list[at].padding == 0 and list[heir].margin == 0
+}
+
+spec fn has_fragment(columns: Edge, item: Item, fragments: [Fragment]) -> Bool {
+  if item is :fragment(index) and 0 <= index < fragments.size {
+    every x in fragments[index].x..fragments[index].x + fragments[index].width {
+      columns.has_column(x)
+    }
+  }
+}
+
+pub spec fn Difference.has_fragment(self, item: Item, fragments: [Fragment]) -> Bool {
+  has_fragment(@columns, item, fragments)
+}
+
+pub spec fn Difference.has_part_of(self, least: Shape) -> Bool {
+  every side: Side, x: Int {
+    if @columns.has_column(x) { @part.reach_at(side, x) == least.reach_at(side, x) }
+  }
+}
+
+// Whether a difference's columns have all that's within an item's margin.
+pub spec fn Difference.has_item(
+  self,
+  item: Item,
+  shapes: [Shape],
+  list: [Entry],
+  fragments: [Fragment],
+) -> Bool {
+  opaque
+  margin = item.entry(list).margin
+  every side: Side, x: Int, near: Int {
+    if x - margin <= near <= x + margin
+        and shape.item_reach(shapes, fragments, item, side, x) is not none {
+      @columns.has_column(near)
+    }
+  }
+}
+
+pub spec fn Difference.leads(self, parent: Shape, heir: Shape) -> Bool {
+  every side: Side, x: Int {
+    heir.reach_at(side, x)
+      == if @columns.has_column(x) { @part.reach_at(side, x) } else { parent.reach_at(side, x) }
+  }
+}
+
+// Whether a difference leads from a span's shape to its heir's, and has its other items.
+pub spec fn Difference.is_for(
+  self,
+  shapes: [Shape],
+  list: [Entry],
+  fragments: [Fragment],
+  at: Int,
+) -> Bool {
+  opaque
+
+  claim if result { shapes.size == list.size and can_inherit(list, at, @heir) }
+
+  shapes.size == list.size
+    and can_inherit(list, at, @heir)
+    and @leads(shapes[at], shapes[@heir])
+    and every item: Item {
+      if item.is_in(list, at) and item != :node(@heir) { @has_item(item, shapes, list, fragments) }
+    }
+}
+
+pub spec fn is_heir(differences: Map<Int, Difference>, list: [Entry], at: Int) -> Bool {
+  0 <= at < list.size and differences.get(list[at].parent) is some(found) and found.heir == at
+}
+
+// Whether two lists have the same shapes for a node's children.
+pub spec fn share_children(a: [Shape], b: [Shape], list: [Entry], at: Int) -> Bool {
+  a.size == list.size and b.size == list.size and every child in 0..list.size {
+    if is_child(list, child, at) { identical(a[child], b[child]) }
+  }
+}
+
+pub proof fn difference_is_kept(
+  difference: Difference,
+  before: [Shape],
+  after: [Shape],
+  list: [Entry],
+  fragments: [Fragment],
+  at: Int,
+) {
+  require difference.is_for(before, list, fragments, at), share_children(before, after, list, at)
+  claim every item: Item {
+    if item.is_in(list, at) and item != :node(difference.heir) {
+      difference.has_item(item, after, list, fragments)
+    }
+  } by {
+    prove difference.has_item(item, before, list, fragments)
+  }
+
+  claim if identical(before[at], after[at]) { difference.is_for(after, list, fragments, at) }
+}
+
+// The rest of a span's shape has each of its other children, with its margin.
+pub proof fn rest_has_items(
+  difference: Difference,
+  rest: Shape,
+  without: [Shape],
+  shapes: [Shape],
+  list: [Entry],
+  fragments: [Fragment],
+  at: Int,
+) {
+  require can_inherit(list, at, difference.heir),
+    shapes.size == list.size,
+    without.size == list.size
+  require rest.is_solid(), shape.holds_span(rest, without, list, fragments, at)
+  require every i in at + 1..list.size { i == difference.heir or identical(without[i], shapes[i]) }
+  require every x: Int {
+    if rest.top.has_column(x) { difference.columns.has_column(x) }
+  }
+
+  require every item: Item {
+    if item.is_in(list, at) { difference.has_fragment(item, fragments) }
+  }
+
+  claim every item: Item {
+    if item.is_in(list, at) and item != :node(difference.heir) {
+      difference.has_item(item, shapes, list, fragments)
+    }
+  } by {
+    prove rest.holds_item(item, item.standoff(list, at), without, fragments)
+    prove difference.has_fragment(item, fragments)
+  }
+}
+
+pub spec fn Heritage.exact_reach(self, side: Side, x: Int) -> Int? {
+  if side is :top { reach_at(@top.exact.steps, x) } else { reach_at(@bottom.exact.steps, x) }
+}
+
+pub spec fn Heritage.is_under(self, ceiling: Shape) -> Bool {
+  @top.is_under(ceiling.top.steps)
+    and @bottom.is_under(ceiling.bottom.steps)
+    and every side: Side, x: Int {
+      is_at_least(ceiling.reach_at(side, x), @exact_reach(side, x))
+    }
+}
+
+// Whether a heritage has a span's least shape, and stays inside the shape that the span has now.
+pub spec fn Heritage.is_for(self, least: Shape, now: Shape) -> Bool {
+  opaque
+  @is_under(now) and every side: Side, x: Int { @exact_reach(side, x) == least.reach_at(side, x) }
+}
+
+pub proof fn growing_keeps_heritage(heritage: Heritage, least: Shape, before: Shape, after: Shape) {
+  require heritage.is_for(least, before), before.grows_to(after)
+  claim heritage.is_for(least, after)
+
+  prove every x: Int {
+    is_at_least(after.reach_at(:top, x), before.reach_at(:top, x))
+  }
+
+  prove every x: Int {
+    is_at_least(after.reach_at(:bottom, x), before.reach_at(:bottom, x))
+  }
+}
+
+// Whether a shape has only been filled where it has no neighbors, and inside its parent.
+pub spec fn is_filled(least: Shape, filled: Shape, parent: Shape, columns: Edge) -> Bool {
+  every side: Side, x: Int {
+    (was, now) = (least.reach_at(side, x), filled.reach_at(side, x))
+    now == was
+      or was is not none
+        and not columns.has_column(x)
+        and is_at_least(now, was)
+        and is_at_least(parent.reach_at(side, x), now)
+  }
+}
