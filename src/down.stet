@@ -40,8 +40,8 @@ type PlacedRow {
   reach: Int,  // The lowest that this line or an earlier one goes, with its thickness.
 }
 
-// A row and some of those just above it, which a later row can pass over all at once. The sizes are
-// powers of two, as in a Fenwick tree, so a few groups lead from any row to one that's in its way.
+// A row and some of those just above it, which a later row can pass over all at once. It's a row
+// alone, or a row and two groups of one size, so a few lead from any row to one that's in its way.
 // That keeps a wide margin fast, and padding that reaches across lines with no height.
 type Group {
   size: RowCount,
@@ -235,8 +235,14 @@ fn last_group(placed: [PlacedRow], groups: [Group], source: ProofOnly<Source>) -
     reach: last.row.bottom + last.shift + last.row.most_thickness,
   }
 
-  var left = groups.size
-  while left > 0 and groups[left - 1].size == group.size {
+  var left = groups.size, size = 1
+  if groups.last() is some(above)
+      and above.size < left
+      and groups[left - above.size - 1].size == above.size {
+    size = 2 * above.size + 1
+  }
+
+  while left > 0 and group.size < size {
     decreases left
 
     // The group only ever takes in whole groups above it.
