@@ -126,48 +126,49 @@ pub fn Edge.paste(edit self, source: Edge, left: Int, right: Int) {
     reach_at(@steps, x) == reach_at(if left <= x < right { source.steps } else { old @steps }, x)
   }
 
-  @erase(left, right)
-  spec erased = @steps
-  steps = source.over(left, right)
-  for done, step in steps {
-    invariant every x: Int {
-      reach_at(@steps, x)
-        == if left <= x < right { reach_at(steps[..done], x) } else { reach_at(erased, x) }
-    }
-
-    @cover(Step { ..step, left: max(step.left, left), right: min(step.right, right) })
-  }
-}
-
-fn Edge.erase(edit self, left: Int, right: Int) {
-  proved require left < right and is_near(left) and is_near(right)
-  claim every x: Int {
-    reach_at(@steps, x) == if left <= x < right { none } else { reach_at(old @steps, x) }
-  }
-
   touching = @gather(left, right)
-  @replace(touching, ends_of(@block(touching.block)[touching.start..touching.end], left, right))
+  old_steps = @block(touching.block)[touching.start..touching.end]
+  @replace(touching, splice(old_steps, source.over(left, right), left, right))
 }
 
-// Returns the parts of some steps that are outside the columns that they touch.
-fn ends_of(touching: [Step], left: Int, right: Int) -> List<Step> {
+// Returns the parts of some new steps that are in a range of columns, between the parts of the old
+// ones that are outside it.
+fn splice(touching: [Step], steps: [Step], left: Int, right: Int) -> List<Step> {
   proved require left < right and is_near(left) and is_near(right)
   proved require are_in_order(touching)
     and every step in touching { left <= step.right and step.left <= right }
-  claim if touching.is_empty() {
-    result.is_empty()
-  } else {
-    are_between(result, touching[0].left, touching[touching.size - 1].right)
-  }
-
+  proved require are_in_order(steps) and every step in steps { step.is_over(left, right) }
+  spec from = if touching.is_empty() { left } else { min(left, touching[0].left) }
+  spec to = if touching.is_empty() { right } else { max(right, touching[touching.size - 1].right) }
+  claim are_between(result, from, to)
   claim every x: Int {
-    reach_at(result, x) == if left <= x < right { none } else { reach_at(touching, x) }
+    reach_at(result, x) == reach_at(if left <= x < right { steps } else { touching }, x)
   }
 
-  var ends = List<Step>()
-  if touching.first() is some(step) { join(edit ends, Step { ..step, right: left }) }
-  if touching.last() is some(step) { join(edit ends, Step { ..step, left: right }) }
-  ends
+  var spliced = List<Step>()
+  if touching.first() is some(step) { join(edit spliced, Step { ..step, right: left }) }
+  for done, step in steps {
+    invariant are_between(
+      spliced,
+      from,
+      if done == 0 { left } else { min(right, steps[done - 1].right) },
+    )
+    invariant every x: Int {
+      reach_at(spliced, x)
+        == if x < left {
+          reach_at(touching, x)
+        } else if x < right {
+          reach_at(steps[..done], x)
+        } else {
+          none
+        }
+    }
+
+    join(edit spliced, Step { ..step, left: max(step.left, left), right: min(step.right, right) })
+  }
+
+  if touching.last() is some(step) { join(edit spliced, Step { ..step, left: right }) }
+  spliced
 }
 
 // Returns the further of a step and of some others that it touches, in each of their columns.
@@ -243,6 +244,7 @@ pub fn Edge.over(self, left: Int, right: Int) -> List<Step> {
     @steps.has(step) and step.is_near() and step.is_over(left, right)
   }
 
+  claim are_in_order(result)
   claim every x in left..right { reach_at(result, x) == reach_at(@steps, x) }
 
   claim every x in left..right {
@@ -254,7 +256,11 @@ pub fn Edge.over(self, left: Int, right: Int) -> List<Step> {
   (from, to) = @blocks_near(left, right)
   var found = List<Step>()
   for at in from..to + 1 {
-    invariant every step in found { @steps.has(step) and step.is_over(left, right) }
+    invariant are_in_order(found)
+    invariant every step in found {
+      before(@first, @later, at).has(step) and @steps.has(step) and step.is_over(left, right)
+    }
+
     invariant every step in before(@first, @later, at) {
       if step.is_over(left, right) { found.has(step) }
     }
@@ -315,7 +321,7 @@ pub fn Edge.smooth(edit self, min_step: Int, limits: [Int], which: Smoothing = :
       :dents => joined_rightward(steps, min_step, :dents)
     }
 
-    if steps.size >= count { break }
+    if steps.size >= count or which is :dents { break }
   }
 
   smoothed = steps.map(movable => movable.step)
