@@ -137,6 +137,19 @@ fn wide_lines(seed: Int) -> Int {
   })
 }
 
+// The lines widen by so much that the outer outline keeps a step for each, above all the others.
+fn wide_children(seed: Int) -> Int {
+  var rng = random.new(u64(seed)), width = 0
+  lines = List.filled_by(count, line => {
+    width += rng.between(16, 40)
+    Fragment { line, x: 0, y: 20 * line, width, height: 16 }
+  })
+
+  children = List.filled_by(count / 2, at => padded(edit rng, 2 * at, 2 * at + 2))
+  spans: List<Span> = [Span { ..padded(edit rng, 0, count), children }]
+  check("wide children {seed}", images_of(lines)[seed % 4], spans)
+}
+
 // Makes a few long lines of words whose heights are all the same, of two kinds or of many.
 fn uneven_text(edit rng: Rng, words: Int) -> List<Fragment> {
   per_line = words.ceil_div(rng.between(1, 3))
@@ -193,5 +206,6 @@ fn main() -> u8 {
     failures += folds(seed) + scattered_lines(seed) + wide_lines(seed) + chains(seed)
   }
 
+  for seed in 0..4 { failures += wide_children(seed) }
   if failures == 0 { 0 } else { 1 }
 }
