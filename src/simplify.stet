@@ -1,5 +1,6 @@
 // Removes the small steps from shapes, by growing them into room that nothing else uses. No text
 // moves for this.
+import ./ceiling { Ceiling }
 import ./edge { Edge, Step, reach_at }
 import ./heirs { Difference, Heritage }
 import ./listing { Entry, is_child }
@@ -98,7 +99,7 @@ fn smooth_side(
 
   node = tree.nodes[at]
   prove is_whole_node(node, tree.list, at)
-  parent = if at == 0 { none } else { some(copy shapes[at].edge(side)) }
+  parent = if at == 0 { none } else { some(Ceiling(shapes[at].edge(side))) }
   items = if side is :top { copy node.items } else { node.items.reversed() }
   prove every i in 0..items.size { items[i].is_in(tree.list, at) }
   proof items_meet_in_order(node.items, items, tree.list, at, side)
@@ -156,7 +157,13 @@ fn smooth_side(
   }
 }
 
-fn smooth_edge(edit own: Edge, facing: Facing, parent: Edge?, clearance: Clearance, min_step: Int) {
+fn smooth_edge(
+  edit own: Edge,
+  facing: Facing,
+  parent: Ceiling?,
+  clearance: Clearance,
+  min_step: Int,
+) {
   proved require clearance.is_small()
     and if parent is some(outer) { is_beyond(outer.steps, own.steps, clearance.standoff) }
   claim is_pushed_out((old own).steps, own.steps)
@@ -180,7 +187,7 @@ fn smooth_edge(edit own: Edge, facing: Facing, parent: Edge?, clearance: Clearan
 }
 
 // Returns how far out a step can go, clear of what faces it and well inside its parent.
-fn limit_of(step: Step, facing: Facing, parent: Edge?, clearance: Clearance) -> Int {
+fn limit_of(step: Step, facing: Facing, parent: Ceiling?, clearance: Clearance) -> Int {
   require step.left < step.right
   proved require step.is_near() and clearance.is_small()
   claim is_limit(result, step, facing, parent, clearance)
@@ -192,10 +199,9 @@ fn limit_of(step: Step, facing: Facing, parent: Edge?, clearance: Clearance) -> 
   }
 
   for other in facing.margins.over(step.left, step.right) { limit = min(limit, -other.reach) }
-  if parent is some(outer) {
-    for other in outer.over(step.left - standoff, step.right + standoff) {
-      limit = min(limit, other.reach - standoff)
-    }
+  if parent is some(outer)
+      and outer.least_reach(step.left - standoff, step.right + standoff) is some(reach) {
+    limit = min(limit, reach - standoff)
   }
 
   limit

@@ -26,7 +26,7 @@ spec fn is_limit(
   limit: Int,
   step: Step,
   facing: Facing,
-  parent: Edge?,
+  parent: Ceiling?,
   clearance: Clearance,
 ) -> Bool {
   (margin, standoff) = (clearance.margin, clearance.standoff)
