@@ -91,6 +91,7 @@ fn Edge.replace(edit self, stretch: Stretch, take steps: List<Step>) {
   block.replace_range(start, end, steps)
   if block.size > 2 * few_steps {
     half = block.split_off(block.size / 2)
+    block.shrink_to_fit()
     @later.insert(at, half)
     proof joined_in_two(@later[at..], 1)
     prove @later[at + 1..] == (old @later)[at..]
