@@ -21,7 +21,6 @@ pub fn Ceiling.new(outer: Edge) -> Ceiling {
     var size = 1, least_reach = step.reach
     while size <= last and groups[last - size].size == size {
       decreases last - size
-      invariant is_group(size, least_reach, steps, last)
 
       least_reach = min(least_reach, groups[last - size].least_reach)
       size *= 2
@@ -48,7 +47,6 @@ pub fn Ceiling.least_reach(self, left: Int, right: Int) -> Int? {
   var least = @steps[start].reach
   while end > start {
     decreases end
-    invariant start <= end <= after and edge.is_near(least)
     invariant every i in end..after { least <= @steps[i].reach }
 
     group = @groups[end - 1]

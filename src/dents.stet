@@ -45,12 +45,6 @@ pub fn DentedEdge.paste(edit self, source: Edge, columns: Edge) {
       )
     }
 
-    invariant every x: Int {
-      reach_at(@filled.steps, x) == reach_at(@exact.steps, x)
-        or reach_at(runs[..done], x) is none
-          and reach_at(@filled.steps, x) == reach_at((old @filled).steps, x)
-    }
-
     // A dent was filled for the sake of the steps beside it, so it's opened all the way to those.
     var left = run.left, right = run.right
     while @hidden_step(left - 1) is some(step) {

@@ -36,7 +36,7 @@ pub fn Edge.list(self) -> List<Step> {
   if @later.is_empty() { copy @first } else { @first + @later.flat_map(block => block) }
 }
 
-// Whether an edge has, or has had, more than a few steps.
+// Whether an edge has more than a few steps, or is still in several blocks from when it had.
 pub fn Edge.is_long(self) -> Bool { @first.size > few_steps or not @later.is_empty() }
 
 fn Edge.block(self, at: Int) -> read List<Step> {
@@ -53,7 +53,6 @@ fn Edge.blocks_near(self, left: Int, right: Int) -> (Int, Int) {
 
   from = @later.partition_point(block => block[0].left < left)
   to = from + @later[from..].partition_point(block => block[0].left <= right)
-  proof blocks_are_in_order(@steps, @first, @later, from)
   proof blocks_are_in_order(@steps, @first, @later, to)
   (from, to)
 }
@@ -80,6 +79,8 @@ fn Edge.gather(edit self, left: Int, right: Int) -> Stretch {
   }
 }
 
+// Puts some steps in place of a stretch. A block is split if it gets large, or dropped if it's
+// empty.
 fn Edge.replace(edit self, stretch: Stretch, take steps: List<Step>) {
   proved require @has(stretch) and are_in_order(@replaced(stretch, steps))
   claim @steps == (old self).replaced(stretch, old steps)
@@ -149,11 +150,6 @@ fn splice(touching: [Step], steps: [Step], left: Int, right: Int) -> List<Step> 
   var spliced = List<Step>()
   if touching.first() is some(step) { join(edit spliced, Step { ..step, right: left }) }
   for done, step in steps {
-    invariant are_between(
-      spliced,
-      from,
-      if done == 0 { left } else { min(right, steps[done - 1].right) },
-    )
     invariant every x: Int {
       reach_at(spliced, x)
         == if x < left {
@@ -257,7 +253,6 @@ pub fn Edge.over(self, left: Int, right: Int) -> List<Step> {
   (from, to) = @blocks_near(left, right)
   var found = List<Step>()
   for at in from..to + 1 {
-    invariant are_in_order(found)
     invariant every step in found {
       before(@first, @later, at).has(step) and @steps.has(step) and step.is_over(left, right)
     }
@@ -274,7 +269,6 @@ pub fn Edge.over(self, left: Int, right: Int) -> List<Step> {
     proof one_more_block(@first, @later, at)
   }
 
-  proof blocks_are_in_order(@steps, @first, @later, to)
   proof one_more_block(@first, @later, to)
   found
 }

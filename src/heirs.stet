@@ -9,11 +9,11 @@ import ./edge { Edge, Step, reach_at }
 import ./listing { Entry, is_child }
 import ./shape { Shape, Side, is_at_least }
 import ./text { Fragment }
-import ./tree { Item, Node, Tree, is_whole_node }
+import ./tree { Item, Node, Tree }
 
 part proofs/heirs
 
-// When a span has an heir. The outlines are the same either way, so this is only for tests.
+// When a span has an heir. The outlines are the same either way, and only tests choose.
 pub type Sharing = off | where_it_pays | always
 
 // How an heir's shape differs from its parent's.
@@ -40,11 +40,9 @@ pub fn heir_of(at: Int, tree: Tree, shapes: [Shape], sharing: Sharing) -> Int? {
   claim if result is some(heir) { can_inherit(tree.list, at, heir) }
 
   node = tree.nodes[at]
-  prove is_whole_node(node, tree.list, at)
   if node.padding > 0 or sharing is :off { return none }
   for item in node.items {
     :node(child) = item else continue
-    prove is_whole_node(tree.nodes[child], tree.list, child)
     if tree.nodes[child].margin.width > 0 { continue }
     if sharing is :always or is_worth_sharing(node, tree.nodes[child], shapes[child]) {
       return child
@@ -93,10 +91,6 @@ pub fn Difference.new(
 
   // A fragment with no height adds nothing to the shape, but a step still mustn't pass it.
   for done, item in node.items {
-    invariant every x: Int {
-      if rest.top.has_column(x) { columns.has_column(x) }
-    }
-
     invariant every i in 0..done { has_fragment(columns, node.items[i], fragments) }
 
     if item is :fragment(index) {

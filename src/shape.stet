@@ -107,7 +107,6 @@ fn Shape.move_to(edit self, line: Int, edit parts: Parts) {
     or identical(parts.shapes, (old parts).shapes + [old self]) and @is_empty()
 
   if line != parts.line and @is_long() { parts.shapes.push(replace(edit self, Shape())) }
-
   parts.line = line
 }
 
@@ -153,6 +152,7 @@ inline fn padded(step: Step, padding: Int) -> Step {
   Step { left: step.left - padding, right: step.right + padding, reach: step.reach + padding }
 }
 
+// Children go first, so that a parent can add their shapes to its own, or take one over.
 pub fn tight_shapes(fragments: [Fragment], tree: Tree, sharing: Sharing) -> LeastShapes {
   proved require tree.has_nodes(fragments.size) and text.is_well_formed(fragments)
   claim result.is_whole(tree.list, fragments)
@@ -220,8 +220,6 @@ fn take_over(
   claim result.is_for((old shapes).with_item_at(at, shapes[at]), tree.list, fragments, at)
 
   var shape = replace(edit shapes[heir], Shape())
-  prove is_tight(shapes[heir], tree.list, fragments, heir)
-  prove is_whole_node(tree.nodes[at], tree.list, at)
   rest = tight_shape(at, fragments, tree, shapes, edit slivers)
   difference = Difference(heir, shape, rest, tree.nodes[at], fragments)
   shape.add_shape(rest, 0)
@@ -260,8 +258,7 @@ fn tight_shape(
   var shape = Shape(), parts = Parts { line: fragments[node.start].line }
 
   for done, item in node.items {
-    invariant shape.is_solid() and is_tight(shape, tree.list, fragments, at)
-    invariant are_tight(parts.shapes, tree.list, fragments, at)
+    // Each item so far is held by the part that it went into.
     invariant every i in 0..done {
       any part in parts.shapes + [shape] {
         part.holds_item(node.items[i], node.items[i].standoff(tree.list, at), shapes, fragments)

@@ -37,6 +37,8 @@ pub fn simplify(
   LeastShapes { shapes: stored, differences, all: tight } = take least
   spec plan = Plan { list: tree.list, fragments, tight, differences }
   var shapes = take stored, all = copy tight, heritages = Map<Int, Heritage>()
+
+  // Smoothing loses a span's least shape, so it's copied first. An heir's comes from its parent.
   for at in 0..shapes.size {
     invariant every i in 0..at {
       if differences.has(i) {
@@ -146,7 +148,6 @@ fn smooth_side(
       }
     }
 
-    prove is_behind(facing, old all, tree.list, fragments, item, side.opposite())
     prove every i in 0..done + 1 {
       is_behind(facing, old all, tree.list, fragments, items[i], side.opposite())
     } by {

@@ -46,24 +46,17 @@ spec fn Edge.has_touching(self, stretch: Stretch, left: Int, right: Int) -> Bool
 proof fn joined_in_two(blocks: [List<Step>], at: Int) {
   require 0 <= at <= blocks.size
   claim joined(blocks) == joined(blocks[..at]) + joined(blocks[at..])
-
-  flat_map_join(blocks[..at], blocks[at..], block => block)
 }
 
 proof fn one_more_block(first: [Step], later: [List<Step>], at: Int) {
   require 0 <= at <= later.size
   claim before(first, later, at + 1) == before(first, later, at) + block_of(first, later, at)
-
-  if at > 0 { joined_in_two(later[..at], at - 1) }
 }
 
 proof fn joined_around(first: [Step], later: [List<Step>], at: Int) {
   require 0 <= at <= later.size
   claim first + joined(later)
     == before(first, later, at) + block_of(first, later, at) + joined(later[at..])
-
-  joined_in_two(later, at)
-  one_more_block(first, later, at)
 }
 
 proof fn blocks_are_in_order(steps: [Step], first: [Step], later: [List<Step>], at: Int) {
@@ -76,7 +69,6 @@ proof fn blocks_are_in_order(steps: [Step], first: [Step], later: [List<Step>], 
   claim at == later.size or every step in rest { later[at][0].left <= step.left }
 
   joined_around(first, later, at)
-  if at < later.size { joined_in_two(later[at..], 1) }
 }
 
 proof fn blocks_are_joined(
@@ -106,7 +98,5 @@ proof fn blocks_are_joined(
   claim before(first, later, from) == before(old_first, old_later, from)
   claim later[from..] == old_later[to..]
 
-  joined_around(old_first, old_later, from)
   joined_around(first, later, from)
-  joined_in_two(old_later[from..], to - from)
 }

@@ -91,8 +91,6 @@ pub proof fn difference_is_kept(
     if item.is_in(list, at) and item != :node(difference.heir) {
       difference.has_item(item, after, list, fragments)
     }
-  } by {
-    prove difference.has_item(item, before, list, fragments)
   }
 
   claim if identical(before[at], after[at]) { difference.is_for(after, list, fragments, at) }
@@ -152,10 +150,6 @@ pub spec fn Heritage.is_for(self, least: Shape, now: Shape) -> Bool {
 pub proof fn growing_keeps_heritage(heritage: Heritage, least: Shape, before: Shape, after: Shape) {
   require heritage.is_for(least, before), before.grows_to(after)
   claim heritage.is_for(least, after)
-
-  prove every x: Int {
-    is_at_least(after.reach_at(:top, x), before.reach_at(:top, x))
-  }
 
   prove every x: Int {
     is_at_least(after.reach_at(:bottom, x), before.reach_at(:bottom, x))

@@ -67,7 +67,6 @@ proof fn shape_is_taken_over(
   claim difference.is_for(given.with_item_at(at, whole), list, fragments, at)
 
   prove rest.grows_to(whole) and whole.surrounds(given[heir], 0)
-  prove adds_no_more(rest, given[heir], 0, whole)
   child_keeps_tight(rest, whole, given[heir], list, fragments, at, heir)
   prove every item: Item {
     if item.is_in(list, at) {
@@ -88,7 +87,6 @@ proof fn shape_is_taken_over(
     fragments,
     at,
   )
-  prove difference.leads(whole, given[heir])
 }
 
 proof fn shape_is_added(
@@ -118,13 +116,10 @@ proof fn shape_is_added(
   }
 
   spec all = before.with_item_at(at, shapes[at])
-  claim every i in at..list.size { holds_span(all[i], all, list, fragments, i) } by {
-    still_holds_span(all[i], if i == at { given } else { before }, all, list, fragments, i)
-  }
+  claim every i in at..list.size { holds_span(all[i], all, list, fragments, i) }
 
   claim are_kept(shapes, differences, all, list, fragments, at)
 
-  prove heirs.share_children(given, all, list, at)
   prove every other: Int {
     if differences.get(other) is some(found) { found.is_for(all, list, fragments, other) }
   } by {

@@ -72,7 +72,5 @@ proof fn growing_keeps_items(
     if before.holds_item(item, item.standoff(list, at), shapes, fragments) {
       after.holds_item(item, item.standoff(list, at), shapes, fragments)
     }
-  } by {
-    growing_keeps_item(before, after, item, item.standoff(list, at), shapes, fragments)
   }
 }

@@ -98,7 +98,6 @@ proof fn heir_keeps_the_rules(
   spec after = before.with_item_at(heir, filled)
   claim keep_the_rules(after, list, fragments)
 
-  child_is_inside(before, list, fragments, at, heir, :top)
   child_is_inside(before, list, fragments, at, heir, :bottom)
   filling_is_smoothing(before[heir], filled, before[at], difference.columns, :top)
   filling_is_smoothing(before[heir], filled, before[at], difference.columns, :bottom)
@@ -121,11 +120,6 @@ proof fn filling_is_smoothing(
   require has_headroom(least.steps(side)), has_headroom(parent.steps(side))
   claim is_pushed_out(least.steps(side), filled.steps(side)) and has_headroom(filled.steps(side))
   claim is_beyond(parent.steps(side), filled.steps(side), 0)
-
-  prove every x: Int {
-    filled.reach_at(side, x) == reach_at(filled.steps(side), x)
-      and is_at_least(parent.reach_at(side, x), filled.reach_at(side, x))
-  }
 }
 
 proof fn filling_keeps_stacks(

@@ -202,21 +202,3 @@ pub spec fn hold_their_spans(shapes: [Shape], list: [Entry], fragments: [Fragmen
     and (every at in 0..shapes.size { shapes[at].is_solid() })
     and every at in 1..shapes.size { holds_span(shapes[at], shapes, list, fragments, at) }
 }
-
-pub proof fn still_holds_span(
-  shape: Shape,
-  before: [Shape],
-  after: [Shape],
-  list: [Entry],
-  fragments: [Fragment],
-  at: Int,
-) {
-  require holds_span(shape, before, list, fragments, at),
-    before.size == list.size,
-    after.size == list.size
-  require every child in 0..list.size {
-    if is_child(list, child, at) { identical(after[child], before[child]) }
-  }
-
-  claim holds_span(shape, after, list, fragments, at)
-}
