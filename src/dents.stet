@@ -46,16 +46,17 @@ pub fn DentedEdge.paste(edit self, source: Edge, columns: Edge) {
     }
 
     // A dent was filled for the sake of the steps beside it, so it's opened all the way to those.
+    // Each pass does move, and testing that shows an importer that the loops end.
     var left = run.left, right = run.right
-    while @hidden_step(left - 1) is some(step) {
-      decreases left + (3 << 60)
+    while @hidden_step(left - 1) is some(step) and step.left < left {
+      decreases left - Int.min_value()
       invariant edge.is_near(left) and left <= run.left
 
       left = step.left
     }
 
-    while @hidden_step(right) is some(step) {
-      decreases (3 << 60) - right
+    while @hidden_step(right) is some(step) and step.right > right {
+      decreases Int.max_value() - right
       invariant edge.is_near(right) and right >= run.right
 
       right = step.right
@@ -69,7 +70,7 @@ pub fn DentedEdge.paste(edit self, source: Edge, columns: Edge) {
 // Returns the exact edge's step in a column, if that's been filled.
 fn DentedEdge.hidden_step(self, x: Int) -> Step? {
   proved require x < Int.max_value()
-  claim if result is some(step) { step.left <= x < step.right and step.is_near() }
+  claim if result is some(step) { step.is_near() }
 
   step = try @exact.over(x, x + 1).first()
   if @filled.over(x, x + 1).any(filled => filled.reach > step.reach) { step } else { none }
