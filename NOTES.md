@@ -12,6 +12,9 @@
 7. I can round every corner of a polygon: it runs clockwise, turns a right angle at each point, and
    never touches itself.
 8. Text that I lined up by aligning it is still lined up once room has been made.
+9. A large text with a small answer costs about as much as ordinary text of its size, unless
+   README.md warns me of it.
+10. Fragments with no height never change what counts as a small step.
 
 ## Other rules
 **Margins**
@@ -51,7 +54,6 @@
   from the top of one to the bottom of the other.
 - An outline stays below the earlier text in its columns, and above the later text, even where it
   could get past without touching. The columns within its margin count too.
-- A chain of thousands of padded spans may cost its square.
 
 **Shapes**
 - The dent that a short or indented line leaves between two longer lines of a span is filled in.

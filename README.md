@@ -96,14 +96,29 @@ fn main() {
   count. A step stays if a neighbor needs the room, so hold a corner's radius to half of its shorter
   side.
 
+## What it costs
 A syntax tree of 20,000 spans over 10,000 fragments takes about 20 ms, and one that's 100 times as
 large takes 3 s and 1.3 GB, however long its lines are (bench/main.stet). A margin on every span
 adds about a fifth to the time. Aligning lines adds next to nothing, though if it turns 100,000 of
-them into a staircase, outlining its steps takes two or three times as long. Two things cost more:
-- **A chain of padded spans,** each holding one more word than the last, takes time and memory that
-  grow with its square. 5,000 of them take 0.3 s and 100 MB, or on one line, 3 s and 800 MB.
-- **Padding or a margin that reaches across thousands of words** of a long line is slow. A million
-  units of it between two lines of 50,000 words take about 30 s.
+them into a staircase, outlining its steps takes two or three times as long. A long sum with
+outlined operands, a large fold and lines that keep getting wider all cost about as much as ordinary
+text.
+
+The answer itself can grow with the square of the text, as that sum's does with `min_step: 0`, and
+then so does the cost. These can cost their square even if the answer is small:
+- **A chain of padded spans,** each holding one more word than the last. 5,000 of them take under a
+  second and 150 MB. On one line, or with one word to a line, they take up to 6 s and 800 MB.
+- **A chain with no padding, whose spans each have thousands of steps that aren't small dents.** A
+  dent is small if it's narrower than `min_step`, or less than that short of both of its sides, as
+  between outlined words or words of mixed heights. Words that keep getting taller and lines that
+  keep getting wider make a slope instead, and 5,000 spans around one take 1 or 2 s. It's as slow
+  if each span adds a line that's as wide as thousands of the chain's words.
+- **Padding or a margin that reaches across thousands of words** of a long line. A million units of
+  it between two lines of 50,000 words take about 30 s.
+- **A fold of thousands of lines with no height,** if a padded span begins or ends among them, or if
+  each is as wide as thousands of words on the line beside the fold. 20,000 take up to 3 s.
+- **An outline with a V of thousands of steps,** whose two sides take turns to rise by less than
+  `min_step`. 20,000 lines in a V, with a `min_step` above their spacing, take 2 s.
 
 ## What's proved
 The claims are on `arrange` and `Layout.bounds`, in outlines.stet, and hold for input of any size.
@@ -164,11 +179,13 @@ column:
   and leaves alone a single polygon that has no small step.
 - A wide step stays, unless another lies less than `min_step` beyond it.
 - `min_step` defaults to the median height, and fragments with no height never change it.
+- The shortcut that makes a long unpadded chain fast changes no outline.
 - One outline's polygons don't overlap each other or share a side, and run from left to right.
 
 Scripts in test/ check that long lines, words that touch and unpadded chains cost about as much as
 ordinary text, that margins take about as long as padding alone, and that aligning 100,000 lines
-takes no more than a few times as long as aligning none. The times above are only measured.
+takes no more than a few times as long as aligning none. Others check the time and memory of random
+folds, staircases, wide lines and chains over uneven words. The times above are only measured.
 
 ## What's checked at run time
 If you build a `Layout` or a `Fragment` yourself, with a right or bottom side that doesn't fit an
