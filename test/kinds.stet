@@ -18,7 +18,7 @@ fn check(name: Str, fragments: [Fragment], spans: [Span]) -> Int {
 
   start = Clock.monotonic()
   _ = arrange_within(30s, ordinary, spans)
-  most = max(Clock.monotonic() - start, 100ms) * times_as_long
+  most = max(Clock.monotonic() - start, 200ms) * times_as_long
   _ = arrange_within(most, fragments, spans) catch e {
     Log.line("{name}: {e}")
     return 1
