@@ -1,8 +1,8 @@
 // Checks that aligning each of 100,000 lines with the one above takes about as long as aligning
 // none.
 import outlines { Fragment, Span }
-import random
-import tasks
+import ./shared/cost { check, time, time_limit }
+import ./shared/texts { halves, running_text, runs }
 
 const line_count = 100_000
 const per_line = 4
@@ -13,50 +13,16 @@ const times_as_long = 8
 
 // Aligns each line with the word in this column of the line above. Any column but the first makes a
 // staircase, which is there from the start if the text is lined up.
-fn text_of(column: Int, is_lined_up: Bool) -> List<Fragment> {
-  var rng = random.new(1), fragments = List<Fragment>(), x = 0
-  for at in 0..count {
-    var aligned_with: Int? = none
-    if at > 0 and at % per_line == 0 {
-      named = at - per_line + column
-      aligned_with = named
-      x = if is_lined_up { fragments[named].x } else { 0 }
-    }
-
-    line = at / per_line
-    width = rng.between(8, 80)
-    fragments.push(Fragment { line, x, y: 20 * line, width, height: 16, aligned_with })
-    x += width + 2
+fn aligned_text(column: Int, is_lined_up: Bool) -> List<Fragment> {
+  var fragments = running_text(count, at => at / per_line, space: 2)
+  for start in per_line..count by per_line {
+    named = start - per_line + column
+    fragments[start].aligned_with = named
+    shift = if is_lined_up { fragments[named].x } else { 0 }
+    for at in start..start + per_line { fragments[at].x += shift }
   }
 
   fragments
-}
-
-fn runs(size: Int) -> List<Span> {
-  List.filled_by(count / size, at => Span {
-    start: at * size,
-    end: (at + 1) * size,
-    padding: 2,
-    margin: 2,
-  })
-}
-
-fn halves(start: Int, end: Int) -> List<Span> {
-  max_depth 64
-
-  if end - start < 2 { return [] }
-  middle = (start + end) / 2
-  [
-    Span { start, end: middle, padding: 2, margin: 2, children: halves(start, middle) },
-    Span { start: middle, end, padding: 2, margin: 2, children: halves(middle, end) },
-  ]
-}
-
-fn time(fragments: [Fragment], spans: [Span], most: Duration) -> Duration {
-  limits = tasks.Limits { cpu: :total(most) }
-  start = Clock.monotonic()
-  _ = tasks.isolated(limits, f: () => outlines.arrange(fragments, spans).outlines.size)
-  Clock.monotonic() - start
 }
 
 // Returns how many ways of aligning the lines cost too much with these spans.
@@ -64,12 +30,11 @@ fn count_failures(name: Str, spans: [Span]) -> Int {
   var failures = 0
   for column in [0, 1, per_line - 1] {
     for is_lined_up in [true, false] {
-      aligned = text_of(column, is_lined_up)
-      ordinary = time(aligned.map(f => Fragment { ..f, aligned_with: none }), spans, most: 30s)
-      _ = time(aligned, spans, most: max(ordinary, 100ms) * times_as_long) catch e {
-        Log.line("{name}, column {column}, lined up {is_lined_up}: {e}")
-        failures += 1
-      }
+      aligned = aligned_text(column, is_lined_up)
+      ordinary =
+        time(time_limit(30s), aligned.map(f => Fragment { ..f, aligned_with: none }), spans)
+      limits = time_limit(max(ordinary, 100ms) * times_as_long)
+      failures += check("{name}, column {column}, lined up {is_lined_up}", limits, aligned, spans)
     }
   }
 
@@ -77,12 +42,13 @@ fn count_failures(name: Str, spans: [Span]) -> Int {
 }
 
 fn main() -> u8 {
-  failures = count_failures("words", runs(1))
-    + count_failures("the whole text", runs(count))
+  words = runs(count, size: 1, padding: 2, margin: 2)
+  failures = count_failures("words", words)
+    + count_failures("the whole text", runs(count, size: count, padding: 2, margin: 2))
     + count_failures("words in the whole text", [
-      Span { start: 0, end: count, padding: 2, children: runs(1) },
+      Span { start: 0, end: count, padding: 2, children: words },
     ])
-    + count_failures("a tree", halves(0, count))
+    + count_failures("a tree", halves(0, count, padding: 2, margin: 2))
 
   if failures == 0 { 0 } else { 1 }
 }

@@ -1,20 +1,19 @@
 // Checks the answers to some large texts that once took many seconds, and to their mirror images.
 import outlines { Fragment, Layout, Outline, Point, Rect, Span }
-import ./large { arrange_within, chain, images_of }
+import ./shared/cost { time_and_memory_limits }
+import ./shared/texts { chain, images_of, runs }
 
 // Each text needs a small part of this.
 const most_time = 2s
 
 // Returns 1 if a text goes over a limit or gets the wrong answer, and otherwise 0.
-fn check(name: Str, fragments: [Fragment], spans: [Span], is_right: fn(Layout) -> Bool) -> Int {
-  layout = arrange_within(most_time, fragments, spans) catch e {
-    Log.line("{name}: {e}")
-    return 1
-  }
-
-  if is_right(layout) { return 0 }
-  Log.line("{name}: the answer is wrong")
-  1
+fn check(
+  name: Str,
+  fragments: [Fragment],
+  spans: [Span],
+  is_right: concurrent fn(Layout) -> Bool,
+) -> Int {
+  cost.check(name, time_and_memory_limits(most_time, fragments.size), fragments, spans, is_right)
 }
 
 // Whether an outline is the rectangle around its first and last fragments, with some padding.
@@ -66,7 +65,7 @@ fn staircase() -> Int {
     aligned_with: if at > 0 and at % 4 == 0 { some(at - 3) } else { none },
   })
 
-  spans = List.filled_by(aligned.size, at => Span { start: at, end: at + 1, padding: 2, margin: 2 })
+  spans = runs(aligned.size, size: 1, padding: 2, margin: 2)
   moved = List.filled_by(aligned.size, at => Fragment { ..aligned[at], x: in_place[at].x })
   check("an aligned staircase", aligned, spans, layout => are_boxes(layout, moved, 2))
     + images_of(in_place).sum(fragments => {
@@ -113,7 +112,7 @@ fn long_sum() -> Int {
     Fragment { line: 0, x: 20 * at, y: 0, width: 10, height: 16 }
   })
 
-  operands = List.filled_by(fragments.size, at => Span { start: at, end: at + 1, padding: 2 })
+  operands = runs(fragments.size, size: 1, padding: 2)
   [true, false].sum(is_rightward => {
     spans = chain(order_of(fragments.size, is_rightward), operands)
     check("a long sum", fragments, spans, layout => {

@@ -2,7 +2,8 @@
 // to take about as long as ordinary text with as many fragments and the same spans.
 import outlines { Fragment, Span }
 import random { Rng }
-import ./large { arrange_within, chain, images_of }
+import ./shared/cost { time, time_and_memory_limits }
+import ./shared/texts { chain, images_of, runs }
 
 const count = 100_000
 const draws = 12
@@ -16,15 +17,9 @@ fn check(name: Str, fragments: [Fragment], spans: [Span]) -> Int {
     Fragment { line: at / 12, x: 50 * (at % 12), y: 20 * (at / 12), width: 40, height: 16 }
   })
 
-  start = Clock.monotonic()
-  _ = arrange_within(30s, ordinary, spans)
-  most = max(Clock.monotonic() - start, 200ms) * times_as_long
-  _ = arrange_within(most, fragments, spans) catch e {
-    Log.line("{name}: {e}")
-    return 1
-  }
-
-  0
+  usual = time(time_and_memory_limits(30s, ordinary.size), ordinary, spans)
+  limits = time_and_memory_limits(max(usual, 200ms) * times_as_long, fragments.size)
+  cost.check(name, limits, fragments, spans)
 }
 
 fn padded(edit rng: Rng, start: Int, end: Int) -> Span {
@@ -130,7 +125,7 @@ fn wide_lines(seed: Int) -> Int {
     children = match rng.below(3) {
       0 => []
       1 => phrases(edit rng)
-      else => List.filled_by(count, at => Span { start: at, end: at + 1 })
+      else => runs(count, size: 1, padding: 0)
     }
 
     check("wide lines {seed}", fragments, [Span { ..padded(edit rng, 0, count), children }])
