@@ -4,7 +4,7 @@ import random { Rng }
 import /src/enclose
 import /src/heirs { Sharing }
 import /src/tree
-import ./samples { Sample, random_sample }
+import ./samples { Sample, random_sample, seeds_from }
 
 // Makes a chain that loses a few fragments at either end of each span. Those may have spans too.
 fn chain(edit rng: Rng, start: Int, end: Int) -> Span {
@@ -41,8 +41,7 @@ fn expect_same_outlines(sample: Sample, min_step: Int, sharing: Sharing) {
 
 test "sharing shapes changes no outline" (seed: u32) {
   min_step = each(0, 2, 4, 1000)
-  for offset in 0..5 {
-    next = seed +% u32(offset)
+  for next in seeds_from(seed, count: 5) {
     expect_same_outlines(random_sample(next), min_step, :always)
     expect_same_outlines(chained_sample(next, most_lines: 4, most_per_line: 10), min_step, :always)
   }

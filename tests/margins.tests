@@ -1,5 +1,5 @@
 import outlines { BadSpan, Rect, Span, arrange }
-import ./samples { drawn, placed, positions, spaced, span, words }
+import ./samples { drawn, placed, positions, spaced, span, tops, words }
 
 test "neighbors on a line share the larger of their margins, and use the space that's there" {
   fragments = [0, 20, 40, 70].map(x => placed(0, x, 0))
@@ -32,10 +32,6 @@ test "a line doesn't move for an outline that's far enough to one side" {
   spans = [spaced(0, 1, 2, 3)]
   expect positions(arrange([placed(0, 0, 0), placed(1, 25, 12)], spans)) == "0,0 25,12"
   expect positions(arrange([placed(0, 0, 0), placed(1, 24, 12)], spans)) == "0,0 24,15"
-}
-
-fn tops(lines: [Str], spans: [Span]) -> List<Int> {
-  arrange(words(lines), spans).fragments.map(fragment => fragment.y)
 }
 
 test "a margin reaches past a short line, even inside its parent's padding" {

@@ -1,9 +1,8 @@
 import outlines { BadFragment, BadSpan, Fragment, Span, arrange }
 import ./model
-import ./samples { Sample, large_sample, random_sample, span, with_alignments, words }
-
-fn lefts(lines: [Str], spans: [Span]) -> List<Int> {
-  arrange(words(lines), spans).fragments.map(fragment => fragment.x)
+import ./samples {
+  Sample, aligned_samples, large_sample, lefts, random_sample, random_samples, span, tops,
+  with_alignments, words,
 }
 
 test "padding that fits in a space moves nothing" {
@@ -21,10 +20,6 @@ test "nested paddings add up, apart from those around both neighbors" {
 
 test "an outline hangs past the edge of the text, so a line keeps its indentation" {
   expect lefts(["a", "  b"], [span(0, 2, 9, [span(1, 2, 9)])]) == [0, 20]
-}
-
-fn tops(lines: [Str], spans: [Span]) -> List<Int> {
-  arrange(words(lines), spans).fragments.map(fragment => fragment.y)
 }
 
 test "lines part for the outlines between them, and later lines move along" {
@@ -104,7 +99,7 @@ fn expect_just_enough_room(sample: Sample) {
 }
 
 test "there's room for every outline, and wouldn't be with one unit less" (seed: u32) {
-  for offset in 0..25 { expect_just_enough_room(random_sample(seed +% u32(offset))) }
+  for sample in random_samples(seed) { expect_just_enough_room(sample) }
 }
 
 test "a larger text gets just enough room too" {
@@ -112,10 +107,7 @@ test "a larger text gets just enough room too" {
 }
 
 test "a text with aligned lines gets just enough room" (seed: u32) {
-  for offset in 0..25 {
-    next = seed +% u32(offset)
-    expect_just_enough_room(with_alignments(random_sample(next), next))
-  }
+  for sample in aligned_samples(seed) { expect_just_enough_room(sample) }
 }
 
 test "a larger text with aligned lines gets just enough room too" {

@@ -1,5 +1,5 @@
 // Texts for the other tests to arrange, and ways to write out what they get.
-import outlines { Fragment, Layout, Span }
+import outlines { Fragment, Layout, Outline, Span, arrange }
 import random { Rng }
 
 // Measures a word as 10 units for each letter and 10 high, in lines that are 12 apart.
@@ -35,12 +35,23 @@ pub fn placed(line: Int, x: Int, y: Int, width: Int = 20, height: Int = 10) -> F
 
 pub fn positions(layout: Layout) -> Text { layout.fragments.map(f => "{f.x},{f.y}").join(" ") }
 
-// Returns the polygons of all the outlines.
-pub fn drawn(layout: Layout) -> List<Text> {
-  layout.outlines.flat_map(outline => {
-    outline.polygons.map(polygon => polygon.corners.map(point => "{point.x},{point.y}").join(" "))
-  })
+// Arranges some lines of words, and returns the x of each word.
+pub fn lefts(lines: [Str], spans: [Span]) -> List<Int> {
+  arrange(words(lines), spans).fragments.map(fragment => fragment.x)
 }
+
+// The same, for the y of each word.
+pub fn tops(lines: [Str], spans: [Span]) -> List<Int> {
+  arrange(words(lines), spans).fragments.map(fragment => fragment.y)
+}
+
+// Returns the corners of each of an outline's polygons.
+pub fn polygons_of(outline: Outline) -> List<Text> {
+  outline.polygons.map(polygon => polygon.corners.map(point => "{point.x},{point.y}").join(" "))
+}
+
+// Returns the polygons of all the outlines.
+pub fn drawn(layout: Layout) -> List<Text> { layout.outlines.flat_map(polygons_of) }
 
 pub data Sample { fragments: List<Fragment>, spans: List<Span> }
 
@@ -80,6 +91,20 @@ fn with_margins(edit rng: Rng, spans: [Span], most: Int) -> List<Span> {
     margin: if given.padding > 0 { rng.below(most + 1) } else { 0 },
     children: with_margins(edit rng, given.children, most),
   })
+}
+
+// Returns some seeds that follow a test's own. One small text seldom meets a rare case, so most
+// tests try a batch for each seed that they're given.
+pub fn seeds_from(first: u32, count: Int = 25) -> List<u32> {
+  List.filled_by(count, offset => first +% u32(offset))
+}
+
+pub fn random_samples(seed: u32) -> List<Sample> {
+  seeds_from(seed).map(next => random_sample(next))
+}
+
+pub fn aligned_samples(seed: u32) -> List<Sample> {
+  seeds_from(seed).map(next => with_alignments(random_sample(next), next))
 }
 
 pub fn large_sample(seed: u32) -> Sample {

@@ -1,30 +1,28 @@
 import outlines { Fragment, Outline, Rect, Span, arrange }
 import ./model
 import ./rules
-import ./samples { large_sample, random_sample, span, with_alignments, words }
-
-fn drawn(outline: Outline) -> List<Text> {
-  outline.polygons.map(polygon => polygon.corners.map(point => "{point.x},{point.y}").join(" "))
+import ./samples {
+  aligned_samples, large_sample, polygons_of, random_sample, random_samples, span, words,
 }
 
 test "a span on one line gets a rectangle" {
   layout = arrange(words(["a bb c d"]), [span(1, 3, 2)])
-  expect drawn(layout.outlines[0]) == ["18,-2 62,-2 62,12 18,12"]
+  expect polygons_of(layout.outlines[0]) == ["18,-2 62,-2 62,12 18,12"]
 }
 
 test "a span that runs across lines steps in where it starts and ends" {
   layout = arrange(words(["aa bbb", "cccccc", "dd eee"]), [span(1, 4, 1)])
-  expect drawn(layout.outlines[0]) == ["-1,11 29,11 29,-1 61,-1 61,23 21,23 21,35 -1,35"]
+  expect polygons_of(layout.outlines[0]) == ["-1,11 29,11 29,-1 61,-1 61,23 21,23 21,35 -1,35"]
 }
 
 test "the dent beside a short line is filled in" {
   layout = arrange(words(["aaaaaa", "  b", "cccccc"]), [span(0, 3, 0)])
-  expect drawn(layout.outlines[0]) == ["0,0 60,0 60,34 0,34"]
+  expect polygons_of(layout.outlines[0]) == ["0,0 60,0 60,34 0,34"]
 }
 
 test "lines that aren't above each other get a polygon each" {
   layout = arrange(words(["aaaa b", "c dddd"]), [span(1, 3, 1)])
-  expect drawn(layout.outlines[0]) == ["-1,11 11,11 11,23 -1,23", "49,-1 61,-1 61,11 49,11"]
+  expect polygons_of(layout.outlines[0]) == ["-1,11 11,11 11,23 -1,23", "49,-1 61,-1 61,11 49,11"]
 }
 
 test "pieces that meet at a corner stay apart" {
@@ -34,14 +32,14 @@ test "pieces that meet at a corner stay apart" {
     Fragment { line: 0, x: 20, y: 0, width: 20, height: 10 },
     Fragment { line: 1, x: 0, y: 10, width: 20, height: 10 },
   ]
-  expect drawn(arrange(stairs, [span(0, 2, 0)]).outlines[0])
+  expect polygons_of(arrange(stairs, [span(0, 2, 0)]).outlines[0])
     == ["0,10 20,10 20,20 0,20", "20,0 40,0 40,10 20,10"]
 }
 
 test "a fragment with no width has an outline only if it's padded" {
   caret = Fragment { line: 0, x: 5, y: 0, width: 0, height: 10 }
   layout = arrange([caret], [span(0, 1, 2, [span(0, 1, 0)])])
-  expect layout.outlines.map(outline => drawn(outline)) == [["3,-2 7,-2 7,12 3,12"], []]
+  expect layout.outlines.map(polygons_of) == [["3,-2 7,-2 7,12 3,12"], []]
 }
 
 test "simplifying doesn't grow an outline over a fragment with no height" {
@@ -50,26 +48,25 @@ test "simplifying doesn't grow an outline over a fragment with no height" {
     Fragment { line: 0, x: 2, y: 0, width: 7, height: 7 },
   ]
 
-  expect drawn(arrange(fragments, [span(0, 2, 0)]).outlines[0]) == ["2,0 9,0 9,7 2,7"]
+  expect polygons_of(arrange(fragments, [span(0, 2, 0)]).outlines[0]) == ["2,0 9,0 9,7 2,7"]
 }
 
 test "a parent doesn't step out around a child, unless it's asked to keep every step" {
   spans = [span(0, 3, 1, [span(1, 2, 2)])]
-  expect drawn(arrange(words(["a b c"]), spans).outlines[0]) == ["-1,-3 51,-3 51,13 -1,13"]
-  expect drawn(arrange(words(["a b c"]), spans, min_step: 0).outlines[0])
+  expect polygons_of(arrange(words(["a b c"]), spans).outlines[0]) == ["-1,-3 51,-3 51,13 -1,13"]
+  expect polygons_of(arrange(words(["a b c"]), spans, min_step: 0).outlines[0])
     == ["-1,-1 17,-1 17,-3 33,-3 33,-1 51,-1 51,11 33,11 33,13 17,13 17,11 -1,11"]
 }
 
 test "a small step stays where a neighbor needs the room" {
   spans = [span(0, 1, 1), span(1, 4, 1, [span(3, 4, 2)])]
-  expect drawn(arrange(words(["a", "b c d"]), spans).outlines[1])
+  expect polygons_of(arrange(words(["a", "b c d"]), spans).outlines[1])
     == ["-1,11 37,11 37,9 53,9 53,25 -1,25"]
 }
 
 test "outlines hold their own text and children, and keep clear of all else" (seed: u32) {
   min_step: Size? = each(none, some(0), some(2), some(1000))
-  for offset in 0..25 {
-    sample = random_sample(seed +% u32(offset))
+  for sample in random_samples(seed) {
     rules.expect_rules(arrange(sample.fragments, sample.spans, min_step), sample.spans)
   }
 }
@@ -81,9 +78,7 @@ test "the outlines in a larger text keep the rules too" {
 
 test "the outlines around aligned lines keep the rules too" (seed: u32) {
   min_step: Size? = each(none, some(0))
-  for offset in 0..25 {
-    next = seed +% u32(offset)
-    sample = with_alignments(random_sample(next), next)
+  for sample in aligned_samples(seed) {
     rules.expect_rules(arrange(sample.fragments, sample.spans, min_step), sample.spans)
   }
 }
@@ -114,8 +109,7 @@ fn strips_around(boxes: [Rect]) -> List<Rect> {
 }
 
 test "an outline that keeps every step is no larger than its span needs" (seed: u32) {
-  for offset in 0..25 {
-    sample = random_sample(seed +% u32(offset))
+  for sample in random_samples(seed) {
     layout = arrange(sample.fragments, sample.spans, min_step: 0)
     for at, each_span in all_of(sample.spans) {
       expect rules.strips(layout.outlines[at])
@@ -139,8 +133,7 @@ test "an outline with hundreds of steps is no larger than its span needs either"
 }
 
 test "an outline that keeps every step is its margin from fragments with no area too" (seed: u32) {
-  for offset in 0..25 {
-    sample = random_sample(seed +% u32(offset))
+  for sample in random_samples(seed) {
     layout = arrange(sample.fragments, sample.spans, min_step: 0)
     for at, each_span in all_of(sample.spans) {
       others = layout.fragments[..each_span.start] + layout.fragments[each_span.end..]

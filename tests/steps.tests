@@ -2,7 +2,7 @@
 import outlines { Fragment, Layout, Outline, Polygon, Rect, Span, arrange }
 import ./model { box_of, loose_fragments, padded }
 import ./rules { covers, strips }
-import ./samples { drawn, large_sample, placed, random_sample, span, words }
+import ./samples { drawn, large_sample, placed, random_sample, random_samples, span, words }
 
 // Returns the box that would fill each step in a polygon's top or bottom, if it's a small one.
 fn small_steps(polygon: Polygon, min_step: Int) -> List<Rect> {
@@ -68,8 +68,7 @@ fn expect_no_room(
 
 test "a small step only stays if there's no room to fill it" (seed: u32) {
   min_step: Size = each(2, 5, 1000)
-  for offset in 0..25 {
-    sample = random_sample(seed +% u32(offset))
+  for sample in random_samples(seed) {
     layout = arrange(sample.fragments, sample.spans, min_step)
     var next = 0
     expect_no_room(
@@ -152,8 +151,7 @@ test "every step is kept if no fragment has a height" {
 
 test "an outline with no small step is left as it is" (seed: u32) {
   min_step: Size = each(2, 3, 5)
-  for offset in 0..25 {
-    sample = random_sample(seed +% u32(offset))
+  for sample in random_samples(seed) {
     simple = arrange(sample.fragments, sample.spans, min_step)
     for at, tight in arrange(sample.fragments, sample.spans, min_step: 0).outlines {
       if tight.polygons is [polygon] and small_steps(polygon, min_step).is_empty() {
@@ -196,8 +194,7 @@ fn expect_large_steps_stay(tight: [(Int, Int)], simple: [(Int, Int)], min_step: 
 
 test "a large step stays, even in an outline that has small ones" (seed: u32) {
   min_step: Size = each(2, 3, 5)
-  for offset in 0..25 {
-    sample = random_sample(seed +% u32(offset))
+  for sample in random_samples(seed) {
     simple = arrange(sample.fragments, sample.spans, min_step).outlines
     for at, tight in arrange(sample.fragments, sample.spans, min_step: 0).outlines {
       for is_top in [true, false] {
