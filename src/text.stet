@@ -174,9 +174,10 @@ pub spec fn has_problem(fragments: [Fragment], at: Int, problem: FragmentProblem
 
 // Refuses text that isn't in reading order, or that overlaps itself. With no padding such text
 // couldn't both stay where it is and have outlines that keep apart. An alignment has to
-// follow that order too. pull_limit is a parameter only so that a test can reach it.
-pub fn check_order(fragments: [Fragment], pull_limit: Int = max_pull) fails BadFragment {
-  proved require pull_limit == 1 << 60
+// follow that order too. Only a test passes a limit, since the real one takes too large a text to
+// reach.
+pub fn check_order(fragments: [Fragment], limit: Int = max_pull) fails BadFragment {
+  proved require limit == 1 << 60
   claim succeeds == are_good(fragments, fragments.size)
   claim if fails BadFragment { index, problem } {
     is_first_bad(fragments, index) and has_problem(fragments, index, problem)
@@ -185,7 +186,7 @@ pub fn check_order(fragments: [Fragment], pull_limit: Int = max_pull) fails BadF
   var bottom = -max_measure, bottom_above = -max_measure, pull = 0
   for index, fragment in fragments {
     invariant are_good(fragments, index)
-    invariant pull == total_pull(fragments, index) <= pull_limit
+    invariant pull == total_pull(fragments, index) <= limit
     invariant every i in 0..index { fragments[i].y + fragments[i].height <= bottom }
     invariant every i in 0..index {
       fragments[i].line == fragments[index - 1].line
@@ -221,7 +222,7 @@ pub fn check_order(fragments: [Fragment], pull_limit: Int = max_pull) fails BadF
       }
 
       pull += max(0, fragments[named].x - fragment.x)
-      if pull > pull_limit { fail BadFragment { index, problem: :bad_alignment } }
+      if pull > limit { fail BadFragment { index, problem: :bad_alignment } }
     }
   }
 }

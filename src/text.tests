@@ -48,16 +48,13 @@ test "the alignment that takes the total pull past its limit is refused" {
     aligned_with: if line > 0 { some(0) } else { none },
   })
 
-  check_order(fragments, pull_limit: 12)
-  expect check_order(fragments, pull_limit: each(7, 11)) fails BadFragment {
+  check_order(fragments, limit: 12)
+  expect check_order(fragments, limit: each(7, 11)) fails BadFragment {
     index: 4,
     problem: :bad_alignment,
   }
 
-  expect check_order(fragments, pull_limit: 6) fails BadFragment {
-    index: 1,
-    problem: :bad_alignment,
-  }
+  expect check_order(fragments, limit: 6) fails BadFragment { index: 1, problem: :bad_alignment }
 }
 
 expect "{BadFragment { index: 4, problem: :overlaps_line_above }}"

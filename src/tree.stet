@@ -163,7 +163,7 @@ pub fn flatten(spans: [Span], fragment_count: Size) -> Tree fails BadSpan {
     result.list == list and result.has_nodes(fragment_count) and result.has_levels(fragment_count)
   }
 
-  var nodes = nodes_of(spans, fragment_count, max_total)
+  var nodes = nodes_of(spans, fragment_count)
   children = children_of(nodes, proof_only(list))
   for at in 0..nodes.size {
     invariant every a in 1..list.size {
@@ -177,9 +177,10 @@ pub fn flatten(spans: [Span], fragment_count: Size) -> Tree fails BadSpan {
   with_levels(nodes, fragment_count, proof_only(list))
 }
 
-// Returns a node for the whole text and for each span, with no items yet. limit is a parameter
-// only so that a test can reach it.
-fn nodes_of(spans: [Span], fragment_count: Size, limit: Int) -> List<Node> fails BadSpan {
+// Returns a node for the whole text and for each span, with no items yet. Only a test passes a
+// limit, since the real one takes too large a text to reach.
+fn nodes_of(spans: [Span], fragment_count: Size, limit: Int = max_total) -> List<Node>
+    fails BadSpan {
   proved require limit == 1 << 58
   spec list = listed(spans, fragment_count)
   claim if succeeds {

@@ -120,11 +120,3 @@ pub proof fn room_is_passed(list: [Entry], first: Int, earlier: Int, later: Int,
       + listing.insets_around(list, j, i)
     <= listing.allowance_passed(list, last) - listing.allowance_passed(list, first)
 }
-
-pub proof fn piece_is_near(fragments: [Fragment], piece: Int) {
-  require text.is_well_formed(fragments), is_piece(fragments, piece)
-
-  spec area = area_of(fragments, piece)
-  claim -(1 << 61) <= area.left <= area.right <= (1 << 61) + (1 << 31)
-  claim -(1 << 61) <= area.top <= area.bottom <= (1 << 61) + (1 << 31)
-}
