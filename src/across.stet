@@ -1,5 +1,6 @@
 // Makes room between the neighbors on a line, and keeps aligned lines under what they name.
 import ./listing
+import ./overflow
 import ./room
 import ./text { Fragment }
 import ./tree { Tree }
@@ -26,7 +27,7 @@ pub fn spread(fragments: [Fragment], tree: Tree) -> List<Fragment> {
     invariant every i in 0..at { is_aligned(tree.list, fragments, moved, i) }
 
     // Only spans and pulls move a fragment right, which is why no position can overflow.
-    invariant text.total_pull(fragments, at) <= 1 << 60
+    invariant text.total_pull(fragments, at) <= overflow.pull_limit
     invariant every i in 0..at {
       moved[i].x - fragments[i].x
         <= listing.allowance_passed(tree.list, at - 1) + text.total_pull(fragments, at)

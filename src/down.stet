@@ -6,9 +6,10 @@
 // is what lets each be described by just its top and bottom edges.
 import ./geometry { Rect }
 import ./listing { Entry }
+import ./overflow { is_thickness }
 import ./room { area_of, first_of, is_piece, last_of }
 import ./text { Fragment, space_between }
-import ./tree { Level, Run, Tree, is_thickness, runs_join }
+import ./tree { Level, Run, Tree, runs_join }
 
 part proofs/down, proofs/groups
 
@@ -56,7 +57,7 @@ type RowCount = Int where it >= 1
 // two get closer together.
 pub fn spread(fragments: [Fragment], tree: Tree) -> List<Fragment> {
   proved require tree.has_levels(fragments.size) and text.is_well_formed(fragments)
-  proved require every f in fragments { f.y < 1 << 31 }
+  proved require every f in fragments { f.y < overflow.measure_limit }
   claim every f in result { f.is_near() }
   claim result.size == fragments.size
   claim every i in 0..result.size { is_spread(fragments, result, i) }
@@ -272,7 +273,7 @@ fn shift_below(placed: [PlacedRow], groups: [Group], row: Row, source: ProofOnly
     and row.start == end_of(placed)
     and are_grouped(source, placed, groups)
   claim is_least_shift(source, placed, row, result)
-  claim 0 <= result <= shift_limit(source, row) <= 1 << 60
+  claim 0 <= result <= shift_limit(source, row) <= overflow.shift_bound
 
   var shift = placed.last()?.shift else 0
   var between = row.entry, left = placed.size
@@ -350,7 +351,8 @@ fn most_extra(upper: Run, between: Run, lower: Run) -> Int {
   proved require is_thickness(upper.level.thickness)
     and is_thickness(between.level.thickness)
     and is_thickness(lower.level.thickness)
-  claim result == extra_limit(upper, between, lower) and -(1 << 60) < result < 1 << 33
+  claim result == extra_limit(upper, between, lower)
+    and -overflow.room_bound < result < overflow.extra_bound
 
   // If both runs are inside spans of their own, the same two siblings part every pair of cells.
   if between.level.depth < min(upper.level.depth, lower.level.depth) { return between.room(0, 0) }
@@ -393,7 +395,7 @@ fn lack_between(upper: [Cell], lower: [Cell], between: Run, most_room: Int) -> I
 
 // Returns how many of a row's cells are some distance or more to the left of another cell.
 fn count_before(cells: [Cell], other: Cell, distance: Int) -> Int {
-  proved require run_rightward(cells) and other.is_small() and -(1 << 60) <= distance <= 1 << 60
+  proved require run_rightward(cells) and other.is_small() and overflow.fits_room_bound(distance)
   claim 0 <= result <= cells.size
   claim every i in 0..result { cells[i].box.right + distance <= other.box.left }
 

@@ -1,4 +1,5 @@
 // The top or the bottom edge of a shape, as a skyline.
+import ./overflow
 
 part proofs/blocks, proofs/edge
 

@@ -1,4 +1,5 @@
 // The words that claims use for the caller's spans. None of this runs.
+import ./overflow
 import ./tree { Span, SpanProblem }
 
 part proofs/listing, proofs/margins
@@ -58,10 +59,12 @@ pub spec fn has_problem(list: [Entry], at: Int, problem: SpanProblem) -> Bool {
   1 <= at < list.size and 0 <= list[at].parent < at and match problem {
     :empty => list[at].start >= list[at].end
     :out_of_bounds => not list[list[at].parent].encloses(list[at])
-    :bad_padding => not (0 <= list[at].padding < 1 << 31)
-      or total_allowance(list[..at]) + list[at].padding > 1 << 58
+    :bad_padding => not overflow.is_size(list[at].padding)
+      or total_allowance(list[..at]) + list[at].padding > overflow.allowance_limit
     :bad_margin => not list[at].has_good_margin()
-      or total_allowance(list[..at]) + list[at].padding <= 1 << 58 < total_allowance(list[..=at])
+      or total_allowance(list[..at]) + list[at].padding
+        <= overflow.allowance_limit
+        < total_allowance(list[..=at])
     :overlaps_sibling => any other in 1..list.size { are_clashing(list, at, other) }
   }
 }
@@ -69,7 +72,7 @@ pub spec fn has_problem(list: [Entry], at: Int, problem: SpanProblem) -> Bool {
 // Whether each span covers some of its parent's fragments and none of its siblings', and has a
 // padding and a margin that are in range, alone and with the others.
 pub spec fn is_valid(list: [Entry]) -> Bool {
-  total_allowance(list) <= 1 << 58
+  total_allowance(list) <= overflow.allowance_limit
     and (every at in 1..list.size { fits_parent(list, at) })
     and every a in 1..list.size {
       every b in 1..list.size { not are_clashing(list, a, b) }
@@ -90,12 +93,12 @@ pub spec fn fits_parent(list: [Entry], at: Int) -> Bool {
     and 0 <= list[at].parent < at
     and list[at].start < list[at].end
     and list[list[at].parent].encloses(list[at])
-    and 0 <= list[at].padding < 1 << 31
+    and overflow.is_size(list[at].padding)
     and list[at].has_good_margin()
 }
 
 pub spec fn Entry.has_good_margin(self) -> Bool {
-  0 <= @margin < 1 << 31 and (@margin == 0 or @padding > 0)
+  overflow.is_size(@margin) and (@margin == 0 or @padding > 0)
 }
 
 pub spec fn Entry.encloses(self, inner: Entry) -> Bool {

@@ -3,6 +3,7 @@ import ./edge { Edge, Step, further }
 import ./geometry { Rect }
 import ./heirs { Difference, Sharing }
 import ./listing { Entry, is_child, owns }
+import ./overflow
 import ./room
 import ./text { Fragment, space_between }
 import ./tree { Item, Tree, every_item_is_listed, is_whole_node }
@@ -55,7 +56,7 @@ pub fn Shape.edge(self, side: Side) -> edit Edge {
 pub fn Shape.is_long(self) -> Bool { @top.is_long() or @bottom.is_long() }
 
 fn Shape.add_box(edit self, box: Rect, padding: Int) {
-  proved require @is_solid() and is_near(box) and 0 <= padding < 1 << 31
+  proved require @is_solid() and is_near(box) and overflow.is_size(padding)
   proved require padding > 0 or box.top < box.bottom
   claim every side: Side, x: Int {
     @reach_at(side, x) == further((old self).reach_at(side, x), box_reach(box, padding, side, x))
@@ -71,7 +72,7 @@ fn Shape.add_box(edit self, box: Rect, padding: Int) {
 // span further out still has to go around it, so it's kept for that.
 fn Shape.add_piece(edit self, piece: Piece, padding: Int, edit slivers: List<Piece>) {
   spec box = piece.box
-  proved require @is_solid() and is_near(box) and 0 <= padding < 1 << 31
+  proved require @is_solid() and is_near(box) and overflow.is_size(padding)
   spec is_sliver = padding == 0 and (box.left == box.right or box.top == box.bottom)
   claim slivers == if is_sliver { old slivers + [piece] } else { old slivers }
   claim every side: Side, x: Int {
@@ -91,7 +92,7 @@ fn Shape.add_piece(edit self, piece: Piece, padding: Int, edit slivers: List<Pie
 }
 
 fn Shape.add_shape(edit self, inner: Shape, padding: Int) {
-  proved require @is_solid() and inner.is_solid() and 0 <= padding < 1 << 31
+  proved require @is_solid() and inner.is_solid() and overflow.is_size(padding)
   proved require can_pad(inner.top.steps, padding) and can_pad(inner.bottom.steps, padding)
   claim @is_solid() and (old self).grows_to(self) and @surrounds(inner, padding)
   claim adds_no_more(old self, inner, padding, self)

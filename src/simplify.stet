@@ -4,6 +4,7 @@ import ./ceiling { Ceiling }
 import ./edge { Edge, Step, reach_at }
 import ./heirs { Difference, Heritage }
 import ./listing { Entry, is_child }
+import ./overflow
 import ./room
 import ./shape {
   LeastShapes, Shape, Side, are_all_stacked, are_within, has_headroom, hold_their_spans,

@@ -1,7 +1,9 @@
 // The text as the caller measured it, before any room is made.
 import ./geometry { Rect }
+import ./overflow
 
 // Measurements are held to 32 bits, so that adding them up along a text can't overflow an Int.
+// overflow.stet works out the bounds that follow from this limit and the others.
 pub const max_measure = 0x7fff_ffff
 
 // An aligned fragment that's given to the left of the one it names is pulled right, and pulls add
@@ -95,18 +97,18 @@ pub spec fn is_well_formed(fragments: [Fragment]) -> Bool {
 
 // Whether a fragment is no further out than making room can take it.
 pub spec fn Fragment.is_near(self) -> Bool {
-  -(1 << 31) < @x <= 1 << 61
-    and -(1 << 31) < @y <= 1 << 61
-    and 0 <= @width < 1 << 31
-    and 0 <= @height < 1 << 31
+  -overflow.measure_limit < @x <= overflow.position_bound
+    and -overflow.measure_limit < @y <= overflow.position_bound
+    and overflow.is_size(@width)
+    and overflow.is_size(@height)
 }
 
 pub spec fn are_in_range(fragments: [Fragment]) -> Bool {
   every f in fragments {
-    f.x.abs() < 1 << 31
-      and f.y.abs() < 1 << 31
-      and 0 <= f.width < 1 << 31
-      and 0 <= f.height < 1 << 31
+    f.x.abs() < overflow.measure_limit
+      and f.y.abs() < overflow.measure_limit
+      and overflow.is_size(f.width)
+      and overflow.is_size(f.height)
   }
 }
 
@@ -118,7 +120,7 @@ pub spec fn has_good_alignment(fragments: [Fragment], at: Int) -> Bool {
       0 <= named < at
         and fragments[named].line < fragments[at].line
         and fragments[at - 1].line != fragments[at].line
-        and total_pull(fragments, at + 1) <= 1 << 60
+        and total_pull(fragments, at + 1) <= overflow.pull_limit
     }
 }
 
@@ -177,7 +179,7 @@ pub spec fn has_problem(fragments: [Fragment], at: Int, problem: FragmentProblem
 // follow that order too. Only a test passes a limit, since the real one takes too large a text to
 // reach.
 pub fn check_order(fragments: [Fragment], limit: Int = max_pull) fails BadFragment {
-  proved require limit == 1 << 60
+  proved require limit == overflow.pull_limit
   claim succeeds == are_good(fragments, fragments.size)
   claim if fails BadFragment { index, problem } {
     is_first_bad(fragments, index) and has_problem(fragments, index, problem)

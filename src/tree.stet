@@ -3,6 +3,7 @@ import ./listing {
   Entry, are_clashing, entry_for, fits_parent, has_problem, is_child, is_valid, listed, owns,
   with_spans,
 }
+import ./overflow { is_thickness }
 import ./room
 import ./text { max_measure }
 
@@ -142,7 +143,7 @@ pub fn Tree.has_padding(self) -> Bool {
 // The room that outlines and margins need between this fragment and the one before it.
 pub fn Tree.room_before(self, index: Int) -> Int {
   proved require 1 <= index < @around.size and @has_levels(@around.size)
-  claim 0 <= result <= 1 << 59 and result == room.room_before(@list, index)
+  claim 0 <= result <= overflow.push_bound and result == room.room_before(@list, index)
 
   proof room.thickness_between_neighbors(@list, index)
   proof listing.longer_is_outer(@list, index - 1, index - 1, index - 1, index)
@@ -181,7 +182,7 @@ pub fn flatten(spans: [Span], fragment_count: Size) -> Tree fails BadSpan {
 // limit, since the real one takes too large a text to reach.
 fn nodes_of(spans: [Span], fragment_count: Size, limit: Int = max_total) -> List<Node>
     fails BadSpan {
-  proved require limit == 1 << 58
+  proved require limit == overflow.allowance_limit
   spec list = listed(spans, fragment_count)
   claim if succeeds {
     are_nodes_of(result, list)

@@ -25,7 +25,9 @@ spec fn is_on_one_line(fragments: [Fragment], start: Int, end: Int) -> Bool {
 }
 
 // Sums of a few of these can't overflow.
-spec fn is_near(position: Int) -> Bool { -(1 << 61) <= position <= (1 << 61) + (1 << 31) }
+spec fn is_near(position: Int) -> Bool {
+  -overflow.position_bound <= position <= overflow.box_bound
+}
 
 spec fn Cell.is_small(self) -> Bool {
   is_near(@box.left)
@@ -261,7 +263,7 @@ spec fn is_left_of(a: Cell, b: Cell) -> Bool {
 // Whether only the cells that are near each other have to be compared.
 spec fn can_be_swept(upper: [Cell], lower: [Cell], between: Run, most_room: Int) -> Bool {
   is_thickness(between.level.thickness)
-    and -(1 << 60) <= most_room <= 1 << 60
+    and overflow.fits_room_bound(most_room)
     and run_rightward(upper)
     and run_rightward(lower)
     and every j in 0..lower.size {
@@ -284,7 +286,7 @@ proof fn cells_run_rightward(source: Source, row: Row) {
 
 proof fn rows_can_be_swept(source: Source, upper: Row, lower: Row, between: Run, most_room: Int) {
   require are_rows(source, upper, lower), between.is_from(source.list, upper.end - 1, lower.start)
-  require limits_room(source, upper, lower, most_room), -(1 << 60) <= most_room <= 1 << 60
+  require limits_room(source, upper, lower, most_room), overflow.fits_room_bound(most_room)
   claim can_be_swept(upper.cells, lower.cells, between, most_room)
 
   levels_are_limited(source, upper, lower)
@@ -408,7 +410,7 @@ spec fn comes_next(source: Source, placed: [PlacedRow], next: PlacedRow) -> Bool
     and next.row.start == end_of(placed)
     and is_least_shift(source, placed, next.row, next.shift)
     and 0 <= next.shift <= shift_limit(source, next.row)
-    and -(1 << 61) <= next.reach <= 1 << 62
+    and overflow.fits_row_bound(next.reach)
     and next.reach == max(
       next.row.bottom + next.shift + next.row.most_thickness,
       if placed.is_empty() {
@@ -666,7 +668,7 @@ spec fn shift_limit(source: Source, row: Row) -> Int {
 
 proof fn shift_limit_is_small(source: Source, row: Row) {
   require source.is_good(), is_row(source, row)
-  claim 0 <= shift_limit(source, row) <= 1 << 60
+  claim overflow.fits_shift_bound(shift_limit(source, row))
 
   listing.allowance_is_passed(source.list, row.start, row.end - 1)
 }
@@ -681,7 +683,7 @@ proof fn shift_is_limited(source: Source, placed: [PlacedRow], at: Int, row: Row
   spec upper = placed[at]
   claim 0 <= upper.shift
     and upper.shift + row_lack(source, upper.row, row) <= shift_limit(source, row)
-  claim -(1 << 61) <= upper.reach <= 1 << 62
+  claim overflow.fits_row_bound(upper.reach)
 
   rows_are_in_order(source, placed, at, placed.size - 1)
   passed = listing.allowance_passed(source.list, row.end - 1)

@@ -1,7 +1,9 @@
 part of edge
 
 // Steps stay this near to 0, so the distance between any two fits an Int.
-pub spec fn is_near(position: Int) -> Bool { -(3 << 60) <= position <= 3 << 60 }
+pub spec fn is_near(position: Int) -> Bool {
+  -overflow.step_bound <= position <= overflow.step_bound
+}
 
 pub spec fn Step.is_near(self) -> Bool { is_near(@left) and is_near(@right) and is_near(@reach) }
 

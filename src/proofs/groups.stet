@@ -12,7 +12,7 @@ spec fn is_group(source: Source, placed: [PlacedRow], group: Group, last: Int) -
       max(0, placed[group.first(last)].row.start - 1),
       placed[last].row.end - 1,
     )
-    and -(1 << 61) <= group.reach <= 1 << 62
+    and overflow.fits_row_bound(group.reach)
     and every i in group.first(last)..last + 1 {
       placed[i].row.bottom + placed[i].shift + placed[i].row.most_thickness <= group.reach
     }
@@ -30,7 +30,9 @@ proof fn row_is_group(source: Source, placed: [PlacedRow], at: Int) {
   require source.is_good(), are_placed(source, placed), 0 <= at < placed.size
 
   spec row = placed[at].row
-  claim is_row(source, row) and 0 <= placed[at].shift <= 1 << 60 and (row.start == 0) == (at == 0)
+  claim is_row(source, row)
+    and overflow.fits_shift_bound(placed[at].shift)
+    and (row.start == 0) == (at == 0)
   claim at == 0 or row.entry.then(row.whole).is_from(source.list, row.start - 1, row.end - 1)
 
   shift_limit_is_small(source, row)

@@ -109,7 +109,7 @@ pub proof fn longer_is_outer(
 ) {
   require is_tree(list), first <= inner_first, inner_last <= last
   claim 0 <= thickness_around(list, first, last) <= thickness_around(list, inner_first, inner_last)
-  claim thickness_around(list, inner_first, inner_last) <= 1 << 58
+  claim thickness_around(list, inner_first, inner_last) <= overflow.allowance_limit
   claim 0 <= depth_around(list, first, last) <= depth_around(list, inner_first, inner_last)
 
   entries_are_in_range(list)
@@ -163,12 +163,12 @@ pub proof fn total_with_more(list: [Entry], entry: Entry) {
 
 pub proof fn total_of_part(list: [Entry], count: Int) {
   require 1 <= count <= list.size
-  claim if is_valid(list) { total_allowance(list[..count]) <= 1 << 58 }
+  claim if is_valid(list) { total_allowance(list[..count]) <= overflow.allowance_limit }
 }
 
 pub proof fn thickness_is_limited(list: [Entry], first: Int, last: Int) {
   require is_tree(list)
-  claim 0 <= thickness_around(list, first, last) <= 1 << 58
+  claim 0 <= thickness_around(list, first, last) <= overflow.allowance_limit
 }
 
 // The allowance of the spans that have begun by a fragment, and again of those that have ended. It
@@ -181,7 +181,7 @@ pub spec fn allowance_passed(list: [Entry], i: Int) -> Int {
 
 pub proof fn allowance_is_passed(list: [Entry], i: Int, j: Int) {
   require is_tree(list), i <= j
-  claim 0 <= allowance_passed(list, i) <= allowance_passed(list, j) <= 1 << 59
+  claim 0 <= allowance_passed(list, i) <= allowance_passed(list, j) <= overflow.push_bound
 
   entries_are_in_range(list)
 }

@@ -35,7 +35,7 @@ pub proof fn outermost_is_limited(list: [Entry], i: Int, other: Int) {
   require is_tree(list), 0 <= first, last < list[0].end
 
   spec entry = outermost(list, i, other)
-  claim 0 <= entry.overhang <= entry.margin < 1 << 31
+  claim 0 <= entry.overhang <= entry.margin < overflow.measure_limit
   claim entry.overhang <= thickness_around(list, i, i) - thickness_around(list, first, last)
   claim entry.inset() <= list[owner(list, first, last)].padding
 

@@ -26,8 +26,8 @@ pub spec fn are_within(a: Int?, b: Int?, margin: Int) -> Bool {
 
 // Whether a box could be a piece of text.
 pub spec fn is_near(box: Rect) -> Bool {
-  -(1 << 61) <= box.left <= box.right <= (1 << 61) + (1 << 31)
-    and -(1 << 61) <= box.top <= box.bottom <= (1 << 61) + (1 << 31)
+  -overflow.position_bound <= box.left <= box.right <= overflow.box_bound
+    and -overflow.position_bound <= box.top <= box.bottom <= overflow.box_bound
 }
 
 spec fn are_pieces(pieces: [Piece], fragments: [Fragment]) -> Bool {
@@ -50,7 +50,7 @@ pub spec fn can_pad(steps: [Step], padding: Int) -> Bool {
 pub spec fn has_headroom(steps: [Step]) -> Bool {
   opaque
   every x: Int {
-    if edge.reach_at(steps, x) is some(reach) { -(5 << 59) <= x <= 5 << 59 and reach <= 5 << 59 }
+    if edge.reach_at(steps, x) is some(reach) { overflow.fits_shape_bound(x, reach) }
   }
 }
 
@@ -61,11 +61,13 @@ pub spec fn have_headroom(shapes: [Shape]) -> Bool {
 }
 
 pub proof fn headroom_is_enough(steps: [Step], padding: Int) {
-  require edge.are_in_order(steps), has_headroom(steps), 0 <= padding < 1 << 31
+  require edge.are_in_order(steps), has_headroom(steps), overflow.is_size(padding)
   claim can_pad(steps, padding)
 
   prove every step in steps {
-    -(5 << 59) <= step.left and step.right <= (5 << 59) + 1 and step.reach <= 5 << 59
+    -overflow.shape_bound <= step.left
+      and step.right <= overflow.shape_bound + 1
+      and step.reach <= overflow.shape_bound
   } by {
     prove edge.reach_at(steps, step.left) == some(step.reach)
     prove edge.reach_at(steps, step.right - 1) == some(step.reach)

@@ -8,7 +8,9 @@ spec fn is_pushed_out(before: [Step], after: [Step]) -> Bool {
   }
 }
 
-spec fn Clearance.is_small(self) -> Bool { 0 <= @margin < 1 << 31 and 0 <= @standoff < 1 << 31 }
+spec fn Clearance.is_small(self) -> Bool {
+  overflow.is_size(@margin) and overflow.is_size(@standoff)
+}
 
 // Whether an edge has only moved where that keeps it clear of what faces it.
 spec fn stops_short(before: [Step], after: [Step], facing: Facing, margin: Int) -> Bool {
@@ -60,7 +62,7 @@ proof fn smoothing_keeps_headroom(before: [Step], after: [Step]) {
 
   claim has_headroom(after)
 
-  prove every step in before { step.reach <= 5 << 59 } by {
+  prove every step in before { step.reach <= overflow.shape_bound } by {
     prove reach_at(before, step.left) == some(step.reach)
   }
 }
@@ -78,7 +80,7 @@ proof fn child_is_inside(
     Item.node(child).is_in(list, at)
 
   spec standoff = Item.node(child).standoff(list, at)
-  claim 0 <= standoff < 1 << 31
+  claim overflow.is_size(standoff)
   claim at == 0 or is_beyond(shapes[at].steps(side), shapes[child].steps(side), standoff)
 }
 

@@ -352,7 +352,7 @@ proof fn needed_reach_is_near(
     text.is_well_formed(fragments),
     1 <= at < list.size,
     is_needed(list, fragments, at, side, x, reach)
-  claim -(5 << 59) <= x <= 5 << 59 and reach <= 5 << 59
+  claim overflow.fits_shape_bound(x, reach)
 
   prove listing.is_below_parent(list, at)
 }
@@ -371,9 +371,7 @@ proof fn tight_shape_has_headroom(
   claim has_headroom(shape.steps(side))
 
   prove every x: Int {
-    if edge.reach_at(shape.steps(side), x) is some(reach) {
-      -(5 << 59) <= x <= 5 << 59 and reach <= 5 << 59
-    }
+    if edge.reach_at(shape.steps(side), x) is some(reach) { overflow.fits_shape_bound(x, reach) }
   } by {
     if shape.reach_at(side, x) is some(found) {
       needed_reach_is_near(list, fragments, at, side, x, found)

@@ -95,9 +95,6 @@ pub spec fn Level.is_around(self, list: [Entry], first: Int, last: Int) -> Bool 
     and @thickness == listing.thickness_around(list, first, last)
 }
 
-// Sums of a few of these can't overflow.
-pub spec fn is_thickness(thickness: Int) -> Bool { 0 <= thickness <= 1 << 58 }
-
 pub spec fn Margin.is_of(self, entry: Entry) -> Bool {
   @width == entry.margin and @overhang == entry.overhang
 }
