@@ -13,7 +13,7 @@ pub fn spread(fragments: [Fragment], tree: Tree) -> List<Fragment> {
     and tree.has_levels(fragments.size)
     and text.are_good(fragments, fragments.size)
   claim result.size == fragments.size
-  claim every f in result { f.is_near() }
+  claim every f in result { f.fits_position_bound() }
   claim room.has_exact_spaces(tree.list, fragments, result)
   claim every i in 0..result.size { is_spread(fragments, result, i) }
   claim every i in 0..result.size { is_aligned(tree.list, fragments, result, i) }
@@ -23,7 +23,7 @@ pub fn spread(fragments: [Fragment], tree: Tree) -> List<Fragment> {
   var moved = List<Fragment>(), shift = 0
   for at, fragment in fragments {
     invariant at == 0 or shift == moved[at - 1].x - fragments[at - 1].x
-    invariant every f in moved { f.is_near() }
+    invariant every f in moved { f.fits_position_bound() }
     invariant every i in 0..at { is_aligned(tree.list, fragments, moved, i) }
 
     // Only spans and pulls move a fragment right, which is why no position can overflow.

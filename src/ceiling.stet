@@ -1,5 +1,6 @@
 // A finished edge, which can say how far it reaches across many steps without looking at each.
 import ./edge { Edge, Step, reach_at }
+import ./overflow
 
 // A step and some of those just before it. The sizes are powers of two, as in a Fenwick tree.
 type Group { size: StepCount, least_reach: Int }
@@ -34,7 +35,7 @@ pub fn Ceiling.new(outer: Edge) -> Ceiling {
 
 // Returns the least reach in the columns from left up to right, or none if they're all in gaps.
 pub fn Ceiling.least_reach(self, left: Int, right: Int) -> Int? {
-  claim if result is some(least) { edge.is_near(least) }
+  claim if result is some(least) { overflow.fits_step_bound(least) }
   claim every x in left..right {
     if reach_at(@steps, x) is some(reach) { result is some(least) and least <= reach }
   }
@@ -60,7 +61,7 @@ pub fn Ceiling.least_reach(self, left: Int, right: Int) -> Int? {
 
 spec fn is_group(size: Int, least_reach: Int, steps: [Step], last: Int) -> Bool {
   1 <= size <= last + 1 <= steps.size
-    and edge.is_near(least_reach)
+    and overflow.fits_step_bound(least_reach)
     and every i in last + 1 - size..last + 1 { least_reach <= steps[i].reach }
 }
 

@@ -1,5 +1,6 @@
 // An edge that's kept ready for smoothing while it changes, a few columns at a time.
 import ./edge { Edge, Step, reach_at }
+import ./overflow
 import ./shape { is_at_least }
 
 // An edge, and the same one with its dents filled. Both are smoothed to the same thing, but a long
@@ -50,14 +51,14 @@ pub fn DentedEdge.paste(edit self, source: Edge, columns: Edge) {
     var left = run.left, right = run.right
     while @hidden_step(left - 1) is some(step) and step.left < left {
       decreases left - Int.min_value()
-      invariant edge.is_near(left) and left <= run.left
+      invariant overflow.fits_step_bound(left) and left <= run.left
 
       left = step.left
     }
 
     while @hidden_step(right) is some(step) and step.right > right {
       decreases Int.max_value() - right
-      invariant edge.is_near(right) and right >= run.right
+      invariant overflow.fits_step_bound(right) and right >= run.right
 
       right = step.right
     }
@@ -70,7 +71,7 @@ pub fn DentedEdge.paste(edit self, source: Edge, columns: Edge) {
 // Returns the exact edge's step in a column, if that's been filled.
 fn DentedEdge.hidden_step(self, x: Int) -> Step? {
   proved require x < Int.max_value()
-  claim if result is some(step) { step.is_near() }
+  claim if result is some(step) { step.fits_step_bound() }
 
   step = try @exact.over(x, x + 1).first()
   if @filled.over(x, x + 1).any(filled => filled.reach > step.reach) { step } else { none }

@@ -58,7 +58,7 @@ type RowCount = Int where it >= 1
 pub fn spread(fragments: [Fragment], tree: Tree) -> List<Fragment> {
   proved require tree.has_levels(fragments.size) and text.is_well_formed(fragments)
   proved require every f in fragments { f.y < overflow.measure_limit }
-  claim every f in result { f.is_near() }
+  claim every f in result { f.fits_position_bound() }
   claim result.size == fragments.size
   claim every i in 0..result.size { is_spread(fragments, result, i) }
   claim room.has_room_between_lines(tree.list, result)
@@ -166,7 +166,7 @@ fn row_of(fragments: [Fragment], tree: Tree, start: Int, end: Int) -> Row {
     cells[at - 1].until_end = cells[at - 1].until_end.then(cells[at].until_end)
   }
 
-  prove every i in 0..cells.size { cells[i].is_small() }
+  prove every i in 0..cells.size { cells[i].fits_box_bound() }
 
   var top = cells[0].box.top, bottom = cells[0].box.bottom, most_thickness = 0
   for at, cell in cells {
@@ -278,7 +278,7 @@ fn shift_below(placed: [PlacedRow], groups: [Group], row: Row, source: ProofOnly
   var shift = placed.last()?.shift else 0
   var between = row.entry, left = placed.size
   spec least = shift
-  proof shift_limit_is_small(source, row)
+  proof shift_limit_fits_bound(source, row)
   proof if not placed.is_empty() { shift_is_limited(source, placed, placed.size - 1, row) }
   while left > 0 {
     decreases left
@@ -395,7 +395,9 @@ fn lack_between(upper: [Cell], lower: [Cell], between: Run, most_room: Int) -> I
 
 // Returns how many of a row's cells are some distance or more to the left of another cell.
 fn count_before(cells: [Cell], other: Cell, distance: Int) -> Int {
-  proved require run_rightward(cells) and other.is_small() and overflow.fits_room_bound(distance)
+  proved require run_rightward(cells)
+    and other.fits_box_bound()
+    and overflow.fits_room_bound(distance)
   claim 0 <= result <= cells.size
   claim every i in 0..result { cells[i].box.right + distance <= other.box.left }
 
@@ -404,7 +406,9 @@ fn count_before(cells: [Cell], other: Cell, distance: Int) -> Int {
 
 // Returns how much further down the lower of two cells has to be, or 0 if they're clear.
 fn lack(above: Cell, below: Cell, between: Run) -> Int {
-  proved require above.is_small() and below.is_small() and is_thickness(between.level.thickness)
+  proved require above.fits_box_bound()
+    and below.fits_box_bound()
+    and is_thickness(between.level.thickness)
   claim result == cell_lack(above, below, between)
 
   run = above.until_end.then(between).then(below.since_start)

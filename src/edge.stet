@@ -110,7 +110,7 @@ fn Edge.replace(edit self, stretch: Stretch, take steps: List<Step>) {
 
 // Pushes the edge out to a step, wherever it isn't that far out already.
 pub fn Edge.cover(edit self, step: Step) {
-  proved require step.is_near()
+  proved require step.fits_step_bound()
   claim every x: Int {
     reach_at(@steps, x) == further(reach_at(old @steps, x), step.reach_at(x))
   }
@@ -124,7 +124,7 @@ pub fn Edge.cover(edit self, step: Step) {
 
 // Makes the columns from left up to right the same as another edge's, gaps and all.
 pub fn Edge.paste(edit self, source: Edge, left: Int, right: Int) {
-  proved require left < right and is_near(left) and is_near(right)
+  proved require left < right and overflow.fits_step_bound(left) and overflow.fits_step_bound(right)
   claim every x: Int {
     reach_at(@steps, x) == reach_at(if left <= x < right { source.steps } else { old @steps }, x)
   }
@@ -137,7 +137,7 @@ pub fn Edge.paste(edit self, source: Edge, left: Int, right: Int) {
 // Returns the parts of some new steps that are in a range of columns, between the parts of the old
 // ones that are outside it.
 fn splice(touching: [Step], steps: [Step], left: Int, right: Int) -> List<Step> {
-  proved require left < right and is_near(left) and is_near(right)
+  proved require left < right and overflow.fits_step_bound(left) and overflow.fits_step_bound(right)
   proved require are_in_order(touching)
     and every step in touching { left <= step.right and step.left <= right }
   proved require are_in_order(steps) and every step in steps { step.is_over(left, right) }
@@ -172,7 +172,7 @@ fn splice(touching: [Step], steps: [Step], left: Int, right: Int) -> List<Step> 
 // Returns the further of a step and of some others that it touches, in each of their columns.
 fn merge(touching: [Step], step: Step) -> List<Step> {
   require step.left < step.right
-  proved require step.is_near()
+  proved require step.fits_step_bound()
   proved require are_in_order(touching)
     and every other in touching { step.left <= other.right and other.left <= step.right }
   claim is_merged(touching, step, result)
@@ -209,7 +209,7 @@ fn merge(touching: [Step], step: Step) -> List<Step> {
 }
 
 fn join(edit steps: List<Step>, step: Step) {
-  proved require step.is_near()
+  proved require step.fits_step_bound()
   proved require are_in_order(steps)
     and (step.left >= step.right or every other in steps { other.right <= step.left })
   claim are_in_order(steps)
@@ -239,7 +239,7 @@ fn join(edit steps: List<Step>, step: Step) {
 pub fn Edge.over(self, left: Int, right: Int) -> List<Step> {
   require left < right
   claim every step in result {
-    @steps.has(step) and step.is_near() and step.is_over(left, right)
+    @steps.has(step) and step.fits_step_bound() and step.is_over(left, right)
   }
 
   claim are_in_order(result)
@@ -368,7 +368,7 @@ fn ends_inward(steps: [Movable]) -> Bool {
 }
 
 fn can_join(inner: Movable, outer: Step, min_step: Int) -> Bool {
-  proved require inner.step.is_near() and outer.is_near()
+  proved require inner.step.fits_step_bound() and outer.fits_step_bound()
 
   rise = outer.reach - inner.step.reach
   width = inner.step.right - inner.step.left

@@ -1,5 +1,6 @@
 // The bounds that keep every number inside an Int. Each is followed by a claim that says how it
 // comes from those before it. None of this runs.
+import ./geometry { Rect }
 
 // The limits that README.md gives a caller. text.stet and tree.stet check constants of their own,
 // and mustn't use these, so that a slip in either place fails a proof.
@@ -65,9 +66,19 @@ pub spec fn fits_shift_bound(shift: Int) -> Bool { 0 <= shift <= shift_bound }
 
 pub spec fn fits_room_bound(room: Int) -> Bool { -room_bound <= room <= room_bound }
 
+pub spec fn fits_box_bound(side: Int) -> Bool { -position_bound <= side <= box_bound }
+
+// Whether a box could be a piece of text.
+pub spec fn is_text_box(box: Rect) -> Bool {
+  -position_bound <= box.left <= box.right <= box_bound
+    and -position_bound <= box.top <= box.bottom <= box_bound
+}
+
 pub spec fn fits_row_bound(reach: Int) -> Bool { -position_bound <= reach <= row_bound }
 
 // Whether a shape could reach this far in a column.
 pub spec fn fits_shape_bound(x: Int, reach: Int) -> Bool {
   -shape_bound <= x <= shape_bound and reach <= shape_bound
 }
+
+pub spec fn fits_step_bound(position: Int) -> Bool { -step_bound <= position <= step_bound }

@@ -44,7 +44,7 @@ pub fn Side.opposite(self) -> Side {
 
 // This side of a box, as a step.
 pub fn Side.of(self, box: Rect) -> Step {
-  proved require is_near(box)
+  proved require overflow.is_text_box(box)
 
   Step { left: box.left, right: box.right, reach: if self is :top { -box.top } else { box.bottom } }
 }
@@ -56,7 +56,7 @@ pub fn Shape.edge(self, side: Side) -> edit Edge {
 pub fn Shape.is_long(self) -> Bool { @top.is_long() or @bottom.is_long() }
 
 fn Shape.add_box(edit self, box: Rect, padding: Int) {
-  proved require @is_solid() and is_near(box) and overflow.is_size(padding)
+  proved require @is_solid() and overflow.is_text_box(box) and overflow.is_size(padding)
   proved require padding > 0 or box.top < box.bottom
   claim every side: Side, x: Int {
     @reach_at(side, x) == further((old self).reach_at(side, x), box_reach(box, padding, side, x))
@@ -72,7 +72,7 @@ fn Shape.add_box(edit self, box: Rect, padding: Int) {
 // span further out still has to go around it, so it's kept for that.
 fn Shape.add_piece(edit self, piece: Piece, padding: Int, edit slivers: List<Piece>) {
   spec box = piece.box
-  proved require @is_solid() and is_near(box) and overflow.is_size(padding)
+  proved require @is_solid() and overflow.is_text_box(box) and overflow.is_size(padding)
   spec is_sliver = padding == 0 and (box.left == box.right or box.top == box.bottom)
   claim slivers == if is_sliver { old slivers + [piece] } else { old slivers }
   claim every side: Side, x: Int {

@@ -166,7 +166,7 @@ fn smooth_edge(
   clearance: Clearance,
   min_step: Int,
 ) {
-  proved require clearance.is_small()
+  proved require clearance.fits_measure_limit()
     and if parent is some(outer) { is_beyond(outer.steps, own.steps, clearance.standoff) }
   claim is_pushed_out((old own).steps, own.steps)
   claim if has_headroom((old own).steps) { has_headroom(own.steps) }
@@ -191,7 +191,7 @@ fn smooth_edge(
 // Returns how far out a step can go, clear of what faces it and well inside its parent.
 fn limit_of(step: Step, facing: Facing, parent: Ceiling?, clearance: Clearance) -> Int {
   require step.left < step.right
-  proved require step.is_near() and clearance.is_small()
+  proved require step.fits_step_bound() and clearance.fits_measure_limit()
   claim is_limit(result, step, facing, parent, clearance)
 
   Clearance { margin, standoff } = clearance

@@ -92,11 +92,11 @@ pub spec fn are_lines_stacked(fragments: [Fragment]) -> Bool {
 // What stays true of the text as room is made in it.
 pub spec fn is_well_formed(fragments: [Fragment]) -> Bool {
   opaque
-  is_in_order(fragments) and every f in fragments { f.is_near() }
+  is_in_order(fragments) and every f in fragments { f.fits_position_bound() }
 }
 
 // Whether a fragment is no further out than making room can take it.
-pub spec fn Fragment.is_near(self) -> Bool {
+pub spec fn Fragment.fits_position_bound(self) -> Bool {
   -overflow.measure_limit < @x <= overflow.position_bound
     and -overflow.measure_limit < @y <= overflow.position_bound
     and overflow.is_size(@width)

@@ -9,7 +9,9 @@ spec fn is_spaced(list: [listing.Entry], given: [Fragment], moved: [Fragment]) -
 }
 
 proof fn order_is_kept(given: [Fragment], moved: [Fragment]) {
-  require text.is_well_formed(given), keeps_lines(given, moved), every f in moved { f.is_near() }
+  require text.is_well_formed(given),
+    keeps_lines(given, moved),
+    every f in moved { f.fits_position_bound() }
   claim text.is_in_order(moved) and text.is_well_formed(moved)
 
   // A later line moves down at least as far as an earlier one.

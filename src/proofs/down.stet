@@ -24,16 +24,11 @@ spec fn is_on_one_line(fragments: [Fragment], start: Int, end: Int) -> Bool {
     and (end == fragments.size or fragments[end].line != fragments[start].line)
 }
 
-// Sums of a few of these can't overflow.
-spec fn is_near(position: Int) -> Bool {
-  -overflow.position_bound <= position <= overflow.box_bound
-}
-
-spec fn Cell.is_small(self) -> Bool {
-  is_near(@box.left)
-    and is_near(@box.top)
-    and is_near(@box.right)
-    and is_near(@box.bottom)
+spec fn Cell.fits_box_bound(self) -> Bool {
+  overflow.fits_box_bound(@box.left)
+    and overflow.fits_box_bound(@box.top)
+    and overflow.fits_box_bound(@box.right)
+    and overflow.fits_box_bound(@box.bottom)
     and is_thickness(@level.thickness)
     and is_thickness(@since_start.level.thickness)
     and is_thickness(@until_end.level.thickness)
@@ -42,7 +37,7 @@ spec fn Cell.is_small(self) -> Bool {
 spec fn is_cell_of(source: Source, cell: Cell, piece: Int) -> Bool {
   is_piece(source.fragments, piece)
     and area_of(source.fragments, piece).is_box(cell.box)
-    and cell.is_small()
+    and cell.fits_box_bound()
     and cell.is_space == (piece % 2 == 1)
     and cell.level.is_around(source.list, first_of(piece), last_of(piece))
 }
@@ -67,8 +62,8 @@ spec fn is_row(source: Source, row: Row) -> Bool {
       and row.cells.size == 2 * (row.end - row.start) - 1
       and (row.start == 0 or row.entry.is_from(source.list, row.start - 1, row.start))
       and row.whole.is_from(source.list, row.start, row.end - 1)
-      and is_near(row.top)
-      and is_near(row.bottom)
+      and overflow.fits_box_bound(row.top)
+      and overflow.fits_box_bound(row.bottom)
       and is_thickness(row.most_thickness)
   }
 
@@ -76,8 +71,8 @@ spec fn is_row(source: Source, row: Row) -> Bool {
     and row.cells.size == 2 * (row.end - row.start) - 1
     and (row.start == 0 or row.entry.is_from(source.list, row.start - 1, row.start))
     and row.whole.is_from(source.list, row.start, row.end - 1)
-    and is_near(row.top)
-    and is_near(row.bottom)
+    and overflow.fits_box_bound(row.top)
+    and overflow.fits_box_bound(row.bottom)
     and is_thickness(row.most_thickness)
     and every at in 0..row.cells.size { is_cell_in(source, row, at) }
 }
@@ -250,7 +245,7 @@ spec fn are_apart(a: Cell, b: Cell, distance: Int) -> Bool {
 
 spec fn run_rightward(cells: [Cell]) -> Bool {
   cells.size > 0
-    and (every i in 0..cells.size { cells[i].is_small() })
+    and (every i in 0..cells.size { cells[i].fits_box_bound() })
     and every j in 0..cells.size {
       every i in 0..j { is_left_of(cells[i], cells[j]) }
     }
@@ -666,7 +661,7 @@ spec fn shift_limit(source: Source, row: Row) -> Int {
     + listing.allowance_passed(source.list, row.end - 1)
 }
 
-proof fn shift_limit_is_small(source: Source, row: Row) {
+proof fn shift_limit_fits_bound(source: Source, row: Row) {
   require source.is_good(), is_row(source, row)
   claim overflow.fits_shift_bound(shift_limit(source, row))
 

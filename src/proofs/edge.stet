@@ -1,14 +1,15 @@
 part of edge
 
-// Steps stay this near to 0, so the distance between any two fits an Int.
-pub spec fn is_near(position: Int) -> Bool {
-  -overflow.step_bound <= position <= overflow.step_bound
+pub spec fn Step.fits_step_bound(self) -> Bool {
+  overflow.fits_step_bound(@left)
+    and overflow.fits_step_bound(@right)
+    and overflow.fits_step_bound(@reach)
 }
 
-pub spec fn Step.is_near(self) -> Bool { is_near(@left) and is_near(@right) and is_near(@reach) }
-
 pub spec fn are_in_order(steps: [Step]) -> Bool {
-  (every i in 0..steps.size { steps[i].left < steps[i].right and steps[i].is_near() })
+  (every i in 0..steps.size {
+    steps[i].left < steps[i].right and steps[i].fits_step_bound()
+  })
     and every j in 0..steps.size {
       every i in 0..j { steps[i].right <= steps[j].left }
     }
@@ -65,7 +66,7 @@ spec fn is_merged(touching: [Step], step: Step, merged: [Step]) -> Bool {
 
 spec fn run_rightward(steps: [Movable]) -> Bool {
   (every i in 0..steps.size {
-    steps[i].step.left < steps[i].step.right and steps[i].step.is_near()
+    steps[i].step.left < steps[i].step.right and steps[i].step.fits_step_bound()
   })
     and every j in 0..steps.size {
       every i in 0..j { steps[i].step.right <= steps[j].step.left }

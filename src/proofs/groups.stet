@@ -35,7 +35,7 @@ proof fn row_is_group(source: Source, placed: [PlacedRow], at: Int) {
     and (row.start == 0) == (at == 0)
   claim at == 0 or row.entry.then(row.whole).is_from(source.list, row.start - 1, row.end - 1)
 
-  shift_limit_is_small(source, row)
+  shift_limit_fits_bound(source, row)
   if at > 0 {
     runs_join(source.list, row.entry, row.whole, row.start - 1, row.start, row.end - 1)
   }

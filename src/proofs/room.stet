@@ -15,7 +15,7 @@ pub proof fn fragments_are_in_order(fragments: [Fragment], i: Int, j: Int) {
   require text.is_well_formed(fragments), 0 <= i <= j < fragments.size
   decreases j - i
   claim fragments[i].line <= fragments[j].line
-  claim fragments[i].is_near() and fragments[j].is_near()
+  claim fragments[i].fits_position_bound() and fragments[j].fits_position_bound()
   claim if i < j and fragments[i].line == fragments[j].line {
     fragments[i].x + fragments[i].width <= fragments[j].x
   }

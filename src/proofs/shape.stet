@@ -24,25 +24,19 @@ pub spec fn are_within(a: Int?, b: Int?, margin: Int) -> Bool {
   a is some(p) and b is some(q) and p + q + margin > 0
 }
 
-// Whether a box could be a piece of text.
-pub spec fn is_near(box: Rect) -> Bool {
-  -overflow.position_bound <= box.left <= box.right <= overflow.box_bound
-    and -overflow.position_bound <= box.top <= box.bottom <= overflow.box_bound
-}
-
 spec fn are_pieces(pieces: [Piece], fragments: [Fragment]) -> Bool {
   every piece in pieces {
     room.is_piece(fragments, piece.number)
       and room.area_of(fragments, piece.number).is_box(piece.box)
-      and is_near(piece.box)
+      and overflow.is_text_box(piece.box)
   }
 }
 
 pub spec fn can_pad(steps: [Step], padding: Int) -> Bool {
   every step in steps {
-    edge.is_near(step.left - padding)
-      and edge.is_near(step.right + padding)
-      and edge.is_near(step.reach + padding)
+    overflow.fits_step_bound(step.left - padding)
+      and overflow.fits_step_bound(step.right + padding)
+      and overflow.fits_step_bound(step.reach + padding)
   }
 }
 

@@ -8,7 +8,7 @@ spec fn is_pushed_out(before: [Step], after: [Step]) -> Bool {
   }
 }
 
-spec fn Clearance.is_small(self) -> Bool {
+spec fn Clearance.fits_measure_limit(self) -> Bool {
   overflow.is_size(@margin) and overflow.is_size(@standoff)
 }
 

@@ -340,7 +340,7 @@ proof fn tight_shapes_are_stacked(shapes: [Shape], list: [Entry], fragments: [Fr
   }
 }
 
-proof fn needed_reach_is_near(
+proof fn needed_reach_fits_bound(
   list: [Entry],
   fragments: [Fragment],
   at: Int,
@@ -374,7 +374,7 @@ proof fn tight_shape_has_headroom(
     if edge.reach_at(shape.steps(side), x) is some(reach) { overflow.fits_shape_bound(x, reach) }
   } by {
     if shape.reach_at(side, x) is some(found) {
-      needed_reach_is_near(list, fragments, at, side, x, found)
+      needed_reach_fits_bound(list, fragments, at, side, x, found)
     }
   }
 }
