@@ -1,7 +1,13 @@
 // An edge that's kept ready for smoothing while it changes, a few columns at a time.
+//
+// A dent is a step that's short of both of its neighbors, and that can join the one on its right.
+// Smoothing always starts by filling those, so its result is the same if some of them have been
+// filled already. That's what lets a chain of spans fill each dent once, and not once for each
+// span.
 import ./edge { Edge, Step, reach_at }
 import ./overflow
 import ./shape { is_at_least }
+import ./smoothing
 
 // An edge, and the same one with its dents filled. Both are smoothed to the same thing, but a long
 // line of uneven words has thousands of steps in the first, and only a few in the second.
@@ -99,7 +105,12 @@ pub fn DentedEdge.fill(edit self, ceiling: Edge, except: Edge, min_step: Int) {
     limits.push(limit_of(step, ceiling, except))
   }
 
-  @filled.smooth(min_step, limits, :dents)
+  smoothing.start_smoothing(edit @filled, min_step, limits, is_dent)
+}
+
+// Whether a step that could join the one on its right is also short of the one on its left.
+fn is_dent(left: Step?, step: Step) -> Bool {
+  left is some(outer) and outer.right == step.left and step.reach < outer.reach
 }
 
 spec fn is_limit(limit: Int, step: Step, ceiling: Edge, except: Edge) -> Bool {

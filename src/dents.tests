@@ -1,4 +1,5 @@
 import random { Rng }
+import ./edge { Small, edge_of }
 
 fn random_edge(edit rng: Rng) -> Edge {
   var edge = Edge(), left = 0
@@ -18,7 +19,7 @@ fn level(left: Int, right: Int, reach: Int) -> Edge {
 }
 
 fn smoothed(take edge: Edge, min_step: Int) -> List<Step> {
-  edge.smooth(min_step, List.filled(edge.list().size, 9))
+  smoothing.smooth(edit edge, min_step, List.filled(edge.list().size, 9))
   edge.list()
 }
 
@@ -43,4 +44,24 @@ test "a line of uneven words stays a few steps as it loses them" {
     dented.fill(level(0, 1000, 2), except: Edge(), min_step: 2)
     expect dented.exact.list().size == x and dented.filled.list().size <= 5
   }
+}
+
+test "a dent is filled up to its right side, and the ends and slopes stay" {
+  var edge = edge_of([(2, 0), (2, 3), (2, 2), (2, 1), (2, 2), (2, 4), (2, 1)])
+  smoothing.start_smoothing(edit edge, 5, List.filled(7, 9), is_dent)
+  expect edge.list() == edge_of([(2, 0), (2, 3), (8, 4), (2, 1)]).list()
+}
+
+test "filling some of the dents first doesn't change how an edge is smoothed" (
+  drawn: List<(Small, Small, Bool)>,
+  limit: Small,
+  min_step: Small,
+) {
+  var plain = edge_of(drawn.map(((width, reach, _)) => (Int(width), Int(reach))))
+  var filled = copy plain
+  limits = List.filled_by(plain.list().size, at => if drawn[at].2 { Int(limit) } else { 0 })
+  smoothing.start_smoothing(edit filled, min_step, limits, is_dent)
+  smoothing.smooth(edit filled, min_step, List.filled(filled.list().size, Int(limit)))
+  smoothing.smooth(edit plain, min_step, List.filled(plain.list().size, Int(limit)))
+  expect filled.list() == plain.list()
 }

@@ -30,6 +30,14 @@ pub fn Edge.new() -> Edge {
   Edge {}
 }
 
+// Makes an edge from steps that already run from left to right.
+pub fn Edge.of(take steps: List<Step>) -> Edge {
+  proved require are_in_order(steps)
+  claim result.steps == old steps
+
+  Edge { steps: proof_only(steps), first: steps }
+}
+
 // Returns the steps, from left to right.
 pub fn Edge.list(self) -> List<Step> {
   claim result == @steps
@@ -272,121 +280,4 @@ pub fn Edge.over(self, left: Int, right: Int) -> List<Step> {
 
   proof one_more_block(@first, @later, to)
   found
-}
-
-// A step, and the furthest that it may be pushed out.
-type Movable { step: Step, limit: Int }
-
-// Which steps are smoothed. A dent is a step that's short of both of its neighbors, and that can
-// join the one on its right. Smoothing always starts by filling those, so the result is the same
-// if some of them have been filled already.
-pub type Smoothing = all_steps | dents
-
-// Removes each step that's narrower than min_step, or is less than that short of its neighbor, by
-// pushing it out to that neighbor. A step is never pushed beyond its limit.
-pub fn Edge.smooth(edit self, min_step: Int, limits: [Int], which: Smoothing = :all_steps) {
-  proved require limits.size == @steps.size
-  claim every x: Int {
-    (reach_at(@steps, x) is none) == (reach_at(old @steps, x) is none)
-  }
-
-  claim every at, step in old @steps {
-    every x in step.left..step.right {
-      reach_at(@steps, x) is some(reach)
-        and (reach == step.reach or step.reach < reach <= limits[at])
-    }
-  }
-
-  // A step only goes as far as another one already does.
-  claim every step in @steps {
-    any other in old @steps { step.reach <= other.reach }
-  }
-
-  listed = @list()
-  var steps = List.filled_by(listed.size, at => Movable { step: listed[at], limit: limits[at] })
-  spec given = steps
-  loop {
-    decreases steps.size
-
-    // Each column stays between its first reach and its limit.
-    invariant narrows(given, steps) and go_no_further(given, steps)
-
-    count = steps.size
-    steps = match which {
-      :all_steps => joined_both_ways(steps, min_step)
-      :dents => joined_rightward(steps, min_step, :dents)
-    }
-
-    if steps.size >= count or which is :dents { break }
-  }
-
-  smoothed = steps.map(movable => movable.step)
-  proof stays_in_bands(@steps, given, steps, smoothed)
-  self = Edge { steps: proof_only(smoothed), first: smoothed }
-}
-
-fn joined_both_ways(steps: [Movable], min_step: Int) -> List<Movable> {
-  proved require run_rightward(steps)
-  claim result.size <= steps.size and narrows(steps, result) and go_no_further(steps, result)
-
-  backward = mirrored(joined_rightward(steps, min_step, :all_steps))
-  mirrored(joined_rightward(backward, min_step, :all_steps))
-}
-
-// Joins steps to their neighbors on the right. Working outward like this stops as soon as a step is
-// wide enough, so a slope of many narrow steps becomes a few large ones and not a box.
-fn joined_rightward(steps: [Movable], min_step: Int, which: Smoothing) -> List<Movable> {
-  proved require run_rightward(steps)
-  claim result.size <= steps.size and narrows(steps, result) and go_no_further(steps, result)
-
-  var joined = List<Movable>()
-  for done, movable in steps {
-    invariant joined.size <= done and narrows(steps[..done], joined)
-    invariant joined.is_empty() or joined[joined.size - 1].step.right == steps[done - 1].step.right
-
-    var next = movable
-    while joined.last() is some(last) and can_join(last, next.step, min_step) {
-      invariant narrows(steps[..done + 1], joined + [next])
-
-      if which is :dents and last.step.reach < next.step.reach and not ends_inward(joined) { break }
-      next.step.left = last.step.left
-      next.limit = min(next.limit, last.limit)
-      joined.pop()
-    }
-
-    joined.push(next)
-  }
-
-  joined
-}
-
-// Whether the last of some steps touches the one before it, and is short of that.
-fn ends_inward(steps: [Movable]) -> Bool {
-  steps is [.., outer, inner]
-    and outer.step.right == inner.step.left
-    and inner.step.reach < outer.step.reach
-}
-
-fn can_join(inner: Movable, outer: Step, min_step: Int) -> Bool {
-  proved require inner.step.fits_step_bound() and outer.fits_step_bound()
-
-  rise = outer.reach - inner.step.reach
-  width = inner.step.right - inner.step.left
-  inner.step.right == outer.left
-    and (rise == 0 or rise > 0 and min(rise, width) < min_step and outer.reach <= inner.limit)
-}
-
-fn mirrored(take steps: List<Movable>) -> List<Movable> {
-  proved require run_rightward(steps)
-  claim result.size == (old steps).size and run_rightward(result)
-  claim go_no_further(old steps, result)
-  claim every x: Int { band_at(result, x) == band_at(old steps, -x - 1) }
-
-  steps.reverse()
-  for edit movable in steps {
-    movable.step = Step { ..movable.step, left: -movable.step.right, right: -movable.step.left }
-  }
-
-  proof mirror_bands(old steps, steps)
-  steps
 }

@@ -10,6 +10,7 @@ import ./shape {
   LeastShapes, Shape, Side, are_all_stacked, are_within, has_headroom, hold_their_spans,
   is_at_least, is_beyond, keep_the_rules,
 }
+import ./smoothing
 import ./text { Fragment }
 import ./tree { Item, Tree, is_whole_node }
 
@@ -184,7 +185,7 @@ fn smooth_edge(
     limits.push(limit_of(step, facing, parent, clearance))
   }
 
-  own.smooth(min_step, limits)
+  smoothing.smooth(edit own, min_step, limits)
   proof if has_headroom((old own).steps) { smoothing_keeps_headroom((old own).steps, own.steps) }
 }
 
