@@ -1,33 +1,29 @@
 // A finished edge, which can say how far it reaches across many steps without looking at each.
 import ./edge { Edge, Step, reach_at }
+import ./groups { Group, pair_to_join }
 import ./overflow
 
-// A step and some of those just before it. The sizes are powers of two, as in a Fenwick tree.
-type Group { size: StepCount, least_reach: Int }
+// Its summary is the least reach of its steps.
+type StepGroup = Group<Int>
 
-// This shows an importer that a loop over groups ends, without proving any claims.
-type StepCount = Int where it >= 1
-
-pub type Ceiling { pub readonly steps: List<Step>, groups: List<Group> }
+pub type Ceiling { pub readonly steps: List<Step>, groups: List<StepGroup> }
   claim edge.are_in_order(@steps) and @groups.size == @steps.size and are_groups(@groups, @steps)
 
 pub fn Ceiling.new(outer: Edge) -> Ceiling {
   claim result.steps == outer.steps
 
   steps = outer.list()
-  var groups = List<Group>()
+  var groups = List<StepGroup>()
   for last, step in steps {
     invariant groups.size == last and are_groups(groups, steps)
 
-    var size = 1, least_reach = step.reach
-    while size <= last and groups[last - size].size == size {
-      decreases last - size
-
-      least_reach = min(least_reach, groups[last - size].least_reach)
-      size *= 2
+    var group = Group { size: 1, summary: step.reach }
+    if pair_to_join(groups) is some((first, second)) {
+      group.size += first.size + second.size
+      group.summary = min(step.reach, min(first.summary, second.summary))
     }
 
-    groups.push(Group { size, least_reach })
+    groups.push(group)
   }
 
   Ceiling { steps, groups }
@@ -52,7 +48,7 @@ pub fn Ceiling.least_reach(self, left: Int, right: Int) -> Int? {
 
     group = @groups[end - 1]
     is_inside = group.size <= end - start
-    least = min(least, if is_inside { group.least_reach } else { @steps[end - 1].reach })
+    least = min(least, if is_inside { group.summary } else { @steps[end - 1].reach })
     end -= if is_inside { group.size } else { 1 }
   }
 
@@ -65,6 +61,6 @@ spec fn is_group(size: Int, least_reach: Int, steps: [Step], last: Int) -> Bool 
     and every i in last + 1 - size..last + 1 { least_reach <= steps[i].reach }
 }
 
-spec fn are_groups(groups: [Group], steps: [Step]) -> Bool {
-  every at, group in groups { is_group(group.size, group.least_reach, steps, at) }
+spec fn are_groups(groups: [StepGroup], steps: [Step]) -> Bool {
+  every at, group in groups { is_group(group.size, group.summary, steps, at) }
 }

@@ -5,13 +5,14 @@
 // be that far below the earlier one. So in any column, outlines are stacked in reading order, which
 // is what lets each be described by just its top and bottom edges.
 import ./geometry { Rect }
+import ./groups { Group, pair_to_join }
 import ./listing { Entry }
 import ./overflow { is_thickness }
 import ./room { area_of, first_of, is_piece, last_of }
 import ./text { Fragment, space_between }
 import ./tree { Level, Run, Tree, runs_join }
 
-part proofs/down, proofs/groups
+part proofs/down, proofs/row_groups
 
 // A fragment, or the space between two of them. A space is at the level of the spans around both of
 // its neighbors.
@@ -41,17 +42,13 @@ type PlacedRow {
   reach: Int,  // The lowest that this line or an earlier one goes, with its thickness.
 }
 
-// A row and some of those just above it, which a later row can pass over all at once. It's a row
-// alone, or a row and two groups of one size, so a few lead from any row to one that's in its way.
-// That keeps a wide margin fast, and padding that reaches across lines with no height.
-type Group {
-  size: RowCount,
-  run: Run,    // From the end of the row before its first, if there is one.
-  reach: Int,  // The lowest that any of its rows goes, with its thickness.
-}
+// A row and some of those just above it, which a later row can pass over all at once.
+type RowGroup = Group<Extent>
 
-// This shows an importer that a loop over groups ends, without proving any claims.
-type RowCount = Int where it >= 1
+type Extent {
+  run: Run,    // From the end of the row before the first, if there is one.
+  reach: Int,  // The lowest that any of the rows goes, with its thickness.
+}
 
 // Moves each line down until its outlines clear those above it. The lines below move along, so no
 // two get closer together.
@@ -65,7 +62,7 @@ pub fn spread(fragments: [Fragment], tree: Tree) -> List<Fragment> {
   claim room.has_least_room_between_lines(tree.list, fragments, result)
 
   spec source = Source { list: tree.list, fragments }
-  var moved = List<Fragment>(), placed = List<PlacedRow>(), groups = List<Group>()
+  var moved = List<Fragment>(), placed = List<PlacedRow>(), groups = List<RowGroup>()
   while moved.size < fragments.size {
     decreases fragments.size - moved.size
 
@@ -221,7 +218,7 @@ fn cells_of(fragments: [Fragment], tree: Tree, start: Int, end: Int) -> List<Cel
 }
 
 // Returns the group that ends with the last row, given those of all the rows before it.
-fn last_group(placed: [PlacedRow], groups: [Group], source: ProofOnly<Source>) -> Group {
+fn last_group(placed: [PlacedRow], groups: [RowGroup], source: ProofOnly<Source>) -> RowGroup {
   require placed.size == groups.size + 1
   proved require source.is_good()
     and are_placed(source, placed)
@@ -230,43 +227,32 @@ fn last_group(placed: [PlacedRow], groups: [Group], source: ProofOnly<Source>) -
 
   last = placed[groups.size]
   proof row_is_group(source, placed, groups.size)
-  var group = Group {
-    size: 1,
-    run: if groups.is_empty() { last.row.whole } else { last.row.entry.then(last.row.whole) },
-    reach: last.row.bottom + last.shift + last.row.most_thickness,
+  run = if groups.is_empty() { last.row.whole } else { last.row.entry.then(last.row.whole) }
+  reach = last.row.bottom + last.shift + last.row.most_thickness
+  alone: RowGroup = Group { size: 1, summary: Extent { run, reach } }
+  (first, second) = pair_to_join(groups) else return alone
+
+  proof groups_join(source, placed, second, alone, groups.size)
+  proof groups_join(source, placed, first, joined(second, alone), groups.size)
+  joined(first, joined(second, alone))
+}
+
+inline fn joined(above: RowGroup, below: RowGroup) -> RowGroup {
+  (upper, lower) = (above.summary, below.summary)
+  Group {
+    size: above.size + below.size,
+    summary: Extent { run: upper.run.then(lower.run), reach: max(upper.reach, lower.reach) },
   }
-
-  var left = groups.size, size = 1
-  if groups.last() is some(above)
-      and above.size < left
-      and groups[left - above.size - 1].size == above.size {
-    size = 2 * above.size + 1
-  }
-
-  while left > 0 and group.size < size {
-    decreases left
-
-    // The group only ever takes in whole groups above it.
-    invariant is_group(source, placed, group, groups.size) and left == group.first(groups.size)
-
-    above = groups[left - 1]
-    left -= above.size
-    spec below = group
-    group = Group {
-      size: above.size + group.size,
-      run: above.run.then(group.run),
-      reach: max(above.reach, group.reach),
-    }
-
-    proof groups_join(source, placed, above, below, groups.size, group)
-  }
-
-  group
 }
 
 // Returns how far a row has to move down. An outline can reach past a short line, so this looks at
 // every row above that's near enough to matter.
-fn shift_below(placed: [PlacedRow], groups: [Group], row: Row, source: ProofOnly<Source>) -> Int {
+fn shift_below(
+  placed: [PlacedRow],
+  groups: [RowGroup],
+  row: Row,
+  source: ProofOnly<Source>,
+) -> Int {
   proved require source.is_good()
     and are_placed(source, placed)
     and is_row(source, row)
@@ -308,10 +294,10 @@ fn shift_below(placed: [PlacedRow], groups: [Group], row: Row, source: ProofOnly
 
     group = groups[at]
     proof group_is_above(source, placed, group, at, row, between)
-    extra = most_extra(group.run, between, row.whole)
-    if group.reach + row.most_thickness + extra <= row.top + shift {
+    extra = most_extra(group.summary.run, between, row.whole)
+    if group.summary.reach + row.most_thickness + extra <= row.top + shift {
       proof group_is_cleared(source, placed, group, at, row, between, shift)
-      between = group.run.then(between)
+      between = group.summary.run.then(between)
       left -= group.size
       continue
     }
