@@ -246,7 +246,8 @@ inline fn joined(above: RowGroup, below: RowGroup) -> RowGroup {
 }
 
 // Returns how far a row has to move down. An outline can reach past a short line, so this looks at
-// every row above that's near enough to matter.
+// every row above that's near enough to matter. Going upward, it first tries to pass over all the
+// rows that are left, then over a group of them, and only then looks at one row.
 fn shift_below(
   placed: [PlacedRow],
   groups: [RowGroup],
@@ -269,66 +270,96 @@ fn shift_below(
   while left > 0 {
     decreases left
     invariant left == 0 or between.is_from(source.list, placed[left - 1].row.end - 1, row.start)
-    invariant shift >= least
+    invariant least <= shift <= shift_limit(source, row)
       and every i in left..placed.size { clears(source, placed[i], row, shift) }
     invariant shift == least or any i in 0..placed.size { rests_on(source, placed[i], row, shift) }
 
     at = left - 1
-    upper = placed[at]
+    (upper, group) = (placed[at], groups[at].summary)
     proof shift_is_limited(source, placed, at, row)
     proof rows_are_in_order(source, placed, at, placed.size - 1)
-    if upper.reach + row.most_thickness <= row.top + shift {
-      prove every i in 0..at + 1 { clears(source, placed[i], row, shift) } by {
-        rows_are_in_order(source, placed, i, at)
-        thickness_limits_room(source, placed[i].row, row)
-        row_lack_is_limited(
-          source,
-          placed[i].row,
-          row,
-          placed[i].row.most_thickness + row.most_thickness,
-        )
-      }
-
+    if clears_all_rows(upper, row, shift) {
+      proof all_rows_are_cleared(source, placed, at, row, shift)
       break
     }
 
-    group = groups[at]
-    proof group_is_above(source, placed, group, at, row, between)
-    extra = most_extra(group.summary.run, between, row.whole)
-    if group.summary.reach + row.most_thickness + extra <= row.top + shift {
-      proof group_is_cleared(source, placed, group, at, row, between, shift)
-      between = group.summary.run.then(between)
-      left -= group.size
-      continue
+    proof group_is_above(source, placed, groups[at], at, row, between)
+    if clears_group(group, row, between, shift) {
+      proof group_is_cleared(source, placed, groups[at], at, row, between, shift)
+      between = group.run.then(between)
+      left -= groups[at].size
+    } else {
+      proof levels_across_rows(source, upper.row, row, between)
+      shift = shift_to_clear(upper, row, between, shift, source)
+      between = upper.row.entry.then(upper.row.whole).then(between)
+      left = at
     }
-
-    proof levels_are_limited(source, upper.row, row)
-    most_room = upper.row.most_thickness
-      + row.most_thickness
-      + most_extra(upper.row.whole, between, row.whole)
-    proof runs_limit_room(
-      source,
-      upper.row,
-      row,
-      upper.row.whole,
-      between,
-      upper.row.start,
-      upper.row.end - 1,
-      most_room,
-    )
-    proof levels_across_rows(source, upper.row, row, between)
-    if upper.row.bottom + upper.shift + most_room > row.top + shift {
-      proof rows_can_be_swept(source, upper.row, row, between, most_room)
-      most = lack_between(upper.row.cells, row.cells, between, most_room)
-      proof most_lack_is_row_lack(source, upper.row, row, between, most)
-      shift = max(shift, upper.shift + most)
-    }
-
-    between = upper.row.entry.then(upper.row.whole).then(between)
-    left = at
   }
 
   shift
+}
+
+// Whether a row is clear of an upper one and of all those above that. This is the cheapest test,
+// and ends the search within a row or two in ordinary text. But it counts the outlines that two
+// rows share as if they lay between them, and one row that reaches far down spoils it for all the
+// others.
+fn clears_all_rows(upper: PlacedRow, row: Row, shift: Int) -> Bool {
+  proved require overflow.fits_row_bound(upper.reach) and row.fits_bounds(shift)
+
+  upper.reach + row.most_thickness <= row.top + shift
+}
+
+// Whether a row is clear of a group of rows. This looks at just those rows, and leaves out the
+// outlines that they share with it. Without it, each line of a fold under an outlined word, or of a
+// span with a wide margin, would visit all the lines before it.
+fn clears_group(group: Extent, row: Row, between: Run, shift: Int) -> Bool {
+  proved require overflow.fits_row_bound(group.reach) and row.fits_bounds(shift)
+  proved require is_thickness(group.run.level.thickness)
+    and is_thickness(between.level.thickness)
+    and is_thickness(row.whole.level.thickness)
+
+  group.reach + row.most_thickness + most_extra(group.run, between, row.whole) <= row.top + shift
+}
+
+// Returns a row's shift, raised as far as it takes to clear one upper row.
+fn shift_to_clear(
+  upper: PlacedRow,
+  row: Row,
+  between: Run,
+  shift: Int,
+  source: ProofOnly<Source>,
+) -> Int {
+  spec needed = upper.shift + row_lack(source, upper.row, row)
+  proved require are_rows(source, upper.row, row)
+    and between.is_from(source.list, upper.row.end - 1, row.start)
+  proved require 0 <= upper.shift <= shift and max(shift, needed) <= overflow.shift_bound
+  claim result == max(shift, needed)
+
+  proof levels_are_limited(source, upper.row, row)
+  most_room =
+    upper.row.most_thickness + row.most_thickness + most_extra(upper.row.whole, between, row.whole)
+  proof runs_limit_room(
+    source,
+    upper.row,
+    row,
+    upper.row.whole,
+    between,
+    upper.row.start,
+    upper.row.end - 1,
+    most_room,
+  )
+
+  // A group isn't clear if any one of its rows is in the way, so this row may still be. Testing
+  // that saves comparing the cells, which takes time for each word of a long line.
+  if upper.row.bottom + upper.shift + most_room <= row.top + shift {
+    proof row_lack_is_limited(source, upper.row, row, most_room)
+    return shift
+  }
+
+  proof rows_can_be_swept(source, upper.row, row, between, most_room)
+  most = lack_between(upper.row.cells, row.cells, between, most_room)
+  proof most_lack_is_row_lack(source, upper.row, row, between, most)
+  max(shift, upper.shift + most)
 }
 
 // Returns the most room that a cell of one run and a cell of a later one can need, beyond their own

@@ -34,6 +34,12 @@ spec fn Cell.fits_box_bound(self) -> Bool {
     and is_thickness(@until_end.level.thickness)
 }
 
+spec fn Row.fits_bounds(self, shift: Int) -> Bool {
+  overflow.fits_box_bound(@top)
+    and is_thickness(@most_thickness)
+    and overflow.fits_shift_bound(shift)
+}
+
 spec fn is_cell_of(source: Source, cell: Cell, piece: Int) -> Bool {
   is_piece(source.fragments, piece)
     and area_of(source.fragments, piece).is_box(cell.box)
@@ -386,6 +392,30 @@ spec fn clears(source: Source, upper: PlacedRow, lower: Row, shift: Int) -> Bool
 
 spec fn rests_on(source: Source, upper: PlacedRow, lower: Row, shift: Int) -> Bool {
   upper.shift + row_lack(source, upper.row, lower) == shift
+}
+
+proof fn all_rows_are_cleared(
+  source: Source,
+  placed: [PlacedRow],
+  last: Int,
+  row: Row,
+  shift: Int,
+) {
+  require are_placed(source, placed),
+    0 <= last < placed.size,
+    are_rows(source, placed[last].row, row)
+  require placed[last].shift <= shift, placed[last].reach + row.most_thickness <= row.top + shift
+
+  claim every i in 0..last + 1 { clears(source, placed[i], row, shift) } by {
+    rows_are_in_order(source, placed, i, last)
+    thickness_limits_room(source, placed[i].row, row)
+    row_lack_is_limited(
+      source,
+      placed[i].row,
+      row,
+      placed[i].row.most_thickness + row.most_thickness,
+    )
+  }
 }
 
 spec fn is_least_shift(source: Source, placed: [PlacedRow], row: Row, shift: Int) -> Bool {
