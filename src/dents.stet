@@ -19,14 +19,14 @@ pub fn DentedEdge.new(exact: Edge) -> DentedEdge {
   DentedEdge { exact, filled: exact }
 }
 
-// Whether each column is either as it should be, or has been filled no further than a ceiling.
-pub spec fn DentedEdge.is_under(self, ceiling: [Step]) -> Bool {
+// Whether each column is either as it should be, or has been filled no further than an outer edge.
+pub spec fn DentedEdge.is_inside(self, outer: [Step]) -> Bool {
   every x: Int {
     (exact, filled) = (reach_at(@exact.steps, x), reach_at(@filled.steps, x))
     filled == exact
       or exact is not none
         and is_at_least(filled, exact)
-        and is_at_least(reach_at(ceiling, x), filled)
+        and is_at_least(reach_at(outer, x), filled)
   }
 }
 
@@ -83,14 +83,14 @@ fn DentedEdge.hidden_step(self, x: Int) -> Step? {
   if @filled.over(x, x + 1).any(filled => filled.reach > step.reach) { step } else { none }
 }
 
-// Fills the dents that stay inside a ceiling, apart from those in some columns.
-pub fn DentedEdge.fill(edit self, ceiling: Edge, except: Edge, min_step: Int) {
+// Fills the dents that stay inside an outer edge, apart from those in some columns.
+pub fn DentedEdge.fill(edit self, outer: Edge, except: Edge, min_step: Int) {
   proved require every x: Int {
-    except.has_column(x) or is_at_least(reach_at(ceiling.steps, x), reach_at(@filled.steps, x))
+    except.has_column(x) or is_at_least(reach_at(outer.steps, x), reach_at(@filled.steps, x))
   }
 
-  proved require @is_under(ceiling.steps)
-  claim @exact.steps == (old @exact).steps and @is_under(ceiling.steps)
+  proved require @is_inside(outer.steps)
+  claim @exact.steps == (old @exact).steps and @is_inside(outer.steps)
   claim every x: Int {
     if except.has_column(x) {
       reach_at(@filled.steps, x) == reach_at((old @filled).steps, x)
@@ -100,9 +100,9 @@ pub fn DentedEdge.fill(edit self, ceiling: Edge, except: Edge, min_step: Int) {
   var limits = List<Int>()
   for done, step in @filled.list() {
     invariant limits.size == done
-      and every i in 0..done { is_limit(limits[i], @filled.steps[i], ceiling, except) }
+      and every i in 0..done { is_limit(limits[i], @filled.steps[i], outer, except) }
 
-    limits.push(limit_of(step, ceiling, except))
+    limits.push(limit_of(step, outer, except))
   }
 
   smoothing.start_smoothing(edit @filled, min_step, limits, is_dent)
@@ -110,21 +110,21 @@ pub fn DentedEdge.fill(edit self, ceiling: Edge, except: Edge, min_step: Int) {
 
 // Whether a step that could join the one on its right is also short of the one on its left.
 fn is_dent(left: Step?, step: Step) -> Bool {
-  left is some(outer) and outer.right == step.left and step.reach < outer.reach
+  left is some(side) and side.right == step.left and step.reach < side.reach
 }
 
-spec fn is_limit(limit: Int, step: Step, ceiling: Edge, except: Edge) -> Bool {
+spec fn is_limit(limit: Int, step: Step, outer: Edge, except: Edge) -> Bool {
   limit == step.reach or every x in step.left..step.right {
-    not except.has_column(x) and if reach_at(ceiling.steps, x) is some(reach) { limit <= reach }
+    not except.has_column(x) and if reach_at(outer.steps, x) is some(reach) { limit <= reach }
   }
 }
 
-fn limit_of(step: Step, ceiling: Edge, except: Edge) -> Int {
+fn limit_of(step: Step, outer: Edge, except: Edge) -> Int {
   require step.left < step.right
-  claim is_limit(result, step, ceiling, except)
+  claim is_limit(result, step, outer, except)
 
   if not except.over(step.left, step.right).is_empty() { return step.reach }
   var limit = Int.max_value()
-  for other in ceiling.over(step.left, step.right) { limit = min(limit, other.reach) }
+  for other in outer.over(step.left, step.right) { limit = min(limit, other.reach) }
   limit
 }

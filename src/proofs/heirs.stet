@@ -133,18 +133,16 @@ pub spec fn Heritage.exact_reach(self, side: Side, x: Int) -> Int? {
   if side is :top { reach_at(@top.exact.steps, x) } else { reach_at(@bottom.exact.steps, x) }
 }
 
-pub spec fn Heritage.is_under(self, ceiling: Shape) -> Bool {
-  @top.is_under(ceiling.top.steps)
-    and @bottom.is_under(ceiling.bottom.steps)
-    and every side: Side, x: Int {
-      is_at_least(ceiling.reach_at(side, x), @exact_reach(side, x))
-    }
+pub spec fn Heritage.is_inside(self, outer: Shape) -> Bool {
+  @top.is_inside(outer.top.steps)
+    and @bottom.is_inside(outer.bottom.steps)
+    and every side: Side, x: Int { is_at_least(outer.reach_at(side, x), @exact_reach(side, x)) }
 }
 
 // Whether a heritage has a span's least shape, and stays inside the shape that the span has now.
 pub spec fn Heritage.is_for(self, least: Shape, now: Shape) -> Bool {
   opaque
-  @is_under(now) and every side: Side, x: Int { @exact_reach(side, x) == least.reach_at(side, x) }
+  @is_inside(now) and every side: Side, x: Int { @exact_reach(side, x) == least.reach_at(side, x) }
 }
 
 pub proof fn growing_keeps_heritage(heritage: Heritage, least: Shape, before: Shape, after: Shape) {
