@@ -11,21 +11,21 @@ import ./smoothing
 
 // An edge, and the same one with its dents filled. Both are smoothed to the same thing, but a long
 // line of uneven words has thousands of steps in the first, and only a few in the second.
-pub data DentedEdge { exact: Edge, filled: Edge }
+pub data DentedEdge { tight: Edge, filled: Edge }
 
-pub fn DentedEdge.new(exact: Edge) -> DentedEdge {
-  claim result.exact.steps == exact.steps and result.filled.steps == exact.steps
+pub fn DentedEdge.new(tight: Edge) -> DentedEdge {
+  claim result.tight.steps == tight.steps and result.filled.steps == tight.steps
 
-  DentedEdge { exact, filled: exact }
+  DentedEdge { tight, filled: tight }
 }
 
 // Whether each column is either as it should be, or has been filled no further than an outer edge.
 pub spec fn DentedEdge.is_inside(self, outer: [Step]) -> Bool {
   every x: Int {
-    (exact, filled) = (reach_at(@exact.steps, x), reach_at(@filled.steps, x))
-    filled == exact
-      or exact is not none
-        and is_at_least(filled, exact)
+    (tight, filled) = (reach_at(@tight.steps, x), reach_at(@filled.steps, x))
+    filled == tight
+      or tight is not none
+        and is_at_least(filled, tight)
         and is_at_least(reach_at(outer, x), filled)
   }
 }
@@ -33,12 +33,12 @@ pub spec fn DentedEdge.is_inside(self, outer: [Step]) -> Bool {
 // Takes some columns from another edge, and leaves no dent filled in them or beside them.
 pub fn DentedEdge.paste(edit self, source: Edge, columns: Edge) {
   claim every x: Int {
-    reach_at(@exact.steps, x)
-      == reach_at(if columns.has_column(x) { source.steps } else { (old @exact).steps }, x)
+    reach_at(@tight.steps, x)
+      == reach_at(if columns.has_column(x) { source.steps } else { (old @tight).steps }, x)
   }
 
   claim every x: Int {
-    reach_at(@filled.steps, x) == reach_at(@exact.steps, x)
+    reach_at(@filled.steps, x) == reach_at(@tight.steps, x)
       or not columns.has_column(x)
         and reach_at(@filled.steps, x) == reach_at((old @filled).steps, x)
   }
@@ -46,8 +46,8 @@ pub fn DentedEdge.paste(edit self, source: Edge, columns: Edge) {
   runs = columns.list()
   for done, run in runs {
     invariant every x: Int {
-      reach_at(@exact.steps, x) == reach_at(
-        if reach_at(runs[..done], x) is none { (old @exact).steps } else { source.steps },
+      reach_at(@tight.steps, x) == reach_at(
+        if reach_at(runs[..done], x) is none { (old @tight).steps } else { source.steps },
         x,
       )
     }
@@ -69,17 +69,17 @@ pub fn DentedEdge.paste(edit self, source: Edge, columns: Edge) {
       right = step.right
     }
 
-    @exact.paste(source, run.left, run.right)
-    @filled.paste(@exact, left, right)
+    @tight.paste(source, run.left, run.right)
+    @filled.paste(@tight, left, right)
   }
 }
 
-// Returns the exact edge's step in a column, if that's been filled.
+// Returns the tight edge's step in a column, if that's been filled.
 fn DentedEdge.hidden_step(self, x: Int) -> Step? {
   proved require x < Int.max_value()
   claim if result is some(step) { step.fits_step_bound() }
 
-  step = try @exact.over(x, x + 1).first()
+  step = try @tight.over(x, x + 1).first()
   if @filled.over(x, x + 1).any(filled => filled.reach > step.reach) { step } else { none }
 }
 
@@ -90,7 +90,7 @@ pub fn DentedEdge.fill(edit self, outer: Edge, except: Edge, min_step: Int) {
   }
 
   proved require @is_inside(outer.steps)
-  claim @exact.steps == (old @exact).steps and @is_inside(outer.steps)
+  claim @tight.steps == (old @tight).steps and @is_inside(outer.steps)
   claim every x: Int {
     if except.has_column(x) {
       reach_at(@filled.steps, x) == reach_at((old @filled).steps, x)

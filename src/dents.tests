@@ -23,7 +23,7 @@ fn smoothed(take edge: Edge, min_step: Int) -> List<Step> {
   edge.list()
 }
 
-test "the filled edge is smoothed as the exact one is, however that changes" (seed: u32) {
+test "the filled edge is smoothed as the tight one is, however that changes" (seed: u32) {
   var rng = random.new(seed), dented = DentedEdge(random_edge(edit rng))
   min_step = rng.between(1, 5)
   for _ in 0..20 {
@@ -31,7 +31,7 @@ test "the filled edge is smoothed as the exact one is, however that changes" (se
     columns = level(left, left + rng.between(1, 5), 0)
     dented.paste(random_edge(edit rng), columns)
     dented.fill(level(0, 99, 9), except: columns, min_step)
-    expect smoothed(dented.filled, min_step) == smoothed(dented.exact, min_step)
+    expect smoothed(dented.filled, min_step) == smoothed(dented.tight, min_step)
   }
 }
 
@@ -42,7 +42,7 @@ test "a line of uneven words stays a few steps as it loses them" {
   for x in reverse 0..1000 {
     dented.paste(Edge(), level(x, x + 1, 0))
     dented.fill(level(0, 1000, 2), except: Edge(), min_step: 2)
-    expect dented.exact.list().size == x and dented.filled.list().size <= 5
+    expect dented.tight.list().size == x and dented.filled.list().size <= 5
   }
 }
 

@@ -33,8 +33,8 @@ pub fn outlines_of(
     and avoids_other_text(result, nesting.list, fragments)
   claim every outline in result { outline.is_roundable() }
 
-  least = shape.tight_shapes(fragments, nesting, sharing)
-  shapes = simplify.simplify(least, fragments, nesting, min_step)
+  tight = shape.tight_shapes(fragments, nesting, sharing)
+  shapes = simplify.simplify(tight, fragments, nesting, min_step)
 
   var outlines = List<Outline>()
   for at in 1..nesting.nodes.size {

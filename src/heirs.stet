@@ -20,16 +20,16 @@ pub type Sharing = off | where_it_pays | always
 pub data Difference {
   heir: Int,
   columns: Edge,  // These have the parent's other items in them, or their margins.
-  part: Shape,    // This is the heir's shape in those columns.
+  patch: Shape,   // This is the heir's shape in those columns.
 }
 
-// A span's least shape, as it's handed down.
+// A span's tight shape, as it's handed down.
 pub data Heritage { top: DentedEdge, bottom: DentedEdge }
 
-pub fn Heritage.new(least: Shape) -> Heritage {
-  claim result.is_for(least, least)
+pub fn Heritage.new(tight: Shape) -> Heritage {
+  claim result.is_for(tight, tight)
 
-  Heritage { top: DentedEdge(least.top), bottom: DentedEdge(least.bottom) }
+  Heritage { top: DentedEdge(tight.top), bottom: DentedEdge(tight.bottom) }
 }
 
 // Returns the child whose shape a span should take over, if there is one.
@@ -53,17 +53,17 @@ pub fn heir_of(at: Int, tree: Tree, shapes: [Shape], sharing: Sharing) -> Int? {
 }
 
 // Sharing takes several times as long as copying, for each step that the two shapes don't share.
-fn is_worth_sharing(node: Node, child: Node, least: Shape) -> Bool {
+fn is_worth_sharing(node: Node, child: Node, tight: Shape) -> Bool {
   proved require 0 <= node.start <= child.start <= child.end <= node.end
 
   (own, all) = (child.end - child.start, node.end - node.start)
-  least.is_long() and all - own <= all / 8
+  tight.is_long() and all - own <= all / 8
 }
 
-// Notes the part of an heir's shape that its parent will change by adding the rest of its items.
+// Notes the columns of an heir's shape that its parent will change by adding the rest of its items.
 pub fn Difference.new(
   heir: Int,
-  least: Shape,
+  tight: Shape,
   rest: Shape,
   node: Node,
   fragments: [Fragment],
@@ -72,7 +72,7 @@ pub fn Difference.new(
     if item is :fragment(index) { 0 <= index < fragments.size }
   }
 
-  claim result.heir == heir and result.has_part_of(least)
+  claim result.heir == heir and result.has_patch_of(tight)
   claim every x: Int {
     if rest.top.has_column(x) { result.columns.has_column(x) }
   }
@@ -99,43 +99,45 @@ pub fn Difference.new(
     }
   }
 
-  var part = Shape()
+  var patch = Shape()
   runs = columns.list()
   for done, run in runs {
     invariant every side: Side, x: Int {
-      if reach_at(runs[..done], x) is not none { part.reach_at(side, x) == least.reach_at(side, x) }
+      if reach_at(runs[..done], x) is not none {
+        patch.reach_at(side, x) == tight.reach_at(side, x)
+      }
     }
 
-    part.top.paste(least.top, run.left, run.right)
-    part.bottom.paste(least.bottom, run.left, run.right)
+    patch.top.paste(tight.top, run.left, run.right)
+    patch.bottom.paste(tight.bottom, run.left, run.right)
   }
 
-  Difference { heir, columns, part }
+  Difference { heir, columns, patch }
 }
 
 // Turns a span's heritage into its heir's, and returns a shape for the heir that will be simplified
-// just as its least one would. parent is the span's finished shape.
+// just as its tight one would. parent is the span's finished shape.
 pub fn Heritage.hand_down(
   edit self,
   difference: Difference,
   parent: Shape,
   min_step: Int,
-  least: ProofOnly<List<Shape>>,
+  tight: ProofOnly<List<Shape>>,
   at: ProofOnly<Int>,
 ) -> Shape {
-  proved require 0 <= at < least.size
-    and 0 <= difference.heir < least.size
-    and @is_for(least[at], parent)
-    and difference.leads(least[at], least[difference.heir])
-  claim @is_for(least[difference.heir], result)
-  claim is_filled(least[difference.heir], result, parent, difference.columns)
+  proved require 0 <= at < tight.size
+    and 0 <= difference.heir < tight.size
+    and @is_for(tight[at], parent)
+    and difference.leads(tight[at], tight[difference.heir])
+  claim @is_for(tight[difference.heir], result)
+  claim is_filled(tight[difference.heir], result, parent, difference.columns)
 
   // Outside those columns the heir has no neighbors, so only its parent could stop a dent's
   // filling.
-  Difference { columns, part, .. } = difference
-  @top.paste(part.top, columns)
+  Difference { columns, patch, .. } = difference
+  @top.paste(patch.top, columns)
   @top.fill(parent.top, except: columns, min_step)
-  @bottom.paste(part.bottom, columns)
+  @bottom.paste(patch.bottom, columns)
   @bottom.fill(parent.bottom, except: columns, min_step)
   Shape { top: @top.filled, bottom: @bottom.filled }
 }

@@ -1,4 +1,4 @@
-// The least shape that each span needs.
+// The tight shape that each span needs.
 import ./edge { Edge, Step, further }
 import ./geometry { Rect }
 import ./heirs { Difference, Sharing }
@@ -8,17 +8,17 @@ import ./room
 import ./text { Fragment, space_between }
 import ./tree { Item, Tree, every_item_is_listed, is_whole_node }
 
-part proofs/least, proofs/parts, proofs/shape, proofs/stacking
+part proofs/parts, proofs/shape, proofs/stacking, proofs/tight
 
 // Everything between two edges, which cover the same columns. So a shape has no holes, and it joins
 // its lines wherever one is above another.
 pub data Shape { top: Edge, bottom: Edge }
 
-// The least shape of each node. The first node isn't a span, so its shape is empty.
-pub data LeastShapes {
+// The tight shape of each node. The first node isn't a span, so its shape is empty.
+pub data TightShapes {
   shapes: List<Shape>,  // An heir's is empty here, since its parent has taken it over.
   differences: Map<Int, Difference>,  // There's one for each node that has an heir.
-  all: ProofOnly<List<Shape>>,  // This has the heirs' shapes too.
+  complete: ProofOnly<List<Shape>>,  // This is the same list, but has the heirs' shapes too.
 }
 
 // A fragment or a space, numbered as in room.stet.
@@ -154,24 +154,28 @@ inline fn padded(step: Step, padding: Int) -> Step {
 }
 
 // Children go first, so that a parent can add their shapes to its own, or take one over.
-pub fn tight_shapes(fragments: [Fragment], tree: Tree, sharing: Sharing) -> LeastShapes {
+pub fn tight_shapes(fragments: [Fragment], tree: Tree, sharing: Sharing) -> TightShapes {
   proved require tree.has_nodes(fragments.size) and text.is_well_formed(fragments)
   claim result.is_whole(tree.list, fragments)
-  claim hold_their_spans(result.all, tree.list, fragments) and have_headroom(result.all)
-  claim if room.has_room(tree.list, fragments) { are_all_stacked(result.all, tree.list, fragments) }
+  claim hold_their_spans(result.complete, tree.list, fragments) and have_headroom(result.complete)
+  claim if room.has_room(tree.list, fragments) {
+    are_all_stacked(result.complete, tree.list, fragments)
+  }
 
   var shapes = List.filled(tree.nodes.size, Shape()), slivers = List<Piece>()
   var differences = Map<Int, Difference>()
-  spec var all: [Shape] = shapes
+  spec var complete: [Shape] = shapes
   for at in reverse 1..tree.nodes.size {
     // A sliver's number says which spans hold it, so a shape only takes in its own.
     invariant are_pieces(slivers, fragments)
-    invariant all.size == shapes.size and are_ready(all, tree.list, fragments, at)
-    invariant every i in at..all.size { holds_span(all[i], all, tree.list, fragments, i) }
+    invariant complete.size == shapes.size and are_ready(complete, tree.list, fragments, at)
+    invariant every i in at..complete.size {
+      holds_span(complete[i], complete, tree.list, fragments, i)
+    }
 
     // No shape goes further than its text needs, which is what keeps it off its siblings.
     invariant are_ready(shapes, tree.list, fragments, at)
-    invariant are_kept(shapes, differences, all, tree.list, fragments, at)
+    invariant are_kept(shapes, differences, complete, tree.list, fragments, at)
 
     spec (given, noted) = (shapes, differences)
     if heirs.heir_of(at, tree, shapes, sharing) is some(heir) {
@@ -180,22 +184,22 @@ pub fn tight_shapes(fragments: [Fragment], tree: Tree, sharing: Sharing) -> Leas
       shapes[at] = tight_shape(at, fragments, tree, shapes, edit slivers)
     }
 
-    proof shape_is_added(given, noted, all, shapes, differences, tree.list, fragments, at)
-    spec all = all.with_item_at(at, shapes[at])
+    proof shape_is_added(given, noted, complete, shapes, differences, tree.list, fragments, at)
+    spec complete = complete.with_item_at(at, shapes[at])
   }
 
   proof if room.has_room(tree.list, fragments) {
-    tight_shapes_are_stacked(all, tree.list, fragments)
+    tight_shapes_are_stacked(complete, tree.list, fragments)
   }
 
-  prove every at in 1..all.size {
-    has_headroom(all[at].top.steps) and has_headroom(all[at].bottom.steps)
+  prove every at in 1..complete.size {
+    has_headroom(complete[at].top.steps) and has_headroom(complete[at].bottom.steps)
   } by {
-    tight_shape_has_headroom(all[at], tree.list, fragments, at, :top)
-    tight_shape_has_headroom(all[at], tree.list, fragments, at, :bottom)
+    tight_shape_has_headroom(complete[at], tree.list, fragments, at, :top)
+    tight_shape_has_headroom(complete[at], tree.list, fragments, at, :bottom)
   }
 
-  LeastShapes { shapes, differences, all: proof_only(all) }
+  TightShapes { shapes, differences, complete: proof_only(complete) }
 }
 
 // Makes a node's shape by adding the rest of its items to its heir's, and returns what changed.

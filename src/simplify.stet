@@ -7,7 +7,7 @@ import ./listing { Entry, is_child }
 import ./overflow
 import ./room
 import ./shape {
-  LeastShapes, Shape, Side, are_all_stacked, are_within, has_headroom, hold_their_spans,
+  TightShapes, Shape, Side, are_all_stacked, are_within, has_headroom, hold_their_spans,
   is_at_least, is_beyond, keep_the_rules,
 }
 import ./smoothing
@@ -25,22 +25,31 @@ type Clearance { margin: Int, standoff: Int }
 
 // Parents go first, so that a child can use the room that its parent has gained.
 pub fn simplify(
-  take least: LeastShapes,
+  take tight: TightShapes,
   fragments: [Fragment],
   tree: Tree,
   min_step: Int,
 ) -> List<Shape> {
   proved require tree.has_nodes(fragments.size)
     and text.is_well_formed(fragments)
-    and least.is_whole(tree.list, fragments)
-    and keep_the_rules(least.all, tree.list, fragments)
+    and tight.is_whole(tree.list, fragments)
+    and keep_the_rules(tight.complete, tree.list, fragments)
   claim keep_the_rules(result, tree.list, fragments)
 
-  LeastShapes { shapes: stored, differences, all: tight } = take least
-  spec plan = Plan { list: tree.list, fragments, tight, differences }
-  var shapes = take stored, all = copy tight, heritages = Map<Int, Heritage>()
+  spec plan = Plan {
+    list: tree.list,
+    fragments,
+    tight: tight.complete,
+    differences: tight.differences,
+  }
 
-  // Smoothing loses a span's least shape, so it's copied first. An heir's comes from its parent.
+  // The rules are about every span's shape, but an heir has none in shapes until its parent hands
+  // it down. So the proof follows a second list, complete, in which a waiting heir has its tight
+  // shape. The two lists grow alike, and are the same at the end.
+  var TightShapes { shapes, differences, complete } = take tight
+  var heritages = Map<Int, Heritage>()
+
+  // Smoothing loses a span's tight shape, so it's copied first. An heir's comes from its parent.
   for at in 0..shapes.size {
     invariant every i in 0..at {
       if differences.has(i) {
@@ -53,30 +62,34 @@ pub fn simplify(
 
   for at, node in tree.nodes {
     // Only the heirs of this node and later ones have yet to get their shapes.
-    invariant keep_the_rules(all, tree.list, fragments) and plan.is_at(at, shapes, all, heritages)
+    invariant keep_the_rules(complete, tree.list, fragments)
+      and plan.is_at(at, shapes, complete, heritages)
 
     if differences.get(at) is some(difference) and heritages.swap_remove(at) is some(found) {
       var heritage = take found
       heir = difference.heir
-      shapes[heir] = heritage.hand_down(difference, shapes[at], min_step, tight, proof_only(at))
-      proof heir_keeps_the_rules(plan, all, difference, shapes[heir], at)
-      all = proof_only(all.with_item_at(heir, shapes[heir]))
+      shapes[heir] =
+        heritage.hand_down(difference, shapes[at], min_step, proof_only(plan.tight), proof_only(at))
+      proof heir_keeps_the_rules(plan, complete, difference, shapes[heir], at)
+      complete = proof_only(complete.with_item_at(heir, shapes[heir]))
       if differences.has(heir) { heritages[heir] = heritage }
     }
 
-    prove plan.is_at(at + 1, shapes, all, heritages)
+    prove plan.is_at(at + 1, shapes, complete, heritages)
     if node.items.all(item => item is :fragment(_)) { continue }
     for side in Side.all {
-      invariant keep_the_rules(all, tree.list, fragments)
-        and plan.is_at(at + 1, shapes, all, heritages)
+      invariant keep_the_rules(complete, tree.list, fragments)
+        and plan.is_at(at + 1, shapes, complete, heritages)
 
-      spec (shapes_before, all_before) = (shapes, all)
-      smooth_side(edit shapes, edit all, fragments, tree, at, side, min_step)
-      proof smoothing_keeps_plan(plan, shapes_before, all_before, shapes, all, heritages, at)
+      spec (shapes_before, complete_before) = (shapes, complete)
+      smooth_side(edit shapes, edit complete, fragments, tree, at, side, min_step)
+      proof smoothing_keeps_plan(
+        plan, shapes_before, complete_before, shapes, complete, heritages, at,
+      )
     }
   }
 
-  prove identical(shapes, all)
+  prove identical(shapes, complete)
   shapes
 }
 
@@ -85,7 +98,7 @@ pub fn simplify(
 // ones. So the items are taken in the order that meets those first.
 fn smooth_side(
   edit shapes: [Shape],
-  edit all: ProofOnly<List<Shape>>,
+  edit complete: ProofOnly<List<Shape>>,
   fragments: [Fragment],
   tree: Tree,
   at: Int,
@@ -95,11 +108,11 @@ fn smooth_side(
   require 0 <= at < tree.nodes.size
   proved require tree.has_nodes(fragments.size)
     and text.is_well_formed(fragments)
-    and keep_the_rules(all, tree.list, fragments)
-    and heirs.share_children(shapes, all, tree.list, at)
-    and identical(shapes[at], all[at])
-  claim keep_the_rules(all, tree.list, fragments)
-  claim have_children_grown(old shapes, old all, shapes, all, tree.list, at)
+    and keep_the_rules(complete, tree.list, fragments)
+    and heirs.share_children(shapes, complete, tree.list, at)
+    and identical(shapes[at], complete[at])
+  claim keep_the_rules(complete, tree.list, fragments)
+  claim have_children_grown(old shapes, old complete, shapes, complete, tree.list, at)
 
   node = tree.nodes[at]
   prove is_whole_node(node, tree.list, at)
@@ -109,39 +122,41 @@ fn smooth_side(
   proof items_meet_in_order(node.items, items, tree.list, at, side)
   var facing = Facing { items: Edge(), margins: Edge() }
   for done, item in items {
-    invariant if parent is some(outer) { outer.steps == all[at].steps(side) }
-    invariant keep_the_rules(all, tree.list, fragments)
-    invariant have_children_grown(old shapes, old all, shapes, all, tree.list, at)
-    invariant every i in 0..all.size {
-      all[i].steps(side.opposite()) == (old all)[i].steps(side.opposite())
+    invariant if parent is some(outer) { outer.steps == complete[at].steps(side) }
+    invariant keep_the_rules(complete, tree.list, fragments)
+    invariant have_children_grown(old shapes, old complete, shapes, complete, tree.list, at)
+    invariant every i in 0..complete.size {
+      complete[i].steps(side.opposite()) == (old complete)[i].steps(side.opposite())
     }
 
     invariant every i in 0..done {
-      is_behind(facing, old all, tree.list, fragments, items[i], side.opposite())
+      is_behind(facing, old complete, tree.list, fragments, items[i], side.opposite())
     }
 
     spec faced = facing
     match item {
       :fragment(index) => facing.items.cover(side.opposite().of(fragments[index].box()))
       :node(child) => {
-        spec before = all
+        spec before = complete
         prove is_whole_node(tree.nodes[child], tree.list, child)
-        proof child_is_inside(all, tree.list, fragments, at, child, side)
+        proof child_is_inside(complete, tree.list, fragments, at, child, side)
         margin = Int(tree.nodes[child].margin.width)
         clearance = Clearance { margin, standoff: node.standoff(tree.nodes[child]) }
         smooth_edge(edit shapes[child].edge(side), facing, parent, clearance, min_step)
-        all = proof_only(all.with_item_at(child, shapes[child]))
-        proof smoothing_keeps_spans(before, all, tree.list, fragments, at, child, side)
+        complete = proof_only(complete.with_item_at(child, shapes[child]))
+        proof smoothing_keeps_spans(before, complete, tree.list, fragments, at, child, side)
         prove every other: Item {
           if is_met_first(tree.list, at, other, item, side) {
             is_behind(facing, before, tree.list, fragments, other, side.opposite())
           }
         } by {
           prove items[..done].has(other)
-          prove is_behind(facing, old all, tree.list, fragments, other, side.opposite())
+          prove is_behind(facing, old complete, tree.list, fragments, other, side.opposite())
         }
 
-        proof smoothing_keeps_stacks(before, all, tree.list, fragments, at, child, side, facing)
+        proof smoothing_keeps_stacks(
+          before, complete, tree.list, fragments, at, child, side, facing,
+        )
         shape.add_edge(edit facing.items, shapes[child].edge(side.opposite()), 0)
         if margin > 0 {
           proof shape.headroom_is_enough(shapes[child].steps(side.opposite()), margin)
@@ -151,10 +166,10 @@ fn smooth_side(
     }
 
     prove every i in 0..done + 1 {
-      is_behind(facing, old all, tree.list, fragments, items[i], side.opposite())
+      is_behind(facing, old complete, tree.list, fragments, items[i], side.opposite())
     } by {
       if i < done {
-        stays_behind(faced, facing, old all, tree.list, fragments, items[i], side.opposite())
+        stays_behind(faced, facing, old complete, tree.list, fragments, items[i], side.opposite())
       }
     }
   }

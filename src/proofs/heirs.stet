@@ -16,9 +16,9 @@ pub spec fn Difference.has_fragment(self, item: Item, fragments: [Fragment]) -> 
   has_fragment(@columns, item, fragments)
 }
 
-pub spec fn Difference.has_part_of(self, least: Shape) -> Bool {
+pub spec fn Difference.has_patch_of(self, tight: Shape) -> Bool {
   every side: Side, x: Int {
-    if @columns.has_column(x) { @part.reach_at(side, x) == least.reach_at(side, x) }
+    if @columns.has_column(x) { @patch.reach_at(side, x) == tight.reach_at(side, x) }
   }
 }
 
@@ -43,7 +43,7 @@ pub spec fn Difference.has_item(
 pub spec fn Difference.leads(self, parent: Shape, heir: Shape) -> Bool {
   every side: Side, x: Int {
     heir.reach_at(side, x)
-      == if @columns.has_column(x) { @part.reach_at(side, x) } else { parent.reach_at(side, x) }
+      == if @columns.has_column(x) { @patch.reach_at(side, x) } else { parent.reach_at(side, x) }
   }
 }
 
@@ -129,25 +129,25 @@ pub proof fn rest_has_items(
   }
 }
 
-pub spec fn Heritage.exact_reach(self, side: Side, x: Int) -> Int? {
-  if side is :top { reach_at(@top.exact.steps, x) } else { reach_at(@bottom.exact.steps, x) }
+pub spec fn Heritage.tight_reach(self, side: Side, x: Int) -> Int? {
+  if side is :top { reach_at(@top.tight.steps, x) } else { reach_at(@bottom.tight.steps, x) }
 }
 
 pub spec fn Heritage.is_inside(self, outer: Shape) -> Bool {
   @top.is_inside(outer.top.steps)
     and @bottom.is_inside(outer.bottom.steps)
-    and every side: Side, x: Int { is_at_least(outer.reach_at(side, x), @exact_reach(side, x)) }
+    and every side: Side, x: Int { is_at_least(outer.reach_at(side, x), @tight_reach(side, x)) }
 }
 
-// Whether a heritage has a span's least shape, and stays inside the shape that the span has now.
-pub spec fn Heritage.is_for(self, least: Shape, now: Shape) -> Bool {
+// Whether a heritage has a span's tight shape, and stays inside the shape that the span has now.
+pub spec fn Heritage.is_for(self, tight: Shape, now: Shape) -> Bool {
   opaque
-  @is_inside(now) and every side: Side, x: Int { @exact_reach(side, x) == least.reach_at(side, x) }
+  @is_inside(now) and every side: Side, x: Int { @tight_reach(side, x) == tight.reach_at(side, x) }
 }
 
-pub proof fn growing_keeps_heritage(heritage: Heritage, least: Shape, before: Shape, after: Shape) {
-  require heritage.is_for(least, before), before.grows_to(after)
-  claim heritage.is_for(least, after)
+pub proof fn growing_keeps_heritage(heritage: Heritage, tight: Shape, before: Shape, after: Shape) {
+  require heritage.is_for(tight, before), before.grows_to(after)
+  claim heritage.is_for(tight, after)
 
   prove every x: Int {
     is_at_least(after.reach_at(:bottom, x), before.reach_at(:bottom, x))
@@ -155,9 +155,9 @@ pub proof fn growing_keeps_heritage(heritage: Heritage, least: Shape, before: Sh
 }
 
 // Whether a shape has only been filled where it has no neighbors, and inside its parent.
-pub spec fn is_filled(least: Shape, filled: Shape, parent: Shape, columns: Edge) -> Bool {
+pub spec fn is_filled(tight: Shape, filled: Shape, parent: Shape, columns: Edge) -> Bool {
   every side: Side, x: Int {
-    (was, now) = (least.reach_at(side, x), filled.reach_at(side, x))
+    (was, now) = (tight.reach_at(side, x), filled.reach_at(side, x))
     now == was
       or was is not none
         and not columns.has_column(x)

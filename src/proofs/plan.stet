@@ -1,7 +1,7 @@
 // Each heir gets its shape before it's needed, and that shape keeps the rules.
 part of simplify
 
-// What simplifying starts from. tight has every least shape, even those that aren't stored.
+// What simplifying starts from. That's every tight shape, even those that aren't stored.
 spec data Plan {
   list: [Entry],
   fragments: [Fragment],
@@ -19,18 +19,18 @@ spec fn Plan.is_at(
   self,
   at: Int,
   shapes: [Shape],
-  all: [Shape],
+  complete: [Shape],
   heritages: Map<Int, Heritage>,
 ) -> Bool {
   shapes.size == @list.size
-    and all.size == @list.size
+    and complete.size == @list.size
     and @tight.size == @list.size
     and at >= 0
-    and (every i in 0..all.size { @is_waiting(i, at) or identical(shapes[i], all[i]) })
-    and (every i in 0..all.size { @list[i].parent < at or identical(all[i], @tight[i]) })
-    and every i in at..all.size {
+    and (every i in 0..complete.size { @is_waiting(i, at) or identical(shapes[i], complete[i]) })
+    and (every i in 0..complete.size { @list[i].parent < at or identical(complete[i], @tight[i]) })
+    and every i in at..complete.size {
       if @differences.has(i) and not @is_waiting(i, at) {
-        heritages.get(i) is some(heritage) and heritage.is_for(@tight[i], all[i])
+        heritages.get(i) is some(heritage) and heritage.is_for(@tight[i], complete[i])
       }
     }
 }
@@ -38,21 +38,21 @@ spec fn Plan.is_at(
 // Whether a node's children have grown alike in both lists, and nothing else has changed.
 spec fn have_children_grown(
   old_shapes: [Shape],
-  old_all: [Shape],
+  old_complete: [Shape],
   shapes: [Shape],
-  all: [Shape],
+  complete: [Shape],
   list: [Entry],
   at: Int,
 ) -> Bool {
   old_shapes.size == list.size
-    and old_all.size == list.size
+    and old_complete.size == list.size
     and shapes.size == list.size
-    and all.size == list.size
+    and complete.size == list.size
     and every i in 0..list.size {
       if is_child(list, i, at) {
-        identical(shapes[i], all[i]) and old_all[i].grows_to(all[i])
+        identical(shapes[i], complete[i]) and old_complete[i].grows_to(complete[i])
       } else {
-        identical(shapes[i], old_shapes[i]) and identical(all[i], old_all[i])
+        identical(shapes[i], old_shapes[i]) and identical(complete[i], old_complete[i])
       }
     }
 }
@@ -60,23 +60,23 @@ spec fn have_children_grown(
 proof fn smoothing_keeps_plan(
   plan: Plan,
   old_shapes: [Shape],
-  old_all: [Shape],
+  old_complete: [Shape],
   shapes: [Shape],
-  all: [Shape],
+  complete: [Shape],
   heritages: Map<Int, Heritage>,
   at: Int,
 ) {
-  require at >= 0, plan.is_at(at + 1, old_shapes, old_all, heritages)
-  require have_children_grown(old_shapes, old_all, shapes, all, plan.list, at)
-  claim plan.is_at(at + 1, shapes, all, heritages)
+  require at >= 0, plan.is_at(at + 1, old_shapes, old_complete, heritages)
+  require have_children_grown(old_shapes, old_complete, shapes, complete, plan.list, at)
+  claim plan.is_at(at + 1, shapes, complete, heritages)
 
-  prove every i in at + 1..all.size {
-    if heritages.get(i) is some(heritage) and heritage.is_for(plan.tight[i], old_all[i]) {
-      heritage.is_for(plan.tight[i], all[i])
+  prove every i in at + 1..complete.size {
+    if heritages.get(i) is some(heritage) and heritage.is_for(plan.tight[i], old_complete[i]) {
+      heritage.is_for(plan.tight[i], complete[i])
     }
   } by {
-    if heritages.get(i) is some(heritage) and heritage.is_for(plan.tight[i], old_all[i]) {
-      heirs.growing_keeps_heritage(heritage, plan.tight[i], old_all[i], all[i])
+    if heritages.get(i) is some(heritage) and heritage.is_for(plan.tight[i], old_complete[i]) {
+      heirs.growing_keeps_heritage(heritage, plan.tight[i], old_complete[i], complete[i])
     }
   }
 }
@@ -109,16 +109,16 @@ proof fn heir_keeps_the_rules(
 }
 
 proof fn filling_is_smoothing(
-  least: Shape,
+  tight: Shape,
   filled: Shape,
   parent: Shape,
   columns: Edge,
   side: Side,
 ) {
-  require heirs.is_filled(least, filled, parent, columns),
-    is_beyond(parent.steps(side), least.steps(side), 0)
-  require has_headroom(least.steps(side)), has_headroom(parent.steps(side))
-  claim is_pushed_out(least.steps(side), filled.steps(side)) and has_headroom(filled.steps(side))
+  require heirs.is_filled(tight, filled, parent, columns),
+    is_beyond(parent.steps(side), tight.steps(side), 0)
+  require has_headroom(tight.steps(side)), has_headroom(parent.steps(side))
+  claim is_pushed_out(tight.steps(side), filled.steps(side)) and has_headroom(filled.steps(side))
   claim is_beyond(parent.steps(side), filled.steps(side), 0)
 }
 

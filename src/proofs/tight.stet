@@ -1,4 +1,4 @@
-// The least shapes keep the rules, counting those that their parents have taken over.
+// The tight shapes keep the rules, counting those that their parents have taken over.
 part of shape
 
 // Whether the shapes from one of them on are tight.
@@ -9,29 +9,30 @@ spec fn are_ready(shapes: [Shape], list: [Entry], fragments: [Fragment], from: I
     and every i in from..shapes.size { is_tight(shapes[i], list, fragments, i) }
 }
 
-// Whether each of all the shapes is stored, or is an heir's, of a node from one of them on.
+// Whether each shape of the complete list is stored, or is an heir's, of a node from one of them
+// on.
 spec fn are_kept(
   shapes: [Shape],
   differences: Map<Int, Difference>,
-  all: [Shape],
+  complete: [Shape],
   list: [Entry],
   fragments: [Fragment],
   from: Int,
 ) -> Bool {
   shapes.size == list.size
-    and all.size == list.size
+    and complete.size == list.size
     and (every i in 0..list.size {
-      heirs.is_heir(differences, list, i) or identical(shapes[i], all[i])
+      heirs.is_heir(differences, list, i) or identical(shapes[i], complete[i])
     })
     and every at: Int {
       if differences.get(at) is some(found) {
-        at >= from and found.is_for(all, list, fragments, at)
+        at >= from and found.is_for(complete, list, fragments, at)
       }
     }
 }
 
-pub spec fn LeastShapes.is_whole(self, list: [Entry], fragments: [Fragment]) -> Bool {
-  are_kept(@shapes, @differences, @all, list, fragments, 1)
+pub spec fn TightShapes.is_whole(self, list: [Entry], fragments: [Fragment]) -> Bool {
+  are_kept(@shapes, @differences, @complete, list, fragments, 1)
 }
 
 proof fn shape_is_taken_over(
@@ -56,7 +57,7 @@ proof fn shape_is_taken_over(
   require given[heir].grows_to(whole),
     whole.surrounds(rest, 0),
     adds_no_more(given[heir], rest, 0, whole)
-  require difference.has_part_of(given[heir])
+  require difference.has_patch_of(given[heir])
   require every x: Int {
     if rest.top.has_column(x) { difference.columns.has_column(x) }
   }
@@ -115,17 +116,17 @@ proof fn shape_is_added(
     i == at or heirs.is_heir(differences, list, i) or identical(shapes[i], given[i])
   }
 
-  spec all = before.with_item_at(at, shapes[at])
-  claim every i in at..list.size { holds_span(all[i], all, list, fragments, i) }
+  spec complete = before.with_item_at(at, shapes[at])
+  claim every i in at..list.size { holds_span(complete[i], complete, list, fragments, i) }
 
-  claim are_kept(shapes, differences, all, list, fragments, at)
+  claim are_kept(shapes, differences, complete, list, fragments, at)
 
   prove every other: Int {
-    if differences.get(other) is some(found) { found.is_for(all, list, fragments, other) }
+    if differences.get(other) is some(found) { found.is_for(complete, list, fragments, other) }
   } by {
     if differences.get(other) is some(found) {
       was = if other == at { given.with_item_at(at, shapes[at]) } else { before }
-      heirs.difference_is_kept(found, was, all, list, fragments, other)
+      heirs.difference_is_kept(found, was, complete, list, fragments, other)
     }
   }
 }
