@@ -1,4 +1,5 @@
 // The tight shape that each span needs.
+import ./builder { Builder, is_union }
 import ./edge { Edge, Step, further }
 import ./geometry { Rect }
 import ./heirs { Difference, Sharing }
@@ -23,12 +24,6 @@ pub data TightShapes {
 
 // A fragment or a space, numbered as in room.stet.
 type Piece { number: Int, box: Rect }
-
-// The parts of a shape that have been set aside while it's built, and the line that it's got to.
-//
-// Covering a step takes time for each step that it touches, even those that stay further out. So if
-// one shape took in every line, each wide line would pay for all the steps before it.
-type Parts { shapes: List<Shape> = [], line: Int }
 
 pub fn Shape.new() -> Shape {
   claim every side: Side, x: Int { result.reach_at(side, x) is none }
@@ -100,36 +95,6 @@ fn Shape.add_shape(edit self, inner: Shape, padding: Int) {
   add_edge(edit @top, inner.top, padding)
   add_edge(edit @bottom, inner.bottom, padding)
   proof edges_are_added(old self, inner, padding, self)
-}
-
-// Sets a shape aside and starts again, if it's long and the text has gone on to another line.
-fn Shape.move_to(edit self, line: Int, edit parts: Parts) {
-  claim identical(self, old self) and identical(parts.shapes, (old parts).shapes)
-    or identical(parts.shapes, (old parts).shapes + [old self]) and @is_empty()
-
-  if line != parts.line and @is_long() { parts.shapes.push(replace(edit self, Shape())) }
-  parts.line = line
-}
-
-// Takes in the parts that came before a shape in reading order. Each edge gets them from the inside
-// outward, so that a step replaces those that it touches, and none is paid for twice.
-fn Shape.add_parts(edit self, take parts: List<Shape>) {
-  proved require @is_solid() and every part in parts { part.is_solid() }
-  claim @is_solid() and @is_union(old parts + [old self])
-
-  if parts.is_empty() { return }
-  parts.push(replace(edit self, Shape()))
-  for at, part in reverse parts {
-    invariant is_furthest(@top.steps, parts[at..], :top)
-
-    add_edge(edit @top, part.top, 0)
-  }
-
-  for at, part in parts {
-    invariant is_furthest(@bottom.steps, parts[..at], :bottom)
-
-    add_edge(edit @bottom, part.bottom, 0)
-  }
 }
 
 // Pushes an edge out until it's beyond another by some padding.
@@ -260,29 +225,30 @@ fn tight_shape(
   claim result.is_solid() and holds_span(result, shapes, tree.list, fragments, at)
 
   node = tree.nodes[at]
-  var shape = Shape(), parts = Parts { line: fragments[node.start].line }
-
+  var builder = Builder()
   for done, item in node.items {
+    invariant are_tight(builder.parts(), tree.list, fragments, at)
+
     // Each item so far is held by the part that it went into.
     invariant every i in 0..done {
-      any part in parts.shapes + [shape] {
+      any part in builder.parts() {
         part.holds_item(node.items[i], node.items[i].standoff(tree.list, at), shapes, fragments)
       }
     }
 
-    shape.move_to(fragments[item.start(tree.nodes)].line, edit parts)
-    spec before = shape
-    shape.add_item(item, at, fragments, tree, shapes, edit slivers)
-    proof growing_keeps_items(before, shape, tree.list, at, shapes, fragments)
+    edit part = builder.part_for(fragments[item.start(tree.nodes)].line)
+    spec before = part
+    part.add_item(item, at, fragments, tree, shapes, edit slivers)
+    proof growing_keeps_items(before, part, tree.list, at, shapes, fragments)
   }
 
-  spec all = parts.shapes + [shape]
-  shape.add_parts(take parts.shapes)
-  proof union_is_tight(shape, all, tree.list, fragments, at)
+  spec parts = builder.parts()
+  var shape = builder.finish()
+  proof union_is_tight(shape, parts, tree.list, fragments, at)
   prove every item in node.items {
     shape.holds_item(item, item.standoff(tree.list, at), shapes, fragments)
   } by {
-    union_holds_item(shape, all, item, item.standoff(tree.list, at), shapes, fragments)
+    union_holds_item(shape, parts, item, item.standoff(tree.list, at), shapes, fragments)
   }
 
   if node.padding > 0 {
@@ -380,19 +346,19 @@ fn Shape.add_slivers(
 
   // Siblings come in any order, and a shape is built in reading order.
   inside.sort_by(sliver => sliver.number)
-  var around = Shape(), parts = Parts { line: fragments[node.start].line }
+  var builder = Builder()
   for sliver in inside {
-    invariant are_tight(parts.shapes + [around], tree.list, fragments, at)
+    invariant are_tight(builder.parts(), tree.list, fragments, at)
 
-    around.move_to(fragments[sliver.number / 2].line, edit parts)
-    spec before = around
-    around.add_box(sliver.box, node.padding)
-    proof piece_keeps_tight(before, around, tree.list, fragments, at, sliver.number, sliver.box)
+    edit part = builder.part_for(fragments[sliver.number / 2].line)
+    spec before = part
+    part.add_box(sliver.box, node.padding)
+    proof piece_keeps_tight(before, part, tree.list, fragments, at, sliver.number, sliver.box)
   }
 
-  spec all = parts.shapes + [around]
-  around.add_parts(take parts.shapes)
-  proof union_is_tight(around, all, tree.list, fragments, at)
+  spec parts = builder.parts()
+  around = builder.finish()
+  proof union_is_tight(around, parts, tree.list, fragments, at)
   @add_shape(around, 0)
   proof adding_keeps_tight(old self, around, self, tree.list, fragments, at)
 }

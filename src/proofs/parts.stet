@@ -1,23 +1,6 @@
 // A shape that's built in parts has all that they have, and no more.
 part of shape
 
-spec fn Shape.is_empty(self) -> Bool {
-  every side: Side, x: Int { @reach_at(side, x) is none }
-}
-
-// Whether an edge goes as far as one side of each of some parts, and no further.
-spec fn is_furthest(steps: [Step], parts: [Shape], side: Side) -> Bool {
-  (every part in parts, x: Int { is_at_least(edge.reach_at(steps, x), part.reach_at(side, x)) })
-    and every x: Int {
-      edge.reach_at(steps, x) is none
-        or any part in parts { part.reach_at(side, x) == edge.reach_at(steps, x) }
-    }
-}
-
-spec fn Shape.is_union(self, parts: [Shape]) -> Bool {
-  is_furthest(@top.steps, parts, :top) and is_furthest(@bottom.steps, parts, :bottom)
-}
-
 spec fn are_tight(parts: [Shape], list: [Entry], fragments: [Fragment], at: Int) -> Bool {
   every part in parts { part.is_solid() and is_tight(part, list, fragments, at) }
 }
@@ -42,7 +25,7 @@ proof fn union_is_tight(
   fragments: [Fragment],
   at: Int,
 ) {
-  require shape.is_union(parts), are_tight(parts, list, fragments, at)
+  require is_union(shape, parts), are_tight(parts, list, fragments, at)
   claim is_tight(shape, list, fragments, at)
 }
 
@@ -54,7 +37,7 @@ proof fn union_holds_item(
   shapes: [Shape],
   fragments: [Fragment],
 ) {
-  require shape.is_union(parts)
+  require is_union(shape, parts)
   require any part in parts { part.holds_item(item, padding, shapes, fragments) }
   claim shape.holds_item(item, padding, shapes, fragments)
 }
