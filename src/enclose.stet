@@ -6,6 +6,7 @@ import ./room
 import ./shape { Shape }
 import ./simplify
 import ./text { Fragment }
+import ./tight { tight_shapes }
 import ./trace
 import ./tree { Item, Tree }
 
@@ -33,7 +34,7 @@ pub fn outlines_of(
     and avoids_other_text(result, nesting.list, fragments)
   claim every outline in result { outline.is_roundable() }
 
-  tight = shape.tight_shapes(fragments, nesting, sharing)
+  tight = tight_shapes(fragments, nesting, sharing)
   shapes = simplify.simplify(tight, fragments, nesting, min_step)
 
   var outlines = List<Outline>()

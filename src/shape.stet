@@ -1,29 +1,16 @@
-// The tight shape that each span needs.
-import ./builder { Builder, is_union }
+// The area that an outline covers, and the ways that it can grow.
 import ./edge { Edge, Step, further }
 import ./geometry { Rect }
-import ./heirs { Difference, Sharing }
-import ./listing { Entry, is_child, owns }
+import ./listing { Entry }
 import ./overflow
-import ./room
-import ./text { Fragment, space_between }
-import ./tree { Item, Tree, every_item_is_listed, is_whole_node }
+import ./text { Fragment }
+import ./tree { Item }
 
-part proofs/parts, proofs/shape, proofs/stacking, proofs/tight
+part proofs/shape
 
 // Everything between two edges, which cover the same columns. So a shape has no holes, and it joins
 // its lines wherever one is above another.
 pub data Shape { top: Edge, bottom: Edge }
-
-// The tight shape of each node. The first node isn't a span, so its shape is empty.
-pub data TightShapes {
-  shapes: List<Shape>,  // An heir's is empty here, since its parent has taken it over.
-  differences: Map<Int, Difference>,  // There's one for each node that has an heir.
-  complete: ProofOnly<List<Shape>>,  // This is the same list, but has the heirs' shapes too.
-}
-
-// A fragment or a space, numbered as in room.stet.
-type Piece { number: Int, box: Rect }
 
 pub fn Shape.new() -> Shape {
   claim every side: Side, x: Int { result.reach_at(side, x) is none }
@@ -50,7 +37,7 @@ pub fn Shape.edge(self, side: Side) -> edit Edge {
 
 pub fn Shape.is_long(self) -> Bool { @top.is_long() or @bottom.is_long() }
 
-fn Shape.add_box(edit self, box: Rect, padding: Int) {
+pub fn Shape.add_box(edit self, box: Rect, padding: Int) {
   proved require @is_solid() and overflow.is_text_box(box) and overflow.is_size(padding)
   proved require padding > 0 or box.top < box.bottom
   claim every side: Side, x: Int {
@@ -63,30 +50,7 @@ fn Shape.add_box(edit self, box: Rect, padding: Int) {
   @bottom.cover(padded(Side.bottom.of(box), padding))
 }
 
-// A sliver is a piece with no area and no padding. It adds nothing to a shape, but the padding of a
-// span further out still has to go around it, so it's kept for that.
-fn Shape.add_piece(edit self, piece: Piece, padding: Int, edit slivers: List<Piece>) {
-  spec box = piece.box
-  proved require @is_solid() and overflow.is_text_box(box) and overflow.is_size(padding)
-  spec is_sliver = padding == 0 and (box.left == box.right or box.top == box.bottom)
-  claim slivers == if is_sliver { old slivers + [piece] } else { old slivers }
-  claim every side: Side, x: Int {
-    @reach_at(side, x) == further(
-      (old self).reach_at(side, x),
-      if is_sliver { none } else { box_reach(box, padding, side, x) },
-    )
-  }
-
-  claim @is_solid() and (old self).grows_to(self)
-
-  if padding == 0 and (piece.box.left == piece.box.right or piece.box.top == piece.box.bottom) {
-    slivers.push(piece)
-  } else {
-    @add_box(piece.box, padding)
-  }
-}
-
-fn Shape.add_shape(edit self, inner: Shape, padding: Int) {
+pub fn Shape.add_shape(edit self, inner: Shape, padding: Int) {
   proved require @is_solid() and inner.is_solid() and overflow.is_size(padding)
   proved require can_pad(inner.top.steps, padding) and can_pad(inner.bottom.steps, padding)
   claim @is_solid() and (old self).grows_to(self) and @surrounds(inner, padding)
@@ -116,249 +80,4 @@ pub fn add_edge(edit outer: Edge, inner: Edge, padding: Int) {
 
 inline fn padded(step: Step, padding: Int) -> Step {
   Step { left: step.left - padding, right: step.right + padding, reach: step.reach + padding }
-}
-
-// Children go first, so that a parent can add their shapes to its own, or take one over.
-pub fn tight_shapes(fragments: [Fragment], tree: Tree, sharing: Sharing) -> TightShapes {
-  proved require tree.has_nodes(fragments.size) and text.is_well_formed(fragments)
-  claim result.is_whole(tree.list, fragments)
-  claim hold_their_spans(result.complete, tree.list, fragments) and have_headroom(result.complete)
-  claim if room.has_room(tree.list, fragments) {
-    are_all_stacked(result.complete, tree.list, fragments)
-  }
-
-  var shapes = List.filled(tree.nodes.size, Shape()), slivers = List<Piece>()
-  var differences = Map<Int, Difference>()
-  spec var complete: [Shape] = shapes
-  for at in reverse 1..tree.nodes.size {
-    // A sliver's number says which spans hold it, so a shape only takes in its own.
-    invariant are_pieces(slivers, fragments)
-    invariant complete.size == shapes.size and are_ready(complete, tree.list, fragments, at)
-    invariant every i in at..complete.size {
-      holds_span(complete[i], complete, tree.list, fragments, i)
-    }
-
-    // No shape goes further than its text needs, which is what keeps it off its siblings.
-    invariant are_ready(shapes, tree.list, fragments, at)
-    invariant are_kept(shapes, differences, complete, tree.list, fragments, at)
-
-    spec (given, noted) = (shapes, differences)
-    if heirs.heir_of(at, tree, shapes, sharing) is some(heir) {
-      differences[at] = take_over(at, heir, fragments, tree, edit shapes, edit slivers)
-    } else {
-      shapes[at] = tight_shape(at, fragments, tree, shapes, edit slivers)
-    }
-
-    proof shape_is_added(given, noted, complete, shapes, differences, tree.list, fragments, at)
-    spec complete = complete.with_item_at(at, shapes[at])
-  }
-
-  proof if room.has_room(tree.list, fragments) {
-    tight_shapes_are_stacked(complete, tree.list, fragments)
-  }
-
-  prove every at in 1..complete.size {
-    has_headroom(complete[at].top.steps) and has_headroom(complete[at].bottom.steps)
-  } by {
-    tight_shape_has_headroom(complete[at], tree.list, fragments, at, :top)
-    tight_shape_has_headroom(complete[at], tree.list, fragments, at, :bottom)
-  }
-
-  TightShapes { shapes, differences, complete: proof_only(complete) }
-}
-
-// Makes a node's shape by adding the rest of its items to its heir's, and returns what changed.
-fn take_over(
-  at: Int,
-  heir: Int,
-  fragments: [Fragment],
-  tree: Tree,
-  edit shapes: List<Shape>,
-  edit slivers: List<Piece>,
-) -> Difference {
-  proved require tree.has_nodes(fragments.size) and text.is_well_formed(fragments)
-  proved require heirs.can_inherit(tree.list, at, heir)
-    and are_ready(shapes, tree.list, fragments, at + 1)
-    and are_pieces(slivers, fragments)
-  claim are_pieces(slivers, fragments) and result.heir == heir
-  claim are_ready(shapes, tree.list, fragments, at)
-  claim every i in 0..shapes.size {
-    i == at or i == heir or identical(shapes[i], (old shapes)[i])
-  }
-
-  claim holds_span(shapes[at], old shapes, tree.list, fragments, at)
-  claim result.is_for((old shapes).with_item_at(at, shapes[at]), tree.list, fragments, at)
-
-  var shape = replace(edit shapes[heir], Shape())
-  rest = tight_shape(at, fragments, tree, shapes, edit slivers)
-  difference = Difference(heir, shape, rest, tree.nodes[at], fragments)
-  shape.add_shape(rest, 0)
-  proof shape_is_taken_over(
-    old shapes,
-    shapes,
-    rest,
-    shape,
-    difference,
-    tree.nodes[at].items,
-    tree.list,
-    fragments,
-    at,
-  )
-  shapes[at] = shape
-  difference
-}
-
-fn tight_shape(
-  at: Int,
-  fragments: [Fragment],
-  tree: Tree,
-  shapes: [Shape],
-  edit slivers: List<Piece>,
-) -> Shape {
-  require 1 <= at < tree.nodes.size
-  proved require tree.has_nodes(fragments.size) and text.is_well_formed(fragments)
-  proved require shapes.size == tree.nodes.size
-    and every i in 0..shapes.size { shapes[i].is_solid() }
-  proved require every i in at + 1..shapes.size { is_tight(shapes[i], tree.list, fragments, i) }
-  proved require are_pieces(slivers, fragments)
-  claim is_tight(result, tree.list, fragments, at) and are_pieces(slivers, fragments)
-  claim result.is_solid() and holds_span(result, shapes, tree.list, fragments, at)
-
-  node = tree.nodes[at]
-  var builder = Builder()
-  for done, item in node.items {
-    invariant are_tight(builder.parts(), tree.list, fragments, at)
-
-    // Each item so far is held by the part that it went into.
-    invariant every i in 0..done {
-      any part in builder.parts() {
-        part.holds_item(node.items[i], node.items[i].standoff(tree.list, at), shapes, fragments)
-      }
-    }
-
-    edit part = builder.part_for(fragments[item.start(tree.nodes)].line)
-    spec before = part
-    part.add_item(item, at, fragments, tree, shapes, edit slivers)
-    proof growing_keeps_items(before, part, tree.list, at, shapes, fragments)
-  }
-
-  spec parts = builder.parts()
-  var shape = builder.finish()
-  proof union_is_tight(shape, parts, tree.list, fragments, at)
-  prove every item in node.items {
-    shape.holds_item(item, item.standoff(tree.list, at), shapes, fragments)
-  } by {
-    union_holds_item(shape, parts, item, item.standoff(tree.list, at), shapes, fragments)
-  }
-
-  if node.padding > 0 {
-    spec before = shape
-    shape.add_slivers(edit slivers, at, fragments, tree)
-    proof growing_keeps_items(before, shape, tree.list, at, shapes, fragments)
-  }
-
-  prove every item: Item {
-    if item.is_in(tree.list, at) { node.items.has(item) }
-  } by {
-    every_item_is_listed(node.items, tree.list, at, item)
-  }
-
-  shape
-}
-
-// Adds one of a node's items, and the space before it if that's inside the node too.
-fn Shape.add_item(
-  edit self,
-  item: Item,
-  at: Int,
-  fragments: [Fragment],
-  tree: Tree,
-  shapes: [Shape],
-  edit slivers: List<Piece>,
-) {
-  require 1 <= at < tree.nodes.size
-  proved require tree.has_nodes(fragments.size)
-    and text.is_well_formed(fragments)
-    and item.is_in(tree.list, at)
-  proved require @is_solid()
-    and shapes.size == tree.nodes.size
-    and every i in 0..shapes.size { shapes[i].is_solid() }
-  proved require is_tight(self, tree.list, fragments, at)
-    and every i in at + 1..shapes.size { is_tight(shapes[i], tree.list, fragments, i) }
-  proved require are_pieces(slivers, fragments)
-  claim is_tight(self, tree.list, fragments, at) and are_pieces(slivers, fragments)
-  claim @is_solid()
-    and (old self).grows_to(self)
-    and @holds_item(item, item.standoff(tree.list, at), shapes, fragments)
-
-  node = tree.nodes[at]
-  prove is_whole_node(node, tree.list, at) and listing.is_below_parent(tree.list, at)
-  start = item.start(tree.nodes)
-  if start > node.start and fragments[start - 1].line == fragments[start].line {
-    space = space_between(fragments[start - 1], fragments[start])
-    @add_piece(Piece { number: 2 * start - 1, box: space }, node.padding, edit slivers)
-    proof piece_keeps_tight(old self, self, tree.list, fragments, at, 2 * start - 1, space)
-  }
-
-  spec before = self
-  match item {
-    :fragment(index) => {
-      box = fragments[index].box()
-      @add_piece(Piece { number: 2 * index, box }, node.padding, edit slivers)
-      proof piece_keeps_tight(before, self, tree.list, fragments, at, 2 * index, box)
-    }
-    :node(child) => {
-      standoff = node.standoff(tree.nodes[child])
-      proof tight_shape_has_headroom(shapes[child], tree.list, fragments, child, :top)
-      proof tight_shape_has_headroom(shapes[child], tree.list, fragments, child, :bottom)
-      proof headroom_is_enough(shapes[child].top.steps, standoff)
-      @add_shape(shapes[child], standoff)
-      proof child_keeps_tight(before, self, shapes[child], tree.list, fragments, at, child)
-    }
-  }
-}
-
-// Pads the slivers inside a node, and takes them off the list. They're the last ones there, since
-// the nodes inside it were the last to get their shapes.
-fn Shape.add_slivers(
-  edit self,
-  edit slivers: List<Piece>,
-  at: Int,
-  fragments: [Fragment],
-  tree: Tree,
-) {
-  require 1 <= at < tree.nodes.size
-  proved require tree.has_nodes(fragments.size) and tree.nodes[at].padding > 0
-  proved require @is_solid()
-    and is_tight(self, tree.list, fragments, at)
-    and are_pieces(slivers, fragments)
-  claim @is_solid() and is_tight(self, tree.list, fragments, at) and are_pieces(slivers, fragments)
-  claim (old self).grows_to(self)
-
-  node = tree.nodes[at]
-  var inside = List<Piece>()
-  while slivers.last() is some(sliver) and 2 * node.start <= sliver.number < 2 * node.end - 1 {
-    inside.push(sliver)
-    slivers.pop()
-  }
-
-  if inside.is_empty() { return }
-
-  // Siblings come in any order, and a shape is built in reading order.
-  inside.sort_by(sliver => sliver.number)
-  var builder = Builder()
-  for sliver in inside {
-    invariant are_tight(builder.parts(), tree.list, fragments, at)
-
-    edit part = builder.part_for(fragments[sliver.number / 2].line)
-    spec before = part
-    part.add_box(sliver.box, node.padding)
-    proof piece_keeps_tight(before, part, tree.list, fragments, at, sliver.number, sliver.box)
-  }
-
-  spec parts = builder.parts()
-  around = builder.finish()
-  proof union_is_tight(around, parts, tree.list, fragments, at)
-  @add_shape(around, 0)
-  proof adding_keeps_tight(old self, around, self, tree.list, fragments, at)
 }

@@ -7,11 +7,12 @@ import ./listing { Entry, is_child }
 import ./overflow
 import ./room
 import ./shape {
-  TightShapes, Shape, Side, are_all_stacked, are_within, has_headroom, hold_their_spans,
-  is_at_least, is_beyond, keep_the_rules,
+  Shape, Side, are_all_stacked, are_within, has_headroom, hold_their_spans, is_at_least, is_beyond,
+  keep_the_rules,
 }
 import ./smoothing
 import ./text { Fragment }
+import ./tight { TightShapes }
 import ./tree { Item, Tree, is_whole_node }
 
 part proofs/plan, proofs/simplify

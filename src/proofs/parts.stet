@@ -1,5 +1,5 @@
 // A shape that's built in parts has all that they have, and no more.
-part of shape
+part of tight
 
 spec fn are_tight(parts: [Shape], list: [Entry], fragments: [Fragment], at: Int) -> Bool {
   every part in parts { part.is_solid() and is_tight(part, list, fragments, at) }

@@ -24,14 +24,6 @@ pub spec fn are_within(a: Int?, b: Int?, margin: Int) -> Bool {
   a is some(p) and b is some(q) and p + q + margin > 0
 }
 
-spec fn are_pieces(pieces: [Piece], fragments: [Fragment]) -> Bool {
-  every piece in pieces {
-    room.is_piece(fragments, piece.number)
-      and room.area_of(fragments, piece.number).is_box(piece.box)
-      and overflow.is_text_box(piece.box)
-  }
-}
-
 pub spec fn can_pad(steps: [Step], padding: Int) -> Bool {
   every step in steps {
     overflow.fits_step_bound(step.left - padding)
@@ -126,6 +118,13 @@ spec fn is_edge_added(before: [Step], inner: [Step], padding: Int, after: [Step]
     }
 }
 
+// Whether all that a shape has gained is an inner one, with padding.
+pub spec fn adds_no_more(before: Shape, inner: Shape, padding: Int, after: Shape) -> Bool {
+  every side: Side, x: Int {
+    is_old_or_added(before.steps(side), inner.steps(side), padding, x, after.reach_at(side, x))
+  }
+}
+
 proof fn step_is_added(before: [Step], inner: [Step], padding: Int, at: Int) {
   require edge.are_in_order(inner), 0 <= at < inner.size, padding >= 0
 
@@ -197,4 +196,66 @@ pub spec fn hold_their_spans(shapes: [Shape], list: [Entry], fragments: [Fragmen
   shapes.size == list.size
     and (every at in 0..shapes.size { shapes[at].is_solid() })
     and every at in 1..shapes.size { holds_span(shapes[at], shapes, list, fragments, at) }
+}
+
+pub spec fn item_reach(
+  shapes: [Shape],
+  fragments: [Fragment],
+  item: Item,
+  side: Side,
+  x: Int,
+) -> Int? {
+  match item {
+    :fragment(at) => if 0 <= at < fragments.size {
+      fragment_reach(fragments[at], side, x)
+    } else {
+      none
+    }
+    :node(at) => if 0 <= at < shapes.size { shapes[at].reach_at(side, x) } else { none }
+  }
+}
+
+// The margin that two items share.
+pub spec fn margin_between(list: [Entry], a: Item, b: Item) -> Int {
+  max(a.entry(list).margin, b.entry(list).margin)
+}
+
+// Whether one item is a margin above another, in any two columns that are within that margin.
+pub spec fn are_stacked(
+  shapes: [Shape],
+  fragments: [Fragment],
+  upper: Item,
+  lower: Item,
+  margin: Int,
+) -> Bool {
+  opaque
+  every x: Int, near: Int {
+    if x - margin <= near <= x + margin {
+      not are_within(
+        item_reach(shapes, fragments, upper, :bottom, x),
+        item_reach(shapes, fragments, lower, :top, near),
+        margin,
+      )
+    }
+  }
+}
+
+// Whether two items are in the same node, with the first one earlier.
+pub spec fn are_in_turn(list: [Entry], at: Int, earlier: Item, later: Item) -> Bool {
+  earlier.is_in(list, at) and later.is_in(list, at) and earlier.end(list) <= later.first(list)
+}
+
+pub spec fn are_all_stacked(shapes: [Shape], list: [Entry], fragments: [Fragment]) -> Bool {
+  opaque
+  every at in 0..list.size, upper: Item, lower: Item {
+    if are_in_turn(list, at, upper, lower) {
+      are_stacked(shapes, fragments, upper, lower, margin_between(list, upper, lower))
+    }
+  }
+}
+
+pub spec fn keep_the_rules(shapes: [Shape], list: [Entry], fragments: [Fragment]) -> Bool {
+  hold_their_spans(shapes, list, fragments)
+    and are_all_stacked(shapes, list, fragments)
+    and have_headroom(shapes)
 }

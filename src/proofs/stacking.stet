@@ -1,6 +1,6 @@
 // A tight shape goes no further than its pieces of text do, with their padding. There's room
 // between those, so siblings' shapes are stacked in reading order.
-part of shape
+part of tight
 
 // The thickness that's outside a span's outline.
 spec fn thickness_outside(list: [Entry], at: Int) -> Int {
@@ -53,13 +53,6 @@ spec fn is_tight(shape: Shape, list: [Entry], fragments: [Fragment], at: Int) ->
   opaque
   every side: Side, x: Int {
     is_needed(list, fragments, at, side, x, shape.reach_at(side, x))
-  }
-}
-
-// Whether all that a shape has gained is an inner one, with padding.
-spec fn adds_no_more(before: Shape, inner: Shape, padding: Int, after: Shape) -> Bool {
-  every side: Side, x: Int {
-    is_old_or_added(before.steps(side), inner.steps(side), padding, x, after.reach_at(side, x))
   }
 }
 
@@ -162,68 +155,6 @@ proof fn child_keeps_tight(
       }
     }
   }
-}
-
-pub spec fn item_reach(
-  shapes: [Shape],
-  fragments: [Fragment],
-  item: Item,
-  side: Side,
-  x: Int,
-) -> Int? {
-  match item {
-    :fragment(at) => if 0 <= at < fragments.size {
-      fragment_reach(fragments[at], side, x)
-    } else {
-      none
-    }
-    :node(at) => if 0 <= at < shapes.size { shapes[at].reach_at(side, x) } else { none }
-  }
-}
-
-// The margin that two items share.
-pub spec fn margin_between(list: [Entry], a: Item, b: Item) -> Int {
-  max(a.entry(list).margin, b.entry(list).margin)
-}
-
-// Whether one item is a margin above another, in any two columns that are within that margin.
-pub spec fn are_stacked(
-  shapes: [Shape],
-  fragments: [Fragment],
-  upper: Item,
-  lower: Item,
-  margin: Int,
-) -> Bool {
-  opaque
-  every x: Int, near: Int {
-    if x - margin <= near <= x + margin {
-      not are_within(
-        item_reach(shapes, fragments, upper, :bottom, x),
-        item_reach(shapes, fragments, lower, :top, near),
-        margin,
-      )
-    }
-  }
-}
-
-// Whether two items are in the same node, with the first one earlier.
-pub spec fn are_in_turn(list: [Entry], at: Int, earlier: Item, later: Item) -> Bool {
-  earlier.is_in(list, at) and later.is_in(list, at) and earlier.end(list) <= later.first(list)
-}
-
-pub spec fn are_all_stacked(shapes: [Shape], list: [Entry], fragments: [Fragment]) -> Bool {
-  opaque
-  every at in 0..list.size, upper: Item, lower: Item {
-    if are_in_turn(list, at, upper, lower) {
-      are_stacked(shapes, fragments, upper, lower, margin_between(list, upper, lower))
-    }
-  }
-}
-
-pub spec fn keep_the_rules(shapes: [Shape], list: [Entry], fragments: [Fragment]) -> Bool {
-  hold_their_spans(shapes, list, fragments)
-    and are_all_stacked(shapes, list, fragments)
-    and have_headroom(shapes)
 }
 
 // The thickness that's outside an item, or its outline.

@@ -1,5 +1,13 @@
 // The tight shapes keep the rules, counting those that their parents have taken over.
-part of shape
+part of tight
+
+spec fn are_pieces(pieces: [Piece], fragments: [Fragment]) -> Bool {
+  every piece in pieces {
+    room.is_piece(fragments, piece.number)
+      and room.area_of(fragments, piece.number).is_box(piece.box)
+      and overflow.is_text_box(piece.box)
+  }
+}
 
 // Whether the shapes from one of them on are tight.
 spec fn are_ready(shapes: [Shape], list: [Entry], fragments: [Fragment], from: Int) -> Bool {

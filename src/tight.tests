@@ -1,3 +1,4 @@
+import ./edge { Step }
 import ./tree { Span, flatten }
 
 fn shapes_of(fragments: [Fragment], span: Span) -> List<Shape> {
