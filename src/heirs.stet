@@ -7,9 +7,10 @@
 import ./dents { DentedEdge }
 import ./edge { Edge, Step, reach_at }
 import ./listing { Entry, is_child }
-import ./shape { Shape, Side, is_at_least }
+import ./shape { Shape, Side, adds_no_more, growing_keeps_item, holds_span, is_at_least }
 import ./text { Fragment }
-import ./tree { Item, Node, Tree }
+import ./tight { Piece, are_pieces, are_ready, child_keeps_tight, is_tight, tight_shape }
+import ./tree { Item, Node, Tree, every_item_is_listed }
 
 part proofs/heirs
 
@@ -60,8 +61,50 @@ fn is_worth_sharing(node: Node, child: Node, tight: Shape) -> Bool {
   tight.is_long() and all - own <= all / 8
 }
 
+// Makes a node's shape by adding the rest of its items to its heir's, and returns what changed.
+pub fn take_over(
+  at: Int,
+  heir: Int,
+  fragments: [Fragment],
+  tree: Tree,
+  edit shapes: List<Shape>,
+  edit slivers: List<Piece>,
+) -> Difference {
+  proved require tree.has_nodes(fragments.size) and text.is_well_formed(fragments)
+  proved require can_inherit(tree.list, at, heir)
+    and are_ready(shapes, tree.list, fragments, at + 1)
+    and are_pieces(slivers, fragments)
+  claim are_pieces(slivers, fragments) and result.heir == heir
+  claim are_ready(shapes, tree.list, fragments, at)
+  claim every i in 0..shapes.size {
+    i == at or i == heir or identical(shapes[i], (old shapes)[i])
+  }
+
+  claim holds_span(shapes[at], old shapes, tree.list, fragments, at)
+  claim result.is_for((old shapes).with_item_at(at, shapes[at]), tree.list, fragments, at)
+
+  // This leaves the heir's shape empty, so tight_shape adds up just the other items.
+  var shape = replace(edit shapes[heir], Shape())
+  rest = tight_shape(at, fragments, tree, shapes, edit slivers)
+  difference = Difference(heir, shape, rest, tree.nodes[at], fragments)
+  shape.add_shape(rest, 0)
+  proof shape_is_taken_over(
+    old shapes,
+    shapes,
+    rest,
+    shape,
+    difference,
+    tree.nodes[at].items,
+    tree.list,
+    fragments,
+    at,
+  )
+  shapes[at] = shape
+  difference
+}
+
 // Notes the columns of an heir's shape that its parent will change by adding the rest of its items.
-pub fn Difference.new(
+fn Difference.new(
   heir: Int,
   tight: Shape,
   rest: Shape,

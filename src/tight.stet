@@ -10,7 +10,7 @@ import ./room
 import ./shape {
   Shape, Side, adds_no_more, are_all_stacked, are_in_turn, are_stacked, are_within, box_reach,
   has_headroom, have_headroom, headroom_is_enough, hold_their_spans, holds_span, is_at_least,
-  item_reach, margin_between, growing_keeps_item,
+  item_reach, margin_between,
 }
 import ./text { Fragment, space_between }
 import ./tree { Item, Tree, every_item_is_listed, is_whole_node }
@@ -25,7 +25,7 @@ pub data TightShapes {
 }
 
 // A fragment or a space, numbered as in room.stet.
-type Piece { number: Int, box: Rect }
+pub type Piece { number: Int, box: Rect }
 
 // Children go first, so that a parent can add their shapes to its own, or take one over.
 pub fn tight_shapes(fragments: [Fragment], tree: Tree, sharing: Sharing) -> TightShapes {
@@ -53,7 +53,7 @@ pub fn tight_shapes(fragments: [Fragment], tree: Tree, sharing: Sharing) -> Tigh
 
     spec (given, noted) = (shapes, differences)
     if heirs.heir_of(at, tree, shapes, sharing) is some(heir) {
-      differences[at] = take_over(at, heir, fragments, tree, edit shapes, edit slivers)
+      differences[at] = heirs.take_over(at, heir, fragments, tree, edit shapes, edit slivers)
     } else {
       shapes[at] = tight_shape(at, fragments, tree, shapes, edit slivers)
     }
@@ -76,48 +76,8 @@ pub fn tight_shapes(fragments: [Fragment], tree: Tree, sharing: Sharing) -> Tigh
   TightShapes { shapes, differences, complete: proof_only(complete) }
 }
 
-// Makes a node's shape by adding the rest of its items to its heir's, and returns what changed.
-fn take_over(
-  at: Int,
-  heir: Int,
-  fragments: [Fragment],
-  tree: Tree,
-  edit shapes: List<Shape>,
-  edit slivers: List<Piece>,
-) -> Difference {
-  proved require tree.has_nodes(fragments.size) and text.is_well_formed(fragments)
-  proved require heirs.can_inherit(tree.list, at, heir)
-    and are_ready(shapes, tree.list, fragments, at + 1)
-    and are_pieces(slivers, fragments)
-  claim are_pieces(slivers, fragments) and result.heir == heir
-  claim are_ready(shapes, tree.list, fragments, at)
-  claim every i in 0..shapes.size {
-    i == at or i == heir or identical(shapes[i], (old shapes)[i])
-  }
-
-  claim holds_span(shapes[at], old shapes, tree.list, fragments, at)
-  claim result.is_for((old shapes).with_item_at(at, shapes[at]), tree.list, fragments, at)
-
-  var shape = replace(edit shapes[heir], Shape())
-  rest = tight_shape(at, fragments, tree, shapes, edit slivers)
-  difference = Difference(heir, shape, rest, tree.nodes[at], fragments)
-  shape.add_shape(rest, 0)
-  proof shape_is_taken_over(
-    old shapes,
-    shapes,
-    rest,
-    shape,
-    difference,
-    tree.nodes[at].items,
-    tree.list,
-    fragments,
-    at,
-  )
-  shapes[at] = shape
-  difference
-}
-
-fn tight_shape(
+// Makes a node's shape from its items, given the shapes of its children.
+pub fn tight_shape(
   at: Int,
   fragments: [Fragment],
   tree: Tree,

@@ -12,11 +12,11 @@ spec fn has_fragment(columns: Edge, item: Item, fragments: [Fragment]) -> Bool {
   }
 }
 
-pub spec fn Difference.has_fragment(self, item: Item, fragments: [Fragment]) -> Bool {
+spec fn Difference.has_fragment(self, item: Item, fragments: [Fragment]) -> Bool {
   has_fragment(@columns, item, fragments)
 }
 
-pub spec fn Difference.has_patch_of(self, tight: Shape) -> Bool {
+spec fn Difference.has_patch_of(self, tight: Shape) -> Bool {
   every side: Side, x: Int {
     if @columns.has_column(x) { @patch.reach_at(side, x) == tight.reach_at(side, x) }
   }
@@ -97,7 +97,7 @@ pub proof fn difference_is_kept(
 }
 
 // The rest of a span's shape has each of its other children, with its margin.
-pub proof fn rest_has_items(
+proof fn rest_has_items(
   difference: Difference,
   rest: Shape,
   without: [Shape],
@@ -109,7 +109,7 @@ pub proof fn rest_has_items(
   require can_inherit(list, at, difference.heir),
     shapes.size == list.size,
     without.size == list.size
-  require rest.is_solid(), shape.holds_span(rest, without, list, fragments, at)
+  require rest.is_solid(), holds_span(rest, without, list, fragments, at)
   require every i in at + 1..list.size { i == difference.heir or identical(without[i], shapes[i]) }
   require every x: Int {
     if rest.top.has_column(x) { difference.columns.has_column(x) }
@@ -127,6 +127,53 @@ pub proof fn rest_has_items(
     prove rest.holds_item(item, item.standoff(list, at), without, fragments)
     prove difference.has_fragment(item, fragments)
   }
+}
+
+proof fn shape_is_taken_over(
+  given: [Shape],
+  without: [Shape],
+  rest: Shape,
+  whole: Shape,
+  difference: Difference,
+  items: [Item],
+  list: [Entry],
+  fragments: [Fragment],
+  at: Int,
+) {
+  spec heir = difference.heir
+
+  require listing.is_tree(list), can_inherit(list, at, heir), tree.are_items(items, list, at)
+  require are_ready(given, list, fragments, at + 1), without.size == given.size
+  require every i in 0..given.size { i == heir or identical(without[i], given[i]) }
+  require rest.is_solid(),
+    is_tight(rest, list, fragments, at),
+    holds_span(rest, without, list, fragments, at)
+  require given[heir].grows_to(whole),
+    whole.surrounds(rest, 0),
+    adds_no_more(given[heir], rest, 0, whole)
+  require difference.has_patch_of(given[heir])
+  require every x: Int {
+    if rest.top.has_column(x) { difference.columns.has_column(x) }
+  }
+
+  require every item in items { difference.has_fragment(item, fragments) }
+
+  claim is_tight(whole, list, fragments, at) and holds_span(whole, given, list, fragments, at)
+  claim difference.is_for(given.with_item_at(at, whole), list, fragments, at)
+
+  prove rest.grows_to(whole) and whole.surrounds(given[heir], 0)
+  child_keeps_tight(rest, whole, given[heir], list, fragments, at, heir)
+  prove every item: Item {
+    if item.is_in(list, at) {
+      whole.holds_item(item, item.standoff(list, at), given, fragments)
+        and difference.has_fragment(item, fragments)
+    }
+  } by {
+    every_item_is_listed(items, list, at, item)
+    growing_keeps_item(rest, whole, item, item.standoff(list, at), without, fragments)
+  }
+
+  rest_has_items(difference, rest, without, given.with_item_at(at, whole), list, fragments, at)
 }
 
 pub spec fn Heritage.tight_reach(self, side: Side, x: Int) -> Int? {

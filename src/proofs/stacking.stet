@@ -49,7 +49,7 @@ spec fn is_piece_in(list: [Entry], fragments: [Fragment], at: Int, box: Rect) ->
   }
 }
 
-spec fn is_tight(shape: Shape, list: [Entry], fragments: [Fragment], at: Int) -> Bool {
+pub spec fn is_tight(shape: Shape, list: [Entry], fragments: [Fragment], at: Int) -> Bool {
   opaque
   every side: Side, x: Int {
     is_needed(list, fragments, at, side, x, shape.reach_at(side, x))
@@ -124,7 +124,7 @@ proof fn child_is_needed(
   claim is_needed(list, fragments, at, side, x, reach + padding)
 }
 
-proof fn child_keeps_tight(
+pub proof fn child_keeps_tight(
   before: Shape,
   after: Shape,
   inner: Shape,

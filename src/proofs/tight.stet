@@ -1,7 +1,7 @@
 // The tight shapes keep the rules, counting those that their parents have taken over.
 part of tight
 
-spec fn are_pieces(pieces: [Piece], fragments: [Fragment]) -> Bool {
+pub spec fn are_pieces(pieces: [Piece], fragments: [Fragment]) -> Bool {
   every piece in pieces {
     room.is_piece(fragments, piece.number)
       and room.area_of(fragments, piece.number).is_box(piece.box)
@@ -10,7 +10,7 @@ spec fn are_pieces(pieces: [Piece], fragments: [Fragment]) -> Bool {
 }
 
 // Whether the shapes from one of them on are tight.
-spec fn are_ready(shapes: [Shape], list: [Entry], fragments: [Fragment], from: Int) -> Bool {
+pub spec fn are_ready(shapes: [Shape], list: [Entry], fragments: [Fragment], from: Int) -> Bool {
   shapes.size == list.size
     and from >= 0
     and (every i in 0..shapes.size { shapes[i].is_solid() })
@@ -41,61 +41,6 @@ spec fn are_kept(
 
 pub spec fn TightShapes.is_whole(self, list: [Entry], fragments: [Fragment]) -> Bool {
   are_kept(@shapes, @differences, @complete, list, fragments, 1)
-}
-
-proof fn shape_is_taken_over(
-  given: [Shape],
-  without: [Shape],
-  rest: Shape,
-  whole: Shape,
-  difference: Difference,
-  items: [Item],
-  list: [Entry],
-  fragments: [Fragment],
-  at: Int,
-) {
-  spec heir = difference.heir
-
-  require listing.is_tree(list), heirs.can_inherit(list, at, heir), tree.are_items(items, list, at)
-  require are_ready(given, list, fragments, at + 1), without.size == given.size
-  require every i in 0..given.size { i == heir or identical(without[i], given[i]) }
-  require rest.is_solid(),
-    is_tight(rest, list, fragments, at),
-    holds_span(rest, without, list, fragments, at)
-  require given[heir].grows_to(whole),
-    whole.surrounds(rest, 0),
-    adds_no_more(given[heir], rest, 0, whole)
-  require difference.has_patch_of(given[heir])
-  require every x: Int {
-    if rest.top.has_column(x) { difference.columns.has_column(x) }
-  }
-
-  require every item in items { difference.has_fragment(item, fragments) }
-
-  claim is_tight(whole, list, fragments, at) and holds_span(whole, given, list, fragments, at)
-  claim difference.is_for(given.with_item_at(at, whole), list, fragments, at)
-
-  prove rest.grows_to(whole) and whole.surrounds(given[heir], 0)
-  child_keeps_tight(rest, whole, given[heir], list, fragments, at, heir)
-  prove every item: Item {
-    if item.is_in(list, at) {
-      whole.holds_item(item, item.standoff(list, at), given, fragments)
-        and difference.has_fragment(item, fragments)
-    }
-  } by {
-    every_item_is_listed(items, list, at, item)
-    growing_keeps_item(rest, whole, item, item.standoff(list, at), without, fragments)
-  }
-
-  heirs.rest_has_items(
-    difference,
-    rest,
-    without,
-    given.with_item_at(at, whole),
-    list,
-    fragments,
-    at,
-  )
 }
 
 proof fn shape_is_added(
