@@ -18,15 +18,23 @@ pub fn Builder.part_for(edit self, line: Int) -> edit Shape {
   @current
 }
 
-// Joins the parts. Each edge gets them from the inside outward, so that a step replaces those that
-// it touches, and none is paid for twice.
-pub fn Builder.finish(take self) -> Shape {
+// Returns the whole shape. Most have just one part, and this is inline so that those pay nothing.
+pub inline fn Builder.finish(take self) -> Shape {
   proved require every part in @parts() { part.is_solid() }
   claim result.is_solid() and is_union(result, (old self).parts())
 
   if @earlier.is_empty() { return take @current }
-  var parts = take @earlier, whole = Shape()
-  parts.push(take @current)
+  @earlier.push(take @current)
+  union_of(@earlier)
+}
+
+// Joins some parts. Each edge gets them from the inside outward, so that a step replaces those that
+// it touches, and none is paid for twice.
+fn union_of(parts: [Shape]) -> Shape {
+  proved require every part in parts { part.is_solid() }
+  claim result.is_solid() and is_union(result, parts)
+
+  var whole = Shape()
   for at, part in reverse parts {
     invariant is_furthest(whole.top.steps, parts[at..], :top)
 

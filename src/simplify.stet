@@ -176,7 +176,8 @@ fn smooth_side(
   }
 }
 
-fn smooth_edge(
+// This is inline since most edges have one step, and the call would cost more than the test.
+inline fn smooth_edge(
   edit own: Edge,
   facing: Facing,
   parent: Ceiling?,
