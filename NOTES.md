@@ -7,7 +7,7 @@
    that I asked for.
 4. An outline never overlaps its siblings' outlines, or text that isn't in its span. Neither those
    nor a side of its parent's outline comes nearer to it than the margin that I asked for, however
-   steps are filled.
+   steps are filled. Only a fragment with no area may be covered or approached, by a filled step.
 5. Nothing moves further than the paddings, margins and aligned lines need.
 6. I can round every corner of a polygon: it runs clockwise, turns a right angle at each point, and
    never touches itself.
@@ -34,11 +34,9 @@
 - An outline stays below the earlier text in its columns, and above the later text, even where it
   could get past without touching. The columns within its margin count too.
 - An outline's own pieces need no margin between them.
-- A fragment with no area gets its padding like any other, and lines and spaces part for it. With no
-  padding, it adds nothing to an outline.
 
 **Shapes**
-- The dent that a short or indented line leaves between two longer lines of a span is filled in.
+- A fragment with no area and no padding adds nothing to an outline.
 - Pieces of an outline that meet only at a corner are separate polygons.
 - A run of steps that each rise by less than `min_step` is leveled to its furthest, however far that
   is in all.
