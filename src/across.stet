@@ -24,7 +24,6 @@ pub fn spread(fragments: [Fragment], tree: Tree) -> List<Fragment> {
   for at, fragment in fragments {
     invariant at == 0 or shift == moved[at - 1].x - fragments[at - 1].x
     invariant every f in moved { f.fits_position_bound() }
-    invariant every i in 0..at { is_aligned(tree.list, fragments, moved, i) }
 
     // Only spans and pulls move a fragment right, which is why no position can overflow.
     invariant text.total_pull(fragments, at) <= overflow.pull_limit

@@ -15,6 +15,7 @@ pub fn Ceiling.new(outer: Edge) -> Ceiling {
   steps = outer.list()
   var groups = List<StepGroup>()
   for last, step in steps {
+    // Each step so far has its group, whose summary is beyond none of the group's steps.
     invariant groups.size == last and are_groups(groups, steps)
 
     var group = Group { size: 1, summary: step.reach }

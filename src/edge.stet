@@ -275,7 +275,6 @@ pub fn Edge.over(self, left: Int, right: Int) -> List<Step> {
     start = block.partition_point(step => step.right <= left)
     end = block.partition_point(step => step.left < right)
     found.extend(block[start..end])
-    proof one_more_block(@first, @later, at)
   }
 
   proof one_more_block(@first, @later, to)

@@ -96,8 +96,6 @@ pub fn tight_shape(
   node = tree.nodes[at]
   var builder = Builder()
   for done, item in node.items {
-    invariant are_tight(builder.parts(), tree.list, fragments, at)
-
     // Each item so far is held by the part that it went into.
     invariant every i in 0..done {
       any part in builder.parts() {

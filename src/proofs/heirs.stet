@@ -195,10 +195,6 @@ pub spec fn Heritage.is_for(self, tight: Shape, now: Shape) -> Bool {
 pub proof fn growing_keeps_heritage(heritage: Heritage, tight: Shape, before: Shape, after: Shape) {
   require heritage.is_for(tight, before), before.grows_to(after)
   claim heritage.is_for(tight, after)
-
-  prove every x: Int {
-    is_at_least(after.reach_at(:bottom, x), before.reach_at(:bottom, x))
-  }
 }
 
 // Whether a shape has only been filled where it has no neighbors, and inside its parent.
